@@ -1,0 +1,84 @@
+// The floor that a piece covers, as a row of discs, which are quick to test against each other.
+import ./geometry { Point, Pose, direction }
+import ./pieces { Kind, Piece, Rail }
+import ./room { Room }
+
+// The discs are a little wider than the track, to cover the notches between them. They stop just
+// short of each end, so that two pieces that are joined don't count as touching.
+const disc_radius = 23.5
+const end_margin = 24.0
+const widest_spacing = 30.0
+
+// This much of a bridge's middle is high enough for other track to pass under.
+pub const bridge_span = 144.0
+
+data Disc { at: Point, radius: F64 = disc_radius, is_raised: Bool = false }
+
+// All of the discs are within `reach` of `center`.
+pub type Footprint { center: Point, reach: F64, discs: List<Disc> }
+
+pub fn Footprint.new(piece: Piece) -> Footprint {
+  center = piece.middle().at
+  discs: List<Disc> = if piece.shape.kind == :turntable {
+    [Disc { at: center, radius: Kind.turntable.length / 2.0 - 2.0 }]
+  } else {
+    piece.rails().flat_map(rail => discs_along(rail, is_bridge: piece.shape.kind == :bridge))
+  }
+
+  reach = discs.map(disc => disc.at.distance(center) + disc.radius).max() else 0.0
+  Footprint { center, reach, discs }
+}
+
+fn discs_along(rail: Rail, is_bridge: Bool = false) -> List<Disc> {
+  covered = rail.length - 2.0 * end_margin
+  gaps = (covered / widest_spacing).ceil().to_int_clamped(1, 100)
+  List.filled_by(gaps + 1, i => {
+    along = end_margin + covered * F64(i) / F64(gaps)
+    is_raised = is_bridge and (along - rail.length / 2.0).abs() < bridge_span / 2.0
+    Disc { at: rail.pose_at(along).at, is_raised }
+  })
+}
+
+// Takes the footprint of a piece that starts at the origin, and gives it for one that starts here.
+pub fn Footprint.moved_to(self, start: Pose) -> Footprint {
+  unit = direction(start.heading)
+  Footprint {
+    center: start.at + @center.turned_by(unit),
+    reach: @reach,
+    discs: @discs.map(disc => Disc { ..disc, at: start.at + disc.at.turned_by(unit) }),
+  }
+}
+
+pub fn Footprint.overlaps(self, other: Footprint) -> Bool {
+  are_within(@center, other.center, @reach + other.reach) and @discs.any(a => {
+    other.discs.any(b => a.is_raised == b.is_raised and are_within(a.at, b.at, a.radius + b.radius))
+  })
+}
+
+fn are_within(a: Point, b: Point, distance: F64) -> Bool {
+  a.squared_distance(b) < distance * distance
+}
+
+// A room, and the track that's already in it.
+pub data Ground { room: Room, taken: List<Footprint> = [] }
+
+pub fn Ground.is_free(self, footprint: Footprint) -> Bool {
+  footprint.discs.all(disc => @room.has_space(disc.at, disc.radius))
+    and not @taken.any(other => other.overlaps(footprint))
+}
+
+pub fn Ground.cover(edit self, pieces: [Piece]) {
+  for piece in pieces { @taken.push(Footprint(piece)) }
+}
+
+// Whether all of these could be laid, without touching each other or anything that's here.
+pub fn Ground.has_space(self, pieces: [Piece]) -> Bool {
+  footprints = pieces.map(piece => Footprint(piece))
+  for i, footprint in footprints {
+    if not @is_free(footprint) or footprints[..i].any(other => other.overlaps(footprint)) {
+      return false
+    }
+  }
+
+  true
+}
