@@ -1,0 +1,172 @@
+// Works out what a person meant by their strokes: which are loops, which carry on from others, and
+// which branch off.
+import ./geometry { Point, turn_between }
+import ./trail { Trail }
+
+// An end that's this near to other track was meant to touch it.
+const touching = 100.0
+
+// People aim less well at the place where they began.
+const nearly_closed = 200.0
+
+// These are numbers of points on a trail. A stroke may run on past its mark by `overshoot`, and no
+// loop can be built that's shorter than `smallest_loop`.
+const overshoot = 12
+const smallest_loop = 26
+const shortest_line = 6
+
+// A ring has no ends. Any other line may start or finish at a switch, on the line whose index is
+// given. It can finish on itself, as a reversing loop does.
+pub data Line {
+  trail: Trail,
+  is_ring: Bool = false,
+  starts_on: Size? = none,
+  ends_on: Size? = none,
+}
+
+// Every line comes after those that it branches from.
+pub fn read(strokes: [List<Point>]) -> List<Line> {
+  var rings = List<Trail>(), open = List<Trail>()
+  for stroke in strokes {
+    drawn = Trail.along(stroke) else continue
+    (ring, rest) = split_ring(joined_to_others(drawn.smoothed(3), edit open, rings))
+    if ring is some(found) { rings.push(found) }
+    if rest is some(found) { open.push(found) }
+  }
+
+  var lines = rings.map(ring => Line { trail: ring, is_ring: true })
+  while not open.is_empty() {
+    next = open.find_where(trail => not leans_on_any(trail, open)) else 0
+    if attach(open.remove(next), lines) is some(line) { lines.push(line) }
+  }
+
+  lines
+}
+
+// Takes from `open` the trails that this one carries on from, and makes one trail of them all.
+fn joined_to_others(take drawn: Trail, edit open: List<Trail>, rings: [Trail]) -> Trail {
+  var whole = drawn
+  for _ in ["its start", "its finish"] {
+    meeting = whole.first()
+    near = List.filled_by(open.size, i => i).filter(i => open[i].distance(meeting) < touching)
+
+    // Where a third line passes, the two strokes are more likely to be branches from it.
+    if near is [only] and rings.all(ring => ring.distance(meeting) >= touching) {
+      if carried_on(open[only], whole) is some(longer) {
+        _ = open.remove(only)
+        whole = longer.reversed()
+        continue
+      }
+    }
+
+    whole = whole.reversed()
+  }
+
+  whole
+}
+
+// Joins `next` to the end of `earlier` at which it starts, if there is one.
+fn carried_on(earlier: Trail, next: Trail) -> Trail? {
+  lead = if earlier.last().distance(next.first()) < earlier.first().distance(next.first()) {
+    earlier
+  } else {
+    earlier.reversed()
+  }
+
+  if lead.last().distance(next.first()) >= touching { return none }
+  (from, to) = closest_ends(next, lead, 4)
+  Trail.along(lead.points[..to + 1] + next.points[from..])
+}
+
+// The nearest pair of points, among the first few of one trail and the last few of another.
+fn closest_ends(head: Trail, tail: Trail, few: Size) -> (Size, Size) {
+  var best: (Size, Size) = (0, tail.size() - 1)
+  for i in 0..min(few, head.size() / 4) {
+    for j in tail.size() - min(few, tail.size() / 4)..tail.size() {
+      gap = head.points[i].distance(tail.points[j])
+      if gap < head.points[best.0].distance(tail.points[best.1]) { best = (i, j) }
+    }
+  }
+
+  best
+}
+
+// If a trail comes back to its start, this gives the ring that it made, and what was drawn after.
+fn split_ring(trail: Trail) -> (Trail?, Trail?) {
+  (from, to) = find_ring(trail) else return (none, trail)
+  ring = Trail.along(trail.points[from..=to] + [trail.points[from]]) else return (none, trail)
+  rest = if trail.size() - to > overshoot { trail.from(to) } else { none }
+  (Trail { points: ring.points[..ring.size() - 1] + [ring.first()] }, rest)
+}
+
+fn find_ring(trail: Trail) -> (Size, Size)? {
+  if trail.size() < smallest_loop { return none }
+
+  // A figure of eight may cross its start halfway, but only a full lap passes it the same way.
+  lap = return_to_start(trail, widest_angle: 40.0)
+  if lap is some(index) and trail.size() - index > overshoot { return (0, index) }
+
+  (from, to) = closest_ends(trail, trail, overshoot)
+  gap = trail.points[from].distance(trail.points[to])
+  if gap < min(nearly_closed, trail.length() / 8.0) { return (from, to) }
+
+  (0, try return_to_start(trail, widest_angle: 180.0))
+}
+
+// Where a trail first passes its own start, at no more than this angle to the way that it set out.
+fn return_to_start(trail: Trail, widest_angle: F64) -> Size? {
+  for i in smallest_loop..trail.size() {
+    gap = trail.points[i].distance(trail.first())
+    is_nearest = i + 1 == trail.size() or trail.points[i + 1].distance(trail.first()) >= gap
+    angle = turn_between(trail.heading_at(0), trail.heading_at(i)).abs()
+    if gap < touching and is_nearest and angle <= widest_angle { return i }
+  }
+
+  none
+}
+
+fn leans_on_any(trail: Trail, others: [Trail]) -> Bool {
+  others.any(other => {
+    other != trail
+      and (contact(trail, other) is not none or contact(trail.reversed(), other) is not none)
+  })
+}
+
+// If a trail starts on `host`, this gives the index of the point at which it leaves.
+fn contact(trail: Trail, host: Trail) -> Size? {
+  crossing = trail.points[..min(overshoot - 4, trail.size() / 3)].find_where(
+    point => host.distance(point) < 20.0
+  )
+  if crossing is none and host.distance(trail.first()) >= touching { return none }
+
+  // A stroke may be drawn along its host for a while before it turns off.
+  var leaves = crossing else 0
+  while leaves < trail.size() and host.distance(trail.points[leaves]) < 45.0 { leaves += 1 }
+  leaves
+}
+
+// Finds the line that a trail starts on, and cuts off the part that lies over that line.
+fn leave_host(trail: Trail, hosts: [Trail]) -> (Size?, Trail?) {
+  by_distance = List.filled_by(hosts.size, i => i).sorted_by(i => hosts[i].distance(trail.first()))
+  for i in by_distance {
+    if contact(trail, hosts[i]) is some(leaves) { return (i, trail.from(leaves)) }
+  }
+
+  (none, trail)
+}
+
+// Returns none for a stroke that's too short to build, or that only retraces another.
+fn attach(drawn: Trail, lines: [Line]) -> Line? {
+  var hosts = lines.map(line => line.trail)
+  (starts_on, some(started)) = leave_host(drawn, hosts) else return none
+  if started.reversed().from(smallest_loop) is some(stem) { hosts.push(stem) }
+  (ends_on, some(backward)) = leave_host(started.reversed(), hosts) else return none
+  if backward.size() < shortest_line { return none }
+
+  // Track is laid outward from a switch, so a branch that was drawn inward is turned round.
+  if starts_on is none and ends_on is some(host) and host < lines.size {
+    Line { trail: backward, starts_on: host }
+  } else {
+    Line { trail: backward.reversed(), starts_on, ends_on }
+  }
+}

@@ -1,0 +1,69 @@
+import ./doodles { curve, eight, oval }
+
+// Its top is at (1400, 450), its bottom at (1400, 1450), and its right-hand end at (2200, 950).
+fn ring(degrees: Int = 360) -> List<Point> { oval(1400.0, 950.0, 800.0, 500.0, degrees: degrees) }
+
+fn summary(strokes: [List<Point>]) -> List<Text> {
+  read(strokes).map(line => match (line.is_ring, line.starts_on, line.ends_on) {
+    (true, _, _) => "ring"
+    (_, some(from), some(to)) => "from {from} to {to}"
+    (_, some(from), none) => "from {from}"
+    (_, none, some(to)) => "to {to}"
+    (_, none, none) => "open"
+  })
+}
+
+test "a loop may fall a little short, run on, or go round again" {
+  for degrees in [344, 360, 380, 440, 720] {
+    expect summary([ring(degrees: degrees)]) == ["ring"]
+    expect read([ring(degrees: degrees)])[0].trail.length().is_near(4140.0, 60.0)
+  }
+
+  expect summary([ring(degrees: 300)]) == ["open"]
+}
+
+test "a figure of eight is one ring, even if it starts where it crosses" {
+  lines = read([eight(1400.0, 950.0, 1000.0, 450.0)])
+  expect lines.size == 1 and lines[0].is_ring and lines[0].trail.length() > 5000.0
+}
+
+test "a loop can be drawn in several strokes, in any order and direction" {
+  whole = ring()
+  parts: List<List<Point>> = [whole[..30], whole[60..].reversed(), whole[31..60]]
+  expect summary(parts) == ["ring"]
+  expect summary([whole[..45], whole[44..].reversed()]) == ["ring"]
+}
+
+test "a side stroke is a branch, whichever way and whenever it's drawn" {
+  spur = curve([(1400.0, 500.0), (1400.0, 100.0)])
+  for strokes in [[ring(), spur], [ring(), spur.reversed()], [spur, ring()]] {
+    expect summary(strokes) == ["ring", "from 0"]
+    expect read(strokes)[1].trail.first().y.is_near(400.0, 30.0)
+  }
+}
+
+test "a branch from an open line comes after it, even if it was drawn first" {
+  spur = curve([(1000.0, 500.0), (1600.0, 1400.0)])
+  expect summary([spur, curve([(500.0, 500.0), (1500.0, 500.0)])]) == ["open", "from 0"]
+}
+
+test "a stroke across a loop joins it at both ends" {
+  expect summary([ring(), curve([(1400.0, 430.0), (1400.0, 1400.0)])]) == ["ring", "from 0 to 0"]
+}
+
+test "a line that curls back into its own side is a reversing loop" {
+  lasso = curve([
+    (200.0, 900.0),
+    (1500.0, 900.0),
+    (2100.0, 900.0),
+    (2100.0, 1500.0),
+    (1400.0, 1500.0),
+    (1000.0, 900.0),
+  ])
+  expect summary([lasso]) == ["to 0"]
+}
+
+test "dots, dashes and strokes that retrace the track add nothing" {
+  dash = curve([(100.0, 100.0), (160.0, 100.0)])
+  expect summary([[], [Point {}], dash, ring(), ring()[10..30]]) == ["ring"]
+}
