@@ -49,6 +49,11 @@ pub fn Footprint.moved_to(self, start: Pose) -> Footprint {
   }
 }
 
+pub fn Footprint.include(edit self, other: Footprint) {
+  @reach = max(@reach, @center.distance(other.center) + other.reach)
+  @discs.extend(other.discs)
+}
+
 pub fn Footprint.overlaps(self, other: Footprint) -> Bool {
   are_within(@center, other.center, @reach + other.reach) and @discs.any(a => {
     other.discs.any(b => a.is_raised == b.is_raised and are_within(a.at, b.at, a.radius + b.radius))

@@ -38,6 +38,11 @@ pub fn Pose.turned(self, degrees: F64) -> Pose { Pose { at: @at, heading: @headi
 
 pub fn Pose.reversed(self) -> Pose { @turned(180.0) }
 
+// Where `step` leads, when it's measured from this pose and not from the origin.
+pub fn Pose.then(self, step: Pose) -> Pose {
+  Pose { at: @at + step.at.turned_by(direction(@heading)), heading: @heading + step.heading }
+}
+
 expect turn_between(350.0, 10.0) == 20.0
 expect turn_between(10.0, 710.0) == -20.0
 expect Point { x: 1.0, y: 1.0 }.distance(Point { x: 4.0, y: 5.0 }) == 5.0

@@ -1,0 +1,52 @@
+// Picks the track for one line from what the search found.
+import ./course { Course, widest_stray }
+import ./flex { ease_to }
+import ./footprint { Ground }
+import ./pieces { Piece }
+import ./search { Candidate, Effort, Fork, Search }
+import ./toy_box { Play }
+
+const most_candidates = 300
+
+// If it isn't whole, it's the part that got furthest.
+pub data Fit { pieces: List<Piece>, forks: List<Fork>, is_whole: Bool }
+
+pub fn fit(course: Course, ground: Ground, stock: [Int], play: Play, effort: Effort) -> Fit {
+  found = Search.run(course, ground, stock, effort)
+  for place in 0..most_candidates {
+    candidate = found.finisher(place) else break
+    pieces = eased(candidate, course, play) else continue
+    if ground.has_space(pieces) and pieces.all(piece => stays_near(piece, course)) {
+      return Fit { pieces, forks: moved_forks(candidate.forks, pieces), is_whole: true }
+    }
+  }
+
+  partial = found.best_partial()
+  Fit { pieces: partial.pieces, forks: partial.forks, is_whole: false }
+}
+
+fn eased(candidate: Candidate, course: Course, play: Play) -> List<Piece>? {
+  target = candidate.target else return candidate.pieces
+
+  // A reversing loop aims at its own switch, which has to stay put, as does the track before it.
+  fixed = match course.finish {
+    :own_switch(junction) => {
+      (try candidate.forks.first_where(fork => fork.junction == junction)).piece + 1
+    }
+    else => 0
+  }
+
+  loose = candidate.pieces[fixed..]
+  candidate.pieces[..fixed]
+    + try ease_to(target, loose[0].start, loose.map(piece => piece.shape), play)
+}
+
+fn stays_near(piece: Piece, course: Course) -> Bool {
+  course.trail.distance(piece.middle().at) <= widest_stray
+}
+
+fn moved_forks(forks: [Fork], pieces: [Piece]) -> List<Fork> {
+  forks.map(fork => {
+    Fork { ..fork, spare: pieces[fork.piece].end(:spare) else panic("a fork is at a switch") }
+  })
+}

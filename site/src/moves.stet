@@ -1,0 +1,52 @@
+// Every way in which the search can add one piece, worked out once for a piece at the origin.
+import ./footprint { Footprint }
+import ./geometry { Point, Pose }
+import ./pieces { Kind, Piece, Shape, Side, Way }
+
+pub data Move {
+  shape: Shape,
+  finish: Pose,
+  spare: Pose?,
+  // These points are `step` apart along the piece, and end at its finish.
+  samples: List<Point>,
+  step: F64,
+  footprint: Footprint,
+}
+
+// What it costs to use a piece at all. A few long pieces look better than many short ones, and a
+// bridge is kept for where it's needed.
+pub table price(kind: Kind) -> F64 {
+  :mini_straight => 70_000.0
+  :large_curve   => 100_000.0
+  :small_curve   => 190_000.0
+  :bridge        => 3_000_000.0
+  else           => 50_000.0
+}
+
+pub fn all_moves() -> List<Move> { Kind.all.flat_map(shapes_of).map(move_for) }
+
+fn shapes_of(kind: Kind) -> List<Shape> {
+  match kind {
+    :turntable => []
+    :large_curve | :small_curve => Side.all.map(side => Shape { kind, side })
+    :switch => Side.all.flat_map(side => Way.all.map(way => Shape { kind, side, way }))
+    else => [Shape { kind }]
+  }
+}
+
+fn move_for(shape: Shape) -> Move {
+  piece = Piece { shape }
+  rail = piece.rail()
+  count = (rail.length / 54.0).round().to_int_clamped(1, 20)
+  step = rail.length / F64(count)
+  samples = List.filled_by(count, i => rail.pose_at(step * F64(i + 1)).at)
+
+  // A switch is no use unless there's room for a piece at its spare end.
+  spare = piece.end(:spare)
+  var footprint = Footprint(piece)
+  if spare is some(start) {
+    footprint.include(Footprint(Piece { shape: Shape { kind: :short_straight }, start }))
+  }
+
+  Move { shape, finish: rail.finish(), spare, samples, step, footprint }
+}
