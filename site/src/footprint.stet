@@ -72,6 +72,12 @@ pub fn Ground.is_free(self, footprint: Footprint) -> Bool {
     and not @taken.any(other => other.overlaps(footprint))
 }
 
+// Whether track could start here, with a little room to turn.
+pub fn Ground.is_open(self, at: Point) -> Bool {
+  radius = disc_radius + 8.0
+  @is_free(Footprint { center: at, reach: radius, discs: [Disc { at, radius }] })
+}
+
 pub fn Ground.cover(edit self, pieces: [Piece]) {
   for piece in pieces { @taken.push(Footprint(piece)) }
 }

@@ -12,7 +12,7 @@ const nearly_closed = 200.0
 // These are numbers of points on a trail. A stroke may run on past its mark by `overshoot`, and no
 // loop can be built that's shorter than `smallest_loop`.
 const overshoot = 12
-const smallest_loop = 26
+pub const smallest_loop = 26
 const shortest_line = 6
 
 // A ring has no ends. Any other line may start or finish at a switch, on the line whose index is

@@ -109,6 +109,8 @@ pub fn Piece.middle(self) -> Pose {
   rail.pose_at(rail.length / 2.0)
 }
 
+pub fn length_of(pieces: [Piece]) -> F64 { pieces.sum(piece => piece.rail().length) }
+
 // Lays shapes end to end, with every joint straight and tight.
 pub fn chain(start: Pose, shapes: [Shape]) -> List<Piece> {
   var pieces = List<Piece>(), next = start

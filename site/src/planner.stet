@@ -1,0 +1,69 @@
+// Turns a whole drawing into track, one line after another, out of one box.
+import ./footprint { Ground }
+import ./geometry { Point }
+import ./lines { Line }
+import ./pieces { Kind, Piece, length_of }
+import ./room { Room }
+import ./search { Effort }
+import ./toy_box { ToyBox }
+import ./trail { Trail }
+import ./worksite { Worksite }
+
+// What a line is meant to be. A link leaves other track and comes back to it.
+pub type Role = ring | reversing_loop | link | branch | open_line
+
+// The pieces that are proposed for one line. It's whole if the search did all that the line asked.
+pub data Run { role: Role, trail: Trail, pieces: List<Piece>, is_whole: Bool }
+
+// The first try follows the stroke most closely. Later ones look wider, and save more curves.
+const efforts = [
+  Effort { width: 16, thrift: 300_000.0 },
+  Effort { width: 24, thrift: 1_500_000.0 },
+  Effort { width: 40, thrift: 8_000_000.0 },
+]
+
+// If no try builds everything, this gives the one that built the most.
+pub fn plan(strokes: [List<Point>], room: Room, box: ToyBox) -> List<Run> {
+  all_lines = lines.read(strokes)
+  var best = List<Run>()
+  for round, effort in efforts {
+    runs = plan_once(all_lines, room, box, effort, round)
+    if round == 0 or merit(runs) > merit(best) { best = runs }
+    if best.all(run => run.is_whole) { break }
+  }
+
+  best
+}
+
+// Closing a loop counts for most, then finishing any line, and then the length of the track.
+fn merit(runs: [Run]) -> (Int, Int, F64) {
+  (
+    runs.count(run => run.is_whole and run.role == :ring),
+    runs.count(run => run.is_whole),
+    runs.sum(run => length_of(run.pieces)),
+  )
+}
+
+fn plan_once(all_lines: [Line], room: Room, box: ToyBox, effort: Effort, round: Size) -> List<Run> {
+  stock = Kind.all.map(kind => Int(box.count(kind)))
+  var site = Worksite { lines: all_lines, ground: Ground { room }, stock, play: box.play }
+  var runs = List<Run>()
+  for index, line in all_lines {
+    found = site.best_fit(index, effort, round)
+    site.add(index, found)
+    is_whole = found.is_whole and site.has_switches_for(index)
+    runs.push(Run { role: role_of(index, line), trail: line.trail, pieces: found.pieces, is_whole })
+  }
+
+  runs
+}
+
+fn role_of(index: Size, line: Line) -> Role {
+  if line.is_ring { return :ring }
+  match (line.starts_on, line.ends_on) {
+    (_, some(host)) if host == index => :reversing_loop
+    (_, some(_)) => :link
+    (some(_), none) => :branch
+    (none, none) => :open_line
+  }
+}

@@ -1,0 +1,62 @@
+import ./doodles { curve, eight, oval }
+import ./toy_box { family_box, holding }
+
+fn planned(strokes: [List<Point>], box: ToyBox = family_box()) -> List<Run> {
+  plan(strokes, Room {}, box)
+}
+
+fn outcomes(runs: [Run]) -> List<(Role, Bool)> { runs.map(run => (run.role, run.is_whole)) }
+
+fn used(runs: [Run], kind: Kind) -> Int {
+  runs.sum(run => run.pieces.count(piece => piece.shape.kind == kind))
+}
+
+fn without(kind: Kind) -> ToyBox {
+  var box = family_box()
+  box.counts[kind] = 0
+  box
+}
+
+const ring = oval(1400.0, 950.0, 700.0, 450.0)
+const spur = curve([(1400.0, 500.0), (1800.0, 250.0), (2300.0, 200.0)])
+
+test "a side stroke gets a switch" {
+  runs = planned([ring, spur])
+  expect outcomes(runs) == [(Role.ring, true), (Role.branch, true)]
+  expect used(runs, :switch) == 1
+}
+
+test "with no switch in the box, the loop still closes, and the branch is laid beside it" {
+  runs = planned([ring, spur], box: without(:switch))
+  expect outcomes(runs) == [(Role.ring, true), (Role.branch, false)]
+  expect not runs[1].pieces.is_empty()
+}
+
+test "a short cut gets a switch at each end" {
+  runs = planned([ring, curve([(1000.0, 580.0), (1400.0, 900.0), (1750.0, 1340.0)])])
+  expect outcomes(runs) == [(Role.ring, true), (Role.link, true)]
+  expect used(runs, :switch) == 2
+}
+
+test "a reversing loop comes back to its own switch" {
+  corners = [(200.0, 700.0), (2100.0, 700.0), (2100.0, 1400.0), (1400.0, 1400.0), (900.0, 700.0)]
+  runs = planned([curve(corners)])
+  expect outcomes(runs) == [(Role.reversing_loop, true)] and used(runs, :switch) == 1
+}
+
+test "a figure of eight needs a bridge" {
+  strokes = [eight(1400.0, 950.0, 950.0, 400.0)]
+  runs = planned(strokes)
+  expect outcomes(runs) == [(Role.ring, true)] and used(runs, :bridge) == 1
+  expect outcomes(planned(strokes, box: without(:bridge))) == [(Role.ring, false)]
+}
+
+test "eight curves are saved for the corners, when there are no more" {
+  box = holding([(:large_curve, 8), (:long_straight, 6), (:medium_straight, 8)])
+  expect outcomes(planned([ring], box: box)) == [(Role.ring, true)]
+}
+
+test "a ring that can't close keeps the most track that fits" {
+  runs = planned([ring], box: holding([(:large_curve, 4), (:long_straight, 4)]))
+  expect outcomes(runs) == [(Role.ring, false)] and runs[0].pieces.size >= 7
+}

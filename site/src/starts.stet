@@ -1,0 +1,54 @@
+// Chooses where along a trail to lay the first piece.
+import ./footprint { Ground }
+import ./geometry { Point, turn_between }
+import ./trail { Trail }
+
+// A ring is searched from the calmest point in one of this many sectors.
+const sectors = 3
+
+// Cuts off the start of a trail, as far as it lies on furniture or other track.
+pub fn trimmed(trail: Trail, ground: Ground) -> Trail {
+  first_free = trail.points.find_where(point => ground.is_open(point)) else 0
+  trail.from(first_free) else trail
+}
+
+// A ring closes best on a straight stretch, away from its junctions, which are at `busy`, and from
+// its crossings. Odd attempts go round it the other way.
+pub fn ring_from_good_start(ring: Trail, busy: [Point], ground: Ground, attempt: Size) -> Trail {
+  trail = if attempt % 2 == 0 { ring } else { ring.reversed() }
+  count = trail.size() - 1
+
+  // If furniture cuts the ring, the longest stretch of track starts just beyond it.
+  if attempt == 1 {
+    for i in 1..count {
+      if ground.is_open(trail.points[i]) and not ground.is_open(trail.points[i - 1]) {
+        return trail.rotated(i)
+      }
+    }
+  }
+
+  places = List.filled_by(count, i => i).sorted_by(i => unrest(trail, i, busy, ground))
+  sector = attempt / 2 % sectors
+  start = places.first_where(i => {
+    // The first sector has the calmest point of all in its middle.
+    (Int(i) - places[0] + count / sectors / 2).floor_mod(count) * sectors / count == sector
+  })
+
+  trail.rotated(start else 0)
+}
+
+// How poor a place this is to start a ring.
+fn unrest(ring: Trail, index: Size, busy: [Point], ground: Ground) -> F64 {
+  count = ring.size() - 1
+  here = ring.points[index]
+  behind = ring.points[(Int(index) - 6).floor_mod(count)]
+  ahead = ring.points[(index + 6) % count]
+  var nearest = busy.map(point => point.distance(here)).min() else 1000.0
+  for apart in 24..count - 24 by 2 {
+    nearest = min(nearest, ring.points[(index + apart) % count].distance(here))
+  }
+
+  bend = turn_between(behind.heading_to(here), here.heading_to(ahead)).abs()
+  blocked = [behind, here, ahead].count(point => not ground.is_open(point))
+  bend + max(500.0 - nearest, 0.0) / 4.0 + F64(blocked) * 1000.0
+}
