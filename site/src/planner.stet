@@ -6,14 +6,13 @@ import ./pieces { Kind, Piece, length_of }
 import ./room { Room }
 import ./search { Effort }
 import ./toy_box { ToyBox }
-import ./trail { Trail }
 import ./worksite { Worksite }
 
 // What a line is meant to be. A link leaves other track and comes back to it.
 pub type Role = ring | reversing_loop | link | branch | open_line
 
 // The pieces that are proposed for one line. It's whole if the search did all that the line asked.
-pub data Run { role: Role, trail: Trail, pieces: List<Piece>, is_whole: Bool }
+pub data Run { role: Role, pieces: List<Piece>, is_whole: Bool, lacks_switch: Bool = false }
 
 // The first try follows the stroke most closely. Later ones look wider, and save more curves.
 const efforts = [
@@ -51,8 +50,9 @@ fn plan_once(all_lines: [Line], room: Room, box: ToyBox, effort: Effort, round: 
   for index, line in all_lines {
     found = site.best_fit(index, effort, round)
     site.add(index, found)
-    is_whole = found.is_whole and site.has_switches_for(index)
-    runs.push(Run { role: role_of(index, line), trail: line.trail, pieces: found.pieces, is_whole })
+    lacks_switch = not site.has_switches_for(index)
+    is_whole = found.is_whole and not lacks_switch
+    runs.push(Run { role: role_of(index, line), pieces: found.pieces, is_whole, lacks_switch })
   }
 
   runs

@@ -29,9 +29,10 @@ pub fn Trail.along(path: [Point]) -> Trail? {
 pub fn Trail.smoothed(self, passes: Int) -> Trail {
   var points = @points
   for _ in 0..passes {
-    before = points
-    for i in 1..before.size - 1 {
-      points[i] = (before[i - 1] + before[i] * 2.0 + before[i + 1]) / 4.0
+    var before = points[0]
+    for i in 1..points.size - 1 {
+      average = (before + points[i] * 2.0 + points[i + 1]) / 4.0
+      before = replace(edit points[i], average)
     }
   }
 

@@ -1,0 +1,152 @@
+// What the page shows: a plan that's been laid out of the box, with a verdict on each line.
+import ./footprint { Ground }
+import ./geometry { Point, Pose }
+import ./layout { Layout, Tip, entry_of, exit_of }
+import ./pieces { Piece, Shape }
+import ./planner { Role, Run }
+import ./room { Room }
+import ./toy_box { ToyBox }
+
+// A turntable stays with its dead end, if a new fit moves that by no more than this.
+const turntable_reach = 250.0
+
+// A loop is closed, a link is linked, and a line that has a dead end is just laid.
+pub type Outcome = closed | linked | laid | unfinished | lacks_switch
+
+// The track for one line, which is `size` pieces of the layout, from `first` on.
+pub data Stretch { role: Role, first: Size, size: Size, outcome: Outcome }
+
+pub fn Stretch.is_done(self) -> Bool { @outcome is :closed | :linked | :laid }
+
+pub type Berth = turntable | free | no_space | none_left
+
+// `wishes` are the indexes of the requests for a turntable that belong to this dead end.
+pub data DeadEnd { pose: Pose, berth: Berth, wishes: List<Size> }
+
+fn is_earned(stretch: Stretch, layout: Layout) -> Bool {
+  last = Size.of(stretch.first + Int(stretch.size) - 1)
+  match stretch.outcome {
+    :closed => last is some(piece) and layout.closes_loop(stretch.first, piece)
+    :linked => last is some(piece) and layout.links_up(stretch.first, piece)
+    else => true
+  }
+}
+
+pub type Railway {
+  pub readonly layout: Layout,
+  pub readonly stretches: List<Stretch>,
+  pub readonly dead_ends: List<DeadEnd>,
+}
+  // Whatever the search believed, only the joints on the floor make a line closed or linked.
+  claim every stretch in @stretches { is_earned(stretch, @layout) }
+
+// The runs may have been planned for another box, since a new search takes a moment. `wishes` are
+// the places where turntables were asked for.
+pub fn Railway.new(runs: [Run], box: ToyBox, room: Room, wishes: [Point]) -> Railway {
+  claim identical(result.layout.box, box)
+
+  var layout = Layout(box)
+  var places = List<(Size, Size)>()
+  for run in runs {
+    first = layout.pieces.size
+    places.push((first, lay_run(edit layout, run.pieces)))
+  }
+
+  tips =
+    List.filled_by(runs.size, i => loose_tips(runs[i], places[i].0, places[i].1)).flat_map(t => t)
+  dead_ends = lay_turntables(edit layout, tips, room, wishes)
+  var stretches = List<Stretch>()
+  for i, (first, size) in places {
+    stretches.push(Stretch {
+      role: runs[i].role,
+      first,
+      size,
+      outcome: judge(runs[i], first, size, layout),
+    })
+  }
+
+  Railway { layout, stretches, dead_ends }
+}
+
+// Lays pieces until the box lacks one, and returns how many went down.
+fn lay_run(edit layout: Layout, pieces: [Piece]) -> Size {
+  claim identical(layout.box, old layout.box)
+
+  for count, piece in pieces {
+    if not layout.lay(piece) { return count }
+  }
+
+  pieces.size
+}
+
+fn judge(run: Run, first: Size, size: Size, layout: Layout) -> Outcome {
+  if size == 0 or size < run.pieces.size { return :unfinished }
+  if run.lacks_switch { return :lacks_switch }
+  last = first + size - 1
+  match run.role {
+    :ring | :reversing_loop if layout.closes_loop(first, last) => :closed
+    :link if layout.links_up(first, last) => :linked
+    :branch if run.is_whole and layout.joints.has(entry_of(first)) => :laid
+    :open_line if run.is_whole => :laid
+    else => :unfinished
+  }
+}
+
+// The ends at which a line was meant to stop.
+fn loose_tips(run: Run, first: Size, size: Size) -> List<Tip> {
+  if not run.is_whole or size == 0 or size < run.pieces.size { return [] }
+  match run.role {
+    :open_line => [entry_of(first), exit_of(first + size - 1)]
+    :branch => [exit_of(first + size - 1)]
+    :reversing_loop => [entry_of(first)]
+    :ring | :link => []
+  }
+}
+
+fn lay_turntables(edit layout: Layout, tips: [Tip], room: Room, wishes: [Point]) -> List<DeadEnd> {
+  claim identical(layout.box, old layout.box)
+
+  poses = tips.filter(tip => not layout.joints.has(tip)).filter_map(tip => layout.pose(tip))
+  var dead_ends =
+    poses.map(pose => DeadEnd { pose, berth: :free, wishes: wishes_for(pose, poses, wishes) })
+  var ground = Ground { room }
+  ground.cover(layout.pieces)
+  for edit end in dead_ends {
+    turntable = turntable_at(end.pose)
+    if not end.wishes.is_empty() and ground.has_space([turntable]) and layout.lay(turntable) {
+      ground.cover([turntable])
+      end.berth = :turntable
+    }
+  }
+
+  for edit end in dead_ends {
+    if end.berth == :turntable { continue }
+    if layout.spare(:turntable) == 0 { end.berth = :none_left }
+    if not ground.has_space([turntable_at(end.pose)]) { end.berth = :no_space }
+  }
+
+  dead_ends
+}
+
+pub fn turntable_at(start: Pose) -> Piece { Piece { shape: Shape { kind: :turntable }, start } }
+
+// Each wish goes to the dead end that's nearest to it.
+fn wishes_for(end: Pose, ends: [Pose], wishes: [Point]) -> List<Size> {
+  var found = List<Size>()
+  for i, wish in wishes {
+    distance = end.at.distance(wish)
+    if distance <= turntable_reach and ends.all(other => other.at.distance(wish) >= distance) {
+      found.push(i)
+    }
+  }
+
+  found
+}
+
+// The two ends of a ring that didn't close.
+pub fn Railway.gap(self, stretch: Stretch) -> (Point, Point)? {
+  if stretch.role != :ring or stretch.is_done() or stretch.size == 0 { return none }
+  from = try @layout.pose(exit_of(stretch.first + stretch.size - 1))
+  to = try @layout.pose(entry_of(stretch.first))
+  (from.at, to.at)
+}
