@@ -1,0 +1,34 @@
+// Steps and questions that the page tests share.
+import test_tabs { BrowserTab, css, wait }
+import ./doodles
+import ./geometry { Point }
+
+pub fn point_to(tab: BrowserTab, point: Point) { tab.point_at(css(".floor"), point.x, point.y) }
+
+// Presses the button and goes along a path, without letting go.
+pub fn start_drawing(tab: BrowserTab, path: [Point]) {
+  point_to(tab, path[0])
+  tab.pointer_down()
+  for i, point in path {
+    if i % 3 == 0 or i == path.size - 1 { point_to(tab, point) }
+  }
+}
+
+pub fn draw(tab: BrowserTab, path: [Point]) {
+  start_drawing(tab, path)
+  tab.pointer_up()
+  settle()
+}
+
+// Waits for the search.
+pub fn settle() { wait(200ms) }
+
+pub fn pieces_shown(tab: BrowserTab, kind: Str) -> Int {
+  tab.count(css(".piece[data-kind={kind}]"))
+}
+
+// A circle that eight large curves make exactly.
+pub fn circle() -> List<Point> { doodles.oval(900.0, 900.0, 202.0, 202.0) }
+
+// A line that five long straights make exactly.
+pub fn straight_line() -> List<Point> { doodles.curve([(500.0, 1500.0), (1580.0, 1500.0)]) }

@@ -1,0 +1,36 @@
+// The page's state: the toy box, the drawing, and the railway that's made of the two.
+import storage
+import worker
+import ./drawing { Drawing }
+import ./geometry { Point }
+import ./planner { Run }
+import ./railway { Railway }
+import ./toy_box { family_box }
+
+live saved_box = storage.slot("toy-box", family_box())
+live saved_drawing = storage.slot("drawing", Drawing {})
+
+pub live box = @saved_box.value
+pub live sketch = @saved_drawing.value
+pub live room = @sketch.room
+pub live paths = @sketch.paths()
+
+// This is the latest plan that was finished. It stays on the floor until there's a newer one.
+var runs = List<Run>()
+pub var is_fitting = false
+
+pub live built = Railway(@runs, @box, @room, [])
+
+task fit_track {
+  restart on @paths, @room, @box
+
+  (strokes, floor, pieces) = (@paths, @room, @box)
+  @is_fitting = true
+  found = await worker.run(() => planner.plan(strokes, floor, pieces))
+
+  // If the browser won't start a worker, the page does the search itself.
+  @runs = found else planner.plan(strokes, floor, pieces)
+  @is_fitting = false
+}
+
+pub fn add_stroke(path: [Point]) { @saved_drawing.change(it => it.add_stroke(path)) }
