@@ -8,7 +8,7 @@ import ./toy_box { Play }
 
 const most_candidates = 300
 
-// If it isn't whole, it's the part that got furthest.
+// If it isn't whole, it's the best partial track.
 pub data Fit { pieces: List<Piece>, forks: List<Fork>, is_whole: Bool }
 
 pub fn fit(course: Course, ground: Ground, stock: [Int], play: Play, effort: Effort) -> Fit {

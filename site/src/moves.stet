@@ -13,13 +13,13 @@ pub data Move {
   footprint: Footprint,
 }
 
-// What it costs to use a piece at all. A few long pieces look better than many short ones, and a
-// bridge is kept for where it's needed.
+// What it costs to use a piece at all. Curves are dear, so that track runs straight past a small
+// wiggle, and a bridge is kept for where it's needed.
 pub table price(kind: Kind) -> F64 {
   :mini_straight => 70_000.0
-  :large_curve   => 100_000.0
-  :small_curve   => 190_000.0
-  :bridge        => 3_000_000.0
+  :large_curve   => 380_000.0
+  :small_curve   => 600_000.0
+  :bridge        => 6_000_000.0
   else           => 50_000.0
 }
 

@@ -16,9 +16,9 @@ pub data Run { role: Role, pieces: List<Piece>, is_whole: Bool, lacks_switch: Bo
 
 // The first try follows the stroke most closely. Later ones look wider, and save more curves.
 const efforts = [
-  Effort { width: 16, thrift: 300_000.0 },
-  Effort { width: 24, thrift: 1_500_000.0 },
-  Effort { width: 40, thrift: 8_000_000.0 },
+  Effort { width: 28, thrift: 300_000.0 },
+  Effort { width: 36, thrift: 1_500_000.0 },
+  Effort { width: 48, thrift: 8_000_000.0 },
 ]
 
 // If no try builds everything, this gives the one that built the most.

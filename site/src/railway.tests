@@ -1,5 +1,8 @@
+import ./doodles
 import ./pieces { chain }
-import ./toy_box { family_box, holding }
+import ./room { Block }
+import ./toy_box { Play, family_box, holding }
+import ./trail
 
 fn run_of(role: Role, shape: Shape, count: Size, x: F64) -> Run {
   start = Pose { at: Point { x, y: 500.0 } }
@@ -48,4 +51,75 @@ test "a dead end gets a turntable if it's asked for, there's space, and the box 
   expect berths(100.0, family_box(), [100.0]) == [Berth.no_space, Berth.free]
   expect berths(1000.0, holding([(:long_straight, 2)]), [1000.0])
     == [Berth.none_left, Berth.none_left]
+}
+
+// The rest of these tests run the whole search on scribbles, and measure what it lays afresh.
+type Across = Int where 0 <= it <= 28
+type Down = Int where 0 <= it <= 19
+type Few = Int where 0 <= it <= 12
+type Corners = List<(Across, Down)> where it.size <= 7
+data Scribble { corners: Corners, comes_back: Bool }
+type Scribbles = List<Scribble> where it.size <= 3
+
+fn path_of(scribble: Scribble) -> List<Point> {
+  var corners = scribble.corners.map(((x, y)) => (F64(x * 100), F64(y * 100)))
+  if scribble.comes_back and not corners.is_empty() { corners.push(corners[0]) }
+  doodles.curve(corners)
+}
+
+// Points on the center lines, leaving out the last 2 cm at each end, and the span of a bridge.
+fn center_points(piece: Piece) -> List<Point> {
+  piece.rails().flat_map(rail => {
+    List
+      .filled_by(21, i => 21.0 + (rail.length - 42.0) * F64(i) / 20.0)
+      .filter(along => piece.shape.kind != :bridge or (along - 288.0).abs() > 90.0)
+      .map(along => rail.pose_at(along).at)
+  })
+}
+
+fn expect_buildable(railway: Railway, strokes: [List<Point>], room: Room) {
+  trails = strokes.filter_map(stroke => trail.Trail.along(stroke))
+  points = railway.layout.pieces.map(center_points)
+  for i, piece in railway.layout.pieces {
+    expect points[i].all(point => room.has_space(point, 19.0))
+    expect trails.any(drawn => drawn.distance(piece.middle().at) < 350.0)
+    for earlier in points[..i] {
+      expect earlier.all(a => points[i].all(b => a.distance(b) > 39.0))
+    }
+  }
+}
+
+test "any scribble gives track that's on the floor, near a stroke, and clear of itself" (
+  scribbles: Scribbles,
+  curves: Few,
+  straights: Few,
+  play: Play,
+) {
+  set_time_limit(120s)
+  var box = ToyBox { ..family_box(), play }
+  box.counts[:large_curve] = curves
+  box.counts[:long_straight] = straights
+  room = Room { furniture: [Block { left: 0, top: 0, right: 900, bottom: 400 }] }
+  strokes = scribbles.map(path_of)
+  runs = planner.plan(strokes, room, box)
+  railway = Railway(runs, box, room, [])
+
+  // The search never proposes what the layout has to refuse.
+  expect railway.layout.pieces.size == runs.sum(run => Int(run.pieces.size))
+  for i, run in runs { expect not run.is_whole or railway.stretches[i].is_done() }
+  expect_buildable(railway, strokes, room)
+}
+
+test "ovals of every size close, with even a modest box" {
+  box = holding([
+    (:large_curve, 12), (:long_straight, 8), (:medium_straight, 8), (:short_straight, 4),
+  ])
+  for across in 3..=10 {
+    for down in [250.0, 400.0, 550.0] {
+      strokes = [doodles.oval(1400.0, 950.0, F64(across * 100), down)]
+      railway = Railway(planner.plan(strokes, Room {}, box), box, Room {}, [])
+      expect railway.stretches.map(stretch => stretch.outcome) == [Outcome.closed]
+      expect_buildable(railway, strokes, Room {})
+    }
+  }
 }

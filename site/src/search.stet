@@ -48,7 +48,8 @@ pub type Search {
   // The offers that are waiting at each point of the trail.
   offers: List<List<Offer>>,
   endings: List<Ending> = [],
-  furthest: Size = 0,
+  // The chain to show if none reaches the finish.
+  best: Size = 0,
 }
 
 // Searches the whole course. `stock` has the number of pieces for each of `Kind.all`.
@@ -91,9 +92,8 @@ pub fn Search.finisher(self, place: Size) -> Candidate? {
   }
 }
 
-// The best of the chains that got furthest.
 pub fn Search.best_partial(self) -> Candidate {
-  Candidate { pieces: @pieces_of(@furthest), forks: @chains[@furthest].forks }
+  Candidate { pieces: @pieces_of(@best), forks: @chains[@best].forks }
 }
 
 fn Search.pieces_of(self, chain: Size) -> List<Piece> {
@@ -123,10 +123,13 @@ fn Search.take_best_offers(edit self, index: Size) {
     chain = @accepted(offer) else continue
     seen.add(likeness)
     taken[group] += 1
-    if index > @chains[@furthest].progress.index { @furthest = @chains.size }
+    if worth(chain.progress) > worth(@chains[@best].progress) { @best = @chains.size }
     @extend(chain)
   }
 }
+
+// A partial track is better for being longer, until it has to stray far to get any further.
+fn worth(progress: Progress) -> F64 { F64(progress.index) * 400_000.0 - progress.cost }
 
 // Chains that end in nearly the same pose have the same future, so only the best one is kept.
 fn likeness_of(pose: Pose, group: Int) -> (Int, Int, Int, Int) {
