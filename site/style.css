@@ -1,4 +1,5 @@
 @import "stet/look";
+@import "./panel.css";
 @import "./track.css";
 
 @palette { color: #c8412b; gray: warm }
@@ -13,6 +14,14 @@
 
 .app { max-width: 100rem; margin: 0 auto; padding: 0.75rem 1.25rem 1.5rem }
 .app h1 { font-size: 1.35rem }
+
+.desk { display: grid; grid-template-columns: minmax(0, 1fr) 22rem; gap: 1.25rem; align-items: start }
+.stage { display: grid; gap: 0.65rem; grid-template-columns: minmax(0, 1fr) }
+
+@media (max-width: 58rem) {
+  .app { padding-inline: 0.6rem }
+  .desk { grid-template-columns: minmax(0, 1fr) }
+}
 
 /* The floor is as large as fits in the window, whatever its shape. */
 .walls {

@@ -28,6 +28,12 @@ pub Kind is Json
 
 pub fn Kind.is_curve(self) -> Bool { self is :large_curve | :small_curve }
 
+// What to measure, to tell this kind from the others in a box.
+pub fn Kind.size_note(self) -> Text {
+  if not @is_curve() { return "{(@length / 10.0).to_fixed(1)} cm" }
+  "{(Piece { shape: Shape { kind: self } }.rail().radius() / 10.0).to_fixed(0)} cm radius"
+}
+
 // Gives "1 switch" or "3 switches".
 pub fn Kind.counted(self, count: Int) -> Text { count.with_noun(@label, @plural) }
 

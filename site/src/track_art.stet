@@ -2,7 +2,7 @@
 import ./footprint { bridge_span }
 import ./geometry { Point, Pose }
 import ./layout { Layout }
-import ./outlines { body, grooves, placement }
+import ./outlines { body, grooves, placement, xy }
 import ./pieces { Kind, Piece, Rail, Shape }
 
 const turntable_radius = Kind.turntable.length / 2.0
@@ -89,4 +89,22 @@ pub view Spans(laid: Layout) {
       <g class="drop" style.animation-delay="{i * 14}ms"><Span/></g>
     </g>
   }
+}
+
+// A small picture of one kind. All are to the same scale, but for the two that wouldn't fit.
+pub view Sample(kind: Kind) {
+  piece = Piece { shape: Shape { kind } }
+  middle = piece.middle().at + Point { y: if kind == :switch { -28.0 } else { 0.0 } }
+  width = if kind == :bridge { 420.0 } else if kind == :turntable { 340.0 } else { 240.0 }
+
+  <svg
+    class="sample"
+    viewBox="{-width / 2.0} {-width / 4.0} {width} {width / 2.0}"
+    aria-hidden="true"
+  >
+    <g transform="rotate({-piece.middle().heading}) translate({xy(middle * -1.0)})">
+      <Wood shape={piece.shape}/>
+      if kind == :turntable { <g transform={placement(piece.middle())}><Deck/></g> }
+    </g>
+  </svg>
 }

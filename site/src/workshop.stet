@@ -3,9 +3,11 @@ import storage
 import worker
 import ./drawing { Drawing }
 import ./geometry { Point }
+import ./pieces { Kind }
 import ./planner { Run }
 import ./railway { Railway }
-import ./toy_box { family_box }
+import ./room { Centimeters }
+import ./toy_box { Count, Play, family_box }
 
 live saved_box = storage.slot("toy-box", family_box())
 live saved_drawing = storage.slot("drawing", Drawing {})
@@ -34,3 +36,11 @@ task fit_track {
 }
 
 pub fn add_stroke(path: [Point]) { @saved_drawing.change(it => it.add_stroke(path)) }
+
+pub fn set_count(kind: Kind, count: Count) { @saved_box.change(it => it.counts[kind] = count) }
+
+pub fn set_play(play: Play) { @saved_box.change(it => it.play = play) }
+
+pub fn set_width(width: Centimeters) { @saved_drawing.change(it => it.room.width_cm = width) }
+
+pub fn set_depth(depth: Centimeters) { @saved_drawing.change(it => it.room.depth_cm = depth) }
