@@ -54,3 +54,12 @@
   stroke-linejoin: round;
 }
 .stroke.wet { stroke: #fff; stroke-width: 14 }
+
+.gap { fill: rgb(255 196 61 / 0.25); stroke: #ffc43d; stroke-width: 8; stroke-dasharray: 18 15 }
+
+.verdict { display: grid; gap: 0.2rem; align-content: start; min-height: 3.4rem }
+.verdict .row { --gap: 0.4rem }
+.verdict h2 { display: flex; align-items: center; gap: 0.4rem; margin-right: 0.4rem; font-size: 1.1rem }
+.verdict.ready h2 svg { color: light-dark(#1f7a4d, #6fd6a0) }
+.verdict.partial h2 svg { color: light-dark(#a86400, #ffc43d) }
+.verdict p { margin: 0; color: var(--muted-foreground) }

@@ -51,5 +51,5 @@ test "the floor takes the size that's entered, within its limits" {
   tab.type("Width (cm)", "400")
   tab.type("Depth (cm)", "20")
   tab.press("enter")
-  expect tab.attribute(css(".floor"), "viewBox") == "0 0 4000 1900"
+  expect tab.attribute(css(".floor"), "viewBox") == "0 0 4000 1600"
 }

@@ -3,7 +3,9 @@ import json { Json }
 import ./geometry { Point }
 import ./room { Room, Spot }
 
-pub data Drawing { room: Room = Room {}, strokes: List<List<Spot>> = [] }
+const playroom = Room { width_cm: 240, depth_cm: 160 }
+
+pub data Drawing { room: Room = playroom, strokes: List<List<Spot>> = [] }
 pub Drawing is Json
 
 pub fn Drawing.paths(self) -> List<List<Point>> {

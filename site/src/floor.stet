@@ -62,9 +62,19 @@ pub view Floor() {
       for i, path in workshop.paths key i { <path class="stroke" d={polyline(path)}/> }
       <Track laid={workshop.built.layout}/>
       <Spans laid={workshop.built.layout}/>
+      <Gaps/>
       if @gesture is some(held) { <path class="stroke wet" d={polyline(held.path)}/> }
     </svg>
   </div>
+}
+
+// Marks the two ends of each ring that didn't close.
+view Gaps() {
+  for i, stretch in workshop.built.stretches key i {
+    (from, to) = workshop.built.gap(stretch) else continue
+    <circle class="gap" cx={from.x} cy={from.y} r="42"/>
+    <circle class="gap" cx={to.x} cy={to.y} r="42"/>
+  }
 }
 
 // The squares are 10 cm, with a stronger line at each half meter.

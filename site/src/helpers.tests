@@ -31,4 +31,14 @@ pub fn pieces_shown(tab: BrowserTab, kind: Str) -> Int {
 pub fn circle() -> List<Point> { doodles.oval(900.0, 900.0, 202.0, 202.0) }
 
 // A line that five long straights make exactly.
-pub fn straight_line() -> List<Point> { doodles.curve([(500.0, 1500.0), (1580.0, 1500.0)]) }
+pub fn straight_line() -> List<Point> { doodles.curve([(500.0, 1400.0), (1580.0, 1400.0)]) }
+
+pub fn set_count(tab: BrowserTab, kinds: Str, count: Int) {
+  tab.type("Number of {kinds}", "{count}")
+  tab.press("enter")
+  settle()
+}
+
+pub fn headline(tab: BrowserTab) -> Text { tab.texts(css(".verdict h2")).join("") }
+
+pub fn verdicts(tab: BrowserTab) -> List<Text> { tab.texts(css(".verdict .badge")) }

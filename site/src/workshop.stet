@@ -27,10 +27,14 @@ task fit_track {
   restart on @paths, @room, @box
 
   (strokes, floor, pieces) = (@paths, @room, @box)
-  @is_fitting = true
-  found = await worker.run(() => planner.plan(strokes, floor, pieces))
+  @is_fitting = not strokes.is_empty()
+  found = if @is_fitting {
+    await worker.run(() => planner.plan(strokes, floor, pieces))
+  } else {
+    none
+  }
 
-  // If the browser won't start a worker, the page does the search itself.
+  // If there's nothing to search, or the browser won't start a worker, the page does it itself.
   @runs = found else planner.plan(strokes, floor, pieces)
   @is_fitting = false
 }

@@ -1,0 +1,51 @@
+// The words that say how a railway turned out.
+import ./layout { Layout }
+import ./pieces { length_of }
+import ./planner { Role }
+import ./railway { Railway, Stretch }
+
+pub table role_name(role: Role) -> Str {
+  :ring           => "Loop"
+  :reversing_loop => "Reversing loop"
+  :link           => "Link"
+  :branch         => "Branch"
+  :open_line      => "Line"
+}
+
+// Lines are numbered only if there are several of one role.
+pub fn name_of(stretches: [Stretch], index: Size) -> Text {
+  role = stretches[index].role
+  if stretches.count(stretch => stretch.role == role) == 1 { return role_name(role) }
+  "{role_name(role)} {stretches[..=index].count(stretch => stretch.role == role)}"
+}
+
+pub fn verdict_on(built: Railway, stretch: Stretch) -> Text {
+  match stretch.outcome {
+    :closed => "closed"
+    :linked => "joined at both ends"
+    :laid => "laid"
+    :lacks_switch => "has no switch"
+    :unfinished if stretch.size == 0 => "not started"
+    :unfinished => match built.gap(stretch) {
+      some((from, to)) => "open by {distance_text(from.distance(to))}"
+      none => "stops short"
+    }
+  }
+}
+
+pub fn distance_text(millimeters: F64) -> Text {
+  if millimeters < 9.5 { return "{millimeters.to_fixed(0)} mm" }
+  if millimeters < 995.0 { return "{(millimeters / 10.0).to_fixed(0)} cm" }
+  "{(millimeters / 1000.0).to_fixed(1)} m"
+}
+
+pub fn facts_of(laid: Layout) -> Text {
+  if laid.pieces.is_empty() { return "No track is down." }
+  size = "{laid.pieces.size.with_noun("piece", "pieces")}, {distance_text(length_of(laid.pieces))} of track."
+  bend = laid.sharpest_bend()
+  if bend < 0.05 { return size }
+  "{size} The tightest joint bends {bend.to_fixed(1)}° of the {laid.box.play.bend.to_fixed(0)}° allowed."
+}
+
+expect [4.2, 9.6, 285.7, 996.0, 5240.0].map(distance_text)
+  == ["4 mm", "1 cm", "29 cm", "1.0 m", "5.2 m"]

@@ -1,0 +1,55 @@
+// The bar under the floor plan, which says how the search went.
+import icons { Icon }
+import ./report
+import ./workshop
+
+table Mood | headline: Str {
+  blank    | "Scribble a railway"
+  fitting  | "Trying the pieces…"
+  ready    | "It fits!"
+  partial  | "No full fit found"
+}
+
+live mood: Mood = if workshop.is_fitting {
+  :fitting
+} else if workshop.built.stretches.is_empty() {
+  :blank
+} else if workshop.built.stretches.all(stretch => stretch.is_done()) {
+  :ready
+} else {
+  :partial
+}
+
+pub view Status() {
+  <div class="verdict {@mood.name}" role="status">
+    <div class="row">
+      <h2>
+        match @mood {
+          :blank => <Icon name={icons.pencil}/>
+          :fitting => <span class="spinner"></span>
+          :ready => <Icon name={icons.circle_check}/>
+          :partial => <Icon name={icons.triangle_alert}/>
+        }
+        {@mood.headline}
+      </h2>
+      if @mood is :ready | :partial { <Verdicts/> }
+    </div>
+    <p id="facts">
+      match @mood {
+        :blank => "Come back to your start to make a loop. A stroke that starts on the track gets a switch."
+        :partial => "This is the best partial track. {report.facts_of(workshop.built.layout)}"
+        :fitting | :ready => "{report.facts_of(workshop.built.layout)}"
+      }
+    </p>
+  </div>
+}
+
+view Verdicts() {
+  live built = workshop.built
+
+  for i, stretch in @built.stretches key i {
+    <span class="badge" class.success={stretch.is_done()} class.warning={not stretch.is_done()}>
+      "{report.name_of(@built.stretches, i)} {report.verdict_on(@built, stretch)}"
+    </span>
+  }
+}

@@ -1,0 +1,49 @@
+import test_tabs { BrowserTab, css, open_tab }
+import ./doodles { curve, oval }
+import ./helpers { circle, draw, headline, pieces_shown, set_count, straight_line, verdicts }
+
+with test_tabs
+
+test "the status names each line, and adds up the track" {
+  tab = open_tab("/")
+  expect headline(tab) == "Scribble a railway"
+  draw(tab, circle())
+  draw(tab, straight_line())
+  expect headline(tab) == "It fits!" and verdicts(tab) == ["Loop closed", "Line laid"]
+
+  // That's 2π × 202 mm, and 5 × 216 mm.
+  expect tab.texts(css("#facts")) == ["13 pieces, 2.3 m of track."]
+  expect tab.count(css(".gap")) == 0
+}
+
+test "side strokes become switches" {
+  tab = open_tab("/")
+  draw(tab, oval(1100.0, 900.0, 600.0, 400.0))
+  draw(tab, curve([(1100.0, 500.0), (1500.0, 250.0), (1900.0, 200.0)]))
+  draw(tab, curve([(1100.0, 1300.0), (700.0, 1480.0), (300.0, 1480.0)]))
+  expect verdicts(tab) == ["Loop closed", "Branch 1 laid", "Branch 2 laid"]
+  expect pieces_shown(tab, "switch") == 2
+
+  set_count(tab, "switches", 0)
+  expect verdicts(tab) == ["Loop closed", "Branch 1 has no switch", "Branch 2 has no switch"]
+  expect headline(tab) == "No full fit found" and pieces_shown(tab, "switch") == 0
+}
+
+fn keep_only_large_curves(tab: BrowserTab, count: Int) {
+  for size in ["long", "medium", "short", "mini"] { set_count(tab, "{size} straights", 0) }
+  for kinds in ["small curves", "bridges"] { set_count(tab, kinds, 0) }
+  set_count(tab, "large curves", count)
+}
+
+test "a loop that can't close stays on the floor, with its gap measured and marked" {
+  tab = open_tab("/")
+  keep_only_large_curves(tab, 6)
+  draw(tab, circle())
+
+  // A quarter of the circle is missing, and its chord is √2 × 202 mm.
+  expect headline(tab) == "No full fit found" and verdicts(tab) == ["Loop open by 29 cm"]
+  expect pieces_shown(tab, "large_curve") == 6 and tab.count(css(".gap")) == 2
+
+  set_count(tab, "large curves", 0)
+  expect verdicts(tab) == ["Loop not started"] and tab.count(css(".stroke")) == 1
+}
