@@ -63,3 +63,4 @@
 .verdict.ready h2 svg { color: light-dark(#1f7a4d, #6fd6a0) }
 .verdict.partial h2 svg { color: light-dark(#a86400, #ffc43d) }
 .verdict p { margin: 0; color: var(--muted-foreground) }
+.verdict .advice { display: flex; flex-wrap: wrap; align-items: center; gap: 0.2rem 0.6rem; color: inherit }

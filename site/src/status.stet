@@ -1,6 +1,7 @@
 // The bar under the floor plan, which says how the search went.
 import icons { Icon }
 import ./report
+import ./shopping
 import ./workshop
 
 table Mood | headline: Str {
@@ -41,6 +42,7 @@ pub view Status() {
         :fitting | :ready => "{report.facts_of(workshop.built.layout)}"
       }
     </p>
+    if @mood == :partial { <Advice/> }
   </div>
 }
 
@@ -52,4 +54,15 @@ view Verdicts() {
       "{report.name_of(@built.stretches, i)} {report.verdict_on(@built, stretch)}"
     </span>
   }
+}
+
+view Advice() {
+  <p class="advice">
+    if workshop.missing is some(extras) {
+      <span id="advice">"It would fit if you added {shopping.in_words(extras)}."</span>
+      <button class="small" on.click={workshop.add_missing()}>"Add to my box"</button>
+    } else {
+      <span id="advice">"Try a shorter stroke, with wider bends and more room around it."</span>
+    }
+  </p>
 }

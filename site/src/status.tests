@@ -1,6 +1,8 @@
 import test_tabs { BrowserTab, css, open_tab }
 import ./doodles { curve, oval }
-import ./helpers { circle, draw, headline, pieces_shown, set_count, straight_line, verdicts }
+import ./helpers {
+  circle, draw, headline, pieces_shown, set_count, settle, straight_line, verdicts,
+}
 
 with test_tabs
 
@@ -46,4 +48,15 @@ test "a loop that can't close stays on the floor, with its gap measured and mark
 
   set_count(tab, "large curves", 0)
   expect verdicts(tab) == ["Loop not started"] and tab.count(css(".stroke")) == 1
+}
+
+test "the page says which pieces would finish a loop, and they do" {
+  tab = open_tab("/")
+  keep_only_large_curves(tab, 5)
+  draw(tab, circle())
+  expect tab.texts(css("#advice")) == ["It would fit if you added 3 large curves."]
+  tab.click("Add to my box")
+  expect not tab.is_visible("Add to my box")
+  settle()
+  expect tab.value("Number of large curves") == "8" and verdicts(tab) == ["Loop closed"]
 }

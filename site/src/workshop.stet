@@ -7,6 +7,7 @@ import ./pieces { Kind }
 import ./planner { Run }
 import ./railway { Railway }
 import ./room { Centimeters }
+import ./shopping { Extra }
 import ./toy_box { Count, Play, family_box }
 
 live saved_box = storage.slot("toy-box", family_box())
@@ -21,12 +22,16 @@ pub live paths = @sketch.paths()
 var runs = List<Run>()
 pub var is_fitting = false
 
+// The pieces that would finish the drawing, if the box can't and some have been found.
+pub var missing: List<Extra>? = none
+
 pub live built = Railway(@runs, @box, @room, [])
 
 task fit_track {
   restart on @paths, @room, @box
 
   (strokes, floor, pieces) = (@paths, @room, @box)
+  @missing = none
   @is_fitting = not strokes.is_empty()
   found = if @is_fitting {
     await worker.run(() => planner.plan(strokes, floor, pieces))
@@ -37,6 +42,14 @@ task fit_track {
   // If there's nothing to search, or the browser won't start a worker, the page does it itself.
   @runs = found else planner.plan(strokes, floor, pieces)
   @is_fitting = false
+  if @runs.all(run => run.is_whole) { return }
+  @missing = (await worker.run(() => shopping.shopping_list(strokes, floor, pieces))) else none
+}
+
+pub fn add_missing() {
+  extras = @missing else return
+  @missing = none
+  @saved_box.change(it => shopping.add_extras(edit it, extras))
 }
 
 pub fn add_stroke(path: [Point]) { @saved_drawing.change(it => it.add_stroke(path)) }

@@ -1,0 +1,75 @@
+// Works out which extra pieces would finish a drawing that the box can't.
+import ./geometry { Point }
+import ./pieces { Kind }
+import ./planner { Run, plan }
+import ./room { Room }
+import ./toy_box { Count, ToyBox, most_of_a_kind }
+
+// The most of each kind that's worth suggesting.
+const generous = 40
+
+// How many of a kind to add.
+pub data Extra { kind: Kind, count: Count }
+
+// Returns none if more pieces wouldn't help. An answer has always been tried, so a box that's given
+// these extras does build the drawing.
+pub fn shopping_list(strokes: [List<Point>], room: Room, box: ToyBox) -> List<Extra>? {
+  claim if result is some(extras) { builds(strokes, room, with_extras(box, extras)) }
+
+  plenty = with_extras(box, Kind.all.map(kind => Extra { kind, count: generous }))
+  var extras = try shortfall(plan(strokes, room, plenty), box)
+  if not builds(strokes, room, with_extras(box, extras)) { return none }
+
+  // With plenty to choose from, the search uses more than it has to.
+  for kind in extras.map(extra => extra.kind) {
+    invariant builds(strokes, room, with_extras(box, extras))
+
+    loop {
+      invariant builds(strokes, room, with_extras(box, extras))
+
+      fewer = halved(extras, kind)
+      if fewer == extras or not builds(strokes, room, with_extras(box, fewer)) { break }
+      extras = fewer
+    }
+  }
+
+  extras
+}
+
+fn builds(strokes: [List<Point>], room: Room, box: ToyBox) -> Bool {
+  plan(strokes, room, box).all(run => run.is_whole)
+}
+
+fn shortfall(runs: [Run], box: ToyBox) -> List<Extra>? {
+  if runs.any(run => not run.is_whole) { return none }
+  Kind.all.filter_map(kind => {
+    used = runs.sum(run => run.pieces.count(piece => piece.shape.kind == kind))
+    if used <= box.count(kind) { return none }
+    Extra { kind, count: Count(used - box.count(kind)) }
+  })
+}
+
+fn halved(extras: [Extra], kind: Kind) -> List<Extra> {
+  extras
+    .map(extra => if extra.kind == kind { Extra { kind, count: extra.count / 2 } } else { extra })
+    .filter(extra => extra.count > 0)
+}
+
+fn with_extras(box: ToyBox, extras: [Extra]) -> ToyBox {
+  var fuller = box
+  add_extras(edit fuller, extras)
+  fuller
+}
+
+pub fn add_extras(edit box: ToyBox, extras: [Extra]) {
+  for extra in extras {
+    box.counts[extra.kind] = min(box.count(extra.kind) + Int(extra.count), most_of_a_kind)
+  }
+}
+
+// Gives "2 large curves, 1 switch and 1 bridge".
+pub fn in_words(extras: [Extra]) -> Text {
+  words = extras.map(extra => extra.kind.counted(extra.count))
+  if words.size < 2 { return words.join("") }
+  "{words[..words.size - 1].join(", ")} and {words[words.size - 1]}"
+}

@@ -1,0 +1,29 @@
+import ./doodles { curve, eight, oval }
+import ./room { Block }
+import ./toy_box { family_box, holding }
+
+fn advice(strokes: [List<Point>], box: ToyBox, room: Room = Room {}) -> Text? {
+  shopping_list(strokes, room, box).map(extras => in_words(extras))
+}
+
+test "the list has just what's missing" {
+  var box = family_box()
+  box.counts[:bridge] = 0
+  expect advice([eight(1400.0, 950.0, 950.0, 400.0)], box) == "1 bridge"
+  expect advice([oval(900.0, 900.0, 202.0, 202.0)], holding([(:large_curve, 5)]))
+    == "3 large curves"
+}
+
+test "there's no list if it's furniture that's in the way" {
+  room = Room { furniture: [Block { left: 800, top: 0, right: 1000, bottom: 1900 }] }
+  expect advice([curve([(300.0, 900.0), (1500.0, 900.0)])], family_box(), room: room) is none
+}
+
+test "several extras read as a sentence" {
+  extras = [
+    Extra { kind: :large_curve, count: 2 },
+    Extra { kind: :switch, count: 2 },
+    Extra { kind: :bridge, count: 1 },
+  ]
+  expect in_words(extras) == "2 large curves, 2 switches and 1 bridge"
+}
