@@ -64,3 +64,11 @@
 .verdict.partial h2 svg { color: light-dark(#a86400, #ffc43d) }
 .verdict p { margin: 0; color: var(--muted-foreground) }
 .verdict .advice { display: flex; flex-wrap: wrap; align-items: center; gap: 0.2rem 0.6rem; color: inherit }
+
+.status-bar { display: flex; flex-wrap: wrap; gap: 0.5rem 1rem; align-items: start; justify-content: space-between }
+.status-bar .verdict { flex: 1 1 22rem }
+.test-run { display: flex; align-items: center; gap: 0.75rem }
+.test-run > div { display: grid; gap: 0.2rem; width: 10.5rem }
+.test-run small { color: var(--muted-foreground); font-variant-numeric: tabular-nums }
+.test-run progress { width: 100%; height: 0.4rem }
+.test-run button { min-width: 9rem }

@@ -2,6 +2,7 @@
 import ./geometry { Point }
 import ./outlines { polyline }
 import ./track_art { Spans, Track }
+import ./train_art { Decks, Engines }
 import ./workshop
 
 // A stroke keeps a point whenever the pointer has moved this many millimeters.
@@ -61,7 +62,10 @@ pub view Floor() {
       <Carpet/>
       for i, path in workshop.paths key i { <path class="stroke" d={polyline(path)}/> }
       <Track laid={workshop.built.layout}/>
+      <Decks/>
+      <Engines on_bridges={false}/>
       <Spans laid={workshop.built.layout}/>
+      <Engines on_bridges={true}/>
       <Gaps/>
       if @gesture is some(held) { <path class="stroke wet" d={polyline(held.path)}/> }
     </svg>

@@ -1,5 +1,6 @@
 // The bar under the floor plan, which says how the search went.
 import icons { Icon }
+import ./depot
 import ./report
 import ./shopping
 import ./workshop
@@ -22,6 +23,35 @@ live mood: Mood = if workshop.is_fitting {
 }
 
 pub view Status() {
+  <div class="status-bar">
+    <Verdict/>
+    if not depot.engines.is_empty() { <TestRun/> }
+  </div>
+}
+
+view TestRun() {
+  live total = depot.track.pieces.size
+
+  <div class="test-run">
+    <div>
+      <small id="tested">
+        "Test run: {depot.pieces_tested} of {@total.with_noun("piece", "pieces")}"
+      </small>
+      <progress aria-labelledby="tested" max={@total} value={depot.pieces_tested}></progress>
+    </div>
+    <button on.click={depot.toggle()}>
+      if depot.is_running {
+        <Icon name={icons.pause}/>
+        "Stop the train"
+      } else {
+        <Icon name={icons.play}/>
+        "Run the train"
+      }
+    </button>
+  </div>
+}
+
+view Verdict() {
   <div class="verdict {@mood.name}" role="status">
     <div class="row">
       <h2>
