@@ -72,3 +72,15 @@
 .test-run small { color: var(--muted-foreground); font-variant-numeric: tabular-nums }
 .test-run progress { width: 100%; height: 0.4rem }
 .test-run button { min-width: 9rem }
+
+.toolbar { display: flex; flex-wrap: wrap; gap: 0.4rem 1rem; align-items: center; justify-content: space-between }
+.toolbar .actions { display: flex; align-items: center; gap: 0.15rem }
+
+.floor.with-rubber { cursor: pointer }
+.with-rubber .stroke { stroke: #fff; stroke-width: 16 }
+
+.furniture rect { stroke-width: 5 }
+.furniture .frame { fill: #44557a; stroke: #2f3c59 }
+.furniture .cushion { fill: #6479a8; stroke: #2f3c59 }
+.furniture .table { fill: #8a5a3c; stroke: #5d3a24 }
+.furniture .inlay { fill: #9d6b49; stroke: #7a4d31 }

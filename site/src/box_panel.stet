@@ -26,12 +26,12 @@ pub view BoxPanel() {
         <Length
           label="Width"
           centimeters={workshop.room.width_cm}
-          on.set={workshop.set_width(value)}
+          on.set={workshop.redraw(it => it.room.width_cm = value)}
         />
         <Length
           label="Depth"
           centimeters={workshop.room.depth_cm}
-          on.set={workshop.set_depth(value)}
+          on.set={workshop.redraw(it => it.room.depth_cm = value)}
         />
       </div>
     </section>

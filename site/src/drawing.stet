@@ -1,17 +1,47 @@
 // All that a person has drawn. The track isn't kept, since the same drawing always gives the same.
 import json { Json }
 import ./geometry { Point }
-import ./room { Room, Spot }
+import ./room { Block, Room, Spot }
+import ./trail { Trail }
 
 const playroom = Room { width_cm: 240, depth_cm: 160 }
 
+// These are in millimeters.
+const tap_size = 40.0
+const rubber_reach = 130.0
+
 pub data Drawing { room: Room = playroom, strokes: List<List<Spot>> = [] }
 pub Drawing is Json
+
+// Whether a gesture stayed where it began.
+pub fn is_tap(path: [Point]) -> Bool { path.all(point => point.distance(path[0]) < tap_size) }
 
 pub fn Drawing.paths(self) -> List<List<Point>> {
   @strokes.map(stroke => stroke.map(spot => spot.point()))
 }
 
+pub fn Drawing.is_blank(self) -> Bool { @strokes.is_empty() and @room.furniture.is_empty() }
+
 pub fn Drawing.add_stroke(edit self, path: [Point]) {
-  @strokes.push(path.map(point => @room.spot(point)))
+  stroke = path.map(point => @room.spot(point))
+  if not is_tap(stroke.map(spot => spot.point())) { @strokes.push(stroke) }
 }
+
+// Adds furniture between two opposite corners, unless it would be a mere sliver.
+pub fn Drawing.add_furniture(edit self, from: Point, to: Point) {
+  block = Block.between(@room.spot(from), @room.spot(to))
+  if min(block.width(), block.depth()) >= tap_size { @room.furniture.push(block) }
+}
+
+// Removes the nearest stroke, or if none is near, the furniture that's on top here.
+pub fn Drawing.rub_out(edit self, at: Point) {
+  distances = @paths().map(path => Trail.along(path)?.distance(at) else F64.infinity())
+  if distances.min() is some(nearest) and nearest <= rubber_reach {
+    _ = @strokes.remove(distances.find(nearest) else return)
+  } else if @room.furniture.find_last_where(block => block.distance(at) == 0.0) is some(index) {
+    _ = @room.furniture.remove(index)
+  }
+}
+
+// The floor keeps its size.
+pub fn Drawing.clear(edit self) { self = Drawing { room: Room { ..@room, furniture: [] } } }

@@ -1,75 +1,57 @@
 // The floor plan, where a person draws and the track appears.
+import ./furniture_art { Furniture }
 import ./geometry { Point }
+import ./hand
 import ./outlines { polyline }
+import ./room { Block }
 import ./track_art { Spans, Track }
 import ./train_art { Decks, Engines }
 import ./workshop
 
-// A stroke keeps a point whenever the pointer has moved this many millimeters.
-const finest_move = 8.0
-
-// A press that's still going on. Any other finger is ignored until it ends.
-data Gesture { pointer: Int, path: List<Point> }
-
-var gesture: Gesture? = none
-
-fn point_of(event: PointerEvent) -> Point {
-  Point {
-    x: event.x / event.width * workshop.room.width(),
-    y: event.y / event.height * workshop.room.depth(),
-  }
-}
-
-fn press(event: PointerEvent) {
-  if event.button == 0 and @gesture is none {
-    @gesture = Gesture { pointer: event.id, path: [point_of(event)] }
-  }
-}
-
-fn drag(event: PointerEvent) {
-  point = point_of(event)
-  if edit @gesture is some(held) and held.pointer == event.id {
-    if held.path[held.path.size - 1].distance(point) >= finest_move { held.path.push(point) }
-  }
-}
-
-fn release(event: PointerEvent) {
-  drag(event)
-  held = @gesture else return
-  if held.pointer != event.id { return }
-  @gesture = none
-  workshop.add_stroke(held.path)
-}
-
-fn abandon(event: PointerEvent) {
-  if @gesture?.pointer == event.id { @gesture = none }
-}
-
 pub view Floor() {
-  live room = workshop.room
+  live plan = workshop.room
 
-  <div class="walls" style.--shape={@room.width() / @room.depth()}>
+  <div class="walls" style.--shape={@plan.width() / @plan.depth()}>
     <svg
-      class="floor"
-      viewBox="0 0 {@room.width()} {@room.depth()}"
+      class="floor with-{hand.tool.name}"
+      viewBox="0 0 {@plan.width()} {@plan.depth()}"
       role="group"
       aria-label="Floor plan"
-      on.pointerdown={press(event)}
-      on.pointermove={drag(event)}
-      on.pointerup={release(event)}
-      on.pointercancel={abandon(event)}
+      on.pointerdown={hand.press(event)}
+      on.pointermove={hand.drag(event)}
+      on.pointerup={hand.release(event)}
+      on.pointercancel={hand.abandon(event)}
     >
       <Carpet/>
-      for i, path in workshop.paths key i { <path class="stroke" d={polyline(path)}/> }
+      for i, block in @plan.furniture key i { <Furniture block={block}/> }
+      if hand.tool != :rubber { <Strokes/> }
       <Track laid={workshop.built.layout}/>
       <Decks/>
       <Engines on_bridges={false}/>
       <Spans laid={workshop.built.layout}/>
       <Engines on_bridges={true}/>
       <Gaps/>
-      if @gesture is some(held) { <path class="stroke wet" d={polyline(held.path)}/> }
+      // Strokes come to the front while they can be rubbed out.
+      if hand.tool == :rubber { <Strokes/> }
+      if hand.gesture is some(held) { <Unfinished path={held.path}/> }
     </svg>
   </div>
+}
+
+view Strokes() {
+  for i, path in workshop.paths key i { <path class="stroke" d={polyline(path)}/> }
+}
+
+// What the gesture will make, if it's let go now.
+view Unfinished(path: [Point]) {
+  match hand.tool {
+    :track => <path class="stroke wet" d={polyline(path)}/>
+    :furniture => {
+      (from, to) = (workshop.room.spot(path[0]), workshop.room.spot(path[path.size - 1]))
+      <g opacity="0.7"><Furniture block={Block.between(from, to)}/></g>
+    }
+    :rubber => {}
+  }
 }
 
 // Marks the two ends of each ring that didn't close.

@@ -1,22 +1,26 @@
 // The page's state: the toy box, the drawing, and the railway that's made of the two.
 import storage
 import worker
+import extra/undo
 import ./drawing { Drawing }
-import ./geometry { Point }
 import ./pieces { Kind }
 import ./planner { Run }
 import ./railway { Railway }
-import ./room { Centimeters }
 import ./shopping { Extra }
 import ./toy_box { Count, Play, family_box }
 
 live saved_box = storage.slot("toy-box", family_box())
-live saved_drawing = storage.slot("drawing", Drawing {})
+
+// If another tab changes the drawing, undoing this one's steps would erase that work.
+var history = undo.History<Drawing>.new(max_steps: 100)
+live saved_drawing = storage.slot("drawing", Drawing {}, on.outside_change: @history.clear())
 
 pub live box = @saved_box.value
 pub live sketch = @saved_drawing.value
 pub live room = @sketch.room
 pub live paths = @sketch.paths()
+pub live can_undo = @history.can_undo()
+pub live can_redo = @history.can_redo()
 
 // This is the latest plan that was finished. It stays on the floor until there's a newer one.
 var runs = List<Run>()
@@ -52,12 +56,25 @@ pub fn add_missing() {
   @saved_box.change(it => shopping.add_extras(edit it, extras))
 }
 
-pub fn add_stroke(path: [Point]) { @saved_drawing.change(it => it.add_stroke(path)) }
-
 pub fn set_count(kind: Kind, count: Count) { @saved_box.change(it => it.counts[kind] = count) }
 
 pub fn set_play(play: Play) { @saved_box.change(it => it.play = play) }
 
-pub fn set_width(width: Centimeters) { @saved_drawing.change(it => it.room.width_cm = width) }
+// Changes the drawing, as one step that can be undone.
+pub fn redraw(change: fn(edit Drawing)) {
+  var changed = copy @sketch
+  change(edit changed)
+  if changed == @sketch { return }
+  @history.record(@sketch)
+  @saved_drawing.set(changed)
+}
 
-pub fn set_depth(depth: Centimeters) { @saved_drawing.change(it => it.room.depth_cm = depth) }
+pub fn step_back() {
+  var earlier = copy @sketch
+  if @history.undo(edit earlier) { @saved_drawing.set(earlier) }
+}
+
+pub fn step_forward() {
+  var later = copy @sketch
+  if @history.redo(edit later) { @saved_drawing.set(later) }
+}

@@ -1,0 +1,94 @@
+import test_tabs { BrowserTab, css, open_tab }
+import ./doodles { curve }
+import ./helpers { circle, draw, settle, start_drawing, straight_line, verdicts }
+
+with test_tabs
+
+const plan = css(".floor")
+
+fn strokes(tab: BrowserTab) -> Int { tab.count(css(".stroke")) }
+
+test "each stroke is one step to undo and redo, and so is Clear" {
+  tab = open_tab("/")
+  expect tab.is_disabled("Undo") and tab.is_disabled("Redo")
+  draw(tab, circle())
+  draw(tab, straight_line())
+  tab.click("Clear")
+  settle()
+  expect strokes(tab) == 0 and tab.count(css(".piece")) == 0 and tab.is_disabled("Clear")
+
+  tab.click("Undo")
+  tab.press("ctrl+z")
+  settle()
+  expect verdicts(tab) == ["Loop closed"]
+  tab.click("Redo")
+  settle()
+  expect verdicts(tab) == ["Loop closed", "Line laid"]
+}
+
+test "a tap draws nothing, and Escape or another tool drops a stroke that's under way" {
+  tab = open_tab("/")
+  draw(tab, straight_line())
+  draw(tab, [Point { x: 300.0, y: 300.0 }])
+  for key in ["escape", "f"] {
+    start_drawing(tab, curve([(300.0, 300.0), (900.0, 600.0)]))
+    expect strokes(tab) == 2
+    tab.press(key)
+    tab.pointer_up()
+    expect strokes(tab) == 1 and tab.count(css(".furniture")) == 0
+  }
+}
+
+test "a second finger doesn't join in, and a touch that's interrupted leaves nothing" {
+  tab = open_tab("/")
+  tab.finger_down(plan, 500.0, 800.0)
+  tab.finger_down(plan, 500.0, 200.0, finger: 2)
+  tab.finger_move(plan, 900.0, 200.0, finger: 2)
+  tab.finger_up(finger: 2)
+  tab.finger_move(plan, 1580.0, 800.0)
+  tab.finger_up()
+  settle()
+  expect verdicts(tab) == ["Line laid"] and tab.count(css(".piece")) == 5
+
+  tab.finger_down(plan, 500.0, 200.0)
+  tab.finger_move(plan, 1500.0, 200.0)
+  tab.cancel_touch()
+  expect strokes(tab) == 1
+}
+
+test "a stroke that leaves the floor is kept at the wall" {
+  tab = open_tab("/")
+  draw(tab, curve([(1500.0, 800.0), (2500.0, 800.0)]))
+  expect verdicts(tab) == ["Line laid"]
+  expect (tab.attribute(css(".stroke"), "d") else "").contains("L 2400.0 ")
+}
+
+test "furniture gets in the track's way until it's rubbed out" {
+  tab = open_tab("/")
+  draw(tab, straight_line())
+  tab.click("Furniture")
+  draw(tab, curve([(1200.0, 1590.0), (1000.0, 800.0)]))
+  expect verdicts(tab) == ["Line stops short"]
+
+  tab.click("Rub out")
+  draw(tab, [Point { x: 1100.0, y: 900.0 }])
+  expect verdicts(tab) == ["Line laid"] and tab.count(css(".furniture")) == 0
+}
+
+test "rubbing out takes the nearest stroke, and nothing from bare floor" {
+  tab = open_tab("/")
+  draw(tab, circle())
+  draw(tab, straight_line())
+  tab.press("r")
+  draw(tab, [Point { x: 2000.0, y: 300.0 }])
+  expect strokes(tab) == 2
+  draw(tab, [Point { x: 900.0, y: 1120.0 }])
+  expect verdicts(tab) == ["Line laid"]
+}
+
+test "another tab's drawing shows here, and can't be undone from here" {
+  (here, there) = (open_tab("/"), open_tab("/"))
+  draw(here, straight_line())
+  draw(there, circle())
+  expect verdicts(here) == ["Loop closed", "Line laid"] and here.is_disabled("Undo")
+}

@@ -1,0 +1,72 @@
+// The buttons above the floor plan, and their keys.
+import icons { Icon }
+import widgets/shortcuts { Command }
+import ./hand { Tool }
+import ./workshop
+
+type Order = pick_up(Tool) | cancel | undo | redo
+
+const commands: List<Command<Order>> = [
+  Command { id: Order.cancel, label: "Cancel the stroke", keys: "escape" },
+  Command { id: Order.undo, label: "Undo", keys: "mod+z" },
+  Command { id: Order.redo, label: "Redo", keys: "mod+shift+z" },
+] + Tool.all.map(tool => Command { id: Order.pick_up(tool), label: tool.label, keys: tool.keys })
+
+var listener = shortcuts.Listener()
+
+pub fn press_key(event: KeyEvent) {
+  order = @listener.press(event, commands) else return
+  match order {
+    :pick_up(tool) => hand.pick_up(tool)
+    :cancel => hand.cancel()
+    :undo => workshop.step_back()
+    :redo => workshop.step_forward()
+  }
+}
+
+pub view Toolbar() {
+  <div class="toolbar">
+    <div class="segmented" role="group" aria-label="Tool">
+      for tool in Tool.all {
+        <button
+          aria-pressed={tool == hand.tool}
+          aria-keyshortcuts={tool.keys}
+          on.click={hand.pick_up(tool)}
+        >
+          match tool {
+            :track => <Icon name={icons.pencil}/>
+            :furniture => <Icon name={icons.sofa}/>
+            :rubber => <Icon name={icons.eraser}/>
+          }
+          {tool.label}
+        </button>
+      }
+    </div>
+    <div class="actions">
+      <button
+        class="ghost icon"
+        aria-label="Undo"
+        disabled={not workshop.can_undo}
+        on.click={workshop.step_back()}
+      >
+        <Icon name={icons.undo_2}/>
+      </button>
+      <button
+        class="ghost icon"
+        aria-label="Redo"
+        disabled={not workshop.can_redo}
+        on.click={workshop.step_forward()}
+      >
+        <Icon name={icons.redo_2}/>
+      </button>
+      <button
+        class="ghost"
+        disabled={workshop.sketch.is_blank()}
+        on.click={workshop.redraw(it => it.clear())}
+      >
+        <Icon name={icons.trash_2}/>
+        "Clear"
+      </button>
+    </div>
+  </div>
+}
