@@ -84,3 +84,10 @@
 .furniture .cushion { fill: #6479a8; stroke: #2f3c59 }
 .furniture .table { fill: #8a5a3c; stroke: #5d3a24 }
 .furniture .inlay { fill: #9d6b49; stroke: #7a4d31 }
+
+.dead-end { cursor: pointer; outline: none; fill: transparent; stroke: #fff; stroke-width: 7; stroke-linecap: round }
+.dead-end circle { stroke-width: 5; stroke-dasharray: 10 15 }
+.dead-end.turntable { stroke: none }
+.dead-end.no_space, .dead-end.none_left { opacity: 0.4 }
+.dead-end:hover { fill: rgb(255 255 255 / 0.22) }
+.dead-end:focus-visible circle { stroke: #ffc43d; stroke-width: 10; stroke-dasharray: none }

@@ -1,3 +1,4 @@
+import widgets/toasts
 import ./box_panel { BoxPanel }
 import ./floor { Floor }
 import ./status { Status }
@@ -14,5 +15,6 @@ view Page() {
       </div>
       <BoxPanel/>
     </main>
+    <toasts.ToastList/>
   </div>
 }

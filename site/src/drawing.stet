@@ -1,6 +1,7 @@
 // All that a person has drawn. The track isn't kept, since the same drawing always gives the same.
 import json { Json }
 import ./geometry { Point }
+import ./railway { DeadEnd, turntable_reach }
 import ./room { Block, Room, Spot }
 import ./trail { Trail }
 
@@ -10,7 +11,13 @@ const playroom = Room { width_cm: 240, depth_cm: 160 }
 const tap_size = 40.0
 const rubber_reach = 130.0
 
-pub data Drawing { room: Room = playroom, strokes: List<List<Spot>> = [] }
+pub data Drawing {
+  room: Room = playroom,
+  strokes: List<List<Spot>> = [],
+  // The dead ends at which a turntable has been asked for.
+  turntables: List<Spot> = [],
+}
+
 pub Drawing is Json
 
 // Whether a gesture stayed where it began.
@@ -37,10 +44,21 @@ pub fn Drawing.add_furniture(edit self, from: Point, to: Point) {
 pub fn Drawing.rub_out(edit self, at: Point) {
   distances = @paths().map(path => Trail.along(path)?.distance(at) else F64.infinity())
   if distances.min() is some(nearest) and nearest <= rubber_reach {
-    _ = @strokes.remove(distances.find(nearest) else return)
+    stroke = @strokes.remove(distances.find(nearest) else return)
+    @turntables.retain(wish => {
+      [stroke[0], stroke[stroke.size - 1]].all(
+        end => end.point().distance(wish.point()) > turntable_reach
+      )
+    })
   } else if @room.furniture.find_last_where(block => block.distance(at) == 0.0) is some(index) {
     _ = @room.furniture.remove(index)
   }
+}
+
+// Takes away a dead end's turntable, or asks for one.
+pub fn Drawing.toggle_turntable(edit self, end: DeadEnd) {
+  for _, index in reverse end.wishes { _ = @turntables.remove(index) }
+  if end.berth != :turntable { @turntables.push(@room.spot(end.pose.at)) }
 }
 
 // The floor keeps its size.

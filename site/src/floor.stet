@@ -2,7 +2,7 @@
 import ./furniture_art { Furniture }
 import ./geometry { Point }
 import ./hand
-import ./outlines { polyline }
+import ./outlines { polyline, xy }
 import ./room { Block }
 import ./track_art { Spans, Track }
 import ./train_art { Decks, Engines }
@@ -31,6 +31,7 @@ pub view Floor() {
       <Spans laid={workshop.built.layout}/>
       <Engines on_bridges={true}/>
       <Gaps/>
+      <DeadEnds/>
       // Strokes come to the front while they can be rubbed out.
       if hand.tool == :rubber { <Strokes/> }
       if hand.gesture is some(held) { <Unfinished path={held.path}/> }
@@ -51,6 +52,29 @@ view Unfinished(path: [Point]) {
       <g opacity="0.7"><Furniture block={Block.between(from, to)}/></g>
     }
     :rubber => {}
+  }
+}
+
+// The floor hears the taps on these, so that a stroke can also carry on from a dead end.
+view DeadEnds() {
+  for i, end in workshop.built.dead_ends key i {
+    <g
+      class="dead-end {end.berth.name}"
+      transform="translate({xy(end.center())})"
+      role="button"
+      tabindex="0"
+      aria-label="Turntable at dead end {i + 1}"
+      aria-pressed={end.berth == :turntable}
+      on.keydown.enter={hand.toggle_turntable(end)}
+      on.keydown.space.prevent={hand.toggle_turntable(end)}
+    >
+      if end.berth == :turntable {
+        <circle r="85"/>
+      } else {
+        <circle r="48"/>
+        <path d="M -20 0 H 20 M 0 -20 V 20"/>
+      }
+    </g>
   }
 }
 

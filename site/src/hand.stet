@@ -1,10 +1,16 @@
 // The tool that a person is holding, and the gesture that they're making with it.
 import widgets/shortcuts { Keys }
+import widgets/toasts
+import ./drawing
 import ./geometry { Point }
+import ./railway { DeadEnd }
 import ./workshop
 
 // A stroke keeps a point whenever the pointer has moved this many millimeters.
 const finest_move = 8.0
+
+// A tap this near to a turntable's place counts as a tap on it.
+const finger_reach = 110.0
 
 pub table Tool | label: Str  | keys: Keys {
   track        | "Draw"      | "d"
@@ -46,9 +52,31 @@ pub fn release(event: PointerEvent) {
   @gesture = none
   (from, to) = (held.path[0], point_of(event))
   match @tool {
+    :track if drawing.is_tap(held.path) => if dead_end_at(to) is some(end) { toggle_turntable(end) }
     :track => workshop.redraw(it => it.add_stroke(held.path))
     :furniture => workshop.redraw(it => it.add_furniture(from, to))
-    :rubber => workshop.redraw(it => it.rub_out(to))
+    :rubber => rub_out(to)
+  }
+}
+
+fn rub_out(at: Point) {
+  if dead_end_at(at) is some(end) and end.berth == :turntable {
+    toggle_turntable(end)
+  } else {
+    workshop.redraw(it => it.rub_out(at))
+  }
+}
+
+fn dead_end_at(point: Point) -> DeadEnd? {
+  nearest = try workshop.built.dead_ends.min_by(end => end.center().distance(point))
+  if nearest.center().distance(point) <= finger_reach { nearest } else { none }
+}
+
+pub fn toggle_turntable(end: DeadEnd) {
+  match end.berth {
+    :free | :turntable => workshop.redraw(it => it.toggle_turntable(end))
+    :no_space => toasts.show("There isn't room for a turntable there.")
+    :none_left => toasts.show("There's no turntable left in your box.")
   }
 }
 

@@ -1,6 +1,8 @@
 import test_tabs { BrowserTab, css, open_tab }
 import ./doodles { curve }
-import ./helpers { circle, draw, settle, start_drawing, straight_line, verdicts }
+import ./helpers {
+  circle, draw, pieces_shown, set_count, settle, start_drawing, straight_line, verdicts,
+}
 
 with test_tabs
 
@@ -91,4 +93,50 @@ test "another tab's drawing shows here, and can't be undone from here" {
   draw(here, straight_line())
   draw(there, circle())
   expect verdicts(here) == ["Loop closed", "Line laid"] and here.is_disabled("Undo")
+}
+
+// These are the middles of the turntables that `straight_line` could have.
+const left_end = Point { x: 415.0, y: 1400.0 }
+const right_end = Point { x: 1665.0, y: 1400.0 }
+
+test "a tap at a dead end adds a turntable or takes it away, and the box's one isn't used twice" {
+  tab = open_tab("/")
+  draw(tab, straight_line())
+  draw(tab, [right_end])
+  expect pieces_shown(tab, "turntable") == 1
+  expect tab.attribute("Turntable at dead end 2", "aria-pressed") == "true"
+
+  draw(tab, [left_end])
+  expect tab.is_visible("There's no turntable left in your box.")
+  draw(tab, [right_end])
+  expect pieces_shown(tab, "turntable") == 0
+
+  tab.press_in("Turntable at dead end 1", "enter")
+  tab.reload()
+  settle()
+  expect tab.attribute("Turntable at dead end 1", "aria-pressed") == "true"
+  set_count(tab, "turntables", 0)
+  expect pieces_shown(tab, "turntable") == 0
+}
+
+test "a turntable can be rubbed out by itself, and goes with its line" {
+  tab = open_tab("/")
+  draw(tab, straight_line())
+  draw(tab, [right_end])
+  tab.click("Rub out")
+  draw(tab, [right_end])
+  expect pieces_shown(tab, "turntable") == 0 and strokes(tab) == 1
+
+  tab.click("Undo")
+  draw(tab, [Point { x: 1000.0, y: 1400.0 }])
+  tab.click("Draw")
+  draw(tab, straight_line())
+  expect pieces_shown(tab, "turntable") == 0 and strokes(tab) == 1
+}
+
+test "a stroke that starts at a dead end carries the line on" {
+  tab = open_tab("/")
+  draw(tab, straight_line())
+  draw(tab, curve([(1640.0, 1400.0), (2000.0, 1400.0), (2000.0, 800.0)]))
+  expect verdicts(tab) == ["Line laid"] and tab.count(css(".piece")) > 8
 }

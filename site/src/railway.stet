@@ -8,7 +8,7 @@ import ./room { Room }
 import ./toy_box { ToyBox }
 
 // A turntable stays with its dead end, if a new fit moves that by no more than this.
-const turntable_reach = 250.0
+pub const turntable_reach = 250.0
 
 // A loop is closed, a link is linked, and a line that has a dead end is just laid.
 pub type Outcome = closed | linked | laid | unfinished | lacks_switch
@@ -22,6 +22,9 @@ pub type Berth = turntable | free | no_space | none_left
 
 // `wishes` are the indexes of the requests for a turntable that belong to this dead end.
 pub data DeadEnd { pose: Pose, berth: Berth, wishes: List<Size> }
+
+// Where the middle of its turntable is, or would be.
+pub fn DeadEnd.center(self) -> Point { turntable_at(@pose).middle().at }
 
 fn is_earned(stretch: Stretch, layout: Layout) -> Bool {
   last = Size.of(stretch.first + Int(stretch.size) - 1)
@@ -128,7 +131,7 @@ fn lay_turntables(edit layout: Layout, tips: [Tip], room: Room, wishes: [Point])
   dead_ends
 }
 
-pub fn turntable_at(start: Pose) -> Piece { Piece { shape: Shape { kind: :turntable }, start } }
+fn turntable_at(start: Pose) -> Piece { Piece { shape: Shape { kind: :turntable }, start } }
 
 // Each wish goes to the dead end that's nearest to it.
 fn wishes_for(end: Pose, ends: [Pose], wishes: [Point]) -> List<Size> {

@@ -73,6 +73,9 @@ view Verdict() {
       }
     </p>
     if @mood == :partial { <Advice/> }
+    if @mood == :ready and workshop.built.dead_ends.any(end => end.berth == :free) {
+      <p>"Press the + at a dead end to give it a turntable."</p>
+    }
   </div>
 }
 

@@ -29,7 +29,7 @@ pub var is_fitting = false
 // The pieces that would finish the drawing, if the box can't and some have been found.
 pub var missing: List<Extra>? = none
 
-pub live built = Railway(@runs, @box, @room, [])
+pub live built = Railway(@runs, @box, @room, @sketch.turntables.map(spot => spot.point()))
 
 task fit_track {
   restart on @paths, @room, @box
