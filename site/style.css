@@ -91,3 +91,6 @@
 .dead-end.no_space, .dead-end.none_left { opacity: 0.4 }
 .dead-end:hover { fill: rgb(255 255 255 / 0.22) }
 .dead-end:focus-visible circle { stroke: #ffc43d; stroke-width: 10; stroke-dasharray: none }
+
+.toolbar .hint { flex: 1 1 12rem; margin: 0; color: var(--muted-foreground) }
+.fading { opacity: 0.15; transition: opacity 200ms }

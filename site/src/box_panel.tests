@@ -1,10 +1,10 @@
-import test_tabs { css, open_tab }
-import ./helpers { circle, draw, pieces_shown, settle, straight_line }
+import test_tabs { css }
+import ./helpers { open_bare_floor, circle, draw, pieces_shown, settle, straight_line }
 
 with test_tabs
 
 test "the box says how many of each kind are on the floor" {
-  tab = open_tab("/")
+  tab = open_bare_floor()
   draw(tab, circle())
   draw(tab, straight_line())
   expect tab.texts(css(".used")) == [5, 0, 0, 0, 8, 0, 0, 0, 0].map(count => "{count} used")
@@ -12,7 +12,7 @@ test "the box says how many of each kind are on the floor" {
 }
 
 test "a piece that's taken out of the box leaves the floor at once, before any new search" {
-  tab = open_tab("/")
+  tab = open_bare_floor()
   draw(tab, straight_line())
   tab.type("Number of long straights", "5")
   tab.press("enter")
@@ -26,7 +26,7 @@ test "a piece that's taken out of the box leaves the floor at once, before any n
 }
 
 test "a count that makes no sense is refused, and the box is remembered" {
-  tab = open_tab("/")
+  tab = open_bare_floor()
   tab.click("More switches")
   tab.click("Well worn")
   for wrong in ["-1", "201", "2.5", "lots", ""] {
@@ -41,13 +41,13 @@ test "a count that makes no sense is refused, and the box is remembered" {
 }
 
 test "a count can't go below zero" {
-  tab = open_tab("/")
+  tab = open_bare_floor()
   tab.click("Fewer bridges")
   expect tab.value("Number of bridges") == "0" and tab.is_disabled("Fewer bridges")
 }
 
 test "the floor takes the size that's entered, within its limits" {
-  tab = open_tab("/")
+  tab = open_bare_floor()
   tab.type("Width (cm)", "400")
   tab.type("Depth (cm)", "20")
   tab.press("enter")

@@ -1,6 +1,6 @@
-import test_tabs { BrowserTab, css, open_blank_tab, open_tab, wait }
+import test_tabs { BrowserTab, css, open_blank_tab, wait }
 import ./geometry { Point }
-import ./helpers { circle, draw, set_count, straight_line }
+import ./helpers { open_bare_floor, circle, draw, set_count, straight_line }
 
 with test_tabs
 
@@ -15,7 +15,7 @@ fn engine_at(tab: BrowserTab) -> Point {
 }
 
 test "the engine runs on the track until it has tested every piece" {
-  tab = open_tab("/")
+  tab = open_bare_floor()
   expect tab.count(css(".engine")) == 0 and not tab.is_visible("Stop the train")
   draw(tab, circle())
   expect tab.texts(css("#tested")) == ["Test run: 0 of 8 pieces"]
@@ -29,7 +29,7 @@ test "the engine runs on the track until it has tested every piece" {
 }
 
 test "a train that's stopped stays put, and goes on from there" {
-  tab = open_tab("/")
+  tab = open_bare_floor()
   draw(tab, straight_line())
   tab.click("Stop the train")
   stopped = engine_at(tab)
@@ -41,7 +41,7 @@ test "a train that's stopped stays put, and goes on from there" {
 }
 
 test "separate railways get an engine each, and a new fit starts a new test run" {
-  tab = open_tab("/")
+  tab = open_bare_floor()
   draw(tab, circle())
   draw(tab, straight_line())
   expect tab.count(css(".engine")) == 2

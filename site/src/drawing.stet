@@ -16,6 +16,8 @@ pub data Drawing {
   strokes: List<List<Spot>> = [],
   // The dead ends at which a turntable has been asked for.
   turntables: List<Spot> = [],
+  // The example that greets a newcomer makes way for the first thing that they draw.
+  is_welcome: Bool = false,
 }
 
 pub Drawing is Json
@@ -31,13 +33,17 @@ pub fn Drawing.is_blank(self) -> Bool { @strokes.is_empty() and @room.furniture.
 
 pub fn Drawing.add_stroke(edit self, path: [Point]) {
   stroke = path.map(point => @room.spot(point))
-  if not is_tap(stroke.map(spot => spot.point())) { @strokes.push(stroke) }
+  if is_tap(stroke.map(spot => spot.point())) { return }
+  if @is_welcome { @clear() }
+  @strokes.push(stroke)
 }
 
 // Adds furniture between two opposite corners, unless it would be a mere sliver.
 pub fn Drawing.add_furniture(edit self, from: Point, to: Point) {
   block = Block.between(@room.spot(from), @room.spot(to))
-  if min(block.width(), block.depth()) >= tap_size { @room.furniture.push(block) }
+  if min(block.width(), block.depth()) < tap_size { return }
+  if @is_welcome { @clear() }
+  @room.furniture.push(block)
 }
 
 // Removes the nearest stroke, or if none is near, the furniture that's on top here.

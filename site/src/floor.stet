@@ -23,20 +23,25 @@ pub view Floor() {
       on.pointercancel={hand.abandon(event)}
     >
       <Carpet/>
-      for i, block in @plan.furniture key i { <Furniture block={block}/> }
-      if hand.tool != :rubber { <Strokes/> }
-      <Track laid={workshop.built.layout}/>
-      <Decks/>
-      <Engines on_bridges={false}/>
-      <Spans laid={workshop.built.layout}/>
-      <Engines on_bridges={true}/>
-      <Gaps/>
-      <DeadEnds/>
-      // Strokes come to the front while they can be rubbed out.
-      if hand.tool == :rubber { <Strokes/> }
+      <g class.fading={workshop.sketch.is_welcome and hand.is_marking}><Contents/></g>
       if hand.gesture is some(held) { <Unfinished path={held.path}/> }
     </svg>
   </div>
+}
+
+view Contents() {
+  for i, block in workshop.room.furniture key i { <Furniture block={block}/> }
+  if hand.tool != :rubber { <Strokes/> }
+  <Track laid={workshop.built.layout}/>
+  <Decks/>
+  <Engines on_bridges={false}/>
+  <Spans laid={workshop.built.layout}/>
+  <Engines on_bridges={true}/>
+  <Gaps/>
+  <DeadEnds/>
+
+  // Strokes come to the front while they can be rubbed out.
+  if hand.tool == :rubber { <Strokes/> }
 }
 
 view Strokes() {

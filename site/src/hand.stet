@@ -24,6 +24,9 @@ pub data Gesture { pointer: Int, path: List<Point> }
 pub var tool = Tool.track
 pub var gesture: Gesture? = none
 
+// Whether the gesture will add something to the drawing.
+pub live is_marking = @tool != :rubber and @gesture is some(held) and not drawing.is_tap(held.path)
+
 fn point_of(event: PointerEvent) -> Point {
   Point {
     x: event.x / event.width * workshop.room.width(),

@@ -1,7 +1,8 @@
 import test_tabs { BrowserTab, css, open_tab }
 import ./doodles { curve }
 import ./helpers {
-  circle, draw, pieces_shown, set_count, settle, start_drawing, straight_line, verdicts,
+  open_bare_floor, circle, draw, pieces_shown, set_count, settle, start_drawing, straight_line,
+  verdicts,
 }
 
 with test_tabs
@@ -11,7 +12,7 @@ const plan = css(".floor")
 fn strokes(tab: BrowserTab) -> Int { tab.count(css(".stroke")) }
 
 test "each stroke is one step to undo and redo, and so is Clear" {
-  tab = open_tab("/")
+  tab = open_bare_floor()
   expect tab.is_disabled("Undo") and tab.is_disabled("Redo")
   draw(tab, circle())
   draw(tab, straight_line())
@@ -29,7 +30,7 @@ test "each stroke is one step to undo and redo, and so is Clear" {
 }
 
 test "a tap draws nothing, and Escape or another tool drops a stroke that's under way" {
-  tab = open_tab("/")
+  tab = open_bare_floor()
   draw(tab, straight_line())
   draw(tab, [Point { x: 300.0, y: 300.0 }])
   for key in ["escape", "f"] {
@@ -42,7 +43,7 @@ test "a tap draws nothing, and Escape or another tool drops a stroke that's unde
 }
 
 test "a second finger doesn't join in, and a touch that's interrupted leaves nothing" {
-  tab = open_tab("/")
+  tab = open_bare_floor()
   tab.finger_down(plan, 500.0, 800.0)
   tab.finger_down(plan, 500.0, 200.0, finger: 2)
   tab.finger_move(plan, 900.0, 200.0, finger: 2)
@@ -59,14 +60,14 @@ test "a second finger doesn't join in, and a touch that's interrupted leaves not
 }
 
 test "a stroke that leaves the floor is kept at the wall" {
-  tab = open_tab("/")
+  tab = open_bare_floor()
   draw(tab, curve([(1500.0, 800.0), (2500.0, 800.0)]))
   expect verdicts(tab) == ["Line laid"]
   expect (tab.attribute(css(".stroke"), "d") else "").contains("L 2400.0 ")
 }
 
 test "furniture gets in the track's way until it's rubbed out" {
-  tab = open_tab("/")
+  tab = open_bare_floor()
   draw(tab, straight_line())
   tab.click("Furniture")
   draw(tab, curve([(1200.0, 1590.0), (1000.0, 800.0)]))
@@ -78,7 +79,7 @@ test "furniture gets in the track's way until it's rubbed out" {
 }
 
 test "rubbing out takes the nearest stroke, and nothing from bare floor" {
-  tab = open_tab("/")
+  tab = open_bare_floor()
   draw(tab, circle())
   draw(tab, straight_line())
   tab.press("r")
@@ -89,7 +90,7 @@ test "rubbing out takes the nearest stroke, and nothing from bare floor" {
 }
 
 test "another tab's drawing shows here, and can't be undone from here" {
-  (here, there) = (open_tab("/"), open_tab("/"))
+  (here, there) = (open_bare_floor(), open_tab("/"))
   draw(here, straight_line())
   draw(there, circle())
   expect verdicts(here) == ["Loop closed", "Line laid"] and here.is_disabled("Undo")
@@ -100,7 +101,7 @@ const left_end = Point { x: 415.0, y: 1400.0 }
 const right_end = Point { x: 1665.0, y: 1400.0 }
 
 test "a tap at a dead end adds a turntable or takes it away, and the box's one isn't used twice" {
-  tab = open_tab("/")
+  tab = open_bare_floor()
   draw(tab, straight_line())
   draw(tab, [right_end])
   expect pieces_shown(tab, "turntable") == 1
@@ -120,7 +121,7 @@ test "a tap at a dead end adds a turntable or takes it away, and the box's one i
 }
 
 test "a turntable can be rubbed out by itself, and goes with its line" {
-  tab = open_tab("/")
+  tab = open_bare_floor()
   draw(tab, straight_line())
   draw(tab, [right_end])
   tab.click("Rub out")
@@ -135,7 +136,7 @@ test "a turntable can be rubbed out by itself, and goes with its line" {
 }
 
 test "a stroke that starts at a dead end carries the line on" {
-  tab = open_tab("/")
+  tab = open_bare_floor()
   draw(tab, straight_line())
   draw(tab, curve([(1640.0, 1400.0), (2000.0, 1400.0), (2000.0, 800.0)]))
   expect verdicts(tab) == ["Line laid"] and tab.count(css(".piece")) > 8

@@ -1,7 +1,15 @@
 // Steps and questions that the page tests share.
-import test_tabs { BrowserTab, css, wait }
+import test_tabs { BrowserTab, css, open_tab, wait }
 import ./doodles
 import ./geometry { Point }
+
+// Opens the page, and clears away the example.
+pub fn open_bare_floor() -> BrowserTab {
+  tab = open_tab("/")
+  tab.click("Clear")
+  tab.reload()
+  tab
+}
 
 pub fn point_to(tab: BrowserTab, point: Point) { tab.point_at(css(".floor"), point.x, point.y) }
 

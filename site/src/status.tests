@@ -1,13 +1,13 @@
-import test_tabs { BrowserTab, css, open_tab }
+import test_tabs { BrowserTab, css }
 import ./doodles { curve, oval }
 import ./helpers {
-  circle, draw, headline, pieces_shown, set_count, settle, straight_line, verdicts,
+  open_bare_floor, circle, draw, headline, pieces_shown, set_count, settle, straight_line, verdicts,
 }
 
 with test_tabs
 
 test "the status names each line, and adds up the track" {
-  tab = open_tab("/")
+  tab = open_bare_floor()
   expect headline(tab) == "Scribble a railway"
   draw(tab, circle())
   draw(tab, straight_line())
@@ -19,7 +19,7 @@ test "the status names each line, and adds up the track" {
 }
 
 test "side strokes become switches" {
-  tab = open_tab("/")
+  tab = open_bare_floor()
   draw(tab, oval(1100.0, 900.0, 600.0, 400.0))
   draw(tab, curve([(1100.0, 500.0), (1500.0, 250.0), (1900.0, 200.0)]))
   draw(tab, curve([(1100.0, 1300.0), (700.0, 1480.0), (300.0, 1480.0)]))
@@ -38,7 +38,7 @@ fn keep_only_large_curves(tab: BrowserTab, count: Int) {
 }
 
 test "a loop that can't close stays on the floor, with its gap measured and marked" {
-  tab = open_tab("/")
+  tab = open_bare_floor()
   keep_only_large_curves(tab, 6)
   draw(tab, circle())
 
@@ -51,7 +51,7 @@ test "a loop that can't close stays on the floor, with its gap measured and mark
 }
 
 test "the page says which pieces would finish a loop, and they do" {
-  tab = open_tab("/")
+  tab = open_bare_floor()
   keep_only_large_curves(tab, 5)
   draw(tab, circle())
   expect tab.texts(css("#advice")) == ["It would fit if you added 3 large curves."]

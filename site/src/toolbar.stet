@@ -1,6 +1,8 @@
 // The buttons above the floor plan, and their keys.
 import icons { Icon }
+import widgets/menus
 import widgets/shortcuts { Command }
+import ./examples { Example }
 import ./hand { Tool }
 import ./workshop
 
@@ -24,6 +26,14 @@ pub fn press_key(event: KeyEvent) {
   }
 }
 
+live hint: Str = match hand.tool {
+  :track if workshop.sketch.is_welcome => "Draw anywhere to replace this example."
+  :track if workshop.paths.is_empty() => "Draw a line or a loop on the floor."
+  :track => "Start on the track to add a branch."
+  :furniture => "Drag out a box for the track to avoid."
+  :rubber => "Press a stroke or a piece of furniture."
+}
+
 pub view Toolbar() {
   <div class="toolbar">
     <div class="segmented" role="group" aria-label="Tool">
@@ -42,7 +52,9 @@ pub view Toolbar() {
         </button>
       }
     </div>
+    <p class="hint">{@hint}</p>
     <div class="actions">
+      <Examples/>
       <button
         class="ghost icon"
         aria-label="Undo"
@@ -69,4 +81,18 @@ pub view Toolbar() {
       </button>
     </div>
   </div>
+}
+
+view Examples() {
+  <menus.Menu class="ghost">
+    view label() {
+      "Examples"
+      <Icon name={icons.chevron_down}/>
+    }
+    for example in Example.all {
+      <menus.MenuItem on.click={workshop.redraw(it => it = example.drawing())}>
+        {example.label}
+      </menus.MenuItem>
+    }
+  </menus.Menu>
 }

@@ -3,17 +3,22 @@ import storage
 import worker
 import extra/undo
 import ./drawing { Drawing }
+import ./examples { Example }
 import ./pieces { Kind }
 import ./planner { Run }
 import ./railway { Railway }
 import ./shopping { Extra }
 import ./toy_box { Count, Play, family_box }
 
+fn welcome() -> Drawing {
+  Drawing { ..Example.living_room.drawing(), is_welcome: true }
+}
+
 live saved_box = storage.slot("toy-box", family_box())
 
 // If another tab changes the drawing, undoing this one's steps would erase that work.
 var history = undo.History<Drawing>.new(max_steps: 100)
-live saved_drawing = storage.slot("drawing", Drawing {}, on.outside_change: @history.clear())
+live saved_drawing = storage.slot("drawing", welcome(), on.outside_change: @history.clear())
 
 pub live box = @saved_box.value
 pub live sketch = @saved_drawing.value

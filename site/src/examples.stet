@@ -1,0 +1,55 @@
+// Drawings to start from. The usual toy box can build every one.
+import ./doodles { curve, eight }
+import ./drawing { Drawing }
+import ./geometry { Point }
+
+pub table Example | label: Str {
+  living_room     | "Round the coffee table"
+  figure_of_eight | "Figure of eight"
+  passing_loop    | "Station with a passing loop"
+  there_and_back  | "There and back again"
+}
+
+pub fn Example.drawing(self) -> Drawing {
+  var made = Drawing {}
+  for stroke in @strokes() { made.add_stroke(stroke) }
+  if self == :living_room {
+    made.add_furniture(Point { x: 0.0, y: 0.0 }, Point { x: 900.0, y: 330.0 })
+    made.add_furniture(Point { x: 430.0, y: 800.0 }, Point { x: 790.0, y: 1100.0 })
+  }
+
+  if @turntable() is some(at) { made.turntables.push(made.room.spot(at)) }
+  made
+}
+
+fn Example.strokes(self) -> List<List<Point>> {
+  match self {
+    :living_room => [
+      curve([
+        (600.0, 520.0), (1000.0, 520.0), (1750.0, 1330.0), (2200.0, 1330.0), (2200.0, 620.0),
+        (1750.0, 620.0), (1000.0, 1400.0), (180.0, 1400.0), (180.0, 520.0), (600.0, 520.0),
+      ]),
+      curve([(2180.0, 830.0), (2200.0, 250.0), (1550.0, 230.0)]),
+    ]
+    :figure_of_eight => [eight(1200.0, 800.0, 900.0, 460.0)]
+    :passing_loop => [
+      curve([
+        (1200.0, 300.0), (2100.0, 300.0), (2100.0, 700.0), (2100.0, 1100.0), (1700.0, 1100.0),
+        (700.0, 1100.0), (300.0, 1100.0), (300.0, 700.0), (300.0, 300.0), (1200.0, 300.0),
+      ]),
+      curve([(650.0, 1100.0), (900.0, 1350.0), (1500.0, 1350.0), (1750.0, 1100.0)]),
+    ]
+    :there_and_back => [
+      curve([
+        (350.0, 1300.0), (900.0, 1300.0), (1500.0, 1300.0), (2200.0, 1300.0), (2200.0, 300.0),
+        (1300.0, 300.0), (1400.0, 900.0), (950.0, 1300.0),
+      ]),
+    ]
+  }
+}
+
+table Example.turntable(self) -> Point? {
+  :living_room    => Point { x: 1550.0, y: 230.0 }
+  :there_and_back => Point { x: 350.0, y: 1300.0 }
+  else            => none
+}
