@@ -1,0 +1,68 @@
+import ./examples { Example }
+import ./pieces { Shape, Side, Way, chain }
+import ./planner { Run, plan }
+import ./room { Room }
+import ./toy_box { family_box }
+
+fn lines_of(chapter: Chapter) -> List<Text> {
+  [chapter.title, chapter.opening]
+    + chapter.steps.map(step => "{step.numbers()}: {step.text}")
+    + [chapter.closing]
+}
+
+test "an oval with a siding and a turntable is described piece by piece" {
+  half = List.filled(4, Shape { kind: :large_curve, side: :right })
+  shapes = [Shape { kind: :switch, side: :left }] + half + [Shape { kind: :medium_straight }] + half
+  ring = chain(Pose { at: Point { x: 1200.0, y: 700.0 } }, shapes)
+  spare = ring[0].end(:spare) else panic("it's a switch")
+  siding = chain(spare, [Shape { kind: :small_curve, side: :right }, Shape { kind: :small_curve }])
+  runs = [
+    Run { role: :ring, pieces: ring, is_whole: true },
+    Run { role: :branch, pieces: siding, is_whole: true },
+  ]
+
+  chapters = chapters_for(Railway(runs, family_box(), Room {}, [Point { x: 1500.0, y: 570.0 }]))
+  expect chapters.flat_map(lines_of).filter(line => line != "") == [
+    "Loop",
+    "Start 120 cm from the left wall and 70 cm from the top one, heading right.",
+    "1: 1 switch, single end first, going straight, with its free arm on the left",
+    "2–5: 4 large curves, bending right",
+    "6: 1 medium straight",
+    "7–10: 4 large curves, bending right",
+    "Ease the joints until piece 10 meets piece 1.",
+    "Branch",
+    "Start at the free end of piece 1.",
+    "11: 1 small curve, bending right",
+    "12: 1 small curve, bending left",
+    "Turntables",
+    "13: 1 turntable, on the end of piece 12",
+  ]
+}
+
+test "a switch is described as it looks to someone who's following the line" {
+  expect Way.all.map(way => manner(Piece { shape: Shape { kind: :switch, side: Side.right, way } }))
+    == [
+      ", single end first, going straight, with its free arm on the right",
+      ", single end first, bending right, with its free arm on the left",
+      ", forked end first, going straight, with its free arm on the left",
+      ", forked end first, bending left, with its free arm on the right",
+    ]
+}
+
+expect [-100.0, 44.0, 359.0, 540.0].map(heading => Text(bearing(heading)))
+  == ["up", "down and right", "right", "left"]
+
+test "the steps cover every piece once, in order" {
+  for example in Example.all {
+    made = example.drawing()
+    runs = plan(made.paths(), made.room, family_box())
+    built = Railway(runs, family_box(), made.room, made.turntables.map(spot => spot.point()))
+    var next = 0
+    for step in chapters_for(built).flat_map(chapter => chapter.steps) {
+      expect step.first == next and step.last >= step.first
+      next = step.last + 1
+    }
+
+    expect next == built.layout.pieces.size
+  }
+}
