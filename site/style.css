@@ -1,6 +1,7 @@
 @import "stet/look";
 @import "./panel.css";
 @import "./track.css";
+@import "./guide.css";
 
 @palette { color: #c8412b; gray: warm }
 
@@ -13,7 +14,10 @@
 :root, body { background: light-dark(#f8f2e7, #1d1b19) }
 
 .app { max-width: 100rem; margin: 0 auto; padding: 0.75rem 1.25rem 1.5rem }
-.app h1 { font-size: 1.35rem }
+.app > header { display: flex; flex-wrap: wrap; align-items: center; gap: 0.25rem 0.6rem; margin-bottom: 0.75rem }
+.app h1 { margin: 0 1.5rem 0 0; font-size: 1.35rem }
+.logo { width: 3.25rem }
+.app [role="tabpanel"] { margin: 0; padding: 0 }
 
 .desk { display: grid; grid-template-columns: minmax(0, 1fr) 22rem; gap: 1.25rem; align-items: start }
 .stage { display: grid; gap: 0.65rem; grid-template-columns: minmax(0, 1fr) }
@@ -25,7 +29,7 @@
 
 /* The floor is as large as fits in the window, whatever its shape. */
 .walls {
-  width: min(100%, max(100dvh - 15.5rem, 20rem) * var(--shape));
+  width: min(100%, max(100dvh - 13.5rem, 20rem) * var(--shape));
   margin: 0 auto;
   padding: 8px;
   border-radius: 12px;
@@ -94,3 +98,12 @@
 
 .toolbar .hint { flex: 1 1 12rem; margin: 0; color: var(--muted-foreground) }
 .fading { opacity: 0.15; transition: opacity 200ms }
+
+@media (max-width: 40rem) {
+  .toolbar .hint { order: 1; flex-basis: 100% }
+  .toolbar .segmented, .test-run { display: flex; flex: 1 1 100%; justify-content: space-between }
+  .toolbar .segmented button, .toolbar .actions { flex: 1 }
+  .toolbar .actions { justify-content: space-between }
+  .walls { padding: 4px; border-radius: 8px }
+  .app h1 { margin: 0; font-size: 1.2rem }
+}

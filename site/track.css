@@ -11,17 +11,17 @@
 .wood .shade { fill: rgb(0 0 0 / 0.13) }
 .peg { fill: #efd3a0; stroke: #8d6433; stroke-width: 1.8 }
 
-.engine { --paint: #d93a26; --roof: #24364a; pointer-events: none }
+.engine, .logo { --paint: #d93a26; --roof: #24364a; pointer-events: none }
 .engine.livery-1 { --paint: #2f74d0; --roof: #b7301f }
 .engine.livery-2 { --paint: #f2b01e; --roof: #1f5e3d }
 .engine.livery-3 { --paint: #8a4fc2; --roof: #24364a }
-.engine .shadow { fill: rgb(0 0 0 / 0.18) }
-.engine .iron { fill: #20242a }
-.engine .paint { fill: var(--paint) }
-.engine .roof { fill: var(--roof) }
-.engine .shine { fill: rgb(255 255 255 / 0.2) }
-.engine .brass { fill: #f6c74a }
-.engine .bands { stroke: #f6c74a; stroke-width: 3 }
+:is(.engine, .logo) .shadow { fill: rgb(0 0 0 / 0.18) }
+:is(.engine, .logo) .iron { fill: #20242a }
+:is(.engine, .logo) .paint { fill: var(--paint) }
+:is(.engine, .logo) .roof { fill: var(--roof) }
+:is(.engine, .logo) .shine { fill: rgb(255 255 255 / 0.2) }
+:is(.engine, .logo) .brass { fill: #f6c74a }
+:is(.engine, .logo) .bands { stroke: #f6c74a; stroke-width: 3 }
 .engine .puff { fill: #fff; opacity: 0; transform-box: fill-box; transform-origin: center }
 
 @media (prefers-reduced-motion: no-preference) {

@@ -93,7 +93,7 @@ view Gaps() {
 }
 
 // The squares are 10 cm, with a stronger line at each half meter.
-view Carpet() {
+pub view Carpet() {
   <defs>
     <pattern id="squares" width="500" height="500" patternUnits="userSpaceOnUse">
       <path
