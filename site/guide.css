@@ -48,14 +48,3 @@
 @media screen and (width > 58rem) {
   .steps { max-height: calc(100dvh - 5.5rem); overflow-y: auto }
 }
-
-@media print {
-  :root, body { background: #fff }
-  .toolbar, .app [role="tablist"], .sheet button { display: none }
-  .desk { display: block }
-  .sheet { width: min(100%, 16cm * var(--shape)) }
-  .steps { display: block; columns: 2; border: 0; font-size: 10pt }
-  .steps section { display: block; margin-bottom: 0.6rem }
-  .steps li { break-inside: avoid }
-  .steps button { padding-block: 0.05rem }
-}

@@ -107,3 +107,15 @@
   .walls { padding: 4px; border-radius: 8px }
   .app h1 { margin: 0; font-size: 1.2rem }
 }
+
+@media print {
+  :root, body { background: #fff }
+  .toolbar, .app [role="tablist"], .sheet button { display: none }
+  .desk { display: block }
+  .sheet { width: min(100%, 16cm * var(--shape)) }
+  .steps { display: block; columns: 2; border: 0; font-size: 10pt }
+  .steps section { display: block; margin-bottom: 0.6rem }
+  .steps p { margin-block: 0.25rem }
+  .steps li { break-inside: avoid }
+  .steps button { padding-block: 0.05rem }
+}
