@@ -9,6 +9,9 @@ const disc_radius = 23.5
 const end_margin = 24.0
 const widest_spacing = 30.0
 
+// Walls and furniture are kept further off, since their corners would fit between the discs.
+const wall_margin = 8.0
+
 // This much of a bridge's middle is high enough for other track to pass under.
 pub const bridge_span = 144.0
 
@@ -68,7 +71,7 @@ fn are_within(a: Point, b: Point, distance: F64) -> Bool {
 pub data Ground { room: Room, taken: List<Footprint> = [] }
 
 pub fn Ground.is_free(self, footprint: Footprint) -> Bool {
-  footprint.discs.all(disc => @room.has_space(disc.at, disc.radius))
+  footprint.discs.all(disc => @room.has_space(disc.at, disc.radius + wall_margin))
     and not @taken.any(other => other.overlaps(footprint))
 }
 

@@ -35,11 +35,23 @@ test "track passes under a bridge's span, but not through its ramps or another s
 test "track keeps off the walls and the furniture" {
   sofa = Block { left: 1000, top: 0, right: 1500, bottom: 400 }
   ground = Ground { room: Room { ..empty.room, furniture: [sofa] } }
-  expect ground.has_space([piece(:long_straight, 1100.0, 425.0)])
+  expect ground.has_space([piece(:long_straight, 1100.0, 432.0)])
   expect not ground.has_space([piece(:long_straight, 1100.0, 415.0)])
   expect not ground.has_space([piece(:long_straight, 100.0, 985.0)])
   expect not ground.has_space([piece(:long_straight, 1800.0, 700.0)])
   expect not ground.has_space([piece(:turntable, 300.0, 70.0)])
+}
+
+test "a corner of the furniture can't poke into a piece, anywhere along it" {
+  ground = Ground {
+    room: Room { furniture: [Block { left: 500, top: 500, right: 900, bottom: 900 }] },
+  }
+
+  beside_corner = Pose { at: Point { x: 913.5, y: 913.5 }, heading: -45.0 }
+  for along in 0..=216 {
+    start = beside_corner.ahead(-F64(along))
+    expect not ground.has_space([Piece { shape: Shape { kind: :long_straight }, start }])
+  }
 }
 
 test "a footprint that's moved is that of the piece in its new place" (shape: Shape) {
