@@ -6,6 +6,7 @@
 @palette { color: #c8412b; gray: warm }
 
 :root {
+  scrollbar-gutter: stable;
   --radius: 10px;
   --font-heading: ui-rounded, "Arial Rounded MT Bold", "Nunito", var(--font-sans);
   --carpet: #4f8a7d;

@@ -72,6 +72,7 @@ test "furniture gets in the track's way until it's rubbed out" {
   tab.click("Furniture")
   draw(tab, curve([(1200.0, 1590.0), (1000.0, 800.0)]))
   expect verdicts(tab) == ["Line stops short"]
+  expect tab.is_visible("Try a shorter stroke, with wider bends and more room around it.")
 
   tab.click("Rub out")
   draw(tab, [Point { x: 1100.0, y: 900.0 }])

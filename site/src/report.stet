@@ -40,11 +40,11 @@ pub fn distance_text(millimeters: F64) -> Text {
 }
 
 pub fn facts_of(laid: Layout) -> Text {
-  if laid.pieces.is_empty() { return "No track is down." }
+  if laid.pieces.is_empty() { return "0 pieces." }
   size = "{laid.pieces.size.with_noun("piece", "pieces")}, {distance_text(length_of(laid.pieces))} of track."
   bend = laid.sharpest_bend()
   if bend < 0.05 { return size }
-  "{size} The tightest joint bends {bend.to_fixed(1)}° of the {laid.box.play.bend.to_fixed(0)}° allowed."
+  "{size} Joints bend up to {bend.to_fixed(1)}° of the {laid.box.play.bend.to_fixed(0)}° allowed."
 }
 
 expect [4.2, 9.6, 285.7, 996.0, 5240.0].map(distance_text)

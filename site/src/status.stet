@@ -68,7 +68,7 @@ view Verdict() {
     <p id="facts">
       match @mood {
         :blank => "Come back to your start to make a loop. A stroke that starts on the track gets a switch."
-        :partial => "This is the best partial track. {report.facts_of(workshop.built.layout)}"
+        :partial => "The best so far: {report.facts_of(workshop.built.layout)}"
         :fitting | :ready => "{report.facts_of(workshop.built.layout)}"
       }
     </p>
@@ -91,11 +91,15 @@ view Verdicts() {
 
 view Advice() {
   <p class="advice">
-    if workshop.missing is some(extras) {
-      <span id="advice">"It would fit if you added {shopping.in_words(extras)}."</span>
-      <button class="small" on.click={workshop.add_missing()}>"Add to my box"</button>
-    } else {
-      <span id="advice">"Try a shorter stroke, with wider bends and more room around it."</span>
+    match workshop.remedy {
+      :looking => <span id="advice">"Looking for pieces that would help…"</span>
+      :add(extras) => {
+        <span id="advice">"It would fit if you added {shopping.in_words(extras)}."</span>
+        <button class="small" on.click={workshop.add_missing()}>"Add to my box"</button>
+      }
+      :unknown => <span id="advice">
+        "Try a shorter stroke, with wider bends and more room around it."
+      </span>
     }
   </p>
 }

@@ -31,8 +31,9 @@ pub live can_redo = @history.can_redo()
 var runs = List<Run>()
 pub var is_fitting = false
 
-// The pieces that would finish the drawing, if the box can't and some have been found.
-pub var missing: List<Extra>? = none
+// What's known about the pieces that would finish a drawing that the box can't.
+pub type Remedy = looking | add(List<Extra>) | unknown
+pub var remedy = Remedy.looking
 
 pub live built = Railway(@runs, @box, @room, @sketch.turntables.map(spot => spot.point()))
 
@@ -40,7 +41,7 @@ task fit_track {
   restart on @paths, @room, @box
 
   (strokes, floor, pieces) = (@paths, @room, @box)
-  @missing = none
+  @remedy = :looking
   @is_fitting = not strokes.is_empty()
   found = if @is_fitting {
     await worker.run(() => planner.plan(strokes, floor, pieces))
@@ -51,13 +52,19 @@ task fit_track {
   // If there's nothing to search, or the browser won't start a worker, the page does it itself.
   @runs = found else planner.plan(strokes, floor, pieces)
   @is_fitting = false
-  if @runs.all(run => run.is_whole) { return }
-  @missing = (await worker.run(() => shopping.shopping_list(strokes, floor, pieces))) else none
+  @remedy = if @runs.all(run => run.is_whole) {
+    :unknown
+  } else {
+    match await worker.run(() => shopping.shopping_list(strokes, floor, pieces)) {
+      some(some(extras)) => :add(extras)
+      else => :unknown
+    }
+  }
 }
 
 pub fn add_missing() {
-  extras = @missing else return
-  @missing = none
+  :add(extras) = @remedy else return
+  @remedy = :looking
   @saved_box.change(it => shopping.add_extras(edit it, extras))
 }
 
