@@ -1,7 +1,8 @@
 import test_tabs { css, open_tab }
 import ./doodles
 import ./helpers {
-  open_bare_floor, circle, draw, pieces_shown, settle, start_drawing, straight_line, verdicts,
+  open_bare_floor, circle, draw, pieces_shown, position_of, settle, start_drawing, straight_line,
+  verdicts,
 }
 
 with test_tabs
@@ -43,4 +44,51 @@ test "an example from the menu can be added to, and can be undone" {
   for _ in 0..2 { tab.click("Undo") }
   settle()
   expect tab.count(css(".piece")) == 8
+}
+
+// The distance between a piece's two ends, in millimeters. A curve's is 2r sin 22.5°.
+table chord(kind: Str) -> F64 {
+  "long_straight"   => 216.0
+  "medium_straight" => 144.0
+  "short_straight"  => 108.0
+  "mini_straight"   => 54.0
+  "large_curve"     => 154.6
+  "small_curve"     => 84.2
+  else              => F64.nan()
+}
+
+test "in a loop that's called closed, each piece that's drawn reaches the next" {
+  tab = open_bare_floor()
+  draw(tab, doodles.curve([
+    (900.0, 300.0), (2000.0, 400.0), (1700.0, 1400.0), (300.0, 1100.0), (400.0, 350.0),
+    (900.0, 300.0),
+  ]))
+  tab.click("Stop the train")
+  expect verdicts(tab) == ["Loop closed"]
+
+  count = tab.count(css(".piece"))
+  targets = List.filled_by(count, i => Text(css(":nth-child({i + 1} of .piece)")))
+  starts = targets.map(target => position_of(tab, target))
+  for i, target in targets {
+    reach = chord(tab.attribute(target, "data-kind") else "")
+
+    // The usual play is 2 mm, and the page rounds positions to a tenth.
+    expect starts[i].distance(starts[(i + 1) % count]).is_near(reach, 2.2)
+  }
+}
+
+test "a saved drawing or box that can't be read gives way to the usual ones" {
+  tab = open_tab("/")
+  tab.store(:local, "drawing", `{"room":{"width_cm":0},"strokes":[]}`)
+  tab.store(:local, "toy-box", `{"counts":[["switch",-3]]}`)
+  tab.reload()
+  settle()
+  expect verdicts(tab) == ["Loop closed", "Branch laid"]
+}
+
+test "pressing things at random never breaks the page" {
+  set_time_limit(3m)
+  tab = open_tab("/")
+  tab.set_frame_rate(4)
+  tab.run_random_steps(60)
 }

@@ -1,18 +1,10 @@
 import test_tabs { BrowserTab, css, open_blank_tab, wait }
 import ./geometry { Point }
-import ./helpers { open_bare_floor, circle, draw, set_count, straight_line }
+import ./helpers { open_bare_floor, position_of, circle, draw, set_count, straight_line }
 
 with test_tabs
 
-// An engine's transform begins "translate(X Y)".
-fn engine_at(tab: BrowserTab) -> Point {
-  transform = tab.attribute(css(".engine"), "transform") else panic("it has no transform")
-  [x, y] = (transform.cut(')').0.strip_prefix("translate(") else "").split(' ').list() else {
-    panic("its transform has another form")
-  }
-
-  Point { x: x.to_float() else F64.nan(), y: y.to_float() else F64.nan() }
-}
+fn engine_at(tab: BrowserTab) -> Point { position_of(tab, css(".engine")) }
 
 test "the engine runs on the track until it has tested every piece" {
   tab = open_bare_floor()

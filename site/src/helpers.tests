@@ -50,3 +50,10 @@ pub fn set_count(tab: BrowserTab, kinds: Str, count: Int) {
 pub fn headline(tab: BrowserTab) -> Text { tab.texts(css(".verdict h2")).join("") }
 
 pub fn verdicts(tab: BrowserTab) -> List<Text> { tab.texts(css(".verdict .badge")) }
+
+// Where something is on the floor. Its transform begins "translate(X Y)".
+pub fn position_of(tab: BrowserTab, target: Str) -> Point {
+  transform = tab.attribute(target, "transform") else panic("it has no transform")
+  (x, y) = (transform.cut(')').0.strip_prefix("translate(") else "").cut(' ')
+  Point { x: x.to_float() else F64.nan(), y: y?.to_float() else F64.nan() }
+}
