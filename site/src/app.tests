@@ -92,3 +92,12 @@ test "pressing things at random never breaks the page" {
   tab.set_frame_rate(4)
   tab.run_random_steps(60)
 }
+
+test "a circle that's drawn clockwise is shown with curves that bend right" {
+  tab = open_bare_floor()
+  draw(tab, circle())
+
+  // A large curve's outer edge has a radius of 222 mm, and its inner edge one of 182 mm.
+  outline = tab.attribute(css(":nth-child(1 of .piece) .face"), "d") else ""
+  expect outline.contains("-20.0 A 222.0 222.0 0 0 1 157.0 45.0 L 128.7 73.3 A 182.0 182.0 0 0 0")
+}

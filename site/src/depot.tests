@@ -1,6 +1,6 @@
-import test_tabs { BrowserTab, css, open_blank_tab, wait }
+import test_tabs { BrowserTab, css, open_blank_tab, open_tab, wait }
 import ./geometry { Point }
-import ./helpers { open_bare_floor, position_of, circle, draw, set_count, straight_line }
+import ./helpers { open_bare_floor, position_of, circle, draw, set_count, settle, straight_line }
 
 with test_tabs
 
@@ -48,4 +48,10 @@ test "the train waits to be started, for someone who has asked for less motion" 
   tab.visit("/")
   draw(tab, circle())
   expect tab.is_visible("Run the train")
+}
+
+test "an engine that's on the floor is drawn under the bridge" {
+  tab = open_tab("/")
+  settle()
+  expect tab.count(css(".engine ~ .wood")) == 1 and tab.count(css(".wood ~ .engine")) == 0
 }

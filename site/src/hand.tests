@@ -142,3 +142,12 @@ test "a stroke that starts at a dead end carries the line on" {
   draw(tab, curve([(1640.0, 1400.0), (2000.0, 1400.0), (2000.0, 800.0)]))
   expect verdicts(tab) == ["Line laid"] and tab.count(css(".piece")) > 8
 }
+
+test "the right-hand button does nothing" {
+  tab = open_bare_floor()
+  draw(tab, straight_line())
+  tab.click("Rub out")
+  tab.point_at(plan, 1000.0, 1400.0)
+  tab.right_click(plan)
+  expect strokes(tab) == 1
+}

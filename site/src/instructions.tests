@@ -66,3 +66,13 @@ test "the steps cover every piece once, in order" {
     expect next == built.layout.pieces.size
   }
 }
+
+test "numbers keep off a bridge's span, where they could belong to either track" {
+  bridge = Piece { shape: Shape { kind: :bridge } }
+  start = Pose { at: Point { x: 288.0, y: -108.0 }, heading: 90.0 }
+  below = Piece { shape: Shape { kind: :long_straight }, start }
+  var laid = Layout(family_box())
+  for piece in [bridge, below] { _ = laid.lay(piece) }
+  expect label_place(bridge, laid).distance(Point { x: 115.2 }) < 0.01
+  expect label_place(below, laid).distance(Point { x: 288.0, y: -64.8 }) < 0.01
+}

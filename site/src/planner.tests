@@ -60,3 +60,14 @@ test "a ring that can't close keeps the most track that fits" {
   runs = planned([ring], box: holding([(:large_curve, 4), (:long_straight, 4)]))
   expect outcomes(runs) == [(Role.ring, false)] and runs[0].pieces.size >= 7
 }
+
+test "of several partial plans, the one with the most track is kept" {
+  box = without(:bridge)
+  strokes = [eight(1400.0, 950.0, 950.0, 400.0)]
+  lengths = List.filled_by(efforts.size, round => {
+    length_of(plan_once(lines.read(strokes), Room {}, box, efforts[round], round)[0].pieces)
+  })
+
+  expect lengths.min() != lengths.max()
+  expect length_of(planned(strokes, box: box)[0].pieces) == lengths.max()
+}

@@ -1,0 +1,11 @@
+import ./geometry { Pose }
+import ./pieces { Shape, chain }
+import ./toy_box { family_box }
+
+test "the facts give the sharpest bend beside the one that's allowed" {
+  var pieces = chain(Pose {}, List.filled(3, Shape { kind: :long_straight }))
+  pieces[2].start = pieces[2].start.turned(1.5)
+  var laid = Layout(family_box())
+  for piece in pieces { _ = laid.lay(piece) }
+  expect facts_of(laid) == "3 pieces, 65 cm of track. Joints bend up to 1.5° of the 3° allowed."
+}
