@@ -25,8 +25,6 @@ pub fn shopping_list(strokes: [List<Point>], room: Room, box: ToyBox) -> List<Ex
     invariant builds(strokes, room, with_extras(box, extras))
 
     loop {
-      invariant builds(strokes, room, with_extras(box, extras))
-
       fewer = halved(extras, kind)
       if fewer == extras or not builds(strokes, room, with_extras(box, fewer)) { break }
       extras = fewer
