@@ -1,7 +1,10 @@
-// The floor that a piece covers, as a row of discs, which are quick to test against each other.
+// The floor that a piece needs. A row of discs keeps a little space beside it, and is quick to
+// test. The discs miss its corners, so a piece that passes that test is also tried by its outline.
 import ./geometry { Point, Pose, direction }
-import ./pieces { Kind, Piece, Rail }
+import ./pieces { End, Kind, Piece, Rail }
 import ./room { Room }
+import ./slabs { Slab, bridge_span, slabs_of }
+import ./toy_box { Play }
 
 // The discs are a little wider than the track, to cover the notches between them. They stop just
 // short of each end, so that two pieces that are joined don't count as touching.
@@ -12,13 +15,19 @@ const widest_spacing = 30.0
 // Walls and furniture are kept further off, since their corners would fit between the discs.
 const wall_margin = 8.0
 
-// This much of a bridge's middle is high enough for other track to pass under.
-pub const bridge_span = 144.0
+// A joint that's bent as far as it goes pinches its inner corners together by nearly this much.
+const joint_pinch = 2.0
 
 data Disc { at: Point, radius: F64 = disc_radius, is_raised: Bool = false }
 
-// All of the discs are within `reach` of `center`.
-pub type Footprint { center: Point, reach: F64, discs: List<Disc> }
+// All of the discs and the slabs are within `reach` of `center`.
+pub type Footprint {
+  center: Point,
+  reach: F64,
+  discs: List<Disc>,
+  slabs: List<Slab> = [],
+  ends: List<Pose> = [],
+}
 
 pub fn Footprint.new(piece: Piece) -> Footprint {
   center = piece.middle().at
@@ -28,8 +37,11 @@ pub fn Footprint.new(piece: Piece) -> Footprint {
     piece.rails().flat_map(rail => discs_along(rail, is_bridge: piece.shape.kind == :bridge))
   }
 
-  reach = discs.map(disc => disc.at.distance(center) + disc.radius).max() else 0.0
-  Footprint { center, reach, discs }
+  outline = slabs_of(piece)
+  reaches = discs.map(disc => disc.at.distance(center) + disc.radius)
+    + outline.flat_map(slab => slab.corners.map(corner => corner.distance(center)))
+  ends = End.all.filter_map(end => piece.end(end))
+  Footprint { center, reach: reaches.max() else 0.0, discs, slabs: outline, ends }
 }
 
 fn discs_along(rail: Rail, is_bridge: Bool = false) -> List<Disc> {
@@ -49,17 +61,45 @@ pub fn Footprint.moved_to(self, start: Pose) -> Footprint {
     center: start.at + @center.turned_by(unit),
     reach: @reach,
     discs: @discs.map(disc => Disc { ..disc, at: start.at + disc.at.turned_by(unit) }),
+    slabs: @slabs.map(slab => {
+      corners = slab.corners.map(corner => start.at + corner.turned_by(unit))
+      Slab { corners, is_raised: slab.is_raised }
+    }),
+    ends: @ends.map(end => {
+      Pose { at: start.at + end.at.turned_by(unit), heading: start.heading + end.heading }
+    }),
   }
 }
 
 pub fn Footprint.include(edit self, other: Footprint) {
   @reach = max(@reach, @center.distance(other.center) + other.reach)
   @discs.extend(other.discs)
+  @slabs.extend(other.slabs)
 }
 
 pub fn Footprint.overlaps(self, other: Footprint) -> Bool {
-  are_within(@center, other.center, @reach + other.reach) and @discs.any(a => {
+  are_within(@center, other.center, @reach + other.reach)
+    and (@discs_touch(other) or @slabs_overlap(other))
+}
+
+fn Footprint.discs_touch(self, other: Footprint) -> Bool {
+  @discs.any(a => {
     other.discs.any(b => a.is_raised == b.is_raised and are_within(a.at, b.at, a.radius + b.radius))
+  })
+}
+
+fn Footprint.slabs_overlap(self, other: Footprint) -> Bool {
+  could_join = @ends.any(a => other.ends.any(b => Play.worn.allows(a, b)))
+  slack = if could_join { joint_pinch } else { 0.0 }
+  @slabs.any(a => other.slabs.any(b => a.is_raised == b.is_raised and a.overlaps(b, slack: slack)))
+}
+
+// Whether it's inside the walls, and off the furniture.
+pub fn Footprint.fits_in(self, room: Room) -> Bool {
+  if room.has_space(@center, @reach + wall_margin) { return true }
+  @discs.all(disc => room.has_space(disc.at, disc.radius + wall_margin)) and @slabs.all(slab => {
+    slab.corners.all(corner => room.has_space(corner, 0.0))
+      and not room.furniture.any(block => slab.overlaps(Slab.under(block)))
   })
 }
 
@@ -71,8 +111,7 @@ fn are_within(a: Point, b: Point, distance: F64) -> Bool {
 pub data Ground { room: Room, taken: List<Footprint> = [] }
 
 pub fn Ground.is_free(self, footprint: Footprint) -> Bool {
-  footprint.discs.all(disc => @room.has_space(disc.at, disc.radius + wall_margin))
-    and not @taken.any(other => other.overlaps(footprint))
+  footprint.fits_in(@room) and not @taken.any(other => other.overlaps(footprint))
 }
 
 // Whether track could start here, with a little room to turn.

@@ -1,5 +1,7 @@
-import ./pieces { Shape }
+import random
+import ./pieces { Shape, Side, Way }
 import ./room { Block }
+import ./ruler { Wood }
 
 fn piece(kind: Kind, x: F64, y: F64, heading: F64 = 0.0) -> Piece {
   Piece { shape: Shape { kind }, start: Pose { at: Point { x, y }, heading } }
@@ -57,7 +59,88 @@ test "a corner of the furniture can't poke into a piece, anywhere along it" {
 test "a footprint that's moved is that of the piece in its new place" (shape: Shape) {
   start = Pose { at: Point { x: 300.0, y: 700.0 }, heading: 112.0 }
   moved = Footprint(Piece { shape }).moved_to(start)
-  for i, disc in Footprint(Piece { shape, start }).discs {
-    expect disc.at.distance(moved.discs[i].at) < 0.001
+  made = Footprint(Piece { shape, start })
+  expect made.center.distance(moved.center) < 0.001 and made.reach.is_near(moved.reach, 0.001)
+  for i, disc in made.discs { expect disc.at.distance(moved.discs[i].at) < 0.001 }
+  for i, slab in made.slabs {
+    expect slab.is_raised == moved.slabs[i].is_raised
+    for j, corner in slab.corners { expect corner.distance(moved.slabs[i].corners[j]) < 0.001 }
+  }
+
+  for i, end in made.ends { expect Play.snug.allows(end, moved.ends[i].reversed()) }
+}
+
+test "the corner of an open end can't lie inside another piece" {
+  short = piece(:short_straight, 1191.4, 752.3, heading: -131.87)
+  long = piece(:long_straight, 932.4, 592.0, heading: 34.97)
+  expect Wood(short).overlap(Wood(long)) > 2.0
+  expect not empty.has_space([short, long]) and not empty.has_space([long, short])
+}
+
+test "a curve's outer corner can't poke into a wall or the furniture" {
+  curve = Shape { kind: :small_curve, side: :right }
+  sofa = Block { left: 1000, top: 0, right: 1500, bottom: 400 }
+  room = Room { ..empty.room, furniture: [sofa] }
+  for corner in [Point { x: 500.0, y: -0.5 }, Point { x: 1200.0, y: 399.5 }] {
+    for heading in 30..70 {
+      start = Pose { at: corner, heading: F64(heading) + 90.0 }.ahead(20.0).turned(-90.0)
+      expect not Ground { room }.has_space([Piece { shape: curve, start }])
+    }
+  }
+}
+
+fn any_piece(edit rng: random.Rng, at: Point) -> Piece {
+  shape = Shape {
+    kind: Kind.all[rng.below(Kind.all.size)],
+    side: Side.all[rng.below(2)],
+    way: Way.all[rng.below(4)],
+  }
+
+  Piece { shape, start: Pose { at, heading: rng.float() * 360.0 } }
+}
+
+// Slides a piece in from far off, and gives it where it was last said to have space.
+fn pushed_until_refused(moving: Piece, from: F64, ground: Ground) -> Piece {
+  var free = 1400.0, refused = 0.0
+  for _ in 0..16 {
+    middle = (free + refused) / 2.0
+    if ground.has_space([slid(moving, from, middle)]) { free = middle } else { refused = middle }
+  }
+
+  slid(moving, from, free)
+}
+
+fn slid(moving: Piece, heading: F64, distance: F64) -> Piece {
+  at = moving.start.at + direction(heading) * distance
+  Piece { ..moving, start: Pose { ..moving.start, at } }
+}
+
+const great_hall = Room { width_cm: 600, depth_cm: 600 }
+const middle_of_hall = Point { x: 3000.0, y: 3000.0 }
+
+test "a piece that's pushed toward another is stopped before they overlap, and not long before" {
+  var rng = random.new(1)
+  for _ in 0..1500 {
+    still = any_piece(edit rng, middle_of_hall)
+    moving = any_piece(edit rng, still.rail().pose_at(rng.float() * still.rail().length).at)
+    var ground = Ground { room: great_hall }
+    ground.cover([still])
+    stopped = pushed_until_refused(moving, rng.float() * 360.0, ground)
+    expect Wood(stopped).is_clear_of(Wood(still))
+    expect Wood(stopped).gap_to(Wood(still)) < 10.0
+  }
+}
+
+test "a piece that's pushed toward furniture is stopped before it gets there" {
+  var rng = random.new(2)
+  room = Room {
+    ..great_hall,
+    furniture: [Block { left: 2950, top: 2950, right: 3050, bottom: 3050 }],
+  }
+
+  for _ in 0..1500 {
+    moving = any_piece(edit rng, middle_of_hall)
+    stopped = pushed_until_refused(moving, rng.float() * 360.0, Ground { room })
+    expect Wood(stopped).trespass(room) == 0.0
   }
 }

@@ -10,6 +10,8 @@ pub fn Point.squared_distance(self, other: Point) -> F64 {
 
 pub fn Point.distance(self, other: Point) -> F64 { @squared_distance(other).sqrt() }
 
+pub fn Point.dot(self, other: Point) -> F64 { @x * other.x + @y * other.y }
+
 pub fn Point.heading_to(self, other: Point) -> F64 {
   (other.y - @y).atan2(other.x - @x).to_degrees()
 }

@@ -1,6 +1,7 @@
 import ./doodles
 import ./pieces { chain }
 import ./room { Block }
+import ./ruler { Wood }
 import ./toy_box { Play, family_box, holding }
 import ./trail
 
@@ -67,25 +68,13 @@ fn path_of(scribble: Scribble) -> List<Point> {
   doodles.curve(corners)
 }
 
-// Points on the center lines, leaving out the last 2 cm at each end, and the span of a bridge.
-fn center_points(piece: Piece) -> List<Point> {
-  piece.rails().flat_map(rail => {
-    List
-      .filled_by(21, i => 21.0 + (rail.length - 42.0) * F64(i) / 20.0)
-      .filter(along => piece.shape.kind != :bridge or (along - 288.0).abs() > 90.0)
-      .map(along => rail.pose_at(along).at)
-  })
-}
-
 fn expect_buildable(railway: Railway, strokes: [List<Point>], room: Room) {
   trails = strokes.filter_map(stroke => trail.Trail.along(stroke))
-  points = railway.layout.pieces.map(center_points)
+  woods = railway.layout.pieces.map(piece => Wood(piece))
   for i, piece in railway.layout.pieces {
-    expect points[i].all(point => room.has_space(point, 19.0))
+    expect woods[i].trespass(room) == 0.0
     expect trails.any(drawn => drawn.distance(piece.middle().at) < 350.0)
-    for earlier in points[..i] {
-      expect earlier.all(a => points[i].all(b => a.distance(b) > 39.0))
-    }
+    expect woods[..i].all(earlier => earlier.is_clear_of(woods[i]))
   }
 }
 

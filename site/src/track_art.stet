@@ -1,9 +1,9 @@
 // Drawings of the pieces. Their colors are in track.css.
-import ./footprint { bridge_span }
 import ./geometry { Point, Pose }
 import ./layout { Layout }
 import ./outlines { body, grooves, placement, xy }
 import ./pieces { Kind, Piece, Rail, Shape }
+import ./slabs { bridge_span }
 
 const turntable_radius = Kind.turntable.length / 2.0
 
