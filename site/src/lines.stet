@@ -159,7 +159,7 @@ fn leave_host(trail: Trail, hosts: [Trail]) -> (Size?, Trail?) {
 fn attach(drawn: Trail, lines: [Line]) -> Line? {
   var hosts = lines.map(line => line.trail)
   (starts_on, some(started)) = leave_host(drawn, hosts) else return none
-  if started.reversed().from(smallest_loop) is some(stem) { hosts.push(stem) }
+  if stem_of(started) is some(stem) { hosts.push(stem) }
   (ends_on, some(backward)) = leave_host(started.reversed(), hosts) else return none
   if backward.size() < shortest_line { return none }
 
@@ -168,5 +168,16 @@ fn attach(drawn: Trail, lines: [Line]) -> Line? {
     Line { trail: backward, starts_on: host }
   } else {
     Line { trail: backward.reversed(), starts_on, ends_on }
+  }
+}
+
+// The part of a trail that its own finish could join. A finish that only doubles back makes no
+// loop, and cutting off all that lies over the stem would leave nothing.
+fn stem_of(trail: Trail) -> Trail? {
+  stem = try trail.reversed().from(smallest_loop)
+  if contact(trail.reversed(), stem) is some(leaves) and leaves >= smallest_loop {
+    none
+  } else {
+    stem
   }
 }

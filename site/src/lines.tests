@@ -1,4 +1,6 @@
 import ./doodles { curve, eight, oval }
+import ./ruler { distance_to_strokes }
+import ./scenes { Scene }
 
 // Its top is at (1400, 450), its bottom at (1400, 1450), and its right-hand end at (2200, 950).
 fn ring(degrees: Int = 360) -> List<Point> { oval(1400.0, 950.0, 800.0, 500.0, degrees: degrees) }
@@ -66,4 +68,22 @@ test "a line that curls back into its own side is a reversing loop" {
 test "dots, dashes and strokes that retrace the track add nothing" {
   dash = curve([(100.0, 100.0), (160.0, 100.0)])
   expect summary([[], [Point {}], dash, ring(), ring()[10..30]]) == ["ring"]
+}
+
+test "a stroke that ends by doubling back on itself isn't dropped" {
+  corners = [(300.0, 300.0), (300.0, 1200.0), (2000.0, 1200.0), (1100.0, 1210.0)]
+  stroke = corners.map(((x, y)) => Point { x, y })
+  expect summary([stroke]) == ["open"] and read([stroke])[0].trail.length() > 3400.0
+}
+
+test "all of a stroke is within 30 cm of a line, and all of a line within 10 cm of a stroke" {
+  set_time_limit(120s)
+  for seed in 0..400 {
+    scene = Scene(seed)
+    trails = read(scene.strokes).map(line => line.trail.points)
+    expect scene.points_to_build().all(point => distance_to_strokes(point, trails) <= 300.0)
+    for point in trails.flat_map(trail => trail) {
+      expect distance_to_strokes(point, scene.strokes) <= 100.0
+    }
+  }
 }
