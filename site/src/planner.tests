@@ -1,4 +1,6 @@
 import ./doodles { curve, eight, oval }
+import ./room { Block }
+import ./ruler { miss, points_along }
 import ./toy_box { family_box, holding }
 
 fn planned(strokes: [List<Point>], box: ToyBox = family_box()) -> List<Run> {
@@ -70,4 +72,42 @@ test "of several partial plans, the one with the most track is kept" {
 
   expect lengths.min() != lengths.max()
   expect length_of(planned(strokes, box: box)[0].pieces) == lengths.max()
+}
+
+fn expect_laid_all_along(stroke: [Point], room: Room, within: F64) {
+  runs = plan([stroke], room, family_box())
+  expect runs.size == 1 and runs[0].is_whole
+  expect miss(points_along(stroke), runs[0].pieces) < within
+}
+
+test "a stroke along any wall is laid beside it, however near it is" {
+  for gap in [0.0, 10.0, 25.0, 40.0] {
+    for corners in [
+      [(200.0, gap), (2000.0, gap)],
+      [(2000.0, 1900.0 - gap), (200.0, 1900.0 - gap)],
+      [(gap, 200.0), (gap, 1700.0)],
+      [(2800.0 - gap, 1700.0), (2800.0 - gap, 200.0)],
+    ] {
+      expect_laid_all_along(curve(corners), Room {}, 60.0)
+    }
+  }
+}
+
+test "a stroke along the edge of the furniture is laid beside it" {
+  room = Room { furniture: [Block { left: 100, top: 0, right: 2100, bottom: 500 }] }
+  for y in [501.0, 510.0, 525.0] {
+    expect_laid_all_along(curve([(200.0, y), (2000.0, y)]), room, 60.0)
+  }
+}
+
+test "a stroke that follows a wall and then turns in is laid from its very start" {
+  stroke = curve([(200.0, 0.0), (1200.0, 0.0), (2000.0, 0.0), (2000.0, 900.0)])
+  expect_laid_all_along(stroke, Room {}, 100.0)
+  expect_laid_all_along(stroke.reversed(), Room {}, 100.0)
+}
+
+test "a loop that's drawn right round the walls closes" {
+  corners = [(700.0, 0.0), (1400.0, 0.0), (1400.0, 1000.0), (0.0, 1000.0), (0.0, 0.0), (700.0, 0.0)]
+  stroke = corners.map(((x, y)) => Point { x, y })
+  expect_laid_all_along(stroke, Room { width_cm: 140, depth_cm: 100 }, 200.0)
 }

@@ -24,13 +24,16 @@ pub fn Block.between(a: Spot, b: Spot) -> Block {
 pub fn Block.width(self) -> F64 { F64(@right - @left) }
 pub fn Block.depth(self) -> F64 { F64(@bottom - @top) }
 
-// This is zero for a point inside it.
-pub fn Block.distance(self, point: Point) -> F64 {
-  point.distance(Point {
+// For a point inside it, this is the point itself.
+pub fn Block.nearest(self, point: Point) -> Point {
+  Point {
     x: max(F64(@left), min(point.x, F64(@right))),
     y: max(F64(@top), min(point.y, F64(@bottom))),
-  })
+  }
 }
+
+// This is zero for a point inside it.
+pub fn Block.distance(self, point: Point) -> F64 { point.distance(@nearest(point)) }
 
 pub data Room {
   width_cm: Centimeters = 280,
@@ -49,6 +52,13 @@ pub fn Room.spot(self, point: Point) -> Spot {
     x: point.x.round().to_int_clamped(0, @width_cm * 10),
     y: point.y.round().to_int_clamped(0, @depth_cm * 10),
   }
+}
+
+// A stroke that strays over a wall is kept right on it, so that counts as floor.
+pub fn Room.is_bare_floor(self, point: Point) -> Bool {
+  -1.0 <= point.x <= @width() + 1.0
+    and -1.0 <= point.y <= @depth() + 1.0
+    and @furniture.all(block => block.distance(point) > 0.0)
 }
 
 // Whether a disc fits here, without touching a wall or any furniture.

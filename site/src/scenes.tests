@@ -13,7 +13,10 @@ pub data Scene { room: Room, strokes: List<List<Point>>, box: ToyBox }
 
 pub fn Scene.new(seed: Int) -> Scene {
   var rng = random.new(seed)
-  var made = Drawing { room: Room { width_cm: 150 + rng.below(151), depth_cm: 100 + rng.below(101) } }
+  var made = Drawing {
+    room: Room { width_cm: 150 + rng.below(151), depth_cm: 100 + rng.below(101) },
+  }
+
   for _ in 0..rng.below(3) {
     corner = somewhere(edit rng, made.room)
     made.add_furniture(corner, corner + Point { x: rng.float(), y: rng.float() } * 600.0)
@@ -31,7 +34,10 @@ fn somewhere(edit rng: Rng, room: Room) -> Point {
 fn any_stroke(edit rng: Rng, made: Drawing) -> List<Point> {
   shake = if rng.chance(0.3) { 8.0 } else { 0.0 }
   var stroke = points_along(any_outline(edit rng, made))
-  for edit point in stroke { point += Point { x: rng.float() - 0.5, y: rng.float() - 0.5 } * shake }
+  for edit point in stroke {
+    point += Point { x: rng.float() - 0.5, y: rng.float() - 0.5 } * shake
+  }
+
   stroke
 }
 

@@ -1,10 +1,33 @@
 // Chooses where along a trail to lay the first piece.
 import ./footprint { Ground }
 import ./geometry { Point, turn_between }
+import ./room { Room }
 import ./trail { Trail }
 
 // A ring is searched from the calmest point in one of this many sectors.
 const sectors = 3
+
+// The ground is open this far from a wall or from furniture.
+const clearance = 40.0
+
+// Moves the parts of a trail that hug a wall or the furniture out to where track can lie.
+pub fn nudged(trail: Trail, room: Room) -> Trail {
+  Trail { points: trail.points.map(point => nudged_point(point, room)) }
+}
+
+fn nudged_point(point: Point, room: Room) -> Point {
+  if not room.is_bare_floor(point) { return point }
+  var moved = point
+  for block in room.furniture {
+    (edge, distance) = (block.nearest(moved), block.distance(moved))
+    if 0.0 < distance < clearance { moved = edge + (moved - edge) * (clearance / distance) }
+  }
+
+  Point {
+    x: moved.x.clamp(clearance, room.width() - clearance),
+    y: moved.y.clamp(clearance, room.depth() - clearance),
+  }
+}
 
 // Cuts off the start of a trail, as far as it lies on furniture or other track.
 pub fn trimmed(trail: Trail, ground: Ground) -> Trail {

@@ -6,7 +6,7 @@ import ./geometry { Pose }
 import ./lines { Line, smallest_loop }
 import ./pieces { curve_degrees, length_of }
 import ./search { Effort }
-import ./starts { ring_from_good_start, trimmed }
+import ./starts { nudged, ring_from_good_start, trimmed }
 import ./toy_box { Play }
 import ./trail { Trail }
 
@@ -54,19 +54,18 @@ fn Worksite.mouths_on(self, host: Size) -> List<Mouth> {
   mouths
 }
 
+fn Worksite.trail_of(self, index: Size) -> Trail { nudged(@lines[index].trail, @ground.room) }
+
 // A side line's trail, leading away from this end of it.
 fn Worksite.trail_from(self, mouth: Mouth) -> Trail {
-  if mouth.is_start { @lines[mouth.line].trail } else { @lines[mouth.line].trail.reversed() }
+  if mouth.is_start { @trail_of(mouth.line) } else { @trail_of(mouth.line).reversed() }
 }
 
 fn Worksite.course(self, index: Size, attempt: Size) -> Course {
   mouths = @mouths_on(index)
   bare = if @lines[index].is_ring {
     busy = mouths.map(mouth => @trail_from(mouth).first())
-    Course {
-      trail: ring_from_good_start(@lines[index].trail, busy, @ground, attempt),
-      finish: :ring,
-    }
+    Course { trail: ring_from_good_start(@trail_of(index), busy, @ground, attempt), finish: :ring }
   } else {
     @open_course(index, mouths.find(Mouth { line: index, is_start: false }))
   }
@@ -76,7 +75,7 @@ fn Worksite.course(self, index: Size, attempt: Size) -> Course {
 }
 
 fn Worksite.open_course(self, index: Size, own_junction: Size?) -> Course {
-  var trail = @lines[index].trail
+  var trail = @trail_of(index)
   var start = @switches.get(Mouth { line: index, is_start: true })
   var end = @switches.get(Mouth { line: index, is_start: false })
 
