@@ -5,6 +5,9 @@ import ./trail { Trail, spacing }
 // No piece's middle is ever further than this from the line that it follows.
 pub const widest_stray = 220.0
 
+// A line isn't finished until its track has come this near to all of it.
+pub const widest_miss = 250.0
+
 // These are numbers of points on a trail.
 const look_ahead = 10
 const switch_window = 18
@@ -23,6 +26,8 @@ pub data Course {
   start: Pose? = none,
   finish: Finish = :anywhere,
   junctions: List<Junction> = [],
+  // The points of the line as it was read, before its trail was trimmed or led from a switch.
+  marks: List<Point> = [],
   // How many curves the lines after this one are likely to need.
   curves_to_save: F64 = 0.0,
 }

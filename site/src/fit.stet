@@ -1,7 +1,8 @@
 // Picks the track for one line from what the search found.
-import ./course { Course, widest_stray }
+import ./course { Course, widest_miss, widest_stray }
 import ./flex { ease_to }
 import ./footprint { Ground }
+import ./geometry { Point }
 import ./pieces { Piece }
 import ./search { Candidate, Effort, Fork, Search }
 import ./toy_box { Play }
@@ -16,7 +17,8 @@ pub fn fit(course: Course, ground: Ground, stock: [Int], play: Play, effort: Eff
   for place in 0..most_candidates {
     candidate = found.finisher(place) else break
     pieces = eased(candidate, course, play) else continue
-    if ground.has_space(pieces) and pieces.all(piece => stays_near(piece, course)) {
+    if not ground.has_space(pieces) { continue }
+    if pieces.all(piece => stays_near(piece, course)) and passes_all(pieces, course.marks) {
       return Fit { pieces, forks: moved_forks(candidate.forks, pieces), is_whole: true }
     }
   }
@@ -43,6 +45,15 @@ fn eased(candidate: Candidate, course: Course, play: Play) -> List<Piece>? {
 
 fn stays_near(piece: Piece, course: Course) -> Bool {
   course.trail.distance(piece.middle().at) <= widest_stray
+}
+
+fn passes_all(pieces: [Piece], marks: [Point]) -> Bool {
+  posts = pieces.map(piece => (piece.start.at, piece.middle().at, piece.rail().finish().at))
+  marks.all(mark => posts.any(((start, middle, finish)) => {
+    start.distance(mark) <= widest_miss
+      or middle.distance(mark) <= widest_miss
+      or finish.distance(mark) <= widest_miss
+  }))
 }
 
 fn moved_forks(forks: [Fork], pieces: [Piece]) -> List<Fork> {

@@ -1,6 +1,6 @@
 import ./course { Junction }
 import ./doodles { curve, oval }
-import ./geometry { Point }
+import ./geometry { Point, Pose }
 import ./pieces { Kind }
 import ./room { Block, Room }
 import ./toy_box { ToyBox, family_box, holding }
@@ -46,4 +46,35 @@ test "a junction gets a switch, whose spare end points into the branch" {
   [fork] = found.forks else panic("there should be one switch")
   expect found.pieces[fork.piece].shape.kind == :switch
   expect fork.spare.heading.is_near(45.0, 6.0) and branch.distance(fork.spare.at) < 40.0
+}
+
+test "track goes round furniture that reaches 12 cm over the stroke, but not 22 cm" {
+  long = Course { trail: trail_of(curve([(200.0, 900.0), (2600.0, 900.0)])) }
+  for (bottom, is_whole) in [(1020, true), (1120, false)] {
+    room = Room { furniture: [Block { left: 1300, top: 0, right: 1500, bottom }] }
+    expect fit_with(family_box(), long, room: room).is_whole == is_whole
+  }
+}
+
+test "an open end may stop 16 cm short of the stroke's, but not 23 cm" {
+  expect fit_with(holding([(:long_straight, 4), (:mini_straight, 1)]), across).is_whole
+  box = holding([(:long_straight, 3), (:medium_straight, 1), (:mini_straight, 1)])
+  expect not fit_with(box, across).is_whole
+}
+
+test "track isn't whole until it comes within 25 cm of every mark" {
+  box = holding([(:long_straight, 5)])
+
+  // With its start fixed, the track can't swing toward a mark.
+  fixed = Course { ..across, start: Pose { at: across.trail.first() } }
+  for (x, y, is_whole) in [
+    (840.0, 1140.0, true),
+    (840.0, 1160.0, false),
+    (60.0, 900.0, true),
+    (40.0, 900.0, false),
+    (1620.0, 900.0, true),
+  ] {
+    found = fit_with(box, Course { ..fixed, marks: across.trail.points + [Point { x, y }] })
+    expect found.is_whole == is_whole and found.pieces.size == 5
+  }
 }

@@ -111,3 +111,20 @@ test "a loop that's drawn right round the walls closes" {
   stroke = corners.map(((x, y)) => Point { x, y })
   expect_laid_all_along(stroke, Room { width_cm: 140, depth_cm: 100 }, 200.0)
 }
+
+test "an end that's on furniture is left out, but one on bare floor that has no track isn't" {
+  stroke = curve([(300.0, 900.0), (2000.0, 900.0)])
+  sofa = Block { left: 1400, top: 0, right: 2100, bottom: 1900 }
+  laid = plan([stroke], Room { furniture: [sofa] }, family_box())
+  expect outcomes(laid) == [(Role.open_line, true)]
+
+  // The stroke ends in a crack between two cupboards, which is too narrow for track.
+  cupboards = [Block { ..sofa, bottom: 880 }, Block { ..sofa, top: 920 }]
+  stopped = plan([stroke], Room { furniture: cupboards }, family_box())
+  expect outcomes(stopped) == [(Role.open_line, false)] and length_of(stopped[0].pieces) > 1000.0
+}
+
+test "an end that's off a floor that has been made smaller is left out" {
+  stroke = curve([(300.0, 900.0), (2000.0, 900.0)])
+  expect outcomes(plan([stroke], Room { width_cm: 140 }, family_box())) == [(Role.open_line, true)]
+}

@@ -85,12 +85,13 @@ fn lay_run(edit layout: Layout, pieces: [Piece]) -> Size {
 fn judge(run: Run, first: Size, size: Size, layout: Layout) -> Outcome {
   if size == 0 or size < run.pieces.size { return :unfinished }
   if run.lacks_switch { return :lacks_switch }
+  if not run.is_whole { return :unfinished }
   last = first + size - 1
   match run.role {
     :ring | :reversing_loop if layout.closes_loop(first, last) => :closed
     :link if layout.links_up(first, last) => :linked
-    :branch if run.is_whole and layout.joints.has(entry_of(first)) => :laid
-    :open_line if run.is_whole => :laid
+    :branch if layout.joints.has(entry_of(first)) => :laid
+    :open_line => :laid
     else => :unfinished
   }
 }
@@ -149,7 +150,9 @@ fn wishes_for(end: Pose, ends: [Pose], wishes: [Point]) -> List<Size> {
 // The two ends of a ring that didn't close.
 pub fn Railway.gap(self, stretch: Stretch) -> (Point, Point)? {
   if stretch.role != :ring or stretch.is_done() or stretch.size == 0 { return none }
-  from = try @layout.pose(exit_of(stretch.first + stretch.size - 1))
+  last = stretch.first + stretch.size - 1
+  if @layout.closes_loop(stretch.first, last) { return none }
+  from = try @layout.pose(exit_of(last))
   to = try @layout.pose(entry_of(stretch.first))
   (from.at, to.at)
 }

@@ -31,6 +31,12 @@ test "a loop that the search calls whole isn't closed unless its ends meet" {
   expect from.distance(to).is_near(285.67, 0.01)
 }
 
+test "a loop whose ends meet isn't closed if it leaves out part of its stroke" {
+  short_cut = Railway([Run { ..circle(8), is_whole: false }], family_box(), Room {}, [])
+  expect short_cut.stretches[0].outcome == :unfinished
+  expect short_cut.gap(short_cut.stretches[0]) is none
+}
+
 test "a plan for a fuller box is cut down to what this one holds" {
   railway = Railway(
     [circle(8), siding(1500.0)],

@@ -71,7 +71,8 @@ fn Worksite.course(self, index: Size, attempt: Size) -> Course {
   }
 
   junctions = mouths.map(mouth => @junction(mouth, index, bare.trail))
-  Course { ..bare, junctions, curves_to_save: @lines[index + 1..].sum(curves_for) }
+  marks = @lines[index].trail.points.filter(point => @ground.room.is_bare_floor(point))
+  Course { ..bare, junctions, marks, curves_to_save: @lines[index + 1..].sum(curves_for) }
 }
 
 fn Worksite.open_course(self, index: Size, own_junction: Size?) -> Course {
