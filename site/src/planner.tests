@@ -1,3 +1,4 @@
+import random
 import ./doodles { curve, eight, oval }
 import ./room { Block }
 import ./ruler { miss, points_along }
@@ -127,4 +128,65 @@ test "an end that's on furniture is left out, but one on bare floor that has no 
 test "an end that's off a floor that has been made smaller is left out" {
   stroke = curve([(300.0, 900.0), (2000.0, 900.0)])
   expect outcomes(plan([stroke], Room { width_cm: 140 }, family_box())) == [(Role.open_line, true)]
+}
+
+// In these tests the best partial track is easy to work out without a search.
+type Few = Int where 0 <= it <= 4
+
+test "every straight is laid, if the box is too small for a straight stroke" (
+  long: Few,
+  medium: Few,
+  short: Few,
+  mini: Few,
+) {
+  box = holding([
+    (:long_straight, long),
+    (:medium_straight, medium),
+    (:short_straight, short),
+    (:mini_straight, mini),
+  ])
+  [run] = planned([curve([(100.0, 900.0), (2700.0, 900.0)])], box: box) else panic("it's one line")
+  expect not run.is_whole and run.pieces.size == box.total()
+  expect run.pieces.is_empty() or run.pieces[0].start.at == Point { x: 100.0, y: 900.0 }
+}
+
+// Furniture from one wall to the other, which is 10 cm thick.
+fn barrier(left: Int) -> Block { Block { left, top: 0, right: left + 100, bottom: 1900 } }
+
+test "a stroke that furniture cuts gets track on its longest part" {
+  var rng = random.new(1)
+  for _ in 0..40 {
+    lefts = List.filled_by(1 + rng.below(3), _ => 400 + rng.below(1900)).sorted()
+    (froms, tos) = ([100] + lefts.map(left => left + 100), lefts + [2700])
+    longest = List.filled_by(tos.size, i => tos[i] - froms[i]).max() else 0
+    stroke = curve([(100.0, 900.0), (2700.0, 900.0)])
+    runs = plan([stroke], Room { furniture: lefts.map(barrier) }, family_box())
+    expect outcomes(runs) == [(Role.open_line, false)]
+
+    // That allows 7 cm to get clear of one barrier, and a mini straight before the next.
+    expect length_of(runs[0].pieces) >= F64(longest) - 135.0
+  }
+}
+
+test "a loop that furniture cuts gets track on its longest part" {
+  // A barrier cuts off a quarter of this circle. The rest is 3.5 m long, between the barrier's
+  // sides.
+  circle = oval(1400.0, 950.0, 750.0, 750.0)
+  for left in [770, 1930] {
+    for stroke in [circle, circle.reversed()] {
+      runs = plan([stroke], Room { furniture: [barrier(left)] }, family_box())
+      expect outcomes(runs) == [(Role.ring, false)] and length_of(runs[0].pieces) > 3300.0
+    }
+  }
+}
+
+test "a stroke that starts in a nook too small for any piece still gets track" {
+  nook = [
+    Block { left: 0, top: 0, right: 160, bottom: 1900 },
+    Block { left: 245, top: 0, right: 300, bottom: 1900 },
+  ]
+  var box = family_box()
+  box.counts[:mini_straight] = 0
+  runs = plan([curve([(200.0, 900.0), (2000.0, 900.0)])], Room { furniture: nook }, box)
+  expect length_of(runs[0].pieces) > 1500.0
 }

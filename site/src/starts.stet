@@ -2,10 +2,13 @@
 import ./footprint { Ground }
 import ./geometry { Point, turn_between }
 import ./room { Room }
-import ./trail { Trail }
+import ./trail { Trail, spacing }
 
 // A ring is searched from the calmest point in one of this many sectors.
 const sectors = 3
+
+// This many points of a trail are passed over, to get by whatever stopped the track.
+const snag_size = 4
 
 // The ground is open this far from a wall or from furniture.
 const clearance = 40.0
@@ -35,6 +38,29 @@ pub fn trimmed(trail: Trail, ground: Ground) -> Trail {
   trail.from(first_free) else trail
 }
 
+// If track got only `laid` millimeters along a trail, this gives the rest from its longest open
+// stretch, unless that's no longer.
+pub fn beyond(trail: Trail, laid: F64, ground: Ground) -> Trail? {
+  rest = try trail.from((laid / spacing).to_int_clamped(0, trail.size()) + snag_size)
+  (first, size) = longest_clearing(rest.points, ground)
+  if F64(size) * spacing > laid { rest.from(first) } else { none }
+}
+
+// The index and the size of the longest row of these points that are all on open ground.
+fn longest_clearing(points: [Point], ground: Ground) -> (Size, Size) {
+  var best: (Size, Size) = (0, 0)
+  var first: Size = 0
+  for i, point in points {
+    if not ground.is_open(point) {
+      first = i + 1
+    } else if i + 1 - first > best.1 {
+      best = (first, i + 1 - first)
+    }
+  }
+
+  best
+}
+
 // A ring closes best on a straight stretch, away from its junctions, which are at `busy`, and from
 // its crossings. Odd attempts go round it the other way.
 pub fn ring_from_good_start(ring: Trail, busy: [Point], ground: Ground, attempt: Size) -> Trail {
@@ -43,11 +69,8 @@ pub fn ring_from_good_start(ring: Trail, busy: [Point], ground: Ground, attempt:
 
   // If furniture cuts the ring, the longest stretch of track starts just beyond it.
   if attempt == 1 {
-    for i in 1..count {
-      if ground.is_open(trail.points[i]) and not ground.is_open(trail.points[i - 1]) {
-        return trail.rotated(i)
-      }
-    }
+    (first, size) = longest_clearing(trail.points[..count] + trail.points[..count], ground)
+    if 0 < size < count { return trail.rotated(first % count) }
   }
 
   places = List.filled_by(count, i => i).sorted_by(i => unrest(trail, i, busy, ground))

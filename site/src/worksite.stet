@@ -6,7 +6,7 @@ import ./geometry { Pose }
 import ./lines { Line, smallest_loop }
 import ./pieces { curve_degrees, length_of }
 import ./search { Effort }
-import ./starts { nudged, ring_from_good_start, trimmed }
+import ./starts { beyond, nudged, ring_from_good_start, trimmed }
 import ./toy_box { Play }
 import ./trail { Trail }
 
@@ -24,10 +24,31 @@ pub data Worksite {
 
 // Each round starts a ring from new places, since one that won't close from here may from there.
 pub fn Worksite.best_fit(self, index: Size, effort: Effort, round: Size) -> Fit {
-  first = fit(@course(index, 2 * round), @ground, @stock, @play, effort)
-  if first.is_whole or not @lines[index].is_ring { return first }
-  second = fit(@course(index, 2 * round + 1), @ground, @stock, @play, effort)
+  bare = if @lines[index].is_ring { @ring_course(index, 2 * round) } else { @open_course(index) }
+  first = @fit_along(bare, index, effort)
+  if first.is_whole { return first }
+  other = if @lines[index].is_ring {
+    @ring_course(index, 2 * round + 1)
+  } else {
+    // A line that no switch holds in place may do better beyond whatever stopped it.
+    if bare.start is not none { return first }
+    Course { ..bare, trail: beyond(bare.trail, length_of(first.pieces), @ground) else return first }
+  }
+
+  second = @fit_along(other, index, effort)
   if second.is_whole or length_of(second.pieces) > length_of(first.pieces) { second } else { first }
+}
+
+// Adds to a bare course what every course for this line has to do, and searches it.
+fn Worksite.fit_along(self, bare: Course, index: Size, effort: Effort) -> Fit {
+  course = Course {
+    ..bare,
+    junctions: @mouths_on(index).map(mouth => @junction(mouth, index, bare.trail)),
+    marks: @lines[index].trail.points.filter(point => @ground.room.is_bare_floor(point)),
+    curves_to_save: @lines[index + 1..].sum(curves_for),
+  }
+
+  fit(course, @ground, @stock, @play, effort)
 }
 
 pub fn Worksite.add(edit self, index: Size, found: Fit) {
@@ -61,21 +82,12 @@ fn Worksite.trail_from(self, mouth: Mouth) -> Trail {
   if mouth.is_start { @trail_of(mouth.line) } else { @trail_of(mouth.line).reversed() }
 }
 
-fn Worksite.course(self, index: Size, attempt: Size) -> Course {
-  mouths = @mouths_on(index)
-  bare = if @lines[index].is_ring {
-    busy = mouths.map(mouth => @trail_from(mouth).first())
-    Course { trail: ring_from_good_start(@trail_of(index), busy, @ground, attempt), finish: :ring }
-  } else {
-    @open_course(index, mouths.find(Mouth { line: index, is_start: false }))
-  }
-
-  junctions = mouths.map(mouth => @junction(mouth, index, bare.trail))
-  marks = @lines[index].trail.points.filter(point => @ground.room.is_bare_floor(point))
-  Course { ..bare, junctions, marks, curves_to_save: @lines[index + 1..].sum(curves_for) }
+fn Worksite.ring_course(self, index: Size, attempt: Size) -> Course {
+  busy = @mouths_on(index).map(mouth => @trail_from(mouth).first())
+  Course { trail: ring_from_good_start(@trail_of(index), busy, @ground, attempt), finish: :ring }
 }
 
-fn Worksite.open_course(self, index: Size, own_junction: Size?) -> Course {
+fn Worksite.open_course(self, index: Size) -> Course {
   var trail = @trail_of(index)
   var start = @switches.get(Mouth { line: index, is_start: true })
   var end = @switches.get(Mouth { line: index, is_start: false })
@@ -87,7 +99,7 @@ fn Worksite.open_course(self, index: Size, own_junction: Size?) -> Course {
   }
 
   trail = @led_from(start, trail)
-  if own_junction is some(junction) {
+  if @mouths_on(index).find(Mouth { line: index, is_start: false }) is some(junction) {
     return Course { trail, start, finish: :own_switch(junction) }
   }
 
