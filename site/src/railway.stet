@@ -1,11 +1,11 @@
 // What the page shows: a plan that's been laid out of the box, with a verdict on each line.
-import ./footprint { Ground }
 import ./geometry { Point, Pose }
 import ./layout { Layout, Tip, entry_of, exit_of }
 import ./pieces { Piece, Shape }
 import ./planner { Role, Run }
 import ./room { Room }
 import ./toy_box { ToyBox }
+import ./yard { Yard, is_tidy }
 
 // A turntable stays with its dead end, if a new fit moves that by no more than this.
 pub const turntable_reach = 250.0
@@ -43,21 +43,25 @@ pub type Railway {
   // Whatever the search believed, only the joints on the floor make a line closed or linked.
   claim every stretch in @stretches { is_earned(stretch, @layout) }
 
-// The runs may have been planned for another box, since a new search takes a moment. `wishes` are
-// the places where turntables were asked for.
+// The runs may have been planned for another box or room, since a new search takes a moment.
+// `wishes` are the places where turntables were asked for.
 pub fn Railway.new(runs: [Run], box: ToyBox, room: Room, wishes: [Point]) -> Railway {
   claim identical(result.layout.box, box)
 
-  var layout = Layout(box)
+  // No piece, not even a turntable, is on a wall, the furniture or another piece.
+  claim is_tidy(result.layout.pieces, room)
+
+  var yard = Yard(box, room)
   var places = List<(Size, Size)>()
   for run in runs {
-    first = layout.pieces.size
-    places.push((first, lay_run(edit layout, run.pieces)))
+    first = yard.layout.pieces.size
+    places.push((first, lay_run(edit yard, run.pieces)))
   }
 
   tips =
     List.filled_by(runs.size, i => loose_tips(runs[i], places[i].0, places[i].1)).flat_map(t => t)
-  dead_ends = lay_turntables(edit layout, tips, room, wishes)
+  dead_ends = lay_turntables(edit yard, tips, wishes)
+  layout = yard.layout
   var stretches = List<Stretch>()
   for i, (first, size) in places {
     stretches.push(Stretch {
@@ -71,12 +75,13 @@ pub fn Railway.new(runs: [Run], box: ToyBox, room: Room, wishes: [Point]) -> Rai
   Railway { layout, stretches, dead_ends }
 }
 
-// Lays pieces until the box lacks one, and returns how many went down.
-fn lay_run(edit layout: Layout, pieces: [Piece]) -> Size {
-  claim identical(layout.box, old layout.box)
+// Lays pieces until one is refused, and returns how many went down.
+fn lay_run(edit yard: Yard, pieces: [Piece]) -> Size {
+  claim identical(yard.layout.box, old yard.layout.box)
+  claim identical(yard.ground.room, old yard.ground.room)
 
   for count, piece in pieces {
-    if not layout.lay(piece) { return count }
+    if not yard.lay(piece) { return count }
   }
 
   pieces.size
@@ -107,26 +112,22 @@ fn loose_tips(run: Run, first: Size, size: Size) -> List<Tip> {
   }
 }
 
-fn lay_turntables(edit layout: Layout, tips: [Tip], room: Room, wishes: [Point]) -> List<DeadEnd> {
-  claim identical(layout.box, old layout.box)
+fn lay_turntables(edit yard: Yard, tips: [Tip], wishes: [Point]) -> List<DeadEnd> {
+  claim identical(yard.layout.box, old yard.layout.box)
+  claim identical(yard.ground.room, old yard.ground.room)
 
-  poses = tips.filter(tip => not layout.joints.has(tip)).filter_map(tip => layout.pose(tip))
+  poses =
+    tips.filter(tip => not yard.layout.joints.has(tip)).filter_map(tip => yard.layout.pose(tip))
   var dead_ends =
     poses.map(pose => DeadEnd { pose, berth: :free, wishes: wishes_for(pose, poses, wishes) })
-  var ground = Ground { room }
-  ground.cover(layout.pieces)
   for edit end in dead_ends {
-    turntable = turntable_at(end.pose)
-    if not end.wishes.is_empty() and ground.has_space([turntable]) and layout.lay(turntable) {
-      ground.cover([turntable])
-      end.berth = :turntable
-    }
+    if not end.wishes.is_empty() and yard.lay(turntable_at(end.pose)) { end.berth = :turntable }
   }
 
   for edit end in dead_ends {
     if end.berth == :turntable { continue }
-    if layout.spare(:turntable) == 0 { end.berth = :none_left }
-    if not ground.has_space([turntable_at(end.pose)]) { end.berth = :no_space }
+    if yard.layout.spare(:turntable) == 0 { end.berth = :none_left }
+    if not yard.has_space(turntable_at(end.pose)) { end.berth = :no_space }
   }
 
   dead_ends

@@ -60,6 +60,31 @@ test "a dead end gets a turntable if it's asked for, there's space, and the box 
     == [Berth.none_left, Berth.none_left]
 }
 
+fn berths_between(runs: [Run], wishes: [F64]) -> List<Berth> {
+  box = holding([(:long_straight, 4), (:large_curve, 8), (:turntable, 4)])
+  points = wishes.map(at => Point { x: at, y: 500.0 })
+  Railway(runs, box, Room {}, points).dead_ends.map(end => end.berth)
+}
+
+test "a turntable can't stand on other track, or on another turntable" {
+  // The circle's right-hand side is at 702 mm, and the siding starts just beyond it.
+  expect berths_between([circle(8), siding(750.0)], [750.0]) == [Berth.no_space, Berth.free]
+
+  // The two sidings are 300 mm apart, which is enough for one turntable of 170 mm.
+  sidings = [siding(500.0), siding(1232.0)]
+  expect berths_between(sidings, [932.0, 1232.0]) == [Berth.free, :turntable, :no_space, :free]
+  expect berths_between(sidings, [1232.0]) == [Berth.free, :no_space, :turntable, :free]
+}
+
+test "a plan for an emptier room is cut down to what there's space for" {
+  room = Room { furniture: [Block { left: 1800, top: 0, right: 2000, bottom: 900 }] }
+  railway = Railway([siding(1500.0), siding(1550.0)], family_box(), room, [])
+  expect railway.stretches == [
+    Stretch { role: :open_line, first: 0, size: 1, outcome: :unfinished },
+    Stretch { role: :open_line, first: 1, size: 0, outcome: :unfinished },
+  ]
+}
+
 // The rest of these tests run the whole search on scribbles, and measure what it lays afresh.
 type Across = Int where 0 <= it <= 28
 type Down = Int where 0 <= it <= 19
