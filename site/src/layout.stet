@@ -104,7 +104,7 @@ spec fn is_within_play(layout: Layout, a: Tip, b: Tip) -> Bool {
 }
 
 // Whether each of the pieces from `first` to `last` is joined to the next.
-fn Layout.is_unbroken(self, first: Size, last: Size) -> Bool {
+pub fn Layout.is_unbroken(self, first: Size, last: Size) -> Bool {
   claim result == (every i in first..last { @joints.get(exit_of(i)) == entry_of(i + 1) })
   claim if result {
     every i in first..last { is_within_play(self, exit_of(i), entry_of(i + 1)) }
@@ -139,18 +139,41 @@ pub fn Layout.closes_loop(self, first: Size, last: Size) -> Bool {
 // loop does.
 pub fn Layout.links_up(self, first: Size, last: Size) -> Bool {
   claim if result {
-    @joints.get(entry_of(first)) is some(from) and is_within_play(self, entry_of(first), from)
+    @joints.get(entry_of(first)) is some(from)
+      and not (first <= from.piece <= last)
+      and is_within_play(self, entry_of(first), from)
   }
 
   claim if result {
-    @joints.get(exit_of(last)) is some(to) and is_within_play(self, exit_of(last), to)
+    @joints.get(exit_of(last)) is some(to)
+      and not (first <= to.piece <= last)
+      and is_within_play(self, exit_of(last), to)
   }
 
   claim if result {
     every i in first..last { is_within_play(self, exit_of(i), entry_of(i + 1)) }
   }
 
-  @joints.has(entry_of(first)) and @joints.has(exit_of(last)) and @is_unbroken(first, last)
+  from = @joints.get(entry_of(first)) else return false
+  to = @joints.get(exit_of(last)) else return false
+  not (first <= from.piece <= last or first <= to.piece <= last) and @is_unbroken(first, last)
+}
+
+// Whether the pieces from `first` to `last` lead on from the spare end of an earlier switch.
+pub fn Layout.branches_off(self, first: Size, last: Size) -> Bool {
+  claim if result {
+    @joints.get(entry_of(first)) is some(from)
+      and from.piece < first
+      and @pieces.get(from.piece)?.shape.kind == :switch
+      and is_within_play(self, entry_of(first), from)
+  }
+
+  claim if result {
+    every i in first..last { is_within_play(self, exit_of(i), entry_of(i + 1)) }
+  }
+
+  from = @joints.get(entry_of(first)) else return false
+  from.piece < first and from.end == :spare and @is_unbroken(first, last)
 }
 
 // The most that any joint is bent, in degrees.

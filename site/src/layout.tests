@@ -44,6 +44,10 @@ test "a stretch links up only if both of its ends are joined" {
   expect not row.links_up(0, 2) and not row.links_up(1, 3)
 }
 
+test "a circle that's joined only to itself doesn't link up" {
+  expect not laid(family_box(), circle()).links_up(0, 7)
+}
+
 test "the sharpest bend is that of the worst joint" {
   var pieces = chain(Pose {}, List.filled(3, curve))
   pieces[2].start = pieces[2].start.turned(-2.0)

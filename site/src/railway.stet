@@ -26,12 +26,16 @@ pub data DeadEnd { pose: Pose, berth: Berth, wishes: List<Size> }
 // Where the middle of its turntable is, or would be.
 pub fn DeadEnd.center(self) -> Point { turntable_at(@pose).middle().at }
 
-fn is_earned(stretch: Stretch, layout: Layout) -> Bool {
-  last = Size.of(stretch.first + Int(stretch.size) - 1)
-  match stretch.outcome {
-    :closed => last is some(piece) and layout.closes_loop(stretch.first, piece)
-    :linked => last is some(piece) and layout.links_up(stretch.first, piece)
-    else => true
+// Whether the joints on the floor bear out what's said of a line.
+spec fn is_earned(stretch: Stretch, layout: Layout) -> Bool {
+  if not stretch.is_done() { return true }
+  last = Size.of(stretch.first + Int(stretch.size) - 1) else return false
+  stretch.size > 0 and match (stretch.outcome, stretch.role) {
+    (:closed, :ring | :reversing_loop) => layout.closes_loop(stretch.first, last)
+    (:linked, :link) => layout.links_up(stretch.first, last)
+    (:laid, :branch) => layout.branches_off(stretch.first, last)
+    (:laid, :open_line) => layout.is_unbroken(stretch.first, last)
+    else => false
   }
 }
 
@@ -40,7 +44,7 @@ pub type Railway {
   pub readonly stretches: List<Stretch>,
   pub readonly dead_ends: List<DeadEnd>,
 }
-  // Whatever the search believed, only the joints on the floor make a line closed or linked.
+  // Whatever the search believed, only the joints on the floor make a line closed, linked or laid.
   claim every stretch in @stretches { is_earned(stretch, @layout) }
 
 // The runs may have been planned for another box or room, since a new search takes a moment.
@@ -95,8 +99,8 @@ fn judge(run: Run, first: Size, size: Size, layout: Layout) -> Outcome {
   match run.role {
     :ring | :reversing_loop if layout.closes_loop(first, last) => :closed
     :link if layout.links_up(first, last) => :linked
-    :branch if layout.joints.has(entry_of(first)) => :laid
-    :open_line => :laid
+    :branch if layout.branches_off(first, last) => :laid
+    :open_line if layout.is_unbroken(first, last) => :laid
     else => :unfinished
   }
 }

@@ -37,6 +37,30 @@ test "a loop whose ends meet isn't closed if it leaves out part of its stroke" {
   expect short_cut.gap(short_cut.stretches[0]) is none
 }
 
+// The verdicts on a line that has a switch, and on a branch that starts here.
+fn with_branch(start: Pose, box: ToyBox = family_box()) -> List<Outcome> {
+  branch = Run { role: :branch, pieces: chain(start, List.filled(2, mini)), is_whole: true }
+  Railway([main_line, branch], box, Room {}, []).stretches.map(stretch => stretch.outcome)
+}
+
+const mini = Shape { kind: :mini_straight }
+const main_line = run_of(:open_line, Shape { kind: :switch, side: :right }, 1, 500.0)
+
+test "a branch is laid only if it's joined to the spare end of a switch" {
+  spare = main_line.pieces[0].end(:spare) else panic("it's a switch")
+  expect with_branch(spare) == [Outcome.laid, :laid]
+  expect with_branch(spare.ahead(2.5)) == [Outcome.laid, :unfinished]
+  expect with_branch(main_line.pieces[0].rail().finish()) == [Outcome.laid, :unfinished]
+  expect with_branch(spare, box: holding([(:mini_straight, 2)]))
+    == [Outcome.unfinished, :unfinished]
+}
+
+test "a line isn't laid if it's broken in the middle" {
+  var broken = siding(500.0)
+  broken.pieces[1].start = broken.pieces[1].start.ahead(2.5)
+  expect Railway([broken], family_box(), Room {}, []).stretches[0].outcome == :unfinished
+}
+
 test "a plan for a fuller box is cut down to what this one holds" {
   railway = Railway(
     [circle(8), siding(1500.0)],
