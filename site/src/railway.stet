@@ -5,7 +5,7 @@ import ./pieces { Piece, Shape }
 import ./planner { Role, Run }
 import ./room { Room }
 import ./toy_box { ToyBox }
-import ./yard { Yard, is_tidy }
+import ./yard { Yard, has_place, is_tidy }
 
 // A turntable stays with its dead end, if a new fit moves that by no more than this.
 pub const turntable_reach = 250.0
@@ -47,6 +47,44 @@ pub type Railway {
   // Whatever the search believed, only the joints on the floor make a line closed, linked or laid.
   claim every stretch in @stretches { is_earned(stretch, @layout) }
 
+// Where one run's pieces are in the layout.
+data Place { first: Size, size: Size }
+
+// Whether the pieces at a place are the first of those that were proposed, and are all of them
+// unless the next had to be refused.
+spec fn shows(place: Place, proposed: [Piece], laid: [Piece], box: ToyBox, room: Room) -> Bool {
+  Place { first, size } = place
+  size <= proposed.size
+    and first + size <= laid.size
+    and identical(laid[first..first + size], proposed[..size])
+    and (size == proposed.size or is_refused(proposed[size], laid[..first + size], box, room))
+}
+
+spec fn extends(longer: [Piece], shorter: [Piece]) -> Bool {
+  shorter.size <= longer.size and identical(longer[..shorter.size], shorter)
+}
+
+// Pieces that go down later change nothing for those before them.
+proof fn still_shows(
+  place: Place,
+  proposed: [Piece],
+  before: [Piece],
+  after: [Piece],
+  box: ToyBox,
+  room: Room,
+) {
+  require shows(place, proposed, before, box, room), extends(after, before)
+  claim shows(place, proposed, after, box, room)
+
+  prove identical(after[..place.first + place.size], before[..place.first + place.size])
+}
+
+spec fn is_refused(piece: Piece, before: [Piece], box: ToyBox, room: Room) -> Bool {
+  kind = piece.shape.kind
+  before.count(other => other.shape.kind == kind) >= box.count(kind)
+    or not has_place(piece, before, room)
+}
+
 // The runs may have been planned for another box or room, since a new search takes a moment.
 // `wishes` are the places where turntables were asked for.
 pub fn Railway.new(runs: [Run], box: ToyBox, room: Room, wishes: [Point]) -> Railway {
@@ -55,40 +93,83 @@ pub fn Railway.new(runs: [Run], box: ToyBox, room: Room, wishes: [Point]) -> Rai
   // No piece, not even a turntable, is on a wall, the furniture or another piece.
   claim is_tidy(result.layout.pieces, room)
 
-  var yard = Yard(box, room)
-  var places = List<(Size, Size)>()
-  for run in runs {
-    first = yard.layout.pieces.size
-    places.push((first, lay_run(edit yard, run.pieces)))
+  // Each run gets a stretch, and its pieces are on the floor whether it's whole or only partial.
+  claim result.stretches.size == runs.size
+  claim every i, stretch in result.stretches {
+    place = Place { first: stretch.first, size: stretch.size }
+    stretch.role == runs[i].role and shows(place, runs[i].pieces, result.layout.pieces, box, room)
   }
 
-  tips =
-    List.filled_by(runs.size, i => loose_tips(runs[i], places[i].0, places[i].1)).flat_map(t => t)
+  // A line is done only if the search finished it, and all of it went down.
+  claim every i, stretch in result.stretches {
+    if stretch.is_done() { runs[i].is_whole and stretch.size == runs[i].pieces.size }
+  }
+
+  var yard = Yard(box, room)
+  places = lay_runs(edit yard, runs)
+  spec before = yard.layout.pieces
+  tips = List.filled_by(runs.size, i => loose_tips(runs[i], places[i])).flat_map(t => t)
   dead_ends = lay_turntables(edit yard, tips, wishes)
   layout = yard.layout
-  var stretches = List<Stretch>()
-  for i, (first, size) in places {
-    stretches.push(Stretch {
-      role: runs[i].role,
-      first,
-      size,
-      outcome: judge(runs[i], first, size, layout),
-    })
+  prove every i, place in places { shows(place, runs[i].pieces, layout.pieces, box, room) } by {
+    still_shows(place, runs[i].pieces, before, layout.pieces, box, room)
   }
 
+  stretches = List.filled_by(runs.size, i => judged(runs[i], places[i], layout))
   Railway { layout, stretches, dead_ends }
 }
 
-// Lays pieces until one is refused, and returns how many went down.
-fn lay_run(edit yard: Yard, pieces: [Piece]) -> Size {
-  claim identical(yard.layout.box, old yard.layout.box)
-  claim identical(yard.ground.room, old yard.ground.room)
+fn lay_runs(edit yard: Yard, runs: [Run]) -> List<Place> {
+  spec box = old yard.layout.box
+  spec room = old yard.ground.room
+  claim identical(yard.layout.box, box) and identical(yard.ground.room, room)
+  claim result.size == runs.size
+  claim every i, place in result { shows(place, runs[i].pieces, yard.layout.pieces, box, room) }
 
-  for count, piece in pieces {
-    if not yard.lay(piece) { return count }
+  var places = List<Place>()
+  for run in runs {
+    invariant every i, place in places {
+      shows(place, runs[i].pieces, yard.layout.pieces, box, room)
+    }
+
+    spec before = yard.layout.pieces
+    newest = lay_run(edit yard, run.pieces)
+    prove every i, place in places {
+      shows(place, runs[i].pieces, yard.layout.pieces, box, room)
+    } by {
+      still_shows(place, runs[i].pieces, before, yard.layout.pieces, box, room)
+    }
+
+    places.push(newest)
   }
 
-  pieces.size
+  places
+}
+
+// Lays pieces until one is refused.
+fn lay_run(edit yard: Yard, pieces: [Piece]) -> Place {
+  claim identical(yard.layout.box, old yard.layout.box)
+  claim identical(yard.ground.room, old yard.ground.room)
+  claim extends(yard.layout.pieces, old yard.layout.pieces)
+  claim shows(result, pieces, yard.layout.pieces, yard.layout.box, yard.ground.room)
+
+  first = yard.layout.pieces.size
+  for size, piece in pieces {
+    invariant identical(yard.layout.pieces, old yard.layout.pieces + pieces[..size])
+
+    if not yard.lay(piece) { return Place { first, size } }
+  }
+
+  Place { first, size: pieces.size }
+}
+
+fn judged(run: Run, place: Place, layout: Layout) -> Stretch {
+  claim result.role == run.role and result.first == place.first and result.size == place.size
+  claim is_earned(result, layout)
+  claim if result.is_done() { run.is_whole and place.size >= run.pieces.size }
+
+  Place { first, size } = place
+  Stretch { role: run.role, first, size, outcome: judge(run, first, size, layout) }
 }
 
 fn judge(run: Run, first: Size, size: Size, layout: Layout) -> Outcome {
@@ -106,7 +187,8 @@ fn judge(run: Run, first: Size, size: Size, layout: Layout) -> Outcome {
 }
 
 // The ends at which a line was meant to stop.
-fn loose_tips(run: Run, first: Size, size: Size) -> List<Tip> {
+fn loose_tips(run: Run, place: Place) -> List<Tip> {
+  Place { first, size } = place
   if not run.is_whole or size == 0 or size < run.pieces.size { return [] }
   match run.role {
     :open_line => [entry_of(first), exit_of(first + size - 1)]
@@ -119,6 +201,7 @@ fn loose_tips(run: Run, first: Size, size: Size) -> List<Tip> {
 fn lay_turntables(edit yard: Yard, tips: [Tip], wishes: [Point]) -> List<DeadEnd> {
   claim identical(yard.layout.box, old yard.layout.box)
   claim identical(yard.ground.room, old yard.ground.room)
+  claim extends(yard.layout.pieces, old yard.layout.pieces)
 
   poses =
     tips.filter(tip => not yard.layout.joints.has(tip)).filter_map(tip => yard.layout.pose(tip))

@@ -35,7 +35,8 @@ pub fn Yard.has_space(self, piece: Piece) -> Bool {
 
 // Returns false if the box has no more of its kind, or there's no space for it.
 pub fn Yard.lay(edit self, piece: Piece) -> Bool {
-  claim result == (old @layout.spare(piece.shape.kind) > 0 and old @has_space(piece))
+  spec is_in_stock = old @layout.used(piece.shape.kind) < old @layout.box.count(piece.shape.kind)
+  claim result == (is_in_stock and has_place(piece, old @layout.pieces, @ground.room))
   claim if result { identical(@layout.pieces, old @layout.pieces + [piece]) }
   claim if not result { identical(self, old self) }
   claim identical(@layout.box, old @layout.box) and identical(@ground.room, old @ground.room)
