@@ -12,7 +12,25 @@ const most_candidates = 300
 // If it isn't whole, it's the best partial track.
 pub data Fit { pieces: List<Piece>, forks: List<Fork>, is_whole: Bool }
 
+// Whether the track comes within 25 cm of a point. The figures in these claims are README.md's, so
+// they don't follow the search's constants.
+pub spec fn reaches(pieces: [Piece], point: Point) -> Bool {
+  any piece in pieces {
+    piece.start.at.distance(point) <= 250.0
+      or piece.middle().at.distance(point) <= 250.0
+      or piece.rail().finish().at.distance(point) <= 250.0
+  }
+}
+
 pub fn fit(course: Course, ground: Ground, stock: [Int], play: Play, effort: Effort) -> Fit {
+  claim if result.is_whole {
+    every mark in course.marks { reaches(result.pieces, mark) }
+  }
+
+  claim if result.is_whole {
+    every piece in result.pieces { course.trail.distance(piece.middle().at) <= 220.0 }
+  }
+
   found = Search.run(course, ground, stock, effort)
   for place in 0..most_candidates {
     candidate = found.finisher(place) else break

@@ -6,7 +6,7 @@ import ./pieces { Kind, Piece, length_of }
 import ./room { Room }
 import ./search { Effort }
 import ./toy_box { ToyBox }
-import ./worksite { Worksite }
+import ./worksite { Worksite, covers }
 
 // What a line is meant to be. A link leaves other track and comes back to it.
 pub type Role = ring | reversing_loop | link | branch | open_line
@@ -21,8 +21,18 @@ const efforts = [
   Effort { width: 48, thrift: 8_000_000.0 },
 ]
 
+// Each line has its run, and a run is whole only if it covers its line.
+spec fn answers(runs: [Run], all_lines: [Line], room: Room) -> Bool {
+  runs.size == all_lines.size
+    and (every i, run in runs {
+      if run.is_whole { covers(run.pieces, all_lines[i], room) }
+    })
+}
+
 // If no try builds everything, this gives the one that built the most.
 pub fn plan(strokes: [List<Point>], room: Room, box: ToyBox) -> List<Run> {
+  claim answers(result, lines.read(strokes), room)
+
   all_lines = lines.read(strokes)
   var best = List<Run>()
   for round, effort in efforts {
@@ -44,6 +54,8 @@ fn merit(runs: [Run]) -> (Int, Int, F64) {
 }
 
 fn plan_once(all_lines: [Line], room: Room, box: ToyBox, effort: Effort, round: Size) -> List<Run> {
+  claim answers(result, all_lines, room)
+
   stock = Kind.all.map(kind => Int(box.count(kind)))
   var site = Worksite { lines: all_lines, ground: Ground { room }, stock, play: box.play }
   var runs = List<Run>()

@@ -1,10 +1,11 @@
 // A plan that's under way: the track so far, what's left in the box, and the course for each line.
 import ./course { Course, Finish, Junction, from_switch }
-import ./fit { Fit, fit }
+import ./fit { Fit, fit, reaches }
 import ./footprint { Ground }
 import ./geometry { Pose }
 import ./lines { Line, smallest_loop }
-import ./pieces { curve_degrees, length_of }
+import ./pieces { Piece, curve_degrees, length_of }
+import ./room { Room }
 import ./search { Effort }
 import ./starts { beyond, nudged, ring_from_good_start, trimmed }
 import ./toy_box { Play }
@@ -22,8 +23,17 @@ pub data Worksite {
   switches: Map<Mouth, Pose> = Map(),
 }
 
+// Whether the track comes within 25 cm of all of a line that's on bare floor.
+pub spec fn covers(pieces: [Piece], line: Line, room: Room) -> Bool {
+  every point in line.trail.points {
+    if room.is_bare_floor(point) { reaches(pieces, point) }
+  }
+}
+
 // Each round starts a ring from new places, since one that won't close from here may from there.
 pub fn Worksite.best_fit(self, index: Size, effort: Effort, round: Size) -> Fit {
+  claim if result.is_whole { covers(result.pieces, @lines[index], @ground.room) }
+
   bare = if @lines[index].is_ring { @ring_course(index, 2 * round) } else { @open_course(index) }
   first = @fit_along(bare, index, effort)
   if first.is_whole { return first }
@@ -41,6 +51,8 @@ pub fn Worksite.best_fit(self, index: Size, effort: Effort, round: Size) -> Fit 
 
 // Adds to a bare course what every course for this line has to do, and searches it.
 fn Worksite.fit_along(self, bare: Course, index: Size, effort: Effort) -> Fit {
+  claim if result.is_whole { covers(result.pieces, @lines[index], @ground.room) }
+
   course = Course {
     ..bare,
     junctions: @mouths_on(index).map(mouth => @junction(mouth, index, bare.trail)),
