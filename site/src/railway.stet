@@ -235,6 +235,13 @@ fn wishes_for(end: Pose, ends: [Pose], wishes: [Point]) -> List<Size> {
   found
 }
 
+// Whether the page can say that the drawing fits.
+pub fn Railway.is_complete(self) -> Bool {
+  claim result == (@stretches.size > 0 and (every stretch in @stretches { stretch.is_done() }))
+
+  not @stretches.is_empty() and @stretches.all(stretch => stretch.is_done())
+}
+
 // The two ends of a ring that didn't close.
 pub fn Railway.gap(self, stretch: Stretch) -> (Point, Point)? {
   if stretch.role != :ring or stretch.is_done() or stretch.size == 0 { return none }

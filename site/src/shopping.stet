@@ -2,6 +2,7 @@
 import ./geometry { Point }
 import ./pieces { Kind }
 import ./planner { Run, plan }
+import ./railway { Railway }
 import ./room { Room }
 import ./toy_box { Count, ToyBox, most_of_a_kind }
 
@@ -35,7 +36,7 @@ pub fn shopping_list(strokes: [List<Point>], room: Room, box: ToyBox) -> List<Ex
 }
 
 fn builds(strokes: [List<Point>], room: Room, box: ToyBox) -> Bool {
-  plan(strokes, room, box).all(run => run.is_whole)
+  Railway(plan(strokes, room, box), box, room, []).is_complete()
 }
 
 fn shortfall(runs: [Run], box: ToyBox) -> List<Extra>? {

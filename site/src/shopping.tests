@@ -1,5 +1,6 @@
 import ./doodles { curve, eight, oval }
 import ./room { Block }
+import ./scenes { Scene }
 import ./toy_box { family_box, holding }
 
 fn advice(strokes: [List<Point>], box: ToyBox, room: Room = Room {}) -> Text? {
@@ -17,6 +18,22 @@ test "the list has just what's missing" {
 test "there's no list if it's furniture that's in the way" {
   room = Room { furniture: [Block { left: 800, top: 0, right: 1000, bottom: 1900 }] }
   expect advice([curve([(300.0, 900.0), (1500.0, 900.0)])], family_box(), room: room) is none
+}
+
+test "adding the extras to the box finishes every line" {
+  set_time_limit(120s)
+  var lists = 0
+  for seed in 0..12 {
+    Scene { room, strokes, .. } = Scene(seed)
+    var box = holding([(:large_curve, 4), (:long_straight, 2), (:switch, 1)])
+    extras = shopping_list(strokes, room, box) else continue
+    add_extras(edit box, extras)
+    built = Railway(plan(strokes, room, box), box, room, [])
+    expect built.stretches.all(stretch => stretch.outcome is :closed | :linked | :laid)
+    lists += 1
+  }
+
+  expect lists >= 4
 }
 
 test "several extras read as a sentence" {

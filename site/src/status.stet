@@ -16,7 +16,7 @@ live mood: Mood = if workshop.is_fitting {
   :fitting
 } else if workshop.built.stretches.is_empty() {
   :blank
-} else if workshop.built.stretches.all(stretch => stretch.is_done()) {
+} else if workshop.built.is_complete() {
   :ready
 } else {
   :partial
