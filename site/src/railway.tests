@@ -1,7 +1,7 @@
 import ./doodles
 import ./pieces { chain }
 import ./room { Block }
-import ./ruler { Wood }
+import ./ruler { Wood, miss, stray }
 import ./toy_box { Play, family_box, holding }
 import ./trail
 
@@ -124,6 +124,7 @@ fn path_of(scribble: Scribble) -> List<Point> {
 }
 
 fn expect_buildable(railway: Railway, strokes: [List<Point>], room: Room) {
+  expect stray(railway.layout.pieces, strokes) <= 300.0
   trails = strokes.filter_map(stroke => trail.Trail.along(stroke))
   woods = railway.layout.pieces.map(piece => Wood(piece))
   for i, piece in railway.layout.pieces {
@@ -143,13 +144,15 @@ test "any scribble gives track that's on the floor, near a stroke, and clear of 
   var box = ToyBox { ..family_box(), play }
   box.counts[:large_curve] = curves
   box.counts[:long_straight] = straights
+  box.counts[:turntable] = 6
   room = Room { furniture: [Block { left: 0, top: 0, right: 900, bottom: 400 }] }
   strokes = scribbles.map(path_of)
   runs = planner.plan(strokes, room, box)
-  railway = Railway(runs, box, room, [])
+  railway = Railway(runs, box, room, strokes.flat_map(stroke => stroke))
 
   // The search never proposes what the layout has to refuse.
-  expect railway.layout.pieces.size == runs.sum(run => Int(run.pieces.size))
+  turntables = railway.layout.used(:turntable)
+  expect railway.layout.pieces.size - turntables == runs.sum(run => Int(run.pieces.size))
   for i, run in runs { expect not run.is_whole or railway.stretches[i].is_done() }
   expect_buildable(railway, strokes, room)
 }
@@ -164,6 +167,8 @@ test "ovals of every size close, with even a modest box" {
       railway = Railway(planner.plan(strokes, Room {}, box), box, Room {}, [])
       expect railway.stretches.map(stretch => stretch.outcome) == [Outcome.closed]
       expect_buildable(railway, strokes, Room {})
+      expect stray(railway.layout.pieces, strokes) <= 150.0
+      expect miss(strokes[0], railway.layout.pieces) <= 150.0
     }
   }
 }

@@ -74,5 +74,9 @@ pub fn Scene.points_to_build(self) -> List<Point> {
   @strokes
     .filter(stroke => stroke.any(point => point.distance(stroke[0]) >= 150.0))
     .flat_map(stroke => points_along(stroke))
-    .filter(point => @room.furniture.all(block => depth_in(block, point) < 0.0))
+    .filter(point => @is_off_furniture(point))
+}
+
+pub fn Scene.is_off_furniture(self, point: Point) -> Bool {
+  @room.furniture.all(block => depth_in(block, point) < 0.0)
 }

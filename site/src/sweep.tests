@@ -1,0 +1,123 @@
+// Builds random scenes as the page does, and measures each by the rules in README.md.
+import ./examples { Example }
+import ./instructions { chapters_for }
+import ./lines
+import ./pieces { Kind }
+import ./planner { plan }
+import ./railway { Railway }
+import ./ruler { Wood, depth_in, miss, points_along, stray }
+import ./scenes { Scene }
+import ./toy_box { family_box }
+import ./train
+
+// A turntable is asked for at every dead end.
+fn built_in(scene: Scene) -> Railway {
+  runs = plan(scene.strokes, scene.room, scene.box)
+  wishes = Railway(runs, scene.box, scene.room, []).dead_ends.map(end => end.pose.at)
+  built = Railway(runs, scene.box, scene.room, wishes)
+
+  // The search never proposes what the floor or the box has to refuse.
+  for i, run in runs {
+    expect built.stretches[i].size == run.pieces.size
+    expect built.stretches[i].is_done() == run.is_whole
+  }
+
+  built
+}
+
+fn expect_clear(built: Railway, scene: Scene) {
+  woods = built.layout.pieces.map(piece => Wood(piece))
+  for i, wood in woods {
+    expect wood.trespass(scene.room) == 0.0
+    expect woods[..i].all(earlier => earlier.is_clear_of(wood))
+  }
+}
+
+fn expect_near(built: Railway, scene: Scene) {
+  laid = built.layout.pieces
+  expect stray(laid, scene.strokes) <= 300.0
+  for i, line in lines.read(scene.strokes) {
+    stretch = built.stretches[i]
+    if not stretch.is_done() { continue }
+    marks = line.trail.points.filter(point => scene.is_off_furniture(point))
+    expect miss(marks, laid[stretch.first..stretch.first + stretch.size]) <= 250.0
+  }
+
+  // That's 25 cm from a line, and 30 cm of a stroke that runs on past where it joins up.
+  if built.is_complete() { expect miss(scene.points_to_build(), laid) <= 550.0 }
+}
+
+// A mini straight could lie on any point that's 10 cm from all the furniture.
+fn expect_some_track(built: Railway, scene: Scene) {
+  is_roomy = scene.points_to_build().any(point => {
+    scene.room.furniture.all(block => depth_in(block, point) < -100.0)
+  })
+
+  if is_roomy and scene.box.count(:mini_straight) > 0 { expect not built.layout.pieces.is_empty() }
+}
+
+fn expect_turntables_at_their_ends(built: Railway) {
+  laid = built.layout
+  expect built.dead_ends.count(end => end.berth == :turntable) == laid.used(:turntable)
+  expect built.dead_ends.all(end => end.berth != :free)
+  expect laid.open_tips().all(tip => laid.pieces[tip.piece].shape.kind != Kind.turntable)
+}
+
+fn expect_every_piece_in_a_step(built: Railway) {
+  var next = 0
+  for step in chapters_for(built).flat_map(chapter => chapter.steps) {
+    expect step.first == next
+    shape = built.layout.pieces[step.first].shape
+    expect built.layout.pieces[step.first..=step.last].all(piece => piece.shape == shape)
+    expect step.text.starts_with(shape.kind.counted(step.last + 1 - step.first))
+    next = step.last + 1
+  }
+
+  expect next == built.layout.pieces.size
+}
+
+// Each tick is 20 mm of travel, and the widest joint adds 3 mm.
+fn expect_test_run(built: Railway) {
+  laid = built.layout
+  var engines = train.engines_for(laid)
+  for _ in 0..6000 {
+    if train.pieces_tested(engines, laid) == laid.pieces.size { break }
+    for edit engine in engines {
+      before = engine.pose(laid).at
+      engine.advance(0.05, laid)
+      expect before.distance(engine.pose(laid).at) <= 23.0
+    }
+  }
+
+  expect train.pieces_tested(engines, laid) == laid.pieces.size
+}
+
+fn expect_sound(scene: Scene) {
+  built = built_in(scene)
+  expect_clear(built, scene)
+  expect_near(built, scene)
+  expect_some_track(built, scene)
+  expect_turntables_at_their_ends(built)
+  expect_every_piece_in_a_step(built)
+  expect_test_run(built)
+}
+
+test "the same sixty scenes keep the rules, however little is tested" {
+  set_time_limit(3m)
+  expect_sound(Scene(each(0..60)))
+}
+
+test "any scene keeps the rules" (seed: u16) {
+  set_time_limit(3m)
+  expect_sound(Scene(seed))
+}
+
+test "with room and pieces enough, track keeps within 12 cm of its strokes, both ways" {
+  for example in Example.all {
+    made = example.drawing()
+    scene = Scene { room: made.room, strokes: made.paths(), box: family_box() }
+    laid = built_in(scene).layout.pieces
+    expect stray(laid, scene.strokes) <= 120.0
+    expect miss(scene.strokes.flat_map(stroke => points_along(stroke)), laid) <= 120.0
+  }
+}
