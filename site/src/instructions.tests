@@ -2,7 +2,7 @@ import ./examples { Example }
 import ./pieces { Shape, Side, Way, chain }
 import ./planner { Run, plan }
 import ./room { Room }
-import ./toy_box { family_box }
+import ./toy_box { family_box, holding }
 
 fn lines_of(chapter: Chapter) -> List<Text> {
   [chapter.title, chapter.opening]
@@ -37,6 +37,18 @@ test "an oval with a siding and a turntable is described piece by piece" {
     "Turntables",
     "13: 1 turntable, on the end of piece 12",
   ]
+}
+
+test "the guide says where a reversing loop meets itself, and where a line stops short" {
+  made = Example.there_and_back.drawing()
+  runs = plan(made.paths(), made.room, family_box())
+  switch = runs[0].pieces.find_where(piece => piece.shape.kind == :switch) else panic("it has one")
+  expect switch > 0
+  expect chapters_for(Railway(runs, family_box(), made.room, []))[0].closing
+    == "Ease the joints until piece {runs[0].pieces.size} meets piece {switch + 1}."
+
+  cut = Railway(runs, holding([(runs[0].pieces[0].shape.kind, 1)]), made.room, [])
+  expect chapters_for(cut)[0].closing == "The track stops here, short of your drawing."
 }
 
 test "a switch is described as it looks to someone who's following the line" {

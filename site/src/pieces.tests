@@ -12,6 +12,12 @@ test "a straight ends its length ahead, and both its ends face outward" {
   expect piece.end(:spare) is none
 }
 
+test "every piece that doesn't bend has the size of a common wooden one" {
+  kinds = Kind.all.filter(kind => not kind.is_curve())
+  expect kinds.map(kind => Piece { shape: Shape { kind } }.rail().finish().at.x)
+    == [216.0, 144.0, 108.0, 54.0, 144.0, 576.0, 170.0]
+}
+
 test "two curves make a quarter of a circle, to either side" {
   large = chain(Pose {}, List.filled(2, Shape { kind: :large_curve, side: :right }))
   small = chain(Pose {}, List.filled(2, Shape { kind: :small_curve, side: :left }))

@@ -1,7 +1,10 @@
 import random
 import ./doodles { curve, eight, oval }
+import ./geometry { Pose }
+import ./pieces { Shape, chain }
 import ./room { Block }
-import ./ruler { miss, points_along }
+import ./ruler { miss, points_along, stray }
+import ./scenes { Scene }
 import ./toy_box { family_box, holding }
 
 fn planned(strokes: [List<Point>], box: ToyBox = family_box()) -> List<Run> {
@@ -73,6 +76,29 @@ test "of several partial plans, the one with the most track is kept" {
 
   expect lengths.min() != lengths.max()
   expect length_of(planned(strokes, box: box)[0].pieces) == lengths.max()
+}
+
+fn run_of(role: Role, is_whole: Bool, size: Size) -> Run {
+  Run { role, is_whole, pieces: chain(Pose {}, List.filled(size, Shape { kind: :long_straight })) }
+}
+
+test "a closed loop counts for more than finished lines, and those for more than length" {
+  loop_only = [run_of(:ring, true, 1), run_of(:branch, false, 0), run_of(:link, false, 0)]
+  two_lines = [run_of(:ring, false, 1), run_of(:branch, true, 1), run_of(:link, true, 1)]
+  longest = [run_of(:ring, false, 9), run_of(:branch, true, 9), run_of(:link, false, 9)]
+  expect merit(loop_only) > merit(two_lines) and merit(two_lines) > merit(longest)
+}
+
+test "a plan that's left unfinished is no worse than any of the tries" {
+  set_time_limit(120s)
+  for seed in 0..20 {
+    Scene { room, strokes, box } = Scene(seed)
+    kept = plan(strokes, room, box)
+    if kept.all(run => run.is_whole) { continue }
+    for round, effort in efforts {
+      expect merit(kept) >= merit(plan_once(lines.read(strokes), room, box, effort, round))
+    }
+  }
 }
 
 fn expect_laid_all_along(stroke: [Point], room: Room, within: F64) {
@@ -189,4 +215,23 @@ test "a stroke that starts in a nook too small for any piece still gets track" {
   box.counts[:mini_straight] = 0
   runs = plan([curve([(200.0, 900.0), (2000.0, 900.0)])], Room { furniture: nook }, box)
   expect length_of(runs[0].pieces) > 1500.0
+}
+
+test "a partial track doesn't wander off to use up its pieces" {
+  stroke = [
+    Point { x: 100.0, y: 300.0 },
+    Point { x: 1500.0, y: 300.0 },
+    Point { x: 2500.0, y: 1300.0 },
+  ]
+  [run] = planned([stroke], box: holding([(:mini_straight, 60)])) else panic("it's one line")
+  expect not run.is_whole and length_of(run.pieces) > 1400.0
+  expect stray(run.pieces, [stroke]) < 150.0
+}
+
+test "a branch that's cut off stays on its switch, though more would fit further on" {
+  room = Room { furniture: [Block { left: 0, top: 800, right: 2800, bottom: 860 }] }
+  strokes = [curve([(300.0, 300.0), (2000.0, 300.0)]), curve([(800.0, 300.0), (2200.0, 1700.0)])]
+  [line, branch] = plan(strokes, room, family_box()) else panic("there are two lines")
+  spares = line.pieces.filter_map(piece => piece.end(:spare))
+  expect not branch.is_whole and spares == [branch.pieces[0].start]
 }

@@ -79,6 +79,8 @@ test "a dead end gets a turntable if it's asked for, there's space, and the box 
   expect berths(1000.0, family_box(), [1400.0]) == [Berth.none_left, Berth.turntable]
   expect berths(1000.0, family_box(), [1000.0, 1400.0]) == [Berth.turntable, Berth.none_left]
   expect berths(1000.0, family_box(), [2000.0]) == [Berth.free, Berth.free]
+  expect berths(1000.0, family_box(), [1680.0]) == [Berth.none_left, Berth.turntable]
+  expect berths(1000.0, family_box(), [1685.0]) == [Berth.free, Berth.free]
   expect berths(100.0, family_box(), [100.0]) == [Berth.no_space, Berth.free]
   expect berths(1000.0, holding([(:long_straight, 2)]), [1000.0])
     == [Berth.none_left, Berth.none_left]

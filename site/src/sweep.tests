@@ -76,20 +76,27 @@ fn expect_every_piece_in_a_step(built: Railway) {
   expect next == built.layout.pieces.size
 }
 
-// Each tick is 20 mm of travel, and the widest joint adds 3 mm.
+// Each tick is 20 mm of travel, and the widest joint adds 3 mm. By the time that the page says
+// every piece is tested, an engine has to have been at the middle of every rail.
 fn expect_test_run(built: Railway) {
   laid = built.layout
   var engines = train.engines_for(laid)
+  var unseen =
+    laid.pieces.flat_map(piece => piece.rails()).map(rail => rail.pose_at(rail.length / 2.0).at)
   for _ in 0..6000 {
     if train.pieces_tested(engines, laid) == laid.pieces.size { break }
     for edit engine in engines {
-      before = engine.pose(laid).at
+      before = engine.pose(laid)
       engine.advance(0.05, laid)
-      expect before.distance(engine.pose(laid).at) <= 23.0
+      now = engine.pose(laid)
+      expect before.at.distance(now.at) <= 23.0
+
+      // The middles of a switch's two rails are 16 mm apart.
+      unseen.retain(middle => min(before.at.distance(middle), now.at.distance(middle)) > 12.0)
     }
   }
 
-  expect train.pieces_tested(engines, laid) == laid.pieces.size
+  expect train.pieces_tested(engines, laid) == laid.pieces.size and unseen.is_empty()
 }
 
 fn expect_sound(scene: Scene) {

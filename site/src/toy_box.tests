@@ -11,6 +11,10 @@ test "a joint takes a gap and a bend up to its play, and no more" {
   expect Play.worn.allows(end, Pose { at: Point { x: 2.9 }, heading: 174.9 })
 }
 
+test "the three amounts of play are those that README.md gives" {
+  expect Play.all.map(play => (play.bend, play.gap)) == [(1.0, 1.0), (3.0, 2.0), (5.0, 3.0)]
+}
+
 test "two ends that face the same way can't be joined" (play: Play) {
   expect not play.allows(Pose {}, Pose {})
 }
