@@ -1,8 +1,8 @@
 import test_tabs { css, open_tab }
 import ./doodles
 import ./helpers {
-  open_bare_floor, circle, draw, pieces_shown, position_of, settle, start_drawing, straight_line,
-  verdicts,
+  open_bare_floor, circle, draw, expect_circle, pieces_shown, position_of, settle, start_drawing,
+  straight_line, verdicts,
 }
 
 with test_tabs
@@ -100,4 +100,5 @@ test "a circle that's drawn clockwise is shown with curves that bend right" {
   // A large curve's outer edge has a radius of 222 mm, and its inner edge one of 182 mm.
   outline = tab.attribute(css(":nth-child(1 of .piece) .face"), "d") else ""
   expect outline.contains("-20.0 A 222.0 222.0 0 0 1 157.0 45.0 L 128.7 73.3 A 182.0 182.0 0 0 0")
+  expect_circle(tab, List.filled_by(8, i => Text(css(":nth-child({i + 1} of .piece)"))))
 }

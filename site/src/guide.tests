@@ -1,7 +1,7 @@
 import test_tabs { BrowserTab, css, open_tab }
 import ./doodles { curve }
 import ./geometry { Point }
-import ./helpers { draw, open_bare_floor, set_count, settle, straight_line }
+import ./helpers { circle, draw, expect_circle, open_bare_floor, set_count, settle, straight_line }
 
 with test_tabs
 
@@ -26,6 +26,13 @@ test "the picture, the parts and the steps all describe what's on the floor" {
     "Start 50 cm from the left wall and 140 cm from the top one, heading right.",
     "Start 30 cm from the left wall and 90 cm from the top one, heading up.",
   ]
+}
+
+test "the picture has each piece where it lies, and the right way round" {
+  tab = open_bare_floor()
+  draw(tab, circle())
+  tab.click("Laying guide")
+  expect_circle(tab, List.filled_by(8, i => Text(css(":nth-child({i + 1} of .down) > g"))))
 }
 
 test "stepping through picks out each step's pieces, and fades those to come" {

@@ -79,6 +79,19 @@ test "furniture gets in the track's way until it's rubbed out" {
   expect verdicts(tab) == ["Line laid"] and tab.count(css(".furniture")) == 0
 }
 
+test "track is fitted afresh round new furniture, and a turntable keeps off it" {
+  tab = open_bare_floor()
+  draw(tab, curve([(300.0, 800.0), (2028.0, 800.0)]))
+  tab.click("Furniture")
+  draw(tab, curve([(1100.0, 300.0), (1300.0, 810.0)]))
+  expect verdicts(tab) == ["Line laid"] and tab.count(css(".piece")) > 8
+
+  draw(tab, curve([(20.0, 500.0), (200.0, 1100.0)]))
+  tab.press_in("Turntable at dead end 1", "enter")
+  expect tab.is_visible("There isn't room for a turntable there.")
+  expect pieces_shown(tab, "turntable") == 0
+}
+
 test "rubbing out takes the nearest stroke, and nothing from bare floor" {
   tab = open_bare_floor()
   draw(tab, circle())

@@ -1,7 +1,7 @@
 // Steps and questions that the page tests share.
 import test_tabs { BrowserTab, css, open_tab, wait }
 import ./doodles
-import ./geometry { Point }
+import ./geometry { Point, Pose, turn_between }
 
 // Opens the page, and clears away the example.
 pub fn open_bare_floor() -> BrowserTab {
@@ -56,4 +56,23 @@ pub fn position_of(tab: BrowserTab, target: Str) -> Point {
   transform = tab.attribute(target, "transform") else panic("it has no transform")
   (x, y) = (transform.cut(')').0.strip_prefix("translate(") else "").cut(' ')
   Point { x: x.to_float() else F64.nan(), y: y?.to_float() else F64.nan() }
+}
+
+// Its transform is "translate(X Y) rotate(DEGREES)".
+fn pose_of(tab: BrowserTab, target: Str) -> Pose {
+  degrees = (tab.attribute(target, "transform") else "").cut_text("rotate(").1?.strip_suffix(")")
+  Pose { at: position_of(tab, target), heading: degrees?.to_float() else F64.nan() }
+}
+
+// Expects that these are the eight large curves of `circle`, each drawn from where the last ends.
+pub fn expect_circle(tab: BrowserTab, targets: [Text]) {
+  poses = targets.map(target => pose_of(tab, target))
+  expect poses.size == 8
+  for i, pose in poses {
+    // A large curve's far end is 154.6 mm off, at 22.5° to the way that it sets out.
+    next = poses[(i + 1) % 8]
+    expect pose.turned(22.5).ahead(154.6).at.distance(next.at) < 0.5
+    expect turn_between(pose.heading, next.heading).is_near(45.0, 0.1)
+    expect pose.at.distance(Point { x: 900.0, y: 900.0 }).is_near(202.0, 20.0)
+  }
 }

@@ -1,7 +1,9 @@
 import test_tabs { BrowserTab, css }
 import ./doodles { curve, oval }
+import ./geometry { Point }
 import ./helpers {
-  open_bare_floor, circle, draw, headline, pieces_shown, set_count, settle, straight_line, verdicts,
+  open_bare_floor, circle, draw, headline, pieces_shown, position_of, set_count, settle,
+  straight_line, verdicts,
 }
 
 with test_tabs
@@ -37,6 +39,12 @@ fn keep_only_large_curves(tab: BrowserTab, count: Int) {
   set_count(tab, "large curves", count)
 }
 
+fn gap_mark(tab: BrowserTab, number: Int) -> Point {
+  mark = css(":nth-child({number} of .gap)")
+  (x, y) = (tab.attribute(mark, "cx"), tab.attribute(mark, "cy"))
+  Point { x: x?.to_float() else F64.nan(), y: y?.to_float() else F64.nan() }
+}
+
 test "a loop that can't close stays on the floor, with its gap measured and marked" {
   tab = open_bare_floor()
   keep_only_large_curves(tab, 6)
@@ -45,6 +53,9 @@ test "a loop that can't close stays on the floor, with its gap measured and mark
   // A quarter of the circle is missing, and its chord is √2 × 202 mm.
   expect headline(tab) == "No full fit found" and verdicts(tab) == ["Loop open by 29 cm"]
   expect pieces_shown(tab, "large_curve") == 6 and tab.count(css(".gap")) == 2
+  (from, to) = (gap_mark(tab, 1), gap_mark(tab, 2))
+  expect from.distance(to).is_near(285.7, 0.5)
+  expect to.distance(position_of(tab, css(":nth-child(1 of .piece)"))) < 0.1
 
   set_count(tab, "large curves", 0)
   expect verdicts(tab) == ["Loop not started"] and tab.count(css(".stroke")) == 1
@@ -59,4 +70,11 @@ test "the page says which pieces would finish a loop, and they do" {
   expect not tab.is_visible("Add to my box")
   settle()
   expect tab.value("Number of large curves") == "8" and verdicts(tab) == ["Loop closed"]
+}
+
+test "a stroke that's drawn along a wall gets its track" {
+  tab = open_bare_floor()
+  draw(tab, curve([(200.0, 10.0), (2000.0, 10.0)]))
+  expect headline(tab) == "It fits!" and verdicts(tab) == ["Line laid"]
+  expect tab.texts(css("#facts"))[0].ends_with("1.8 m of track.")
 }
