@@ -31,8 +31,12 @@ test "the picture, the parts and the steps all describe what's on the floor" {
 test "the picture has each piece where it lies, and the right way round" {
   tab = open_bare_floor()
   draw(tab, circle())
+  on_floor =
+    List.filled_by(8, i => tab.attribute(css(":nth-child({i + 1} of .piece)"), "transform"))
   tab.click("Laying guide")
-  expect_circle(tab, List.filled_by(8, i => Text(css(":nth-child({i + 1} of .down) > g"))))
+  targets = List.filled_by(8, i => Text(css(":nth-child({i + 1} of .down) > g")))
+  expect_circle(tab, targets)
+  expect targets.map(target => tab.attribute(target, "transform")) == on_floor
 }
 
 test "stepping through picks out each step's pieces, and fades those to come" {
