@@ -1,10 +1,10 @@
 // The floor that a piece needs. A row of discs keeps a little space beside it, and is quick to
-// test. The discs miss its corners, so a piece that passes that test is also tried by its outline.
+// test. The discs miss its corners, so a near thing is settled by the piece's outline.
 import ./geometry { Point, Pose, direction }
 import ./pieces { End, Kind, Piece, Rail }
 import ./room { Room }
 import ./slabs { Slab, bridge_span, slabs_of }
-import ./toy_box { Play }
+import ./toy_box { Play, kink }
 
 // The discs are a little wider than the track, to cover the notches between them. They stop just
 // short of each end, so that two pieces that are joined don't count as touching.
@@ -15,17 +15,20 @@ const widest_spacing = 30.0
 // Walls and furniture are kept further off, since their corners would fit between the discs.
 const wall_margin = 8.0
 
+// No corner of a piece sticks out further than this from its discs. It's more than `wall_margin`.
+const overhang = 10.0
+
 // A joint that's bent as far as it goes pinches its inner corners together by nearly this much.
 const joint_pinch = 2.0
 
 data Disc { at: Point, radius: F64 = disc_radius, is_raised: Bool = false }
 
-// All of the discs and the slabs are within `reach` of `center`.
+// All of the discs and the wood are within `reach` of `center`.
 pub type Footprint {
   center: Point,
   reach: F64,
   discs: List<Disc>,
-  slabs: List<Slab> = [],
+  piece: Piece? = none,
   ends: List<Pose> = [],
 }
 
@@ -37,11 +40,8 @@ pub fn Footprint.new(piece: Piece) -> Footprint {
     piece.rails().flat_map(rail => discs_along(rail, is_bridge: piece.shape.kind == :bridge))
   }
 
-  outline = slabs_of(piece)
-  reaches = discs.map(disc => disc.at.distance(center) + disc.radius)
-    + outline.flat_map(slab => slab.corners.map(corner => corner.distance(center)))
-  ends = End.all.filter_map(end => piece.end(end))
-  Footprint { center, reach: reaches.max() else 0.0, discs, slabs: outline, ends }
+  reach = discs.map(disc => disc.at.distance(center) + disc.radius + overhang).max() else 0.0
+  Footprint { center, reach, discs, piece, ends: End.all.filter_map(end => piece.end(end)) }
 }
 
 fn discs_along(rail: Rail, is_bridge: Bool = false) -> List<Disc> {
@@ -61,10 +61,7 @@ pub fn Footprint.moved_to(self, start: Pose) -> Footprint {
     center: start.at + @center.turned_by(unit),
     reach: @reach,
     discs: @discs.map(disc => Disc { ..disc, at: start.at + disc.at.turned_by(unit) }),
-    slabs: @slabs.map(slab => {
-      corners = slab.corners.map(corner => start.at + corner.turned_by(unit))
-      Slab { corners, is_raised: slab.is_raised }
-    }),
+    piece: @piece.map(piece => Piece { shape: piece.shape, start }),
     ends: @ends.map(end => {
       Pose { at: start.at + end.at.turned_by(unit), heading: start.heading + end.heading }
     }),
@@ -74,33 +71,54 @@ pub fn Footprint.moved_to(self, start: Pose) -> Footprint {
 pub fn Footprint.include(edit self, other: Footprint) {
   @reach = max(@reach, @center.distance(other.center) + other.reach)
   @discs.extend(other.discs)
-  @slabs.extend(other.slabs)
 }
 
 pub fn Footprint.overlaps(self, other: Footprint) -> Bool {
   are_within(@center, other.center, @reach + other.reach)
-    and (@discs_touch(other) or @slabs_overlap(other))
+    and @discs_come_within(2.0 * overhang, other)
+    and (@discs_come_within(0.0, other) or @outline_overlaps(other))
 }
 
-fn Footprint.discs_touch(self, other: Footprint) -> Bool {
-  @discs.any(a => {
-    other.discs.any(b => a.is_raised == b.is_raised and are_within(a.at, b.at, a.radius + b.radius))
-  })
+fn Footprint.discs_come_within(self, gap: F64, other: Footprint) -> Bool {
+  for a in @discs {
+    if not are_within(a.at, other.center, a.radius + other.reach + gap) { continue }
+    for b in other.discs {
+      if a.is_raised == b.is_raised and are_within(a.at, b.at, a.radius + b.radius + gap) {
+        return true
+      }
+    }
+  }
+
+  false
 }
 
-fn Footprint.slabs_overlap(self, other: Footprint) -> Bool {
+fn Footprint.outline_overlaps(self, other: Footprint) -> Bool {
+  // The search asks this of every joint that it makes, and at those the discs miss nothing.
+  if @ends.any(a => other.ends.any(b => are_flush(a, b))) { return false }
+
   could_join = @ends.any(a => other.ends.any(b => Play.worn.allows(a, b)))
   slack = if could_join { joint_pinch } else { 0.0 }
-  @slabs.any(a => other.slabs.any(b => a.is_raised == b.is_raised and a.overlaps(b, slack: slack)))
+  theirs = other.slabs()
+  @slabs().any(a => theirs.any(b => a.is_raised == b.is_raised and a.overlaps(b, slack: slack)))
+}
+
+fn are_flush(a: Pose, b: Pose) -> Bool { are_within(a.at, b.at, 0.001) and kink(a, b) < 0.001 }
+
+fn Footprint.slabs(self) -> List<Slab> {
+  if @piece is some(piece) { slabs_of(piece) } else { [] }
 }
 
 // Whether it's inside the walls, and off the furniture.
 pub fn Footprint.fits_in(self, room: Room) -> Bool {
-  if room.has_space(@center, @reach + wall_margin) { return true }
-  @discs.all(disc => room.has_space(disc.at, disc.radius + wall_margin)) and @slabs.all(slab => {
+  if room.has_space(@center, @reach) or @discs_keep_off(room, overhang) { return true }
+  @discs_keep_off(room, wall_margin) and @slabs().all(slab => {
     slab.corners.all(corner => room.has_space(corner, 0.0))
       and not room.furniture.any(block => slab.overlaps(Slab.under(block)))
   })
+}
+
+fn Footprint.discs_keep_off(self, room: Room, gap: F64) -> Bool {
+  @discs.all(disc => room.has_space(disc.at, disc.radius + gap))
 }
 
 fn are_within(a: Point, b: Point, distance: F64) -> Bool {

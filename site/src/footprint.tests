@@ -62,12 +62,23 @@ test "a footprint that's moved is that of the piece in its new place" (shape: Sh
   made = Footprint(Piece { shape, start })
   expect made.center.distance(moved.center) < 0.001 and made.reach.is_near(moved.reach, 0.001)
   for i, disc in made.discs { expect disc.at.distance(moved.discs[i].at) < 0.001 }
-  for i, slab in made.slabs {
-    expect slab.is_raised == moved.slabs[i].is_raised
-    for j, corner in slab.corners { expect corner.distance(moved.slabs[i].corners[j]) < 0.001 }
-  }
-
+  expect moved.piece == made.piece
   for i, end in made.ends { expect Play.snug.allows(end, moved.ends[i].reversed()) }
+}
+
+test "two pieces that meet flush, by any of their ends, have space only if they're clear" {
+  shapes = Kind.all.flat_map(kind => Side.all.map(side => Shape { kind, side }))
+    + Side.all.flat_map(side => Way.all.map(way => Shape { kind: :switch, side, way }))
+  for shape in shapes {
+    first = Piece { shape, start: Pose { at: middle_of_hall } }
+    for start in End.all.filter_map(end => first.end(end)) {
+      for second in shapes.map(next => Piece { shape: next, start }) {
+        if Ground { room: great_hall }.has_space([first, second]) {
+          expect Wood(first).is_clear_of(Wood(second))
+        }
+      }
+    }
+  }
 }
 
 test "the corner of an open end can't lie inside another piece" {
