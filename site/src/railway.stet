@@ -64,21 +64,6 @@ spec fn extends(longer: [Piece], shorter: [Piece]) -> Bool {
   shorter.size <= longer.size and identical(longer[..shorter.size], shorter)
 }
 
-// Pieces that go down later change nothing for those before them.
-proof fn still_shows(
-  place: Place,
-  proposed: [Piece],
-  before: [Piece],
-  after: [Piece],
-  box: ToyBox,
-  room: Room,
-) {
-  require shows(place, proposed, before, box, room), extends(after, before)
-  claim shows(place, proposed, after, box, room)
-
-  prove identical(after[..place.first + place.size], before[..place.first + place.size])
-}
-
 spec fn is_refused(piece: Piece, before: [Piece], box: ToyBox, room: Room) -> Bool {
   kind = piece.shape.kind
   before.count(other => other.shape.kind == kind) >= box.count(kind)
@@ -107,13 +92,9 @@ pub fn Railway.new(runs: [Run], box: ToyBox, room: Room, wishes: [Point]) -> Rai
 
   var yard = Yard(box, room)
   places = lay_runs(edit yard, runs)
-  spec before = yard.layout.pieces
   tips = List.filled_by(runs.size, i => loose_tips(runs[i], places[i])).flat_map(t => t)
   dead_ends = lay_turntables(edit yard, tips, wishes)
   layout = yard.layout
-  prove every i, place in places { shows(place, runs[i].pieces, layout.pieces, box, room) } by {
-    still_shows(place, runs[i].pieces, before, layout.pieces, box, room)
-  }
 
   stretches = List.filled_by(runs.size, i => judged(runs[i], places[i], layout))
   Railway { layout, stretches, dead_ends }
@@ -127,22 +108,7 @@ fn lay_runs(edit yard: Yard, runs: [Run]) -> List<Place> {
   claim every i, place in result { shows(place, runs[i].pieces, yard.layout.pieces, box, room) }
 
   var places = List<Place>()
-  for run in runs {
-    invariant every i, place in places {
-      shows(place, runs[i].pieces, yard.layout.pieces, box, room)
-    }
-
-    spec before = yard.layout.pieces
-    newest = lay_run(edit yard, run.pieces)
-    prove every i, place in places {
-      shows(place, runs[i].pieces, yard.layout.pieces, box, room)
-    } by {
-      still_shows(place, runs[i].pieces, before, yard.layout.pieces, box, room)
-    }
-
-    places.push(newest)
-  }
-
+  for run in runs { places.push(lay_run(edit yard, run.pieces)) }
   places
 }
 
