@@ -93,7 +93,7 @@ fn Footprint.discs_come_within(self, gap: F64, other: Footprint) -> Bool {
 }
 
 fn Footprint.outline_overlaps(self, other: Footprint) -> Bool {
-  // The search asks this of every joint that it makes, and at those the discs miss nothing.
+  // The search asks this of every joint that it makes, and there the discs miss only a graze.
   if @ends.any(a => other.ends.any(b => are_flush(a, b))) { return false }
 
   could_join = @ends.any(a => other.ends.any(b => Play.worn.allows(a, b)))
