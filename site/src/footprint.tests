@@ -34,6 +34,12 @@ test "track passes under a bridge's span, but not through its ramps or another s
   expect not empty.has_space([bridge, piece(:bridge, 788.0, 212.0, heading: 90.0)])
 }
 
+test "a bridge's ramp can't pass under another's span" {
+  // The second bridge is four fifths of the way up its ramp where it meets the first.
+  bridges = [piece(:bridge, 500.0, 500.0), piece(:bridge, 788.0, 330.0, heading: 90.0)]
+  expect not empty.has_space(bridges) and not empty.has_space(bridges.reversed())
+}
+
 test "track keeps off the walls and the furniture" {
   sofa = Block { left: 1000, top: 0, right: 1500, bottom: 400 }
   ground = Ground { room: Room { ..empty.room, furniture: [sofa] } }
