@@ -148,6 +148,24 @@ test "a piece that's pushed toward another is stopped before they overlap, and n
   }
 }
 
+test "a piece that's said to have space across a bridge is clear of it, at every height" {
+  var rng = random.new(3)
+  bridge = Piece { shape: Shape { kind: :bridge }, start: Pose { at: middle_of_hall } }
+  var crossings = 0
+  for _ in 0..2000 {
+    // Some part of the piece is put right on the bridge's center line.
+    loose = any_piece(edit rng, Point {})
+    part = loose.rail().pose_at(rng.float() * loose.rail().length).at
+    spot = bridge.rail().pose_at(rng.float() * bridge.rail().length).at
+    across = Piece { ..loose, start: Pose { ..loose.start, at: spot - part } }
+    if not Ground { room: great_hall }.has_space([bridge, across]) { continue }
+    expect Wood(across).is_clear_of(Wood(bridge))
+    crossings += 1
+  }
+
+  expect crossings > 50
+}
+
 test "a piece that's pushed toward furniture is stopped before it gets there" {
   var rng = random.new(2)
   room = Room {

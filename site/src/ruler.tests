@@ -9,8 +9,19 @@ const turntable_radius = 85.0
 const ramp = 216.0
 const span = 144.0
 
+// The heights that some wood needs, with an engine on it, in millimeters above the floor.
+data Air { low: F64, high: F64 }
+
+const engine_height = 55.0
+const deck_height = 60.0
+const on_floor = Air { low: 0.0, high: engine_height }
+const on_ramp = Air { low: 0.0, high: deck_height + engine_height }
+const on_span = Air { low: deck_height, high: deck_height + engine_height }
+
+fn Air.meets(self, other: Air) -> Bool { @low < other.high and other.low < @high }
+
 // A strip of wood of the track's width, which turns evenly by `turn` radians.
-data Plank { start: Pose, length: F64, turn: F64 = 0.0, is_raised: Bool = false }
+data Plank { start: Pose, length: F64, turn: F64 = 0.0, air: Air = on_floor }
 
 // The point that's this far along the plank, and this far to the right of its center line.
 fn Plank.point(self, along: F64, aside: F64 = 0.0) -> Point {
@@ -69,9 +80,9 @@ fn planks_of(piece: Piece) -> List<Plank> {
   match piece.shape.kind {
     :turntable => []
     :bridge => [
-      Plank { start: piece.start, length: ramp },
-      Plank { start: piece.start.ahead(ramp), length: span, is_raised: true },
-      Plank { start: piece.start.ahead(ramp + span), length: ramp },
+      Plank { start: piece.start, length: ramp, air: on_ramp },
+      Plank { start: piece.start.ahead(ramp), length: span, air: on_span },
+      Plank { start: piece.start.ahead(ramp + span), length: ramp, air: on_ramp },
     ]
     else => piece.rails().map(rail => {
       Plank { start: rail.start, length: rail.length, turn: rail.turn.to_radians() }
@@ -79,11 +90,11 @@ fn planks_of(piece: Piece) -> List<Plank> {
   }
 }
 
-// All of a piece's wood. `disc` is the middle of a turntable, and a probe says if it's raised.
+// All of a piece's wood. `disc` is the middle of a turntable, and a probe has its heights.
 pub type Wood {
   planks: List<Plank>,
   disc: Point?,
-  probes: List<(Point, Bool)>,
+  probes: List<(Point, Air)>,
   ends: List<Pose>,
   center: Point,
   reach: F64,
@@ -91,13 +102,14 @@ pub type Wood {
 
 pub fn Wood.new(piece: Piece) -> Wood {
   planks = planks_of(piece)
-  var probes = planks.flat_map(plank => plank.probes().map(point => (point, plank.is_raised)))
+  var probes = planks.flat_map(plank => plank.probes().map(point => (point, plank.air)))
   var disc: Point? = none
   if piece.shape.kind == :turntable {
     middle = piece.start.ahead(turntable_radius)
     disc = middle.at
-    probes = List.filled_by(120, i => (middle.turned(F64(i * 3)).ahead(turntable_radius).at, false))
-    probes.push((middle.at, false))
+    probes =
+      List.filled_by(120, i => (middle.turned(F64(i * 3)).ahead(turntable_radius).at, on_floor))
+    probes.push((middle.at, on_floor))
   }
 
   center = piece.middle().at
@@ -105,12 +117,15 @@ pub fn Wood.new(piece: Piece) -> Wood {
   Wood { planks, disc, probes, ends: End.all.filter_map(end => piece.end(end)), center, reach }
 }
 
-// How far inside this wood a point is, on the floor or at the height of a bridge's span.
-fn Wood.depth_of(self, point: Point, is_raised: Bool) -> F64 {
+// How far inside this wood a point is, at any of these heights.
+fn Wood.depth_of(self, point: Point, air: Air) -> F64 {
   var depth = 0.0
-  if @disc is some(middle) and not is_raised { depth = turntable_radius - middle.distance(point) }
+  if @disc is some(middle) and air.meets(on_floor) {
+    depth = turntable_radius - middle.distance(point)
+  }
+
   for plank in @planks {
-    if plank.is_raised == is_raised { depth = max(depth, plank.depth_of(point)) }
+    if plank.air.meets(air) { depth = max(depth, plank.depth_of(point)) }
   }
 
   depth
@@ -118,9 +133,9 @@ fn Wood.depth_of(self, point: Point, is_raised: Bool) -> F64 {
 
 fn Wood.poke_into(self, other: Wood) -> F64 {
   var deepest = 0.0
-  for (point, is_raised) in @probes {
+  for (point, air) in @probes {
     if point.distance(other.center) > other.reach { continue }
-    deepest = max(deepest, other.depth_of(point, is_raised))
+    deepest = max(deepest, other.depth_of(point, air))
   }
 
   deepest
@@ -166,7 +181,7 @@ pub fn Wood.trespass(self, room: Room) -> F64 {
     for x in [block.left, block.right] {
       for y in [block.top, block.bottom] {
         corner = Point { x: F64(x), y: F64(y) }
-        deepest = max(deepest, max(@depth_of(corner, false), @depth_of(corner, true)))
+        deepest = max(deepest, @depth_of(corner, on_ramp))
       }
     }
   }
@@ -241,6 +256,8 @@ test "the ruler gives the overlaps that were worked out by hand" {
   bridge = wood(Shape { kind: :bridge }, 0.0, 0.0)
   expect bridge.overlap(wood(mini, 237.0, -27.0, heading: 90.0)) == 0.0
   expect bridge.overlap(wood(mini, 232.0, -27.0, heading: 90.0)).is_near(4.0, 0.01)
+  expect bridge.overlap(wood(Shape { kind: :bridge }, 288.0, 14.0, heading: 90.0))
+    .is_near(6.0, 0.01)
 }
 
 test "the ruler gives the distances that were worked out by hand" {
