@@ -3,7 +3,7 @@
 import ./geometry { Point, Pose, direction }
 import ./pieces { End, Kind, Piece, Rail }
 import ./room { Room }
-import ./slabs { Slab, bridge_span, slabs_of }
+import ./slabs { Level, Slab, bridge_span, can_cross, slabs_of }
 import ./toy_box { Play, kink }
 
 // The discs are a little wider than the track, to cover the notches between them. They stop just
@@ -21,7 +21,7 @@ const overhang = 10.0
 // A joint that's bent as far as it goes pinches its inner corners together by nearly this much.
 const joint_pinch = 2.0
 
-data Disc { at: Point, radius: F64 = disc_radius, is_raised: Bool = false }
+data Disc { at: Point, radius: F64 = disc_radius, level: Level = :floor }
 
 // All of the discs and the wood are within `reach` of `center`.
 pub type Footprint {
@@ -49,8 +49,9 @@ fn discs_along(rail: Rail, is_bridge: Bool = false) -> List<Disc> {
   gaps = (covered / widest_spacing).ceil().to_int_clamped(1, 100)
   List.filled_by(gaps + 1, i => {
     along = end_margin + covered * F64(i) / F64(gaps)
-    is_raised = is_bridge and (along - rail.length / 2.0).abs() < bridge_span / 2.0
-    Disc { at: rail.pose_at(along).at, is_raised }
+    is_in_middle = (along - rail.length / 2.0).abs() < bridge_span / 2.0
+    level: Level = if not is_bridge { :floor } else if is_in_middle { :span } else { :ramp }
+    Disc { at: rail.pose_at(along).at, level }
   })
 }
 
@@ -83,7 +84,7 @@ fn Footprint.discs_come_within(self, gap: F64, other: Footprint) -> Bool {
   for a in @discs {
     if not are_within(a.at, other.center, a.radius + other.reach + gap) { continue }
     for b in other.discs {
-      if a.is_raised == b.is_raised and are_within(a.at, b.at, a.radius + b.radius + gap) {
+      if are_within(a.at, b.at, a.radius + b.radius + gap) and not can_cross(a.level, b.level) {
         return true
       }
     }
@@ -99,7 +100,8 @@ fn Footprint.outline_overlaps(self, other: Footprint) -> Bool {
   could_join = @ends.any(a => other.ends.any(b => Play.worn.allows(a, b)))
   slack = if could_join { joint_pinch } else { 0.0 }
   theirs = other.slabs()
-  @slabs().any(a => theirs.any(b => a.is_raised == b.is_raised and a.overlaps(b, slack: slack)))
+  @slabs()
+    .any(a => theirs.any(b => not can_cross(a.level, b.level) and a.overlaps(b, slack: slack)))
 }
 
 fn are_flush(a: Pose, b: Pose) -> Bool { are_within(a.at, b.at, 0.001) and kink(a, b) < 0.001 }

@@ -9,8 +9,17 @@ pub const bridge_span = 144.0
 const slabs_in_a_curve = 3
 const sides_of_a_turntable = 16
 
+pub type Level = floor | ramp | span
+
+// Whether wood at these two levels can be over the same spot. A ramp rises through both.
+pub table can_cross(a: Level, b: Level) -> Bool {
+  :floor | :span  => true
+  :span  | :floor => true
+  _      | _      => false
+}
+
 // The corners go clockwise.
-pub data Slab { corners: List<Point>, is_raised: Bool = false }
+pub data Slab { corners: List<Point>, level: Level = :floor }
 
 // Between them they cover all of the wood, and up to 2 mm more along a rounded edge.
 pub fn slabs_of(piece: Piece) -> List<Slab> {
@@ -20,9 +29,9 @@ pub fn slabs_of(piece: Piece) -> List<Slab> {
       rail = piece.rail()
       ramp = (rail.length - bridge_span) / 2.0
       [
-        slab_along(rail, 0.0, ramp),
-        Slab { ..slab_along(rail, ramp, ramp + bridge_span), is_raised: true },
-        slab_along(rail, ramp + bridge_span, rail.length),
+        Slab { ..slab_along(rail, 0.0, ramp), level: :ramp },
+        Slab { ..slab_along(rail, ramp, ramp + bridge_span), level: :span },
+        Slab { ..slab_along(rail, ramp + bridge_span, rail.length), level: :ramp },
       ]
     }
     else => piece.rails().flat_map(rail => {
