@@ -70,6 +70,29 @@ test "dots, dashes and strokes that retrace the track add nothing" {
   expect summary([[], [Point {}], dash, ring(), ring()[10..30]]) == ["ring"]
 }
 
+fn across(from: F64, to: F64, y: F64) -> List<Point> { curve([(from, y), (to, y)]) }
+
+test "going over a line again doesn't make a loop of it" {
+  line = across(500.0, 2000.0, 900.0)
+  expect summary([line, across(505.0, 1990.0, 910.0)]) == ["open"]
+  expect summary([line, across(1200.0, 2000.0, 905.0)]) == ["open"]
+
+  longer = read([line, across(500.0, 2600.0, 905.0)])
+  expect longer.size == 1 and longer[0].trail.length().is_near(2100.0, 50.0)
+}
+
+test "going over a loop again doesn't make a second one" {
+  expect summary([ring(), oval(1405.0, 945.0, 805.0, 505.0)]) == ["ring"]
+}
+
+test "a loop can be drawn in two strokes that overlap" {
+  expect summary([ring()[..55], ring()[45..] + ring()[..8]]) == ["ring"]
+}
+
+test "two lines side by side aren't a loop" {
+  expect not summary([across(500.0, 2000.0, 900.0), across(500.0, 2000.0, 980.0)]).has("ring")
+}
+
 test "a stroke that ends by doubling back on itself isn't dropped" {
   corners = [(300.0, 300.0), (300.0, 1200.0), (2000.0, 1200.0), (1100.0, 1210.0)]
   stroke = corners.map(((x, y)) => Point { x, y })
