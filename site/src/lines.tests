@@ -1,4 +1,6 @@
+import random
 import ./doodles { curve, eight, oval }
+import ./geometry { direction }
 import ./ruler { distance_to_strokes }
 import ./scenes { Scene }
 
@@ -97,6 +99,48 @@ test "a stroke that ends by doubling back on itself isn't dropped" {
   corners = [(300.0, 300.0), (300.0, 1200.0), (2000.0, 1200.0), (1100.0, 1210.0)]
   stroke = corners.map(((x, y)) => Point { x, y })
   expect summary([stroke]) == ["open"] and read([stroke])[0].trail.length() > 3400.0
+}
+
+// All or part of a path, in either direction, by a hand that drifts up to 3 cm from it.
+fn retraced(path: [Point], edit rng: random.Rng) -> List<Point> {
+  from = if rng.chance(0.5) { 0 } else { rng.below(path.size) }
+  to = if rng.chance(0.5) { path.size } else { from + 1 + rng.below(path.size - from) }
+  (phase, drift) = (rng.float() * 360.0, rng.float() * 30.0)
+  again = List.filled_by(to - from, i => path[from + i] + direction(phase + F64(i * 4)) * drift)
+  if rng.chance(0.5) { again } else { again.reversed() }
+}
+
+test "going over any part of any line again changes nothing" {
+  set_time_limit(120s)
+  for seed in 0..400 {
+    var rng = random.new(seed)
+    strokes = Scene(seed).strokes
+    before = read(strokes)
+    for line in before {
+      again = retraced(line.trail.points, edit rng)
+      expect read(strokes + [again]) == before
+    }
+  }
+}
+
+test "strokes that overlap, by any amount, make the one line or loop that they cover" {
+  set_time_limit(120s)
+  var rng = random.new(1)
+  for _ in 0..300 {
+    is_loop = rng.chance(0.5)
+    whole = ring(degrees: 720)[..if is_loop { 91 + rng.below(10) } else { 70 }]
+    cuts = [0, 15 + rng.below(10), 40 + rng.below(15), whole.size - 1]
+    var parts = List.filled_by(
+      3,
+      i => whole[max(cuts[i] - rng.below(10), 0)..=cuts[i + 1]].map(point => point),
+    )
+    rng.shuffle(edit parts)
+    for edit part in parts {
+      if rng.chance(0.5) { part.reverse() }
+    }
+
+    expect summary(parts) == [if is_loop { "ring" } else { "open" }]
+  }
 }
 
 test "all of a stroke is within 30 cm of a line, and all of a line within 10 cm of a stroke" {
