@@ -6,6 +6,9 @@ import ./trail { Trail }
 // An end that's this near to other track was meant to touch it.
 const touching = 100.0
 
+// Two strokes that are this near haven't the space for a track each.
+const on_top = 45.0
+
 // People aim less well at the place where they began.
 const nearly_closed = 200.0
 
@@ -28,8 +31,10 @@ pub data Line {
 pub fn read(strokes: [List<Point>]) -> List<Line> {
   var rings = List<Trail>(), open = List<Trail>()
   for stroke in strokes {
-    drawn = Trail.along(stroke) else continue
-    (ring, rest) = split_ring(joined_to_others(drawn.smoothed(3), edit open, rings))
+    drawn = Trail.along(stroke)?.smoothed(3) else continue
+    if rings.any(ring => retraced_size(drawn, ring) == drawn.size()) { continue }
+    fresh = new_part(drawn, open) else continue
+    (ring, rest) = split_ring(joined_to_others(fresh, edit open, rings))
     if ring is some(found) { rings.push(found) }
     if rest is some(found) { open.push(found) }
   }
@@ -41,6 +46,48 @@ pub fn read(strokes: [List<Point>]) -> List<Line> {
   }
 
   lines
+}
+
+// Cuts off the part of a trail that only goes over the end of an open one, so that the rest can
+// carry that on or branch from it. Returns none if all of it goes over one.
+fn new_part(take drawn: Trail, open: [Trail]) -> Trail? {
+  var rest = drawn
+  for host in open {
+    for _ in ["its start", "its finish"] {
+      size = retraced_size(rest, host)
+      if size == rest.size() { return none }
+      is_over_end = rest.points[..size].any(point => {
+        min(point.distance(host.first()), point.distance(host.last())) < touching
+      })
+
+      // Three of the points are kept, so that it still touches its host.
+      if is_over_end and size >= shortest_line { rest = try rest.from(size - 3) }
+      rest = rest.reversed()
+    }
+  }
+
+  rest
+}
+
+// How many of a trail's first points go over `host`. A hand wobbles, so it's enough that most of
+// them are on top of it, if the others stay in touch and don't run off its end.
+fn retraced_size(trail: Trail, host: Trail) -> Size {
+  has_ends = host.first() != host.last()
+  var over = 0
+  var size: Size = 0
+  for i, point in trail.points {
+    nearest = host.nearest(point)
+    gap = host.points[nearest].distance(point)
+    if gap < on_top {
+      over += 1
+      if 2 * over > i { size = i + 1 }
+    } else {
+      is_off_end = has_ends and size > 0 and (nearest == 0 or nearest == host.size() - 1)
+      if gap >= touching or is_off_end { return size }
+    }
+  }
+
+  if 2 * over > trail.size() { trail.size() } else { size }
 }
 
 // Takes from `open` the trails that this one carries on from, and makes one trail of them all.
@@ -73,9 +120,15 @@ fn carried_on(earlier: Trail, next: Trail) -> Trail? {
     earlier.reversed()
   }
 
-  if lead.last().distance(next.first()) >= touching { return none }
+  if lead.last().distance(next.first()) >= touching or runs_back_beside(next, lead) { return none }
   (from, to) = closest_ends(next, lead, 4)
   Trail.along(lead.points[..to + 1] + next.points[from..])
+}
+
+// Whether a trail that starts at the finish of `lead` is still beside it, some way back.
+fn runs_back_beside(next: Trail, lead: Trail) -> Bool {
+  min(next.size(), lead.size()) > overshoot
+    and next.points[overshoot].distance(lead.points[lead.size() - 1 - overshoot]) < touching
 }
 
 // The nearest pair of points, among the first few of one trail and the last few of another.
@@ -141,7 +194,7 @@ fn contact(trail: Trail, host: Trail) -> Size? {
 
   // A stroke may be drawn along its host for a while before it turns off.
   var leaves = crossing else 0
-  while leaves < trail.size() and host.distance(trail.points[leaves]) < 45.0 { leaves += 1 }
+  while leaves < trail.size() and host.distance(trail.points[leaves]) < on_top { leaves += 1 }
   leaves
 }
 

@@ -91,6 +91,13 @@ test "a loop can be drawn in two strokes that overlap" {
   expect summary([ring()[..55], ring()[45..] + ring()[..8]]) == ["ring"]
 }
 
+test "a stroke that overlaps both sides of a narrow gap closes it" {
+  circle = oval(900.0, 900.0, 202.0, 202.0, degrees: 720)
+  expect summary([circle[..78], circle[each(60, 70, 77)..each(91, 96, 105)]]) == ["ring"]
+  halves = [across(200.0, 1000.0, 900.0), across(each(1110.0, 1180.0), 2200.0, 900.0)]
+  expect summary([halves[0], halves[1], across(600.0, 1600.0, 905.0)]) == ["open"]
+}
+
 test "two lines side by side aren't a loop" {
   expect not summary([across(500.0, 2000.0, 900.0), across(500.0, 2000.0, 980.0)]).has("ring")
 }
