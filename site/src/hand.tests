@@ -164,3 +164,13 @@ test "the right-hand button does nothing" {
   tab.right_click(plan)
   expect strokes(tab) == 1
 }
+
+test "rubbing out a line leaves the turntable of the line beside it" {
+  tab = open_bare_floor()
+  draw(tab, straight_line())
+  draw(tab, curve([(500.0, 1180.0), (1580.0, 1180.0)]))
+  draw(tab, [right_end])
+  tab.click("Rub out")
+  draw(tab, [Point { x: 1000.0, y: 1180.0 }])
+  expect strokes(tab) == 1 and pieces_shown(tab, "turntable") == 1
+}
