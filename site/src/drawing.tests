@@ -1,0 +1,47 @@
+import random { Rng }
+import ./geometry { direction }
+import ./ruler { distance_to_strokes, points_along }
+
+fn somewhere(edit rng: Rng) -> Point { Point { x: rng.float() * 2400.0, y: rng.float() * 1600.0 } }
+
+// A few straight strokes, which may cross.
+fn any_drawing(edit rng: Rng) -> Drawing {
+  var made = Drawing {}
+  for _ in 0..2 + rng.below(4) {
+    made.add_stroke(points_along([somewhere(edit rng), somewhere(edit rng)]))
+  }
+
+  made
+}
+
+fn without(paths: [List<Point>], index: Size) -> List<List<Point>> {
+  paths[..index] + paths[index + 1..]
+}
+
+test "a stroke that's rubbed out takes its own turntables, and no others" {
+  var rng = random.new(1)
+  for _ in 0..300 {
+    var made = any_drawing(edit rng)
+    paths = made.paths()
+
+    // Track can stop anywhere along its stroke, and a little to one side of it.
+    var owners = List<Size>()
+    for i, path in paths {
+      for point in [path[0], path[rng.below(path.size)], path[path.size - 1]] {
+        if distance_to_strokes(point, without(paths, i)) < 200.0 { continue }
+        made.turntables.push(made.room.spot(point + direction(rng.float() * 360.0) * 60.0))
+        owners.push(i)
+      }
+    }
+
+    for i, path in paths {
+      press = path.first_where(point => distance_to_strokes(point, without(paths, i)) > 50.0)
+        else continue
+      var rubbed = copy made
+      rubbed.rub_out(press)
+      kept = List.filled_by(owners.size, k => k).filter(k => owners[k] != i)
+      expect rubbed.paths() == without(paths, i)
+      expect rubbed.turntables == kept.map(k => made.turntables[k])
+    }
+  }
+}
