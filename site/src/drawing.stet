@@ -1,7 +1,7 @@
 // All that a person has drawn. The track isn't kept, since the same drawing always gives the same.
 import json { Json }
 import ./geometry { Point }
-import ./railway { DeadEnd, turntable_reach }
+import ./railway { DeadEnd }
 import ./room { Block, Room, Spot }
 import ./trail { Trail }
 
@@ -10,6 +10,7 @@ const playroom = Room { width_cm: 240, depth_cm: 160 }
 // These are in millimeters.
 const tap_size = 40.0
 const rubber_reach = 130.0
+const stroke_drift = 50.0
 
 pub data Drawing {
   room: Room = playroom,
@@ -48,17 +49,25 @@ pub fn Drawing.add_furniture(edit self, from: Point, to: Point) {
 
 // Removes the nearest stroke, or if none is near, the furniture that's on top here.
 pub fn Drawing.rub_out(edit self, at: Point) {
-  distances = @paths().map(path => Trail.along(path)?.distance(at) else F64.infinity())
+  distances = @strokes.map(stroke => distance_to(stroke, at))
   if distances.min() is some(nearest) and nearest <= rubber_reach {
-    stroke = @strokes.remove(distances.find(nearest) else return)
-    @turntables.retain(wish => {
-      [stroke[0], stroke[stroke.size - 1]].all(
-        end => end.point().distance(wish.point()) > turntable_reach
-      )
-    })
+    @remove_stroke(distances.find(nearest) else panic("the least of a list is in it"))
   } else if @room.furniture.find_last_where(block => block.distance(at) == 0.0) is some(index) {
     _ = @room.furniture.remove(index)
   }
+}
+
+// A turntable goes with the stroke that's nearest to it, unless another is about as near.
+fn Drawing.remove_stroke(edit self, index: Size) {
+  removed = @strokes.remove(index)
+  @turntables = @turntables.filter(wish => {
+    reach = distance_to(removed, wish.point()) + stroke_drift
+    @strokes.any(stroke => distance_to(stroke, wish.point()) <= reach)
+  })
+}
+
+fn distance_to(stroke: [Spot], point: Point) -> F64 {
+  Trail.along(stroke.map(spot => spot.point()))?.distance(point) else F64.infinity()
 }
 
 // Takes away a dead end's turntable, or asks for one.

@@ -8,7 +8,7 @@ import ./toy_box { ToyBox }
 import ./yard { Yard, has_place, is_tidy }
 
 // A turntable stays with its dead end, if a new fit moves that by no more than this.
-pub const turntable_reach = 250.0
+const turntable_reach = 250.0
 
 // A loop is closed, a link is linked, and a line that has a dead end is just laid.
 pub type Outcome = closed | linked | laid | unfinished | lacks_switch
