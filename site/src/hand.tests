@@ -174,3 +174,13 @@ test "rubbing out a line leaves the turntable of the line beside it" {
   draw(tab, [Point { x: 1000.0, y: 1180.0 }])
   expect strokes(tab) == 1 and pieces_shown(tab, "turntable") == 1
 }
+
+test "pressing on furniture rubs that out, and not the line that passes by" {
+  tab = open_bare_floor()
+  draw(tab, straight_line())
+  tab.click("Furniture")
+  draw(tab, curve([(900.0, 1200.0), (1100.0, 1350.0)]))
+  tab.click("Rub out")
+  draw(tab, [Point { x: 1000.0, y: 1280.0 }])
+  expect strokes(tab) == 1 and tab.count(css(".furniture")) == 0
+}
