@@ -1,6 +1,6 @@
 import random { Rng }
 import ./geometry { direction }
-import ./ruler { distance_to_strokes, points_along }
+import ./ruler { depth_in, distance_to_strokes, points_along }
 
 fn somewhere(edit rng: Rng) -> Point { Point { x: rng.float() * 2400.0, y: rng.float() * 1600.0 } }
 
@@ -54,4 +54,31 @@ test "a turntable stays if the stroke that's rubbed out only went over its line 
 
   made.rub_out(Point { x: 900.0, y: 520.0 })
   expect made.strokes.size == 1 and made.turntables.size == 1
+}
+
+test "the rubber takes just what it's pressed on, and a stroke is in front of the furniture" {
+  var rng = random.new(2)
+  for _ in 0..200 {
+    var made = any_drawing(edit rng)
+    for _ in 0..4 { made.add_furniture(somewhere(edit rng), somewhere(edit rng)) }
+    for _ in 0..20 {
+      press = somewhere(edit rng)
+      var rubbed = copy made
+      rubbed.rub_out(press)
+      strokes = made.paths().filter(path => not rubbed.paths().has(path))
+      blocks = made.room.furniture.filter(block => not rubbed.room.furniture.has(block))
+      top = made.room.furniture.last_where(block => depth_in(block, press) > 0.0)
+      distance = distance_to_strokes(press, made.paths())
+
+      // A stroke is 16 mm wide, and a near miss on bare floor counts.
+      if distance < (if top is none { 120.0 } else { 16.0 }) {
+        expect strokes.size == 1 and blocks.is_empty()
+        expect distance_to_strokes(press, strokes) < distance + 15.0
+      } else if distance > 30.0 and top is some(block) {
+        expect strokes.is_empty() and blocks == [block]
+      } else if distance > 130.0 {
+        expect rubbed == made
+      }
+    }
+  }
 }
