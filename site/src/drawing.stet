@@ -10,6 +10,7 @@ const playroom = Room { width_cm: 240, depth_cm: 160 }
 // These are in millimeters.
 const tap_size = 40.0
 const rubber_reach = 130.0
+const direct_hit = 25.0
 const stroke_drift = 50.0
 
 pub data Drawing {
@@ -47,12 +48,14 @@ pub fn Drawing.add_furniture(edit self, from: Point, to: Point) {
   @room.furniture.push(block)
 }
 
-// Removes the nearest stroke, or if none is near, the furniture that's on top here.
+// Removes the stroke or the furniture that's on top here. On bare floor, a near miss will do.
 pub fn Drawing.rub_out(edit self, at: Point) {
+  block = @room.furniture.find_last_where(it => it.distance(at) == 0.0)
+  reach = if block is none { rubber_reach } else { direct_hit }
   distances = @strokes.map(stroke => distance_to(stroke, at))
-  if distances.min() is some(nearest) and nearest <= rubber_reach {
+  if distances.min() is some(nearest) and nearest <= reach {
     @remove_stroke(distances.find(nearest) else panic("the least of a list is in it"))
-  } else if @room.furniture.find_last_where(block => block.distance(at) == 0.0) is some(index) {
+  } else if block is some(index) {
     _ = @room.furniture.remove(index)
   }
 }
