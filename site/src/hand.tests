@@ -184,3 +184,20 @@ test "pressing on furniture rubs that out, and not the line that passes by" {
   draw(tab, [Point { x: 1000.0, y: 1280.0 }])
   expect strokes(tab) == 1 and tab.count(css(".furniture")) == 0
 }
+
+test "a line that a smaller floor leaves out of sight is set aside until there's room again" {
+  tab = open_bare_floor()
+  draw(tab, circle())
+  draw(tab, curve([(1600.0, 300.0), (1600.0, 1300.0)]))
+  tab.type("Width (cm)", "150")
+  tab.press("enter")
+  settle()
+  expect verdicts(tab) == ["Loop closed"]
+
+  tab.click("Rub out")
+  draw(tab, [Point { x: 1490.0, y: 400.0 }])
+  tab.type("Width (cm)", "240")
+  tab.press("enter")
+  settle()
+  expect verdicts(tab) == ["Loop closed", "Line laid"]
+}
