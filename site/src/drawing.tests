@@ -82,3 +82,26 @@ test "the rubber takes just what it's pressed on, and a stroke is in front of th
     }
   }
 }
+
+test "on a floor of any size, the strokes to build are those in sight, and the others are safe" {
+  var rng = random.new(3)
+  for _ in 0..200 {
+    var made = any_drawing(edit rng)
+    drawn = made.paths()
+    (width_cm, depth_cm) = (100 + rng.below(141), 100 + rng.below(61))
+    made.room = Room { width_cm, depth_cm }
+    floor = Block { left: 0, top: 0, right: width_cm * 10, bottom: depth_cm * 10 }
+    expect drawn.all(path => made.paths().has(path) or path.all(at => depth_in(floor, at) < 15.0))
+    expect made.paths().all(path => path.any(at => depth_in(floor, at) > -15.0))
+
+    // Rubbing all over the floor leaves nothing to build, and takes nothing that was out of sight.
+    hidden = drawn.filter(path => not made.paths().has(path))
+    for path in drawn {
+      for at in path { made.rub_out(made.room.spot(at).point()) }
+    }
+
+    expect made.paths().is_empty()
+    made.room = playroom
+    expect made.paths() == hidden
+  }
+}
