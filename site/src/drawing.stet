@@ -27,15 +27,23 @@ pub Drawing is Json
 // Whether a gesture stayed where it began.
 pub fn is_tap(path: [Point]) -> Bool { path.all(point => point.distance(path[0]) < tap_size) }
 
+// The strokes to show and to build. One that's beyond a floor that has been made smaller is kept,
+// for when there's room again.
 pub fn Drawing.paths(self) -> List<List<Point>> {
-  @strokes.map(stroke => stroke.map(spot => spot.point()))
+  @strokes.filter(stroke => @is_in_sight(stroke)).map(stroke => path_of(stroke))
 }
+
+fn Drawing.is_in_sight(self, stroke: [Spot]) -> Bool {
+  Trail.along(path_of(stroke)) is some(trail) and trail.points.any(point => @room.is_floor(point))
+}
+
+fn path_of(stroke: [Spot]) -> List<Point> { stroke.map(spot => spot.point()) }
 
 pub fn Drawing.is_blank(self) -> Bool { @strokes.is_empty() and @room.furniture.is_empty() }
 
 pub fn Drawing.add_stroke(edit self, path: [Point]) {
   stroke = path.map(point => @room.spot(point))
-  if is_tap(stroke.map(spot => spot.point())) { return }
+  if is_tap(path_of(stroke)) { return }
   if @is_welcome { @clear() }
   @strokes.push(stroke)
 }
@@ -52,7 +60,10 @@ pub fn Drawing.add_furniture(edit self, from: Point, to: Point) {
 pub fn Drawing.rub_out(edit self, at: Point) {
   block = @room.furniture.find_last_where(it => it.distance(at) == 0.0)
   reach = if block is none { rubber_reach } else { direct_hit }
-  distances = @strokes.map(stroke => distance_to(stroke, at))
+  distances = @strokes.map(stroke => {
+    if @is_in_sight(stroke) { distance_to(stroke, at) } else { F64.infinity() }
+  })
+
   if distances.min() is some(nearest) and nearest <= reach {
     @remove_stroke(distances.find(nearest) else panic("the least of a list is in it"))
   } else if block is some(index) {
@@ -70,7 +81,7 @@ fn Drawing.remove_stroke(edit self, index: Size) {
 }
 
 fn distance_to(stroke: [Spot], point: Point) -> F64 {
-  Trail.along(stroke.map(spot => spot.point()))?.distance(point) else F64.infinity()
+  Trail.along(path_of(stroke))?.distance(point) else F64.infinity()
 }
 
 // Takes away a dead end's turntable, or asks for one.

@@ -55,10 +55,12 @@ pub fn Room.spot(self, point: Point) -> Spot {
 }
 
 // A stroke that strays over a wall is kept right on it, so that counts as floor.
+pub fn Room.is_floor(self, point: Point) -> Bool {
+  -1.0 <= point.x <= @width() + 1.0 and -1.0 <= point.y <= @depth() + 1.0
+}
+
 pub fn Room.is_bare_floor(self, point: Point) -> Bool {
-  -1.0 <= point.x <= @width() + 1.0
-    and -1.0 <= point.y <= @depth() + 1.0
-    and @furniture.all(block => block.distance(point) > 0.0)
+  @is_floor(point) and @furniture.all(block => block.distance(point) > 0.0)
 }
 
 // Whether a disc fits here, without touching a wall or any furniture.
