@@ -53,3 +53,13 @@ test "the floor takes the size that's entered, within its limits" {
   tab.press("enter")
   expect tab.attribute(css(".floor"), "viewBox") == "0 0 4000 1600"
 }
+
+test "the floor that was measured is still that size after a look at an example" {
+  tab = open_bare_floor()
+  tab.type("Width (cm)", "180")
+  tab.press("enter")
+  tab.click("Examples")
+  tab.click("Figure of eight")
+  tab.click("Clear")
+  expect tab.value("Width (cm)") == "180"
+}
