@@ -1,4 +1,6 @@
-import test_tabs { css }
+import test_tabs { css, open_tab }
+import ./examples { Example }
+import ./hand { Tool }
 import ./helpers { open_bare_floor, circle, draw, pieces_shown, settle, straight_line }
 
 with test_tabs
@@ -62,4 +64,29 @@ test "the floor that was measured is still that size after a look at an example"
   tab.click("Figure of eight")
   tab.click("Clear")
   expect tab.value("Width (cm)") == "180"
+}
+
+test "no tool, example or button above the floor changes its size" {
+  set_time_limit(120s)
+  tab = open_tab("/")
+  tab.click("Stop the train")
+  tab.type("Width (cm)", "300")
+  tab.type("Depth (cm)", "150")
+  tab.press("enter")
+  always(
+    () => tab.attribute(css(".floor"), "viewBox") == "0 0 3000 1500",
+    () => {
+      for tool in Tool.all {
+        tab.click(tool.label)
+        draw(tab, circle()[..30])
+      }
+
+      for example in Example.all {
+        tab.click("Examples")
+        tab.click(example.label)
+      }
+
+      for label in ["Clear", "Undo", "Redo"] { tab.click(label) }
+    },
+  )
 }
