@@ -5,7 +5,7 @@ import ./railway { DeadEnd }
 import ./room { Block, Room, Spot }
 import ./trail { Trail }
 
-const playroom = Room { width_cm: 240, depth_cm: 160 }
+pub const playroom = Room { width_cm: 240, depth_cm: 160 }
 
 // These are in millimeters.
 const tap_size = 40.0

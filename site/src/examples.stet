@@ -1,7 +1,8 @@
 // Drawings to start from. The usual toy box can build every one.
 import ./doodles { curve, eight }
-import ./drawing { Drawing }
+import ./drawing { Drawing, playroom }
 import ./geometry { Point }
+import ./room { Room }
 
 pub table Example | label: Str {
   living_room     | "Round the coffee table"
@@ -10,15 +11,17 @@ pub table Example | label: Str {
   there_and_back  | "There and back again"
 }
 
-pub fn Example.drawing(self) -> Drawing {
-  var made = Drawing {}
-  for stroke in @strokes() { made.add_stroke(stroke) }
+// It's drawn on a floor of this one's size, and is shrunk if that's smaller than the playroom.
+pub fn Example.drawing(self, floor: Room = playroom) -> Drawing {
+  scale = min(1.0, min(floor.width() / playroom.width(), floor.depth() / playroom.depth()))
+  var made = Drawing { room: Room { ..floor, furniture: [] } }
+  for stroke in @strokes() { made.add_stroke(stroke.map(point => point * scale)) }
   if self == :living_room {
-    made.add_furniture(Point { x: 0.0, y: 0.0 }, Point { x: 900.0, y: 330.0 })
-    made.add_furniture(Point { x: 430.0, y: 800.0 }, Point { x: 790.0, y: 1100.0 })
+    made.add_furniture(Point {}, Point { x: 900.0, y: 330.0 } * scale)
+    made.add_furniture(Point { x: 430.0, y: 800.0 } * scale, Point { x: 790.0, y: 1100.0 } * scale)
   }
 
-  if @turntable() is some(at) { made.turntables.push(made.room.spot(at)) }
+  if @turntable() is some(at) { made.turntables.push(made.room.spot(at * scale)) }
   made
 }
 

@@ -12,3 +12,15 @@ test "the usual box builds every example, with its turntable" {
     expect built.layout.used(:turntable) == made.turntables.size
   }
 }
+
+test "an example is fitted to a floor of any size, and the usual box lays all of its lines" {
+  set_time_limit(120s)
+  floor = Room { width_cm: each(100, 150, 600), depth_cm: each(100, 130, 600) }
+  for example in Example.all {
+    made = example.drawing(floor: floor)
+    expect (made.room.width_cm, made.room.depth_cm) == (floor.width_cm, floor.depth_cm)
+    runs = plan(made.paths(), made.room, family_box())
+    expect runs.size == made.strokes.size
+    expect Railway(runs, family_box(), made.room, []).is_complete()
+  }
+}

@@ -90,7 +90,7 @@ view Examples() {
       <Icon name={icons.chevron_down}/>
     }
     for example in Example.all {
-      <menus.MenuItem on.click={workshop.redraw(it => it = example.drawing())}>
+      <menus.MenuItem on.click={workshop.redraw(it => it = example.drawing(floor: it.room))}>
         {example.label}
       </menus.MenuItem>
     }
