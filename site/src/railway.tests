@@ -1,4 +1,5 @@
 import ./doodles
+import ./examples { Example }
 import ./pieces { chain }
 import ./room { Block }
 import ./ruler { Wood, miss, stray }
@@ -53,6 +54,32 @@ test "a branch is laid only if it's joined to the spare end of a switch" {
   expect with_branch(main_line.pieces[0].rail().finish()) == [Outcome.laid, :unfinished]
   expect with_branch(spare, box: holding([(:mini_straight, 2)]))
     == [Outcome.unfinished, :unfinished]
+}
+
+test "a ring isn't closed by running into a switch, while its start lies loose" {
+  made = Example.there_and_back.drawing()
+  [lasso] = planner.plan(made.paths(), made.room, family_box()) else panic("it's one line")
+  for (role, outcome) in [(Role.reversing_loop, Outcome.closed), (:ring, :unfinished)] {
+    built = Railway([Run { ..lasso, role }], family_box(), made.room, [])
+    expect built.stretches[0].outcome == outcome
+  }
+}
+
+test "a reversing loop that branches off isn't done unless it's joined to its switch" {
+  strokes = [
+    doodles.curve([(300.0, 200.0), (300.0, 1700.0)]),
+    doodles.curve([
+      (300.0, 700.0), (2300.0, 700.0), (2300.0, 1500.0), (1600.0, 1500.0), (1200.0, 700.0),
+    ]),
+  ]
+  runs = planner.plan(strokes, Room {}, family_box())
+  expect Railway(runs, family_box(), Room {}, []).is_complete()
+
+  // The line that it leaves is still laid, but 1 cm further off.
+  var apart = copy runs
+  for edit piece in apart[0].pieces { piece.start.at.x -= 10.0 }
+  built = Railway(apart, family_box(), Room {}, [])
+  expect built.stretches.map(stretch => stretch.outcome) == [Outcome.laid, :unfinished]
 }
 
 test "a line isn't laid if it's broken in the middle" {
