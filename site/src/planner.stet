@@ -8,8 +8,9 @@ import ./search { Effort }
 import ./toy_box { ToyBox }
 import ./worksite { Worksite, covers }
 
-// What a line is meant to be. A link leaves other track and comes back to it.
-pub type Role = ring | reversing_loop | link | branch | open_line
+// What a line is meant to be. A link leaves other track and comes back to it. A looped branch is a
+// reversing loop that starts at a switch.
+pub type Role = ring | reversing_loop | looped_branch | link | branch | open_line
 
 // The pieces that are proposed for one line. It's whole if the search did all that the line asked.
 pub data Run { role: Role, pieces: List<Piece>, is_whole: Bool, lacks_switch: Bool = false }
@@ -21,9 +22,17 @@ const efforts = [
   Effort { width: 48, thrift: 8_000_000.0 },
 ]
 
+// A run is judged by its role, so a line mustn't get one that asks for fewer joints than it needs.
+spec fn asks_enough(role: Role, line: Line) -> Bool {
+  if line.is_ring { return role == :ring }
+  (line.starts_on is none or role is :looped_branch | :link | :branch)
+    and (line.ends_on is none or role is :reversing_loop | :looped_branch | :link)
+}
+
 // Each line has its run, and a run is whole only if it covers its line.
 spec fn answers(runs: [Run], all_lines: [Line], room: Room) -> Bool {
   runs.size == all_lines.size
+    and (every i, run in runs { asks_enough(run.role, all_lines[i]) })
     and (every i, run in runs {
       if run.is_whole { covers(run.pieces, all_lines[i], room) }
     })
@@ -73,7 +82,8 @@ fn plan_once(all_lines: [Line], room: Room, box: ToyBox, effort: Effort, round: 
 fn role_of(index: Size, line: Line) -> Role {
   if line.is_ring { return :ring }
   match (line.starts_on, line.ends_on) {
-    (_, some(host)) if host == index => :reversing_loop
+    (none, some(host)) if host == index => :reversing_loop
+    (some(_), some(host)) if host == index => :looped_branch
     (_, some(_)) => :link
     (some(_), none) => :branch
     (none, none) => :open_line

@@ -28,10 +28,14 @@ pub fn DeadEnd.center(self) -> Point { turntable_at(@pose).middle().at }
 
 // Whether the joints on the floor bear out what's said of a line.
 spec fn is_earned(stretch: Stretch, layout: Layout) -> Bool {
-  if not stretch.is_done() { return true }
+  if stretch.outcome is :unfinished | :lacks_switch { return not stretch.is_done() }
   last = Size.of(stretch.first + Int(stretch.size) - 1) else return false
   stretch.size > 0 and match (stretch.outcome, stretch.role) {
-    (:closed, :ring | :reversing_loop) => layout.closes_loop(stretch.first, last)
+    (:closed, :ring) => layout.closes_loop(stretch.first, last)
+      and layout.joints.get(exit_of(last)) == entry_of(stretch.first)
+    (:closed, :reversing_loop) => layout.closes_loop(stretch.first, last)
+    (:closed, :looped_branch) =>
+      layout.closes_loop(stretch.first, last) and layout.branches_off(stretch.first, last)
     (:linked, :link) => layout.links_up(stretch.first, last)
     (:laid, :branch) => layout.branches_off(stretch.first, last)
     (:laid, :open_line) => layout.is_unbroken(stretch.first, last)
@@ -144,7 +148,7 @@ fn judge(run: Run, first: Size, size: Size, layout: Layout) -> Outcome {
   if not run.is_whole { return :unfinished }
   last = first + size - 1
   match run.role {
-    :ring | :reversing_loop if layout.closes_loop(first, last) => :closed
+    :ring | :reversing_loop | :looped_branch if layout.closes_loop(first, last) => :closed
     :link if layout.links_up(first, last) => :linked
     :branch if layout.branches_off(first, last) => :laid
     :open_line if layout.is_unbroken(first, last) => :laid
@@ -160,7 +164,7 @@ fn loose_tips(run: Run, place: Place) -> List<Tip> {
     :open_line => [entry_of(first), exit_of(first + size - 1)]
     :branch => [exit_of(first + size - 1)]
     :reversing_loop => [entry_of(first)]
-    :ring | :link => []
+    :ring | :looped_branch | :link => []
   }
 }
 

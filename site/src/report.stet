@@ -7,16 +7,17 @@ import ./railway { Railway, Stretch }
 pub table role_name(role: Role) -> Str {
   :ring           => "Loop"
   :reversing_loop => "Reversing loop"
+  :looped_branch  => "Reversing loop"
   :link           => "Link"
   :branch         => "Branch"
   :open_line      => "Line"
 }
 
-// Lines are numbered only if there are several of one role.
+// Lines are numbered only if there are several of one name.
 pub fn name_of(stretches: [Stretch], index: Size) -> Text {
-  role = stretches[index].role
-  if stretches.count(stretch => stretch.role == role) == 1 { return role_name(role) }
-  "{role_name(role)} {stretches[..=index].count(stretch => stretch.role == role)}"
+  name = role_name(stretches[index].role)
+  if stretches.count(stretch => role_name(stretch.role) == name) == 1 { return name }
+  "{name} {stretches[..=index].count(stretch => role_name(stretch.role) == name)}"
 }
 
 pub fn verdict_on(built: Railway, stretch: Stretch) -> Text {

@@ -9,3 +9,12 @@ test "the facts give the sharpest bend beside the one that's allowed" {
   for piece in pieces { _ = laid.lay(piece) }
   expect facts_of(laid) == "3 pieces, 65 cm of track. Joints bend up to 1.5° of the 3° allowed."
 }
+
+test "reversing loops are numbered together, whether or not they start at a switch" {
+  stretches = [planner.Role.reversing_loop, :ring, :looped_branch].map(role => {
+    Stretch { role, first: 0, size: 0, outcome: :unfinished }
+  })
+
+  expect [0, 1, 2].map(i => name_of(stretches, i))
+    == ["Reversing loop 1", "Loop", "Reversing loop 2"]
+}
