@@ -147,8 +147,11 @@ fn judge(run: Run, first: Size, size: Size, layout: Layout) -> Outcome {
   if run.lacks_switch { return :lacks_switch }
   if not run.is_whole { return :unfinished }
   last = first + size - 1
+  is_loop = layout.closes_loop(first, last)
   match run.role {
-    :ring | :reversing_loop | :looped_branch if layout.closes_loop(first, last) => :closed
+    :ring if is_loop and layout.joints.get(exit_of(last)) == entry_of(first) => :closed
+    :reversing_loop if is_loop => :closed
+    :looped_branch if is_loop and layout.branches_off(first, last) => :closed
     :link if layout.links_up(first, last) => :linked
     :branch if layout.branches_off(first, last) => :laid
     :open_line if layout.is_unbroken(first, last) => :laid
