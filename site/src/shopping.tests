@@ -36,6 +36,12 @@ test "adding the extras to the box finishes every line" {
   expect lists >= 4
 }
 
+test "there's a list even if the search loses its way with just the pieces that it used" {
+  set_time_limit(120s)
+  Scene { room, strokes, box } = Scene(158)
+  expect not builds(strokes, room, box) and advice(strokes, box, room: room) is not none
+}
+
 test "several extras read as a sentence" {
   extras = [
     Extra { kind: :large_curve, count: 2 },
