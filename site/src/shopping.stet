@@ -7,7 +7,7 @@ import ./room { Room }
 import ./toy_box { Count, ToyBox, most_of_a_kind }
 
 // The most of each kind that's worth suggesting.
-const generous = 40
+const generous = Kind.all.map(kind => Extra { kind, count: 40 })
 
 // How many of a kind to add.
 pub data Extra { kind: Kind, count: Count }
@@ -16,8 +16,9 @@ pub data Extra { kind: Kind, count: Count }
 // these extras does build the drawing.
 pub fn shopping_list(strokes: [List<Point>], room: Room, box: ToyBox) -> List<Extra>? {
   claim if result is some(extras) { builds(strokes, room, with_extras(box, extras)) }
+  claim if result is none { not builds(strokes, room, with_extras(box, generous)) }
 
-  plenty = with_extras(box, Kind.all.map(kind => Extra { kind, count: generous }))
+  plenty = with_extras(box, generous)
   var extras = try shortfall(plan(strokes, room, plenty), box)
   if not builds(strokes, room, with_extras(box, extras)) { return none }
 
