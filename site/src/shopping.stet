@@ -19,8 +19,12 @@ pub fn shopping_list(strokes: [List<Point>], room: Room, box: ToyBox) -> List<Ex
   claim if result is none { not builds(strokes, room, with_extras(box, generous)) }
 
   plenty = with_extras(box, generous)
-  var extras = try shortfall(plan(strokes, room, plenty), box)
-  if not builds(strokes, room, with_extras(box, extras)) { return none }
+  runs = plan(strokes, room, plenty)
+  if not Railway(runs, plenty, room, []).is_complete() { return none }
+
+  // With nothing to spare, the search may not find the same track again.
+  var extras = shortfall(runs, box)
+  if not builds(strokes, room, with_extras(box, extras)) { extras = generous }
 
   // With plenty to choose from, the search uses more than it has to.
   for kind in extras.map(extra => extra.kind) {
@@ -40,8 +44,7 @@ fn builds(strokes: [List<Point>], room: Room, box: ToyBox) -> Bool {
   Railway(plan(strokes, room, box), box, room, []).is_complete()
 }
 
-fn shortfall(runs: [Run], box: ToyBox) -> List<Extra>? {
-  if runs.any(run => not run.is_whole) { return none }
+fn shortfall(runs: [Run], box: ToyBox) -> List<Extra> {
   Kind.all.filter_map(kind => {
     used = runs.sum(run => run.pieces.count(piece => piece.shape.kind == kind))
     if used <= box.count(kind) { return none }
