@@ -201,3 +201,21 @@ test "a line that a smaller floor leaves out of sight is set aside until there's
   settle()
   expect verdicts(tab) == ["Loop closed", "Line laid"]
 }
+
+// The pen starts 50 cm from the left and the top wall. A key moves it 2.5 cm, or 25 cm with Shift.
+fn press_keys(tab: BrowserTab, keys: Str) {
+  for key in keys.split(' ') { tab.press(key) }
+  settle()
+}
+
+test "a loop can be drawn with the keyboard alone" {
+  tab = open_bare_floor()
+  tab.focus("Pen")
+  for side in ["right", "down", "left", "up"] {
+    press_keys(tab, "space shift+{side} shift+{side} shift+{side}")
+  }
+
+  expect tab.count(css(".stroke.wet")) == 1 and tab.count(css(".piece")) == 0
+  press_keys(tab, "enter")
+  expect verdicts(tab) == ["Loop closed"] and tab.is_focused("Pen")
+}
