@@ -219,3 +219,24 @@ test "a loop can be drawn with the keyboard alone" {
   press_keys(tab, "enter")
   expect verdicts(tab) == ["Loop closed"] and tab.is_focused("Pen")
 }
+
+test "with every tool, the keys do just what the pointer does" {
+  set_time_limit(120s)
+  tab = open_bare_floor()
+  draw(tab, curve([(300.0, 800.0), (2000.0, 800.0)]))
+  before = tab.stored(:local, "drawing")
+  for tool in Tool.all {
+    tab.click(tool.label)
+    tab.finger_down(plan, 500.0, 500.0)
+    tab.finger_move(plan, 1025.0, 725.0)
+    tab.finger_up()
+    by_pointer = tab.stored(:local, "drawing")
+    expect by_pointer != before
+    tab.click("Undo")
+
+    tab.focus("Pen")
+    press_keys(tab, "space shift+right shift+right right shift+down up enter")
+    expect tab.stored(:local, "drawing") == by_pointer
+    press_keys(tab, "ctrl+z shift+left shift+left left shift+up down")
+  }
+}
