@@ -97,6 +97,9 @@
 .dead-end:hover { fill: rgb(255 255 255 / 0.22) }
 .dead-end:focus-visible circle { stroke: #ffc43d; stroke-width: 10; stroke-dasharray: none }
 
+.pen { opacity: 0; pointer-events: none; outline: none; fill: none; stroke: #ffc43d; stroke-width: 9; stroke-linecap: round }
+.pen:focus { opacity: 1 }
+
 .toolbar .hint { flex: 1 1 12rem; margin: 0; color: var(--muted-foreground) }
 .fading { opacity: 0.15; transition: opacity 200ms }
 

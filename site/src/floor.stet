@@ -25,6 +25,7 @@ pub view Floor() {
       <Carpet/>
       <g class.fading={workshop.sketch.is_welcome and hand.is_marking}><Contents/></g>
       if hand.gesture is some(held) { <Unfinished path={held.path}/> }
+      <Pen/>
     </svg>
   </div>
 }
@@ -58,6 +59,24 @@ view Unfinished(path: [Point]) {
     }
     :rubber => {}
   }
+}
+
+// It shows only while it has the focus.
+view Pen() {
+  <g
+    class="pen"
+    transform="translate({xy(hand.pen)})"
+    role="application"
+    tabindex="0"
+    aria-label="Pen"
+    aria-describedby="hint"
+    on.focus={hand.hold_pen(true)}
+    on.blur={hand.hold_pen(false)}
+    on.keydown={hand.press_pen_key(event)}
+  >
+    <circle r="30"/>
+    <path d="M -60 0 H -12 M 12 0 H 60 M 0 -60 V -12 M 0 12 V 60"/>
+  </g>
 }
 
 // The floor hears the taps on these, so that a stroke can also carry on from a dead end.

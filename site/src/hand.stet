@@ -12,17 +12,26 @@ const finest_move = 8.0
 // A tap this near to a turntable's place counts as a tap on it.
 const finger_reach = 110.0
 
+// An arrow key moves the pen this many millimeters, or ten times as far with Shift.
+const pen_step = 25.0
+
 pub table Tool | label: Str  | keys: Keys {
   track        | "Draw"      | "d"
   furniture    | "Furniture" | "f"
   rubber       | "Rub out"   | "r"
 }
 
-// A press that's still going on. Any other finger is ignored until it ends.
-pub data Gesture { pointer: Int, path: List<Point> }
+// A press that's still going on. Any other finger is ignored until it ends. A gesture that has no
+// pointer is made with the keys, and its last point follows the pen.
+pub data Gesture { pointer: Int?, path: List<Point> }
 
 pub var tool = Tool.track
 pub var gesture: Gesture? = none
+
+// The pen is the keyboard's pointer. It stays on the floor, even if that's made smaller.
+var pen_left_at = Point { x: 500.0, y: 500.0 }
+pub live pen = workshop.room.spot(@pen_left_at).point()
+pub var is_holding_pen = false
 
 // Whether the gesture will add something to the drawing.
 pub live is_marking = @tool != :rubber and @gesture is some(held) and not drawing.is_tap(held.path)
@@ -51,13 +60,41 @@ pub fn drag(event: PointerEvent) {
 pub fn release(event: PointerEvent) {
   drag(event)
   held = @gesture else return
-  if held.pointer != event.id { return }
+  if held.pointer == event.id { finish(held.path, point_of(event)) }
+}
+
+pub fn hold_pen(is_held: Bool) { @is_holding_pen = is_held }
+
+// The arrows move the pen, Space puts it down or marks a corner, and Enter finishes.
+pub fn press_pen_key(event: KeyEvent) {
+  if event.ctrl or event.alt or event.meta or @gesture?.pointer is not none { return }
+  step = if event.shift { 10.0 * pen_step } else { pen_step }
+  path: List<Point> = @gesture?.path else [@pen]
+  match event.key {
+    "ArrowLeft" => move_pen(Point { x: -step })
+    "ArrowRight" => move_pen(Point { x: step })
+    "ArrowUp" => move_pen(Point { y: -step })
+    "ArrowDown" => move_pen(Point { y: step })
+    " " => if not event.repeat { @gesture = Gesture { pointer: none, path: path + [@pen] } }
+    "Enter" => if not event.repeat { finish(path, @pen) }
+    else => return
+  }
+
+  event.prevent_default()
+}
+
+fn move_pen(step: Point) {
+  to = workshop.room.spot(@pen + step).point()
+  @pen_left_at = to
+  if edit @gesture is some(held) { held.path[held.path.size - 1] = to }
+}
+
+fn finish(path: [Point], to: Point) {
   @gesture = none
-  (from, to) = (held.path[0], point_of(event))
   match @tool {
-    :track if drawing.is_tap(held.path) => if dead_end_at(to) is some(end) { toggle_turntable(end) }
-    :track => workshop.redraw(it => it.add_stroke(held.path))
-    :furniture => workshop.redraw(it => it.add_furniture(from, to))
+    :track if drawing.is_tap(path) => if dead_end_at(to) is some(end) { toggle_turntable(end) }
+    :track => workshop.redraw(it => it.add_stroke(path))
+    :furniture => workshop.redraw(it => it.add_furniture(path[0], to))
     :rubber => rub_out(to)
   }
 }

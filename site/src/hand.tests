@@ -1,8 +1,8 @@
 import test_tabs { BrowserTab, css, open_tab }
 import ./doodles { curve }
 import ./helpers {
-  open_bare_floor, circle, draw, pieces_shown, set_count, settle, start_drawing, straight_line,
-  verdicts,
+  open_bare_floor, circle, draw, pieces_shown, position_of, set_count, settle, start_drawing,
+  straight_line, verdicts,
 }
 
 with test_tabs
@@ -227,9 +227,7 @@ test "with every tool, the keys do just what the pointer does" {
   before = tab.stored(:local, "drawing")
   for tool in Tool.all {
     tab.click(tool.label)
-    tab.finger_down(plan, 500.0, 500.0)
-    tab.finger_move(plan, 1025.0, 725.0)
-    tab.finger_up()
+    draw(tab, curve([(500.0, 500.0), (1025.0, 725.0)]))
     by_pointer = tab.stored(:local, "drawing")
     expect by_pointer != before
     tab.click("Undo")
@@ -239,4 +237,21 @@ test "with every tool, the keys do just what the pointer does" {
     expect tab.stored(:local, "drawing") == by_pointer
     press_keys(tab, "ctrl+z shift+left shift+left left shift+up down")
   }
+}
+
+test "the pen stops at a wall, Escape drops its stroke, and the pointer can take over" {
+  tab = open_bare_floor()
+  tab.focus("Pen")
+  expect tab.is_visible("Arrows move. Space sets a corner, Enter ends.")
+  press_keys(tab, "space shift+left shift+left shift+left right")
+  expect position_of(tab, "Pen") == Point { x: 25.0, y: 500.0 } and strokes(tab) == 1
+  press_keys(tab, "escape enter")
+  expect strokes(tab) == 0
+
+  press_keys(tab, "space shift+down")
+  start_drawing(tab, straight_line())
+  press_keys(tab, "shift+down enter")
+  tab.pointer_up()
+  settle()
+  expect strokes(tab) == 1 and pieces_shown(tab, "long_straight") == 5
 }

@@ -27,6 +27,8 @@ pub fn press_key(event: KeyEvent) {
 }
 
 live hint: Str = match hand.tool {
+  :rubber if hand.is_holding_pen => "Arrows move, faster with Shift. Enter rubs out."
+  _ if hand.is_holding_pen => "Arrows move. Space sets a corner, Enter ends."
   :track if workshop.sketch.is_welcome => "Draw anywhere to replace this example."
   :track if workshop.paths.is_empty() => "Draw a line or a loop on the floor."
   :track => "Start on the track to add a branch."
@@ -52,7 +54,7 @@ pub view Toolbar() {
         </button>
       }
     </div>
-    <p class="hint">{@hint}</p>
+    <p class="hint" id="hint">{@hint}</p>
     <div class="actions">
       <Examples/>
       <button
