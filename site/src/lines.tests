@@ -85,6 +85,10 @@ test "going over a line again doesn't make a loop of it" {
 
 test "going over a loop again doesn't make a second one" {
   expect summary([ring(), oval(1405.0, 945.0, 805.0, 505.0)]) == ["ring"]
+
+  with_tail = ring() + curve([(2200.0, 950.0), (2700.0, 1600.0)])
+  expect summary([ring(), with_tail]) == ["ring", "from 0"]
+  expect summary([with_tail, with_tail]) == ["ring", "from 0"]
 }
 
 test "a loop can be drawn in two strokes that overlap" {
