@@ -32,10 +32,10 @@ pub fn read(strokes: [List<Point>]) -> List<Line> {
   var rings = List<Trail>(), open = List<Trail>()
   for stroke in strokes {
     drawn = Trail.along(stroke)?.smoothed(3) else continue
-    if rings.any(ring => retraced_size(drawn, ring) == drawn.size()) { continue }
+    if retraces_any(drawn, rings) { continue }
     fresh = new_part(drawn, open) else continue
     (ring, rest) = split_ring(joined_to_others(fresh, edit open, rings))
-    if ring is some(found) { rings.push(found) }
+    if ring is some(found) and not retraces_any(found, rings) { rings.push(found) }
     if rest is some(found) { open.push(found) }
   }
 
@@ -46,6 +46,10 @@ pub fn read(strokes: [List<Point>]) -> List<Line> {
   }
 
   lines
+}
+
+fn retraces_any(trail: Trail, hosts: [Trail]) -> Bool {
+  hosts.any(host => retraced_size(trail, host) == trail.size())
 }
 
 // Cuts off the part of a trail that only goes over the end of an open one, so that the rest can
