@@ -6,6 +6,7 @@ import ./room { Block }
 import ./ruler { miss, points_along, stray }
 import ./scenes { Scene }
 import ./toy_box { family_box, holding }
+import ./railway
 
 fn planned(strokes: [List<Point>], box: ToyBox = family_box()) -> List<Run> {
   plan(strokes, Room {}, box)
@@ -65,6 +66,31 @@ test "eight curves are saved for the corners, when there are no more" {
 test "a ring that can't close keeps the most track that fits" {
   runs = planned([ring], box: holding([(:large_curve, 4), (:long_straight, 4)]))
   expect outcomes(runs) == [(Role.ring, false)] and runs[0].pieces.size >= 7
+}
+
+test "if the box can't close two loops, one closes and the other gets what's left" {
+  box = holding([
+    (:long_straight, 2), (:medium_straight, 4), (:short_straight, 2), (:mini_straight, 2),
+    (:large_curve, 12), (:switch, 2), (:bridge, 1),
+  ])
+  strokes = [oval(850.0, 800.0, 750.0, 700.0), oval(2000.0, 800.0, 200.0, 200.0)]
+  runs = plan(strokes, Room { width_cm: 240, depth_cm: 160 }, box)
+  expect runs.count(run => run.is_whole) == 1 and runs.all(run => not run.pieces.is_empty())
+}
+
+test "a loop that stays open keeps the switch of a reversing loop, but not its curves" {
+  // The cupboard cuts the ring.
+  room = Room { furniture: [Block { left: 0, top: 850, right: 500, bottom: 1050 }] }
+  strokes = [
+    oval(550.0, 950.0, 350.0, 750.0),
+    curve([(900.0, 800.0), (2500.0, 800.0), (2500.0, 1500.0), (1800.0, 1500.0), (1400.0, 800.0)]),
+  ]
+  var box = without(:small_curve)
+  box.counts[:large_curve] = 11
+  runs = plan(strokes, room, box)
+  expect outcomes(runs) == [(Role.ring, false), (Role.looped_branch, true)]
+  expect runs[0].pieces.size > 1 and used(runs, :large_curve) <= 11
+  expect railway.Railway(runs, box, room, []).stretches[1].outcome == :closed
 }
 
 test "of several partial plans, the one with the most track is kept" {

@@ -78,3 +78,17 @@ test "a stroke that's drawn along a wall gets its track" {
   expect headline(tab) == "It fits!" and verdicts(tab) == ["Line laid"]
   expect tab.texts(css("#facts"))[0].ends_with("1.8 m of track.")
 }
+
+test "a loop that can't close leaves its curves to one that can, whichever is drawn first" {
+  (large, small) = (oval(800.0, 800.0, 600.0, 600.0), oval(1900.0, 800.0, 200.0, 200.0))
+  tab = open_bare_floor()
+  keep_only_large_curves(tab, 8)
+  for kinds in ["switches", "turntables"] { set_count(tab, kinds, 0) }
+  for stroke in [large, small] { draw(tab, stroke) }
+  expect headline(tab) == "No full fit found"
+  expect verdicts(tab) == ["Loop 1 not started", "Loop 2 closed"] and tab.count(css(".piece")) == 8
+
+  tab.click("Clear")
+  for stroke in [small, large] { draw(tab, stroke) }
+  expect verdicts(tab) == ["Loop 1 closed", "Loop 2 not started"]
+}
