@@ -12,6 +12,14 @@ const most_candidates = 300
 // If it isn't whole, it's the best partial track.
 pub data Fit { pieces: List<Piece>, forks: List<Fork>, is_whole: Bool }
 
+// The partial track that's just the pieces from one up to another.
+pub fn Fit.cut_to(self, from: Size, to: Size) -> Fit {
+  forks = @forks
+    .filter(fork => from <= fork.piece < to)
+    .map(fork => Fork { ..fork, piece: fork.piece - from })
+  Fit { pieces: @pieces[from..to], forks, is_whole: false }
+}
+
 // Whether the track comes within 25 cm of a point. The figures in these claims are README.md's, so
 // they don't follow the search's constants.
 pub spec fn reaches(pieces: [Piece], point: Point) -> Bool {

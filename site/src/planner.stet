@@ -1,8 +1,8 @@
 // Turns a whole drawing into track, one line after another, out of one box.
-import ./footprint { Ground }
 import ./geometry { Point }
 import ./lines { Line }
-import ./pieces { Kind, Piece, length_of }
+import ./pieces { Piece, length_of }
+import ./priority { loops_among, served_first }
 import ./room { Room }
 import ./search { Effort }
 import ./toy_box { ToyBox }
@@ -11,6 +11,8 @@ import ./worksite { Worksite, covers }
 // What a line is meant to be. A link leaves other track and comes back to it. A looped branch is a
 // reversing loop that starts at a switch.
 pub type Role = ring | reversing_loop | looped_branch | link | branch | open_line
+
+pub fn Role.is_loop(self) -> Bool { self is :ring | :reversing_loop | :looped_branch }
 
 // The pieces that are proposed for one line. It's whole if the search did all that the line asked.
 pub data Run { role: Role, pieces: List<Piece>, is_whole: Bool, lacks_switch: Bool = false }
@@ -42,41 +44,86 @@ spec fn answers(runs: [Run], all_lines: [Line], room: Room) -> Bool {
 pub fn plan(strokes: [List<Point>], room: Room, box: ToyBox) -> List<Run> {
   claim answers(result, lines.read(strokes), room)
 
-  all_lines = lines.read(strokes)
-  var best = List<Run>()
-  for round, effort in efforts {
-    runs = plan_once(all_lines, room, box, effort, round)
-    if round == 0 or merit(runs) > merit(best) { best = runs }
-    if best.all(run => run.is_whole) { break }
-  }
-
-  best
+  plan_lines(lines.read(strokes), room, box)
 }
 
-// Closing a loop counts for most, then finishing any line, and then the length of the track.
-fn merit(runs: [Run]) -> (Int, Int, F64) {
+fn plan_lines(all_lines: [Line], room: Room, box: ToyBox) -> List<Run> {
+  claim answers(result, all_lines, room)
+
+  var best = Worksite(all_lines, room, box)
+  for round, effort in efforts {
+    invariant best.is_for(all_lines, room)
+
+    var site = Worksite(all_lines, room, box)
+    site.finish(effort, round)
+    if round == 0 or merit(runs_of(site)) > merit(runs_of(best)) { best = site }
+    if runs_of(best).all(run => run.is_whole) { break }
+  }
+
+  for index in loops_among(all_lines) {
+    invariant best.is_for(all_lines, room)
+
+    give_second_chance(edit best, index, box)
+  }
+
+  runs_of(best)
+}
+
+// Closing a loop counts for most, and an earlier one for more than any after it. Then comes
+// finishing any line, and then the length of the track.
+fn merit(runs: [Run]) -> (List<Bool>, Int, F64) {
   (
-    runs.count(run => run.is_whole and run.role == :ring),
+    runs.map(run => run.is_whole and run.role.is_loop()),
     runs.count(run => run.is_whole),
     runs.sum(run => length_of(run.pieces)),
   )
 }
 
-fn plan_once(all_lines: [Line], room: Room, box: ToyBox, effort: Effort, round: Size) -> List<Run> {
-  claim answers(result, all_lines, room)
+// If a loop is open, this tries it ahead of all the other loops, except for earlier closed ones.
+fn give_second_chance(edit best: Worksite, index: Size, box: ToyBox) {
+  claim best.is_for(old best.lines, old best.ground.room)
 
-  stock = Kind.all.map(kind => Int(box.count(kind)))
-  var site = Worksite { lines: all_lines, ground: Ground { room }, stock, play: box.play }
-  var runs = List<Run>()
-  for index, line in all_lines {
-    found = site.best_fit(index, effort, round)
-    site.add(index, found)
-    lacks_switch = not site.has_switches_for(index)
-    is_whole = found.is_whole and not lacks_switch
-    runs.push(Run { role: role_of(index, line), pieces: found.pieces, is_whole, lacks_switch })
+  runs = runs_of(best)
+  shelved = loops_among(best.lines).filter(i => i > index or (i < index and not runs[i].is_whole))
+  if runs[index].is_whole or shelved.is_empty() { return }
+  try_ahead_of(shelved, index, edit best, box, is_afresh: false)
+
+  // The lines before it saved curves for the shelved loops, and might otherwise leave it more.
+  if not run_at(best, index).is_whole and served_first(best.lines, index, shelved).size > 1 {
+    try_ahead_of(shelved, index, edit best, box, is_afresh: true)
   }
+}
 
-  runs
+// The lines that are served before this loop keep their track, unless they're fitted afresh.
+fn try_ahead_of(shelved: [Size], index: Size, edit best: Worksite, box: ToyBox, is_afresh: Bool) {
+  claim best.is_for(old best.lines, old best.ground.room)
+
+  served = served_first(best.lines, index, shelved)
+  for round, effort in efforts {
+    var site = Worksite(best.lines, best.ground.room, box, shelved: shelved)
+    for i in served {
+      kept = if is_afresh or i == index { none } else { best.fits.get(i) }
+      site.add(i, kept else site.best_fit(i, effort, round))
+      if shelved.has(i) and not run_at(site, i).is_whole { site.lend(i, served) }
+    }
+
+    if not run_at(site, index).is_whole { continue }
+    site.finish(effort, round)
+    if merit(runs_of(site)) > merit(runs_of(best)) { best = site }
+  }
+}
+
+fn runs_of(site: Worksite) -> List<Run> {
+  claim answers(result, site.lines, site.ground.room)
+
+  List.filled_by(site.lines.size, i => run_at(site, i))
+}
+
+fn run_at(site: Worksite, index: Size) -> Run {
+  found = site.fits.get(index) else panic("the line has had its turn")
+  lacks_switch = not site.has_switches_for(index)
+  is_whole = found.is_whole and not lacks_switch
+  Run { role: role_of(index, site.lines[index]), pieces: found.pieces, is_whole, lacks_switch }
 }
 
 fn role_of(index: Size, line: Line) -> Role {

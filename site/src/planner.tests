@@ -1,7 +1,7 @@
 import random
 import ./doodles { curve, eight, oval }
 import ./geometry { Pose }
-import ./pieces { Shape, chain }
+import ./pieces { Kind, Shape, chain }
 import ./room { Block }
 import ./ruler { miss, points_along, stray }
 import ./scenes { Scene }
@@ -93,11 +93,18 @@ test "a loop that stays open keeps the switch of a reversing loop, but not its c
   expect railway.Railway(runs, box, room, []).stretches[1].outcome == :closed
 }
 
+// One of the tries, which serves the lines in order.
+fn one_try(strokes: [List<Point>], room: Room, box: ToyBox, round: Size) -> List<Run> {
+  var site = Worksite(lines.read(strokes), room, box)
+  site.finish(efforts[round], round)
+  runs_of(site)
+}
+
 test "of several partial plans, the one with the most track is kept" {
   box = without(:bridge)
   strokes = [eight(1400.0, 950.0, 950.0, 400.0)]
   lengths = List.filled_by(efforts.size, round => {
-    length_of(plan_once(lines.read(strokes), Room {}, box, efforts[round], round)[0].pieces)
+    length_of(one_try(strokes, Room {}, box, round)[0].pieces)
   })
 
   expect lengths.min() != lengths.max()
@@ -115,14 +122,19 @@ test "a closed loop counts for more than finished lines, and those for more than
   expect merit(loop_only) > merit(two_lines) and merit(two_lines) > merit(longest)
 }
 
+test "an earlier loop counts for more than a later one, however long" {
+  expect merit([run_of(:ring, true, 1), run_of(:ring, false, 0)])
+    > merit([run_of(:ring, false, 9), run_of(:ring, true, 9)])
+}
+
 test "a plan that's left unfinished is no worse than any of the tries" {
   set_time_limit(120s)
   for seed in 0..20 {
     Scene { room, strokes, box } = Scene(seed)
     kept = plan(strokes, room, box)
     if kept.all(run => run.is_whole) { continue }
-    for round, effort in efforts {
-      expect merit(kept) >= merit(plan_once(lines.read(strokes), room, box, effort, round))
+    for round in 0..efforts.size {
+      expect merit(kept) >= merit(one_try(strokes, room, box, round))
     }
   }
 }

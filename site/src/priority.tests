@@ -71,3 +71,7 @@ test "only the earlier loops that close can cost a loop its pieces" {
   set_time_limit(3m)
   expect_fair_shares(each(0..30))
 }
+
+test "nor does an open loop cost another its pieces by having an earlier one save curves for it" {
+  expect_fair_shares(102)
+}

@@ -80,6 +80,7 @@ test "a stroke that's drawn along a wall gets its track" {
 }
 
 test "a loop that can't close leaves its curves to one that can, whichever is drawn first" {
+  set_time_limit(120s)
   (large, small) = (oval(800.0, 800.0, 600.0, 600.0), oval(1900.0, 800.0, 200.0, 200.0))
   tab = open_bare_floor()
   keep_only_large_curves(tab, 8)

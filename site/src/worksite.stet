@@ -4,23 +4,46 @@ import ./fit { Fit, fit, reaches }
 import ./footprint { Ground }
 import ./geometry { Pose }
 import ./lines { Line, smallest_loop }
-import ./pieces { Piece, curve_degrees, length_of }
+import ./pieces { Kind, Piece, curve_degrees, length_of }
 import ./room { Room }
 import ./search { Effort }
 import ./starts { beyond, nudged, ring_from_good_start, trimmed }
-import ./toy_box { Play }
+import ./toy_box { Play, ToyBox }
 import ./trail { Trail }
 
 // One end of a side line, by the line's index.
 pub data Mouth { line: Size, is_start: Bool }
 
-pub data Worksite {
-  lines: List<Line>,
-  ground: Ground,
+// The part of an open loop's track, from one piece up to another, that's been taken from the box.
+data Loan { line: Size, from: Size, to: Size }
+
+pub type Worksite {
+  pub readonly lines: List<Line>,
+  pub readonly ground: Ground,
   stock: List<Int>,
   play: Play,
+  // The track of each line that has had its turn.
+  pub readonly fits: Map<Size, Fit> = Map(),
   // The spare ends of the switches that have been laid.
   switches: Map<Mouth, Pose> = Map(),
+  // The loops that will get only what's left, so that no curves are saved for them.
+  shelved: List<Size> = [],
+  loans: List<Loan> = [],
+}
+  claim every index, found in @fits {
+    index < @lines.size
+      and (if found.is_whole { covers(found.pieces, @lines[index], @ground.room) })
+  }
+
+pub fn Worksite.new(all_lines: [Line], room: Room, box: ToyBox, shelved: [Size] = []) -> Worksite {
+  claim result.is_for(all_lines, room)
+
+  stock = Kind.all.map(kind => Int(box.count(kind)))
+  Worksite { lines: all_lines, ground: Ground { room }, stock, play: box.play, shelved }
+}
+
+pub spec fn Worksite.is_for(self, all_lines: [Line], room: Room) -> Bool {
+  identical(@lines, all_lines) and identical(@ground.room, room)
 }
 
 // Whether the track comes within 25 cm of all of a line that's on bare floor.
@@ -53,21 +76,74 @@ pub fn Worksite.best_fit(self, index: Size, effort: Effort, round: Size) -> Fit 
 fn Worksite.fit_along(self, bare: Course, index: Size, effort: Effort) -> Fit {
   claim if result.is_whole { covers(result.pieces, @lines[index], @ground.room) }
 
+  later = List
+    .filled_by(@lines.size, i => Size(i))
+    .filter(i => i > index and not @fits.has(i) and not @shelved.has(i))
   course = Course {
     ..bare,
     junctions: @mouths_on(index).map(mouth => @junction(mouth, index, bare.trail)),
     marks: @lines[index].trail.points.filter(point => @ground.room.is_bare_floor(point)),
-    curves_to_save: @lines[index + 1..].sum(curves_for),
+    curves_to_save: later.sum(i => curves_for(@lines[i])),
   }
 
   fit(course, @ground, @stock, @play, effort)
 }
 
 pub fn Worksite.add(edit self, index: Size, found: Fit) {
+  proved require index < @lines.size
+  proved require if found.is_whole { covers(found.pieces, @lines[index], @ground.room) }
+
+  @fits[index] = found
   @ground.cover(found.pieces)
   for piece in found.pieces { @stock[Int(piece.shape.kind)] -= 1 }
   mouths = @mouths_on(index)
   for fork in found.forks { @switches[mouths[fork.junction]] = fork.spare }
+}
+
+// Lets the lines that are `served` use the pieces of an open loop, except for the part of it that
+// has their switches. It keeps its place on the floor.
+pub fn Worksite.lend(edit self, index: Size, served: [Size]) {
+  found = @fits.get(index) else panic("only a loop that's down can lend its pieces")
+  hosted = @mouths_on(index).map(mouth => mouth.line != index and served.has(mouth.line))
+  places = found.forks.filter(fork => hosted[fork.junction]).map(fork => fork.piece)
+  (from, to) = (places.min() else 0, places.max().map(last => last + 1) else 0)
+  for piece in found.pieces[..from] + found.pieces[to..] { @stock[Int(piece.shape.kind)] += 1 }
+  @loans.push(Loan { line: index, from, to })
+}
+
+// Each loop that has lent pieces takes back those that are left, outward from the part that it
+// kept.
+fn Worksite.call_in_loans(edit self) {
+  for loan in replace(edit @loans, []) {
+    found = copy @fits.get(loan.line) else panic("only a loop that's down can lend its pieces")
+    var from = loan.from, to = loan.to
+    while to < found.pieces.size and @take_out(found.pieces[to]) { to += 1 }
+    while from > 0 and @take_out(found.pieces[from - 1]) { from -= 1 }
+    for fork in found.forks.filter(fork => not (from <= fork.piece < to)) {
+      _ = @switches.swap_remove(@mouths_on(loan.line)[fork.junction])
+    }
+
+    @fits[loan.line] = found.cut_to(from, to)
+    @ground.taken.clear()
+    for _, laid in @fits { @ground.cover(laid.pieces) }
+  }
+}
+
+fn Worksite.take_out(edit self, piece: Piece) -> Bool {
+  if @stock[Int(piece.shape.kind)] == 0 { return false }
+  @stock[Int(piece.shape.kind)] -= 1
+  true
+}
+
+// Gives what's left in the box to the lines that are still waiting, in order.
+pub fn Worksite.finish(edit self, effort: Effort, round: Size) {
+  claim @is_for(old @lines, old @ground.room)
+
+  @shelved.clear()
+  @call_in_loans()
+  for index in 0..@lines.size {
+    if not @fits.has(index) { @add(index, @best_fit(index, effort, round)) }
+  }
 }
 
 pub fn Worksite.has_switches_for(self, index: Size) -> Bool {

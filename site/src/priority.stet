@@ -1,0 +1,36 @@
+// Which lines are served first, so that a loop which stays open doesn't cost another its pieces.
+import ./lines { Line }
+
+// The rings and the reversing loops, by their indexes.
+pub fn loops_among(all_lines: [Line]) -> List<Size> {
+  var loops = List<Size>()
+  for index, line in all_lines {
+    if line.is_ring or line.ends_on == index { loops.push(index) }
+  }
+
+  loops
+}
+
+// The lines up to `last` that go ahead of the shelved loops. What hangs from a shelved loop waits
+// with it, but a line that goes ahead takes along those that have its switches.
+pub fn served_first(all_lines: [Line], last: Size, shelved: [Size]) -> List<Size> {
+  loops = loops_among(all_lines)
+  var served = List<Size>()
+  for index in 0..=last {
+    is_held_up = hosts_of(index, all_lines).any(host => not served.has(host))
+    if not shelved.has(index) and (loops.has(index) or not is_held_up) { served.push(index) }
+  }
+
+  for index in reverse 0..=last {
+    for host in hosts_of(index, all_lines) {
+      if served.has(index) and not served.has(host) { served.push(host) }
+    }
+  }
+
+  served.sorted()
+}
+
+fn hosts_of(index: Size, all_lines: [Line]) -> List<Size> {
+  Line { starts_on, ends_on, .. } = all_lines[index]
+  [starts_on, ends_on].filter_map(host => host).filter(host => host != index)
+}
