@@ -1,7 +1,10 @@
 import test_tabs { BrowserTab, css, open_tab }
 import ./doodles { curve }
-import ./geometry { Point }
-import ./helpers { circle, draw, expect_circle, open_bare_floor, set_count, settle, straight_line }
+import ./geometry { Point, Pose }
+import ./helpers {
+  circle, draw, expect_circle, expect_to_fix, open_bare_floor, pose_of, set_count, settle,
+  straight_line,
+}
 
 with test_tabs
 
@@ -37,6 +40,17 @@ test "the picture has each piece where it lies, and the right way round" {
   targets = List.filled_by(8, i => Text(css(":nth-child({i + 1} of .down) > g")))
   expect_circle(tab, targets)
   expect targets.map(target => tab.attribute(target, "transform")) == on_floor
+}
+
+test "the words say just where a slanting line starts and heads, and the picture marks that" {
+  tab = open_bare_floor()
+  (from, to) = (Point { x: 200.0, y: 300.0 }, Point { x: 2200.0, y: 1100.0 })
+  draw(tab, [from, to])
+  tab.click("Laying guide")
+  expect_to_fix(tab.texts(css(".steps p"))[0], Pose { at: from, heading: from.heading_to(to) })
+  expect pose_of(tab, css(".start .arrow")) == pose_of(tab, css(":nth-child(1 of .down) > g"))
+  tab.set_printing(true)
+  expect tab.is_visible(css(".start .arrow")) and not tab.is_visible("Print")
 }
 
 test "stepping through picks out each step's pieces, and fades those to come" {

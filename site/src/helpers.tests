@@ -59,7 +59,7 @@ pub fn position_of(tab: BrowserTab, target: Str) -> Point {
 }
 
 // Its transform is "translate(X Y) rotate(DEGREES)".
-fn pose_of(tab: BrowserTab, target: Str) -> Pose {
+pub fn pose_of(tab: BrowserTab, target: Str) -> Pose {
   degrees = (tab.attribute(target, "transform") else "").cut_text("rotate(").1?.strip_suffix(")")
   Pose { at: position_of(tab, target), heading: degrees?.to_float() else F64.nan() }
 }
@@ -75,4 +75,22 @@ pub fn expect_circle(tab: BrowserTab, targets: [Text]) {
     expect turn_between(pose.heading, next.heading).is_near(45.0, 0.1)
     expect pose.at.distance(Point { x: 900.0, y: 900.0 }).is_near(202.0, 20.0)
   }
+}
+
+// The spots that some words give by their distances from the left and the top wall.
+pub fn spots_in(words: Str) -> List<Point> {
+  (xs, ys) = (figures_before(" cm from the left", words), figures_before(" cm from the top", words))
+  List.filled_by(xs.size, i => Point { x: xs[i], y: ys[i] } * 10.0)
+}
+
+fn figures_before(phrase: Str, words: Str) -> List<F64> {
+  words.split_text(phrase).list().filter_map(part => part.cut_last(' ').1?.to_float())
+}
+
+// Expects that someone who has only these words and a tape would start a piece in this pose.
+pub fn expect_to_fix(words: Str, start: Pose) {
+  spots = spots_in(words)
+  expect spots.size == 2 and not words.contains("°")
+  expect spots[0].distance(start.at) <= 10.0
+  expect turn_between(spots[0].heading_to(spots[1]), start.heading).abs() <= 2.0
 }
