@@ -1,7 +1,10 @@
+import random
 import ./examples { Example }
+import ./helpers { expect_to_fix, spots_in }
+import ./moves { all_moves }
 import ./pieces { Shape, Side, Way, chain }
 import ./planner { Run, plan }
-import ./room { Room }
+import ./room { Block, Room }
 import ./toy_box { family_box, holding }
 
 fn lines_of(chapter: Chapter) -> List<Text> {
@@ -49,6 +52,57 @@ test "the guide says where a reversing loop meets itself, and where a line stops
 
   cut = Railway(runs, holding([(runs[0].pieces[0].shape.kind, 1)]), made.room, [])
   expect chapters_for(cut)[0].closing == "The track stops here, short of your drawing."
+}
+
+test "the words fix a start however it faces, and however near it is to a wall or the furniture" {
+  room = Room {
+    width_cm: 100,
+    depth_cm: 100,
+    furniture: [Block { left: 253, top: 207, right: 864, bottom: 888 }],
+  }
+
+  shapes = all_moves().map(move => move.shape)
+  var rng = random.new(1), laid = 0
+  for _ in 0..20_000 {
+    at = Point { x: rng.float(), y: rng.float() } * 1000.0
+    start = Pose { at, heading: rng.float() * 720.0 - 360.0 }
+    run = Run {
+      role: :open_line,
+      pieces: [Piece { shape: shapes[rng.below(shapes.size)], start }],
+      is_whole: true,
+    }
+
+    [chapter] = chapters_for(Railway([run], family_box(), room, [])) else continue
+    expect_to_fix(chapter.opening, start)
+    expect spots_in(chapter.opening).all(spot => room.is_bare_floor(spot))
+    laid += 1
+  }
+
+  expect laid > 1000
+}
+
+// The opening of a line that starts at the switch among these, with its joint bent this far.
+fn branch_opening(shapes: [Shape], bend: F64) -> (Text, Pose) {
+  host = chain(Pose { at: Point { x: 500.0, y: 500.0 } }, shapes)
+  switch = host.first_where(piece => piece.shape.kind == :switch) else panic("it has one")
+  start = switch.end(:spare)?.turned(bend) else panic("it's a switch")
+  runs = [
+    Run { role: :open_line, pieces: host, is_whole: true },
+    Run { role: :branch, pieces: chain(start, [Shape { kind: :long_straight }]), is_whole: true },
+  ]
+  (chapters_for(Railway(runs, family_box(), Room {}, []))[1].opening, start)
+}
+
+test "a start at a switch is measured too, if that has another free end or the joint is well bent" {
+  (straight, switch) = (Shape { kind: :long_straight }, Shape { kind: :switch })
+  expect branch_opening([straight, switch, straight], 1.9).0 == "Start at the free end of piece 2."
+  for (words, start) in [
+    branch_opening([straight, switch, straight], 2.8),
+    branch_opening([straight, switch], 0.0),
+  ] {
+    expect words.starts_with("Start at the free end of piece 2")
+    expect_to_fix(words, start)
+  }
 }
 
 test "a switch is described as it looks to someone who's following the line" {

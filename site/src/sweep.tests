@@ -1,8 +1,11 @@
 // Builds random scenes as the page does, and measures each by the rules in README.md.
 import ./examples { Example }
+import ./geometry { turn_between }
+import ./helpers { expect_to_fix, spots_in }
 import ./instructions { chapters_for }
+import ./layout { Tip }
 import ./lines
-import ./pieces { Kind }
+import ./pieces { End, Kind }
 import ./planner { plan }
 import ./railway { Railway }
 import ./ruler { Wood, depth_in, miss, points_along, stray }
@@ -76,6 +79,28 @@ fn expect_every_piece_in_a_step(built: Railway) {
   expect next == built.layout.pieces.size
 }
 
+// Words that give no spots have to name a piece which has just one free end by then.
+fn expect_starts_fixed(built: Railway, scene: Scene) {
+  laid = built.layout
+  for chapter in chapters_for(built).filter(it => it.title != "Turntables") {
+    first = chapter.steps[0].first
+    (start, spots) = (laid.pieces[first].start, spots_in(chapter.opening))
+    if not spots.is_empty() {
+      expect_to_fix(chapter.opening, start)
+      expect spots.all(spot => scene.room.is_floor(spot) and scene.is_off_furniture(spot))
+      continue
+    }
+
+    number = chapter.opening.cut_last(' ').1?.strip_suffix(".")?.to_int() else panic("it has none")
+    free_ends = End.all
+      .map(end => Tip { piece: number - 1, end })
+      .filter(tip => (laid.joints.get(tip)?.piece else first) >= first)
+      .filter_map(tip => laid.pose(tip))
+    expect free_ends.size == 1 and free_ends[0].at.distance(start.at) <= 10.0
+    expect turn_between(free_ends[0].heading, start.heading).abs() <= 2.0
+  }
+}
+
 // Each tick is 20 mm of travel, and the widest joint adds 3 mm. By the time that the page says
 // every piece is tested, an engine has to have been at the middle of every rail.
 fn expect_test_run(built: Railway) {
@@ -106,6 +131,7 @@ fn expect_sound(scene: Scene) {
   expect_some_track(built, scene)
   expect_turntables_at_their_ends(built)
   expect_every_piece_in_a_step(built)
+  expect_starts_fixed(built, scene)
   expect_test_run(built)
 }
 
