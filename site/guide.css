@@ -22,6 +22,10 @@
 .guide .wood .edge { fill: #333; stroke: #333; stroke-width: 5 }
 .guide .wood .groove { stroke: #000; stroke-opacity: 0.14 }
 
+.start .arrow { fill: #1750b5; stroke: #fff; stroke-width: 3; stroke-linejoin: round }
+.start .sight { stroke: #1750b5; stroke-width: 3; stroke-dasharray: 14 12 }
+.start .aim { fill: #fff; stroke: #1750b5; stroke-width: 7 }
+
 .tag circle { fill: #fff; stroke: #333; stroke-width: 3 }
 .tag text { fill: #111; font-size: 29px; font-weight: 700; letter-spacing: -1px; text-anchor: middle }
 .tag.now circle { fill: #c8412b; stroke: #fff; r: 31px }
@@ -31,6 +35,7 @@
 .parts li { display: flex; align-items: center; gap: 0.3rem; margin: 0 }
 
 .steps p { margin: 0; color: var(--muted-foreground) }
+.steps small { display: block }
 .steps ol { margin: 0; padding: 0; list-style: none }
 .steps li { margin: 0 }
 .steps button { display: flex; justify-content: start; align-items: baseline; gap: 0.6rem; width: 100%; padding: 0.25rem 0.4rem; border-radius: 6px; text-align: start; white-space: normal }

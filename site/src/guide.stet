@@ -4,8 +4,9 @@ import extra/zoomable { Zoomable }
 import ./floor { Carpet }
 import ./furniture_art { Furniture }
 import ./instructions { Chapter, Step, chapters_for, label_place }
-import ./outlines { placement, xy }
+import ./outlines { placement, polyline, xy }
 import ./pieces { Kind }
+import ./sighting { Sighting }
 import ./track_art { Deck, Sample, Wood }
 import ./workshop
 
@@ -43,6 +44,9 @@ pub view Guide() {
       </div>
       <aside class="panel steps" aria-label="Steps">
         for i, chapter in @chapters key i { <Steps chapter={chapter}/> }
+        <small class="muted">
+          "A blue arrow marks a start, and points at its spot. Measure to the middle of the piece's end. A curve sets off toward the spot, and then bends away."
+        </small>
         <small class="muted">"Where two pegs or two sockets meet, use an adapter."</small>
       </aside>
     </div>
@@ -102,6 +106,10 @@ view Picture() {
         if piece.shape.kind == :turntable { <g transform={placement(piece.middle())}><Deck/></g> }
       </g>
     }
+    for i, chapter in @chapters key i {
+      sighting = chapter.sighting else continue
+      <g class="start {stage_of(chapter.steps[0].first)}"><Start sighting={sighting}/></g>
+    }
     for i, piece in @laid.pieces key i {
       <g class="tag {stage_of(i)}" transform="translate({xy(label_place(piece, @laid))})">
         <circle r="25"/>
@@ -109,6 +117,13 @@ view Picture() {
       </g>
     }
   </svg>
+}
+
+// The arrow's notch is at the start. It's wider than a number, which may be on top of it.
+view Start(sighting: Sighting) {
+  <path class="sight" d={polyline([sighting.start.at, sighting.aim])}/>
+  <circle class="aim" cx={sighting.aim.x} cy={sighting.aim.y} r="13"/>
+  <path class="arrow" transform={placement(sighting.start)} d="M 0 0 L -34 -48 L 76 0 L -34 48 Z"/>
 }
 
 view Parts() {

@@ -26,8 +26,8 @@ test "the picture, the parts and the steps all describe what's on the floor" {
   expect tab.texts(css(".steps li"))
     == ["1–5 5 long straights", "6–7 2 long straights", "8 1 turntable, on the end of piece 5"]
   expect tab.texts(css(".steps p")) == [
-    "Start 50 cm from the left wall and 140 cm from the top one, heading right.",
-    "Start 30 cm from the left wall and 90 cm from the top one, heading up.",
+    "Start 50 cm from the left wall and 140 cm from the top one, heading straight for the spot 239 cm from the left wall and 140 cm from the top one.",
+    "Start 30 cm from the left wall and 90 cm from the top one, heading straight for the spot 30 cm from the left wall and 1 cm from the top one.",
   ]
 }
 

@@ -84,7 +84,8 @@ pub fn spots_in(words: Str) -> List<Point> {
 }
 
 fn figures_before(phrase: Str, words: Str) -> List<F64> {
-  words.split_text(phrase).list().filter_map(part => part.cut_last(' ').1?.to_float())
+  parts = words.split_text(phrase).list()
+  parts[..parts.size - 1].filter_map(part => part.cut_last(' ').1?.to_float())
 }
 
 // Expects that someone who has only these words and a tape would start a piece in this pose.

@@ -1,9 +1,13 @@
 // The words for laying a railway by hand. Pieces are numbered from 1, in the layout's order.
 import ./geometry { Point, Pose, turn_between }
-import ./layout { Layout, entry_of, exit_of }
-import ./pieces { Piece }
+import ./layout { Layout, Tip, entry_of, exit_of }
+import ./pieces { End, Piece }
 import ./railway { Railway, Stretch }
 import ./report { name_of }
+import ./sighting { Sighting }
+
+// A joint that's bent by more than this many degrees doesn't show which way its piece heads.
+const slight_bend = 2.0
 
 // One or more like pieces in a row, from `first` to `last`.
 pub data Step { first: Size, last: Size, text: Text }
@@ -12,15 +16,24 @@ pub fn Step.numbers(self) -> Text {
   if @first == @last { "{@first + 1}" } else { "{@first + 1}–{@last + 1}" }
 }
 
-pub data Chapter { title: Text, opening: Text = "", steps: List<Step>, closing: Text = "" }
+pub data Chapter {
+  title: Text,
+  // This is none if an earlier piece shows where to start.
+  sighting: Sighting? = none,
+  opening: Text = "",
+  steps: List<Step>,
+  closing: Text = "",
+}
 
 pub fn chapters_for(built: Railway) -> List<Chapter> {
   var chapters = List<Chapter>()
   for i, stretch in built.stretches {
     if stretch.size == 0 { continue }
+    sighting = sighting_for(stretch, built)
     chapters.push(Chapter {
       title: name_of(built.stretches, i),
-      opening: opening_of(stretch, built.layout),
+      sighting,
+      opening: opening_of(earlier_tip(stretch, built.layout), sighting),
       steps: steps_of(stretch, built.layout),
       closing: closing_of(stretch, built.layout),
     })
@@ -34,21 +47,31 @@ pub fn chapters_for(built: Railway) -> List<Chapter> {
   chapters
 }
 
-fn opening_of(stretch: Stretch, laid: Layout) -> Text {
-  if laid.joints.get(entry_of(stretch.first)) is some(tip) and tip.piece < stretch.first {
-    return "Start at the free end of piece {tip.piece + 1}."
-  }
-
-  start = laid.pieces[stretch.first].start
-  (across, down) = ((start.at.x / 10.0).to_fixed(0), (start.at.y / 10.0).to_fixed(0))
-  "Start {across} cm from the left wall and {down} cm from the top one, heading {bearing(start.heading)}."
+// The end of an earlier piece that a line starts from.
+fn earlier_tip(stretch: Stretch, laid: Layout) -> Tip? {
+  tip = try laid.joints.get(entry_of(stretch.first))
+  if tip.piece < stretch.first { tip } else { none }
 }
 
-fn bearing(heading: F64) -> Str {
-  names = [
-    "right", "down and right", "down", "down and left", "left", "up and left", "up", "up and right",
-  ]
-  names[(heading / 45.0).round().floor_mod(8.0).to_int_clamped(0, 7)]
+fn sighting_for(stretch: Stretch, built: Railway) -> Sighting? {
+  laid = built.layout
+  start = laid.pieces[stretch.first].start
+  if earlier_tip(stretch, laid) is some(host) {
+    free_ends = End.all
+      .map(end => Tip { ..host, end })
+      .filter(tip => not (laid.joints.get(tip) is some(other) and other.piece < stretch.first))
+      .filter_map(tip => laid.pose(tip))
+    if free_ends is [only] and turn_between(only.heading, start.heading).abs() <= slight_bend {
+      return none
+    }
+  }
+
+  Sighting(start, built.room)
+}
+
+fn opening_of(host: Tip?, sighting: Sighting?) -> Text {
+  joint = host.map(tip => "at the free end of piece {tip.piece + 1}")
+  "Start {[joint, sighting?.in_words()].filter_map(words => words).join(". That's ")}."
 }
 
 fn closing_of(stretch: Stretch, laid: Layout) -> Text {

@@ -27,7 +27,7 @@ test "an oval with a siding and a turntable is described piece by piece" {
   chapters = chapters_for(Railway(runs, family_box(), Room {}, [Point { x: 1500.0, y: 570.0 }]))
   expect chapters.flat_map(lines_of).filter(line => line != "") == [
     "Loop",
-    "Start 120 cm from the left wall and 70 cm from the top one, heading right.",
+    "Start 120 cm from the left wall and 70 cm from the top one, heading straight for the spot 279 cm from the left wall and 70 cm from the top one.",
     "1: 1 switch, single end first, going straight, with its free arm on the left",
     "2–5: 4 large curves, bending right",
     "6: 1 medium straight",
@@ -114,9 +114,6 @@ test "a switch is described as it looks to someone who's following the line" {
       ", forked end first, bending left, with its free arm on the right",
     ]
 }
-
-expect [-100.0, 44.0, 359.0, 540.0].map(heading => Text(bearing(heading)))
-  == ["up", "down and right", "right", "left"]
 
 test "the steps cover every piece once, in order" {
   for example in Example.all {

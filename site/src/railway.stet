@@ -44,6 +44,7 @@ spec fn is_earned(stretch: Stretch, layout: Layout) -> Bool {
 }
 
 pub type Railway {
+  pub readonly room: Room,
   pub readonly layout: Layout,
   pub readonly stretches: List<Stretch>,
   pub readonly dead_ends: List<DeadEnd>,
@@ -101,7 +102,7 @@ pub fn Railway.new(runs: [Run], box: ToyBox, room: Room, wishes: [Point]) -> Rai
   layout = yard.layout
 
   stretches = List.filled_by(runs.size, i => judged(runs[i], places[i], layout))
-  Railway { layout, stretches, dead_ends }
+  Railway { room, layout, stretches, dead_ends }
 }
 
 fn lay_runs(edit yard: Yard, runs: [Run]) -> List<Place> {
