@@ -93,3 +93,49 @@ test "a loop that can't close leaves its curves to one that can, whichever is dr
   for stroke in [small, large] { draw(tab, stroke) }
   expect verdicts(tab) == ["Loop 1 closed", "Loop 2 not started"]
 }
+
+const across = curve([(200.0, 800.0), (2200.0, 800.0)])
+
+fn put_furniture_from(tab: BrowserTab, left: F64) {
+  tab.click("Furniture")
+  draw(tab, curve([(left, 500.0), (2400.0, 1100.0)]))
+  tab.click("Draw")
+}
+
+fn advice(tab: BrowserTab) -> Text { tab.texts(css("#advice")).join(" ") }
+
+test "a line that's mostly under the sofa stops short, and can still have a turntable" {
+  tab = open_bare_floor()
+  put_furniture_from(tab, 800.0)
+  draw(tab, across)
+  expect headline(tab) == "No full fit found" and verdicts(tab) == ["Line stops short"]
+  expect tab.texts(css("#facts"))[0].ends_with(" 56 cm of track.")
+  expect advice(tab)
+    == "A line can't reach its end, because furniture is in the way. Move the furniture, or redraw the line."
+
+  tab.press_in("Turntable at dead end 1", "enter")
+  expect pieces_shown(tab, "turntable") == 1
+
+  tab.click("Clear")
+  put_furniture_from(tab, 2100.0)
+  draw(tab, across)
+  expect headline(tab) == "It fits!" and verdicts(tab) == ["Line laid"] and advice(tab) == ""
+}
+
+fn set_width(tab: BrowserTab, centimeters: Int) {
+  tab.type("Width (cm)", "{centimeters}")
+  tab.press("enter")
+  settle()
+}
+
+test "a line that runs off a smaller floor stops short, until there's room again" {
+  tab = open_bare_floor()
+  draw(tab, across)
+  set_width(tab, 120)
+  expect headline(tab) == "No full fit found" and verdicts(tab) == ["Line stops short"]
+  expect advice(tab)
+    == "A line can't reach its end, because a wall is in the way. Make the floor larger, or redraw the line."
+
+  set_width(tab, 240)
+  expect headline(tab) == "It fits!" and verdicts(tab) == ["Line laid"]
+}
