@@ -1,9 +1,8 @@
 import random
 import ./doodles { curve }
-import ./geometry { Point }
 import ./planner { plan }
 import ./railway { Railway }
-import ./room { Block, Room }
+import ./room { Block }
 import ./toy_box { family_box }
 
 type Sketch = line | branch | reversing_loop
@@ -40,6 +39,8 @@ test "a drawing fits just when no more than 30 cm at a dead end is out of reach"
     if sketch != :reversing_loop and rng.chance(0.5) { strokes[strokes.size - 1].reverse() }
     railway = built(strokes, room)
     expect railway.is_complete() == (hidden <= 300.0)
+    obstacle = if room.furniture.is_empty() { Obstacle.wall } else { Obstacle.furniture }
+    expect railway.obstacles == Obstacle.all.filter(it => it == obstacle and hidden > 300.0)
     expect railway.dead_ends.size
       == if sketch == :branch { 3 } else if sketch == :line { 2 } else { 1 }
   }

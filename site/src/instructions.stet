@@ -79,6 +79,7 @@ fn closing_of(stretch: Stretch, laid: Layout) -> Text {
   match (stretch.outcome, laid.joints.get(exit_of(last))) {
     (:closed | :linked, some(tip)) =>
       "Ease the joints until piece {last + 1} meets piece {tip.piece + 1}."
+    (:unfinished, some(tip)) if stretch.role == :reversing_loop => "Ease the joints until piece {last + 1} meets piece {tip.piece + 1}. The track starts short of your drawing."
     (:unfinished, _) => "The track stops here, short of your drawing."
     (:lacks_switch, _) => "This isn't fully joined to the rest, for want of a switch."
     else => ""

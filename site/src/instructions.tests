@@ -54,6 +54,15 @@ test "the guide says where a reversing loop meets itself, and where a line stops
   expect chapters_for(cut)[0].closing == "The track stops here, short of your drawing."
 }
 
+test "a reversing loop whose stem is under furniture still has to be closed" {
+  made = Example.there_and_back.drawing()
+  room = Room { ..made.room, furniture: [Block { left: 0, top: 1000, right: 700, bottom: 1600 }] }
+  built = Railway(plan(made.paths(), room, family_box()), family_box(), room, [])
+  closing = chapters_for(built)[0].closing
+  expect closing.starts_with("Ease the joints until piece {built.layout.pieces.size} meets piece ")
+  expect closing.ends_with(". The track starts short of your drawing.")
+}
+
 test "the words fix a start however it faces, and however near it is to a wall or the furniture" {
   room = Room {
     width_cm: 100,

@@ -1,4 +1,5 @@
 // Turns a whole drawing into track, one line after another, out of one box.
+import ./ends { DrawnEnd, drawn_ends }
 import ./geometry { Point }
 import ./lines { Line }
 import ./pieces { Piece, length_of }
@@ -15,7 +16,16 @@ pub type Role = ring | reversing_loop | looped_branch | link | branch | open_lin
 pub fn Role.is_loop(self) -> Bool { self is :ring | :reversing_loop | :looped_branch }
 
 // The pieces that are proposed for one line. It's whole if the search did all that the line asked.
-pub data Run { role: Role, pieces: List<Piece>, is_whole: Bool, lacks_switch: Bool = false }
+pub data Run {
+  role: Role,
+  pieces: List<Piece>,
+  is_whole: Bool,
+  lacks_switch: Bool = false,
+  ends: List<DrawnEnd> = [],
+}
+
+// The search asks for no track on furniture or off the floor, so even a whole run may be blocked.
+pub fn Run.is_blocked(self) -> Bool { @ends.any(end => not end.obstacles.is_empty()) }
 
 // The first try follows the stroke most closely. Later ones look wider, and save more curves.
 const efforts = [
@@ -44,7 +54,9 @@ spec fn answers(runs: [Run], all_lines: [Line], room: Room) -> Bool {
 pub fn plan(strokes: [List<Point>], room: Room, box: ToyBox) -> List<Run> {
   claim answers(result, lines.read(strokes), room)
 
-  plan_lines(lines.read(strokes), room, box)
+  all_lines = lines.read(strokes)
+  runs = plan_lines(all_lines, room, box)
+  List.filled_by(runs.size, i => Run { ..runs[i], ends: drawn_ends(all_lines[i], strokes, room) })
 }
 
 fn plan_lines(all_lines: [Line], room: Room, box: ToyBox) -> List<Run> {

@@ -1,4 +1,5 @@
 // What the page shows: a plan that's been laid out of the box, with a verdict on each line.
+import ./ends { Obstacle }
 import ./geometry { Point, Pose }
 import ./layout { Layout, Tip, entry_of, exit_of }
 import ./pieces { Piece, Shape }
@@ -48,6 +49,8 @@ pub type Railway {
   pub readonly layout: Layout,
   pub readonly stretches: List<Stretch>,
   pub readonly dead_ends: List<DeadEnd>,
+  // What keeps the track from the dead ends that were drawn.
+  pub readonly obstacles: List<Obstacle>,
 }
   // Whatever the search believed, only the joints on the floor make a line closed, linked or laid.
   claim every stretch in @stretches { is_earned(stretch, @layout) }
@@ -95,6 +98,13 @@ pub fn Railway.new(runs: [Run], box: ToyBox, room: Room, wishes: [Point]) -> Rai
     if stretch.is_done() { runs[i].is_whole and stretch.size == runs[i].pieces.size }
   }
 
+  // Nor is it done if furniture or a wall is in the way of a dead end.
+  claim every i, stretch in result.stretches {
+    if stretch.is_done() {
+      every end in runs[i].ends { end.obstacles.is_empty() }
+    }
+  }
+
   var yard = Yard(box, room)
   places = lay_runs(edit yard, runs)
   tips = List.filled_by(runs.size, i => loose_tips(runs[i], places[i])).flat_map(t => t)
@@ -102,7 +112,8 @@ pub fn Railway.new(runs: [Run], box: ToyBox, room: Room, wishes: [Point]) -> Rai
   layout = yard.layout
 
   stretches = List.filled_by(runs.size, i => judged(runs[i], places[i], layout))
-  Railway { room, layout, stretches, dead_ends }
+  met = runs.flat_map(run => run.ends).flat_map(end => end.obstacles)
+  Railway { room, layout, stretches, dead_ends, obstacles: Obstacle.all.filter(it => met.has(it)) }
 }
 
 fn lay_runs(edit yard: Yard, runs: [Run]) -> List<Place> {
@@ -138,6 +149,7 @@ fn judged(run: Run, place: Place, layout: Layout) -> Stretch {
   claim result.role == run.role and result.first == place.first and result.size == place.size
   claim is_earned(result, layout)
   claim if result.is_done() { run.is_whole and place.size >= run.pieces.size }
+  claim if result.is_done() { not run.is_blocked() }
 
   Place { first, size } = place
   Stretch { role: run.role, first, size, outcome: judge(run, first, size, layout) }
@@ -146,7 +158,7 @@ fn judged(run: Run, place: Place, layout: Layout) -> Stretch {
 fn judge(run: Run, first: Size, size: Size, layout: Layout) -> Outcome {
   if size == 0 or size < run.pieces.size { return :unfinished }
   if run.lacks_switch { return :lacks_switch }
-  if not run.is_whole { return :unfinished }
+  if not run.is_whole or run.is_blocked() { return :unfinished }
   last = first + size - 1
   is_loop = layout.closes_loop(first, last)
   match run.role {

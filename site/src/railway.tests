@@ -182,7 +182,10 @@ test "any scribble gives track that's on the floor, near a stroke, and clear of 
   // The search never proposes what the layout has to refuse.
   turntables = railway.layout.used(:turntable)
   expect railway.layout.pieces.size - turntables == runs.sum(run => Int(run.pieces.size))
-  for i, run in runs { expect not run.is_whole or railway.stretches[i].is_done() }
+  for i, run in runs {
+    expect railway.stretches[i].is_done() == (run.is_whole and not run.is_blocked())
+  }
+
   expect_buildable(railway, strokes, room)
 }
 

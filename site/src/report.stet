@@ -1,4 +1,5 @@
 // The words that say how a railway turned out.
+import ./ends { Obstacle }
 import ./layout { Layout }
 import ./pieces { length_of }
 import ./planner { Role }
@@ -32,6 +33,15 @@ pub fn verdict_on(built: Railway, stretch: Stretch) -> Text {
       none => "stops short"
     }
   }
+}
+
+pub fn advice_on(obstacle: Obstacle) -> Text {
+  (name, remedy) = match obstacle {
+    :furniture => ("furniture", "Move the furniture")
+    :wall => ("a wall", "Make the floor larger")
+  }
+
+  "A line can't reach its end, because {name} is in the way. {remedy}, or redraw the line."
 }
 
 pub fn distance_text(millimeters: F64) -> Text {

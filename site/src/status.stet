@@ -92,6 +92,10 @@ view Verdicts() {
 view Advice() {
   <p class="advice">
     match workshop.remedy {
+      // No pieces would make it fit.
+      _ if not workshop.built.obstacles.is_empty() => <span id="advice">
+        {workshop.built.obstacles.map(report.advice_on).join(" ")}
+      </span>
       :looking => <span id="advice">"Looking for pieces that would help…"</span>
       :add(extras) => {
         <span id="advice">"It would fit if you added {shopping.in_words(extras)}."</span>

@@ -22,7 +22,7 @@ fn built_in(scene: Scene) -> Railway {
   // The search never proposes what the floor or the box has to refuse.
   for i, run in runs {
     expect built.stretches[i].size == run.pieces.size
-    expect built.stretches[i].is_done() == run.is_whole
+    expect built.stretches[i].is_done() == (run.is_whole and not run.is_blocked())
   }
 
   built

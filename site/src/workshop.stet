@@ -52,7 +52,7 @@ task fit_track {
   // If there's nothing to search, or the browser won't start a worker, the page does it itself.
   @runs = found else planner.plan(strokes, floor, pieces)
   @is_fitting = false
-  @remedy = if @runs.all(run => run.is_whole) {
+  @remedy = if @runs.all(run => run.is_whole) or @runs.any(run => run.is_blocked()) {
     :unknown
   } else {
     match await worker.run(() => shopping.shopping_list(strokes, floor, pieces)) {
