@@ -139,3 +139,65 @@ test "a line that runs off a smaller floor stops short, until there's room again
   set_width(tab, 240)
   expect headline(tab) == "It fits!" and verdicts(tab) == ["Line laid"]
 }
+
+fn left_out(tab: BrowserTab) -> List<Text> { tab.texts(css(".verdict .left-out span")) }
+
+fn press(tab: BrowserTab, button: Str) {
+  tab.click(button)
+  settle()
+}
+
+test "the bar says when other track crowds out a turntable, until it's back or isn't wanted" {
+  set_time_limit(120s)
+  tab = open_bare_floor()
+  draw(tab, curve([(300.0, 800.0), (1200.0, 800.0)]))
+  tab.press_in("Turntable at dead end 2", "enter")
+  draw(tab, curve([(1350.0, 200.0), (1350.0, 1400.0)]))
+  expect headline(tab) == "It fits!" and verdicts(tab) == ["Line 1 laid", "Line 2 laid"]
+  expect left_out(tab) == ["1 turntable was left out, because there's no space."]
+
+  press(tab, "Undo")
+  expect pieces_shown(tab, "turntable") == 1 and left_out(tab).is_empty()
+  press(tab, "Redo")
+  press(tab, "Withdraw the request")
+  expect headline(tab) == "It fits!" and left_out(tab).is_empty()
+
+  // The dead end's own button withdraws it too, and then it stays away though there's space.
+  press(tab, "Undo")
+  expect left_out(tab).size == 1
+  tab.press_in("Turntable at dead end 2", "enter")
+  expect left_out(tab).is_empty()
+  tab.click("Rub out")
+  draw(tab, [Point { x: 1350.0, y: 300.0 }])
+  expect verdicts(tab) == ["Line laid"] and pieces_shown(tab, "turntable") == 0
+}
+
+test "the bar says when the box has run out of turntables" {
+  set_time_limit(120s)
+  tab = open_bare_floor()
+  set_count(tab, "turntables", 2)
+  draw(tab, curve([(400.0, 800.0), (2000.0, 800.0)]))
+  for end in [1, 2] { tab.press_in("Turntable at dead end {end}", "enter") }
+  set_count(tab, "turntables", 1)
+  expect headline(tab) == "It fits!" and pieces_shown(tab, "turntable") == 1
+  expect left_out(tab) == ["1 turntable was left out, because the box has none left."]
+
+  set_count(tab, "turntables", 2)
+  expect pieces_shown(tab, "turntable") == 2 and left_out(tab).is_empty()
+
+  set_count(tab, "turntables", 0)
+  expect left_out(tab) == ["2 turntables were left out, because the box has none left."]
+  press(tab, "Withdraw the requests")
+  expect left_out(tab).is_empty()
+}
+
+test "the bar says when a turntable's line isn't finished" {
+  tab = open_bare_floor()
+  draw(tab, across)
+  tab.press_in("Turntable at dead end 1", "enter")
+  tab.click("Furniture")
+  draw(tab, curve([(1000.0, 0.0), (1200.0, 1600.0)]))
+  expect left_out(tab) == ["1 turntable was left out, because the track isn't finished there."]
+  press(tab, "Withdraw the request")
+  expect verdicts(tab) == ["Line stops short"] and left_out(tab).is_empty()
+}
