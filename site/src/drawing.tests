@@ -1,6 +1,9 @@
 import random { Rng }
 import ./geometry { direction }
+import ./planner { plan }
+import ./railway { Railway }
 import ./ruler { depth_in, distance_to_strokes, points_along }
+import ./toy_box { ToyBox, holding }
 
 fn somewhere(edit rng: Rng) -> Point { Point { x: rng.float() * 2400.0, y: rng.float() * 1600.0 } }
 
@@ -103,5 +106,44 @@ test "on a floor of any size, the strokes to build are those in sight, and the o
     expect made.paths().is_empty()
     made.room = playroom
     expect made.paths() == hidden
+  }
+}
+
+fn railway_for(made: Drawing, box: ToyBox) -> Railway {
+  Railway(plan(made.paths(), made.room, box), box, made.room, made.turntables.map(it => it.point()))
+}
+
+// Anything that can happen to a line along y = 80 cm, which leaves its dead ends as they're drawn.
+fn disturb(edit made: Drawing, edit box: ToyBox, edit rng: Rng) {
+  x = rng.float() * 2400.0
+  match rng.below(6) {
+    0 => made.add_furniture(Point { x, y: 300.0 }, Point { x: x + rng.float() * 900.0, y: 1300.0 })
+    1 => made.add_furniture(Point { x: 1600.0 + x / 4.0, y: 0.0 }, Point { x: 2400.0, y: 900.0 })
+    2 => made.room.furniture.clear()
+    3 => made.room.width_cm = 100 + rng.below(141)
+    4 => box.counts[:turntable] = rng.below(3)
+    else => box.counts[:long_straight] = rng.below(9)
+  }
+}
+
+test "whatever happens to its line, a turntable that was asked for is down or is accounted for" {
+  set_time_limit(120s)
+  var rng = random.new(4)
+  for _ in 0..60 {
+    var made = Drawing {}
+    var box = holding([(:long_straight, 8), (:mini_straight, 6), (:turntable, 2)])
+    made.add_stroke([Point { x: 300.0, y: 800.0 }, Point { x: 2000.0, y: 800.0 }])
+    for _ in 0..5 {
+      for end in railway_for(made, box).dead_ends.filter(end => end.berth == :free) {
+        made.toggle_turntable(end)
+      }
+
+      disturb(edit made, edit box, edit rng)
+      built = railway_for(made, box)
+      wanted = built.dead_ends.filter(end => not end.wishes.is_empty())
+      expect wanted.size == made.turntables.size and wanted.all(end => end.berth != :free)
+      expect wanted.count(end => end.berth == :turntable) == built.layout.used(:turntable)
+      expect built.layout.spare(:turntable) == 0 or wanted.all(end => end.berth != :none_left)
+    }
   }
 }
