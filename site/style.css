@@ -94,6 +94,7 @@
 .dead-end circle { stroke-width: 5; stroke-dasharray: 10 15 }
 .dead-end.turntable { stroke: none }
 .dead-end.no_space, .dead-end.none_left { opacity: 0.4 }
+.dead-end.left-out { stroke: #ffc43d; opacity: 1 }
 .dead-end:hover { fill: rgb(255 255 255 / 0.22) }
 .dead-end:focus-visible circle { stroke: #ffc43d; stroke-width: 10; stroke-dasharray: none }
 

@@ -84,10 +84,16 @@ fn distance_to(stroke: [Spot], point: Point) -> F64 {
   Trail.along(path_of(stroke))?.distance(point) else F64.infinity()
 }
 
-// Takes away a dead end's turntable, or asks for one.
+// Asks for a turntable, or withdraws the request. That's kept at the end of the stroke, which stays
+// put however the track is fitted.
 pub fn Drawing.toggle_turntable(edit self, end: DeadEnd) {
-  for _, index in reverse end.wishes { _ = @turntables.remove(index) }
-  if end.berth != :turntable { @turntables.push(@room.spot(end.pose.at)) }
+  if end.is_wanted() { @withdraw_turntables([end]) } else { @turntables.push(Spot.near(end.drawn)) }
+}
+
+pub fn Drawing.withdraw_turntables(edit self, ends: [DeadEnd]) {
+  for index in reverse 0..@turntables.size {
+    if ends.any(end => end.wishes.has(index)) { _ = @turntables.remove(index) }
+  }
 }
 
 // The floor keeps its size.

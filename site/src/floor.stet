@@ -84,11 +84,12 @@ view DeadEnds() {
   for i, end in workshop.built.dead_ends key i {
     <g
       class="dead-end {end.berth.name}"
+      class.left-out={end.is_left_out()}
       transform="translate({xy(end.center())})"
       role="button"
       tabindex="0"
       aria-label="Turntable at dead end {i + 1}"
-      aria-pressed={end.berth == :turntable}
+      aria-pressed={if end.is_left_out() { "mixed" } else if end.is_wanted() { "true" } else { "false" }}
       on.keydown.enter={hand.toggle_turntable(end)}
       on.keydown.space.prevent={hand.toggle_turntable(end)}
     >
@@ -96,7 +97,7 @@ view DeadEnds() {
         <circle r="85"/>
       } else {
         <circle r="48"/>
-        <path d="M -20 0 H 20 M 0 -20 V 20"/>
+        <path d={if end.is_left_out() { "M -15 -15 L 15 15 M 15 -15 L -15 15" } else { "M -20 0 H 20 M 0 -20 V 20" }}/>
       }
     </g>
   }

@@ -114,9 +114,9 @@ fn dead_end_at(point: Point) -> DeadEnd? {
 
 pub fn toggle_turntable(end: DeadEnd) {
   match end.berth {
-    :free | :turntable => workshop.redraw(it => it.toggle_turntable(end))
-    :no_space => toasts.show("There isn't room for a turntable there.")
-    :none_left => toasts.show("There's no turntable left in your box.")
+    :no_space if not end.is_wanted() => toasts.show("There isn't room for a turntable there.")
+    :none_left if not end.is_wanted() => toasts.show("There's no turntable left in your box.")
+    else => workshop.redraw(it => it.toggle_turntable(end))
   }
 }
 

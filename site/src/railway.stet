@@ -8,7 +8,7 @@ import ./room { Room }
 import ./toy_box { ToyBox }
 import ./yard { Yard, has_place, is_tidy }
 
-// A turntable stays with its dead end, if a new fit moves that by no more than this.
+// A request for a turntable belongs to a dead end that's this near, as it's laid or as it's drawn.
 const turntable_reach = 250.0
 
 // A loop is closed, a link is linked, and a line that has a dead end is just laid.
@@ -19,10 +19,19 @@ pub data Stretch { role: Role, first: Size, size: Size, outcome: Outcome }
 
 pub fn Stretch.is_done(self) -> Bool { @outcome is :closed | :linked | :laid }
 
-pub type Berth = turntable | free | no_space | none_left
+// A line that the search couldn't finish gets no turntables.
+pub type Berth = turntable | free | no_space | none_left | unfinished
 
 // `wishes` are the indexes of the requests for a turntable that belong to this dead end.
-pub data DeadEnd { pose: Pose, berth: Berth, wishes: List<Size> }
+pub data DeadEnd { pose: Pose, drawn: Point, berth: Berth, wishes: List<Size> = [] }
+
+pub fn DeadEnd.is_wanted(self) -> Bool { not @wishes.is_empty() }
+
+pub fn DeadEnd.is_left_out(self) -> Bool { @is_wanted() and @berth != :turntable }
+
+fn DeadEnd.distance(self, wish: Point) -> F64 {
+  min(@pose.at.distance(wish), @drawn.distance(wish))
+}
 
 // Where the middle of its turntable is, or would be.
 pub fn DeadEnd.center(self) -> Point { turntable_at(@pose).middle().at }
@@ -107,8 +116,8 @@ pub fn Railway.new(runs: [Run], box: ToyBox, room: Room, wishes: [Point]) -> Rai
 
   var yard = Yard(box, room)
   places = lay_runs(edit yard, runs)
-  tips = List.filled_by(runs.size, i => loose_tips(runs[i], places[i])).flat_map(t => t)
-  dead_ends = lay_turntables(edit yard, tips, wishes)
+  ends = List.filled_by(runs.size, i => ends_of(runs[i], places[i], yard.layout)).flat_map(it => it)
+  dead_ends = lay_turntables(edit yard, ends, wishes)
   layout = yard.layout
 
   stretches = List.filled_by(runs.size, i => judged(runs[i], places[i], layout))
@@ -172,11 +181,23 @@ fn judge(run: Run, first: Size, size: Size, layout: Layout) -> Outcome {
   }
 }
 
+// An unfinished line has its dead ends only where they were drawn.
+fn ends_of(run: Run, place: Place, layout: Layout) -> List<DeadEnd> {
+  if not run.is_whole or place.size == 0 or place.size < run.pieces.size {
+    return run.ends.map(end => DeadEnd { pose: end.pose, drawn: end.pose.at, berth: :unfinished })
+  }
+
+  loose_tips(run.role, place).filter(tip => not layout.joints.has(tip)).filter_map(tip => {
+    pose = try layout.pose(tip)
+    drawn = run.ends.first_where(end => end.end == tip.end)?.pose else pose
+    DeadEnd { pose, drawn: drawn.at, berth: :free }
+  })
+}
+
 // The ends at which a line was meant to stop.
-fn loose_tips(run: Run, place: Place) -> List<Tip> {
+fn loose_tips(role: Role, place: Place) -> List<Tip> {
   Place { first, size } = place
-  if not run.is_whole or size == 0 or size < run.pieces.size { return [] }
-  match run.role {
+  match role {
     :open_line => [entry_of(first), exit_of(first + size - 1)]
     :branch => [exit_of(first + size - 1)]
     :reversing_loop => [entry_of(first)]
@@ -184,21 +205,22 @@ fn loose_tips(run: Run, place: Place) -> List<Tip> {
   }
 }
 
-fn lay_turntables(edit yard: Yard, tips: [Tip], wishes: [Point]) -> List<DeadEnd> {
+fn lay_turntables(edit yard: Yard, ends: [DeadEnd], wishes: [Point]) -> List<DeadEnd> {
   claim identical(yard.layout.box, old yard.layout.box)
   claim identical(yard.ground.room, old yard.ground.room)
   claim extends(yard.layout.pieces, old yard.layout.pieces)
 
-  poses =
-    tips.filter(tip => not yard.layout.joints.has(tip)).filter_map(tip => yard.layout.pose(tip))
-  var dead_ends =
-    poses.map(pose => DeadEnd { pose, berth: :free, wishes: wishes_for(pose, poses, wishes) })
+  var dead_ends = ends
+    .map(end => DeadEnd { ..end, wishes: wishes_for(end, ends, wishes) })
+    .filter(end => end.berth == :free or end.is_wanted())
   for edit end in dead_ends {
-    if not end.wishes.is_empty() and yard.lay(turntable_at(end.pose)) { end.berth = :turntable }
+    if end.berth == :free and end.is_wanted() and yard.lay(turntable_at(end.pose)) {
+      end.berth = :turntable
+    }
   }
 
   for edit end in dead_ends {
-    if end.berth == :turntable { continue }
+    if end.berth != :free { continue }
     if yard.layout.spare(:turntable) == 0 { end.berth = :none_left }
     if not yard.has_space(turntable_at(end.pose)) { end.berth = :no_space }
   }
@@ -209,11 +231,11 @@ fn lay_turntables(edit yard: Yard, tips: [Tip], wishes: [Point]) -> List<DeadEnd
 fn turntable_at(start: Pose) -> Piece { Piece { shape: Shape { kind: :turntable }, start } }
 
 // Each wish goes to the dead end that's nearest to it.
-fn wishes_for(end: Pose, ends: [Pose], wishes: [Point]) -> List<Size> {
+fn wishes_for(end: DeadEnd, ends: [DeadEnd], wishes: [Point]) -> List<Size> {
   var found = List<Size>()
   for i, wish in wishes {
-    distance = end.at.distance(wish)
-    if distance <= turntable_reach and ends.all(other => other.at.distance(wish) >= distance) {
+    distance = end.distance(wish)
+    if distance <= turntable_reach and ends.all(other => other.distance(wish) >= distance) {
       found.push(i)
     }
   }

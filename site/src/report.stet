@@ -3,7 +3,7 @@ import ./ends { Obstacle }
 import ./layout { Layout }
 import ./pieces { length_of }
 import ./planner { Role }
-import ./railway { Railway, Stretch }
+import ./railway { Berth, Railway, Stretch }
 
 pub table role_name(role: Role) -> Str {
   :ring           => "Loop"
@@ -42,6 +42,14 @@ pub fn advice_on(obstacle: Obstacle) -> Text {
   }
 
   "A line can't reach its end, because {name} is in the way. {remedy}, or redraw the line."
+}
+
+// Why a turntable that was asked for isn't down.
+pub table excuse(berth: Berth) -> Str? {
+  :no_space           => "there's no space"
+  :none_left          => "the box has none left"
+  :unfinished         => "the line isn't finished"
+  :turntable or :free => none
 }
 
 pub fn distance_text(millimeters: F64) -> Text {

@@ -13,6 +13,11 @@ pub Spot is Json
 
 pub fn Spot.point(self) -> Point { Point { x: F64(@x), y: F64(@y) } }
 
+// It may be beyond a floor that has been made smaller.
+pub fn Spot.near(point: Point) -> Spot {
+  Spot { x: point.x.round().to_int_clamped(0, 6000), y: point.y.round().to_int_clamped(0, 6000) }
+}
+
 // A piece of furniture, seen from above.
 pub data Block { left: Offset, top: Offset, right: Offset, bottom: Offset }
 pub Block is Json

@@ -1,6 +1,7 @@
 // The bar under the floor plan, which says how the search went.
 import icons { Icon }
 import ./depot
+import ./railway { Berth }
 import ./report
 import ./shopping
 import ./workshop
@@ -73,6 +74,7 @@ view Verdict() {
       }
     </p>
     if @mood == :partial { <Advice/> }
+    if @mood is :ready | :partial { <LeftOut/> }
     if @mood == :ready and workshop.built.dead_ends.any(end => end.berth == :free) {
       <p>"Press the + at a dead end to give it a turntable."</p>
     }
@@ -106,4 +108,20 @@ view Advice() {
       </span>
     }
   </p>
+}
+
+view LeftOut() {
+  for berth in Berth.all {
+    ends = workshop.built.dead_ends.filter(end => end.is_wanted() and end.berth == berth)
+    excuse = report.excuse(berth) else continue
+    if ends.is_empty() { continue }
+    <p class="advice left-out">
+      <span>
+        "{ends.size.with_noun("turntable was", "turntables were")} left out, because {excuse}."
+      </span>
+      <button class="small" on.click={workshop.redraw(it => it.withdraw_turntables(ends))}>
+        if ends.size == 1 { "Withdraw the request" } else { "Withdraw the requests" }
+      </button>
+    </p>
+  }
 }

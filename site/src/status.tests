@@ -197,7 +197,7 @@ test "the bar says when a turntable's line isn't finished" {
   tab.press_in("Turntable at dead end 1", "enter")
   tab.click("Furniture")
   draw(tab, curve([(1000.0, 0.0), (1200.0, 1600.0)]))
-  expect left_out(tab) == ["1 turntable was left out, because the track isn't finished there."]
+  expect left_out(tab) == ["1 turntable was left out, because the line isn't finished."]
   press(tab, "Withdraw the request")
   expect verdicts(tab) == ["Line stops short"] and left_out(tab).is_empty()
 }
