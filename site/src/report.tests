@@ -1,6 +1,9 @@
-import ./geometry { Pose }
+import ./doodles { oval }
+import ./drawing { playroom }
+import ./geometry { Point, Pose }
 import ./pieces { Shape, chain }
-import ./toy_box { family_box }
+import ./room { Room }
+import ./toy_box { ToyBox, family_box, holding }
 
 test "the facts give the sharpest bend beside the one that's allowed" {
   var pieces = chain(Pose {}, List.filled(3, Shape { kind: :long_straight }))
@@ -17,4 +20,18 @@ test "reversing loops are numbered together, whether or not they start at a swit
 
   expect [0, 1, 2].map(i => name_of(stretches, i))
     == ["Reversing loop 1", "Loop", "Reversing loop 2"]
+}
+
+fn built_from(stroke: List<Point>, box: ToyBox, room: Room = playroom) -> Railway {
+  Railway(planner.plan([stroke], room, box), box, room, [])
+}
+
+fn verdict(built: Railway) -> Text { verdict_on(built, built.stretches[0]) }
+
+test "a loop is open by all that has no track, and not just by the distance between its ends" {
+  // The oval is 3.66 m round, and the straight is 21.6 cm long.
+  expect verdict(built_from(oval(1200.0, 800.0, 700.0, 450.0), holding([(:long_straight, 1)])))
+    == "open by 3.4 m"
+  expect verdict(built_from(oval(1200.0, 800.0, 200.0, 200.0), holding([(:large_curve, 7)])))
+    == "open by 15 cm"
 }
