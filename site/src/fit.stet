@@ -3,21 +3,22 @@ import ./course { Course, widest_miss, widest_stray }
 import ./flex { ease_to }
 import ./footprint { Ground }
 import ./geometry { Point }
-import ./pieces { Piece }
+import ./pieces { Piece, length_of }
 import ./search { Candidate, Effort, Fork, Search }
 import ./toy_box { Play }
 
 const most_candidates = 300
 
-// If it isn't whole, it's the best partial track.
-pub data Fit { pieces: List<Piece>, forks: List<Fork>, is_whole: Bool }
+// If it isn't whole, it's the best partial track, and leaves `missing` millimeters of its trail bare.
+pub data Fit { pieces: List<Piece>, forks: List<Fork>, is_whole: Bool, missing: F64 = 0.0 }
 
 // The partial track that's just the pieces from one up to another.
 pub fn Fit.cut_to(self, from: Size, to: Size) -> Fit {
   forks = @forks
     .filter(fork => from <= fork.piece < to)
     .map(fork => Fork { ..fork, piece: fork.piece - from })
-  Fit { pieces: @pieces[from..to], forks, is_whole: false }
+  missing = @missing + length_of(@pieces[..from]) + length_of(@pieces[to..])
+  Fit { pieces: @pieces[from..to], forks, is_whole: false, missing }
 }
 
 // Whether the track comes within 25 cm of a point. The figures in these claims are README.md's, so
@@ -50,7 +51,7 @@ pub fn fit(course: Course, ground: Ground, stock: [Int], play: Play, effort: Eff
   }
 
   partial = found.best_partial()
-  Fit { pieces: partial.pieces, forks: partial.forks, is_whole: false }
+  Fit { pieces: partial.pieces, forks: partial.forks, is_whole: false, missing: found.length_to_go() }
 }
 
 fn eased(candidate: Candidate, course: Course, play: Play) -> List<Piece>? {

@@ -21,6 +21,8 @@ pub data Run {
   pieces: List<Piece>,
   is_whole: Bool,
   lacks_switch: Bool = false,
+  // For a ring, this is the length of its line that the pieces leave bare.
+  missing: F64 = 0.0,
   ends: List<DrawnEnd> = [],
 }
 
@@ -135,7 +137,7 @@ fn run_at(site: Worksite, index: Size) -> Run {
   found = site.fits.get(index) else panic("the line has had its turn")
   lacks_switch = not site.has_switches_for(index)
   is_whole = found.is_whole and not lacks_switch
-  Run { role: role_of(index, site.lines[index]), pieces: found.pieces, is_whole, lacks_switch }
+  Run { role: role_of(index, site.lines[index]), pieces: found.pieces, is_whole, lacks_switch, missing: found.missing }
 }
 
 fn role_of(index: Size, line: Line) -> Role {

@@ -2,7 +2,7 @@
 import ./ends { Obstacle }
 import ./geometry { Point, Pose }
 import ./layout { Layout, Tip, entry_of, exit_of }
-import ./pieces { Piece, Shape }
+import ./pieces { Piece, Shape, length_of }
 import ./planner { Role, Run }
 import ./room { Room }
 import ./toy_box { ToyBox }
@@ -14,8 +14,9 @@ const turntable_reach = 250.0
 // A loop is closed, a link is linked, and a line that has a dead end is just laid.
 pub type Outcome = closed | linked | laid | unfinished | lacks_switch
 
-// The track for one line, which is `size` pieces of the layout, from `first` on.
-pub data Stretch { role: Role, first: Size, size: Size, outcome: Outcome }
+// The track for one line, which is `size` pieces of the layout, from `first` on. For a ring,
+// `missing` is the length of its line that has no track.
+pub data Stretch { role: Role, first: Size, size: Size, outcome: Outcome, missing: F64 = 0.0 }
 
 pub fn Stretch.is_done(self) -> Bool { @outcome is :closed | :linked | :laid }
 
@@ -161,7 +162,8 @@ fn judged(run: Run, place: Place, layout: Layout) -> Stretch {
   claim if result.is_done() { not run.is_blocked() }
 
   Place { first, size } = place
-  Stretch { role: run.role, first, size, outcome: judge(run, first, size, layout) }
+  missing = run.missing + length_of(run.pieces[size..])
+  Stretch { role: run.role, first, size, outcome: judge(run, first, size, layout), missing }
 }
 
 fn judge(run: Run, first: Size, size: Size, layout: Layout) -> Outcome {

@@ -96,7 +96,13 @@ test "a plan for a fuller box is cut down to what this one holds" {
     [],
   )
   expect railway.stretches == [
-    Stretch { role: :ring, first: 0, size: 5, outcome: :unfinished },
+    Stretch {
+      role: :ring,
+      first: 0,
+      size: 5,
+      outcome: :unfinished,
+      missing: 3.0 * pieces.Kind.large_curve.length,
+    },
     Stretch { role: :open_line, first: 5, size: 2, outcome: :laid },
   ]
 }
@@ -133,8 +139,8 @@ test "a plan for an emptier room is cut down to what there's space for" {
   room = Room { furniture: [Block { left: 1800, top: 0, right: 2000, bottom: 900 }] }
   railway = Railway([siding(1500.0), siding(1550.0)], family_box(), room, [])
   expect railway.stretches == [
-    Stretch { role: :open_line, first: 0, size: 1, outcome: :unfinished },
-    Stretch { role: :open_line, first: 1, size: 0, outcome: :unfinished },
+    Stretch { role: :open_line, first: 0, size: 1, outcome: :unfinished, missing: 216.0 },
+    Stretch { role: :open_line, first: 1, size: 0, outcome: :unfinished, missing: 432.0 },
   ]
 }
 

@@ -29,7 +29,7 @@ pub fn verdict_on(built: Railway, stretch: Stretch) -> Text {
     :lacks_switch => "has no switch"
     :unfinished if stretch.size == 0 => "not started"
     :unfinished => match built.gap(stretch) {
-      some((from, to)) => "open by {distance_text(from.distance(to))}"
+      some((from, to)) => "open by {distance_text(max(stretch.missing, from.distance(to)))}"
       none => "stops short"
     }
   }

@@ -5,6 +5,7 @@ import ./footprint { Footprint, Ground }
 import ./geometry { Pose, direction, turn_between }
 import ./moves { Move, all_moves, price }
 import ./pieces { Kind, Piece, curve_degrees }
+import ./trail { spacing }
 
 // A chain that has a switch for a junction beats any that hasn't.
 const switch_reward = 200_000_000.0
@@ -94,6 +95,15 @@ pub fn Search.finisher(self, place: Size) -> Candidate? {
 
 pub fn Search.best_partial(self) -> Candidate {
   Candidate { pieces: @pieces_of(@best), forks: @chains[@best].forks }
+}
+
+// The length of the trail that's beyond the best partial track.
+pub fn Search.length_to_go(self) -> F64 {
+  rest = @course.trail.points[@chains[@best].progress.index..]
+  gaps = List.filled_by(rest.size - 1, i => rest[i].distance(rest[i + 1]))
+
+  // Moving a trail off the walls shortens its gaps, and moving it off furniture bunches its points.
+  max(gaps.sum(), F64(gaps.size) * spacing)
 }
 
 fn Search.pieces_of(self, chain: Size) -> List<Piece> {
