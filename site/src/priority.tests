@@ -4,7 +4,7 @@ import ./geometry { Point }
 import ./pieces { Kind }
 import ./planner { Run, plan }
 import ./railway { Railway }
-import ./room { Room }
+import ./room { Block, Room }
 import ./toy_box { ToyBox, family_box }
 
 // Each loop has 1.5 m of this floor to itself, so all that they share is the box.
@@ -73,5 +73,29 @@ test "only the earlier loops that close can cost a loop its pieces" {
 }
 
 test "nor does an open loop cost another its pieces by having an earlier one save curves for it" {
-  expect_fair_shares(102)
+  expect_fair_shares(each(102, 2054))
+}
+
+test "an open loop that lends its pieces takes back no more than is left, and all in one row" {
+  set_time_limit(3m)
+
+  // The cupboard cuts the ring, which has a plain branch and a reversing loop.
+  room = Room { furniture: [Block { left: 0, top: 850, right: 500, bottom: 1050 }] }
+  strokes = [
+    oval(550.0, 950.0, 350.0, 750.0),
+    curve([(740.0, 330.0), (1100.0, 200.0), (1700.0, 200.0)]),
+    curve([(900.0, 800.0), (2500.0, 800.0), (2500.0, 1500.0), (1800.0, 1500.0), (1400.0, 800.0)]),
+  ]
+
+  var box = family_box()
+  box.counts[:small_curve] = 0
+  box.counts[:large_curve] = each(9..16)
+  box.counts[:switch] = each(2, 3)
+  runs = plan(strokes, room, box)
+  built = Railway(runs, box, room, [])
+  expect built.stretches[2].outcome == :closed
+  expect built.layout.is_unbroken(0, built.stretches[0].size - 1)
+  for i, stretch in built.stretches {
+    expect stretch.size == runs[i].pieces.size and stretch.is_done() == runs[i].is_whole
+  }
 }
