@@ -9,7 +9,8 @@ import ./toy_box { Play }
 
 const most_candidates = 300
 
-// If it isn't whole, it's the best partial track, and leaves `missing` millimeters of its trail bare.
+// If it isn't whole, it's the best partial track, and leaves `missing` millimeters of its trail
+// bare.
 pub data Fit { pieces: List<Piece>, forks: List<Fork>, is_whole: Bool, missing: F64 = 0.0 }
 
 // The partial track that's just the pieces from one up to another.
@@ -51,7 +52,12 @@ pub fn fit(course: Course, ground: Ground, stock: [Int], play: Play, effort: Eff
   }
 
   partial = found.best_partial()
-  Fit { pieces: partial.pieces, forks: partial.forks, is_whole: false, missing: found.length_to_go() }
+  Fit {
+    pieces: partial.pieces,
+    forks: partial.forks,
+    is_whole: false,
+    missing: found.length_to_go(),
+  }
 }
 
 fn eased(candidate: Candidate, course: Course, play: Play) -> List<Piece>? {

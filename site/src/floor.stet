@@ -89,7 +89,9 @@ view DeadEnds() {
       role="button"
       tabindex="0"
       aria-label="Turntable at dead end {i + 1}"
-      aria-pressed={if end.is_left_out() { "mixed" } else if end.is_wanted() { "true" } else { "false" }}
+      aria-pressed={
+        if end.is_left_out() { "mixed" } else if end.is_wanted() { "true" } else { "false" }
+      }
       on.keydown.enter={hand.toggle_turntable(end)}
       on.keydown.space.prevent={hand.toggle_turntable(end)}
     >
@@ -97,7 +99,15 @@ view DeadEnds() {
         <circle r="85"/>
       } else {
         <circle r="48"/>
-        <path d={if end.is_left_out() { "M -15 -15 L 15 15 M 15 -15 L -15 15" } else { "M -20 0 H 20 M 0 -20 V 20" }}/>
+        <path
+          d={
+            if end.is_left_out() {
+              "M -15 -15 L 15 15 M 15 -15 L -15 15"
+            } else {
+              "M -20 0 H 20 M 0 -20 V 20"
+            }
+          }
+        />
       }
     </g>
   }

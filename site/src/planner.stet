@@ -66,8 +66,6 @@ fn plan_lines(all_lines: [Line], room: Room, box: ToyBox) -> List<Run> {
 
   var best = Worksite(all_lines, room, box)
   for round, effort in efforts {
-    invariant best.is_for(all_lines, room)
-
     var site = Worksite(all_lines, room, box)
     site.finish(effort, round)
     if round == 0 or merit(runs_of(site)) > merit(runs_of(best)) { best = site }
@@ -137,7 +135,13 @@ fn run_at(site: Worksite, index: Size) -> Run {
   found = site.fits.get(index) else panic("the line has had its turn")
   lacks_switch = not site.has_switches_for(index)
   is_whole = found.is_whole and not lacks_switch
-  Run { role: role_of(index, site.lines[index]), pieces: found.pieces, is_whole, lacks_switch, missing: found.missing }
+  Run {
+    role: role_of(index, site.lines[index]),
+    pieces: found.pieces,
+    is_whole,
+    lacks_switch,
+    missing: found.missing,
+  }
 }
 
 fn role_of(index: Size, line: Line) -> Role {

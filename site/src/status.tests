@@ -50,7 +50,8 @@ test "a loop that can't close stays on the floor, with its gap measured and mark
   keep_only_large_curves(tab, 6)
   draw(tab, circle())
 
-  // A quarter of the circle is missing, which is 32 cm, or 30 cm once the stroke is smoothed. Its chord is √2 × 202 mm.
+  // A quarter of the circle is missing, which is 32 cm, or 30 cm once the stroke is smoothed. Its
+  // chord is √2 × 202 mm.
   expect headline(tab) == "No full fit found" and verdicts(tab) == ["Loop open by 30 cm"]
   expect pieces_shown(tab, "large_curve") == 6 and tab.count(css(".gap")) == 2
   (from, to) = (gap_mark(tab, 1), gap_mark(tab, 2))
