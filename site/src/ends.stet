@@ -44,6 +44,17 @@ fn drawn_end(end: End, trail: Trail, strokes: [List<Point>], room: Room) -> Draw
   }
 }
 
+// Whether furniture lies across a loop, or leaves it only a crack. The dead end of a reversing
+// loop's stem doesn't count.
+pub fn is_cut_by_furniture(line: Line, room: Room) -> Bool {
+  is_clear = nudged(line.trail, room).points.map(point => {
+    room.furniture.all(block => block.distance(point) >= track_width / 2.0)
+  })
+
+  first = if line.is_ring or line.starts_on is not none { 0 } else { is_clear.find(true) else 0 }
+  is_clear[first..].has(false)
+}
+
 // A trail has evenly spaced points, so it may stop just short of where its stroke does.
 fn tip_near(point: Point, strokes: [List<Point>]) -> Point {
   tips = strokes.flat_map(stroke => [stroke.first(), stroke.last()].filter_map(tip => tip))

@@ -41,6 +41,15 @@ pub fn circle() -> List<Point> { doodles.oval(900.0, 900.0, 202.0, 202.0) }
 // A line that five long straights make exactly.
 pub fn straight_line() -> List<Point> { doodles.curve([(500.0, 1400.0), (1580.0, 1400.0)]) }
 
+// It's 140 cm wide and 90 cm deep, and its top is at (1000, 350).
+pub fn the_oval() -> List<Point> { doodles.oval(1000.0, 800.0, 700.0, 450.0) }
+
+pub fn put_furniture(tab: BrowserTab, from: (F64, F64), to: (F64, F64)) {
+  tab.click("Furniture")
+  draw(tab, doodles.curve([from, to]))
+  tab.click("Draw")
+}
+
 pub fn set_count(tab: BrowserTab, kinds: Str, count: Int) {
   tab.type("Number of {kinds}", "{count}")
   tab.press("enter")

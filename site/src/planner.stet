@@ -1,5 +1,5 @@
 // Turns a whole drawing into track, one line after another, out of one box.
-import ./ends { DrawnEnd, drawn_ends }
+import ./ends { DrawnEnd, drawn_ends, is_cut_by_furniture }
 import ./geometry { Point }
 import ./lines { Line }
 import ./pieces { Piece, length_of }
@@ -24,6 +24,8 @@ pub data Run {
   // For a ring, this is the length of its line that the pieces leave bare.
   missing: F64 = 0.0,
   ends: List<DrawnEnd> = [],
+  // Whether it's a loop that isn't whole, and has furniture across it.
+  is_cut: Bool = false,
 }
 
 // The search asks for no track on furniture or off the floor, so even a whole run may be blocked.
@@ -58,7 +60,14 @@ pub fn plan(strokes: [List<Point>], room: Room, box: ToyBox) -> List<Run> {
 
   all_lines = lines.read(strokes)
   runs = plan_lines(all_lines, room, box)
-  List.filled_by(runs.size, i => Run { ..runs[i], ends: drawn_ends(all_lines[i], strokes, room) })
+  List.filled_by(runs.size, i => {
+    is_open_loop = runs[i].role.is_loop() and not runs[i].is_whole
+    Run {
+      ..runs[i],
+      ends: drawn_ends(all_lines[i], strokes, room),
+      is_cut: is_open_loop and is_cut_by_furniture(all_lines[i], room),
+    }
+  })
 }
 
 fn plan_lines(all_lines: [Line], room: Room, box: ToyBox) -> List<Run> {

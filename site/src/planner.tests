@@ -244,6 +244,22 @@ test "a loop that furniture cuts gets track on its longest part" {
   }
 }
 
+fn is_cut(stroke: List<Point>, furniture: [Block], box: ToyBox = family_box()) -> Bool {
+  plan([stroke], Room { furniture }, box)[0].is_cut
+}
+
+test "a loop counts as cut only if it's open, and has furniture on it or right beside it" {
+  cupboard = Block { left: 1300, top: 0, right: 1500, bottom: 490 }
+  expect is_cut(ring, [barrier(1400)])
+  expect is_cut(ring, [cupboard, Block { ..cupboard, top: 515, bottom: 1000 }])
+  expect not is_cut(ring, [Block { ..cupboard, bottom: 510 }])
+  expect not is_cut(ring, [barrier(2400)], box: holding([(:large_curve, 4)]))
+
+  corners = [(200.0, 700.0), (2100.0, 700.0), (2100.0, 1400.0), (1400.0, 1400.0), (900.0, 700.0)]
+  expect is_cut(curve(corners), [barrier(1600)])
+  expect not is_cut(curve(corners), [barrier(190)], box: holding([(:large_curve, 4)]))
+}
+
 test "a stroke that starts in a nook too small for any piece still gets track" {
   nook = [
     Block { left: 0, top: 0, right: 160, bottom: 1900 },

@@ -103,6 +103,9 @@ view Advice() {
         <span id="advice">"It would fit if you added {shopping.in_words(extras)}."</span>
         <button class="small" on.click={workshop.add_missing()}>"Add to my box"</button>
       }
+      :move_furniture => <span id="advice">
+        "A loop can't close, because furniture is in the way. Move the furniture, or redraw the loop."
+      </span>
       :unknown => <span id="advice">
         "Try a shorter stroke, with wider bends and more room around it."
       </span>

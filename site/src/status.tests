@@ -2,8 +2,8 @@ import test_tabs { BrowserTab, css }
 import ./doodles { curve, oval }
 import ./geometry { Point }
 import ./helpers {
-  open_bare_floor, circle, draw, headline, pieces_shown, position_of, set_count, settle,
-  straight_line, verdicts,
+  open_bare_floor, circle, draw, headline, pieces_shown, position_of, put_furniture, set_count,
+  settle, straight_line, the_oval, verdicts,
 }
 
 with test_tabs
@@ -98,9 +98,7 @@ test "a loop that can't close leaves its curves to one that can, whichever is dr
 const across = curve([(200.0, 800.0), (2200.0, 800.0)])
 
 fn put_furniture_from(tab: BrowserTab, left: F64) {
-  tab.click("Furniture")
-  draw(tab, curve([(left, 500.0), (2400.0, 1100.0)]))
-  tab.click("Draw")
+  put_furniture(tab, (left, 500.0), (2400.0, 1100.0))
 }
 
 fn advice(tab: BrowserTab) -> Text { tab.texts(css("#advice")).join(" ") }
@@ -121,6 +119,16 @@ test "a line that's mostly under the sofa stops short, and can still have a turn
   put_furniture_from(tab, 2100.0)
   draw(tab, across)
   expect headline(tab) == "It fits!" and verdicts(tab) == ["Line laid"] and advice(tab) == ""
+}
+
+test "the advice says when it's furniture that keeps a loop open" {
+  set_time_limit(120s)
+  tab = open_bare_floor()
+  draw(tab, the_oval())
+  put_furniture(tab, (800.0, 0.0), (1200.0, 800.0))
+  expect verdicts(tab) == ["Loop open by 45 cm"]
+  expect advice(tab)
+    == "A loop can't close, because furniture is in the way. Move the furniture, or redraw the loop."
 }
 
 fn set_width(tab: BrowserTab, centimeters: Int) {

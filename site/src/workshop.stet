@@ -32,7 +32,7 @@ var runs = List<Run>()
 pub var is_fitting = false
 
 // What's known about the pieces that would finish a drawing that the box can't.
-pub type Remedy = looking | add(List<Extra>) | unknown
+pub type Remedy = looking | add(List<Extra>) | move_furniture | unknown
 pub var remedy = Remedy.looking
 
 pub live built = Railway(@runs, @box, @room, @sketch.turntables.map(spot => spot.point()))
@@ -57,6 +57,7 @@ task fit_track {
   } else {
     match await worker.run(() => shopping.shopping_list(strokes, floor, pieces)) {
       some(some(extras)) => :add(extras)
+      _ if @runs.any(run => run.is_cut) => :move_furniture
       else => :unknown
     }
   }
