@@ -25,38 +25,45 @@ pub data Line {
   is_ring: Bool = false,
   starts_on: Size? = none,
   ends_on: Size? = none,
+  // The strokes that it's made of, by their indexes, in order.
+  strokes: List<Size> = [],
 }
 
 // Every line comes after those that it branches from.
 pub fn read(strokes: [List<Point>]) -> List<Line> {
-  var rings = List<Trail>(), open = List<Trail>()
-  for stroke in strokes {
+  var rings = List<Line>(), open = List<Line>()
+  for index, stroke in strokes {
     drawn = Trail.along(stroke)?.smoothed(3) else continue
     if retraces_any(drawn, rings) { continue }
     fresh = new_part(drawn, open) else continue
-    (ring, rest) = split_ring(joined_to_others(fresh, edit open, rings))
-    if ring is some(found) and not retraces_any(found, rings) { rings.push(found) }
-    if rest is some(found) { open.push(found) }
+    whole = joined_to_others(Line { trail: fresh, strokes: [index] }, edit open, rings)
+    (ring, rest) = split_ring(whole.trail)
+    if ring is some(trail) and not retraces_any(trail, rings) {
+      rings.push(Line { trail, is_ring: true, strokes: whole.strokes })
+    }
+
+    if rest is some(trail) { open.push(Line { trail, strokes: whole.strokes }) }
   }
 
-  var lines = rings.map(ring => Line { trail: ring, is_ring: true })
+  var lines = rings
   while not open.is_empty() {
-    next = open.find_where(trail => not leans_on_any(trail, open)) else 0
+    next = open.find_where(line => not leans_on_any(line.trail, open)) else 0
     if attach(open.remove(next), lines) is some(line) { lines.push(line) }
   }
 
   lines
 }
 
-fn retraces_any(trail: Trail, hosts: [Trail]) -> Bool {
-  hosts.any(host => retraced_size(trail, host) == trail.size())
+fn retraces_any(trail: Trail, hosts: [Line]) -> Bool {
+  hosts.any(host => retraced_size(trail, host.trail) == trail.size())
 }
 
 // Cuts off the part of a trail that only goes over the end of an open one, so that the rest can
 // carry that on or branch from it. Returns none if all of it goes over one.
-fn new_part(take drawn: Trail, open: [Trail]) -> Trail? {
+fn new_part(take drawn: Trail, open: [Line]) -> Trail? {
   var rest = drawn
-  for host in open {
+  for line in open {
+    host = line.trail
     for _ in ["its start", "its finish"] {
       size = retraced_size(rest, host)
       if size == rest.size() { return none }
@@ -94,23 +101,23 @@ fn retraced_size(trail: Trail, host: Trail) -> Size {
   if 2 * over > trail.size() { trail.size() } else { size }
 }
 
-// Takes from `open` the trails that this one carries on from, and makes one trail of them all.
-fn joined_to_others(take drawn: Trail, edit open: List<Trail>, rings: [Trail]) -> Trail {
+// Takes from `open` the lines that this one carries on from, and makes one line of them all.
+fn joined_to_others(take drawn: Line, edit open: List<Line>, rings: [Line]) -> Line {
   var whole = drawn
   for _ in ["its start", "its finish"] {
-    meeting = whole.first()
-    near = List.filled_by(open.size, i => i).filter(i => open[i].distance(meeting) < touching)
+    meeting = whole.trail.first()
+    near = List.filled_by(open.size, i => i).filter(i => open[i].trail.distance(meeting) < touching)
 
     // Where a third line passes, the two strokes are more likely to be branches from it.
-    if near is [only] and rings.all(ring => ring.distance(meeting) >= touching) {
-      if carried_on(open[only], whole) is some(longer) {
-        _ = open.remove(only)
-        whole = longer.reversed()
+    if near is [only] and rings.all(ring => ring.trail.distance(meeting) >= touching) {
+      if carried_on(open[only].trail, whole.trail) is some(longer) {
+        strokes = (open.remove(only).strokes + whole.strokes).sorted()
+        whole = Line { trail: longer.reversed(), strokes }
         continue
       }
     }
 
-    whole = whole.reversed()
+    whole.trail = whole.trail.reversed()
   }
 
   whole
@@ -182,8 +189,9 @@ fn return_to_start(trail: Trail, widest_angle: F64) -> Size? {
   none
 }
 
-fn leans_on_any(trail: Trail, others: [Trail]) -> Bool {
-  others.any(other => {
+fn leans_on_any(trail: Trail, others: [Line]) -> Bool {
+  others.any(line => {
+    other = line.trail
     other != trail
       and (contact(trail, other) is not none or contact(trail.reversed(), other) is not none)
   })
@@ -213,18 +221,18 @@ fn leave_host(trail: Trail, hosts: [Trail]) -> (Size?, Trail?) {
 }
 
 // Returns none for a stroke that's too short to build, or that only retraces another.
-fn attach(drawn: Trail, lines: [Line]) -> Line? {
+fn attach(drawn: Line, lines: [Line]) -> Line? {
   var hosts = lines.map(line => line.trail)
-  (starts_on, some(started)) = leave_host(drawn, hosts) else return none
+  (starts_on, some(started)) = leave_host(drawn.trail, hosts) else return none
   if stem_of(started) is some(stem) { hosts.push(stem) }
   (ends_on, some(backward)) = leave_host(started.reversed(), hosts) else return none
   if backward.size() < shortest_line { return none }
 
   // Track is laid outward from a switch, so a branch that was drawn inward is turned round.
   if starts_on is none and ends_on is some(host) and host < lines.size {
-    Line { trail: backward, starts_on: host }
+    Line { trail: backward, starts_on: host, strokes: drawn.strokes }
   } else {
-    Line { trail: backward.reversed(), starts_on, ends_on }
+    Line { trail: backward.reversed(), starts_on, ends_on, strokes: drawn.strokes }
   }
 }
 

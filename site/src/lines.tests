@@ -38,6 +38,14 @@ test "a loop can be drawn in several strokes, in any order and direction" {
   expect summary([whole[..45], whole[44..].reversed()]) == ["ring"]
 }
 
+test "each line knows its strokes, and a stroke that only goes over one isn't among them" {
+  whole = ring()
+  spur = curve([(1400.0, 500.0), (1400.0, 200.0)])
+  further = curve([(1400.0, 200.0), (2000.0, 100.0)])
+  strokes: List<List<Point>> = [whole[..45], spur, whole[44..], whole, further]
+  expect read(strokes).map(line => line.strokes) == [[0, 2], [1, 4]]
+}
+
 test "a side stroke is a branch, whichever way and whenever it's drawn" {
   spur = curve([(1400.0, 500.0), (1400.0, 100.0)])
   for strokes in [[ring(), spur], [ring(), spur.reversed()], [spur, ring()]] {
