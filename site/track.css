@@ -11,6 +11,11 @@
 .wood .shade { fill: rgb(0 0 0 / 0.13) }
 .peg { fill: #efd3a0; stroke: #8d6433; stroke-width: 1.8 }
 
+/* Track that's on the real floor already. */
+.floor .kept .face { fill: #e9edec }
+.floor .kept .edge { fill: #66726f; stroke: #66726f }
+.floor .kept .groove { stroke: #7d8986 }
+
 .engine, .logo { --paint: #d93a26; --roof: #24364a; pointer-events: none }
 .engine.livery-1 { --paint: #2f74d0; --roof: #b7301f }
 .engine.livery-2 { --paint: #f2b01e; --roof: #1f5e3d }
@@ -26,6 +31,7 @@
 
 @media (prefers-reduced-motion: no-preference) {
   .floor .drop { transform-box: fill-box; transform-origin: center; animation: drop 220ms ease-out backwards }
+  .floor .kept .drop { animation: none }
   .engine .puff { animation: puff 1s linear infinite }
   .floor .peg { animation: appear 220ms ease-in backwards }
 }

@@ -1,7 +1,11 @@
-// All that a person has drawn. The track isn't kept, since the same drawing always gives the same.
+// All that a person has drawn. The same drawing always gives the same track, so the only pieces
+// here are those that are on the real floor.
 import json { Json }
 import ./geometry { Point }
-import ./railway { DeadEnd }
+import ./kept { KeptLine, record_of }
+import ./lines
+import ./pieces { Piece }
+import ./railway { DeadEnd, Railway }
 import ./room { Block, Room, Spot }
 import ./trail { Trail }
 
@@ -20,6 +24,7 @@ pub data Drawing {
   turntables: List<Spot> = [],
   // The example that greets a newcomer makes way for the first thing that they draw.
   is_welcome: Bool = false,
+  kept: List<KeptLine> = [],
 }
 
 pub Drawing is Json
@@ -27,10 +32,14 @@ pub Drawing is Json
 // Whether a gesture stayed where it began.
 pub fn is_tap(path: [Point]) -> Bool { path.all(point => point.distance(path[0]) < tap_size) }
 
-// The strokes to show and to build. One that's beyond a floor that has been made smaller is kept,
+// The strokes to show and to build. One that's beyond a floor that has been made smaller is saved,
 // for when there's room again.
 pub fn Drawing.paths(self) -> List<List<Point>> {
-  @strokes.filter(stroke => @is_in_sight(stroke)).map(stroke => path_of(stroke))
+  @strokes_in_sight().map(stroke => path_of(stroke))
+}
+
+fn Drawing.strokes_in_sight(self) -> List<List<Spot>> {
+  @strokes.filter(stroke => @is_in_sight(stroke))
 }
 
 fn Drawing.is_in_sight(self, stroke: [Spot]) -> Bool {
@@ -39,7 +48,9 @@ fn Drawing.is_in_sight(self, stroke: [Spot]) -> Bool {
 
 fn path_of(stroke: [Spot]) -> List<Point> { stroke.map(spot => spot.point()) }
 
-pub fn Drawing.is_blank(self) -> Bool { @strokes.is_empty() and @room.furniture.is_empty() }
+pub fn Drawing.is_blank(self) -> Bool {
+  @strokes.is_empty() and @room.furniture.is_empty() and @kept.is_empty()
+}
 
 pub fn Drawing.add_stroke(edit self, path: [Point]) {
   stroke = path.map(point => @room.spot(point))
@@ -96,5 +107,22 @@ pub fn Drawing.withdraw_turntables(edit self, ends: [DeadEnd]) {
   }
 }
 
+// Records that this drawing's railway, which has to fit, is on the real floor.
+pub fn Drawing.keep(edit self, built: Railway) {
+  @kept = record_of(built, lines.read(@paths()), @strokes_in_sight())
+  @is_welcome = false
+
+  // A request moves right to its turntable's end, so that no new dead end can be nearer to it.
+  for end in built.dead_ends.filter(end => end.berth == :turntable) {
+    for wish in end.wishes { @turntables[wish] = Spot.near(end.drawn) }
+  }
+}
+
+pub fn Drawing.release(edit self) { @kept.clear() }
+
+pub fn Drawing.kept_pieces(self) -> List<Piece> { @kept.flat_map(line => line.all_pieces()) }
+
 // The floor keeps its size.
-pub fn Drawing.clear(edit self) { self = Drawing { room: Room { ..@room, furniture: [] } } }
+pub fn Drawing.clear(edit self) {
+  self = Drawing { room: Room { ..@room, furniture: [] }, kept: [] }
+}

@@ -33,10 +33,10 @@ pub view Floor() {
 view Contents() {
   for i, block in workshop.room.furniture key i { <Furniture block={block}/> }
   if hand.tool != :rubber { <Strokes/> }
-  <Track laid={workshop.built.layout}/>
+  <Track laid={workshop.built.layout} is_kept={workshop.changes.is_kept}/>
   <Decks/>
   <Engines on_bridges={false}/>
-  <Spans laid={workshop.built.layout}/>
+  <Spans laid={workshop.built.layout} is_kept={workshop.changes.is_kept}/>
   <Engines on_bridges={true}/>
   <Gaps/>
   <DeadEnds/>

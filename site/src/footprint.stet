@@ -1,7 +1,7 @@
 // The floor that a piece needs. A row of discs keeps a little space beside it, and is quick to
 // test. The discs miss its corners, so a near thing is settled by the piece's outline.
 import ./geometry { Point, Pose, direction }
-import ./pieces { End, Kind, Piece, Rail }
+import ./pieces { Kind, Piece, Rail }
 import ./room { Room }
 import ./slabs { Level, Slab, bridge_span, can_cross, slabs_of }
 import ./toy_box { Play, kink }
@@ -41,7 +41,7 @@ pub fn Footprint.new(piece: Piece) -> Footprint {
   }
 
   reach = discs.map(disc => disc.at.distance(center) + disc.radius + overhang).max() else 0.0
-  Footprint { center, reach, discs, piece, ends: End.all.filter_map(end => piece.end(end)) }
+  Footprint { center, reach, discs, piece, ends: piece.ends() }
 }
 
 fn discs_along(rail: Rail, is_bridge: Bool = false) -> List<Disc> {

@@ -1,5 +1,5 @@
 import random
-import ./pieces { Shape, Side, Way }
+import ./pieces { End, Shape, Side, Way }
 import ./room { Block }
 import ./ruler { Wood }
 

@@ -1,8 +1,10 @@
 // Points and poses on the floor. Lengths are in millimeters, and y points down the plan, so a
 // heading grows clockwise. Headings are in degrees.
+import json { Json }
 
 pub data Point { x: F64 = 0.0, y: F64 = 0.0 }
 pub Point is vector
+pub Point is Json
 
 pub fn Point.squared_distance(self, other: Point) -> F64 {
   (@x - other.x) * (@x - other.x) + (@y - other.y) * (@y - other.y)
@@ -31,6 +33,7 @@ pub fn turn_between(from: F64, to: F64) -> F64 { (to - from + 180.0).floor_mod(3
 
 // A place, and the way that something there is facing.
 pub data Pose { at: Point = Point {}, heading: F64 = 0.0 }
+pub Pose is Json
 
 pub fn Pose.ahead(self, distance: F64) -> Pose {
   Pose { at: @at + direction(@heading) * distance, heading: @heading }

@@ -56,6 +56,21 @@ pub fn set_count(tab: BrowserTab, kinds: Str, count: Int) {
   settle()
 }
 
+pub fn press(tab: BrowserTab, button: Str) {
+  tab.click(button)
+  settle()
+}
+
+pub fn rub_out(tab: BrowserTab, x: F64, y: F64) {
+  tab.click("Rub out")
+  draw(tab, [Point { x, y }])
+  tab.click("Draw")
+}
+
+pub fn advice(tab: BrowserTab) -> Text { tab.texts(css("#advice")).join(" ") }
+
+pub fn tally(tab: BrowserTab) -> Text { tab.texts(css("#tally")).join("") }
+
 pub fn headline(tab: BrowserTab) -> Text { tab.texts(css(".verdict h2")).join("") }
 
 pub fn verdicts(tab: BrowserTab) -> List<Text> { tab.texts(css(".verdict .badge")) }

@@ -29,6 +29,11 @@ pub data Line {
   strokes: List<Size> = [],
 }
 
+// The other lines that it branches from, if this is its own index.
+pub fn Line.hosts(self, index: Size) -> List<Size> {
+  [@starts_on, @ends_on].filter_map(host => host).filter(host => host != index)
+}
+
 // Every line comes after those that it branches from.
 pub fn read(strokes: [List<Point>]) -> List<Line> {
   var rings = List<Line>(), open = List<Line>()

@@ -1,7 +1,7 @@
 // The kinds of toy track, and the shape of each. The sizes are those of common wooden sets.
 import json { Json }
 import math { tau }
-import ./geometry { Pose }
+import ./geometry { Pose, turn_between }
 
 pub const track_width = 40.0
 
@@ -42,17 +42,22 @@ pub table Side | sign: F64 {
   right        | 1.0
 }
 
+pub Side is Json
+
 // The way that a line runs through a switch. The end that it doesn't use is the spare one.
 pub type Way = stem_to_straight | stem_to_curve | straight_to_stem | curve_to_stem
+pub Way is Json
 
 pub fn Way.starts_at_stem(self) -> Bool { self is :stem_to_straight | :stem_to_curve }
 
 // A piece, and which way round it lies. Pieces have grooves on both faces, so a curve can bend to
 // either `side`. For a switch, that's as seen from its stem.
 pub data Shape { kind: Kind, side: Side = :left, way: Way = :stem_to_straight }
+pub Shape is Json
 
 // A line comes into a piece by its entry, and leaves by its exit.
 pub type End = entry | exit | spare
+pub End is Json
 
 // The center line of a pair of grooves. It turns evenly, by `turn` degrees in all.
 pub data Rail { start: Pose, length: F64, turn: F64 = 0.0 }
@@ -74,6 +79,7 @@ pub fn Rail.reversed(self) -> Rail {
 
 // A piece on the floor. `start` is at its entry, and faces into it.
 pub data Piece { shape: Shape, start: Pose = Pose {} }
+pub Piece is Json
 
 // The rail from the entry to the exit.
 pub fn Piece.rail(self) -> Rail {
@@ -108,6 +114,19 @@ pub fn Piece.end(self, end: End) -> Pose? {
     :exit => if @shape.kind == :turntable { none } else { @rail().finish() }
     :spare => @spare_rail()?.finish()
   }
+}
+
+pub fn Piece.ends(self) -> List<Pose> { End.all.filter_map(end => @end(end)) }
+
+// Whether two pieces are the same wood in the same place, whichever way a line runs through each.
+// Only rounding may come between them.
+pub fn Piece.lies_as(self, other: Piece) -> Bool {
+  if @shape.kind != other.shape.kind { return false }
+  if @start.at.distance(other.start.at) > 2.0 * @shape.kind.length { return false }
+  theirs = other.ends()
+  @ends().all(a => theirs.any(b => {
+    a.at.distance(b.at) < 0.001 and turn_between(a.heading, b.heading).abs() < 0.001
+  }))
 }
 
 pub fn Piece.middle(self) -> Pose {

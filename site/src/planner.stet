@@ -1,4 +1,5 @@
 // Turns a whole drawing into track, one line after another, out of one box.
+import json { Json }
 import ./ends { DrawnEnd, drawn_ends, is_cut_by_furniture }
 import ./geometry { Point }
 import ./lines { Line }
@@ -12,6 +13,7 @@ import ./worksite { Worksite, covers }
 // What a line is meant to be. A link leaves other track and comes back to it. A looped branch is a
 // reversing loop that starts at a switch.
 pub type Role = ring | reversing_loop | looped_branch | link | branch | open_line
+pub Role is Json
 
 pub fn Role.is_loop(self) -> Bool { self is :ring | :reversing_loop | :looped_branch }
 

@@ -17,20 +17,15 @@ pub fn served_first(all_lines: [Line], last: Size, shelved: [Size]) -> List<Size
   loops = loops_among(all_lines)
   var served = List<Size>()
   for index in 0..=last {
-    is_held_up = hosts_of(index, all_lines).any(host => not served.has(host))
+    is_held_up = all_lines[index].hosts(index).any(host => not served.has(host))
     if not shelved.has(index) and (loops.has(index) or not is_held_up) { served.push(index) }
   }
 
   for index in reverse 0..=last {
-    for host in hosts_of(index, all_lines) {
+    for host in all_lines[index].hosts(index) {
       if served.has(index) and not served.has(host) { served.push(host) }
     }
   }
 
   served.sorted()
-}
-
-fn hosts_of(index: Size, all_lines: [Line]) -> List<Size> {
-  Line { starts_on, ends_on, .. } = all_lines[index]
-  [starts_on, ends_on].filter_map(host => host).filter(host => host != index)
 }

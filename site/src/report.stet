@@ -1,4 +1,5 @@
 // The words that say how a railway turned out.
+import ./changes { Changes }
 import ./ends { Obstacle }
 import ./layout { Layout }
 import ./pieces { length_of }
@@ -64,6 +65,10 @@ pub fn facts_of(laid: Layout) -> Text {
   bend = laid.sharpest_bend()
   if bend < 0.05 { return size }
   "{size} Joints bend up to {bend.to_fixed(1)}° of the {laid.box.play.bend.to_fixed(0)}° allowed."
+}
+
+pub fn tally_of(changes: Changes) -> Text {
+  "{changes.kept_count()} kept, {changes.new_count()} new, {changes.to_take_up.size} to take up."
 }
 
 expect [4.2, 9.6, 285.7, 996.0, 5240.0].map(distance_text)

@@ -78,7 +78,22 @@ view Verdict() {
     if @mood == :ready and workshop.built.dead_ends.any(end => end.berth == :free) {
       <p>"Press the + at a dead end to give it a turntable."</p>
     }
+    if @mood == :ready or workshop.has_kept { <Keeping/> }
   </div>
+}
+
+view Keeping() {
+  <p class="advice">
+    if workshop.has_kept and @mood != :fitting {
+      <span id="tally">{report.tally_of(workshop.changes)}</span>
+    }
+    if @mood == :ready {
+      <button class="small" on.click={workshop.keep_track()}>"Keep this track"</button>
+    }
+    if workshop.has_kept {
+      <button class="small" on.click={workshop.redraw(it => it.release())}>"Release"</button>
+    }
+  </p>
 }
 
 view Verdicts() {

@@ -2,8 +2,8 @@ import test_tabs { BrowserTab, css }
 import ./doodles { curve, oval }
 import ./geometry { Point }
 import ./helpers {
-  open_bare_floor, circle, draw, headline, pieces_shown, position_of, put_furniture, set_count,
-  settle, straight_line, the_oval, verdicts,
+  open_bare_floor, advice, circle, draw, headline, pieces_shown, position_of, press, put_furniture,
+  set_count, settle, straight_line, the_oval, verdicts,
 }
 
 with test_tabs
@@ -101,8 +101,6 @@ fn put_furniture_from(tab: BrowserTab, left: F64) {
   put_furniture(tab, (left, 500.0), (2400.0, 1100.0))
 }
 
-fn advice(tab: BrowserTab) -> Text { tab.texts(css("#advice")).join(" ") }
-
 test "a line that's mostly under the sofa stops short, and can still have a turntable" {
   tab = open_bare_floor()
   put_furniture_from(tab, 800.0)
@@ -150,11 +148,6 @@ test "a line that runs off a smaller floor stops short, until there's room again
 }
 
 fn left_out(tab: BrowserTab) -> List<Text> { tab.texts(css(".verdict .left-out span")) }
-
-fn press(tab: BrowserTab, button: Str) {
-  tab.click(button)
-  settle()
-}
 
 test "the bar says when other track crowds out a turntable, until it's back or isn't wanted" {
   set_time_limit(120s)

@@ -59,9 +59,14 @@ fn identity(piece: Piece) -> Text {
 }
 
 // Everything but the spans of the bridges, which go over the trains.
-pub view Track(laid: Layout) {
+pub view Track(laid: Layout, is_kept: [Bool]) {
   for i, piece in laid.pieces key "{i} {identity(piece)}" {
-    <g class="piece" data-kind={piece.shape.kind.name} transform={placement(piece.start)}>
+    <g
+      class="piece"
+      class.kept={is_kept.get(i) == true}
+      data-kind={piece.shape.kind.name}
+      transform={placement(piece.start)}
+    >
       <g class="drop" style.animation-delay="{i * 14}ms"><Wood shape={piece.shape}/></g>
     </g>
   }
@@ -82,10 +87,10 @@ view Pegs(laid: Layout) {
   }
 }
 
-pub view Spans(laid: Layout) {
+pub view Spans(laid: Layout, is_kept: [Bool]) {
   for i, piece in laid.pieces key "{i} {identity(piece)}" {
     if piece.shape.kind != :bridge { continue }
-    <g class="wood" transform={placement(piece.start)}>
+    <g class="wood" class.kept={is_kept.get(i) == true} transform={placement(piece.start)}>
       <g class="drop" style.animation-delay="{i * 14}ms"><Span/></g>
     </g>
   }

@@ -2,6 +2,7 @@
 import storage
 import worker
 import extra/undo
+import ./changes { Changes }
 import ./drawing { Drawing }
 import ./examples { Example }
 import ./pieces { Kind }
@@ -36,6 +37,8 @@ pub type Remedy = looking | add(List<Extra>) | move_furniture | unknown
 pub var remedy = Remedy.looking
 
 pub live built = Railway(@runs, @box, @room, @sketch.turntables.map(spot => spot.point()))
+pub live has_kept = not @sketch.kept.is_empty()
+pub live changes = Changes(@sketch.kept_pieces(), @built.layout.pieces)
 
 task fit_track {
   restart on @paths, @room, @box
@@ -67,6 +70,10 @@ pub fn add_missing() {
   :add(extras) = @remedy else return
   @remedy = :looking
   @saved_box.change(it => shopping.add_extras(edit it, extras))
+}
+
+pub fn keep_track() {
+  if not @is_fitting and @built.is_complete() { redraw(it => it.keep(@built)) }
 }
 
 pub fn set_count(kind: Kind, count: Count) { @saved_box.change(it => it.counts[kind] = count) }
