@@ -15,7 +15,7 @@ pub const playroom = Room { width_cm: 240, depth_cm: 160 }
 const tap_size = 40.0
 const rubber_reach = 130.0
 const direct_hit = 25.0
-const stroke_drift = 50.0
+pub const stroke_drift = 50.0
 
 pub data Drawing {
   room: Room = playroom,
@@ -38,7 +38,7 @@ pub fn Drawing.paths(self) -> List<List<Point>> {
   @strokes_in_sight().map(stroke => path_of(stroke))
 }
 
-fn Drawing.strokes_in_sight(self) -> List<List<Spot>> {
+pub fn Drawing.strokes_in_sight(self) -> List<List<Spot>> {
   @strokes.filter(stroke => @is_in_sight(stroke))
 }
 

@@ -1,0 +1,111 @@
+import ./doodles { curve, oval }
+import ./geometry { Point }
+import ./helpers { the_oval }
+import ./planner { plan }
+import ./railway { Railway }
+import ./room { Spot }
+import ./toy_box { family_box }
+
+fn roomy_box() -> ToyBox {
+  var box = family_box()
+  box.counts[:large_curve] = 40
+  box
+}
+
+fn kept_drawing(strokes: [List<Point>], wishes: [Spot] = []) -> Drawing {
+  var made = Drawing { turntables: wishes }
+  for stroke in strokes { made.add_stroke(stroke) }
+  runs = plan(made.paths(), made.room, roomy_box())
+  made.keep(Railway(runs, roomy_box(), made.room, wishes.map(wish => wish.point())))
+  made
+}
+
+fn reasons_in(made: Drawing, box: ToyBox = roomy_box()) -> List<Reason?> {
+  giving_way(remnants_of(made), made.room, box)
+}
+
+fn box_with(kind: Kind, count: Int) -> ToyBox {
+  var box = roomy_box()
+  box.counts[kind] = count
+  box
+}
+
+const spur = curve([(1000.0, 350.0), (1500.0, 150.0), (2200.0, 150.0)])
+const ring = oval(2100.0, 800.0, 200.0, 200.0)
+
+// Its lines are the oval, the ring and the spur, in that order.
+fn branching() -> Drawing { kept_drawing([the_oval(), ring, spur]) }
+
+test "furniture or a wall on a line makes it give way, with its branches but not its host" {
+  expect reasons_in(branching()) == [none, none, none]
+
+  var made = branching()
+  made.add_furniture(Point { x: 900.0, y: 1100.0 }, Point { x: 1100.0, y: 1400.0 })
+  expect reasons_in(made) == [:furniture, none, :host_gave_way]
+
+  made = branching()
+  made.add_furniture(Point { x: 1900.0, y: 0.0 }, Point { x: 2000.0, y: 300.0 })
+  expect reasons_in(made) == [none, none, :furniture]
+
+  made = branching()
+  made.room.width_cm = 228
+  expect reasons_in(made) == [none, :wall, none]
+  made.room.width_cm = 180
+  expect reasons_in(made) == [none, :wall, :wall]
+  expect remnants_of(made).map(remnant => remnant.home) == [0, none, 1]
+}
+
+test "a line gives way if the play is too tight for it, but not if it's looser" {
+  var made = branching()
+  for edit line in made.kept { line.needs = :snug }
+  made.kept[1].needs = :usual
+  expect reasons_in(made, box: ToyBox { ..roomy_box(), play: :snug }) == [none, :play, none]
+  expect reasons_in(made, box: ToyBox { ..roomy_box(), play: :worn }) == [none, none, none]
+}
+
+test "for the box, the line that was drawn last goes first, if it uses the scarce kind" {
+  // The first two take large curves. A ring is always read before an open line.
+  half = oval(600.0, 800.0, 200.0, 200.0, degrees: 180)
+  straight = curve([(300.0, 1400.0), (1380.0, 1400.0)])
+  short: Reason? = :short_of(:large_curve)
+  made = kept_drawing([half, ring, straight])
+  all = count_of(:large_curve, made.kept_pieces())
+  expect reasons_in(made, box: box_with(:large_curve, all)) == [none, none, none]
+  expect reasons_in(made, box: box_with(:large_curve, all - 1)) == [short, none, none]
+  expect reasons_in(made, box: box_with(:large_curve, 0)) == [short, short, none]
+  expect reasons_in(kept_drawing([ring, half]), box: box_with(:large_curve, all - 1))
+    == [none, short]
+}
+
+test "a rubbed stroke takes the line that it was part of, and those that branch from it" {
+  var made = branching()
+  made.rub_out(Point { x: 1000.0, y: 1250.0 })
+  expect reasons_in(made) == [:rubbed_out, none, :host_rubbed_out]
+
+  made = branching()
+  made.rub_out(Point { x: 2000.0, y: 150.0 })
+  expect reasons_in(made) == [none, none, :rubbed_out]
+
+  made = kept_drawing([the_oval()[..45], the_oval()[44..], spur])
+  made.rub_out(Point { x: 1000.0, y: 1250.0 })
+  expect reasons_in(made) == [:partly_rubbed_out, :host_gave_way]
+}
+
+fn turntables_left(made: Drawing) -> Int { remnants_of(made)[0].line.turntables().size }
+
+test "a turntable is part of its line, until it's withdrawn or its own end is carried on" {
+  first =
+    kept_drawing([curve([(600.0, 800.0), (1200.0, 800.0)])], wishes: [Spot { x: 1300, y: 800 }])
+  expect turntables_left(first) == 1
+  expect reasons_in(first, box: box_with(:turntable, 0)) == [:short_of(:turntable)]
+
+  var made = copy first
+  made.turntables.clear()
+  expect turntables_left(made) == 0 and reasons_in(made, box: box_with(:turntable, 0)) == [none]
+
+  made = first
+  made.add_stroke(curve([(600.0, 800.0), (200.0, 800.0)]))
+  expect turntables_left(made) == 1
+  made.add_stroke(curve([(1200.0, 800.0), (1350.0, 800.0)]))
+  expect turntables_left(made) == 0
+}
