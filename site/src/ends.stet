@@ -1,7 +1,7 @@
 // The dead ends of a line as they were drawn, which may be where no track can go.
 import ./geometry { Point, Pose }
 import ./lines { Line }
-import ./pieces { End, track_width }
+import ./pieces { End, Piece, track_width }
 import ./room { Room }
 import ./starts { nudged }
 import ./trail { Trail, spacing }
@@ -13,7 +13,7 @@ pub type Obstacle = furniture | wall
 
 // `end` says if it's at the line's start or its finish, and `pose` faces out of the line. It has
 // `obstacles` only if too much of it is on furniture or off the floor.
-pub data DrawnEnd { end: End, pose: Pose, obstacles: List<Obstacle> = [] }
+pub data DrawnEnd { end: End, pose: Pose, obstacles: List<Obstacle> = [], kept_turntable: Piece? = none }
 
 pub fn drawn_ends(line: Line, strokes: [List<Point>], room: Room) -> List<DrawnEnd> {
   var ends = List<DrawnEnd>()

@@ -80,7 +80,7 @@ fn stays_near(piece: Piece, course: Course) -> Bool {
   course.trail.distance(piece.middle().at) <= widest_stray
 }
 
-fn passes_all(pieces: [Piece], marks: [Point]) -> Bool {
+pub fn passes_all(pieces: [Piece], marks: [Point]) -> Bool {
   posts = pieces.map(piece => (piece.start.at, piece.middle().at, piece.rail().finish().at))
   marks.all(mark => posts.any(((start, middle, finish)) => {
     start.distance(mark) <= widest_miss

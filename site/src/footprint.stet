@@ -144,6 +144,19 @@ pub fn Ground.cover(edit self, pieces: [Piece]) {
   for piece in pieces { @taken.push(Footprint(piece)) }
 }
 
+pub fn Ground.uncover(edit self, pieces: [Piece]) {
+  @taken.retain(footprint => not (footprint.piece is some(piece) and pieces.has(piece)))
+}
+
+// The end of the track here that would be joined to this one. Both face out of their pieces.
+pub fn Ground.end_meeting(self, end: Pose, play: Play) -> Pose? {
+  for footprint in @taken {
+    if footprint.ends.first_where(other => play.allows(end, other)) is some(found) { return found }
+  }
+
+  none
+}
+
 // Whether all of these could be laid, without touching each other or anything that's here.
 pub fn Ground.has_space(self, pieces: [Piece]) -> Bool {
   footprints = pieces.map(piece => Footprint(piece))

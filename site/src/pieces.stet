@@ -50,6 +50,13 @@ pub Way is Json
 
 pub fn Way.starts_at_stem(self) -> Bool { self is :stem_to_straight | :stem_to_curve }
 
+table Way.reversed(self) -> Way {
+  :stem_to_straight => :straight_to_stem
+  :stem_to_curve    => :curve_to_stem
+  :straight_to_stem => :stem_to_straight
+  :curve_to_stem    => :stem_to_curve
+}
+
 // A piece, and which way round it lies. Pieces have grooves on both faces, so a curve can bend to
 // either `side`. For a switch, that's as seen from its stem.
 pub data Shape { kind: Kind, side: Side = :left, way: Way = :stem_to_straight }
@@ -129,12 +136,29 @@ pub fn Piece.lies_as(self, other: Piece) -> Bool {
   }))
 }
 
+// The same wood in the same place, for a line that runs the other way. It isn't for a turntable.
+pub fn Piece.reversed(self) -> Piece {
+  var shape = @shape
+  if shape.kind.is_curve() {
+    shape.side = if shape.side == :left { :right } else { :left }
+  }
+
+  if shape.kind == :switch { shape.way = shape.way.reversed() }
+  Piece { shape, start: @rail().finish().reversed() }
+}
+
 pub fn Piece.middle(self) -> Pose {
   rail = @rail()
   rail.pose_at(rail.length / 2.0)
 }
 
 pub fn length_of(pieces: [Piece]) -> F64 { pieces.sum(piece => piece.rail().length) }
+
+pub fn backward(pieces: [Piece]) -> List<Piece> { pieces.reversed().map(piece => piece.reversed()) }
+
+// The two ends of a row of pieces. Both face the way that it runs.
+pub fn start_of(pieces: [Piece]) -> Pose { pieces[0].start }
+pub fn finish_of(pieces: [Piece]) -> Pose { pieces[pieces.size - 1].rail().finish() }
 
 // Lays shapes end to end, with every joint straight and tight.
 pub fn chain(start: Pose, shapes: [Shape]) -> List<Piece> {

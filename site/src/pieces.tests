@@ -54,3 +54,11 @@ test "a reversed rail leads back to where it started" (shape: Shape) {
     expect is_at(back, rail.start.at.x, rail.start.at.y, rail.start.heading)
   }
 }
+
+test "a reversed piece is the same wood, with its entry and its exit swapped" (shape: Shape) {
+  piece = Piece { shape, start: Pose { at: Point { x: 300.0, y: 200.0 }, heading: 33.0 } }
+  if shape.kind == :turntable { return }
+  back = piece.reversed()
+  expect back.lies_as(piece) and piece.lies_as(back)
+  expect is_at(back.end(:exit), 300.0, 200.0, 213.0)
+}

@@ -1,13 +1,15 @@
 // Turns a whole drawing into track, one line after another, out of one box.
 import json { Json }
+import ./bases { Base, bases_for }
 import ./ends { DrawnEnd, drawn_ends, is_cut_by_furniture }
 import ./geometry { Point }
 import ./lines { Line }
-import ./pieces { Piece, length_of }
+import ./pieces { Piece, finish_of, length_of, start_of }
 import ./priority { loops_among, served_first }
+import ./remnants { Remnant }
 import ./room { Room }
 import ./search { Effort }
-import ./toy_box { ToyBox }
+import ./toy_box { Play, ToyBox }
 import ./worksite { Worksite, covers }
 
 // What a line is meant to be. A link leaves other track and comes back to it. A looped branch is a
@@ -56,28 +58,39 @@ spec fn answers(runs: [Run], all_lines: [Line], room: Room) -> Bool {
     })
 }
 
-// If no try builds everything, this gives the one that built the most.
-pub fn plan(strokes: [List<Point>], room: Room, box: ToyBox) -> List<Run> {
+// If no try builds everything, this gives the one that built the most. `kept` has to be from the
+// drawing that has these strokes.
+pub fn plan(strokes: [List<Point>], room: Room, box: ToyBox, kept: [Remnant] = []) -> List<Run> {
   claim answers(result, lines.read(strokes), room)
 
   all_lines = lines.read(strokes)
-  runs = plan_lines(all_lines, room, box)
+  bases = bases_for(all_lines, kept, room, box)
+  runs = plan_lines(all_lines, room, box, bases)
   List.filled_by(runs.size, i => {
     is_open_loop = runs[i].role.is_loop() and not runs[i].is_whole
     Run {
       ..runs[i],
-      ends: drawn_ends(all_lines[i], strokes, room),
+      ends: drawn_ends(all_lines[i], strokes, room).map(end => {
+        DrawnEnd { ..end, kept_turntable: kept_turntable(end, runs[i], bases.get(i)) }
+      }),
       is_cut: is_open_loop and is_cut_by_furniture(all_lines[i], room),
     }
   })
 }
 
-fn plan_lines(all_lines: [Line], room: Room, box: ToyBox) -> List<Run> {
+fn kept_turntable(end: DrawnEnd, run: Run, base: Base?) -> Piece? {
+  (try base).turntables.first_where(turntable => {
+    tip = if end.end == :entry { start_of(run.pieces).reversed() } else { finish_of(run.pieces) }
+    Play.worn.allows(tip, turntable.start.reversed())
+  })
+}
+
+fn plan_lines(all_lines: [Line], room: Room, box: ToyBox, bases: Map<Size, Base>) -> List<Run> {
   claim answers(result, all_lines, room)
 
-  var best = Worksite(all_lines, room, box)
+  var best = Worksite(all_lines, room, box, bases: bases)
   for round, effort in efforts {
-    var site = Worksite(all_lines, room, box)
+    var site = Worksite(all_lines, room, box, bases: bases)
     site.finish(effort, round)
     if round == 0 or merit(runs_of(site)) > merit(runs_of(best)) { best = site }
     if runs_of(best).all(run => run.is_whole) { break }
@@ -123,7 +136,7 @@ fn try_ahead_of(shelved: [Size], index: Size, edit best: Worksite, box: ToyBox, 
 
   served = served_first(best.lines, index, shelved)
   for round, effort in efforts {
-    var site = Worksite(best.lines, best.ground.room, box, shelved: shelved)
+    var site = Worksite(best.lines, best.ground.room, box, bases: best.bases, shelved: shelved)
     for i in served {
       kept = if is_afresh or i == index { none } else { best.fits.get(i) }
       site.add(i, kept else site.best_fit(i, effort, round))

@@ -1,5 +1,5 @@
 // What the page shows: a plan that's been laid out of the box, with a verdict on each line.
-import ./ends { Obstacle }
+import ./ends { DrawnEnd, Obstacle }
 import ./geometry { Point, Pose }
 import ./layout { Layout, Tip, entry_of, exit_of }
 import ./pieces { Piece, Shape, length_of }
@@ -24,7 +24,13 @@ pub fn Stretch.is_done(self) -> Bool { @outcome is :closed | :linked | :laid }
 pub type Berth = turntable | free | no_space | none_left | unfinished
 
 // `wishes` are the indexes of the requests for a turntable that belong to this dead end.
-pub data DeadEnd { pose: Pose, drawn: Point, berth: Berth, wishes: List<Size> = [] }
+pub data DeadEnd {
+  pose: Pose,
+  drawn: Point,
+  berth: Berth,
+  wishes: List<Size> = [],
+  has_kept_turntable: Bool = false,
+}
 
 pub fn DeadEnd.is_wanted(self) -> Bool { not @wishes.is_empty() }
 
@@ -183,17 +189,25 @@ fn judge(run: Run, first: Size, size: Size, layout: Layout) -> Outcome {
   }
 }
 
-// An unfinished line has its dead ends only where they were drawn.
+// An unfinished line has its dead ends only where they were drawn, unless a kept turntable is
+// there.
 fn ends_of(run: Run, place: Place, layout: Layout) -> List<DeadEnd> {
   if not run.is_whole or place.size == 0 or place.size < run.pieces.size {
-    return run.ends.map(end => DeadEnd { pose: end.pose, drawn: end.pose.at, berth: :unfinished })
+    return run.ends.map(end => {
+      kept_berth(end) else DeadEnd { pose: end.pose, drawn: end.pose.at, berth: :unfinished }
+    })
   }
 
   loose_tips(run.role, place).filter(tip => not layout.joints.has(tip)).filter_map(tip => {
     pose = try layout.pose(tip)
-    drawn = run.ends.first_where(end => end.end == tip.end)?.pose else pose
-    DeadEnd { pose, drawn: drawn.at, berth: :free }
+    drawn = run.ends.first_where(end => end.end == tip.end) else DrawnEnd { end: tip.end, pose }
+    kept_berth(drawn) else DeadEnd { pose, drawn: drawn.pose.at, berth: :free }
   })
+}
+
+fn kept_berth(end: DrawnEnd) -> DeadEnd? {
+  pose = (try end.kept_turntable).start
+  DeadEnd { pose, drawn: end.pose.at, berth: :free, has_kept_turntable: true }
 }
 
 // The ends at which a line was meant to stop.
@@ -215,9 +229,12 @@ fn lay_turntables(edit yard: Yard, ends: [DeadEnd], wishes: [Point]) -> List<Dea
   var dead_ends = ends
     .map(end => DeadEnd { ..end, wishes: wishes_for(end, ends, wishes) })
     .filter(end => end.berth == :free or end.is_wanted())
-  for edit end in dead_ends {
-    if end.berth == :free and end.is_wanted() and yard.lay(turntable_at(end.pose)) {
-      end.berth = :turntable
+
+  // The kept ones have first call on the box and the floor.
+  for is_kept in [true, false] {
+    for edit end in dead_ends {
+      is_due = end.berth == :free and end.is_wanted() and end.has_kept_turntable == is_kept
+      if is_due and yard.lay(turntable_at(end.pose)) { end.berth = :turntable }
     }
   }
 

@@ -1,5 +1,5 @@
 // A stroke as the search follows it: points at an even spacing, without the shake of the hand.
-import ./geometry { Point, turn_between }
+import ./geometry { Point, Pose, turn_between }
 
 pub const spacing = 25.0
 
@@ -62,6 +62,13 @@ pub fn Trail.nearest(self, point: Point) -> Size {
   }
 
   best
+}
+
+// The same for track that's heading along it, which matters where the trail passes a place twice.
+pub fn Trail.place_of(self, pose: Pose) -> Size {
+  List.filled_by(@size(), i => Size(i)).min_by(i => {
+    @points[i].distance(pose.at).hypot(turn_between(pose.heading, @heading_at(i)))
+  }) else panic("a trail has points")
 }
 
 pub fn Trail.distance(self, point: Point) -> F64 { @points[@nearest(point)].distance(point) }

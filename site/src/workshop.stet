@@ -8,6 +8,7 @@ import ./examples { Example }
 import ./pieces { Kind }
 import ./planner { Run }
 import ./railway { Railway }
+import ./remnants { remnants_of }
 import ./shopping { Extra }
 import ./toy_box { Count, Play, family_box }
 
@@ -25,6 +26,7 @@ pub live box = @saved_box.value
 pub live sketch = @saved_drawing.value
 pub live room = @sketch.room
 pub live paths = @sketch.paths()
+pub live remnants = remnants_of(@sketch)
 pub live can_undo = @history.can_undo()
 pub live can_redo = @history.can_redo()
 
@@ -41,19 +43,19 @@ pub live has_kept = not @sketch.kept.is_empty()
 pub live changes = Changes(@sketch.kept_pieces(), @built.layout.pieces)
 
 task fit_track {
-  restart on @paths, @room, @box
+  restart on @paths, @room, @box, @remnants
 
-  (strokes, floor, pieces) = (@paths, @room, @box)
+  (strokes, floor, pieces, kept) = (@paths, @room, @box, @remnants)
   @remedy = :looking
   @is_fitting = not strokes.is_empty()
   found = if @is_fitting {
-    await worker.run(() => planner.plan(strokes, floor, pieces))
+    await worker.run(() => planner.plan(strokes, floor, pieces, kept: kept))
   } else {
     none
   }
 
   // If there's nothing to search, or the browser won't start a worker, the page does it itself.
-  @runs = found else planner.plan(strokes, floor, pieces)
+  @runs = found else planner.plan(strokes, floor, pieces, kept: kept)
   @is_fitting = false
   @remedy = if @runs.all(run => run.is_whole) or @runs.any(run => run.is_blocked()) {
     :unknown

@@ -1,10 +1,13 @@
 // A plan that's under way: the track so far, what's left in the box, and the course for each line.
+import ./bases { Base }
+import ./bench { Bench }
 import ./course { Course, Finish, Junction, from_switch }
 import ./fit { Fit, fit, reaches }
 import ./footprint { Ground }
 import ./geometry { Pose }
+import ./joinery { Siding, build_on }
 import ./lines { Line, smallest_loop }
-import ./pieces { Kind, Piece, curve_degrees, length_of }
+import ./pieces { End, Kind, Piece, curve_degrees, length_of }
 import ./room { Room }
 import ./search { Effort }
 import ./starts { beyond, nudged, ring_from_good_start, trimmed }
@@ -19,6 +22,8 @@ data Loan { line: Size, from: Size, to: Size }
 
 pub type Worksite {
   pub readonly lines: List<Line>,
+  // Kept track is on the ground and out of the stock from the start.
+  pub readonly bases: Map<Size, Base>,
   pub readonly ground: Ground,
   stock: List<Int>,
   play: Play,
@@ -35,12 +40,23 @@ pub type Worksite {
       and (if found.is_whole { covers(found.pieces, @lines[index], @ground.room) })
   }
 
-pub fn Worksite.new(all_lines: [Line], room: Room, box: ToyBox, shelved: [Size] = []) -> Worksite {
+pub fn Worksite.new(
+  all_lines: [Line],
+  room: Room,
+  box: ToyBox,
+  bases: Map<Size, Base> = Map(),
+  shelved: [Size] = [],
+) -> Worksite {
   claim result.is_for(all_lines, room)
 
-  stock = Kind.all.map(kind => Int(box.count(kind)))
-  Worksite { lines: all_lines, ground: Ground { room }, stock, play: box.play, shelved }
+  kept = bases.values().flat_map(base => base.pieces() + base.turntables)
+  stock = Kind.all.map(kind => box.count(kind) - kept.count(piece => piece.shape.kind == kind))
+  var ground = Ground { room }
+  ground.cover(kept)
+  Worksite { lines: all_lines, bases, ground, stock, play: box.play, shelved }
 }
+
+fn Worksite.kept_in(self, index: Size) -> List<Piece> { @bases.get(index)?.pieces() else [] }
 
 pub spec fn Worksite.is_for(self, all_lines: [Line], room: Room) -> Bool {
   identical(@lines, all_lines) and identical(@ground.room, room)
@@ -57,6 +73,10 @@ pub spec fn covers(pieces: [Piece], line: Line, room: Room) -> Bool {
 pub fn Worksite.best_fit(self, index: Size, effort: Effort, round: Size) -> Fit {
   claim if result.is_whole { covers(result.pieces, @lines[index], @ground.room) }
 
+  if @bases.get(index) is some(base) and not base.chains.is_empty() {
+    return @fit_on(base, index, effort)
+  }
+
   bare = if @lines[index].is_ring { @ring_course(index, 2 * round) } else { @open_course(index) }
   first = @fit_along(bare, index, effort)
   if first.is_whole { return first }
@@ -72,26 +92,53 @@ pub fn Worksite.best_fit(self, index: Size, effort: Effort, round: Size) -> Fit 
   if second.is_whole or length_of(second.pieces) > length_of(first.pieces) { second } else { first }
 }
 
-// Adds to a bare course what every course for this line has to do, and searches it.
 fn Worksite.fit_along(self, bare: Course, index: Size, effort: Effort) -> Fit {
   claim if result.is_whole { covers(result.pieces, @lines[index], @ground.room) }
 
+  fit(@full_course(bare, index), @ground, @stock, @play, effort)
+}
+
+fn Worksite.fit_on(self, base: Base, index: Size, effort: Effort) -> Fit {
+  claim if result.is_whole { covers(result.pieces, @lines[index], @ground.room) }
+
+  bare = Course {
+    trail: @trail_of(index),
+    start: @switches.get(Mouth { line: index, is_start: true }),
+    finish: @finish_for(index, @switches.get(Mouth { line: index, is_start: false })),
+  }
+
+  sidings = @mouths_on(index).map(mouth => @siding(mouth))
+  bench = Bench { ground: @ground, stock: @stock, play: @play, effort }
+  build_on(base, @full_course(bare, index), sidings, bench)
+}
+
+fn Worksite.siding(self, mouth: Mouth) -> Siding {
+  end = if mouth.is_start { End.entry } else { End.exit }
+  old_ends = @bases.get(mouth.line)?.old_ends else []
+  Siding { old_ends: old_ends.filter(it => it.0 == end).map(it => it.1) }
+}
+
+// Adds to a bare course what every course for this line has to do.
+fn Worksite.full_course(self, bare: Course, index: Size) -> Course {
   later = List
     .filled_by(@lines.size, i => Size(i))
     .filter(i => i > index and not @fits.has(i) and not @shelved.has(i))
-  course = Course {
+  Course {
     ..bare,
     junctions: @mouths_on(index).map(mouth => @junction(mouth, index, bare.trail)),
     marks: @lines[index].trail.points.filter(point => @ground.room.is_bare_floor(point)),
-    curves_to_save: later.sum(i => curves_for(@lines[i])),
+    curves_to_save: later.sum(i => @curves_for(i)),
   }
-
-  fit(course, @ground, @stock, @play, effort)
 }
 
 pub fn Worksite.add(edit self, index: Size, found: Fit) {
   proved require index < @lines.size
   proved require if found.is_whole { covers(found.pieces, @lines[index], @ground.room) }
+
+  // Its kept pieces are among those that it found, or else have been lifted.
+  kept = @kept_in(index)
+  @ground.uncover(kept)
+  for piece in kept { @stock[Int(piece.shape.kind)] += 1 }
 
   @fits[index] = found
   @ground.cover(found.pieces)
@@ -101,11 +148,12 @@ pub fn Worksite.add(edit self, index: Size, found: Fit) {
 }
 
 // Lets the lines that are `served` use the pieces of an open loop, except for the part of it that
-// has their switches. It keeps its place on the floor.
+// has their switches or was kept. It keeps its place on the floor.
 pub fn Worksite.lend(edit self, index: Size, served: [Size]) {
   found = @fits.get(index) else panic("only a loop that's down can lend its pieces")
   hosted = @mouths_on(index).map(mouth => mouth.line != index and served.has(mouth.line))
   places = found.forks.filter(fork => hosted[fork.junction]).map(fork => fork.piece)
+    + @kept_in(index).filter_map(piece => found.pieces.find(piece))
   (from, to) = (places.min() else 0, places.max().map(last => last + 1) else 0)
   for piece in found.pieces[..from] + found.pieces[to..] { @stock[Int(piece.shape.kind)] += 1 }
   @loans.push(Loan { line: index, from, to })
@@ -126,6 +174,10 @@ fn Worksite.call_in_loans(edit self) {
     @fits[loan.line] = found.cut_to(from, to)
     @ground.taken.clear()
     for _, laid in @fits { @ground.cover(laid.pieces) }
+    for index, base in @bases {
+      @ground.cover(base.turntables)
+      if not @fits.has(index) { @ground.cover(base.pieces()) }
+    }
   }
 }
 
@@ -187,12 +239,19 @@ fn Worksite.open_course(self, index: Size) -> Course {
   }
 
   trail = @led_from(start, trail)
+  finish = @finish_for(index, end)
+  if finish is :own_switch(_) { return Course { trail, start, finish } }
+  Course { trail: @led_from(end, trail.reversed()).reversed(), start, finish }
+}
+
+// `end` is the spare end of the switch that the line is heading for, if it has one.
+fn Worksite.finish_for(self, index: Size, end: Pose?) -> Finish {
+  if @lines[index].is_ring { return :ring }
   if @mouths_on(index).find(Mouth { line: index, is_start: false }) is some(junction) {
-    return Course { trail, start, finish: :own_switch(junction) }
+    return :own_switch(junction)
   }
 
-  finish = if end is some(spare) { Finish.at(spare.reversed()) } else { Finish.anywhere }
-  Course { trail: @led_from(end, trail.reversed()).reversed(), start, finish }
+  if end is some(spare) { :at(spare.reversed()) } else { :anywhere }
 }
 
 // Makes a trail start at its switch, or else at the first place where there's space for track.
@@ -208,4 +267,8 @@ fn Worksite.junction(self, mouth: Mouth, host: Size, trail: Trail) -> Junction {
   Junction { at: (stem else trail).nearest(branch.first()), branch }
 }
 
-fn curves_for(line: Line) -> F64 { line.trail.turning_left()[0] / curve_degrees }
+// How many curves a line is likely to need, beyond those that it has kept.
+fn Worksite.curves_for(self, index: Size) -> F64 {
+  kept = @kept_in(index).count(piece => piece.rail().turn != 0.0)
+  max(@lines[index].trail.turning_left()[0] / curve_degrees - F64(kept), 0.0)
+}

@@ -1,0 +1,68 @@
+// A family's drawing and box, which are built into a railway as the page does it.
+import ./changes { Changes }
+import ./doodles { curve }
+import ./drawing { Drawing }
+import ./geometry { Point }
+import ./pieces { Kind, Piece }
+import ./planner { Run, plan }
+import ./railway { Railway }
+import ./remnants { remnants_of }
+import ./report { name_of, verdict_on }
+import ./ruler { points_along }
+import ./toy_box { ToyBox, family_box }
+
+pub data Family { made: Drawing = Drawing {}, box: ToyBox = family_box() }
+
+// They have drawn these strokes, and kept the track.
+pub fn family_keeping(strokes: [List<Point>], box: ToyBox = family_box()) -> Family {
+  var family = Family { box }
+  for stroke in strokes { family.made.add_stroke(stroke) }
+  family.keep()
+  family
+}
+
+pub fn Family.runs(self) -> List<Run> {
+  plan(@made.paths(), @made.room, @box, kept: remnants_of(@made))
+}
+
+pub fn Family.railway_of(self, runs: [Run]) -> Railway {
+  Railway(runs, @box, @made.room, @made.turntables.map(spot => spot.point()))
+}
+
+pub fn Family.built(self) -> Railway { @railway_of(@runs()) }
+
+pub fn Family.keep(edit self) { @made.keep(@built()) }
+
+// The corners are in centimeters.
+pub fn Family.draw(edit self, corners: [(Int, Int)]) {
+  @made.add_stroke(points_along(curve(corners.map(((x, y)) => (F64(x * 10), F64(y * 10))))))
+}
+
+// Presses the + or the × at the dead end that's nearest to this place, in centimeters.
+pub fn Family.toggle_turntable(edit self, x: Int, y: Int) {
+  place = Point { x: F64(x * 10), y: F64(y * 10) }
+  end = @built().dead_ends.min_by(it => it.drawn.distance(place)) else panic("there's no dead end")
+  @made.toggle_turntable(end)
+}
+
+// Takes from the box all that isn't on the floor.
+pub fn Family.give_away_spares(edit self) {
+  kept = @made.kept_pieces()
+  for kind in Kind.all { @box.counts[kind] = kept.count(piece => piece.shape.kind == kind) }
+}
+
+// What the bar says of each line, and the kept pieces that have to go.
+pub fn Family.outcome(self) -> (List<Text>, List<Piece>) {
+  built = @built()
+  verdicts = List.filled_by(built.stretches.size, i => {
+    "{name_of(built.stretches, i)} {verdict_on(built, built.stretches[i])}"
+  })
+
+  (verdicts, Changes(@made.kept_pieces(), built.layout.pieces).to_take_up)
+}
+
+pub fn Family.expect_outcome(self, verdicts: [Text], taken_up: [Piece] = []) {
+  (said, lifted) = @outcome()
+  expect said == verdicts
+  expect lifted == taken_up
+}
