@@ -1,8 +1,9 @@
 // Keeping track and building on to it, as a parent does it on the page.
 import test_tabs { BrowserTab, css, open_tab }
+import ./doodles { curve, oval }
 import ./helpers {
-  circle, draw, headline, open_bare_floor, press, rub_out, set_count, settle, straight_line, tally,
-  verdicts,
+  put_furniture, pieces_shown, the_oval, circle, draw, headline, open_bare_floor, press, rub_out,
+  set_count, settle, straight_line, tally, verdicts,
 }
 
 with test_tabs
@@ -57,4 +58,104 @@ test "a drawing that was saved before track could be kept opens with nothing kep
   tab.reload()
   settle()
   expect verdicts(tab) == ["Line laid"] and tally(tab) == "" and tab.count(css(".piece")) == 5
+}
+
+// The kind and the place of each of these pieces.
+fn places(tab: BrowserTab, pieces: Str = ".piece") -> List<Text> {
+  List.filled_by(tab.count(css(pieces)), i => {
+    piece = css(":nth-child({i + 1} of {pieces})")
+    "{tab.attribute(piece, "data-kind") else ""} {tab.attribute(piece, "transform") else ""}"
+  })
+}
+
+fn notes(tab: BrowserTab) -> List<Text> { tab.texts(css(".gives-way")) }
+
+// The engine is stopped, since its frames make a test slow.
+fn open_kept_oval() -> BrowserTab {
+  tab = open_bare_floor()
+  draw(tab, the_oval())
+  tab.click("Stop the train")
+  press(tab, "Keep this track")
+  tab
+}
+
+const small_circle = oval(2100.0, 800.0, 200.0, 200.0)
+
+test "a kept line gives way to the box or to furniture, and comes back just as it was" {
+  set_time_limit(3m)
+  tab = open_kept_oval()
+  first = places(tab)
+  set_count(tab, "long straights", 20)
+  draw(tab, small_circle)
+  press(tab, "Keep this track")
+  both = places(tab)
+  expect pieces_shown(tab, "large_curve") == 16 and both[..first.size] == first
+
+  set_count(tab, "large curves", 15)
+  expect notes(tab) == ["Loop 2 gives way, because the box is short of large curves."]
+  expect places(tab, pieces: ".kept")[..first.size] == first
+  expect pieces_shown(tab, "large_curve") <= 15
+  set_count(tab, "large curves", 20)
+  expect places(tab) == both and notes(tab).is_empty()
+
+  put_furniture(tab, (800.0, 0.0), (1200.0, 800.0))
+  expect notes(tab) == ["Loop 1 gives way, because furniture is on it."]
+  expect places(tab).reversed()[..8] == both[first.size..].reversed()
+  expect verdicts(tab)[0].starts_with("Loop 1 open by")
+  rub_out(tab, 1000.0, 700.0)
+  expect places(tab) == both and tally(tab) == "{both.size} kept, 0 new, 0 to take up."
+}
+
+test "a line gives way while the play is too tight for its joints" {
+  set_time_limit(120s)
+  tab = open_bare_floor()
+  tab.click("Examples")
+  press(tab, "Station with a passing loop")
+  tab.click("Stop the train")
+  press(tab, "Keep this track")
+  kept = places(tab)
+  press(tab, "Snug")
+  expect notes(tab) == ["Link gives way, because the play is too tight for its joints."]
+  press(tab, "Well worn")
+  expect notes(tab).is_empty() and places(tab) == kept
+}
+
+test "a line that a smaller floor leaves out of sight goes by the name that it was kept with" {
+  set_time_limit(120s)
+  tab = open_kept_oval()
+  draw(tab, small_circle)
+  press(tab, "Keep this track")
+  tab.type("Width (cm)", "180")
+  tab.press("enter")
+  settle()
+  expect notes(tab) == ["What was kept as Loop 2 gives way, because a wall is on it."]
+  expect verdicts(tab) == ["Loop closed"] and tally(tab).ends_with(" 0 new, 8 to take up.")
+}
+
+test "a kept line is carried on past its turntable, and is crossed by a bridge" {
+  set_time_limit(120s)
+  tab = open_bare_floor()
+  draw(tab, curve([(300.0, 800.0), (1200.0, 800.0)]))
+  tab.click("Stop the train")
+  straights = places(tab)
+  tab.press_in("Turntable at dead end 2", "enter")
+  press(tab, "Keep this track")
+  expect tally(tab) == "{straights.size + 1} kept, 0 new, 0 to take up."
+
+  draw(tab, curve([(1200.0, 800.0), (2000.0, 800.0)]))
+  expect verdicts(tab) == ["Line laid"] and places(tab, pieces: ".kept") == straights
+  expect tally(tab).ends_with(" 1 to take up.") and pieces_shown(tab, "turntable") == 0
+
+  draw(tab, curve([(750.0, 150.0), (750.0, 1450.0)]))
+  expect verdicts(tab) == ["Line 1 laid", "Line 2 laid"] and pieces_shown(tab, "bridge") == 1
+  expect places(tab, pieces: ".kept") == straights
+}
+
+test "the example that greets a newcomer is built on, once it's kept" {
+  tab = open_tab("/")
+  settle()
+  press(tab, "Keep this track")
+  kept = places(tab)
+  draw(tab, curve([(1650.0, 950.0), (2000.0, 950.0)]))
+  expect places(tab, pieces: ".piece.kept") == kept and places(tab).size > kept.size
 }

@@ -5,6 +5,7 @@ import ./layout { Layout }
 import ./pieces { length_of }
 import ./planner { Role }
 import ./railway { Berth, Railway, Stretch }
+import ./remnants { Reason, Remnant }
 
 pub table role_name(role: Role) -> Str {
   :ring           => "Loop"
@@ -17,9 +18,13 @@ pub table role_name(role: Role) -> Str {
 
 // Lines are numbered only if there are several of one name.
 pub fn name_of(stretches: [Stretch], index: Size) -> Text {
-  name = role_name(stretches[index].role)
-  if stretches.count(stretch => role_name(stretch.role) == name) == 1 { return name }
-  "{name} {stretches[..=index].count(stretch => role_name(stretch.role) == name)}"
+  name_among(stretches.map(stretch => stretch.role), index)
+}
+
+fn name_among(roles: [Role], index: Size) -> Text {
+  name = role_name(roles[index])
+  if roles.count(role => role_name(role) == name) == 1 { return name }
+  "{name} {roles[..=index].count(role => role_name(role) == name)}"
 }
 
 pub fn verdict_on(built: Railway, stretch: Stretch) -> Text {
@@ -43,6 +48,35 @@ pub fn advice_on(obstacle: Obstacle) -> Text {
   }
 
   "A line can't reach its end, because {name} is in the way. {remedy}, or redraw the line."
+}
+
+// A sentence for each kept line that gives way. One that's been rubbed out needs none.
+pub fn notes_on(kept: [Remnant], reasons: [Reason?], stretches: [Stretch]) -> List<Text> {
+  var notes = List<Text>()
+  for i, remnant in kept {
+    why = reason_text(reasons[i] else continue) else continue
+    name = if remnant.home is some(home) and home < stretches.size {
+      name_of(stretches, home)
+    } else {
+      "What was kept as {name_among(kept.map(it => it.line.role), i)}"
+    }
+
+    note = "{name} gives way, because {why}."
+    if not notes.has(note) { notes.push(note) }
+  }
+
+  notes
+}
+
+table reason_text(reason: Reason) -> Text? {
+  :rubbed_out        => none
+  :partly_rubbed_out => "part of it was rubbed out"
+  :host_rubbed_out   => "the line that it branched from was rubbed out"
+  :host_gave_way     => "the line that it branches from does"
+  :furniture         => "furniture is on it"
+  :wall              => "a wall is on it"
+  :play              => "the play is too tight for its joints"
+  :short_of(kind)    => "the box is short of {kind.plural}"
 }
 
 // Why a turntable that was asked for isn't down.

@@ -78,6 +78,11 @@ view Verdict() {
     if @mood == :ready and workshop.built.dead_ends.any(end => end.berth == :free) {
       <p>"Press the + at a dead end to give it a turntable."</p>
     }
+    if @mood != :fitting {
+      for note in report.notes_on(workshop.remnants, workshop.reasons, workshop.built.stretches) {
+        <p class="advice gives-way">{note}</p>
+      }
+    }
     if @mood == :ready or workshop.has_kept { <Keeping/> }
   </div>
 }

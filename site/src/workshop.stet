@@ -8,7 +8,7 @@ import ./examples { Example }
 import ./pieces { Kind }
 import ./planner { Run }
 import ./railway { Railway }
-import ./remnants { remnants_of }
+import ./remnants { giving_way, remnants_of }
 import ./shopping { Extra }
 import ./toy_box { Count, Play, family_box }
 
@@ -27,6 +27,7 @@ pub live sketch = @saved_drawing.value
 pub live room = @sketch.room
 pub live paths = @sketch.paths()
 pub live remnants = remnants_of(@sketch)
+pub live reasons = giving_way(@remnants, @room, @box)
 pub live can_undo = @history.can_undo()
 pub live can_redo = @history.can_redo()
 
