@@ -30,6 +30,8 @@ pub data Course {
   marks: List<Point> = [],
   // How many curves the lines after this one are likely to need.
   curves_to_save: F64 = 0.0,
+  // Whether the very last joint may be eased too. A short course has few others.
+  eases_last_joint: Bool = false,
 }
 
 // How far along the trail some track has got, and what its straying has cost. Costs are in square

@@ -3,6 +3,7 @@ import ./changes { Changes }
 import ./doodles { curve }
 import ./drawing { Drawing }
 import ./geometry { Point }
+import ./kept { KeptLine }
 import ./pieces { Kind, Piece }
 import ./planner { Run, plan }
 import ./railway { Railway }
@@ -59,6 +60,29 @@ pub fn Family.outcome(self) -> (List<Text>, List<Piece>) {
   })
 
   (verdicts, Changes(@made.kept_pieces(), built.layout.pieces).to_take_up)
+}
+
+// Expects these verdicts, and that what's lifted is at most 4 in a row at each of so many places.
+pub fn Family.expect_built_on(self, verdicts: [Text], places: Int) {
+  (said, lifted) = @outcome()
+  expect said == verdicts
+  expect @made.kept.sum(line => places_lifted(line, lifted)) <= places
+}
+
+// The fewest rows of up to 4 that have all the pieces that are lifted from a line.
+pub fn places_lifted(line: KeptLine, lifted: [Piece]) -> Int {
+  var is_lifted = line.pieces.map(piece => lifted.has(piece))
+  if line.role == :ring and is_lifted.find(false) is some(start) {
+    is_lifted = is_lifted[start..] + is_lifted[..start]
+  }
+
+  var places = 0, row = 0
+  for is_up in is_lifted {
+    row = if is_up { row + 1 } else { 0 }
+    if row % 4 == 1 { places += 1 }
+  }
+
+  places
 }
 
 pub fn Family.expect_outcome(self, verdicts: [Text], taken_up: [Piece] = []) {

@@ -3,15 +3,21 @@ import ./course { Course, widest_miss, widest_stray }
 import ./flex { ease_to }
 import ./footprint { Ground }
 import ./geometry { Point }
-import ./pieces { Piece, length_of }
+import ./pieces { Kind, Piece, Shape, length_of }
 import ./search { Candidate, Effort, Fork, Search }
 import ./toy_box { Play }
 
 const most_candidates = 300
 
 // If it isn't whole, it's the best partial track, and leaves `missing` millimeters of its trail
-// bare.
-pub data Fit { pieces: List<Piece>, forks: List<Fork>, is_whole: Bool, missing: F64 = 0.0 }
+// bare. `lifted_for` has the lines for whose sake some of its kept pieces were lifted.
+pub data Fit {
+  pieces: List<Piece>,
+  forks: List<Fork>,
+  is_whole: Bool,
+  missing: F64 = 0.0,
+  lifted_for: List<Size> = [],
+}
 
 // The partial track that's just the pieces from one up to another.
 pub fn Fit.cut_to(self, from: Size, to: Size) -> Fit {
@@ -19,7 +25,7 @@ pub fn Fit.cut_to(self, from: Size, to: Size) -> Fit {
     .filter(fork => from <= fork.piece < to)
     .map(fork => Fork { ..fork, piece: fork.piece - from })
   missing = @missing + length_of(@pieces[..from]) + length_of(@pieces[to..])
-  Fit { pieces: @pieces[from..to], forks, is_whole: false, missing }
+  Fit { pieces: @pieces[from..to], forks, is_whole: false, missing, lifted_for: @lifted_for }
 }
 
 // Whether the track comes within 25 cm of a point. The figures in these claims are README.md's, so
@@ -72,8 +78,15 @@ fn eased(candidate: Candidate, course: Course, play: Play) -> List<Piece>? {
   }
 
   loose = candidate.pieces[fixed..]
-  candidate.pieces[..fixed]
-    + try ease_to(target, loose[0].start, loose.map(piece => piece.shape), play)
+  (start, shapes) = (loose[0].start, loose.map(piece => piece.shape))
+  if not course.eases_last_joint {
+    return candidate.pieces[..fixed] + try ease_to(target, start, shapes, play)
+  }
+
+  // There's a joint before each piece, so one more stands in for the track that's met.
+  stand_in = Shape { kind: :mini_straight }
+  longer = try ease_to(target.ahead(Kind.mini_straight.length), start, shapes + [stand_in], play)
+  candidate.pieces[..fixed] + longer[..shapes.size]
 }
 
 fn stays_near(piece: Piece, course: Course) -> Bool {

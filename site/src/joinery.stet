@@ -11,27 +11,38 @@ import ./starts { trimmed }
 import ./toy_box { Play }
 import ./trail { Trail }
 
-// The side line at a junction. If it was kept, `old_ends` has where this end of it lay.
-pub data Siding { old_ends: List<Pose> }
+// A line that has a stake in the work, by its index. For a side line that was kept, `old_ends` has
+// where this end of it lay.
+pub data Party { line: Size, may_lift: Bool, old_ends: List<Pose> = [] }
+
+// A section of the line that needs track between two poses, once these pieces are lifted.
+data Gap { from: Pose, to: Pose, section: List<Point>, lifted: List<Piece> }
+
+// The track that was found for a section, and the line's junctions that its forks are numbered by.
+data Attempt { found: Fit, junctions: List<Size> }
 
 type Works {
+  owner: Party,
   base: Base,
-  // This is for the whole line, and there's a siding for each of its junctions.
+  // This is for the whole line, and there's a side line for each of its junctions.
   course: Course,
-  sidings: List<Siding>,
+  sidings: List<Party>,
   bench: Bench,
   // The track so far, in order. There's a break after each chain but the last.
   chains: List<List<Piece>>,
   // The spare end of the switch for each junction that has one.
   spares: Map<Size, Pose> = Map(),
+  lifted_for: List<Size> = [],
+  missing: F64 = 0.0,
 }
 
 // The base's track has to be on the bench's floor already, and out of its stock.
-pub fn build_on(base: Base, course: Course, sidings: [Siding], bench: Bench) -> Fit {
-  var works = Works { base, course, sidings, bench, chains: base.chains }
+pub fn build_on(base: Base, owner: Party, course: Course, sidings: [Party], bench: Bench) -> Fit {
+  var works = Works { owner, base, course, sidings, bench, chains: base.chains }
   for junction in 0..sidings.size { works.find_old_switch(junction) }
   for junction in 0..sidings.size { works.find_free_switch(junction) }
   works.lay_start()
+  works.lay_between()
   works.lay_finish()
 
   pieces = works.chains.flat_map(chain => chain)
@@ -39,14 +50,19 @@ pub fn build_on(base: Base, course: Course, sidings: [Siding], bench: Bench) -> 
     pieces,
     forks: works.spares.map((junction, spare) => fork_at(spare, junction, pieces)),
     is_whole: works.is_joined_up() and passes_all(pieces, course.marks),
+    missing: works.missing,
+    lifted_for: works.lifted_for,
   }
 }
 
 fn fork_at(spare: Pose, junction: Size, pieces: [Piece]) -> Fork {
-  piece = pieces.find_where(it => it.end(:spare) is some(end) and end.at.distance(spare.at) < 0.001)
+  piece = pieces.find_where(it => it.end(:spare) is some(end) and are_one(end, spare))
     else panic("a switch that's in use is never lifted")
   Fork { junction, piece, spare }
 }
+
+// Turning a piece round moves its ends by a rounding error.
+fn are_one(a: Pose, b: Pose) -> Bool { a.at.distance(b.at) < 0.001 }
 
 fn Works.start(self) -> Pose { start_of(@chains[0]) }
 fn Works.finish(self) -> Pose { finish_of(@chains[@chains.size - 1]) }
@@ -75,7 +91,7 @@ fn Works.unused_spares(self) -> List<Pose> {
   used = @spares.values()
   @chains
     .flat_map(chain => chain.filter_map(piece => piece.end(:spare)))
-    .filter(spare => used.all(other => other.at.distance(spare.at) > 0.001))
+    .filter(spare => used.all(other => not are_one(other, spare)))
 }
 
 // How poorly a switch would lead into a junction's side line, as a distance.
@@ -109,48 +125,188 @@ fn Works.is_settled(self, end: End, tip: Point) -> Bool {
 }
 
 fn Works.lay_start(edit self) {
-  trail = @course.trail
-  if @course.start is not none or @course.finish == :ring { return }
-  if @is_settled(:entry, trail.first()) { return }
+  if @course.finish == :ring { return }
+  if @course.start is some(spare) {
+    if @leads_to(spare, @start()) { return }
+    found = @meet(spare, 0, 0)
+    if found.is_whole { @put_before(0, found.pieces) } else { @put_apart(found.pieces) }
+  } else if not @is_settled(:entry, @course.trail.first()) {
+    // It's searched outward from the kept end, and then turned round.
+    section = @section(0, @course.trail.place_of(@start())).reversed()
+    @put_before(0, backward(@carry_on(@start().reversed(), section).pieces))
+  }
+}
 
-  // It's searched outward from the kept end, and then turned round.
-  section = trail.points[..=trail.place_of(@start())].reversed()
-  pieces = backward(@carry_on(@start().reversed(), section))
-  @bench.lay(pieces)
-  @chains[0] = pieces + copy @chains[0]
+// Joins each chain to the next, or carries it on as far as it will go.
+fn Works.lay_between(edit self) {
+  var chain: Size = 0
+  while chain + 1 < @chains.size {
+    if @reach_for(chain, chain + 1) {
+      next = @chains.remove(chain + 1)
+      @chains[chain].extend(next)
+    } else {
+      chain += 1
+    }
+  }
 }
 
 fn Works.lay_finish(edit self) {
-  trail = @course.trail
-  if @target() is not none or @is_settled(:exit, trail.last()) { return }
-  pieces = @carry_on(@finish(), trail.points[trail.place_of(@finish())..])
-  @bench.lay(pieces)
-  @chains[@chains.size - 1].extend(pieces)
+  last = @chains.size - 1
+  if @course.finish == :ring {
+    // An open ring's track has to finish at a break, since that's where its gap is marked.
+    if @reach_for(last, 0) and last > 0 {
+      first = @chains.remove(0)
+      @chains[last - 1].extend(first)
+    }
+  } else if @target() is some(target) {
+    if not @leads_to(@finish(), target) { @finish_at(target) }
+  } else if @course.finish is :own_switch(_) or not @is_settled(:exit, @course.trail.last()) {
+    section = @section(@course.trail.place_of(@finish()), @course.trail.size() - 1)
+    @put_after(last, @carry_on(@finish(), section).pieces)
+  }
 }
 
-// The most track that will go from a dead end along a section of the line.
-fn Works.carry_on(edit self, from: Pose, section: [Point]) -> List<Piece> {
-  if section.size < 2 { return [] }
+// Lays track from the finish of one chain toward the start of another, and says if it got there.
+fn Works.reach_for(edit self, chain: Size, next: Size) -> Bool {
+  from = finish_of(@chains[chain])
+  if @leads_to(from, start_of(@chains[next])) { return true }
+  found = @meet(from, @course.trail.place_of(from), next)
+  @put_after(chain, found.pieces)
+  @missing += found.missing
+  found.is_whole
+}
+
+// Finds track from a pose, at this place on the trail, to the start of a chain. It lifts as few of
+// that chain's pieces as it can, and none if it fails.
+fn Works.meet(edit self, from: Pose, place: Size, chain: Size) -> Fit {
+  pieces = copy @chains[chain]
+  gaps = List.filled_by(@liftable(pieces) + 1, count => {
+    to = pieces[count].start
+    Gap { from, to, section: @section(place, @course.trail.place_of(to)), lifted: pieces[..count] }
+  })
+
+  (found, count) = @close(gaps)
+  @chains[chain].remove_range(0, count)
+  found
+}
+
+// Here it's the last chain's finish that has to be met, from a switch that's already down.
+fn Works.finish_at(edit self, to: Pose) {
+  last = @chains.size - 1
+  pieces = copy @chains[last]
+  gaps = List.filled_by(@liftable(backward(pieces)) + 1, count => {
+    from = finish_of(pieces[..pieces.size - count])
+    section = @section(@course.trail.place_of(from), @course.trail.size() - 1)
+    Gap { from, to, section, lifted: pieces[pieces.size - count..] }
+  })
+
+  (found, count) = @close(gaps)
+  @chains[last].truncate(pieces.size - count)
+  @put_after(last, found.pieces)
+}
+
+fn Works.liftable(self, chain: [Piece]) -> Size {
+  if @owner.may_lift { @base.liftable(chain, piece => @is_in_use(piece)) } else { 0 }
+}
+
+// Whether it's a switch that has a side line, or is promised to one.
+fn Works.is_in_use(self, piece: Piece) -> Bool {
+  spare = piece.end(:spare) else return false
+  @spares.any((_, other) => are_one(spare, other))
+    or @bench.ground.end_meeting(spare, @bench.play) is not none
+}
+
+// Finds track for the first of these gaps that it can close, and gives that one's index. If there's
+// none, it gives the best partial track for the first.
+fn Works.close(edit self, gaps: [Gap]) -> (Fit, Size) {
+  first = @attempt_at(gaps[0])
+  if first.found.is_whole { return (@accept(first), 0) }
+  for index in 1..gaps.size {
+    attempt = @attempt_at(gaps[index])
+    if not attempt.found.is_whole { continue }
+    @bench.lift(gaps[index].lifted)
+    @lifted_for.push(@owner.line)
+    return (@accept(attempt), index)
+  }
+
+  (@accept(first), 0)
+}
+
+fn Works.attempt_at(self, gap: Gap) -> Attempt {
+  Gap { from, to, section, lifted } = gap
+  drawn = Trail { points: if section.size < 2 { [from.at, to.at] } else { section } }
+  trail = from_switch(from_switch(drawn, from).reversed(), to.reversed()).reversed()
+  @attempt(Course { trail, start: from, finish: :at(to), eases_last_joint: true }, section, lifted)
+}
+
+// Finds the most track that will go from a dead end along a section of the line.
+fn Works.carry_on(edit self, from: Pose, section: [Point]) -> Fit {
+  if section.size < 2 { return Fit { pieces: [], forks: [], is_whole: false } }
   clear = trimmed(Trail { points: section.reversed() }, @bench.ground).reversed()
-  (course, junctions) = @course_along(from_switch(clear, from), from, section)
-  found = @bench.fit_without([], course)
-  for fork in found.forks { @spares[junctions[fork.junction]] = fork.spare }
-  found.pieces
+  var bare = Course { trail: from_switch(clear, from), start: from }
+
+  // A reversing loop that has yet to get its switch comes back to one in the new track.
+  if @course.finish is :own_switch(own) and section.has(@course.trail.last()) {
+    place = @waiting_on(section).find(own)
+    if place is some(junction) {
+      bare.trail = from_switch(Trail { points: section }, from)
+      bare.finish = :own_switch(junction)
+    }
+  }
+
+  @accept(@attempt(bare, section, []))
 }
 
-// The course for a section of the line, and the indexes of the junctions that it's to serve.
-fn Works.course_along(self, trail: Trail, from: Pose, section: [Point]) -> (Course, List<Size>) {
-  places = @course.junctions.map(junction => @course.trail.points[junction.at])
-  waiting = List
-    .filled_by(places.size, i => Size(i))
-    .filter(i => not @spares.has(i) and section.has(places[i]))
+// The trail's points from one place to another, which on a ring may be past its start.
+fn Works.section(self, from: Size, to: Size) -> List<Point> {
+  points = @course.trail.points
+  if from <= to { return points[from..=to] }
+  if @course.finish == :ring { points[from..] + points[1..=to] } else { [] }
+}
+
+fn Works.place_of(self, junction: Size) -> Point {
+  @course.trail.points[@course.junctions[junction].at]
+}
+
+// The junctions on a section that have no switch yet.
+fn Works.waiting_on(self, section: [Point]) -> List<Size> {
+  List
+    .filled_by(@sidings.size, i => Size(i))
+    .filter(i => not @spares.has(i) and section.has(@place_of(i)))
+}
+
+// Adds to a section's bare course what the line asks of that section, and searches it.
+fn Works.attempt(self, bare: Course, section: [Point], lifted: [Piece]) -> Attempt {
+  waiting = @waiting_on(section)
   course = Course {
-    trail,
-    start: from,
-    junctions: waiting.map(i => Junction { ..@course.junctions[i], at: trail.nearest(places[i]) }),
+    ..bare,
+    junctions: waiting.map(i => {
+      Junction { at: bare.trail.nearest(@place_of(i)), branch: @course.junctions[i].branch }
+    }),
     marks: section.filter(point => @course.marks.has(point)),
     curves_to_save: @course.curves_to_save,
   }
 
-  (course, waiting)
+  Attempt { found: @bench.fit_without(lifted, course), junctions: waiting }
+}
+
+fn Works.accept(edit self, attempt: Attempt) -> Fit {
+  for fork in attempt.found.forks { @spares[attempt.junctions[fork.junction]] = fork.spare }
+  attempt.found
+}
+
+fn Works.put_before(edit self, chain: Size, pieces: [Piece]) {
+  @bench.lay(pieces)
+  @chains[chain] = pieces + copy @chains[chain]
+}
+
+fn Works.put_after(edit self, chain: Size, pieces: [Piece]) {
+  @bench.lay(pieces)
+  @chains[chain].extend(pieces)
+}
+
+// This is for track from the line's first switch that doesn't reach what was kept.
+fn Works.put_apart(edit self, pieces: [Piece]) {
+  @bench.lay(pieces)
+  if not pieces.is_empty() { @chains.insert(0, pieces) }
 }

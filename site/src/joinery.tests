@@ -81,3 +81,52 @@ test "a branch that gives way is fitted afresh from its own switch" {
   expect verdicts == ["Loop closed", "Branch laid"]
   expect not lifted.is_empty() and lifted.all(piece => family.made.kept[1].pieces.has(piece))
 }
+
+test "a stroke that closes a kept line lifts a few pieces where it arrives, and none where it starts" {
+  open = oval(1200.0, 800.0, each(500.0, 730.0), each(350.0, 480.0), degrees: 260)
+  var family = family_keeping([open])
+  kept = copy family.made.kept[0].pieces
+  (first, last) = (open[0], open[open.size - 1])
+  closing = curve([(last.x, last.y), (first.x, last.y), (first.x, first.y)])
+  is_forward = each(true, false)
+  family.made.add_stroke(if is_forward { closing } else { closing.reversed() })
+  (verdicts, lifted) = family.outcome()
+  expect verdicts == ["Loop closed"] and lifted.size <= 4
+  expect lifted == if is_forward { kept[..lifted.size] } else { kept[kept.size - lifted.size..] }
+
+  family.give_away_spares()
+  (short, lifted_in_vain) = family.outcome()
+  expect short[0].starts_with("Loop open by") and lifted_in_vain.is_empty()
+}
+
+test "a stroke joins two kept lines into one" {
+  var family = family_keeping([
+    curve([(200.0, 400.0), (900.0, 400.0)]),
+    curve([(2200.0, 1000.0), (1600.0, 1000.0)]),
+  ])
+  corners = [(90, 40), (120, 40), (130, 100), (160, 100)]
+  family.draw(if each(true, false) { corners } else { corners.reversed() })
+  family.expect_built_on(["Line laid"], 1)
+
+  family.give_away_spares()
+  family.expect_outcome(["Line stops short"])
+}
+
+test "a kept line is carried on into a reversing loop, whose switch is in the new track" {
+  var family = family_keeping([curve([(100.0, 400.0), (600.0, 400.0)])])
+  family.draw([(60, 40), (220, 40), (220, 120), (150, 120), (110, 40)])
+  family.expect_outcome(["Reversing loop closed"])
+}
+
+test "nothing is lifted to meet one end of a line, if its other end can't be finished" {
+  var family = family_keeping([
+    curve([(500.0, 400.0), (900.0, 400.0)]),
+    curve([(2200.0, 510.0), (1150.0, 430.0)]),
+  ])
+  family.draw([(90, 40), (115, 43)])
+  expect not family.outcome().1.is_empty()
+
+  family.made.add_furniture(Point { x: 0.0, y: 900.0 }, Point { x: 1200.0, y: 1000.0 })
+  family.draw([(50, 40), (20, 40), (20, 150)])
+  family.expect_outcome(["Line stops short"])
+}

@@ -1,6 +1,6 @@
 // Turns a whole drawing into track, one line after another, out of one box.
 import json { Json }
-import ./bases { Base, bases_for }
+import ./bases { Base, Footing, footing_for }
 import ./ends { DrawnEnd, drawn_ends, is_cut_by_furniture }
 import ./geometry { Point }
 import ./lines { Line }
@@ -64,14 +64,14 @@ pub fn plan(strokes: [List<Point>], room: Room, box: ToyBox, kept: [Remnant] = [
   claim answers(result, lines.read(strokes), room)
 
   all_lines = lines.read(strokes)
-  bases = bases_for(all_lines, kept, room, box)
-  runs = plan_lines(all_lines, room, box, bases)
+  footing = footing_for(all_lines, kept, room, box)
+  runs = plan_lines(all_lines, room, box, footing)
   List.filled_by(runs.size, i => {
     is_open_loop = runs[i].role.is_loop() and not runs[i].is_whole
     Run {
       ..runs[i],
       ends: drawn_ends(all_lines[i], strokes, room).map(end => {
-        DrawnEnd { ..end, kept_turntable: kept_turntable(end, runs[i], bases.get(i)) }
+        DrawnEnd { ..end, kept_turntable: kept_turntable(end, runs[i], footing.bases.get(i)) }
       }),
       is_cut: is_open_loop and is_cut_by_furniture(all_lines[i], room),
     }
@@ -85,12 +85,26 @@ fn kept_turntable(end: DrawnEnd, run: Run, base: Base?) -> Piece? {
   })
 }
 
-fn plan_lines(all_lines: [Line], room: Room, box: ToyBox, bases: Map<Size, Base>) -> List<Run> {
+// Nothing is lifted for a line that stays unfinished. The later ones are barred first, since what
+// they leave may finish the others.
+fn plan_lines(all_lines: [Line], room: Room, box: ToyBox, take footing: Footing) -> List<Run> {
   claim answers(result, all_lines, room)
 
-  var best = Worksite(all_lines, room, box, bases: bases)
+  loop {
+    site = best_site(all_lines, room, box, footing)
+    runs = runs_of(site)
+    in_vain = site.lifted_for().filter(line => not runs[line].is_whole)
+    if in_vain.is_empty() { return runs }
+    footing.barred.extend(in_vain[in_vain.size / 2..])
+  }
+}
+
+fn best_site(all_lines: [Line], room: Room, box: ToyBox, footing: Footing) -> Worksite {
+  claim result.is_for(all_lines, room)
+
+  var best = Worksite(all_lines, room, box, footing: footing)
   for round, effort in efforts {
-    var site = Worksite(all_lines, room, box, bases: bases)
+    var site = Worksite(all_lines, room, box, footing: footing)
     site.finish(effort, round)
     if round == 0 or merit(runs_of(site)) > merit(runs_of(best)) { best = site }
     if runs_of(best).all(run => run.is_whole) { break }
@@ -102,7 +116,7 @@ fn plan_lines(all_lines: [Line], room: Room, box: ToyBox, bases: Map<Size, Base>
     give_second_chance(edit best, index, box)
   }
 
-  runs_of(best)
+  best
 }
 
 // Closing a loop counts for most, and an earlier one for more than any after it. Then comes
@@ -135,11 +149,14 @@ fn try_ahead_of(shelved: [Size], index: Size, edit best: Worksite, box: ToyBox, 
   claim best.is_for(old best.lines, old best.ground.room)
 
   served = served_first(best.lines, index, shelved)
+
+  // Their track may rely on pieces that were lifted from a line that now has to wait.
+  may_stay = not is_afresh and best.lifted_for().is_empty()
   for round, effort in efforts {
-    var site = Worksite(best.lines, best.ground.room, box, bases: best.bases, shelved: shelved)
+    var site = Worksite(best.lines, best.ground.room, box, footing: best.footing, shelved: shelved)
     for i in served {
-      kept = if is_afresh or i == index { none } else { best.fits.get(i) }
-      site.add(i, kept else site.best_fit(i, effort, round))
+      as_before = if may_stay and i != index { best.fits.get(i) } else { none }
+      site.add(i, as_before else site.best_fit(i, effort, round))
       if shelved.has(i) and not run_at(site, i).is_whole { site.lend(i, served) }
     }
 

@@ -1,11 +1,11 @@
 // A plan that's under way: the track so far, what's left in the box, and the course for each line.
-import ./bases { Base }
+import ./bases { Base, Footing }
 import ./bench { Bench }
 import ./course { Course, Finish, Junction, from_switch }
 import ./fit { Fit, fit, reaches }
 import ./footprint { Ground }
 import ./geometry { Pose }
-import ./joinery { Siding, build_on }
+import ./joinery { Party, build_on }
 import ./lines { Line, smallest_loop }
 import ./pieces { End, Kind, Piece, curve_degrees, length_of }
 import ./room { Room }
@@ -23,7 +23,7 @@ data Loan { line: Size, from: Size, to: Size }
 pub type Worksite {
   pub readonly lines: List<Line>,
   // Kept track is on the ground and out of the stock from the start.
-  pub readonly bases: Map<Size, Base>,
+  pub readonly footing: Footing,
   pub readonly ground: Ground,
   stock: List<Int>,
   play: Play,
@@ -44,19 +44,19 @@ pub fn Worksite.new(
   all_lines: [Line],
   room: Room,
   box: ToyBox,
-  bases: Map<Size, Base> = Map(),
+  footing: Footing = Footing {},
   shelved: [Size] = [],
 ) -> Worksite {
   claim result.is_for(all_lines, room)
 
-  kept = bases.values().flat_map(base => base.pieces() + base.turntables)
+  kept = footing.bases.values().flat_map(base => base.pieces() + base.turntables)
   stock = Kind.all.map(kind => box.count(kind) - kept.count(piece => piece.shape.kind == kind))
   var ground = Ground { room }
   ground.cover(kept)
-  Worksite { lines: all_lines, bases, ground, stock, play: box.play, shelved }
+  Worksite { lines: all_lines, footing, ground, stock, play: box.play, shelved }
 }
 
-fn Worksite.kept_in(self, index: Size) -> List<Piece> { @bases.get(index)?.pieces() else [] }
+fn Worksite.kept_in(self, index: Size) -> List<Piece> { @footing.bases.get(index)?.pieces() else [] }
 
 pub spec fn Worksite.is_for(self, all_lines: [Line], room: Room) -> Bool {
   identical(@lines, all_lines) and identical(@ground.room, room)
@@ -73,7 +73,7 @@ pub spec fn covers(pieces: [Piece], line: Line, room: Room) -> Bool {
 pub fn Worksite.best_fit(self, index: Size, effort: Effort, round: Size) -> Fit {
   claim if result.is_whole { covers(result.pieces, @lines[index], @ground.room) }
 
-  if @bases.get(index) is some(base) and not base.chains.is_empty() {
+  if @footing.bases.get(index) is some(base) and not base.chains.is_empty() {
     return @fit_on(base, index, effort)
   }
 
@@ -109,13 +109,17 @@ fn Worksite.fit_on(self, base: Base, index: Size, effort: Effort) -> Fit {
 
   sidings = @mouths_on(index).map(mouth => @siding(mouth))
   bench = Bench { ground: @ground, stock: @stock, play: @play, effort }
-  build_on(base, @full_course(bare, index), sidings, bench)
+  build_on(base, @party(index), @full_course(bare, index), sidings, bench)
 }
 
-fn Worksite.siding(self, mouth: Mouth) -> Siding {
+fn Worksite.party(self, line: Size) -> Party {
+  Party { line, may_lift: not @footing.barred.has(line) }
+}
+
+fn Worksite.siding(self, mouth: Mouth) -> Party {
   end = if mouth.is_start { End.entry } else { End.exit }
-  old_ends = @bases.get(mouth.line)?.old_ends else []
-  Siding { old_ends: old_ends.filter(it => it.0 == end).map(it => it.1) }
+  old_ends = @footing.bases.get(mouth.line)?.old_ends else []
+  Party { ..@party(mouth.line), old_ends: old_ends.filter(it => it.0 == end).map(it => it.1) }
 }
 
 // Adds to a bare course what every course for this line has to do.
@@ -151,6 +155,9 @@ pub fn Worksite.add(edit self, index: Size, found: Fit) {
 // has their switches or was kept. It keeps its place on the floor.
 pub fn Worksite.lend(edit self, index: Size, served: [Size]) {
   found = @fits.get(index) else panic("only a loop that's down can lend its pieces")
+
+  // What takes the place of lifted pieces has to stay as well.
+  if not found.lifted_for.is_empty() { return }
   hosted = @mouths_on(index).map(mouth => mouth.line != index and served.has(mouth.line))
   places = found.forks.filter(fork => hosted[fork.junction]).map(fork => fork.piece)
     + @kept_in(index).filter_map(piece => found.pieces.find(piece))
@@ -174,7 +181,7 @@ fn Worksite.call_in_loans(edit self) {
     @fits[loan.line] = found.cut_to(from, to)
     @ground.taken.clear()
     for _, laid in @fits { @ground.cover(laid.pieces) }
-    for index, base in @bases {
+    for index, base in @footing.bases {
       @ground.cover(base.turntables)
       if not @fits.has(index) { @ground.cover(base.pieces()) }
     }
@@ -196,6 +203,13 @@ pub fn Worksite.finish(edit self, effort: Effort, round: Size) {
   for index in 0..@lines.size {
     if not @fits.has(index) { @add(index, @best_fit(index, effort, round)) }
   }
+}
+
+// The lines that kept pieces have been lifted for, in order.
+pub fn Worksite.lifted_for(self) -> List<Size> {
+  List
+    .filled_by(@lines.size, i => Size(i))
+    .filter(line => @fits.any((_, found) => found.lifted_for.has(line)))
 }
 
 pub fn Worksite.has_switches_for(self, index: Size) -> Bool {
