@@ -25,8 +25,8 @@ pub data Base {
 
 pub fn Base.pieces(self) -> List<Piece> { @chains.flat_map(chain => chain) }
 
-// How many of a chain's first pieces may be lifted, to meet it. A turntable that was there counts as
-// one, and a switch that's in use has to stay, as does the last piece.
+// How many of a chain's first pieces may be lifted, to meet it. A turntable that was there counts
+// as one, and a switch that's in use has to stay, as does the last piece.
 pub fn Base.liftable(self, chain: [Piece], is_in_use: fn(Piece) -> Bool) -> Size {
   had_turntable = @berths.any(berth => Play.worn.allows(berth, start_of(chain)))
   most = if had_turntable { most_lifted - 1 } else { most_lifted }
@@ -39,6 +39,8 @@ pub data Footing {
   bases: Map<Size, Base> = Map(),
   // The lines that couldn't be finished, so that nothing is to be lifted for them.
   barred: List<Size> = [],
+  // A line is in here once for each try that has left it unfinished.
+  setbacks: List<Size> = [],
 }
 
 pub fn footing_for(all_lines: [Line], kept: [Remnant], room: Room, box: ToyBox) -> Footing {

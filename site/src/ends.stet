@@ -13,7 +13,12 @@ pub type Obstacle = furniture | wall
 
 // `end` says if it's at the line's start or its finish, and `pose` faces out of the line. It has
 // `obstacles` only if too much of it is on furniture or off the floor.
-pub data DrawnEnd { end: End, pose: Pose, obstacles: List<Obstacle> = [], kept_turntable: Piece? = none }
+pub data DrawnEnd {
+  end: End,
+  pose: Pose,
+  obstacles: List<Obstacle> = [],
+  kept_turntable: Piece? = none,
+}
 
 pub fn drawn_ends(line: Line, strokes: [List<Point>], room: Room) -> List<DrawnEnd> {
   var ends = List<DrawnEnd>()

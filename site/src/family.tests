@@ -49,7 +49,9 @@ pub fn Family.toggle_turntable(edit self, x: Int, y: Int) {
 // Takes from the box all that isn't on the floor.
 pub fn Family.give_away_spares(edit self) {
   kept = @made.kept_pieces()
-  for kind in Kind.all { @box.counts[kind] = kept.count(piece => piece.shape.kind == kind) }
+  for kind in Kind.all {
+    @box.counts[kind] = kept.count(piece => piece.shape.kind == kind)
+  }
 }
 
 // What the bar says of each line, and the kept pieces that have to go.

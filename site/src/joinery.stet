@@ -7,13 +7,17 @@ import ./fit { Fit, passes_all }
 import ./geometry { Point, Pose }
 import ./pieces { End, Piece, backward, finish_of, start_of }
 import ./search { Fork }
+import ./splice { Need, splices_for }
 import ./starts { trimmed }
 import ./toy_box { Play }
 import ./trail { Trail }
 
-// A line that has a stake in the work, by its index. For a side line that was kept, `old_ends` has
-// where this end of it lay.
-pub data Party { line: Size, may_lift: Bool, old_ends: List<Pose> = [] }
+// A free switch that leads this well into a side line, in millimeters, is tried before a new one.
+const handy_miss = 150.0
+
+// A line that has a stake in the work, by its index. `setbacks` is how many tries have left it
+// unfinished. For a side line that was kept, `old_ends` has where this end of it lay.
+pub data Party { line: Size, may_lift: Bool, setbacks: Size, old_ends: List<Pose> = [] }
 
 // A section of the line that needs track between two poses, once these pieces are lifted.
 data Gap { from: Pose, to: Pose, section: List<Point>, lifted: List<Piece> }
@@ -40,10 +44,15 @@ type Works {
 pub fn build_on(base: Base, owner: Party, course: Course, sidings: [Party], bench: Bench) -> Fit {
   var works = Works { owner, base, course, sidings, bench, chains: base.chains }
   for junction in 0..sidings.size { works.find_old_switch(junction) }
-  for junction in 0..sidings.size { works.find_free_switch(junction) }
+  for junction, siding in sidings {
+    if siding.setbacks == 0 { works.find_free_switch(junction, handy_miss) }
+  }
+
   works.lay_start()
   works.lay_between()
+  if course.finish is :own_switch(own) and not works.is_ahead(own) { works.find_switch(own) }
   works.lay_finish()
+  for junction in 0..sidings.size { works.find_switch(junction) }
 
   pieces = works.chains.flat_map(chain => chain)
   Fit {
@@ -109,13 +118,57 @@ fn Works.find_old_switch(edit self, junction: Size) {
 }
 
 // A switch whose line was rubbed out may serve a new one.
-fn Works.find_free_switch(edit self, junction: Size) {
+fn Works.find_free_switch(edit self, junction: Size, widest_miss: F64) {
   if @spares.has(junction) { return }
   spare = @unused_spares()
       .filter(it => @bench.ground.end_meeting(it, @bench.play) is none)
       .min_by(it => @miss(junction, it))
     else return
-  if @miss(junction, spare) < widest_stray { @spares[junction] = spare }
+  if @miss(junction, spare) < widest_miss { @spares[junction] = spare }
+}
+
+fn Works.find_switch(edit self, junction: Size) {
+  if not @spares.has(junction) and @sidings[junction].may_lift { @splice_in(junction) }
+  @find_free_switch(junction, widest_stray)
+}
+
+// Each time that a side line isn't finished, it gets the next best switch.
+fn Works.splice_in(edit self, junction: Size) {
+  Party { line, setbacks, .. } = copy @sidings[junction]
+  branch = copy @course.junctions[junction].branch
+  place = @place_of(junction)
+  index = List.filled_by(@chains.size, i => i).min_by(i => nearest_in(@chains[i], place).1)
+    else panic("there's always a chain")
+
+  // A closed ring is opened on its far side, so that any row of its pieces can be lifted.
+  var chain = copy @chains[index]
+  if @course.finish == :ring and @is_joined_up() {
+    far = (nearest_in(chain, place).0 + chain.size / 2) % chain.size
+    chain = chain[far..] + chain[..far]
+  }
+
+  fixed = chain.filter(piece => @is_in_use(piece))
+  found = splices_for(Need { chain, fixed, marks: @course.marks, branch }, @bench, setbacks + 1)
+  if found.is_empty() { return }
+  splice = found[setbacks % found.size]
+  @bench.lift(chain[splice.from..splice.to])
+  @bench.lay(splice.laid)
+  @chains[index] = chain[..splice.from] + splice.laid + chain[splice.to..]
+  @spares[junction] = splice.spare
+  @lifted_for.push(line)
+}
+
+// The index of the piece that's nearest to a point, and how far off it is.
+fn nearest_in(chain: [Piece], point: Point) -> (Size, F64) {
+  List
+      .filled_by(chain.size, i => (Size(i), chain[i].middle().at.distance(point)))
+      .min_by(it => it.1)
+    else panic("a chain has pieces")
+}
+
+// Whether a junction is beyond the last of the track so far.
+fn Works.is_ahead(self, junction: Size) -> Bool {
+  @course.junctions[junction].at >= @course.trail.place_of(@finish())
 }
 
 // Whether this end of the line needs no more track. `tip` is where its trail ends.

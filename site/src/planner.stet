@@ -78,7 +78,7 @@ pub fn plan(strokes: [List<Point>], room: Room, box: ToyBox, kept: [Remnant] = [
   })
 }
 
-fn kept_turntable(end: DrawnEnd, run: Run, base: Base?) -> Piece? {
+fn kept_turntable(end: DrawnEnd, run: Run, base: read Base?) -> Piece? {
   (try base).turntables.first_where(turntable => {
     tip = if end.end == :entry { start_of(run.pieces).reversed() } else { finish_of(run.pieces) }
     Play.worn.allows(tip, turntable.start.reversed())
@@ -91,7 +91,7 @@ fn plan_lines(all_lines: [Line], room: Room, box: ToyBox, take footing: Footing)
   claim answers(result, all_lines, room)
 
   loop {
-    site = best_site(all_lines, room, box, footing)
+    site = best_site(all_lines, room, box, copy footing)
     runs = runs_of(site)
     in_vain = site.lifted_for().filter(line => not runs[line].is_whole)
     if in_vain.is_empty() { return runs }
@@ -99,7 +99,7 @@ fn plan_lines(all_lines: [Line], room: Room, box: ToyBox, take footing: Footing)
   }
 }
 
-fn best_site(all_lines: [Line], room: Room, box: ToyBox, footing: Footing) -> Worksite {
+fn best_site(all_lines: [Line], room: Room, box: ToyBox, take footing: Footing) -> Worksite {
   claim result.is_for(all_lines, room)
 
   var best = Worksite(all_lines, room, box, footing: footing)
@@ -108,6 +108,9 @@ fn best_site(all_lines: [Line], room: Room, box: ToyBox, footing: Footing) -> Wo
     site.finish(effort, round)
     if round == 0 or merit(runs_of(site)) > merit(runs_of(best)) { best = site }
     if runs_of(best).all(run => run.is_whole) { break }
+    for line, run in runs_of(site) {
+      if not run.is_whole { footing.setbacks.push(line) }
+    }
   }
 
   for index in loops_among(all_lines) {
@@ -174,8 +177,11 @@ fn runs_of(site: Worksite) -> List<Run> {
 
 fn run_at(site: Worksite, index: Size) -> Run {
   found = site.fits.get(index) else panic("the line has had its turn")
-  lacks_switch = not site.has_switches_for(index)
-  is_whole = found.is_whole and not lacks_switch
+  has_switches = site.has_switches_for(index)
+  is_whole = found.is_whole and has_switches
+
+  // A line that's barred could have had a switch, if that had been enough to finish it.
+  lacks_switch = not has_switches and (found.is_whole or not site.is_barred(index))
   Run {
     role: role_of(index, site.lines[index]),
     pieces: found.pieces,

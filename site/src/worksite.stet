@@ -56,7 +56,9 @@ pub fn Worksite.new(
   Worksite { lines: all_lines, footing, ground, stock, play: box.play, shelved }
 }
 
-fn Worksite.kept_in(self, index: Size) -> List<Piece> { @footing.bases.get(index)?.pieces() else [] }
+fn Worksite.kept_in(self, index: Size) -> List<Piece> {
+  @footing.bases.get(index)?.pieces() else []
+}
 
 pub spec fn Worksite.is_for(self, all_lines: [Line], room: Room) -> Bool {
   identical(@lines, all_lines) and identical(@ground.room, room)
@@ -113,7 +115,11 @@ fn Worksite.fit_on(self, base: Base, index: Size, effort: Effort) -> Fit {
 }
 
 fn Worksite.party(self, line: Size) -> Party {
-  Party { line, may_lift: not @footing.barred.has(line) }
+  Party {
+    line,
+    may_lift: not @is_barred(line),
+    setbacks: @footing.setbacks.count(it => it == line),
+  }
 }
 
 fn Worksite.siding(self, mouth: Mouth) -> Party {
@@ -211,6 +217,8 @@ pub fn Worksite.lifted_for(self) -> List<Size> {
     .filled_by(@lines.size, i => Size(i))
     .filter(line => @fits.any((_, found) => found.lifted_for.has(line)))
 }
+
+pub fn Worksite.is_barred(self, index: Size) -> Bool { @footing.barred.has(index) }
 
 pub fn Worksite.has_switches_for(self, index: Size) -> Bool {
   line = @lines[index]
