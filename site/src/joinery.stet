@@ -32,6 +32,8 @@ type Works {
   course: Course,
   sidings: List<Party>,
   bench: Bench,
+  // The loose pieces that other track has taken the space of, so that they have to be lifted.
+  crowded: List<Piece>,
   // The track so far, in order. There's a break after each chain but the last.
   chains: List<List<Piece>>,
   // The spare end of the switch for each junction that has one.
@@ -40,9 +42,11 @@ type Works {
   missing: F64 = 0.0,
 }
 
-// The base's track has to be on the bench's floor already, and out of its stock.
+// The base's track has to be out of the bench's stock already, and on its floor unless it's loose.
 pub fn build_on(base: Base, owner: Party, course: Course, sidings: [Party], bench: Bench) -> Fit {
-  var works = Works { owner, base, course, sidings, bench, chains: base.chains }
+  crowded = base.loose.filter(piece => not bench.ground.has_space([piece]))
+  var works = Works { owner, base, course, sidings, bench, crowded, chains: base.chains }
+  works.bench.ground.cover(base.loose)
   for junction in 0..sidings.size { works.find_old_switch(junction) }
   for junction, siding in sidings {
     if siding.setbacks == 0 { works.find_free_switch(junction, handy_miss) }
@@ -58,7 +62,9 @@ pub fn build_on(base: Base, owner: Party, course: Course, sidings: [Party], benc
   Fit {
     pieces,
     forks: works.spares.map((junction, spare) => fork_at(spare, junction, pieces)),
-    is_whole: works.is_joined_up() and passes_all(pieces, course.marks),
+    is_whole: works.is_joined_up()
+      and not pieces.any(piece => crowded.has(piece))
+      and passes_all(pieces, course.marks),
     missing: works.missing,
     lifted_for: works.lifted_for,
   }
@@ -273,8 +279,9 @@ fn Works.is_in_use(self, piece: Piece) -> Bool {
 // none, it gives the best partial track for the first.
 fn Works.close(edit self, gaps: [Gap]) -> (Fit, Size) {
   first = @attempt_at(gaps[0])
-  if first.found.is_whole { return (@accept(first), 0) }
-  for index in 1..gaps.size {
+  least = gaps.find_where(gap => @crowded_in(gap) == @crowded_in(gaps[gaps.size - 1])) else 0
+  if least == 0 and first.found.is_whole { return (@accept(first), 0) }
+  for index in max(least, 1)..gaps.size {
     attempt = @attempt_at(gaps[index])
     if not attempt.found.is_whole { continue }
     @bench.lift(gaps[index].lifted)
@@ -284,6 +291,8 @@ fn Works.close(edit self, gaps: [Gap]) -> (Fit, Size) {
 
   (@accept(first), 0)
 }
+
+fn Works.crowded_in(self, gap: Gap) -> Int { gap.lifted.count(piece => @crowded.has(piece)) }
 
 fn Works.attempt_at(self, gap: Gap) -> Attempt {
   Gap { from, to, section, lifted } = gap

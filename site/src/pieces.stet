@@ -160,6 +160,11 @@ pub fn backward(pieces: [Piece]) -> List<Piece> { pieces.reversed().map(piece =>
 pub fn start_of(pieces: [Piece]) -> Pose { pieces[0].start }
 pub fn finish_of(pieces: [Piece]) -> Pose { pieces[pieces.size - 1].rail().finish() }
 
+// A row's entry or its exit, facing out of it.
+pub fn tip_of(pieces: [Piece], end: End) -> Pose {
+  if end == :entry { start_of(pieces).reversed() } else { finish_of(pieces) }
+}
+
 // Lays shapes end to end, with every joint straight and tight.
 pub fn chain(start: Pose, shapes: [Shape]) -> List<Piece> {
   var pieces = List<Piece>(), next = start

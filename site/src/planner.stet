@@ -2,9 +2,10 @@
 import json { Json }
 import ./bases { Base, Footing, footing_for }
 import ./ends { DrawnEnd, drawn_ends, is_cut_by_furniture }
-import ./geometry { Point }
+import ./fit { passes_all }
+import ./geometry { Point, Pose }
 import ./lines { Line }
-import ./pieces { Piece, finish_of, length_of, start_of }
+import ./pieces { Piece, backward, length_of, tip_of }
 import ./priority { loops_among, served_first }
 import ./remnants { Remnant }
 import ./room { Room }
@@ -58,44 +59,83 @@ spec fn answers(runs: [Run], all_lines: [Line], room: Room) -> Bool {
     })
 }
 
+// Whether this is the role that a line had when it was kept.
+spec fn was_kept_as(role: Role, index: Int, kept: [Remnant]) -> Bool {
+  any remnant in kept { remnant.home == index and remnant.line.role == role }
+}
+
 // If no try builds everything, this gives the one that built the most. `kept` has to be from the
 // drawing that has these strokes.
 pub fn plan(strokes: [List<Point>], room: Room, box: ToyBox, kept: [Remnant] = []) -> List<Run> {
-  claim answers(result, lines.read(strokes), room)
+  claim result.size == lines.read(strokes).size
+  claim every i, run in result {
+    asks_enough(run.role, lines.read(strokes)[i]) or was_kept_as(run.role, i, kept)
+  }
+
+  claim every i, run in result {
+    if run.is_whole { covers(run.pieces, lines.read(strokes)[i], room) }
+  }
 
   all_lines = lines.read(strokes)
-  footing = footing_for(all_lines, kept, room, box)
-  runs = plan_lines(all_lines, room, box, footing)
+  site = plan_lines(all_lines, room, box, kept)
+  runs = runs_of(site)
   List.filled_by(runs.size, i => {
-    is_open_loop = runs[i].role.is_loop() and not runs[i].is_whole
-    Run {
-      ..runs[i],
-      ends: drawn_ends(all_lines[i], strokes, room).map(end => {
-        DrawnEnd { ..end, kept_turntable: kept_turntable(end, runs[i], footing.bases.get(i)) }
-      }),
-      is_cut: is_open_loop and is_cut_by_furniture(all_lines[i], room),
+    run = run_apart(site, i, kept) else {
+      is_open_loop = runs[i].role.is_loop() and not runs[i].is_whole
+      is_unjoined = runs[i].is_whole and site.footing.is_unjoined(i)
+      Run {
+        ..runs[i],
+        is_whole: runs[i].is_whole and not is_unjoined,
+        lacks_switch: runs[i].lacks_switch or is_unjoined,
+        ends: drawn_ends(all_lines[i], strokes, room),
+        is_cut: is_open_loop and is_cut_by_furniture(all_lines[i], room),
+      }
     }
+
+    ends = run.ends.map(end => {
+      DrawnEnd { ..end, kept_turntable: kept_turntable(end, run, site.footing.bases.get(i)) }
+    })
+
+    Run { ..run, ends }
   })
+}
+
+// A kept line that couldn't be joined to a new one is judged as what it was.
+fn run_apart(site: Worksite, index: Size, kept: [Remnant]) -> Run? {
+  claim if result is some(run) {
+    was_kept_as(run.role, index, kept)
+      and (if run.is_whole { covers(run.pieces, site.lines[index], site.ground.room) })
+  }
+
+  if not site.footing.is_apart(index) { return none }
+  line = (try kept.first_where(remnant => remnant.home == index)).line
+  found = try site.fits.get(index)
+  is_turned = (try site.footing.bases.get(index)).is_turned
+  pieces = if is_turned { backward(found.pieces) } else { found.pieces }
+  ends = line.dead_ends.map(dead => {
+    DrawnEnd { end: dead.end, pose: Pose { ..tip_of(pieces, dead.end), at: dead.drawn.point() } }
+  })
+
+  Run { role: line.role, pieces, is_whole: passes_all(pieces, site.marks_of(index)), ends }
 }
 
 fn kept_turntable(end: DrawnEnd, run: Run, base: read Base?) -> Piece? {
   (try base).turntables.first_where(turntable => {
-    tip = if end.end == :entry { start_of(run.pieces).reversed() } else { finish_of(run.pieces) }
-    Play.worn.allows(tip, turntable.start.reversed())
+    Play.worn.allows(tip_of(run.pieces, end.end), turntable.start.reversed())
   })
 }
 
 // Nothing is lifted for a line that stays unfinished. The later ones are barred first, since what
 // they leave may finish the others.
-fn plan_lines(all_lines: [Line], room: Room, box: ToyBox, take footing: Footing) -> List<Run> {
-  claim answers(result, all_lines, room)
+fn plan_lines(all_lines: [Line], room: Room, box: ToyBox, kept: [Remnant]) -> Worksite {
+  claim result.is_for(all_lines, room)
 
+  var barred = List<Size>()
   loop {
-    site = best_site(all_lines, room, box, copy footing)
-    runs = runs_of(site)
-    in_vain = site.lifted_for().filter(line => not runs[line].is_whole)
-    if in_vain.is_empty() { return runs }
-    footing.barred.extend(in_vain[in_vain.size / 2..])
+    site = best_site(all_lines, room, box, footing_for(all_lines, kept, room, box, barred))
+    in_vain = site.lifted_for().filter(line => not run_at(site, line).is_whole)
+    if in_vain.is_empty() { return site }
+    barred.extend(in_vain[in_vain.size / 2..])
   }
 }
 

@@ -4,7 +4,7 @@ import ./bench { Bench }
 import ./course { Course, Finish, Junction, from_switch }
 import ./fit { Fit, fit, reaches }
 import ./footprint { Ground }
-import ./geometry { Pose }
+import ./geometry { Point, Pose }
 import ./joinery { Party, build_on }
 import ./lines { Line, smallest_loop }
 import ./pieces { End, Kind, Piece, curve_degrees, length_of }
@@ -52,7 +52,7 @@ pub fn Worksite.new(
   kept = footing.bases.values().flat_map(base => base.pieces() + base.turntables)
   stock = Kind.all.map(kind => box.count(kind) - kept.count(piece => piece.shape.kind == kind))
   var ground = Ground { room }
-  ground.cover(kept)
+  for _, base in footing.bases { ground.cover(base.obstacles()) }
   Worksite { lines: all_lines, footing, ground, stock, play: box.play, shelved }
 }
 
@@ -136,9 +136,14 @@ fn Worksite.full_course(self, bare: Course, index: Size) -> Course {
   Course {
     ..bare,
     junctions: @mouths_on(index).map(mouth => @junction(mouth, index, bare.trail)),
-    marks: @lines[index].trail.points.filter(point => @ground.room.is_bare_floor(point)),
+    marks: @marks_of(index),
     curves_to_save: later.sum(i => @curves_for(i)),
   }
+}
+
+// The points of a line that its track has to come near.
+pub fn Worksite.marks_of(self, index: Size) -> List<Point> {
+  @lines[index].trail.points.filter(point => @ground.room.is_bare_floor(point))
 }
 
 pub fn Worksite.add(edit self, index: Size, found: Fit) {
@@ -188,8 +193,7 @@ fn Worksite.call_in_loans(edit self) {
     @ground.taken.clear()
     for _, laid in @fits { @ground.cover(laid.pieces) }
     for index, base in @footing.bases {
-      @ground.cover(base.turntables)
-      if not @fits.has(index) { @ground.cover(base.pieces()) }
+      @ground.cover(if @fits.has(index) { base.turntables } else { base.obstacles() })
     }
   }
 }
@@ -211,11 +215,16 @@ pub fn Worksite.finish(edit self, effort: Effort, round: Size) {
   }
 }
 
-// The lines that kept pieces have been lifted for, in order.
+// The lines that kept track has had to make way for, in order.
 pub fn Worksite.lifted_for(self) -> List<Size> {
   List
     .filled_by(@lines.size, i => Size(i))
-    .filter(line => @fits.any((_, found) => found.lifted_for.has(line)))
+    .filter(line => @has_made_way(line) or @fits.any((_, found) => found.lifted_for.has(line)))
+}
+
+fn Worksite.has_made_way(self, line: Size) -> Bool {
+  base = @footing.bases.get(line) else return false
+  not @is_barred(line) and (base.is_adopted() or not base.loose.is_empty())
 }
 
 pub fn Worksite.is_barred(self, index: Size) -> Bool { @footing.barred.has(index) }
@@ -230,6 +239,7 @@ pub fn Worksite.has_switches_for(self, index: Size) -> Bool {
 fn Worksite.mouths_on(self, host: Size) -> List<Mouth> {
   var mouths = List<Mouth>()
   for index, line in @lines {
+    if @footing.is_apart(index) { continue }
     if line.starts_on == host { mouths.push(Mouth { line: index, is_start: true }) }
     if line.ends_on == host { mouths.push(Mouth { line: index, is_start: false }) }
   }
