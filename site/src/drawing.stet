@@ -56,7 +56,17 @@ pub fn Drawing.add_stroke(edit self, path: [Point]) {
   stroke = path.map(point => @room.spot(point))
   if is_tap(path_of(stroke)) { return }
   if @is_welcome { @clear() }
-  @strokes.push(stroke)
+  @strokes.push(if @is_better_reversed(stroke) { stroke.reversed() } else { stroke })
+}
+
+// A line is read in the direction of its latest stroke, and a reversing loop that's read backward
+// falls into a ring and a branch. That mustn't happen to a kept line that's being carried on.
+fn Drawing.is_better_reversed(self, stroke: [Spot]) -> Bool {
+  if @kept.is_empty() { return false }
+  paths = @paths()
+  lines.read(paths + [path_of(stroke).reversed()]).size
+    <= lines.read(paths).size
+    < lines.read(paths + [path_of(stroke)]).size
 }
 
 // Adds furniture between two opposite corners, unless it would be a mere sliver.

@@ -130,3 +130,20 @@ test "nothing is lifted to meet one end of a line, if its other end can't be fin
   family.draw([(50, 40), (20, 40), (20, 150)])
   family.expect_outcome(["Line stops short"])
 }
+
+test "a kept reversing loop stays closed when its stem is carried on, and then carried on again" {
+  var family = Family { made: Example.there_and_back.drawing() }
+  family.keep()
+  turntables = family.made.kept[0].turntables()
+  is_outward = each(true, false)
+  for corners in [[(35, 130), (15, 130), (15, 80)], [(15, 80), (15, 50), (15, 20)]] {
+    family.draw(if is_outward { corners } else { corners.reversed() })
+    family.expect_outcome(["Reversing loop closed"], taken_up: turntables)
+  }
+}
+
+test "a stroke from the side of a kept line round to its dead end leaves it one line" {
+  var family = family_keeping([curve([(200.0, 400.0), (1600.0, 400.0)])])
+  family.draw([(90, 40), (140, 120), (220, 120), (220, 40), (160, 40)])
+  family.expect_built_on(["Reversing loop closed"], 2)
+}
