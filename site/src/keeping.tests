@@ -2,8 +2,8 @@
 import test_tabs { BrowserTab, css, open_tab }
 import ./doodles { curve, oval }
 import ./helpers {
-  put_furniture, pieces_shown, the_oval, circle, draw, headline, open_bare_floor, press, rub_out,
-  set_count, settle, straight_line, tally, verdicts,
+  advice, put_furniture, pieces_shown, the_oval, circle, draw, headline, open_bare_floor, press,
+  rub_out, set_count, settle, straight_line, tally, verdicts,
 }
 
 with test_tabs
@@ -158,4 +158,48 @@ test "the example that greets a newcomer is built on, once it's kept" {
   kept = places(tab)
   draw(tab, curve([(1650.0, 950.0), (2000.0, 950.0)]))
   expect places(tab, pieces: ".piece.kept") == kept and places(tab).size > kept.size
+}
+
+const siding = curve([(1000.0, 350.0), (1500.0, 150.0), (2200.0, 150.0)])
+
+// The number in the bar that comes before these words.
+fn counted(tab: BrowserTab, words: Str) -> Int {
+  tally(tab).cut_text(" {words}").0.words().list().last()?.to_int() else panic("it isn't counted")
+}
+
+test "with no switch, a kept loop is left alone, and the extras add the branch to it" {
+  set_time_limit(3m)
+  tab = open_kept_oval()
+  kept = places(tab)
+  set_count(tab, "switches", 0)
+  draw(tab, siding)
+  expect headline(tab) == "No full fit found" and not tab.is_visible("Keep this track")
+  expect verdicts(tab) == ["Loop closed", "Branch has no switch"]
+  expect places(tab, pieces: ".kept") == kept and counted(tab, "to take up") == 0
+  expect advice(tab) == "It would fit if you added 1 switch. Releasing the kept track may help."
+
+  press(tab, "Add to my box")
+  expect headline(tab) == "It fits!" and 1 <= counted(tab, "to take up") <= 4
+}
+
+test "a new loop gets only what kept track leaves, until that's released" {
+  set_time_limit(3m)
+  tab = open_bare_floor()
+  for size in ["long", "medium", "short", "mini"] { set_count(tab, "{size} straights", 0) }
+  for kinds in ["small curves", "switches", "bridges", "turntables"] { set_count(tab, kinds, 0) }
+  set_count(tab, "large curves", 8)
+  draw(tab, oval(600.0, 800.0, 200.0, -200.0, degrees: 180))
+  tab.click("Stop the train")
+  press(tab, "Keep this track")
+  kept = places(tab)
+  draw(tab, oval(1600.0, 800.0, 200.0, 200.0))
+  expect verdicts(tab)[0].starts_with("Loop open by") and verdicts(tab)[1] == "Line laid"
+  expect tally(tab) == "4 kept, 4 new, 0 to take up." and places(tab, pieces: ".kept") == kept
+  expect advice(tab).ends_with(" Releasing the kept track may help.")
+
+  press(tab, "Release")
+  expect verdicts(tab) == ["Loop closed", "Line not started"]
+  expect not advice(tab).contains("Releasing")
+  press(tab, "Undo")
+  expect places(tab, pieces: ".kept") == kept
 }

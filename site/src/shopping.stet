@@ -1,8 +1,9 @@
 // Works out which extra pieces would finish a drawing that the box can't.
 import ./geometry { Point }
-import ./pieces { Kind }
+import ./pieces { Kind, Piece }
 import ./planner { Run, plan }
 import ./railway { Railway }
+import ./remnants { Remnant, count_of, giving_way, standing_pieces }
 import ./room { Room }
 import ./toy_box { Count, ToyBox, most_of_a_kind }
 
@@ -13,26 +14,33 @@ const generous = Kind.all.map(kind => Extra { kind, count: 40 })
 pub data Extra { kind: Kind, count: Count }
 
 // Returns none if more pieces wouldn't help. An answer has always been tried, so a box that's given
-// these extras does build the drawing.
-pub fn shopping_list(strokes: [List<Point>], room: Room, box: ToyBox) -> List<Extra>? {
-  claim if result is some(extras) { builds(strokes, room, with_extras(box, extras)) }
-  claim if result is none { not builds(strokes, room, with_extras(box, generous)) }
+// these extras does build the drawing, and has all that its kept lines need.
+pub fn shopping_list(
+  strokes: [List<Point>],
+  room: Room,
+  box: ToyBox,
+  kept: [Remnant] = [],
+) -> List<Extra>? {
+  claim if result is some(extras) { builds(strokes, room, with_extras(box, extras), kept: kept) }
+  claim if result is none {
+    not builds(strokes, room, with_extras(box, generous), kept: kept)
+  }
 
   plenty = with_extras(box, generous)
-  runs = plan(strokes, room, plenty)
-  if not Railway(runs, plenty, room, []).is_complete() { return none }
+  runs = plan(strokes, room, plenty, kept: kept)
+  if not is_built(runs, room, plenty, kept) { return none }
 
   // With nothing to spare, the search may not find the same track again.
-  var extras = shortfall(runs, box)
-  if not builds(strokes, room, with_extras(box, extras)) { extras = generous }
+  var extras = shortfall(runs, standing_pieces(kept, giving_way(kept, room, plenty)), box)
+  if not builds(strokes, room, with_extras(box, extras), kept: kept) { extras = generous }
 
   // With plenty to choose from, the search uses more than it has to.
   for kind in extras.map(extra => extra.kind) {
-    invariant builds(strokes, room, with_extras(box, extras))
+    invariant builds(strokes, room, with_extras(box, extras), kept: kept)
 
     loop {
       fewer = halved(extras, kind)
-      if fewer == extras or not builds(strokes, room, with_extras(box, fewer)) { break }
+      if fewer == extras or not builds(strokes, room, with_extras(box, fewer), kept: kept) { break }
       extras = fewer
     }
   }
@@ -40,13 +48,19 @@ pub fn shopping_list(strokes: [List<Point>], room: Room, box: ToyBox) -> List<Ex
   extras
 }
 
-fn builds(strokes: [List<Point>], room: Room, box: ToyBox) -> Bool {
-  Railway(plan(strokes, room, box), box, room, []).is_complete()
+fn builds(strokes: [List<Point>], room: Room, box: ToyBox, kept: [Remnant] = []) -> Bool {
+  is_built(plan(strokes, room, box, kept: kept), room, box, kept)
 }
 
-fn shortfall(runs: [Run], box: ToyBox) -> List<Extra> {
+fn is_built(runs: [Run], room: Room, box: ToyBox, kept: [Remnant]) -> Bool {
+  Railway(runs, box, room, []).is_complete()
+    and not giving_way(kept, room, box).any(reason => reason is some(:short_of(_)))
+}
+
+// The box has to hold the kept pieces too, even those that are lifted.
+fn shortfall(runs: [Run], kept: [Piece], box: ToyBox) -> List<Extra> {
   Kind.all.filter_map(kind => {
-    used = runs.sum(run => run.pieces.count(piece => piece.shape.kind == kind))
+    used = max(runs.sum(run => count_of(kind, run.pieces)), count_of(kind, kept))
     if used <= box.count(kind) { return none }
     Extra { kind, count: Count(used - box.count(kind)) }
   })

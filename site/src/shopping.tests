@@ -1,4 +1,6 @@
 import ./doodles { curve, eight, oval }
+import ./family { family_keeping }
+import ./remnants { remnants_of }
 import ./room { Block }
 import ./scenes { Scene }
 import ./toy_box { family_box, holding }
@@ -40,6 +42,17 @@ test "there's a list even if the search loses its way with just the pieces that 
   set_time_limit(120s)
   Scene { room, strokes, box } = Scene(158)
   expect not builds(strokes, room, box) and advice(strokes, box, room: room) is not none
+}
+
+test "the extras bring back a kept line that the box is short for" {
+  var family = family_keeping([oval(600.0, 800.0, 202.0, 202.0)], box: holding([(:large_curve, 8)]))
+  family.box =
+    holding([(:large_curve, 5), (:small_curve, 8), (:medium_straight, 4), (:short_straight, 4)])
+  family.made.add_stroke(curve([(1200.0, 800.0), (2280.0, 800.0)]))
+  kept = remnants_of(family.made)
+  extras = shopping_list(family.made.paths(), family.made.room, family.box, kept: kept)
+  add_extras(edit family.box, extras else panic("more pieces would help"))
+  family.expect_outcome(["Loop closed", "Line laid"])
 }
 
 test "several extras read as a sentence" {

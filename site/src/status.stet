@@ -112,23 +112,24 @@ view Verdicts() {
 }
 
 view Advice() {
+  live obstacles = workshop.built.obstacles
+  live words: Text = match workshop.remedy {
+    // No pieces would make it fit.
+    _ if not @obstacles.is_empty() => @obstacles.map(report.advice_on).join(" ")
+    :looking => "Looking for pieces that would help…"
+    :add(extras) => "It would fit if you added {shopping.in_words(extras)}."
+    :move_furniture =>
+      "A loop can't close, because furniture is in the way. Move the furniture, or redraw the loop."
+    :unknown => "Try a shorter stroke, with wider bends and more room around it."
+  }
+
   <p class="advice">
-    match workshop.remedy {
-      // No pieces would make it fit.
-      _ if not workshop.built.obstacles.is_empty() => <span id="advice">
-        {workshop.built.obstacles.map(report.advice_on).join(" ")}
-      </span>
-      :looking => <span id="advice">"Looking for pieces that would help…"</span>
-      :add(extras) => {
-        <span id="advice">"It would fit if you added {shopping.in_words(extras)}."</span>
-        <button class="small" on.click={workshop.add_missing()}>"Add to my box"</button>
-      }
-      :move_furniture => <span id="advice">
-        "A loop can't close, because furniture is in the way. Move the furniture, or redraw the loop."
-      </span>
-      :unknown => <span id="advice">
-        "Try a shorter stroke, with wider bends and more room around it."
-      </span>
+    <span id="advice">
+      {@words}
+      if workshop.has_kept { " Releasing the kept track may help." }
+    </span>
+    if @obstacles.is_empty() and workshop.remedy is :add(_) {
+      <button class="small" on.click={workshop.add_missing()}>"Add to my box"</button>
     }
   </p>
 }

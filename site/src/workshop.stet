@@ -61,7 +61,7 @@ task fit_track {
   @remedy = if @runs.all(run => run.is_whole) or @runs.any(run => run.is_blocked()) {
     :unknown
   } else {
-    match await worker.run(() => shopping.shopping_list(strokes, floor, pieces)) {
+    match await worker.run(() => shopping.shopping_list(strokes, floor, pieces, kept: kept)) {
       some(some(extras)) => :add(extras)
       _ if @runs.any(run => run.is_cut) => :move_furniture
       else => :unknown
