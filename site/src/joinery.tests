@@ -147,3 +147,9 @@ test "a stroke from the side of a kept line round to its dead end leaves it one 
   family.draw([(90, 40), (140, 120), (220, 120), (220, 40), (160, 40)])
   family.expect_built_on(["Reversing loop closed"], 2)
 }
+
+test "a stroke that closes a kept line and then runs on makes a loop and a branch" {
+  var family = family_keeping([oval(1000.0, 800.0, 700.0, 450.0, degrees: 270)])
+  family.draw([(100, 35), (170, 35), (170, 80), (175, 110), (220, 140)])
+  family.expect_built_on(["Loop closed", "Branch laid"], 2)
+}

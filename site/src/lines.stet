@@ -59,6 +59,14 @@ pub fn read(strokes: [List<Point>]) -> List<Line> {
   lines
 }
 
+// Whether a stroke that starts here leaves a dead end, other than a reversing loop's.
+pub fn leaves_plain_end(start: Point, all_lines: [Line]) -> Bool {
+  all_lines.filter(line => not line.is_ring and line.ends_on is none).any(line => {
+    line.trail.last().distance(start) < touching
+      or (line.starts_on is none and line.trail.first().distance(start) < touching)
+  })
+}
+
 fn retraces_any(trail: Trail, hosts: [Line]) -> Bool {
   hosts.any(host => retraced_size(trail, host.trail) == trail.size())
 }
