@@ -1,5 +1,6 @@
 import random
 import ./examples { Example }
+import ./family { family_keeping }
 import ./helpers { expect_to_fix, spots_in }
 import ./moves { all_moves }
 import ./pieces { Shape, Side, Way, chain }
@@ -137,6 +138,48 @@ test "the steps cover every piece once, in order" {
 
     expect next == built.layout.pieces.size
   }
+}
+
+test "the changes are what to take up, and then each run of new pieces, by its number in the whole" {
+  (long, medium) = (Shape { kind: :long_straight }, Shape { kind: :medium_straight })
+  start = Pose { at: Point { x: 500.0, y: 700.0 } }
+  kept = chain(start, [long, medium, long, Shape { kind: :turntable }])
+  line = chain(start, [long, Shape { kind: :switch }, long, medium, medium])
+  spare = line[1].end(:spare) else panic("it's a switch")
+  runs = [
+    Run { role: :open_line, pieces: line, is_whole: true },
+    Run { role: :branch, pieces: chain(spare, [long]), is_whole: true },
+  ]
+
+  built = Railway(runs, family_box(), Room {}, [])
+  chapters = changes_for(built, Changes(kept, built.layout.pieces))
+  expect chapters.flat_map(lines_of).filter(words => words != "") == [
+    "Take up",
+    "Each letter marks where a piece lies now. Leave the other pieces just as they are.",
+    "A: 1 medium straight",
+    "B: 1 turntable",
+    "Line",
+    "Start at the free end of piece 1. That's 72 cm from the left wall and 70 cm from the top one, heading straight for the spot 279 cm from the left wall and 70 cm from the top one.",
+    "2: 1 switch, single end first, going straight, with its free arm on the left",
+    "Ease the joints until piece 2 meets piece 3.",
+    "Line",
+    "Start at the free end of piece 3.",
+    "4–5: 2 medium straights",
+    "Branch",
+    "Start at the free end of piece 2.",
+    "6: 1 long straight",
+  ]
+}
+
+test "a line that has a break between two kept parts gets a start for each" {
+  var family = family_keeping([
+    [Point { x: 200.0, y: 400.0 }, Point { x: 848.0, y: 400.0 }],
+    [Point { x: 1600.0, y: 400.0 }, Point { x: 2248.0, y: 400.0 }],
+  ])
+  family.give_away_spares()
+  family.draw([(85, 40), (160, 40)])
+  chapters = chapters_for(family.built())
+  expect chapters.map(chapter => spots_in(chapter.opening)[0].x) == [200.0, 1600.0]
 }
 
 test "numbers keep off a bridge's span, where they could belong to either track" {
