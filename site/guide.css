@@ -31,6 +31,18 @@
 .tag.now circle { fill: #c8412b; stroke: #fff; r: 31px }
 .tag.now text { fill: #fff }
 
+/* Track that's on the floor already is pale, and what's to be taken up is only an outline. */
+.sheet .kept { opacity: 0.35 }
+.sheet .tag.kept { opacity: 0.7 }
+.sheet .tag.kept circle { stroke: #999 }
+.sheet .tag.kept text { fill: #555 }
+.sheet .old .wood > * { display: none }
+.sheet .old .wood > .edge { display: inline; fill: none; stroke: #a1127a; stroke-width: 7; stroke-dasharray: 15 10 }
+.sheet .wall { fill: none; stroke: #5b4636; stroke-width: 10 }
+.letter path { stroke: #a1127a; stroke-width: 6 }
+.letter rect { fill: #fff; stroke: #a1127a; stroke-width: 5 }
+.letter text { fill: #a1127a; font-size: 31px; font-weight: 700; letter-spacing: -1px; text-anchor: middle }
+
 .parts { display: flex; flex-wrap: wrap; gap: 0.2rem 1.1rem; justify-content: center; margin: 0; padding: 0 }
 .parts li { display: flex; align-items: center; gap: 0.3rem; margin: 0 }
 
@@ -47,7 +59,9 @@
 .guide .primary { min-width: 8.5rem }
 
 @media screen {
-  .sheet .later { opacity: 0.14 }
+  .sheet .later, .sheet .gone { opacity: 0.14 }
+  .sheet .old.now .wood > .edge, .letter.now rect { fill: #a1127a }
+  .letter.now text { fill: #fff }
 }
 
 @media screen and (width > 58rem) {

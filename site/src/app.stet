@@ -16,6 +16,7 @@ var screen = Screen.design
 
 fn show(chosen: Screen) {
   hand.cancel()
+  if @screen == :design { guide.open() }
   @screen = chosen
 }
 

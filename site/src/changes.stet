@@ -29,5 +29,10 @@ pub fn Changes.new(kept: [Piece], laid: [Piece]) -> Changes {
   }
 }
 
+// The pieces to lay, among those that these changes lead to.
+pub fn Changes.new_among(self, laid: [Piece]) -> List<Piece> {
+  List.filled_by(laid.size, i => i).filter(i => not @is_kept[i]).map(i => laid[i])
+}
+
 pub fn Changes.kept_count(self) -> Int { @is_kept.count(it => it) }
 pub fn Changes.new_count(self) -> Int { @is_kept.count(it => not it) }

@@ -203,3 +203,98 @@ test "a new loop gets only what kept track leaves, until that's released" {
   press(tab, "Undo")
   expect places(tab, pieces: ".kept") == kept
 }
+
+fn chapters(tab: BrowserTab) -> List<Text> { tab.texts(css(".steps h2")) }
+
+fn numbers_from(first: Int, count: Int) -> List<Text> { List.filled_by(count, i => "{first + i}") }
+
+test "the guide has just the new circle, and the whole railway is one press away" {
+  set_time_limit(3m)
+  tab = open_kept_oval()
+  kept = places(tab)
+  tab.reload()
+  settle()
+  tab.click("Stop the train")
+  set_count(tab, "long straights", 20)
+  draw(tab, small_circle)
+  expect verdicts(tab) == ["Loop 1 closed", "Loop 2 closed"]
+    and places(tab, pieces: ".kept") == kept
+
+  tab.click("Laying guide")
+  step = "{kept.size + 1}–{kept.size + 8} 8 large curves, bending right"
+  expect chapters(tab) == ["Loop 2"] and tab.texts(css(".steps li")) == [step]
+  expect tab.texts(css(".parts li")) == ["8 large curves"] and tab.count(css(".letter")) == 0
+  expect tab.texts(css(".tag.kept")) == numbers_from(1, kept.size)
+
+  tab.click("Whole railway")
+  expect chapters(tab) == ["Loop 1", "Loop 2"] and tab.texts(css(".steps li")).last() == step
+  expect tab.texts(css(".parts li")).has("16 large curves") and tab.count(css(".kept")) == 0
+
+  tab.click("Design")
+  tab.click("Laying guide")
+  expect chapters(tab) == ["Loop 2"]
+
+  // With no changes, there's only the whole railway.
+  tab.click("Design")
+  press(tab, "Keep this track")
+  tab.click("Laying guide")
+  expect chapters(tab) == ["Loop 1", "Loop 2"] and not tab.is_visible("Whole railway")
+}
+
+test "a siding takes up a few pieces of a kept loop, which the guide letters, in print too" {
+  set_time_limit(3m)
+  tab = open_kept_oval()
+  kept = places(tab)
+  draw(tab, siding)
+  expect headline(tab) == "It fits!" and verdicts(tab) == ["Loop closed", "Branch laid"]
+  (lifted, staying) = (counted(tab, "to take up"), places(tab, pieces: ".kept"))
+  expect 1 <= lifted <= 4 and staying.size == kept.size - lifted and staying.all(it => kept.has(it))
+
+  tab.click("Laying guide")
+  letters: List<Text> = ["A", "B", "C", "D"]
+  expect chapters(tab) == ["Take up", "Loop", "Branch"]
+  expect tab.texts(css(".steps li b"))[..lifted] == letters[..lifted]
+  expect tab.texts(css(".letter")) == letters[..lifted]
+  first_lifted = kept.first_where(it => not staying.has(it)) else panic("one is lifted")
+  expect first_lifted.ends_with(tab.attribute(css(":nth-child(1 of .old)"), "transform") else "?")
+
+  tab.click("Step through")
+  expect tab.texts(css("#current-step"))[0].starts_with("Take up A: 1 ")
+  expect tab.texts(css(".letter.now")) == ["A"] and tab.count(css(".tag.down")) == 0
+  for _ in 0..lifted { tab.click("Next") }
+  expect tab.count(css(".letter.gone")) == lifted and tab.count(css(".tag.now")) > 0
+  tab.set_printing(true)
+  expect tab.is_visible(css(".letter", text: "A")) and tab.is_visible("Take up")
+  tab.set_printing(false)
+
+  tab.click("Design")
+  press(tab, "Undo")
+  expect places(tab) == kept and tally(tab) == "{kept.size} kept, 0 new, 0 to take up."
+}
+
+test "rubbing out a kept branch leaves the loop and its switch, and nothing to lay" {
+  set_time_limit(3m)
+  tab = open_kept_oval()
+  draw(tab, siding)
+  press(tab, "Keep this track")
+  all = places(tab)
+  expect tally(tab) == "{all.size} kept, 0 new, 0 to take up."
+
+  rub_out(tab, 2000.0, 150.0)
+  left = places(tab)
+  expect verdicts(tab) == ["Loop closed"] and pieces_shown(tab, "switch") == 1
+  expect left == all[..left.size] and notes(tab).is_empty()
+  tab.click("Laying guide")
+  expect chapters(tab) == ["Take up"] and tab.count(css(".steps li")) == all.size - left.size
+  expect tab.count(css(".parts li")) == 0 and tab.is_visible("There's nothing to lay.")
+}
+
+test "the changes fit a phone" {
+  set_time_limit(120s)
+  tab = open_kept_oval()
+  draw(tab, siding)
+  tab.resize(360, 740)
+  expect not tab.overflows_horizontally(css("html"))
+  tab.click("Laying guide")
+  expect not tab.overflows_horizontally(css("html"))
+}
