@@ -1,5 +1,7 @@
 // The kept track that each line of the drawing is built on.
+import ./drawing { stroke_drift }
 import ./geometry { Point, Pose, direction }
+import ./kept { KeptEnd }
 import ./lines { Line }
 import ./pieces { End, Piece, backward, start_of, tip_of }
 import ./remnants { Remnant, giving_way, standing_pieces }
@@ -16,7 +18,7 @@ const switch_reach = 400.0
 pub data Base {
   // There's one for each kept line that stays. They're in order along the line, and run its way.
   chains: List<List<Piece>> = [],
-  turntables: List<Piece> = [],
+  dead_ends: List<KeptEnd> = [],
   // The entry of each turntable that was kept, facing outward, even if it's been lifted since.
   berths: List<Pose> = [],
   // The line's two ends, unless a new stroke has taken it beyond its kept track there.
@@ -36,9 +38,16 @@ pub data Base {
 
 pub fn Base.pieces(self) -> List<Piece> { @chains.flat_map(chain => chain) }
 
+pub fn Base.turntables(self) -> List<Piece> { @dead_ends.filter_map(end => end.turntable) }
+
+// The kept turntable of the dead end that's drawn here.
+pub fn Base.turntable_at(self, drawn: Point) -> Piece? {
+  (try @dead_ends.first_where(end => end.drawn.point().distance(drawn) <= stroke_drift)).turntable
+}
+
 // All that other lines have to keep clear of, until this one has had its turn.
 pub fn Base.obstacles(self) -> List<Piece> {
-  @pieces().filter(piece => not @loose.has(piece)) + @turntables
+  @pieces().filter(piece => not @loose.has(piece)) + @turntables()
 }
 
 // Whether a new stroke that passes its dead end has made a side line of it.
@@ -115,12 +124,17 @@ fn Base.add(edit self, remnant: Remnant, trail: Trail, does_stay: Bool) {
     }
   }
 
-  @turntables.extend(remnant.line.turntables())
+  @dead_ends.extend(remnant.line.dead_ends)
   @berths.extend(remnant.first_turntables.map(turntable => turntable.start.reversed()))
   @is_all_kept = @chains.is_empty() and not remnant.is_carried_on
   @is_turned = not is_forward
   @chains.push(chain)
-  @chains.sort_by(pieces => trail.place_of(pieces[pieces.size / 2].middle()))
+  @chains.sort_by(pieces => place_along(pieces, trail))
+}
+
+// This is the median, since a piece at a crossing may seem to be on the other part of the trail.
+fn place_along(pieces: [Piece], trail: Trail) -> Size {
+  pieces.map(piece => trail.place_of(piece.middle())).sorted()[pieces.size / 2]
 }
 
 // The chain that's at this end of the line, leading inward.
@@ -136,14 +150,14 @@ fn Base.is_at_switch(self, end: End, spares: [Pose]) -> Bool {
 // Makes way for a switch at this end, whose line starts from `tip`.
 fn Base.loosen(edit self, end: End, tip: Point) {
   chain = @chain_from(end)
-  @turntables.retain(it => not Play.worn.allows(it.start.reversed(), start_of(chain).reversed()))
+  if @is_all_kept { @dead_ends.retain(dead => (dead.end == end) == @is_turned) }
   near = chain[..@liftable(chain, piece => piece.shape.kind == :switch)].filter(
     piece => piece.start.at.distance(tip) < switch_reach
   )
   @loose.extend(@pieces().filter(piece => near.any(other => other.lies_as(piece))))
 }
 
-fn runs_along(pieces: [Piece], trail: Trail) -> Bool {
+pub fn runs_along(pieces: [Piece], trail: Trail) -> Bool {
   agreement = pieces.map(piece => piece.middle()).sum(middle => {
     direction(middle.heading).dot(direction(trail.heading_at(trail.nearest(middle.at))))
   })

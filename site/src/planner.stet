@@ -1,6 +1,6 @@
 // Turns a whole drawing into track, one line after another, out of one box.
 import json { Json }
-import ./bases { Base, Footing, footing_for }
+import ./bases { Footing, footing_for }
 import ./ends { DrawnEnd, drawn_ends, is_cut_by_furniture }
 import ./fit { passes_all }
 import ./geometry { Point, Pose }
@@ -8,9 +8,10 @@ import ./lines { Line }
 import ./pieces { Piece, backward, length_of, tip_of }
 import ./priority { loops_among, served_first }
 import ./remnants { Remnant }
+import ./rereading { lines_around }
 import ./room { Room }
 import ./search { Effort }
-import ./toy_box { Play, ToyBox }
+import ./toy_box { ToyBox }
 import ./worksite { Worksite, covers }
 
 // What a line is meant to be. A link leaves other track and comes back to it. A looped branch is a
@@ -67,16 +68,16 @@ spec fn was_kept_as(role: Role, index: Int, kept: [Remnant]) -> Bool {
 // If no try builds everything, this gives the one that built the most. `kept` has to be from the
 // drawing that has these strokes.
 pub fn plan(strokes: [List<Point>], room: Room, box: ToyBox, kept: [Remnant] = []) -> List<Run> {
-  claim result.size == lines.read(strokes).size
+  claim result.size == lines_around(kept, strokes, room, box).size
   claim every i, run in result {
-    asks_enough(run.role, lines.read(strokes)[i]) or was_kept_as(run.role, i, kept)
+    asks_enough(run.role, lines_around(kept, strokes, room, box)[i]) or was_kept_as(run.role, i, kept)
   }
 
   claim every i, run in result {
-    if run.is_whole { covers(run.pieces, lines.read(strokes)[i], room) }
+    if run.is_whole { covers(run.pieces, lines_around(kept, strokes, room, box)[i], room) }
   }
 
-  all_lines = lines.read(strokes)
+  all_lines = lines_around(kept, strokes, room, box)
   site = plan_lines(all_lines, room, box, kept)
   runs = runs_of(site)
   List.filled_by(runs.size, i => {
@@ -84,7 +85,7 @@ pub fn plan(strokes: [List<Point>], room: Room, box: ToyBox, kept: [Remnant] = [
       is_open_loop = runs[i].role.is_loop() and not runs[i].is_whole
       is_unjoined = runs[i].is_whole and site.footing.is_unjoined(i)
       Run {
-        ..runs[i],
+        ..copy runs[i],
         is_whole: runs[i].is_whole and not is_unjoined,
         lacks_switch: runs[i].lacks_switch or is_unjoined,
         ends: drawn_ends(all_lines[i], strokes, room),
@@ -93,7 +94,7 @@ pub fn plan(strokes: [List<Point>], room: Room, box: ToyBox, kept: [Remnant] = [
     }
 
     ends = run.ends.map(end => {
-      DrawnEnd { ..end, kept_turntable: kept_turntable(end, run, site.footing.bases.get(i)) }
+      DrawnEnd { ..end, kept_turntable: site.footing.bases.get(i)?.turntable_at(end.pose.at) }
     })
 
     Run { ..run, ends }
@@ -119,12 +120,6 @@ fn run_apart(site: Worksite, index: Size, kept: [Remnant]) -> Run? {
   Run { role: line.role, pieces, is_whole: passes_all(pieces, site.marks_of(index)), ends }
 }
 
-fn kept_turntable(end: DrawnEnd, run: Run, base: read Base?) -> Piece? {
-  (try base).turntables.first_where(turntable => {
-    Play.worn.allows(tip_of(run.pieces, end.end), turntable.start.reversed())
-  })
-}
-
 // Nothing is lifted for a line that stays unfinished. The later ones are barred first, since what
 // they leave may finish the others.
 fn plan_lines(all_lines: [Line], room: Room, box: ToyBox, kept: [Remnant]) -> Worksite {
@@ -133,7 +128,10 @@ fn plan_lines(all_lines: [Line], room: Room, box: ToyBox, kept: [Remnant]) -> Wo
   var barred = List<Size>()
   loop {
     site = best_site(all_lines, room, box, footing_for(all_lines, kept, room, box, barred))
-    in_vain = site.lifted_for().filter(line => not run_at(site, line).is_whole)
+    in_vain = site.lifted_for().filter(line => {
+      not run_at(site, line).is_whole or site.footing.is_unjoined(line)
+    })
+
     if in_vain.is_empty() { return site }
     barred.extend(in_vain[in_vain.size / 2..])
   }

@@ -49,7 +49,7 @@ pub fn Worksite.new(
 ) -> Worksite {
   claim result.is_for(all_lines, room)
 
-  kept = footing.bases.values().flat_map(base => base.pieces() + base.turntables)
+  kept = footing.bases.values().flat_map(base => base.pieces() + base.turntables())
   stock = Kind.all.map(kind => box.count(kind) - kept.count(piece => piece.shape.kind == kind))
   var ground = Ground { room }
   for _, base in footing.bases { ground.cover(base.obstacles()) }
@@ -193,7 +193,7 @@ fn Worksite.call_in_loans(edit self) {
     @ground.taken.clear()
     for _, laid in @fits { @ground.cover(laid.pieces) }
     for index, base in @footing.bases {
-      @ground.cover(if @fits.has(index) { base.turntables } else { base.obstacles() })
+      @ground.cover(if @fits.has(index) { base.turntables() } else { base.obstacles() })
     }
   }
 }
