@@ -42,7 +42,8 @@ pub fn Base.turntables(self) -> List<Piece> { @dead_ends.filter_map(end => end.t
 
 // The kept turntable of the dead end that's drawn here.
 pub fn Base.turntable_at(self, drawn: Point) -> Piece? {
-  (try @dead_ends.first_where(end => end.drawn.point().distance(drawn) <= stroke_drift)).turntable
+  nearest = try @dead_ends.min_by(end => end.drawn.point().distance(drawn))
+  if nearest.drawn.point().distance(drawn) <= stroke_drift { nearest.turntable } else { none }
 }
 
 // All that other lines have to keep clear of, until this one has had its turn.

@@ -59,14 +59,17 @@ pub fn Drawing.add_stroke(edit self, path: [Point]) {
   @strokes.push(if @is_better_reversed(stroke) { stroke.reversed() } else { stroke })
 }
 
-// A line is read in the direction of its latest stroke, and a reversing loop that's read backward falls into a ring and a branch. That mustn't cut a kept line in two. It doesn't if the stroke carries on just one line, from a plain dead end.
+// A line is read in the direction of its latest stroke, and a reversing loop that's read backward
+// falls into a ring and a branch. That mustn't cut a kept line in two. It doesn't if the stroke
+// carries on just one line, from a plain dead end.
 fn Drawing.is_better_reversed(self, stroke: [Spot]) -> Bool {
   if @kept.is_empty() { return false }
   (paths, path) = (@paths(), path_of(stroke))
   before = lines.read(paths)
   reversed = lines.read(paths + [path.reversed()]).size
   reversed < lines.read(paths + [path]).size
-    and (reversed < before.size or (reversed == before.size and not lines.leaves_plain_end(path[0], before)))
+    and (reversed < before.size
+      or (reversed == before.size and not lines.leaves_plain_end(path[0], before)))
 }
 
 // Adds furniture between two opposite corners, unless it would be a mere sliver.

@@ -15,6 +15,11 @@ import ./trail { Trail }
 // A free switch that leads this well into a side line, in millimeters, is tried before a new one.
 const handy_miss = 150.0
 
+// New track isn't led to or from an end that's further than this from the line.
+const widest_detour = 300.0
+
+const no_track = Fit { pieces: [], forks: [], is_whole: false }
+
 // A line that has a stake in the work, by its index. `setbacks` is how many tries have left it
 // unfinished. For a side line that was kept, `old_ends` has where this end of it lay.
 pub data Party { line: Size, may_lift: Bool, setbacks: Size, old_ends: List<Pose> = [] }
@@ -114,13 +119,15 @@ fn Works.miss(self, junction: Size, spare: Pose) -> F64 {
   lead_into(@course.junctions[junction].branch, spare).1
 }
 
-// A kept side line stays with its switch, unless it now meets this line somewhere else.
+// A kept side line stays with its switch. So does one that has given way, unless it now meets this
+// line somewhere else.
 fn Works.find_old_switch(edit self, junction: Size) {
   spare = @unused_spares().first_where(it => {
     @sidings[junction].old_ends.any(end => Play.worn.allows(it, end))
   }) else return
 
-  if @miss(junction, spare) < 2.0 * widest_stray { @spares[junction] = spare }
+  is_joined = @bench.ground.end_meeting(spare, @bench.play) is not none
+  if is_joined or @miss(junction, spare) < 2.0 * widest_stray { @spares[junction] = spare }
 }
 
 // A switch whose line was rubbed out may serve a new one.
@@ -154,7 +161,8 @@ fn Works.splice_in(edit self, junction: Size) {
   }
 
   fixed = chain.filter(piece => @is_in_use(piece))
-  found = splices_for(Need { chain, fixed, marks: @course.marks, branch }, @bench, setbacks + 1)
+  need = Need { chain, fixed, line: @course.trail, marks: @course.marks, branch }
+  found = splices_for(need, @bench, setbacks + 1)
   if found.is_empty() { return }
   splice = found[setbacks % found.size]
   @bench.lift(chain[splice.from..splice.to])
@@ -177,10 +185,14 @@ fn Works.is_ahead(self, junction: Size) -> Bool {
   @course.junctions[junction].at >= @course.trail.place_of(@finish())
 }
 
-// Whether this end of the line needs no more track. `tip` is where its trail ends.
-fn Works.is_settled(self, end: End, tip: Point) -> Bool {
-  is_mark = @course.marks.any(mark => mark.distance(tip) < 100.0)
-  @base.settled.has(end) and (not is_mark or passes_all(@base.pieces(), [tip]))
+// Whether this end of the line needs no more track along the section that's beyond it. It may, if
+// furniture has been moved off that.
+fn Works.is_settled(self, end: End, section: [Point]) -> Bool {
+  @base.settled.has(end) and passes_all(@base.pieces(), @marks_on(section))
+}
+
+fn Works.marks_on(self, section: [Point]) -> List<Point> {
+  section.filter(point => @course.marks.has(point))
 }
 
 fn Works.lay_start(edit self) {
@@ -189,9 +201,10 @@ fn Works.lay_start(edit self) {
     if @leads_to(spare, @start()) { return }
     found = @meet(spare, 0, 0)
     if found.is_whole { @put_before(0, found.pieces) } else { @put_apart(found.pieces) }
-  } else if not @is_settled(:entry, @course.trail.first()) {
+  } else {
     // It's searched outward from the kept end, and then turned round.
     section = @section(0, @course.trail.place_of(@start())).reversed()
+    if @is_settled(:entry, section) { return }
     @put_before(0, backward(@carry_on(@start().reversed(), section).pieces))
   }
 }
@@ -219,8 +232,9 @@ fn Works.lay_finish(edit self) {
     }
   } else if @target() is some(target) {
     if not @leads_to(@finish(), target) { @finish_at(target) }
-  } else if @course.finish is :own_switch(_) or not @is_settled(:exit, @course.trail.last()) {
+  } else {
     section = @section(@course.trail.place_of(@finish()), @course.trail.size() - 1)
+    if @course.finish == :anywhere and @is_settled(:exit, section) { return }
     @put_after(last, @carry_on(@finish(), section).pieces)
   }
 }
@@ -303,7 +317,7 @@ fn Works.attempt_at(self, gap: Gap) -> Attempt {
 
 // Finds the most track that will go from a dead end along a section of the line.
 fn Works.carry_on(edit self, from: Pose, section: [Point]) -> Fit {
-  if section.size < 2 { return Fit { pieces: [], forks: [], is_whole: false } }
+  if section.size < 2 { return no_track }
   clear = trimmed(Trail { points: section.reversed() }, @bench.ground).reversed()
   var bare = Course { trail: from_switch(clear, from), start: from }
 
@@ -339,13 +353,19 @@ fn Works.waiting_on(self, section: [Point]) -> List<Size> {
 
 // Adds to a section's bare course what the line asks of that section, and searches it.
 fn Works.attempt(self, bare: Course, section: [Point], lifted: [Piece]) -> Attempt {
+  // A kept line that's now read as two sticks out of this one, and nothing was drawn from there.
+  ends = [bare.trail.first(), bare.trail.last()]
+  if ends.any(end => @course.trail.distance(end) > widest_detour) {
+    return Attempt { found: no_track, junctions: [] }
+  }
+
   waiting = @waiting_on(section)
   course = Course {
     ..bare,
     junctions: waiting.map(i => {
       Junction { at: bare.trail.nearest(@place_of(i)), branch: @course.junctions[i].branch }
     }),
-    marks: section.filter(point => @course.marks.has(point)),
+    marks: @marks_on(section),
     curves_to_save: @course.curves_to_save,
   }
 

@@ -15,7 +15,7 @@ pub KeptEnd is Json
 pub data KeptLine {
   role: Role,
   strokes: List<List<Spot>>,
-  // The kept lines that it branches from, by their indexes. They come before it.
+  // The kept lines that it branches from, by their indexes.
   hosts: List<Size>,
   pieces: List<Piece>,
   dead_ends: List<KeptEnd>,
@@ -36,15 +36,23 @@ pub fn record_of(built: Railway, all_lines: [Line], strokes: [List<Spot>]) -> Li
   List.filled_by(all_lines.size, index => {
     (line, stretch) = (all_lines[index], built.stretches[index])
     (first, last) = (stretch.first, stretch.first + stretch.size - 1)
+    tips = [entry_of(first), exit_of(last)]
     KeptLine {
       role: stretch.role,
       strokes: line.strokes.map(i => strokes[i]),
-      hosts: line.hosts(index),
+      hosts: tips.filter_map(tip => host_at(tip, built)).filter(host => host != index),
       pieces: built.layout.pieces[first..=last],
-      dead_ends: [entry_of(first), exit_of(last)].filter_map(tip => kept_end(tip, built)),
+      dead_ends: tips.filter_map(tip => kept_end(tip, built)),
       needs: play_needed(built.layout, first, last),
     }
   })
+}
+
+// The line that has the switch which this end is joined to.
+fn host_at(tip: Tip, built: Railway) -> Size? {
+  other = try built.layout.joints.get(tip)
+  if other.end != :spare { return none }
+  built.stretches.find_where(it => it.first <= other.piece < it.first + it.size)
 }
 
 fn kept_end(tip: Tip, built: Railway) -> KeptEnd? {

@@ -70,11 +70,14 @@ spec fn was_kept_as(role: Role, index: Int, kept: [Remnant]) -> Bool {
 pub fn plan(strokes: [List<Point>], room: Room, box: ToyBox, kept: [Remnant] = []) -> List<Run> {
   claim result.size == lines_around(kept, strokes, room, box).size
   claim every i, run in result {
-    asks_enough(run.role, lines_around(kept, strokes, room, box)[i]) or was_kept_as(run.role, i, kept)
+    asks_enough(run.role, lines_around(kept, strokes, room, box)[i])
+      or was_kept_as(run.role, i, kept)
   }
 
   claim every i, run in result {
-    if run.is_whole { covers(run.pieces, lines_around(kept, strokes, room, box)[i], room) }
+    if run.is_whole {
+      covers(run.pieces, lines_around(kept, strokes, room, box)[i], room)
+    }
   }
 
   all_lines = lines_around(kept, strokes, room, box)

@@ -75,9 +75,14 @@ pub fn remnants_of(made: Drawing) -> List<Remnant> {
 fn home_of(kept: KeptLine, strokes: [Size], all_lines: [Line]) -> Size? {
   everywhere = List.filled_by(all_lines.size, i => Size(i))
   heirs = everywhere.filter(i => all_lines[i].strokes.any(stroke => strokes.has(stroke)))
-  (if heirs.is_empty() { everywhere } else { heirs }).min_by(
-    i => kept.pieces.sum(piece => all_lines[i].trail.distance(piece.middle().at))
-  )
+  (if heirs.is_empty() { everywhere } else { heirs }).min_by(i => {
+    line = all_lines[i]
+
+    // A ring is always a ring, and only a new stroke can make one of another line.
+    is_as_kept = line.is_ring == (kept.role == :ring)
+    could_be = is_as_kept or (line.is_ring and line.strokes.any(it => not strokes.has(it)))
+    (not could_be, kept.pieces.sum(piece => line.trail.distance(piece.middle().at)))
+  })
 }
 
 // The pieces of the lines that have no reason to give way.
@@ -94,10 +99,7 @@ pub fn standing_pieces(remnants: [Remnant], reasons: [Reason?]) -> List<Piece> {
 pub fn giving_way(remnants: [Remnant], room: Room, box: ToyBox) -> List<Reason?> {
   var reasons = remnants.map(remnant => remnant.loss else trouble_with(remnant.line, room, box))
   loop {
-    for i, remnant in remnants {
-      if reasons[i] is none { reasons[i] = trouble_with_hosts(remnant.line, reasons) }
-    }
-
+    pass_to_branches(edit reasons, remnants)
     standing = standing_pieces(remnants, reasons)
     scarce = Kind.all.filter(kind => count_of(kind, standing) > box.count(kind))
     if scarce.is_empty() { return reasons }
@@ -121,6 +123,17 @@ fn trouble_with(line: KeptLine, room: Room, box: ToyBox) -> Reason? {
   if crowded.any(it => not it.fits_in(Room { ..room, furniture: [] })) { return :wall }
   if not crowded.is_empty() { return :furniture }
   if box.play.gap < line.needs.gap { :play } else { none }
+}
+
+fn pass_to_branches(edit reasons: List<Reason?>, remnants: [Remnant]) {
+  loop {
+    before = copy reasons
+    for i, remnant in remnants {
+      if reasons[i] is none { reasons[i] = trouble_with_hosts(remnant.line, before) }
+    }
+
+    if reasons == before { return }
+  }
 }
 
 fn trouble_with_hosts(line: KeptLine, reasons: [Reason?]) -> Reason? {

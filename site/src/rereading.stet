@@ -1,9 +1,10 @@
 // A new stroke can change how an old one is read: a kept branch may now seem to start on another
 // line, or to come before its host. The wood shows where it really starts.
 import ./bases { runs_along }
+import ./fit { passes_all }
 import ./geometry { Point }
 import ./lines { Line }
-import ./pieces { End, Piece, finish_of, start_of, tip_of }
+import ./pieces { End, Piece, tip_of }
 import ./remnants { Remnant, giving_way }
 import ./room { Room }
 import ./toy_box { Play, ToyBox }
@@ -27,7 +28,7 @@ pub fn lines_around(
     if remnant.is_carried_on or all_lines[home].is_ring { continue }
     pieces = remnant.line.pieces
     hosts = (host_at(:entry, pieces, standing), host_at(:exit, pieces, standing))
-    if restored(all_lines[home], home, pieces, hosts) is some(line) { all_lines[home] = line }
+    all_lines[home] = restored(all_lines[home], home, pieces, hosts)
   }
 
   all_lines
@@ -43,23 +44,28 @@ fn host_at(end: End, pieces: [Piece], standing: [Remnant]) -> Size? {
   host.home
 }
 
-// Returns none if it's read as having these hosts already.
-fn restored(line: Line, index: Size, pieces: [Piece], hosts: (Size?, Size?)) -> Line? {
+// `hosts` are for the start and the finish of the pieces.
+fn restored(line: Line, index: Size, pieces: [Piece], hosts: (Size?, Size?)) -> Line {
   is_forward = runs_along(pieces, line.trail)
-  as_read = if is_forward { (line.starts_on, line.ends_on) } else { (line.ends_on, line.starts_on) }
-  (start, finish) = hosts
-  if (start is none or start == as_read.0) and (finish is none or finish == as_read.1) {
-    return none
+  (start, finish) = if is_forward { hosts } else { (hosts.1, hosts.0) }
+
+  // What was drawn along a host has never had track of its own, and more of it may now be read.
+  var points = line.trail.points
+  for host in [start, finish] {
+    first = points.find_where(point => passes_all(pieces, [point])) else 0
+    if host is not none and first + 2 <= points.size { points.remove_range(0, first) }
+    points.reverse()
   }
 
-  // What was drawn along a host has never had track of its own.
-  whole = if is_forward { line.trail } else { line.trail.reversed() }
-  first = if start is none { 0 } else { whole.place_of(start_of(pieces)) }
-  last = if finish is none { whole.size() - 1 } else { whole.place_of(finish_of(pieces)) }
+  trail = Trail { points }
+  if (start is none or start == line.starts_on) and (finish is none or finish == line.ends_on) {
+    return Line { ..line, trail }
+  }
+
   Line {
-    trail: if first < last { Trail { points: whole.points[first..=last] } } else { whole },
-    starts_on: if start is some(host) and host < index { host } else { none },
-    ends_on: if finish is some(host) and host <= index { host } else { none },
+    trail: if is_forward { trail } else { trail.reversed() },
+    starts_on: if hosts.0 is some(host) and host < index { host } else { none },
+    ends_on: if hosts.1 is some(host) and host <= index { host } else { none },
     strokes: line.strokes,
   }
 }

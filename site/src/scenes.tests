@@ -27,11 +27,11 @@ pub fn Scene.new(seed: Int) -> Scene {
 }
 
 // It may be beyond a wall, since a hand can stray there.
-fn somewhere(edit rng: Rng, room: Room) -> Point {
+pub fn somewhere(edit rng: Rng, room: Room) -> Point {
   Point { x: (rng.float() * 1.2 - 0.1) * room.width(), y: (rng.float() * 1.2 - 0.1) * room.depth() }
 }
 
-fn any_stroke(edit rng: Rng, made: Drawing) -> List<Point> {
+pub fn any_stroke(edit rng: Rng, made: Drawing) -> List<Point> {
   shake = if rng.chance(0.3) { 8.0 } else { 0.0 }
   var stroke = points_along(any_outline(edit rng, made))
   for edit point in stroke {

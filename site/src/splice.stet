@@ -1,7 +1,7 @@
 // Lets a new switch into a row of track that's down, by laying others in place of a few pieces.
 import ./bases { most_lifted }
 import ./bench { Bench }
-import ./course { Course, Junction, lead_into }
+import ./course { Course, Junction, lead_into, widest_stray }
 import ./fit { passes_all }
 import ./geometry { Point, Pose }
 import ./pieces { Kind, Piece, Shape, finish_of, start_of }
@@ -20,9 +20,15 @@ pub data Splice { from: Size, to: Size, laid: List<Piece>, spare: Pose, miss: F6
 
 fn Splice.cost(self) -> F64 { @miss + F64(@to - @from) * miss_per_piece }
 
-// What a splice has to do. The chain has to stay near those of the `marks` that it's near now, and
-// the pieces that are `fixed` mustn't be lifted.
-pub data Need { chain: List<Piece>, fixed: List<Piece>, marks: List<Point>, branch: Trail }
+// What a splice has to do. The chain has to stay near its `line`, and near those of the `marks`
+// that it's near now. The pieces that are `fixed` mustn't be lifted.
+pub data Need {
+  chain: List<Piece>,
+  fixed: List<Piece>,
+  line: Trail,
+  marks: List<Point>,
+  branch: Trail,
+}
 
 // The ways to do it, with the best first. It stops looking once it has this many good ones.
 pub fn splices_for(need: Need, bench: Bench, enough: Size) -> List<Splice> {
@@ -62,6 +68,12 @@ fn splice_at(from: Size, to: Size, need: Need, bench: Bench) -> Splice? {
   found = bench.fit_without(lifted, course)
   [fork] = found.forks else return none
   if not found.is_whole or not has_way_out(fork.spare, lifted, found.pieces, bench) { return none }
+
+  // The search followed the old track, which may have strayed from the line already.
+  if stray_of(found.pieces, need.line) > max(stray_of(lifted, need.line), widest_stray) {
+    return none
+  }
+
   Splice {
     from,
     to,
@@ -69,6 +81,10 @@ fn splice_at(from: Size, to: Size, need: Need, bench: Bench) -> Splice? {
     spare: fork.spare,
     miss: lead_into(need.branch, fork.spare).1,
   }
+}
+
+fn stray_of(pieces: [Piece], line: Trail) -> F64 {
+  pieces.map(piece => line.distance(piece.middle().at)).max() else 0.0
 }
 
 fn center_line(pieces: [Piece]) -> List<Point> {

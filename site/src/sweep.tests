@@ -28,7 +28,7 @@ fn built_in(scene: Scene) -> Railway {
   built
 }
 
-fn expect_clear(built: Railway, scene: Scene) {
+pub fn expect_clear(built: Railway, scene: Scene) {
   woods = built.layout.pieces.map(piece => Wood(piece))
   for i, wood in woods {
     expect wood.trespass(scene.room) == 0.0
@@ -103,7 +103,7 @@ fn expect_starts_fixed(built: Railway, scene: Scene) {
 
 // Each tick is 20 mm of travel, and the widest joint adds 3 mm. By the time that the page says
 // every piece is tested, an engine has to have been at the middle of every rail.
-fn expect_test_run(built: Railway) {
+pub fn expect_test_run(built: Railway) {
   laid = built.layout
   var engines = train.engines_for(laid)
   var unseen =
