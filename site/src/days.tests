@@ -77,7 +77,9 @@ fn expect_true(reason: Reason, line: KeptLine, family: Family, reasons: [Reason?
     :rubbed_out => expect line.strokes.all(stroke => not made.strokes.has(stroke))
     :partly_rubbed_out => expect line.strokes.any(stroke => not made.strokes.has(stroke))
     :host_rubbed_out | :host_gave_way => expect line.hosts.any(host => reasons[host] is not none)
-    :furniture | :wall => expect is_hemmed_in(line, made.room)
+    :furniture => expect is_hemmed_in(line, made.room)
+    :wall => expect is_hemmed_in(line, made.room)
+      or not line.strokes.any(it => made.strokes_in_sight().has(it))
     :play => expect box.play != :worn and line.needs != :snug
     :short_of(kind) => {
       expect line.all_pieces().any(piece => piece.shape.kind == kind)
@@ -106,7 +108,9 @@ fn expect_kept_in_place(family: Family, runs: [Run], built: Railway, kept_in: Ro
       still = built.dead_ends.first_where(it => it.drawn.distance(end.drawn.point()) < 50.0)
       if still is none { excuses += 1 }
       is_wanted = still?.is_wanted() == true and made.turntables.has(end.drawn)
-      if is_wanted and end.turntable is some(it) { expect is_among(it, laid) }
+      if is_wanted and not is_drawn_on(end.drawn.point(), made) and end.turntable is some(it) {
+        expect is_among(it, laid)
+      }
     }
 
     // A stroke from where a reversing loop comes back carries that end on, though it's no dead end.
@@ -128,6 +132,15 @@ fn expect_kept_in_place(family: Family, runs: [Run], built: Railway, kept_in: Ro
   // Pieces are only lifted to finish some line that has new track.
   has_grown = runs.any(run => run.is_whole and run.pieces.any(piece => not is_among(piece, kept)))
   expect has_grown or places == 0
+}
+
+// Whether a stroke that wasn't kept has an end here.
+fn is_drawn_on(place: Point, made: Drawing) -> Bool {
+  made.strokes
+    .filter(stroke => not made.kept.any(line => line.strokes.has(stroke)))
+    .any(
+      stroke => [stroke[0], stroke[stroke.size - 1]].any(it => it.point().distance(place) < 100.0)
+    )
 }
 
 fn is_joined(end: Pose, floor: [Piece], play: Play) -> Bool {
@@ -227,12 +240,14 @@ test "the same forty families keep the rules, however little is tested" {
   live_through(each(0..40), 12)
 }
 
+const odd_seeds: List<Int> = [
+  96, 201, 204, 228, 231, 292, 304, 381, 507, 792, 805, 1857, 1916, 2100, 2429, 2797, 2816, 5437,
+  6401, 6431,
+]
+
 test "so do those whose strokes came to be read in odd ways" {
   set_time_limit(3m)
-  live_through(
-    each(96, 201, 204, 228, 231, 292, 304, 381, 507, 792, 805, 1857, 1916, 2100, 2429, 2797, 2816),
-    12,
-  )
+  live_through(odd_seeds[each(0..odd_seeds.size)], 12)
 }
 
 test "any family keeps the rules" (seed: u16) {

@@ -3,7 +3,7 @@
 import ./bases { Base }
 import ./bench { Bench }
 import ./course { Course, Junction, from_switch, lead_into, widest_stray }
-import ./fit { Fit, passes_all }
+import ./fit { Fit, passes_all, reaches }
 import ./geometry { Point, Pose }
 import ./pieces { End, Piece, backward, finish_of, start_of }
 import ./search { Fork }
@@ -49,6 +49,10 @@ type Works {
 
 // The base's track has to be out of the bench's stock already, and on its floor unless it's loose.
 pub fn build_on(base: Base, owner: Party, course: Course, sidings: [Party], bench: Bench) -> Fit {
+  claim if result.is_whole {
+    every mark in course.marks { reaches(result.pieces, mark) }
+  }
+
   crowded = base.loose.filter(piece => not bench.ground.has_space([piece]))
   var works = Works { owner, base, course, sidings, bench, crowded, chains: base.chains }
   works.bench.ground.cover(base.loose)

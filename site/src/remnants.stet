@@ -30,7 +30,7 @@ pub data Remnant {
   is_carried_on: Bool = false,
   // Where its latest stroke comes in the drawing.
   drawn_at: Size = 0,
-  // This is some if one of its strokes is gone, or is set aside.
+  // This is some if one of its strokes is gone, or all of them are set aside.
   loss: Reason? = none,
 }
 
@@ -45,7 +45,7 @@ pub fn remnants_of(made: Drawing) -> List<Remnant> {
       :rubbed_out
     } else if left < kept.strokes.size {
       :partly_rubbed_out
-    } else if kept.strokes.any(stroke => not in_sight.has(stroke)) {
+    } else if own.is_empty() {
       :wall
     } else {
       none
@@ -73,16 +73,17 @@ pub fn remnants_of(made: Drawing) -> List<Remnant> {
 // One stroke can make two lines, or none if a later one has gone right over it. Then the nearest
 // line is taken.
 fn home_of(kept: KeptLine, strokes: [Size], all_lines: [Line]) -> Size? {
-  everywhere = List.filled_by(all_lines.size, i => Size(i))
-  heirs = everywhere.filter(i => all_lines[i].strokes.any(stroke => strokes.has(stroke)))
-  (if heirs.is_empty() { everywhere } else { heirs }).min_by(i => {
+  // Only a new stroke can make a ring of a line. Only the rubber can open one.
+  possible = List.filled_by(all_lines.size, i => Size(i)).filter(i => {
     line = all_lines[i]
-
-    // A ring is always a ring, and only a new stroke can make one of another line.
-    is_as_kept = line.is_ring == (kept.role == :ring)
-    could_be = is_as_kept or (line.is_ring and line.strokes.any(it => not strokes.has(it)))
-    (not could_be, kept.pieces.sum(piece => line.trail.distance(piece.middle().at)))
+    is_all_its_own = line.strokes.all(stroke => strokes.has(stroke))
+    not is_all_its_own or line.is_ring == (kept.role == :ring) or strokes.size < kept.strokes.size
   })
+
+  heirs = possible.filter(i => all_lines[i].strokes.any(stroke => strokes.has(stroke)))
+  (if heirs.is_empty() { possible } else { heirs }).min_by(
+    i => kept.pieces.sum(piece => all_lines[i].trail.distance(piece.middle().at))
+  )
 }
 
 // The pieces of the lines that have no reason to give way.

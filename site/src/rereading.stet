@@ -4,7 +4,7 @@ import ./bases { runs_along }
 import ./fit { passes_all }
 import ./geometry { Point }
 import ./lines { Line }
-import ./pieces { End, Piece, tip_of }
+import ./pieces { End, Piece, backward, start_of, tip_of }
 import ./remnants { Remnant, giving_way }
 import ./room { Room }
 import ./toy_box { Play, ToyBox }
@@ -50,14 +50,13 @@ fn restored(line: Line, index: Size, pieces: [Piece], hosts: (Size?, Size?)) -> 
   (start, finish) = if is_forward { hosts } else { (hosts.1, hosts.0) }
 
   // What was drawn along a host has never had track of its own, and more of it may now be read.
-  var points = line.trail.points
-  for host in [start, finish] {
-    first = points.find_where(point => passes_all(pieces, [point])) else 0
-    if host is not none and first + 2 <= points.size { points.remove_range(0, first) }
-    points.reverse()
+  chain = if is_forward { copy pieces } else { backward(pieces) }
+  var trail = line.trail
+  if start is not none { trail = within_reach(trail, chain) }
+  if finish is not none {
+    trail = within_reach(trail.reversed(), backward(chain)).reversed()
   }
 
-  trail = Trail { points }
   if (start is none or start == line.starts_on) and (finish is none or finish == line.ends_on) {
     return Line { ..line, trail }
   }
@@ -68,4 +67,11 @@ fn restored(line: Line, index: Size, pieces: [Piece], hosts: (Size?, Size?)) -> 
     ends_on: if hosts.1 is some(host) and host <= index { host } else { none },
     strokes: line.strokes,
   }
+}
+
+// Cuts off the start of a trail, if that's too far from the start of the track that runs along it.
+fn within_reach(trail: Trail, chain: [Piece]) -> Trail {
+  lead = trail.points[..trail.place_of(start_of(chain))]
+  missed = lead.find_last_where(point => not passes_all(chain, [point])) else return trail
+  trail.from(missed + 1) else trail
 }
