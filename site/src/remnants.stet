@@ -88,6 +88,10 @@ fn home_of(kept: KeptLine, strokes: [Size], all_lines: [Line]) -> Size? {
 
 // The pieces of the lines that have no reason to give way.
 pub fn standing_pieces(remnants: [Remnant], reasons: [Reason?]) -> List<Piece> {
+  claim if reasons.all(reason => reason is none) {
+    identical(result, remnants.flat_map(remnant => remnant.line.all_pieces()))
+  }
+
   var pieces = List<Piece>()
   for i, remnant in remnants {
     if reasons[i] is none { pieces.extend(remnant.line.all_pieces()) }
@@ -96,48 +100,115 @@ pub fn standing_pieces(remnants: [Remnant], reasons: [Reason?]) -> List<Piece> {
   pieces
 }
 
+// Whether a line still has its strokes, its floor and enough play.
+spec fn is_sound(remnant: Remnant, room: Room, box: ToyBox) -> Bool {
+  remnant.loss is none
+    and not (box.play.gap < remnant.line.needs.gap)
+    and (every piece in remnant.line.all_pieces() { Footprint(piece).fits_in(room) })
+}
+
+spec fn has_its_hosts(remnant: Remnant, reasons: [Reason?]) -> Bool {
+  every host in remnant.line.hosts { host >= reasons.size or reasons[host] is none }
+}
+
+spec fn is_all_well(remnants: [Remnant], room: Room, box: ToyBox) -> Bool {
+  (every remnant in remnants { is_sound(remnant, room, box) })
+    and (every kind: Kind {
+      remnants.flat_map(it => it.line.all_pieces()).count(it => it.shape.kind == kind)
+        <= box.count(kind)
+    })
+}
+
 // Gives each line's reason to give way, or none if it stays.
 pub fn giving_way(remnants: [Remnant], room: Room, box: ToyBox) -> List<Reason?> {
-  var reasons = remnants.map(remnant => remnant.loss else trouble_with(remnant.line, room, box))
-  loop {
-    pass_to_branches(edit reasons, remnants)
-    standing = standing_pieces(remnants, reasons)
-    scarce = Kind.all.filter(kind => count_of(kind, standing) > box.count(kind))
-    if scarce.is_empty() { return reasons }
+  claim result.size == remnants.size
 
-    users = List.filled_by(remnants.size, i => i).filter(i => reasons[i] is none).filter_map(i => {
+  // The box holds all the track that stays.
+  claim every kind: Kind {
+    count_of(kind, standing_pieces(remnants, result)) <= box.count(kind)
+  }
+
+  // A line stays only if it's sound, and each line that it branches from stays.
+  claim every i, reason in result {
+    if reason is none {
+      is_sound(remnants[i], room, box) and has_its_hosts(remnants[i], result)
+    }
+  }
+
+  // No line gives way while all of them are sound, and the box holds them all.
+  claim if is_all_well(remnants, room, box) {
+    every reason in result { reason is none }
+  }
+
+  var reasons = remnants.map(remnant => trouble_with(remnant, room, box))
+  loop {
+    invariant reasons.size == remnants.size
+    invariant every i, reason in reasons {
+      if reason is none { is_sound(remnants[i], room, box) }
+    }
+
+    invariant if is_all_well(remnants, room, box) {
+      every reason in reasons { reason is none }
+    }
+
+    (line, reason) = next_to_go(remnants, reasons, box) else return reasons
+    reasons[line] = reason
+  }
+}
+
+// A branch goes with its host, before the box is counted.
+fn next_to_go(remnants: [Remnant], reasons: [Reason?], box: ToyBox) -> (Size, Reason)? {
+  proved require reasons.size == remnants.size
+  spec is_stocked = every kind: Kind {
+    count_of(kind, standing_pieces(remnants, reasons)) <= box.count(kind)
+  }
+
+  claim if result is none { is_stocked }
+  claim if result is none {
+    every i, reason in reasons {
+      if reason is none { has_its_hosts(remnants[i], reasons) }
+    }
+  }
+
+  claim if is_stocked and reasons.all(reason => reason is none) { result is none }
+
+  for i, remnant in remnants {
+    if reasons[i] is not none { continue }
+    for host in remnant.line.hosts {
+      if reasons.get(host) is some(some(why)) {
+        return (i, if why == :rubbed_out { :host_rubbed_out } else { :host_gave_way })
+      }
+    }
+  }
+
+  standing = standing_pieces(remnants, reasons)
+  scarce = Kind.all.filter(kind => count_of(kind, standing) > box.count(kind))
+  if scarce.is_empty() { return none }
+  users = List
+    .filled_by(remnants.size, i => Size(i))
+    .filter(i => reasons[i] is none)
+    .filter_map(i => {
       (i, try scarce.first_where(kind => count_of(kind, remnants[i].line.all_pieces()) > 0))
     })
 
-    (latest, kind) =
-      users.max_by(((i, _)) => (remnants[i].drawn_at, i)) else panic("some line uses a scarce kind")
-    reasons[latest] = :short_of(kind)
-  }
+  (latest, kind) =
+    users.max_by(((i, _)) => (remnants[i].drawn_at, i)) else panic("some line uses a scarce kind")
+  (latest, :short_of(kind))
 }
 
 pub fn count_of(kind: Kind, pieces: [Piece]) -> Int {
   pieces.count(piece => piece.shape.kind == kind)
 }
 
-fn trouble_with(line: KeptLine, room: Room, box: ToyBox) -> Reason? {
-  crowded = line.all_pieces().map(piece => Footprint(piece)).filter(it => not it.fits_in(room))
-  if crowded.any(it => not it.fits_in(Room { ..room, furniture: [] })) { return :wall }
-  if not crowded.is_empty() { return :furniture }
-  if box.play.gap < line.needs.gap { :play } else { none }
-}
+fn trouble_with(remnant: Remnant, room: Room, box: ToyBox) -> Reason? {
+  claim (result is none) == is_sound(remnant, room, box)
 
-fn pass_to_branches(edit reasons: List<Reason?>, remnants: [Remnant]) {
-  loop {
-    before = copy reasons
-    for i, remnant in remnants {
-      if reasons[i] is none { reasons[i] = trouble_with_hosts(remnant.line, before) }
-    }
-
-    if reasons == before { return }
+  if remnant.loss is not none { return remnant.loss }
+  crowded = remnant.line.all_pieces().filter(piece => not Footprint(piece).fits_in(room))
+  if crowded.any(piece => not Footprint(piece).fits_in(Room { ..room, furniture: [] })) {
+    return :wall
   }
-}
 
-fn trouble_with_hosts(line: KeptLine, reasons: [Reason?]) -> Reason? {
-  first = try line.hosts.filter_map(host => try reasons.get(host)).first()
-  if first == :rubbed_out { :host_rubbed_out } else { :host_gave_way }
+  if not crowded.is_empty() { return :furniture }
+  if box.play.gap < remnant.line.needs.gap { :play } else { none }
 }
