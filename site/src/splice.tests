@@ -4,6 +4,8 @@ import ./family { Family, family_keeping }
 import ./geometry { direction }
 import ./helpers { the_oval }
 import ./ruler { points_along }
+import ./sweep { expect_test_run }
+import ./train
 
 // An oval or a lopsided loop, clockwise about the middle of the floor.
 fn any_loop(edit rng: Rng) -> List<Point> {
@@ -41,6 +43,15 @@ test "a short cut can be added across a kept loop, for at most 4 in a row at eac
   (from, to) = (ring[at], ring[(at + ring.size / 3 + rng.below(ring.size / 4)) % ring.size])
   family.made.add_stroke(curve([(from.x, from.y), (1200.0, 800.0), (to.x, to.y)]))
   family.expect_built_on(["Loop closed", "Link joined at both ends"], 2)
+}
+
+test "the kept oval takes a siding that has a sharp corner, and one engine runs over all of it" {
+  var family = family_keeping([the_oval()])
+  corners = [(1000.0, 350.0), (1500.0, 150.0), (2200.0, 150.0)]
+  family.made.add_stroke(corners.map(((x, y)) => Point { x, y }))
+  family.expect_built_on(["Loop closed", "Branch laid"], 1)
+  expect train.engines_for(family.built().layout).size == 1
+  expect_test_run(family.built())
 }
 
 test "nothing is lifted for a side line that can't be finished" {
