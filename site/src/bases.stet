@@ -1,5 +1,6 @@
 // The kept track that each line of the drawing is built on.
 import ./drawing { stroke_drift }
+import ./ends { DrawnEnd }
 import ./geometry { Point, Pose, direction }
 import ./kept { KeptEnd }
 import ./lines { Line }
@@ -40,10 +41,11 @@ pub fn Base.pieces(self) -> List<Piece> { @chains.flat_map(chain => chain) }
 
 pub fn Base.turntables(self) -> List<Piece> { @dead_ends.filter_map(end => end.turntable) }
 
-// The kept turntable of the dead end that's drawn here.
-pub fn Base.turntable_at(self, drawn: Point) -> Piece? {
-  nearest = try @dead_ends.min_by(end => end.drawn.point().distance(drawn))
-  if nearest.drawn.point().distance(drawn) <= stroke_drift { nearest.turntable } else { none }
+// The kept turntable of one of the line's dead ends. A stroke may have both of its ends in one
+// place.
+pub fn Base.turntable_at(self, drawn: DrawnEnd) -> Piece? {
+  near = @dead_ends.filter(dead => dead.drawn.point().distance(drawn.pose.at) <= stroke_drift)
+  (try near.min_by(dead => dead.end != drawn.end)).turntable
 }
 
 // All that other lines have to keep clear of, until this one has had its turn.
@@ -120,12 +122,12 @@ fn Base.add(edit self, remnant: Remnant, trail: Trail, does_stay: Bool) {
   if not does_stay { return }
 
   for end in [End.entry, :exit] {
-    if not remnant.is_carried_on or remnant.line.dead_ends.any(dead => dead.end == end) {
-      @settled.push(if (end == :entry) == is_forward { :entry } else { :exit })
-    }
+    along = if (end == :entry) == is_forward { End.entry } else { End.exit }
+    dead = remnant.line.dead_ends.first_where(it => it.end == end)
+    if dead is some(it) { @dead_ends.push(KeptEnd { ..it, end: along }) }
+    if dead is not none or not remnant.is_carried_on { @settled.push(along) }
   }
 
-  @dead_ends.extend(remnant.line.dead_ends)
   @berths.extend(remnant.first_turntables.map(turntable => turntable.start.reversed()))
   @is_all_kept = @chains.is_empty() and not remnant.is_carried_on
   @is_turned = not is_forward
@@ -151,7 +153,7 @@ fn Base.is_at_switch(self, end: End, spares: [Pose]) -> Bool {
 // Makes way for a switch at this end, whose line starts from `tip`.
 fn Base.loosen(edit self, end: End, tip: Point) {
   chain = @chain_from(end)
-  if @is_all_kept { @dead_ends.retain(dead => (dead.end == end) == @is_turned) }
+  if @is_all_kept { @dead_ends.retain(dead => dead.end != end) }
   near = chain[..@liftable(chain, piece => piece.shape.kind == :switch)].filter(
     piece => piece.start.at.distance(tip) < switch_reach
   )

@@ -242,7 +242,7 @@ test "the same forty families keep the rules, however little is tested" {
 
 const odd_seeds: List<Int> = [
   96, 201, 204, 228, 231, 292, 304, 381, 507, 792, 805, 1857, 1916, 2100, 2429, 2797, 2816, 5437,
-  6401, 6431,
+  6401, 6431, 7409, 9073,
 ]
 
 test "so do those whose strokes came to be read in odd ways" {

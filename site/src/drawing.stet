@@ -126,9 +126,9 @@ pub fn Drawing.keep(edit self, built: Railway) {
   @is_welcome = false
 
   // A request moves right to its turntable's end, so that no new dead end can be nearer to it.
-  for end in built.dead_ends.filter(end => end.berth == :turntable) {
-    for wish in end.wishes { @turntables[wish] = Spot.near(end.drawn) }
-  }
+  served = built.dead_ends.filter(end => end.berth == :turntable)
+  @withdraw_turntables(served)
+  for end in served { @turntables.push(Spot.near(end.drawn)) }
 }
 
 pub fn Drawing.release(edit self) { @kept.clear() }

@@ -97,7 +97,7 @@ pub fn plan(strokes: [List<Point>], room: Room, box: ToyBox, kept: [Remnant] = [
     }
 
     ends = run.ends.map(end => {
-      DrawnEnd { ..end, kept_turntable: site.footing.bases.get(i)?.turntable_at(end.pose.at) }
+      DrawnEnd { ..end, kept_turntable: site.footing.bases.get(i)?.turntable_at(end) }
     })
 
     Run { ..run, ends }
