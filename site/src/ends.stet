@@ -49,15 +49,16 @@ fn drawn_end(end: End, trail: Trail, strokes: [List<Point>], room: Room) -> Draw
   }
 }
 
-// Whether furniture lies across a loop, or leaves it only a crack. The dead end of a reversing
-// loop's stem doesn't count.
+// Whether furniture lies across a line, or leaves it only a crack. What only covers a dead end
+// doesn't count.
 pub fn is_cut_by_furniture(line: Line, room: Room) -> Bool {
   is_clear = nudged(line.trail, room).points.map(point => {
     room.furniture.all(block => block.distance(point) >= track_width / 2.0)
   })
 
   first = if line.is_ring or line.starts_on is not none { 0 } else { is_clear.find(true) else 0 }
-  is_clear[first..].has(false)
+  last = if line.is_ring or line.ends_on is not none { none } else { is_clear.find_last_where(it => it) }
+  is_clear[first..=(last else is_clear.size - 1)].has(false)
 }
 
 // A trail has evenly spaced points, so it may stop just short of where its stroke does.

@@ -1,8 +1,8 @@
 import test_tabs { BrowserTab, css, open_tab }
 import ./doodles { curve }
 import ./helpers {
-  open_bare_floor, circle, draw, pieces_shown, position_of, set_count, settle, start_drawing,
-  straight_line, verdicts,
+  open_bare_floor, advice, circle, draw, pieces_shown, position_of, set_count, settle,
+  start_drawing, straight_line, verdicts,
 }
 
 with test_tabs
@@ -72,7 +72,8 @@ test "furniture gets in the track's way until it's rubbed out" {
   tab.click("Furniture")
   draw(tab, curve([(1200.0, 1590.0), (1000.0, 800.0)]))
   expect verdicts(tab) == ["Line stops short"]
-  expect tab.is_visible("Try a shorter stroke, with wider bends and more room around it.")
+  expect advice(tab)
+    == "A line can't reach its end, because furniture is in the way. Move the furniture, or redraw the line."
 
   tab.click("Rub out")
   draw(tab, [Point { x: 1100.0, y: 900.0 }])

@@ -30,7 +30,7 @@ pub data Run {
   // For a ring, this is the length of its line that the pieces leave bare.
   missing: F64 = 0.0,
   ends: List<DrawnEnd> = [],
-  // Whether it's a loop that isn't whole, and has furniture across it.
+  // Whether it isn't whole, and has furniture across it.
   is_cut: Bool = false,
 }
 
@@ -85,14 +85,13 @@ pub fn plan(strokes: [List<Point>], room: Room, box: ToyBox, kept: [Remnant] = [
   runs = runs_of(site)
   List.filled_by(runs.size, i => {
     run = run_apart(site, i, kept) else {
-      is_open_loop = runs[i].role.is_loop() and not runs[i].is_whole
       is_unjoined = runs[i].is_whole and site.footing.is_unjoined(i)
       Run {
         ..copy runs[i],
         is_whole: runs[i].is_whole and not is_unjoined,
         lacks_switch: runs[i].lacks_switch or is_unjoined,
         ends: drawn_ends(all_lines[i], strokes, room),
-        is_cut: is_open_loop and is_cut_by_furniture(all_lines[i], room),
+        is_cut: not runs[i].is_whole and is_cut_by_furniture(all_lines[i], room),
       }
     }
 

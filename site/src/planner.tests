@@ -260,6 +260,30 @@ test "a loop counts as cut only if it's open, and has furniture on it or right b
   expect not is_cut(curve(corners), [barrier(190)], box: holding([(:large_curve, 4)]))
 }
 
+test "so does any other line, unless the furniture only covers a dead end" {
+  line = curve([(300.0, 900.0), (2000.0, 900.0)])
+  for stroke in [line, line.reversed()] {
+    expect is_cut(stroke, [barrier(1400)])
+    expect not is_cut(stroke, [Block { left: 1300, top: 0, right: 1500, bottom: 910 }])
+    for left in [250, 1950] {
+      expect not is_cut(stroke, [barrier(left)], box: holding([(:long_straight, 2)]))
+    }
+  }
+
+  runs =
+    plan([ring, spur], Room { furniture: [Block { ..barrier(1850), bottom: 480 }] }, family_box())
+  expect runs.map(run => (run.role, run.is_cut)) == [(Role.ring, false), (Role.branch, true)]
+}
+
+test "wherever furniture bars a line, it gets the blame if the line isn't laid" {
+  set_time_limit(120s)
+  (left, width) = (100 + 70 * each(0..28), each(40, 250, 600))
+  room = Room { furniture: [Block { left, top: 0, right: left + width, bottom: 1900 }] }
+  [run] =
+    plan([curve([(300.0, 900.0), (2000.0, 900.0)])], room, family_box()) else panic("it's one line")
+  expect run.is_whole or run.is_blocked() or run.is_cut
+}
+
 test "a stroke that starts in a nook too small for any piece still gets track" {
   nook = [
     Block { left: 0, top: 0, right: 160, bottom: 1900 },

@@ -129,6 +129,22 @@ test "the advice says when it's furniture that keeps a loop open" {
     == "A loop can't close, because furniture is in the way. Move the furniture, or redraw the loop."
 }
 
+test "the advice says when furniture cuts an open line, and only then" {
+  set_time_limit(120s)
+  tab = open_bare_floor()
+  draw(tab, across)
+  put_furniture(tab, (1000.0, 400.0), (1400.0, 1200.0))
+  expect verdicts(tab) == ["Line stops short"]
+  expect advice(tab)
+    == "A line can't reach its end, because furniture is in the way. Move the furniture, or redraw the line."
+
+  // No track can turn as sharply as this, and the furniture only covers its tip.
+  tab.click("Clear")
+  draw(tab, curve([(200.0, 40.0), (4400.0, 100.0), (200.0, 160.0)]))
+  put_furniture(tab, (0.0, 120.0), (300.0, 400.0))
+  expect advice(tab) == "Try a shorter stroke, with wider bends and more room around it."
+}
+
 fn set_width(tab: BrowserTab, centimeters: Int) {
   tab.type("Width (cm)", "{centimeters}")
   tab.press("enter")

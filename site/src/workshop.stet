@@ -35,8 +35,9 @@ pub live can_redo = @history.can_redo()
 var runs = List<Run>()
 pub var is_fitting = false
 
-// What's known about the pieces that would finish a drawing that the box can't.
-pub type Remedy = looking | add(List<Extra>) | move_furniture | unknown
+// What's known about the pieces that would finish a drawing that the box can't. If none would,
+// there may be furniture to clear from a loop, or from another line.
+pub type Remedy = looking | add(List<Extra>) | clear_loop | clear_line | unknown
 pub var remedy = Remedy.looking
 
 pub live built = Railway(@runs, @box, @room, @sketch.turntables.map(spot => spot.point()))
@@ -63,7 +64,8 @@ task fit_track {
   } else {
     match await worker.run(() => shopping.shopping_list(strokes, floor, pieces, kept: kept)) {
       some(some(extras)) => :add(extras)
-      _ if @runs.any(run => run.is_cut) => :move_furniture
+      _ if @runs.any(run => run.is_cut and run.role.is_loop()) => :clear_loop
+      _ if @runs.any(run => run.is_cut) => :clear_line
       else => :unknown
     }
   }
