@@ -7,6 +7,7 @@ import ./lines
 import ./pieces { Piece }
 import ./railway { DeadEnd, Railway }
 import ./room { Block, Room, Spot }
+import ./sliding { Shift }
 import ./trail { Trail }
 
 pub const playroom = Room { width_cm: 240, depth_cm: 160 }
@@ -118,6 +119,23 @@ pub fn Drawing.withdraw_turntables(edit self, ends: [DeadEnd]) {
   for index in reverse 0..@turntables.size {
     if ends.any(end => end.wishes.has(index)) { _ = @turntables.remove(index) }
   }
+}
+
+// How far `slide` would take the drawing. Strokes that are set aside count too.
+pub fn Drawing.allowed_shift(self, wanted: Shift) -> Shift {
+  wanted.allowed(@strokes.flat_map(stroke => stroke), @room)
+}
+
+// Moves the strokes and the requests for turntables, as far as the walls let them go.
+pub fn Drawing.slide(edit self, wanted: Shift) {
+  shift = @allowed_shift(wanted)
+  if shift == Shift {} { return }
+  @strokes = @strokes.map(stroke => shift.applied_to(stroke))
+
+  // A request may be a little beyond its stroke. Only strokes stop the move, so it waits at the
+  // wall.
+  @turntables = @turntables.map(wish => Spot.near(wish.point() + shift.point()))
+  @is_welcome = false
 }
 
 // Records that this drawing's railway, which has to fit, is on the real floor.

@@ -147,3 +147,78 @@ test "whatever happens to its line, a turntable that was asked for is down or is
     }
   }
 }
+
+fn line_between(from: Spot, to: Spot) -> Drawing { Drawing { strokes: [[from, to]] } }
+
+fn slid(take made: Drawing, x: Int, y: Int) -> Drawing {
+  made.slide(Shift { x, y })
+  made
+}
+
+const diagonal = line_between(Spot { x: 300, y: 400 }, Spot { x: 1200, y: 900 })
+
+test "a drawing stops at each wall, and slides along it" {
+  expect slid(diagonal, 5000, 30)
+    == line_between(Spot { x: 1500, y: 430 }, Spot { x: 2400, y: 930 })
+  expect slid(diagonal, -301, 30) == line_between(Spot { x: 0, y: 430 }, Spot { x: 900, y: 930 })
+  expect slid(diagonal, 30, 701)
+    == line_between(Spot { x: 330, y: 1100 }, Spot { x: 1230, y: 1600 })
+  expect slid(diagonal, 30, -900) == line_between(Spot { x: 330, y: 0 }, Spot { x: 1230, y: 500 })
+}
+
+test "a move that comes to under 1 cm, or has nothing to slide, changes nothing" {
+  greeting = Drawing { ..diagonal, is_welcome: true }
+  expect slid(greeting, 7, -7) == greeting and slid(greeting, 9, 0) == greeting
+  expect slid(greeting, 6, 8) == line_between(Spot { x: 306, y: 408 }, Spot { x: 1206, y: 908 })
+
+  by_wall = slid(diagonal, -291, 0)
+  expect slid(by_wall, -500, 0) == by_wall
+
+  var furnished = Drawing { is_welcome: true }
+  furnished.room.furniture.push(Block { left: 0, top: 0, right: 400, bottom: 400 })
+  expect slid(furnished, 200, 200) == furnished
+}
+
+test "a request for a turntable that's beyond its stroke doesn't stop the move" {
+  moved = slid(Drawing { ..diagonal, turntables: [Spot { x: 250, y: 400 }] }, -300, 100)
+  expect moved.strokes[0][0] == Spot { x: 0, y: 500 }
+    and moved.turntables == [Spot { x: 0, y: 500 }]
+}
+
+// Goes a millimeter at a time, until a step would take some place further off the floor.
+fn nudges(wanted: Int, places: [Int], far_wall: Int) -> Int {
+  step = if wanted < 0 { -1 } else { 1 }
+  var gone = 0
+  while gone != wanted {
+    if places.any(at => if step < 0 { at + gone <= 0 } else { at + gone >= far_wall }) { break }
+    gone += step
+  }
+
+  gone
+}
+
+test "on a floor of any size, a drawing slides as if it were nudged until it met a wall" {
+  var rng = random.new(5)
+  for _ in 0..200 {
+    var made = any_drawing(edit rng)
+    for _ in 0..rng.below(3) { made.add_furniture(somewhere(edit rng), somewhere(edit rng)) }
+    made.turntables = made.strokes.map(stroke => stroke[0])
+    (made.room.width_cm, made.room.depth_cm) = (100 + rng.below(501), 100 + rng.below(501))
+    spots = made.strokes.flat_map(stroke => stroke)
+    reach = [20, 400, 5000][rng.below(3)]
+    (x, y) = (rng.below(2 * reach) - reach, rng.below(2 * reach) - reach)
+    across = nudges(x, spots.map(spot => Int(spot.x)), made.room.width_cm * 10)
+    down = nudges(y, spots.map(spot => Int(spot.y)), made.room.depth_cm * 10)
+
+    var expected = copy made
+    if F64(across).hypot(F64(down)) >= 10.0 {
+      for edit stroke in expected.strokes {
+        for edit spot in stroke { spot = Spot { x: spot.x + across, y: spot.y + down } }
+      }
+
+      expected.turntables = expected.strokes.map(stroke => stroke[0])
+    }
+
+    expect slid(made, x, y) == expected
+  }
+}
