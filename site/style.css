@@ -84,6 +84,12 @@
 .floor.with-rubber { cursor: pointer }
 .with-rubber .stroke { stroke: #fff; stroke-width: 16 }
 
+.floor.with-move, .with-move .dead-end { cursor: grab }
+.floor.sliding { cursor: grabbing }
+
+/* The track waits where it was, until the strokes are let go. */
+.sliding .railway { opacity: 0.25 }
+
 .furniture rect { stroke-width: 5 }
 .furniture .frame { fill: #44557a; stroke: #2f3c59 }
 .furniture .cushion { fill: #6479a8; stroke: #2f3c59 }

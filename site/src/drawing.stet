@@ -47,7 +47,7 @@ fn Drawing.is_in_sight(self, stroke: [Spot]) -> Bool {
   Trail.along(path_of(stroke)) is some(trail) and trail.points.any(point => @room.is_floor(point))
 }
 
-fn path_of(stroke: [Spot]) -> List<Point> { stroke.map(spot => spot.point()) }
+pub fn path_of(stroke: [Spot]) -> List<Point> { stroke.map(spot => spot.point()) }
 
 pub fn Drawing.is_blank(self) -> Bool {
   @strokes.is_empty() and @room.furniture.is_empty() and @kept.is_empty()

@@ -1,9 +1,11 @@
 // The floor plan, where a person draws and the track appears.
+import ./drawing { path_of }
 import ./furniture_art { Furniture }
 import ./geometry { Point }
 import ./hand
 import ./outlines { polyline, xy }
 import ./room { Block }
+import ./sliding { Shift }
 import ./track_art { Spans, Track }
 import ./train_art { Decks, Engines }
 import ./workshop
@@ -14,6 +16,7 @@ pub view Floor() {
   <div class="walls" style.--shape={@plan.width() / @plan.depth()}>
     <svg
       class="floor with-{hand.tool.name}"
+      class.sliding={hand.slide is not none}
       viewBox="0 0 {@plan.width()} {@plan.depth()}"
       role="group"
       aria-label="Floor plan"
@@ -32,14 +35,16 @@ pub view Floor() {
 
 view Contents() {
   for i, block in workshop.room.furniture key i { <Furniture block={block}/> }
-  if hand.tool != :rubber { <Strokes/> }
-  <Track laid={workshop.built.layout} is_kept={workshop.changes.is_kept}/>
-  <Decks/>
-  <Engines on_bridges={false}/>
-  <Spans laid={workshop.built.layout} is_kept={workshop.changes.is_kept}/>
-  <Engines on_bridges={true}/>
-  <Gaps/>
-  <DeadEnds/>
+  if hand.tool != :rubber and hand.slide is none { <Strokes/> }
+  <g class="railway">
+    <Track laid={workshop.built.layout} is_kept={workshop.changes.is_kept}/>
+    <Decks/>
+    <Engines on_bridges={false}/>
+    <Spans laid={workshop.built.layout} is_kept={workshop.changes.is_kept}/>
+    <Engines on_bridges={true}/>
+    <Gaps/>
+    <DeadEnds/>
+  </g>
 
   // Strokes come to the front while they can be rubbed out.
   if hand.tool == :rubber { <Strokes/> }
@@ -58,7 +63,17 @@ view Unfinished(path: [Point]) {
       <g opacity="0.7"><Furniture block={Block.between(from, to)}/></g>
     }
     :rubber => {}
+    :move => if hand.slide is some(shift) { <HeldStrokes shift={shift}/> }
   }
+}
+
+// Those that are set aside are here too, since they may slide into sight.
+view HeldStrokes(shift: Shift) {
+  <g class="held" transform="translate({xy(shift.point())})">
+    for i, stroke in workshop.sketch.strokes key i {
+      <path class="stroke wet" d={polyline(path_of(stroke))}/>
+    }
+  </g>
 }
 
 // It shows only while it has the focus.

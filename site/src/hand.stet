@@ -4,6 +4,7 @@ import widgets/toasts
 import ./drawing
 import ./geometry { Point }
 import ./railway { DeadEnd }
+import ./sliding { Shift }
 import ./workshop
 
 // A stroke keeps a point whenever the pointer has moved this many millimeters.
@@ -19,6 +20,7 @@ pub table Tool | label: Str  | keys: Keys {
   track        | "Draw"      | "d"
   furniture    | "Furniture" | "f"
   rubber       | "Rub out"   | "r"
+  move         | "Move"      | "m"
 }
 
 // A press that's still going on. Any other finger is ignored until it ends. A gesture that has no
@@ -34,7 +36,17 @@ pub live pen = workshop.room.spot(@pen_left_at).point()
 pub var is_holding_pen = false
 
 // Whether the gesture will add something to the drawing.
-pub live is_marking = @tool != :rubber and @gesture is some(held) and not drawing.is_tap(held.path)
+pub live is_marking =
+  @tool is :track | :furniture and @gesture is some(held) and not drawing.is_tap(held.path)
+
+// While the drawing is held, this is how far it will move if it's let go now.
+pub live slide: Shift? = if @tool == :move and @gesture is some(held) {
+  workshop.sketch.allowed_shift(shift_along(held.path))
+} else {
+  none
+}
+
+fn shift_along(path: [Point]) -> Shift { Shift.near(path[path.size - 1] - path[0]) }
 
 fn point_of(event: PointerEvent) -> Point {
   Point {
@@ -53,7 +65,11 @@ pub fn press(event: PointerEvent) {
 pub fn drag(event: PointerEvent) {
   point = point_of(event)
   if edit @gesture is some(held) and held.pointer == event.id {
-    if held.path[held.path.size - 1].distance(point) >= finest_move { held.path.push(point) }
+    if @tool == :move {
+      held.path = [held.path[0], point]
+    } else if held.path[held.path.size - 1].distance(point) >= finest_move {
+      held.path.push(point)
+    }
   }
 }
 
@@ -96,6 +112,7 @@ fn finish(path: [Point], to: Point) {
     :track => workshop.redraw(it => it.add_stroke(path))
     :furniture => workshop.redraw(it => it.add_furniture(path[0], to))
     :rubber => rub_out(to)
+    :move => workshop.redraw(it => it.slide(shift_along(path)))
   }
 }
 

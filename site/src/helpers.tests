@@ -35,6 +35,14 @@ pub fn pieces_shown(tab: BrowserTab, kind: Str) -> Int {
   tab.count(css(".piece[data-kind={kind}]"))
 }
 
+// The kind and the place of each of these pieces.
+pub fn places(tab: BrowserTab, pieces: Str = ".piece") -> List<Text> {
+  List.filled_by(tab.count(css(pieces)), i => {
+    piece = css(":nth-child({i + 1} of {pieces})")
+    "{tab.attribute(piece, "data-kind") else ""} {tab.attribute(piece, "transform") else ""}"
+  })
+}
+
 // A circle that eight large curves make exactly.
 pub fn circle() -> List<Point> { doodles.oval(900.0, 900.0, 202.0, 202.0) }
 

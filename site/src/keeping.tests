@@ -2,7 +2,7 @@
 import test_tabs { BrowserTab, css, open_tab }
 import ./doodles { curve, oval }
 import ./helpers {
-  advice, put_furniture, pieces_shown, the_oval, circle, draw, headline, open_bare_floor, press,
+  advice, put_furniture, pieces_shown, the_oval, circle, draw, headline, open_bare_floor, places, press,
   rub_out, set_count, settle, straight_line, tally, verdicts,
 }
 
@@ -58,14 +58,6 @@ test "a drawing that was saved before track could be kept opens with nothing kep
   tab.reload()
   settle()
   expect verdicts(tab) == ["Line laid"] and tally(tab) == "" and tab.count(css(".piece")) == 5
-}
-
-// The kind and the place of each of these pieces.
-fn places(tab: BrowserTab, pieces: Str = ".piece") -> List<Text> {
-  List.filled_by(tab.count(css(pieces)), i => {
-    piece = css(":nth-child({i + 1} of {pieces})")
-    "{tab.attribute(piece, "data-kind") else ""} {tab.attribute(piece, "transform") else ""}"
-  })
 }
 
 fn notes(tab: BrowserTab) -> List<Text> { tab.texts(css(".gives-way")) }

@@ -9,7 +9,7 @@ import ./workshop
 type Order = pick_up(Tool) | cancel | undo | redo
 
 const commands: List<Command<Order>> = [
-  Command { id: Order.cancel, label: "Cancel the stroke", keys: "escape" },
+  Command { id: Order.cancel, label: "Cancel the stroke or the move", keys: "escape" },
   Command { id: Order.undo, label: "Undo", keys: "mod+z" },
   Command { id: Order.redo, label: "Redo", keys: "mod+shift+z" },
 ] + Tool.all.map(tool => Command { id: Order.pick_up(tool), label: tool.label, keys: tool.keys })
@@ -34,6 +34,7 @@ live hint: Str = match hand.tool {
   :track => "Start on the track to add a branch."
   :furniture => "Drag out a box for the track to avoid."
   :rubber => "Press a stroke or a piece of furniture."
+  :move => "Drag anywhere to slide the drawing."
 }
 
 pub view Toolbar() {
@@ -49,6 +50,7 @@ pub view Toolbar() {
             :track => <Icon name={icons.pencil}/>
             :furniture => <Icon name={icons.sofa}/>
             :rubber => <Icon name={icons.eraser}/>
+            :move => <Icon name={icons.move}/>
           }
           {tool.label}
         </button>
