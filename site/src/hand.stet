@@ -24,7 +24,7 @@ pub table Tool | label: Str  | keys: Keys {
 }
 
 // A press that's still going on. Any other finger is ignored until it ends. A gesture that has no
-// pointer is made with the keys, and its last point follows the pen.
+// pointer is made with the keys, and its last point follows the pen, or in a move the drawing.
 pub data Gesture { pointer: Int?, path: List<Point> }
 
 pub var tool = Tool.track
@@ -91,7 +91,9 @@ pub fn press_pen_key(event: KeyEvent) {
     "ArrowRight" => move_pen(Point { x: step })
     "ArrowUp" => move_pen(Point { y: -step })
     "ArrowDown" => move_pen(Point { y: step })
-    " " => if not event.repeat { @gesture = Gesture { pointer: none, path: path + [@pen] } }
+    " " => if not event.repeat and @slide is none {
+      @gesture = Gesture { pointer: none, path: path + [@pen] }
+    }
     "Enter" => if not event.repeat { finish(path, @pen) }
     else => return
   }
@@ -102,7 +104,12 @@ pub fn press_pen_key(event: KeyEvent) {
 fn move_pen(step: Point) {
   to = workshop.room.spot(@pen + step).point()
   @pen_left_at = to
-  if edit @gesture is some(held) { held.path[held.path.size - 1] = to }
+
+  // The pen and the drawing each stop at a wall by themselves, so neither holds the other back.
+  slid = @slide.map(shift => shift.point() + step)
+  if edit @gesture is some(held) {
+    held.path[held.path.size - 1] = if slid is some(way) { held.path[0] + way } else { to }
+  }
 }
 
 fn finish(path: [Point], to: Point) {

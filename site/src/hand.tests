@@ -1,7 +1,7 @@
 import test_tabs { BrowserTab, css, open_tab }
 import ./doodles { curve }
 import ./helpers {
-  open_bare_floor, advice, circle, draw, pieces_shown, position_of, set_count, settle,
+  open_bare_floor, advice, circle, draw, pieces_shown, position_of, press_keys, set_count, settle,
   start_drawing, straight_line, verdicts,
 }
 
@@ -201,12 +201,6 @@ test "a line that a smaller floor leaves out of sight is set aside until there's
   tab.press("enter")
   settle()
   expect verdicts(tab) == ["Loop closed", "Line laid"]
-}
-
-// The pen starts 50 cm from the left and the top wall. A key moves it 2.5 cm, or 25 cm with Shift.
-fn press_keys(tab: BrowserTab, keys: Str) {
-  for key in keys.split(' ') { tab.press(key) }
-  settle()
 }
 
 test "a loop can be drawn with the keyboard alone" {

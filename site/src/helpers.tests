@@ -69,6 +69,12 @@ pub fn press(tab: BrowserTab, button: Str) {
   settle()
 }
 
+// The pen starts 50 cm from the left and the top wall. A key moves it 2.5 cm, or 25 cm with Shift.
+pub fn press_keys(tab: BrowserTab, keys: Str) {
+  for key in keys.split(' ') { tab.press(key) }
+  settle()
+}
+
 pub fn rub_out(tab: BrowserTab, x: F64, y: F64) {
   tab.click("Rub out")
   draw(tab, [Point { x, y }])

@@ -7,7 +7,7 @@ import ./family { Family }
 import ./geometry { Point }
 import ./helpers {
   draw, headline, open_bare_floor, pieces_shown, places, point_to, pose_of, position_of, press,
-  put_furniture, settle, spots_in, start_drawing, the_oval, verdicts,
+  press_keys, put_furniture, settle, spots_in, start_drawing, the_oval, verdicts,
 }
 import ./ruler { Wood }
 
@@ -183,4 +183,35 @@ test "moving the example that greets a newcomer makes it their own" {
 
   for _ in 0..2 { tab.click("Undo") }
   expect tab.is_visible("Draw anywhere to replace this example.")
+}
+
+test "Space takes hold, the arrows slide, and Enter lets go or Escape drops it" {
+  set_time_limit(120s)
+  tab = open_oval()
+  tab.click("Move")
+  tab.focus("Pen")
+  expect tab.is_visible("Space takes hold, arrows slide, Enter lets go.")
+  press_keys(tab, "space shift+right enter")
+  expect_oval_about(tab, 125, 80)
+
+  press_keys(tab, "space shift+right")
+  expect position_of(tab, css(".held")) == at(25, 0)
+  press_keys(tab, "escape right enter")
+  draw(tab, [at(125, 80)])
+  expect_oval_about(tab, 125, 80)
+  press(tab, "Undo")
+  expect_oval_about(tab, 100, 80)
+}
+
+test "the arrows slide the drawing when the pen is at a wall, and back from a wall at once" {
+  tab = open_bare_floor()
+  draw(tab, [at(140, 80), at(230, 80)])
+  tab.click("Move")
+  tab.focus("Pen")
+  press_keys(tab, "space shift+left shift+left shift+left space shift+left enter")
+  expect position_of(tab, "Pen") == at(0, 50)
+  expect_between(tab, at(40, 80), at(130, 80))
+
+  press_keys(tab, "space shift+left shift+left shift+left shift+right shift+down enter")
+  expect_between(tab, at(25, 105), at(115, 105))
 }

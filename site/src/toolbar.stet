@@ -28,6 +28,7 @@ pub fn press_key(event: KeyEvent) {
 
 live hint: Str = match hand.tool {
   :rubber if hand.is_holding_pen => "Arrows move, faster with Shift. Enter rubs out."
+  :move if hand.is_holding_pen => "Space takes hold, arrows slide, Enter lets go."
   _ if hand.is_holding_pen => "Arrows move. Space sets a corner, Enter ends."
   :track if workshop.sketch.is_welcome => "Draw anywhere to replace this example."
   :track if workshop.paths.is_empty() => "Draw a line or a loop on the floor."
