@@ -119,6 +119,16 @@
   .app h1 { margin: 0; font-size: 1.2rem }
 }
 
+/* Four tools fit across a phone only with their icons above their names. */
+@media (max-width: 28rem) {
+  .toolbar .tools button { flex-direction: column; gap: 0; height: auto; padding: 0.3rem 0.25rem 0.15rem }
+}
+
+/* Beside the tools, a hint may take two lines. The floor mustn't jump when it changes. */
+@media (min-width: 40.01rem) {
+  .tools + .hint { min-height: 2lh; align-content: center }
+}
+
 @media print {
   :root, body { background: #fff }
   .toolbar, .app [role="tablist"], .sheet button { display: none }

@@ -1,6 +1,6 @@
 // Sliding the drawing across the floor, as a parent does it on the page.
 import json
-import test_tabs { BrowserTab, css, open_tab }
+import test_tabs { BrowserTab, css, open_blank_tab, open_tab }
 import ./doodles { curve }
 import ./drawing { Drawing }
 import ./family { Family }
@@ -214,4 +214,42 @@ test "the arrows slide the drawing when the pen is at a wall, and back from a wa
 
   press_keys(tab, "space shift+left shift+left shift+left shift+right shift+down enter")
   expect_between(tab, at(25, 105), at(115, 105))
+}
+
+test "on a phone, all four tools are in sight, and a finger slides the drawing but not the page" {
+  set_time_limit(120s)
+  tab = open_blank_tab()
+  tab.add_touch_screen()
+  tab.resize(360, 640)
+  tab.visit("/")
+  tab.tap("Clear")
+  draw(tab, [at(30, 120), at(120, 120)])
+  for tool in ["Draw", "Furniture", "Rub out", "Move"] {
+    tab.tap(tool)
+    button = tab.bounding_box(tool)
+    expect tab.attribute(tool, "aria-pressed") == "true"
+    expect button.x >= 0.0 and button.x + button.width <= 360.0
+  }
+
+  expect not tab.overflows_horizontally(css("html, .tools, .tools button"))
+
+  floor = css(".floor")
+  before = tab.bounding_box(floor)
+  tab.finger_down(floor, 1500.0, 1400.0)
+  tab.finger_move(floor, 1600.0, 600.0)
+  tab.finger_up()
+  expect_between(tab, at(40, 40), at(130, 40))
+  expect tab.bounding_box(floor) == before
+}
+
+test "the floor stays put, whichever tool's hint is showing" {
+  tab = open_bare_floor()
+  tab.resize(1280, 800)
+  before = tab.bounding_box(css(".floor"))
+  for tool in ["Draw", "Furniture", "Rub out", "Move"] {
+    tab.click(tool)
+    expect tab.bounding_box(css(".floor")) == before
+    tab.focus("Pen")
+    expect tab.bounding_box(css(".floor")) == before
+  }
 }

@@ -40,7 +40,7 @@ live hint: Str = match hand.tool {
 
 pub view Toolbar() {
   <div class="toolbar">
-    <div class="segmented" role="group" aria-label="Tool">
+    <div class="segmented tools" role="group" aria-label="Tool">
       for tool in Tool.all {
         <button
           aria-pressed={tool == hand.tool}
