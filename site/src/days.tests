@@ -15,9 +15,10 @@ import ./pieces { Kind, Piece }
 import ./planner { Run }
 import ./railway { Railway }
 import ./remnants { Reason, giving_way, remnants_of }
-import ./room { Block, Room }
+import ./room { Block, Room, Spot }
 import ./ruler { Wood, points_along, stray }
 import ./scenes { Scene, any_stroke, somewhere }
+import ./sliding { Shift }
 import ./sweep { expect_clear, expect_test_run }
 import ./toy_box { Play, family_box }
 
@@ -47,6 +48,15 @@ fn change_something(edit rng: Rng, edit family: Family, built: Railway) {
   }
 }
 
+// Some moves go back to where the track was kept, and some only a little way.
+fn slide_somewhere(edit rng: Rng, edit made: Drawing) {
+  kept = copy made.kept
+  way = direction(rng.float() * 360.0) * [15.0, 200.0, 900.0][rng.below(3)]
+  is_going_back = made.slid_by != Shift {} and rng.chance(0.5)
+  made.slide(Shift.near(if is_going_back { -made.slid_by.point() } else { way }))
+  expect made.kept == kept
+}
+
 // Whether two pieces cover the same floor, by the middles of their rails.
 fn is_same_wood(a: Piece, b: Piece) -> Bool {
   a.shape.kind == b.shape.kind and a.rails().all(mine => b.rails().any(theirs => {
@@ -71,9 +81,16 @@ fn is_hemmed_in(line: KeptLine, room: Room) -> Bool {
   line.all_pieces().any(piece => Wood(piece).trespass(tighter) > 0.0)
 }
 
+// A stroke's shape, wherever it is.
+fn steps_of(stroke: [Spot]) -> List<Point> { stroke.map(spot => spot.point() - stroke[0].point()) }
+
 fn expect_true(reason: Reason, line: KeptLine, family: Family, reasons: [Reason?]) {
   Family { made, box } = family
   match reason {
+    :moved => {
+      expect line.strokes.any(stroke => not made.strokes.has(stroke))
+      expect line.strokes.any(kept => made.strokes.any(it => steps_of(it) == steps_of(kept)))
+    }
     :rubbed_out => expect line.strokes.all(stroke => not made.strokes.has(stroke))
     :partly_rubbed_out => expect line.strokes.any(stroke => not made.strokes.has(stroke))
     :host_rubbed_out | :host_gave_way => expect line.hosts.any(host => reasons[host] is not none)
@@ -208,7 +225,7 @@ fn expect_sound(family: Family, kept_in: Room) -> Railway {
 }
 
 // A change that doesn't fit is usually undone, so that there's more and more to build on.
-fn live_through(seed: Int, days: Int) {
+fn live_through(seed: Int, days: Int, has_moves: Bool = false) {
   var rng = random.new(seed)
   var family = Family { made: Drawing { room: Room {} } }
   if rng.chance(0.5) {
@@ -218,7 +235,12 @@ fn live_through(seed: Int, days: Int) {
   var built = family.built(), kept_in = family.made.room
   for _ in 0..days {
     var changed = copy family
-    change_something(edit rng, edit changed, built)
+    if has_moves and rng.chance(0.35) {
+      slide_somewhere(edit rng, edit changed.made)
+    } else {
+      change_something(edit rng, edit changed, built)
+    }
+
     now = expect_sound(changed, kept_in)
     if not now.is_complete() and rng.chance(0.85) { continue }
     (family, built) = (changed, now)
@@ -238,6 +260,11 @@ fn live_through(seed: Int, days: Int) {
 test "the same forty families keep the rules, however little is tested" {
   set_time_limit(3m)
   live_through(each(0..40), 12)
+}
+
+test "so do twenty that also slide their drawings about" {
+  set_time_limit(3m)
+  live_through(each(0..20), 14, has_moves: true)
 }
 
 const odd_seeds: List<Int> = [

@@ -26,6 +26,8 @@ pub data Drawing {
   // The example that greets a newcomer makes way for the first thing that they draw.
   is_welcome: Bool = false,
   kept: List<KeptLine> = [],
+  // How far the strokes have slid since the track was last kept. The record doesn't go with them.
+  slid_by: Shift = Shift {},
 }
 
 pub Drawing is Json
@@ -135,12 +137,19 @@ pub fn Drawing.slide(edit self, wanted: Shift) {
   // A request may be a little beyond its stroke. Only strokes stop the move, so it waits at the
   // wall.
   @turntables = @turntables.map(wish => Spot.near(wish.point() + shift.point()))
+  @slid_by = Shift { x: @slid_by.x + shift.x, y: @slid_by.y + shift.y }
   @is_welcome = false
+}
+
+// Whether a stroke that was kept is still drawn, but somewhere else.
+pub fn Drawing.has_moved(self, kept: [Spot]) -> Bool {
+  @slid_by != Shift {} and @strokes.any(stroke => @slid_by.leads(kept, stroke))
 }
 
 // Records that this drawing's railway, which has to fit, is on the real floor.
 pub fn Drawing.keep(edit self, built: Railway) {
   @kept = record_of(built, lines.read(@paths()), @strokes_in_sight())
+  @slid_by = Shift {}
   @is_welcome = false
 
   // A request moves right to its turntable's end, so that no new dead end can be nearer to it.
@@ -155,5 +164,5 @@ pub fn Drawing.kept_pieces(self) -> List<Piece> { @kept.flat_map(line => line.al
 
 // The floor keeps its size.
 pub fn Drawing.clear(edit self) {
-  self = Drawing { room: Room { ..@room, furniture: [] }, kept: [] }
+  self = Drawing { room: Room { ..@room, furniture: [] }, kept: [], slid_by: Shift {} }
 }

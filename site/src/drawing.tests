@@ -148,14 +148,17 @@ test "whatever happens to its line, a turntable that was asked for is down or is
   }
 }
 
-fn line_between(from: Spot, to: Spot) -> Drawing { Drawing { strokes: [[from, to]] } }
-
 fn slid(take made: Drawing, x: Int, y: Int) -> Drawing {
   made.slide(Shift { x, y })
   made
 }
 
-const diagonal = line_between(Spot { x: 300, y: 400 }, Spot { x: 1200, y: 900 })
+const diagonal = Drawing { strokes: [[Spot { x: 300, y: 400 }, Spot { x: 1200, y: 900 }]] }
+
+// What `diagonal` should be, once it has slid to lie between these spots.
+fn line_between(from: Spot, to: Spot) -> Drawing {
+  Drawing { strokes: [[from, to]], slid_by: Shift { x: from.x - 300, y: from.y - 400 } }
+}
 
 test "a drawing stops at each wall, and slides along it" {
   expect slid(diagonal, 5000, 30)
@@ -217,6 +220,7 @@ test "on a floor of any size, a drawing slides as if it were nudged until it met
       }
 
       expected.turntables = expected.strokes.map(stroke => stroke[0])
+      expected.slid_by = Shift { x: across, y: down }
     }
 
     expect slid(made, x, y) == expected

@@ -57,7 +57,12 @@ pub fn is_cut_by_furniture(line: Line, room: Room) -> Bool {
   })
 
   first = if line.is_ring or line.starts_on is not none { 0 } else { is_clear.find(true) else 0 }
-  last = if line.is_ring or line.ends_on is not none { none } else { is_clear.find_last_where(it => it) }
+  last = if line.is_ring or line.ends_on is not none {
+    none
+  } else {
+    is_clear.find_last_where(it => it)
+  }
+
   is_clear[first..=(last else is_clear.size - 1)].has(false)
 }
 

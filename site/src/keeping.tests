@@ -2,8 +2,8 @@
 import test_tabs { BrowserTab, css, open_tab }
 import ./doodles { curve, oval }
 import ./helpers {
-  advice, put_furniture, pieces_shown, the_oval, circle, draw, headline, open_bare_floor, places, press,
-  rub_out, set_count, settle, straight_line, tally, verdicts,
+  advice, put_furniture, pieces_shown, the_oval, circle, draw, headline, open_bare_floor, places,
+  press, rub_out, set_count, settle, straight_line, tally, verdicts,
 }
 
 with test_tabs
@@ -279,6 +279,37 @@ test "rubbing out a kept branch leaves the loop and its switch, and nothing to l
   tab.click("Laying guide")
   expect chapters(tab) == ["Take up"] and tab.count(css(".steps li")) == all.size - left.size
   expect tab.count(css(".parts li")) == 0 and tab.is_visible("There's nothing to lay.")
+}
+
+test "a move leaves the kept pieces where they are, so the guide has them taken up" {
+  set_time_limit(3m)
+  tab = open_kept_oval()
+  draw(tab, siding)
+  press(tab, "Keep this track")
+  (kept, before) = (places(tab), tab.stored(:local, "drawing"))
+  tab.click("Move")
+  expect tab.is_visible("Drag to slide it. Kept track has to be laid again.")
+  there = curve([(1000.0, 800.0), (1100.0, 950.0)])
+  draw(tab, there)
+  expect headline(tab) == "It fits!" and verdicts(tab) == ["Loop closed", "Branch laid"]
+  expect notes(tab) == ["Kept track gives way, because the drawing was moved."]
+  expect tally(tab) == "0 kept, {places(tab).size} new, {kept.size} to take up."
+
+  tab.click("Laying guide")
+  expect chapters(tab) == ["Take up", "Loop", "Branch"] and tab.count(css(".old")) == kept.size
+  expect kept[0].ends_with(tab.attribute(css(":nth-child(1 of .old)"), "transform") else "?")
+  tab.click("Design")
+
+  press(tab, "Undo")
+  expect tab.stored(:local, "drawing") == before and places(tab, pieces: ".piece.kept") == kept
+  press(tab, "Redo")
+  tab.reload()
+  settle()
+  expect notes(tab) == ["Kept track gives way, because the drawing was moved."]
+
+  tab.click("Move")
+  draw(tab, there.reversed())
+  expect notes(tab).is_empty() and places(tab, pieces: ".piece.kept") == kept
 }
 
 test "the changes fit a phone" {

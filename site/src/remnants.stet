@@ -11,6 +11,7 @@ import ./toy_box { ToyBox }
 
 // Why a kept line isn't left where it is. Its host is a line that it branches from.
 pub type Reason =
+  | moved
   | rubbed_out
   | partly_rubbed_out
   | host_rubbed_out
@@ -30,7 +31,7 @@ pub data Remnant {
   is_carried_on: Bool = false,
   // Where its latest stroke comes in the drawing.
   drawn_at: Size = 0,
-  // This is some if one of its strokes is gone, or all of them are set aside.
+  // This is some if one of its strokes is gone from its place, or all of them are set aside.
   loss: Reason? = none,
 }
 
@@ -41,7 +42,9 @@ pub fn remnants_of(made: Drawing) -> List<Remnant> {
   made.kept.map(kept => {
     own = List.filled_by(in_sight.size, i => Size(i)).filter(i => kept.strokes.has(in_sight[i]))
     left = kept.strokes.count(stroke => made.strokes.has(stroke))
-    loss: Reason? = if left == 0 {
+    loss: Reason? = if left < kept.strokes.size and kept.strokes.any(it => made.has_moved(it)) {
+      :moved
+    } else if left == 0 {
       :rubbed_out
     } else if left < kept.strokes.size {
       :partly_rubbed_out

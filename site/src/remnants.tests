@@ -4,6 +4,7 @@ import ./helpers { the_oval }
 import ./planner { plan }
 import ./railway { Railway }
 import ./room { Spot }
+import ./sliding { Shift }
 import ./toy_box { family_box }
 
 fn roomy_box() -> ToyBox {
@@ -89,6 +90,35 @@ test "a rubbed stroke takes the line that it was part of, and those that branch 
   made = kept_drawing([the_oval()[..45], the_oval()[44..], spur])
   made.rub_out(Point { x: 1000.0, y: 1250.0 })
   expect reasons_in(made) == [:partly_rubbed_out, :host_gave_way]
+}
+
+test "a moved line gives way until it's back in its place, and isn't taken for a rubbed one" {
+  var made = branching()
+  made.slide(Shift { x: -200, y: 50 })
+  expect reasons_in(made) == [:moved, :moved, :moved] and made.kept == branching().kept
+
+  // The oval's kept stroke would now be beyond the left wall.
+  made.rub_out(Point { x: 800.0, y: 1300.0 })
+  made.slide(Shift { x: -700 })
+  expect reasons_in(made) == [:rubbed_out, :moved, :moved]
+  made.slide(Shift { x: 900, y: -50 })
+  expect reasons_in(made) == [:rubbed_out, none, :host_rubbed_out]
+}
+
+test "a stroke's twin isn't taken for it, unless a move puts that right in its place" {
+  twins = kept_drawing([500.0, 750.0].map(y => curve([(300.0, y), (732.0, y)])))
+  var made = copy twins
+  made.rub_out(Point { x: 500.0, y: 500.0 })
+  expect reasons_in(made) == [:rubbed_out, none]
+
+  made = twins
+  made.slide(Shift { y: 250 })
+  expect reasons_in(made) == [:moved, none]
+
+  // Keeping starts the count again.
+  made.keep(Railway(plan(made.paths(), made.room, roomy_box()), roomy_box(), made.room, []))
+  made.rub_out(Point { x: 500.0, y: 750.0 })
+  expect reasons_in(made) == [:rubbed_out, none]
 }
 
 fn turntables_left(made: Drawing) -> Int { remnants_of(made)[0].line.turntables().size }

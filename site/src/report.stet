@@ -50,12 +50,15 @@ pub fn advice_on(obstacle: Obstacle) -> Text {
   "A line can't reach its end, because {name} is in the way. {remedy}, or redraw the line."
 }
 
-// A sentence for each kept line that gives way. One that's been rubbed out needs none.
+// A sentence for each kept line that gives way. One that's been rubbed out needs none, and
+// those that were moved share one.
 pub fn notes_on(kept: [Remnant], reasons: [Reason?], stretches: [Stretch]) -> List<Text> {
   var notes = List<Text>()
   for i, remnant in kept {
     why = reason_text(reasons[i] else continue) else continue
-    name = if remnant.home is some(home) and home < stretches.size {
+    name = if reasons[i] == :moved {
+      "Kept track"
+    } else if remnant.home is some(home) and home < stretches.size {
       name_of(stretches, home)
     } else {
       "What was kept as {name_among(kept.map(it => it.line.role), i)}"
@@ -69,6 +72,7 @@ pub fn notes_on(kept: [Remnant], reasons: [Reason?], stretches: [Stretch]) -> Li
 }
 
 table reason_text(reason: Reason) -> Text? {
+  :moved             => "the drawing was moved"
   :rubbed_out        => none
   :partly_rubbed_out => "part of it was rubbed out"
   :host_rubbed_out   => "the line that it branched from was rubbed out"

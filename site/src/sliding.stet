@@ -1,5 +1,6 @@
 // How far the strokes can slide across the floor. Lengths are whole millimeters, as they're saved,
 // so that no rounding can change a stroke's shape.
+import json { Json }
 import ./geometry { Point }
 import ./room { Room, Spot }
 
@@ -8,6 +9,7 @@ const least_move = 10
 
 // To the right, and down the plan.
 pub data Shift { x: Int = 0, y: Int = 0 }
+pub Shift is Json
 
 // No floor is so large that a stroke could go further than 6 m.
 pub fn Shift.near(way: Point) -> Shift {
@@ -35,4 +37,9 @@ fn between_walls(wanted: Int, places: [Int], far_wall: Int) -> Int {
 // The shift has to be one that's allowed for this stroke.
 pub fn Shift.applied_to(self, stroke: [Spot]) -> List<Spot> {
   stroke.map(spot => Spot { x: spot.x + @x, y: spot.y + @y })
+}
+
+// Whether sliding one stroke this far gives the other.
+pub fn Shift.leads(self, from: [Spot], to: [Spot]) -> Bool {
+  from.map(spot => (spot.x + @x, spot.y + @y)) == to.map(spot => (Int(spot.x), Int(spot.y)))
 }

@@ -35,6 +35,7 @@ live hint: Str = match hand.tool {
   :track => "Start on the track to add a branch."
   :furniture => "Drag out a box for the track to avoid."
   :rubber => "Press a stroke or a piece of furniture."
+  :move if workshop.has_kept => "Drag to slide it. Kept track has to be laid again."
   :move => "Drag anywhere to slide the drawing."
 }
 
