@@ -130,6 +130,27 @@ pub fn Drawing.allowed_shift(self, wanted: Shift) -> Shift {
 
 // Moves the strokes and the requests for turntables, as far as the walls let them go.
 pub fn Drawing.slide(edit self, wanted: Shift) {
+  spec gone = old @allowed_shift(wanted)
+
+  // Every point goes the same way, so no stroke changes its shape, its size or its place among the
+  // others.
+  claim @strokes.size == old @strokes.size
+  claim every i, stroke in old @strokes {
+    @strokes[i].size == stroke.size
+      and (every j, spot in stroke {
+        @strokes[i][j].x == spot.x + gone.x and @strokes[i][j].y == spot.y + gone.y
+      })
+  }
+
+  // Nothing leaves the floor, or goes further out.
+  claim every stroke in old @strokes {
+    every spot in stroke { gone.suits(spot, @room) }
+  }
+
+  // The floor, the furniture and the record of the real track stay as they are.
+  claim identical(@room, old @room) and identical(@kept, old @kept)
+  claim if gone == Shift {} { identical(self, old self) } else { not @is_welcome }
+
   shift = @allowed_shift(wanted)
   if shift == Shift {} { return }
   @strokes = @strokes.map(stroke => shift.applied_to(stroke))
