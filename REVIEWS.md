@@ -71,3 +71,79 @@ README.md names or allows each of these, but they could hurt a parent.
 
 README.md doesn't name one more. With nothing kept, the guide goes on giving the old place after a
 move until the new search ends, and doesn't say so. With 12 loops, that lasted 2 s.
+
+## 2027-01-09, at 5729974
+
+A second look at the same code, where the first review didn't go. Places, the floor and the box are
+as above. The first review's two bugs are still open.
+
+**Tried.** On the built page, in Chromium: some 30 common shapes, such as a dogbone, a wye and loops
+that touch. Strokes that start from the wood, from a + and from a turntable, and strokes that go over
+others. Odd text in the fields, a floor that's resized under a drawing, a double click on Keep, and
+printing to PDF, also in dark mode. Scribbles of up to 80 m, on floors of up to 600 by 600 cm, were
+fitted within 2 s and advised on within 16 s. Through the rules alone, the project's own checks
+passed on 300 scenes with walls of 100, 120, 400 and 600 cm, and on 320 runs of changes with
+retraced strokes and strokes from the wood's ends. None of this broke a proved rule, or made the
+page panic.
+
+### Bugs
+
+Both were seen in Chromium.
+
+**3. A stroke that starts on the track, or at a dead end, may not be joined to it.**
+
+- Input: draw from (20, 80) to (120, 80). Its right end gets a + at (129, 80). Draw from (131, 80),
+  which is on that +, to (220, 80).
+- Right answer: one line. README.md says that a stroke which starts at a dead end carries it on,
+  and a stroke from (129, 80) does.
+- What it did: "It fits!", with "Line 1 laid" and "Line 2 laid", and a gap between the two that no
+  train can cross. It's the same if that end has a kept turntable, which should be lifted and isn't.
+- Likewise from the side, where the wood lies away from its stroke. Draw one stroke from (20, 20) by
+  (200, 20) to (20, 60). Then draw from (178, 41), which is on one of its curves, to (178, 140). The
+  hint says "Start on the track to add a branch", but the result is two separate lines and no
+  switch, under "It fits!".
+- Likewise on a kept loop. The box has just 4 long, 4 medium and 2 short straights, 8 large curves
+  and a switch. Draw an oval 140 wide and 60 deep about (100, 80), clockwise from its right-hand
+  end. Keep it, and make the long straights 10. A stroke from the wood at (147, 80) to (230, 80)
+  gets no switch, though one from bare floor at (170, 80) does. That wood is over 20 cm from the
+  oval's stroke, where README.md gives 15 cm for plain ovals.
+- Where a dead end is under furniture, it gets a switch that it shouldn't. Draw from (20, 80) to
+  (150, 80), put furniture over (125, 70) to (165, 90), and keep the track. Draw from the wood's end
+  at (120, 80) to (120, 150). That should carry on from the last piece, but it's made a branch, and
+  3 of the 5 kept pieces are to be taken up.
+
+**4. Going over a railway again, round a loop and its link, loses the fit and the switches.**
+
+- Input: draw a loop with corners at (30, 30), (120, 30), (120, 130) and (30, 130). Add a link from
+  (120, 30) by (200, 30) and (200, 130) to (120, 130), and it fits. Now go once round the outside,
+  right on those strokes: (30, 30), (200, 30), (200, 130), (30, 130) and back to (30, 30).
+- Right answer: no change. README.md says that going over a line again adds nothing, and no part of
+  this stroke is new.
+- What it did: "No full fit found" and "Loop 2 open by 39 cm". The link and both switches are gone,
+  a second track runs beside the first, and the page asks for 1 long and 1 mini straight.
+- If the track was kept first, all 45 pieces stay, but the page says "Loop 2 open by 2.7 m" and
+  suggests releasing them. Going round "Station with a passing loop" by way of the passing loop
+  gives "Loop 2 open by 2.1 m".
+- What's gone over also gets a second track when the rest of the stroke is new. Draw from (20, 80)
+  to (220, 80), and then from (30, 20) by (80, 80) and (160, 80) to (210, 140). The shared 80 cm is
+  doubled, there's no switch, and "Line 2 stops short".
+
+### For the owner to decide
+
+README.md doesn't rule these out, but they could hurt a parent.
+
+6. **"Add to my box" can't be undone.** On a floor of 400 by 300, draw an oval 360 by 260 and press
+   it. Undo then takes away the oval, and leaves the box with 6 long straights that the family
+   doesn't own. Later layouts count on them.
+7. **The page suggests releasing kept track when that can't help.** Keep an oval 140 by 90 about
+   (100, 80), and make the floor 130 wide. With "0 kept", it says "Try a shorter stroke" and
+   "Releasing the kept track may help". Release leaves the verdict as it was, and forgets the record.
+8. **Rubbing out a kept line that was gone over replaces it.** Keep that oval, go over it again 2 cm
+   further out, and rub at (100, 125). The loop is still there, but with "0 kept, 25 new, 25 to take
+   up", and no reason is given.
+9. **A printout can be of little use.** If the picture is zoomed in, only that part is printed, which
+   was 4 pieces of 42. Unzoomed, on a floor 600 wide, its numbers are about 2.5 points high.
+10. **A newcomer who enters their floor first can be greeted by a failure.** At 200 by 150, the
+    example isn't shrunk as one from the menu is. The page says "Loop open by 98 cm" and "Try a
+    shorter stroke", before they've drawn anything. A width of 90 or 2.4 gets just "This isn't
+    valid", with no word of the limits.
