@@ -145,6 +145,24 @@ test "the advice says when furniture cuts an open line, and only then" {
   expect advice(tab) == "Try a shorter stroke, with wider bends and more room around it."
 }
 
+test "furniture that stands just off a wall gets the blame too, unless the line is laid" {
+  set_time_limit(3m)
+  (to_right, to_top) = ([(200.0, 800.0), (2400.0, 800.0)], [(1200.0, 1500.0), (1200.0, 0.0)])
+  tab = open_bare_floor()
+  for (stroke, from, to) in [
+    (to_right, (2100.0, 400.0), (2340.0, 1200.0)),
+    (to_right, (2100.0, 400.0), (2360.0, 1200.0)),
+    (to_right, (2100.0, 400.0), (2380.0, 1200.0)),
+    (to_right, (2100.0, 400.0), (2400.0, 1200.0)),
+    (to_top, (800.0, 30.0), (1600.0, 300.0)),
+  ] {
+    draw(tab, curve(stroke))
+    put_furniture(tab, from, to)
+    expect verdicts(tab) == ["Line laid"] or advice(tab).contains("furniture is in the way")
+    press(tab, "Clear")
+  }
+}
+
 fn set_width(tab: BrowserTab, centimeters: Int) {
   tab.type("Width (cm)", "{centimeters}")
   tab.press("enter")
