@@ -2,7 +2,7 @@ import random
 import ./doodles { curve, eight, oval }
 import ./geometry { Pose }
 import ./pieces { Kind, Shape, chain }
-import ./room { Block }
+import ./room { Block, Spot }
 import ./ruler { miss, points_along, stray }
 import ./scenes { Scene }
 import ./toy_box { family_box, holding }
@@ -282,6 +282,34 @@ test "wherever furniture bars a line, it gets the blame if the line isn't laid" 
   [run] =
     plan([curve([(300.0, 900.0), (2000.0, 900.0)])], room, family_box()) else panic("it's one line")
   expect run.is_whole or run.is_blocked() or run.is_cut
+}
+
+// Half of these places are on a wall, or within 10 cm of one.
+fn any_place(edit rng: random.Rng, far_wall: Int) -> Int {
+  gap = if rng.chance(0.3) { 0 } else { rng.below(100) }
+  if rng.chance(0.5) { rng.below(far_wall) } else if rng.chance(0.5) { gap } else { far_wall - gap }
+}
+
+test "if furniture is all that keeps a line from being laid, it gets the blame, wherever both are" {
+  set_time_limit(3m)
+  var rng = random.new(each(0..600))
+  ends = List.filled_by(2, _ => Spot { x: any_place(edit rng, 2800), y: any_place(edit rng, 1900) })
+
+  // Each block has a corner near the stroke's finish, and may leave a gap or a crack there.
+  furniture = List.filled_by(1 + rng.below(2), _ => {
+    near = ends[1].point() + Point { x: rng.float() - 0.5, y: rng.float() - 0.5 } * 160.0
+    far = near + Point { x: rng.float() - 0.5, y: rng.float() - 0.5 } * 1400.0
+    Block.between(Room {}.spot(near), Room {}.spot(far))
+  })
+
+  stroke = (if rng.chance(0.5) { ends } else { ends.reversed() }).map(end => end.point())
+  plenty = holding(Kind.all.map(kind => (kind, 40)))
+  for run in plan([stroke], Room { furniture }, plenty) {
+    expect run.is_whole
+      or run.is_blocked()
+      or run.is_cut
+      or not plan([stroke], Room {}, plenty)[0].is_whole
+  }
 }
 
 test "a stroke that starts in a nook too small for any piece still gets track" {
