@@ -50,20 +50,19 @@ fn drawn_end(end: End, trail: Trail, strokes: [List<Point>], room: Room) -> Draw
 }
 
 // Whether furniture lies across a line, or leaves it only a crack. What only covers a dead end
-// doesn't count.
+// doesn't count, unless some of the line shows beyond it.
 pub fn is_cut_by_furniture(line: Line, room: Room) -> Bool {
-  is_clear = nudged(line.trail, room).points.map(point => {
-    room.furniture.all(block => block.distance(point) >= track_width / 2.0)
-  })
-
-  first = if line.is_ring or line.starts_on is not none { 0 } else { is_clear.find(true) else 0 }
+  shows = line.trail.points.map(point => room.furniture.all(block => block.distance(point) > 0.0))
+  first = if line.is_ring or line.starts_on is not none { 0 } else { shows.find(true) else 0 }
   last = if line.is_ring or line.ends_on is not none {
     none
   } else {
-    is_clear.find_last_where(it => it)
+    shows.find_last_where(it => it)
   }
 
-  is_clear[first..=(last else is_clear.size - 1)].has(false)
+  nudged(line.trail, room).points[first..=(last else shows.size - 1)].any(point => {
+    room.furniture.any(block => block.distance(point) < track_width / 2.0)
+  })
 }
 
 // A trail has evenly spaced points, so it may stop just short of where its stroke does.

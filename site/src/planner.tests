@@ -7,6 +7,7 @@ import ./ruler { miss, points_along, stray }
 import ./scenes { Scene }
 import ./toy_box { family_box, holding }
 import ./railway
+import ./shopping
 
 fn planned(strokes: [List<Point>], box: ToyBox = family_box()) -> List<Run> {
   plan(strokes, Room {}, box)
@@ -275,6 +276,12 @@ test "so does any other line, unless the furniture only covers a dead end" {
   expect runs.map(run => (run.role, run.is_cut)) == [(Role.ring, false), (Role.branch, true)]
 }
 
+test "the last centimeters of a line are cut off too, though they're right by a wall" {
+  line = curve([(300.0, 900.0), (2800.0, 900.0)])
+  shelf = Block { left: 2500, top: 0, right: each(2740, 2760, 2790), bottom: 1900 }
+  expect is_cut(line, [shelf]) and is_cut(line.reversed(), [shelf])
+}
+
 test "wherever furniture bars a line, it gets the blame if the line isn't laid" {
   set_time_limit(120s)
   (left, width) = (100 + 70 * each(0..28), each(40, 250, 600))
@@ -304,12 +311,9 @@ test "if furniture is all that keeps a line from being laid, it gets the blame, 
 
   stroke = (if rng.chance(0.5) { ends } else { ends.reversed() }).map(end => end.point())
   plenty = holding(Kind.all.map(kind => (kind, 40)))
-  for run in plan([stroke], Room { furniture }, plenty) {
-    expect run.is_whole
-      or run.is_blocked()
-      or run.is_cut
-      or not plan([stroke], Room {}, plenty)[0].is_whole
-  }
+  runs = plan([stroke], Room { furniture }, plenty)
+  if runs.all(run => run.is_whole or run.is_blocked()) { return }
+  expect shopping.remedy_for(runs, [stroke], Room { furniture }, plenty) == :clear_line
 }
 
 test "a stroke that starts in a nook too small for any piece still gets track" {

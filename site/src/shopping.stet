@@ -1,4 +1,4 @@
-// Works out which extra pieces would finish a drawing that the box can't.
+// Works out which extra pieces would finish a drawing that the box can't, or what else would.
 import ./geometry { Point }
 import ./pieces { Kind, Piece }
 import ./planner { Run, plan }
@@ -12,6 +12,35 @@ const generous = Kind.all.map(kind => Extra { kind, count: 40 })
 
 // How many of a kind to add.
 pub data Extra { kind: Kind, count: Count }
+
+// What's known about the pieces that would finish a drawing that the box can't. If none would,
+// there may be furniture to clear from a loop, or from another line.
+pub type Remedy = looking | add(List<Extra>) | clear_loop | clear_line | unknown
+
+// `runs` are the plan for this drawing, and aren't all whole.
+pub fn remedy_for(
+  runs: [Run],
+  strokes: [List<Point>],
+  room: Room,
+  box: ToyBox,
+  kept: [Remnant] = [],
+) -> Remedy {
+  if shopping_list(strokes, room, box, kept: kept) is some(extras) { return :add(extras) }
+
+  // Furniture can stop a line without cutting it, by leaving too little room beside it.
+  is_to_blame = plain_remedy(runs) == :unknown
+    and not room.furniture.is_empty()
+    and builds(strokes, Room { ..room, furniture: [] }, with_extras(box, generous), kept: kept)
+  if is_to_blame { clearing(runs.filter(run => not run.is_whole)) } else { plain_remedy(runs) }
+}
+
+// What can be said without another search.
+pub fn plain_remedy(runs: [Run]) -> Remedy { clearing(runs.filter(run => run.is_cut)) }
+
+fn clearing(stopped: [Run]) -> Remedy {
+  if stopped.is_empty() { return :unknown }
+  if stopped.any(run => run.role.is_loop()) { :clear_loop } else { :clear_line }
+}
 
 // Returns none if more pieces wouldn't help. An answer has always been tried, so a box that's given
 // these extras does build the drawing, and has all that its kept lines need.

@@ -9,7 +9,7 @@ import ./pieces { Kind }
 import ./planner { Run }
 import ./railway { Railway }
 import ./remnants { giving_way, remnants_of }
-import ./shopping { Extra }
+import ./shopping { Remedy }
 import ./toy_box { Count, Play, family_box }
 
 fn welcome() -> Drawing {
@@ -35,9 +35,6 @@ pub live can_redo = @history.can_redo()
 var runs = List<Run>()
 pub var is_fitting = false
 
-// What's known about the pieces that would finish a drawing that the box can't. If none would,
-// there may be furniture to clear from a loop, or from another line.
-pub type Remedy = looking | add(List<Extra>) | clear_loop | clear_line | unknown
 pub var remedy = Remedy.looking
 
 pub live built = Railway(@runs, @box, @room, @sketch.turntables.map(spot => spot.point()))
@@ -62,12 +59,9 @@ task fit_track {
   @remedy = if @runs.all(run => run.is_whole) or @runs.any(run => run.is_blocked()) {
     :unknown
   } else {
-    match await worker.run(() => shopping.shopping_list(strokes, floor, pieces, kept: kept)) {
-      some(some(extras)) => :add(extras)
-      _ if @runs.any(run => run.is_cut and run.role.is_loop()) => :clear_loop
-      _ if @runs.any(run => run.is_cut) => :clear_line
-      else => :unknown
-    }
+    tried = @runs
+    await worker.run(() => shopping.remedy_for(tried, strokes, floor, pieces, kept: kept))
+      else shopping.plain_remedy(tried)
   }
 }
 
