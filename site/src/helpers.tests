@@ -64,6 +64,12 @@ pub fn set_count(tab: BrowserTab, kinds: Str, count: Int) {
   settle()
 }
 
+pub fn set_width(tab: BrowserTab, centimeters: Int) {
+  tab.type("Width (cm)", "{centimeters}")
+  tab.press("enter")
+  settle()
+}
+
 pub fn press(tab: BrowserTab, button: Str) {
   tab.click(button)
   settle()

@@ -3,7 +3,7 @@ import ./doodles { curve, oval }
 import ./geometry { Point }
 import ./helpers {
   open_bare_floor, advice, circle, draw, headline, pieces_shown, position_of, press, put_furniture,
-  set_count, settle, straight_line, the_oval, verdicts,
+  set_count, set_width, settle, straight_line, the_oval, verdicts,
 }
 
 with test_tabs
@@ -161,12 +161,6 @@ test "furniture that stands just off a wall gets the blame too, unless the line 
     expect verdicts(tab) == ["Line laid"] or advice(tab).contains("furniture is in the way")
     press(tab, "Clear")
   }
-}
-
-fn set_width(tab: BrowserTab, centimeters: Int) {
-  tab.type("Width (cm)", "{centimeters}")
-  tab.press("enter")
-  settle()
 }
 
 test "a line that runs off a smaller floor stops short, until there's room again" {
