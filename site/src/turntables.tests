@@ -1,8 +1,11 @@
 // Requests for turntables, each of which belongs to one dead end.
+import random { Rng }
 import test_tabs { BrowserTab, css }
 import ./doodles { curve }
+import ./family { Family }
 import ./geometry { Point }
 import ./helpers { draw, open_bare_floor, pieces_shown, position_of, press, set_width, verdicts }
+import ./sliding { Shift }
 
 fn turntable_place(tab: BrowserTab) -> Point {
   position_of(tab, css(".piece[data-kind=turntable]"))
@@ -34,4 +37,74 @@ test "a request waits without a word while its stroke is set aside" with test_ta
 
   set_width(tab, 240)
   expect turntable_place(tab).distance(Point { x: 1500.0, y: 800.0 }) < 50.0
+}
+
+// A straight line across the floor, as its family remembers it. `tip` is the end that's near those
+// of the other rows, and `far` is the other.
+data Row {
+  far: Point,
+  tip: Point,
+  is_asked: Bool = false,
+  is_carried_on: Bool = false,
+  is_rubbed: Bool = false,
+}
+
+// They're 11 to 20 cm apart, so that none touches another.
+fn any_rows(edit rng: Rng) -> List<Row> {
+  var y = 300.0
+  List.filled_by(2 + rng.below(3), _ => {
+    y += F64(110 + rng.below(90))
+    tip = Point { x: F64(1100 + rng.below(200)), y }
+    Row { far: tip + Point { x: if rng.chance(0.5) { 600.0 } else { -600.0 } }, tip }
+  })
+}
+
+fn change_a_row(edit rng: Rng, edit family: Family, edit rows: List<Row>) {
+  index = rng.below(rows.size)
+  row = copy rows[index]
+  is_in_reach = family.made.room.width_cm == 240 and not row.is_rubbed
+  match rng.below(8) {
+    0..=2 if is_in_reach and not row.is_carried_on => {
+      end = family.built().dead_ends.first_where(it => it.drawn == row.tip) else return
+      family.made.toggle_turntable(end)
+      rows[index].is_asked = not row.is_asked
+    }
+    3 if is_in_reach and not row.is_carried_on => {
+      family.made.add_stroke([row.tip, row.tip + (row.tip - row.far) * 0.5])
+      rows[index].is_carried_on = true
+    }
+    4 if is_in_reach => {
+      family.made.rub_out((row.far + row.tip) / 2.0)
+      rows[index].is_rubbed = true
+    }
+    5 => family.made.room.width_cm = if rng.chance(0.5) { 240 } else { 105 + rng.below(25) }
+    6 => {
+      shift = family.made.allowed_shift(Shift { y: rng.below(200) - 100 })
+      family.made.slide(shift)
+      for edit moved in rows {
+        (moved.far, moved.tip) = (moved.far + shift.point(), moved.tip + shift.point())
+      }
+    }
+    7 if family.built().is_complete() => family.keep()
+    else => {}
+  }
+}
+
+test "whatever happens near it, a dead end wants a turntable just when it was asked for there" {
+  set_time_limit(3m)
+  var rng = random.new(each(0..150))
+  var rows = any_rows(edit rng), family = Family {}
+  for row in rows { family.made.add_stroke([row.far, row.tip]) }
+  for _ in 0..10 {
+    change_a_row(edit rng, edit family, edit rows)
+    asked = rows
+      .filter(row => row.is_asked and not row.is_carried_on and not row.is_rubbed)
+      .filter(row => family.made.paths().has([row.far, row.tip]))
+
+    built = family.built()
+    wanted = built.dead_ends.filter(end => end.is_wanted()).map(end => end.drawn)
+    expect wanted.sorted_by(at => at.y) == asked.map(row => row.tip)
+    expect built.layout.used(:turntable)
+      == built.dead_ends.count(end => end.is_wanted() and end.berth == :turntable)
+  }
 }
