@@ -18,6 +18,9 @@ const rubber_reach = 130.0
 const direct_hit = 25.0
 pub const stroke_drift = 50.0
 
+// A drawing that was saved long ago has its requests at the ends of the track, up to this far off.
+const old_request_reach = 250.0
+
 pub data Drawing {
   room: Room = playroom,
   strokes: List<List<Spot>> = [],
@@ -98,8 +101,15 @@ pub fn Drawing.rub_out(edit self, at: Point) {
   }
 }
 
-// A turntable goes with the stroke that's nearest to it, unless another is about as near.
+// A turntable goes with the stroke that's nearest to it, unless another is about as near. One that
+// has lapsed always goes with its own, or the stroke that carried that on would get it.
 fn Drawing.remove_stroke(edit self, index: Size) {
+  tips = lines.read(@paths()).flat_map(line => line.dead_ends())
+  @turntables = @turntables.filter(wish => {
+    (owner, tip) = @owner_of(wish) else return true
+    owner != index or tips.any(other => other.distance(tip) <= stroke_drift)
+  })
+
   removed = @strokes.remove(index)
   @turntables = @turntables.filter(wish => {
     reach = distance_to(removed, wish.point()) + stroke_drift
@@ -109,6 +119,37 @@ fn Drawing.remove_stroke(edit self, index: Size) {
 
 fn distance_to(stroke: [Spot], point: Point) -> F64 {
   Trail.along(path_of(stroke))?.distance(point) else F64.infinity()
+}
+
+// For each request, the tip of the stroke that it was made at. It's none while that's set aside.
+pub fn Drawing.wishes(self) -> List<Point?> {
+  @turntables.map(wish => {
+    (owner, tip) = try @owner_of(wish)
+    if @is_in_sight(@strokes[owner]) { tip } else { none }
+  })
+}
+
+// The stroke that a request was made at, by its index, and which tip of it. Where one stroke
+// carries on from another, it's the earlier.
+fn Drawing.owner_of(self, wish: Spot) -> (Size, Point)? {
+  var owner: (Size, Point)? = none
+  var best = (old_request_reach, 0.0)
+  distances = @strokes.map(stroke => distance_to(stroke, wish.point()))
+  for index, stroke in @strokes {
+    if distances.any(other => other + stroke_drift < distances[index]) { continue }
+    path = path_of(stroke)
+    for inward in [path, path.reversed()] {
+      trail = Trail.along(inward) else continue
+
+      // If furniture or a wall covers the tip, the track ended where the bare floor does.
+      bare = trail.points.first_where(point => @room.is_bare_floor(point)) else trail.first()
+      to_tip = trail.first().distance(wish.point())
+      miss = (min(to_tip, bare.distance(wish.point())), to_tip)
+      if miss < best { (owner, best) = ((index, trail.first()), miss) }
+    }
+  }
+
+  owner
 }
 
 // Asks for a turntable, or withdraws the request. That's kept at the end of the stroke, which stays

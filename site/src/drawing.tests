@@ -110,7 +110,7 @@ test "on a floor of any size, the strokes to build are those in sight, and the o
 }
 
 fn railway_for(made: Drawing, box: ToyBox) -> Railway {
-  Railway(plan(made.paths(), made.room, box), box, made.room, made.turntables.map(it => it.point()))
+  Railway(plan(made.paths(), made.room, box), box, made.room, made.wishes())
 }
 
 // Anything that can happen to a line along y = 80 cm, which leaves its dead ends as they're drawn.

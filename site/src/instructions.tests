@@ -129,7 +129,7 @@ test "the steps cover every piece once, in order" {
   for example in Example.all {
     made = example.drawing()
     runs = plan(made.paths(), made.room, family_box())
-    built = Railway(runs, family_box(), made.room, made.turntables.map(spot => spot.point()))
+    built = Railway(runs, family_box(), made.room, made.wishes())
     var next = 0
     for step in chapters_for(built).flat_map(chapter => chapter.steps) {
       expect step.first == next and step.last >= step.first

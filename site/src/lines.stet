@@ -34,6 +34,12 @@ pub fn Line.hosts(self, index: Size) -> List<Size> {
   [@starts_on, @ends_on].filter_map(host => host).filter(host => host != index)
 }
 
+// Where it stops without a switch.
+pub fn Line.dead_ends(self) -> List<Point> {
+  ends = [(@starts_on, @trail.first()), (@ends_on, @trail.last())]
+  ends.filter(end => not @is_ring and end.0 is none).map(end => end.1)
+}
+
 // Every line comes after those that it branches from.
 pub fn read(strokes: [List<Point>]) -> List<Line> {
   var rings = List<Line>(), open = List<Line>()
@@ -61,10 +67,9 @@ pub fn read(strokes: [List<Point>]) -> List<Line> {
 
 // Whether a stroke that starts here leaves a dead end, other than a reversing loop's.
 pub fn leaves_plain_end(start: Point, all_lines: [Line]) -> Bool {
-  all_lines.filter(line => not line.is_ring and line.ends_on is none).any(line => {
-    line.trail.last().distance(start) < touching
-      or (line.starts_on is none and line.trail.first().distance(start) < touching)
-  })
+  all_lines
+    .filter(line => line.ends_on is none)
+    .any(line => line.dead_ends().any(end => end.distance(start) < touching))
 }
 
 fn retraces_any(trail: Trail, hosts: [Line]) -> Bool {

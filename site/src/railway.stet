@@ -1,4 +1,5 @@
 // What the page shows: a plan that's been laid out of the box, with a verdict on each line.
+import ./drawing { stroke_drift }
 import ./ends { DrawnEnd, Obstacle }
 import ./geometry { Point, Pose }
 import ./layout { Layout, Tip, entry_of, exit_of }
@@ -7,9 +8,6 @@ import ./planner { Role, Run }
 import ./room { Room }
 import ./toy_box { ToyBox }
 import ./yard { Yard, has_place, is_tidy }
-
-// A request for a turntable belongs to a dead end that's this near, as it's laid or as it's drawn.
-const turntable_reach = 250.0
 
 // A loop is closed, a link is linked, and a line that has a dead end is just laid.
 pub type Outcome = closed | linked | laid | unfinished | lacks_switch
@@ -36,10 +34,6 @@ pub fn DeadEnd.is_wanted(self) -> Bool { not @wishes.is_empty() }
 
 pub fn DeadEnd.is_left_out(self) -> Bool { @is_wanted() and @berth != :turntable }
 
-fn DeadEnd.distance(self, wish: Point) -> F64 {
-  min(@pose.at.distance(wish), @drawn.distance(wish))
-}
-
 // Where the middle of its turntable is, or would be.
 pub fn DeadEnd.center(self) -> Point { turntable_at(@pose).middle().at }
 
@@ -58,6 +52,15 @@ spec fn is_earned(stretch: Stretch, layout: Layout) -> Bool {
     (:laid, :open_line) => layout.is_unbroken(stretch.first, last)
     else => false
   }
+}
+
+// Whether each of its requests is within 5 cm of where it was drawn, and it has one if it has a
+// turntable.
+spec fn is_asked_for(end: DeadEnd, wishes: [Point?]) -> Bool {
+  (end.berth != :turntable or end.is_wanted())
+    and (every i in end.wishes {
+      wishes.get(i) is some(some(tip)) and end.drawn.distance(tip) <= 50.0
+    })
 }
 
 pub type Railway {
@@ -95,8 +98,9 @@ spec fn is_refused(piece: Piece, before: [Piece], box: ToyBox, room: Room) -> Bo
 }
 
 // The runs may have been planned for another box or room, since a new search takes a moment.
-// `wishes` are the places where turntables were asked for.
-pub fn Railway.new(runs: [Run], box: ToyBox, room: Room, wishes: [Point]) -> Railway {
+// `wishes` are the tips of the strokes at which turntables were asked for, or none for one that
+// waits.
+pub fn Railway.new(runs: [Run], box: ToyBox, room: Room, wishes: [Point?]) -> Railway {
   claim identical(result.layout.box, box)
 
   // No piece, not even a turntable, is on a wall, the furniture or another piece.
@@ -120,6 +124,9 @@ pub fn Railway.new(runs: [Run], box: ToyBox, room: Room, wishes: [Point]) -> Rai
       every end in runs[i].ends { end.obstacles.is_empty() }
     }
   }
+
+  // A turntable is laid, or left out, only where one was asked for.
+  claim every end in result.dead_ends { is_asked_for(end, wishes) }
 
   var yard = Yard(box, room)
   places = lay_runs(edit yard, runs)
@@ -192,6 +199,8 @@ fn judge(run: Run, first: Size, size: Size, layout: Layout) -> Outcome {
 // An unfinished line has its dead ends only where they were drawn, unless a kept turntable is
 // there.
 fn ends_of(run: Run, place: Place, layout: Layout) -> List<DeadEnd> {
+  claim every end in result { end.berth != :turntable }
+
   if not run.is_whole or place.size == 0 or place.size < run.pieces.size {
     return run.ends.map(end => {
       kept_berth(end) else DeadEnd { pose: end.pose, drawn: end.pose.at, berth: :unfinished }
@@ -221,10 +230,12 @@ fn loose_tips(role: Role, place: Place) -> List<Tip> {
   }
 }
 
-fn lay_turntables(edit yard: Yard, ends: [DeadEnd], wishes: [Point]) -> List<DeadEnd> {
+fn lay_turntables(edit yard: Yard, ends: [DeadEnd], wishes: [Point?]) -> List<DeadEnd> {
+  proved require every end in ends { end.berth != :turntable }
   claim identical(yard.layout.box, old yard.layout.box)
   claim identical(yard.ground.room, old yard.ground.room)
   claim extends(yard.layout.pieces, old yard.layout.pieces)
+  claim every end in result { is_asked_for(end, wishes) }
 
   var dead_ends = ends
     .map(end => DeadEnd { ..end, wishes: wishes_for(end, ends, wishes) })
@@ -249,12 +260,17 @@ fn lay_turntables(edit yard: Yard, ends: [DeadEnd], wishes: [Point]) -> List<Dea
 
 fn turntable_at(start: Pose) -> Piece { Piece { shape: Shape { kind: :turntable }, start } }
 
-// Each wish goes to the dead end that's nearest to it.
-fn wishes_for(end: DeadEnd, ends: [DeadEnd], wishes: [Point]) -> List<Size> {
+// A wish is only for the dead end that was drawn at its place.
+fn wishes_for(end: DeadEnd, ends: [DeadEnd], wishes: [Point?]) -> List<Size> {
+  claim every i in result {
+    wishes.get(i) is some(some(tip)) and end.drawn.distance(tip) <= 50.0
+  }
+
   var found = List<Size>()
   for i, wish in wishes {
-    distance = end.distance(wish)
-    if distance <= turntable_reach and ends.all(other => other.distance(wish) >= distance) {
+    tip = wish else continue
+    distance = end.drawn.distance(tip)
+    if distance <= stroke_drift and ends.all(other => other.drawn.distance(tip) >= distance) {
       found.push(i)
     }
   }

@@ -19,7 +19,7 @@ fn circle(count: Size) -> Run {
 fn siding(x: F64) -> Run { run_of(:open_line, Shape { kind: :long_straight }, 2, x) }
 
 fn berths(x: F64, box: ToyBox, wishes: [F64]) -> List<Berth> {
-  points = wishes.map(at => Point { x: at, y: 500.0 })
+  points = wishes.map(at => some(Point { x: at, y: 500.0 }))
   Railway([siding(x)], box, Room {}, points).dead_ends.map(end => end.berth)
 }
 
@@ -112,8 +112,8 @@ test "a dead end gets a turntable if it's asked for, there's space, and the box 
   expect berths(1000.0, family_box(), [1400.0]) == [Berth.none_left, Berth.turntable]
   expect berths(1000.0, family_box(), [1000.0, 1400.0]) == [Berth.turntable, Berth.none_left]
   expect berths(1000.0, family_box(), [2000.0]) == [Berth.free, Berth.free]
-  expect berths(1000.0, family_box(), [1680.0]) == [Berth.none_left, Berth.turntable]
-  expect berths(1000.0, family_box(), [1685.0]) == [Berth.free, Berth.free]
+  expect berths(1000.0, family_box(), [1480.0]) == [Berth.none_left, Berth.turntable]
+  expect berths(1000.0, family_box(), [1485.0]) == [Berth.free, Berth.free]
   expect berths(100.0, family_box(), [100.0]) == [Berth.no_space, Berth.free]
   expect berths(1000.0, holding([(:long_straight, 2)]), [1000.0])
     == [Berth.none_left, Berth.none_left]
@@ -121,7 +121,7 @@ test "a dead end gets a turntable if it's asked for, there's space, and the box 
 
 fn berths_between(runs: [Run], wishes: [F64]) -> List<Berth> {
   box = holding([(:long_straight, 4), (:large_curve, 8), (:turntable, 4)])
-  points = wishes.map(at => Point { x: at, y: 500.0 })
+  points = wishes.map(at => some(Point { x: at, y: 500.0 }))
   Railway(runs, box, Room {}, points).dead_ends.map(end => end.berth)
 }
 
@@ -183,7 +183,7 @@ test "any scribble gives track that's on the floor, near a stroke, and clear of 
   room = Room { furniture: [Block { left: 0, top: 0, right: 900, bottom: 400 }] }
   strokes = scribbles.map(path_of)
   runs = planner.plan(strokes, room, box)
-  railway = Railway(runs, box, room, strokes.flat_map(stroke => stroke))
+  railway = Railway(runs, box, room, strokes.flat_map(stroke => stroke).map(it => some(it)))
 
   // The search never proposes what the layout has to refuse.
   turntables = railway.layout.used(:turntable)

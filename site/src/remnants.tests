@@ -17,7 +17,7 @@ fn kept_drawing(strokes: [List<Point>], wishes: [Spot] = []) -> Drawing {
   var made = Drawing { turntables: wishes }
   for stroke in strokes { made.add_stroke(stroke) }
   runs = plan(made.paths(), made.room, roomy_box())
-  made.keep(Railway(runs, roomy_box(), made.room, wishes.map(wish => wish.point())))
+  made.keep(Railway(runs, roomy_box(), made.room, made.wishes()))
   made
 }
 

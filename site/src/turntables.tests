@@ -2,9 +2,12 @@
 import random { Rng }
 import test_tabs { BrowserTab, css }
 import ./doodles { curve }
+import ./drawing { Drawing }
 import ./family { Family }
 import ./geometry { Point }
 import ./helpers { draw, open_bare_floor, pieces_shown, position_of, press, set_width, verdicts }
+import ./room { Spot }
+import ./scenes { Scene }
 import ./sliding { Shift }
 
 fn turntable_place(tab: BrowserTab) -> Point {
@@ -97,14 +100,42 @@ test "whatever happens near it, a dead end wants a turntable just when it was as
   for row in rows { family.made.add_stroke([row.far, row.tip]) }
   for _ in 0..10 {
     change_a_row(edit rng, edit family, edit rows)
+
+    // A row has its dead end back while the stroke that carried it on is set aside.
+    in_sight = family.made.paths()
     asked = rows
-      .filter(row => row.is_asked and not row.is_carried_on and not row.is_rubbed)
-      .filter(row => family.made.paths().has([row.far, row.tip]))
+      .filter(row => row.is_asked and in_sight.has([row.far, row.tip]))
+      .filter(row => not in_sight.any(path => path[0] == row.tip))
 
     built = family.built()
     wanted = built.dead_ends.filter(end => end.is_wanted()).map(end => end.drawn)
     expect wanted.sorted_by(at => at.y) == asked.map(row => row.tip)
     expect built.layout.used(:turntable)
       == built.dead_ends.count(end => end.is_wanted() and end.berth == :turntable)
+  }
+}
+
+test "a drawing that was saved with a request at the end of the track still has its turntable" {
+  (x, has_sofa) = each((1880, false), (2100, false), (950, true))
+  var family = Family {}
+  if has_sofa {
+    family.made.add_furniture(Point { x: 1000.0 }, Point { x: 2400.0, y: 1600.0 })
+  }
+
+  family.draw([(30, 80), (200, 80)])
+  family.made.turntables = [Spot { x, y: 810 }]
+  expect family.built().dead_ends.map(end => end.is_wanted()) == [false, true]
+}
+
+test "any dead end can be given a turntable, and no other gets it" {
+  set_time_limit(3m)
+  Scene { room, strokes, box } = Scene(each(0..60))
+  family = Family { made: Drawing { room, strokes: strokes.map(it => it.map(Spot.near)) }, box }
+  runs = family.runs()
+  for end in family.railway_of(runs).dead_ends {
+    var asking = copy family
+    asking.made.toggle_turntable(end)
+    wanted = asking.railway_of(runs).dead_ends.filter(it => it.is_wanted())
+    expect not wanted.is_empty() and wanted.all(it => it.drawn == end.drawn)
   }
 }
