@@ -28,6 +28,11 @@ pub fn draw(tab: BrowserTab, path: [Point]) {
   settle()
 }
 
+// Draws straight from each of these corners to the next. They're in centimeters.
+pub fn draw_by(tab: BrowserTab, corners: [(Int, Int)]) {
+  draw(tab, corners.flat_map(((x, y)) => List.filled(3, Point { x: F64(x * 10), y: F64(y * 10) })))
+}
+
 // Waits for the search.
 pub fn settle() { wait(200ms) }
 
