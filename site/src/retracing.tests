@@ -1,8 +1,16 @@
 // Strokes that go over what's been drawn already.
+import random { Rng }
 import test_tabs { css }
+import ./doodles { oval }
+import ./drawing { Drawing }
+import ./geometry { Point, direction }
 import ./helpers {
   draw_by, headline, open_bare_floor, pieces_shown, places, press, tally, verdicts,
 }
+import ./lines
+import ./room { Room, Spot }
+import ./ruler { points_along }
+import ./scenes { Scene }
 
 test "going round the outside of a loop and its link changes nothing" with test_tabs {
   set_time_limit(3m)
@@ -32,4 +40,77 @@ test "a stroke that shares a stretch gets a switch at each end of it, but one th
   draw_by(tab, [(120, 10), (120, 150)])
   expect verdicts(tab) == ["Line 1 laid", "Line 2 laid"]
   expect pieces_shown(tab, "switch") == 0 and pieces_shown(tab, "bridge") == 1
+}
+
+// Follows the strokes, within 3 cm, and may change to another wherever two meet.
+fn wander(strokes: [List<Point>], edit rng: Rng) -> List<Point> {
+  var way = rng.choice(strokes) else return []
+  var path = List<Point>(), at = rng.below(way.size)
+  (phase, drift) = (rng.float() * 360.0, rng.float() * 22.0)
+  for step in 0..20 + rng.below(400) {
+    here = copy way.get(at) else break
+    path.push(here + direction(phase + F64(step * 4)) * drift)
+    at += 1
+    other = rng.choice(strokes) else break
+    turned = if rng.chance(0.5) { copy other } else { other.reversed() }
+    if other != way and turned.find_where(it => it.distance(here) < 14.0) is some(meeting) {
+      (way, at) = (turned, meeting)
+    }
+  }
+
+  path
+}
+
+test "going over what's drawn changes nothing, however many lines the stroke follows" {
+  set_time_limit(120s)
+  seed = each(0..400)
+  var rng = random.new(seed)
+  Scene { room, strokes, .. } = Scene(seed)
+  var made = Drawing { room, strokes: strokes.map(stroke => stroke.map(Spot.near)) }
+  before = lines.read(made.paths())
+  for _ in 0..5 {
+    made.add_stroke(wander(strokes, edit rng))
+    expect lines.read(made.paths()) == before
+  }
+}
+
+// Which lines there are, and what each one starts and finishes on.
+fn network(made: Drawing) -> List<(Bool, Size?, Size?)> {
+  lines.read(made.paths()).map(line => (line.is_ring, line.starts_on, line.ends_on))
+}
+
+fn length(made: Drawing) -> F64 { lines.read(made.paths()).sum(line => line.trail.length()) }
+
+test "if a stroke shares 50 cm or more with a line, its new parts join as if each were drawn alone" {
+  var rng = random.new(each(0..300))
+  host = if rng.chance(0.5) {
+    points_along([Point { x: 1500.0, y: 2000.0 }, Point { x: 4500.0, y: 2000.0 }])
+  } else {
+    points_along(oval(3000.0, 3000.0, 1000.0, 1000.0, degrees: 360))
+  }
+
+  // Both hosts have bare floor on their left. The points are under 2 cm apart.
+  first = 15 + rng.below(50)
+  shared = host[first..first + 30 + rng.below(40)]
+  (from, to) = (shared[0], shared[shared.size - 1])
+  way_in = from + direction(from.heading_to(shared[1]) - 90.0 - rng.float() * 60.0) * 700.0
+  way_out =
+    to + direction(shared[shared.size - 2].heading_to(to) - 30.0 - rng.float() * 60.0) * 700.0
+  var (whole, parts) =
+    ([way_in] + shared + [way_out], [[way_in, from], [to, way_out]].map(points_along))
+
+  // A loop may start anywhere, even on the shared stretch, and may run on past its start.
+  if rng.chance(0.5) {
+    parts = [points_along([to, way_out, way_in, from])]
+    lap = points_along(whole + [way_in])
+    start = rng.below(lap.size)
+    whole = (lap + lap + lap)[start..start + lap.size + rng.below(16) - 6]
+  }
+
+  var together = Drawing { room: Room { width_cm: 600, depth_cm: 600 } }
+  together.add_stroke(host)
+  var alone = copy together
+  together.add_stroke(if rng.chance(0.5) { whole } else { whole.reversed() })
+  for part in parts { alone.add_stroke(part) }
+  expect network(together) == network(alone) and length(together).is_near(length(alone), 150.0)
 }
