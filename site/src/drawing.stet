@@ -6,6 +6,7 @@ import ./kept { KeptLine, record_of }
 import ./lines
 import ./pieces { Piece }
 import ./railway { DeadEnd, Railway }
+import ./retracing { new_parts }
 import ./room { Block, Room, Spot }
 import ./sliding { Shift }
 import ./trail { Trail }
@@ -58,11 +59,15 @@ pub fn Drawing.is_blank(self) -> Bool {
   @strokes.is_empty() and @room.furniture.is_empty() and @kept.is_empty()
 }
 
+// What only goes over the drawing is left out, and each new part becomes a stroke of its own.
 pub fn Drawing.add_stroke(edit self, path: [Point]) {
-  stroke = path.map(point => @room.spot(point))
-  if is_tap(path_of(stroke)) { return }
+  on_floor = path.map(point => @room.spot(point).point())
+  if is_tap(on_floor) { return }
   if @is_welcome { @clear() }
-  @strokes.push(if @is_better_reversed(stroke) { stroke.reversed() } else { stroke })
+  for part in new_parts(on_floor, @paths(), lines.read(@paths())) {
+    stroke = part.map(Spot.near)
+    @strokes.push(if @is_better_reversed(stroke) { stroke.reversed() } else { stroke })
+  }
 }
 
 // A line is read in the direction of its latest stroke, and a reversing loop that's read backward

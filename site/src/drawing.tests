@@ -49,11 +49,10 @@ test "a stroke that's rubbed out takes its own turntables, and no others" {
   }
 }
 
+// Such a stroke is no longer added, but a saved drawing may have one.
 test "a turntable stays if the stroke that's rubbed out only went over its line again" {
   var made = Drawing { turntables: [Spot { x: 1500, y: 520 }] }
-  for y in [500.0, 520.0] {
-    made.add_stroke([Point { x: 300.0, y }, Point { x: 1500.0, y }])
-  }
+  for y in [500, 520] { made.strokes.push([Spot { x: 300, y }, Spot { x: 1500, y }]) }
 
   made.rub_out(Point { x: 900.0, y: 520.0 })
   expect made.strokes.size == 1 and made.turntables.size == 1

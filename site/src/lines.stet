@@ -7,7 +7,7 @@ import ./trail { Trail }
 const touching = 100.0
 
 // Two strokes that are this near haven't the space for a track each.
-const on_top = 45.0
+pub const on_top = 45.0
 
 // People aim less well at the place where they began.
 const nearly_closed = 200.0
@@ -73,7 +73,7 @@ pub fn leaves_plain_end(start: Point, all_lines: [Line]) -> Bool {
 }
 
 fn retraces_any(trail: Trail, hosts: [Line]) -> Bool {
-  hosts.any(host => retraced_size(trail, host.trail) == trail.size())
+  hosts.any(host => retraced_size(trail.points, host.trail) == trail.size())
 }
 
 // Cuts off the part of a trail that only goes over the end of an open one, so that the rest can
@@ -83,7 +83,7 @@ fn new_part(take drawn: Trail, open: [Line]) -> Trail? {
   for line in open {
     host = line.trail
     for _ in ["its start", "its finish"] {
-      size = retraced_size(rest, host)
+      size = retraced_size(rest.points, host)
       if size == rest.size() { return none }
       is_over_end = rest.points[..size].any(point => {
         min(point.distance(host.first()), point.distance(host.last())) < touching
@@ -98,13 +98,13 @@ fn new_part(take drawn: Trail, open: [Line]) -> Trail? {
   rest
 }
 
-// How many of a trail's first points go over `host`. A hand wobbles, so it's enough that most of
+// How many of the first of these points go over `host`. A hand wobbles, so it's enough that most of
 // them are on top of it, if the others stay in touch and don't run off its end.
-fn retraced_size(trail: Trail, host: Trail) -> Size {
+pub fn retraced_size(points: [Point], host: Trail) -> Size {
   has_ends = host.first() != host.last()
   var over = 0
   var size: Size = 0
-  for i, point in trail.points {
+  for i, point in points {
     nearest = host.nearest(point)
     gap = host.points[nearest].distance(point)
     if gap < on_top {
@@ -116,7 +116,7 @@ fn retraced_size(trail: Trail, host: Trail) -> Size {
     }
   }
 
-  if 2 * over > trail.size() { trail.size() } else { size }
+  if 2 * over > points.size { points.size } else { size }
 }
 
 // Takes from `open` the lines that this one carries on from, and makes one line of them all.
@@ -174,7 +174,7 @@ fn closest_ends(head: Trail, tail: Trail, few: Size) -> (Size, Size) {
 }
 
 // If a trail comes back to its start, this gives the ring that it made, and what was drawn after.
-fn split_ring(trail: Trail) -> (Trail?, Trail?) {
+pub fn split_ring(trail: Trail) -> (Trail?, Trail?) {
   (from, to) = find_ring(trail) else return (none, trail)
   ring = Trail.along(trail.points[from..=to] + [trail.points[from]]) else return (none, trail)
   rest = if trail.size() - to > overshoot { trail.from(to) } else { none }

@@ -3,11 +3,10 @@ import random { Rng }
 import test_tabs { css }
 import ./doodles { oval }
 import ./drawing { Drawing }
-import ./geometry { Point, direction }
+import ./geometry { direction }
 import ./helpers {
   draw_by, headline, open_bare_floor, pieces_shown, places, press, tally, verdicts,
 }
-import ./lines
 import ./room { Room, Spot }
 import ./ruler { points_along }
 import ./scenes { Scene }
@@ -101,8 +100,9 @@ test "if a stroke shares 50 cm or more with a line, its new parts join as if eac
 
   // A loop may start anywhere, even on the shared stretch, and may run on past its start.
   if rng.chance(0.5) {
-    parts = [points_along([to, way_out, way_in, from])]
-    lap = points_along(whole + [way_in])
+    far_side = (from + to) / 2.0 + direction(from.heading_to(to) - 90.0) * 1000.0
+    parts = [points_along([to, way_out, far_side, way_in, from])]
+    lap = points_along(whole + [far_side, way_in])
     start = rng.below(lap.size)
     whole = (lap + lap + lap)[start..start + lap.size + rng.below(16) - 6]
   }
@@ -113,4 +113,34 @@ test "if a stroke shares 50 cm or more with a line, its new parts join as if eac
   together.add_stroke(if rng.chance(0.5) { whole } else { whole.reversed() })
   for part in parts { alone.add_stroke(part) }
   expect network(together) == network(alone) and length(together).is_near(length(alone), 150.0)
+}
+
+test "a stroke that goes over both sides of a gap closes it, however narrow that is" {
+  (gap, start) = (100 + 3 * each(0..20), each(300, 306, 312, 318, 950, 990))
+  var made = Drawing {}
+  for (from, to) in [(200, 1000), (1000 + gap, 2200)] {
+    made.strokes.push([Spot { x: from, y: 800 }, Spot { x: to, y: 800 }])
+  }
+
+  made.add_stroke([
+    Point { x: F64(start), y: 800.0 },
+    Point { x: F64(2000 + gap - start), y: 800.0 },
+  ])
+  expect network(made) == [(false, none, none)] and length(made).is_near(2000.0, 50.0)
+}
+
+test "strokes that overlap, by any amount, make one line or loop" {
+  var rng = random.new(each(0..300))
+  is_loop = rng.chance(0.5)
+  whole =
+    oval(1200.0, 800.0, 800.0, 500.0, degrees: 720)[..if is_loop { 91 + rng.below(30) } else { 70 }]
+  cuts = [0, 15 + rng.below(10), 40 + rng.below(15), whole.size - 1]
+  var parts = List.filled_by(3, i => copy whole[max(cuts[i] - rng.below(25), 0)..=cuts[i + 1]])
+  rng.shuffle(edit parts)
+  var made = Drawing {}
+  for part in parts {
+    made.add_stroke(if rng.chance(0.5) { copy part } else { part.reversed() })
+  }
+
+  expect network(made) == [(is_loop, none, none)]
 }
