@@ -1,10 +1,21 @@
 // Strokes that begin or end on the track that's shown.
+import random { Rng }
 import test_tabs { BrowserTab, css }
-import ./doodles { oval }
+import ./doodles { curve, oval }
+import ./drawing { Drawing }
+import ./family { Family }
+import ./geometry { Point, direction }
 import ./helpers {
   draw, draw_by, headline, open_bare_floor, pieces_shown, places, press, set_count, settle, tally,
   verdicts,
 }
+import ./layout { Layout }
+import ./pieces { Kind }
+import ./railway { Railway }
+import ./room { Room }
+import ./ruler { points_along }
+import ./scenes { any_stroke, somewhere }
+import ./sliding { Shift }
 
 fn expect_one_line(tab: BrowserTab) {
   expect headline(tab) == "It fits!" and verdicts(tab) == ["Line laid"]
@@ -68,4 +79,64 @@ test "so does one from a kept loop's wood" with test_tabs {
   set_count(tab, "long straights", 10)
   draw_by(tab, [(147, 80), (230, 80)])
   expect verdicts(tab) == ["Loop closed", "Branch laid"] and pieces_shown(tab, "switch") == 1
+}
+
+// How many railways there are, with no way for a train to get from one to another.
+fn islands(laid: Layout) -> Int {
+  var island = List.filled_by(laid.pieces.size, i => i)
+  for a, b in laid.joints {
+    (from, to) = (island[a.piece], island[b.piece])
+    island = island.map(it => if it == from { to } else { it })
+  }
+
+  Set.of(island).size
+}
+
+// It's anywhere on the wood, or on the mark or the turntable at a dead end.
+fn on_the_track(edit rng: Rng, built: Railway) -> Point? {
+  if rng.chance(0.4) and rng.choice(built.dead_ends) is some(end) {
+    radius = if end.berth == :turntable { 85.0 } else { 48.0 }
+    return end.center() + direction(rng.float() * 360.0) * (rng.float() * radius)
+  }
+
+  rails = built.layout.pieces.filter(it => it.shape.kind != :turntable).flat_map(it => it.rails())
+  rail = try rng.choice(rails)
+  rail.pose_at(rng.float() * rail.length).turned(90.0).ahead(rng.float() * 40.0 - 20.0).at
+}
+
+// It may stop anywhere, come back to where it began, or finish on the track too.
+fn stroke_from_track(edit rng: Rng, built: Railway) -> List<Point>? {
+  var corners = List.filled(1, try on_the_track(edit rng, built))
+  for _ in 0..=rng.below(2) { corners.push(somewhere(edit rng, built.room)) }
+  match rng.below(5) {
+    0 => corners.extend([somewhere(edit rng, built.room), corners[0]])
+    1 => corners.push(try on_the_track(edit rng, built))
+    else => {}
+  }
+
+  stroke = points_along(curve(corners.map(corner => (corner.x, corner.y))))
+  if rng.chance(0.5) { stroke } else { stroke.reversed() }
+}
+
+test "under “It fits!”, a train can always get to a stroke that was begun or ended on the track" {
+  set_time_limit(3m)
+  var rng = random.new(each(0..60))
+  var family = Family { made: Drawing { room: Room {} } }
+  for kind in Kind.all { family.box.counts[kind] = 40 }
+  family.made.add_stroke(any_stroke(edit rng, family.made))
+  var built = family.built()
+  for _ in 0..4 {
+    if not built.is_complete() { return }
+    if rng.choice(built.dead_ends) is some(end) { family.made.toggle_turntable(end) }
+    if rng.chance(0.5) { family.keep() }
+    built = family.built()
+
+    var next = copy family
+    next.made.add_stroke(stroke_from_track(edit rng, built) else return)
+    if rng.chance(0.2) { next.made.slide(Shift { x: rng.below(200) - 100, y: 20 }) }
+    now = next.built()
+    if not now.is_complete() { continue }
+    expect islands(now.layout) == 1
+    (family, built) = (next, now)
+  }
 }
