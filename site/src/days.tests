@@ -10,7 +10,6 @@ import ./geometry { Point, Pose, direction, turn_between }
 import ./helpers { expect_to_fix, spots_in }
 import ./instructions { changes_for }
 import ./kept { KeptLine }
-import ./lines
 import ./pieces { Kind, Piece }
 import ./planner { Run }
 import ./railway { Railway }
@@ -42,9 +41,9 @@ fn change_something(edit rng: Rng, edit family: Family, built: Railway) {
       far = if rng.chance(0.5) { spot } else { rng.choice(built.dead_ends)?.drawn else spot }
       corners = [end.drawn, ahead, aside, far][..2 + rng.below(3)]
       stroke = points_along(curve(corners.map(corner => (corner.x, corner.y))))
-      family.made.add_stroke(if rng.chance(0.7) { stroke } else { stroke.reversed() })
+      family.made.add_stroke(if rng.chance(0.7) { stroke } else { stroke.reversed() }, shown: built)
     }
-    else => family.made.add_stroke(any_stroke(edit rng, family.made))
+    else => family.made.add_stroke(any_stroke(edit rng, family.made), shown: built)
   }
 }
 
@@ -136,7 +135,7 @@ fn expect_kept_in_place(family: Family, runs: [Run], built: Railway, kept_in: Ro
     home = remnants[i].home else panic("a line that stays is part of the drawing")
     if not remnants[i].is_carried_on and not runs[home].is_blocked() {
       // Taking away furniture or a wall can bare more of its stroke than the track comes near.
-      bare = lines.read(made.paths())[home].trail.points.filter(point => {
+      bare = made.read_lines()[home].trail.points.filter(point => {
         made.room.is_bare_floor(point) and not kept_in.is_bare_floor(point)
       })
 

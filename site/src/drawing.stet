@@ -2,9 +2,11 @@
 // here are those that are on the real floor.
 import json { Json }
 import ./geometry { Point }
+import ./joins { Join, among, joins_for }
 import ./kept { KeptLine, record_of }
-import ./lines
+import ./lines { Line }
 import ./pieces { Piece }
+import ./planner { Hints }
 import ./railway { DeadEnd, Railway }
 import ./retracing { new_parts }
 import ./room { Block, Room, Spot }
@@ -32,6 +34,7 @@ pub data Drawing {
   kept: List<KeptLine> = [],
   // How far the strokes have slid since the track was last kept. The record doesn't go with them.
   slid_by: Shift = Shift {},
+  joins: List<Join> = [],
 }
 
 pub Drawing is Json
@@ -49,6 +52,16 @@ pub fn Drawing.strokes_in_sight(self) -> List<List<Spot>> {
   @strokes.filter(stroke => @is_in_sight(stroke))
 }
 
+// The indexes of those strokes.
+fn Drawing.indexes_in_sight(self) -> List<Size> {
+  List.filled_by(@strokes.size, i => Size(i)).filter(i => @is_in_sight(@strokes[i]))
+}
+
+// What a plan needs to know about `paths`, besides their shapes.
+pub fn Drawing.hints(self) -> Hints { Hints { joins: among(@indexes_in_sight(), @joins) } }
+
+pub fn Drawing.read_lines(self) -> List<Line> { lines.read(@paths(), joins: @hints().joins) }
+
 fn Drawing.is_in_sight(self, stroke: [Spot]) -> Bool {
   Trail.along(path_of(stroke)) is some(trail) and trail.points.any(point => @room.is_floor(point))
 }
@@ -60,27 +73,40 @@ pub fn Drawing.is_blank(self) -> Bool {
 }
 
 // What only goes over the drawing is left out, and each new part becomes a stroke of its own.
-pub fn Drawing.add_stroke(edit self, path: [Point]) {
+// `shown` is the track that was on the floor plan as it was drawn.
+pub fn Drawing.add_stroke(edit self, path: [Point], shown: Railway? = none) {
   on_floor = path.map(point => @room.spot(point).point())
   if is_tap(on_floor) { return }
   if @is_welcome { @clear() }
-  for part in new_parts(on_floor, @paths(), lines.read(@paths())) {
+  for part in new_parts(on_floor, @paths(), @read_lines()) {
     stroke = part.map(Spot.near)
-    @strokes.push(if @is_better_reversed(stroke) { stroke.reversed() } else { stroke })
+    @push_stroke(if @is_better_reversed(stroke, shown) { stroke.reversed() } else { stroke }, shown)
   }
+}
+
+fn Drawing.push_stroke(edit self, stroke: [Spot], shown: Railway?) {
+  in_sight = @indexes_in_sight()
+  for join in joins_for(path_of(stroke), @paths(), @read_lines(), shown) {
+    @joins.push(Join { ..join, stroke: @strokes.size, host: in_sight[join.host] })
+  }
+
+  @strokes.push(stroke)
 }
 
 // A line is read in the direction of its latest stroke, and a reversing loop that's read backward
 // falls into a ring and a branch. That mustn't cut a kept line in two. It doesn't if the stroke
 // carries on just one line, from a plain dead end.
-fn Drawing.is_better_reversed(self, stroke: [Spot]) -> Bool {
+fn Drawing.is_better_reversed(self, stroke: [Spot], shown: Railway?) -> Bool {
   if @kept.is_empty() { return false }
-  (paths, path) = (@paths(), path_of(stroke))
-  before = lines.read(paths)
-  reversed = lines.read(paths + [path.reversed()]).size
-  reversed < lines.read(paths + [path]).size
+  var forward = copy self, backward = copy self
+  forward.push_stroke(stroke, shown)
+  backward.push_stroke(stroke.reversed(), shown)
+  (before, reversed) = (@read_lines(), backward.read_lines().size)
+  lead = forward.joins[@joins.size..].first_where(join => join.end == :entry)?.lead else Shift {}
+  start = stroke[0].point() + lead.point()
+  reversed < forward.read_lines().size
     and (reversed < before.size
-      or (reversed == before.size and not lines.leaves_plain_end(path[0], before)))
+      or (reversed == before.size and not lines.leaves_plain_end(start, before)))
 }
 
 // Adds furniture between two opposite corners, unless it would be a mere sliver.
@@ -109,12 +135,13 @@ pub fn Drawing.rub_out(edit self, at: Point) {
 // A turntable goes with the stroke that's nearest to it, unless another is about as near. One that
 // has lapsed always goes with its own, or the stroke that carried that on would get it.
 fn Drawing.remove_stroke(edit self, index: Size) {
-  tips = lines.read(@paths()).flat_map(line => line.dead_ends())
+  tips = @read_lines().flat_map(line => line.dead_ends())
   @turntables = @turntables.filter(wish => {
     (owner, tip) = @owner_of(wish) else return true
     owner != index or tips.any(other => other.distance(tip) <= stroke_drift)
   })
 
+  @joins = among(List.filled_by(@strokes.size, i => Size(i)).filter(i => i != index), @joins)
   removed = @strokes.remove(index)
   @turntables = @turntables.filter(wish => {
     reach = distance_to(removed, wish.point()) + stroke_drift
@@ -215,7 +242,7 @@ pub fn Drawing.has_moved(self, kept: [Spot]) -> Bool {
 
 // Records that this drawing's railway, which has to fit, is on the real floor.
 pub fn Drawing.keep(edit self, built: Railway) {
-  @kept = record_of(built, lines.read(@paths()), @strokes_in_sight())
+  @kept = record_of(built, @read_lines(), @strokes_in_sight())
   @slid_by = Shift {}
   @is_welcome = false
 
@@ -231,5 +258,5 @@ pub fn Drawing.kept_pieces(self) -> List<Piece> { @kept.flat_map(line => line.al
 
 // The floor keeps its size.
 pub fn Drawing.clear(edit self) {
-  self = Drawing { room: Room { ..@room, furniture: [] }, kept: [], slid_by: Shift {} }
+  self = Drawing { room: Room { ..@room, furniture: [] }, kept: [], slid_by: Shift {}, joins: [] }
 }

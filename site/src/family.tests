@@ -23,7 +23,7 @@ pub fn family_keeping(strokes: [List<Point>], box: ToyBox = family_box()) -> Fam
 }
 
 pub fn Family.runs(self) -> List<Run> {
-  plan(@made.paths(), @made.room, @box, kept: remnants_of(@made))
+  plan(@made.paths(), @made.room, @box, kept: remnants_of(@made), hints: @made.hints())
 }
 
 pub fn Family.railway_of(self, runs: [Run]) -> Railway {

@@ -3,6 +3,7 @@ import ./drawing { path_of }
 import ./furniture_art { Furniture }
 import ./geometry { Point }
 import ./hand
+import ./joins { mark_radius }
 import ./outlines { polyline, xy }
 import ./room { Block }
 import ./sliding { Shift }
@@ -113,7 +114,7 @@ view DeadEnds() {
       if end.berth == :turntable {
         <circle r="85"/>
       } else {
-        <circle r="48"/>
+        <circle r={mark_radius}/>
         <path
           d={
             if end.is_left_out() {

@@ -116,7 +116,7 @@ fn finish(path: [Point], to: Point) {
   @gesture = none
   match @tool {
     :track if drawing.is_tap(path) => if dead_end_at(to) is some(end) { toggle_turntable(end) }
-    :track => workshop.redraw(it => it.add_stroke(path))
+    :track => workshop.redraw(it => it.add_stroke(path, shown: workshop.built))
     :furniture => workshop.redraw(it => it.add_furniture(path[0], to))
     :rubber => rub_out(to)
     :move => workshop.redraw(it => it.slide(shift_along(path)))

@@ -1,21 +1,19 @@
 // Strokes that begin or end on the track that's shown.
+import json
 import random { Rng }
 import test_tabs { BrowserTab, css }
 import ./doodles { curve, oval }
 import ./drawing { Drawing }
 import ./family { Family }
-import ./geometry { Point, direction }
+import ./geometry { direction }
 import ./helpers {
   draw, draw_by, headline, open_bare_floor, pieces_shown, places, press, set_count, settle, tally,
   verdicts,
 }
 import ./layout { Layout }
-import ./pieces { Kind }
-import ./railway { Railway }
-import ./room { Room }
+import ./room { Room, Spot }
 import ./ruler { points_along }
 import ./scenes { any_stroke, somewhere }
-import ./sliding { Shift }
 
 fn expect_one_line(tab: BrowserTab) {
   expect headline(tab) == "It fits!" and verdicts(tab) == ["Line laid"]
@@ -132,11 +130,103 @@ test "under “It fits!”, a train can always get to a stroke that was begun or
     built = family.built()
 
     var next = copy family
-    next.made.add_stroke(stroke_from_track(edit rng, built) else return)
+    next.made.add_stroke(stroke_from_track(edit rng, built) else return, shown: built)
     if rng.chance(0.2) { next.made.slide(Shift { x: rng.below(200) - 100, y: 20 }) }
     now = next.built()
     if not now.is_complete() { continue }
     expect islands(now.layout) == 1
     (family, built) = (next, now)
   }
+}
+
+// Draws straight from corner to corner, in centimeters, with the railway in sight.
+fn Family.draw_on(edit self, corners: [(Int, Int)]) {
+  path = corners.map(((x, y)) => Point { x: F64(x * 10), y: F64(y * 10) })
+  @made.add_stroke(path, shown: @built())
+}
+
+fn with_line() -> Family {
+  var family = Family {}
+  family.draw_on([(20, 130), (120, 130)])
+  family
+}
+
+test "a loop that begins on a line's side is a link, and one from its + is a reversing loop" {
+  var family = with_line()
+  family.draw_on([(131, 130), (210, 130), (210, 60), (150, 60), (131, 130)])
+  family.expect_outcome(["Reversing loop closed"])
+
+  family = Family {}
+  family.draw_on([(20, 130), (220, 130)])
+  circle = oval(1200.0, 900.0, 400.0, 400.0, degrees: 720)[22..=112]
+  family.made.add_stroke(circle, shown: family.built())
+  family.expect_outcome(["Line laid", "Link joined at both ends"])
+}
+
+test "a stroke between two dead ends' marks makes one line, or closes a loop" {
+  var family = with_line()
+  family.draw_on([(220, 130), (160, 130)])
+  family.draw_on([(132, 130), (148, 130)])
+  family.expect_outcome(["Line laid"])
+
+  family = Family {}
+  family.made.add_stroke(oval(1200.0, 800.0, 700.0, 450.0, degrees: 280))
+  [from, to] = family.built().dead_ends.map(end => end.pose.ahead(125.0).at) else panic("it's open")
+  family.made.add_stroke([from, to], shown: family.built())
+  family.expect_outcome(["Loop closed"])
+}
+
+test "with no switch, a stroke from the wood is unfinished" {
+  var family = Family {}
+  family.box.counts[:switch] = 0
+  family.draw_on([(20, 20), (200, 20), (20, 60)])
+  family.draw_on([(178, 41), (178, 140)])
+  family.expect_outcome(["Line laid", "Branch has no switch"])
+}
+
+test "if a line and its branch each end on the other, the gap that's left isn't called a fit" {
+  var family = with_line()
+  family.draw_on([(70, 130), (70, 20)])
+  family.draw_on([(131, 130), (190, 130), (190, 60), (70, 60)])
+  family.expect_outcome(["Line has no switch", "Branch laid"])
+}
+
+test "a join stays while other strokes are rubbed out or set aside, and goes with its host" {
+  var family = Family {}
+  for corners in [[(20, 20), (90, 20)], [(230, 20), (230, 90)], [(20, 130), (90, 130)]] {
+    family.draw_on(corners)
+  }
+
+  family.draw_on([(102, 130), (190, 130)])
+  family.made.room.width_cm = 210
+  family.expect_outcome(["Line 1 laid", "Line 2 laid"])
+  family.made.rub_out(Point { x: 500.0, y: 200.0 })
+  family.expect_outcome(["Line laid"])
+
+  family.made.rub_out(Point { x: 500.0, y: 1300.0 })
+  expect family.made.joins.is_empty()
+  expect family.built().dead_ends[0].drawn == Point { x: 1020.0, y: 1300.0 }
+}
+
+test "wood that's still in sight joins nothing, once its line is gone" {
+  var family = with_line()
+  before = copy family.made
+  family.draw_on([(20, 110), (120, 110)])
+  shown = family.built()
+  family.made = before
+  family.made.add_stroke(
+    [Point { x: 700.0, y: 1100.0 }, Point { x: 700.0, y: 200.0 }],
+    shown: shown,
+  )
+  family.expect_outcome(["Line 1 laid", "Line 2 laid"])
+}
+
+test "a drawing that was saved without its joins is read as it was, and keeps its track" {
+  var family = with_line()
+  family.made.strokes.push([Spot { x: 1310, y: 1300 }, Spot { x: 2200, y: 1300 }])
+  family.keep()
+  saved = json.encode(family.made).replace(`,"joins":[]`, "")
+  expect not saved.contains("joins")
+  family.made = json.decode<Drawing>(saved)
+  family.expect_outcome(["Line 1 laid", "Line 2 laid"])
 }

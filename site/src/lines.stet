@@ -1,7 +1,8 @@
 // Works out what a person meant by their strokes: which are loops, which carry on from others, and
 // which branch off.
 import ./geometry { Point, turn_between }
-import ./trail { Trail }
+import ./joins { Join, is_adrift, leading_from }
+import ./trail { Trail, spacing }
 
 // An end that's this near to other track was meant to touch it.
 const touching = 100.0
@@ -27,6 +28,8 @@ pub data Line {
   ends_on: Size? = none,
   // The strokes that it's made of, by their indexes, in order.
   strokes: List<Size> = [],
+  // Whether it was drawn from or to other track, but can't be read as joined there.
+  is_adrift: Bool = false,
 }
 
 // The other lines that it branches from, if this is its own index.
@@ -41,14 +44,15 @@ pub fn Line.dead_ends(self) -> List<Point> {
 }
 
 // Every line comes after those that it branches from.
-pub fn read(strokes: [List<Point>]) -> List<Line> {
+pub fn read(strokes: [List<Point>], joins: [Join] = []) -> List<Line> {
   var rings = List<Line>(), open = List<Line>()
   for index, stroke in strokes {
-    drawn = Trail.along(stroke)?.smoothed(3) else continue
+    led = with_leads(stroke, joins.filter(join => join.stroke == index), rings, open)
+    drawn = Trail.along(led)?.smoothed(3) else continue
     if retraces_any(drawn, rings) { continue }
     fresh = new_part(drawn, open) else continue
     whole = joined_to_others(Line { trail: fresh, strokes: [index] }, edit open, rings)
-    (ring, rest) = split_ring(whole.trail)
+    (ring, rest) = split_free_ring(whole.trail, ties_of(whole, strokes, joins))
     if ring is some(trail) and not retraces_any(trail, rings) {
       rings.push(Line { trail, is_ring: true, strokes: whole.strokes })
     }
@@ -58,11 +62,61 @@ pub fn read(strokes: [List<Point>]) -> List<Line> {
 
   var lines = rings
   while not open.is_empty() {
-    next = open.find_where(line => not leans_on_any(line.trail, open)) else 0
-    if attach(open.remove(next), lines) is some(line) { lines.push(line) }
+    // Where lines lean on each other, one that was only drawn near another gives way.
+    next = open.find_where(line => not leans_on_any(line.trail, open))
+      else open.find_where(line => not is_joined_to_any(line, open, joins))
+      else 0
+    line = open.remove(next)
+    if attach(line, lines, ties_of(line, strokes, joins)) is some(it) { lines.push(it) }
   }
 
-  lines
+  List.filled_by(lines.size, i => Line {
+    ..lines[i],
+    is_adrift: is_adrift(i, lines, strokes, joins),
+  })
+}
+
+// Leads each end that has a join to its host's line, unless it's touching that already.
+fn with_leads(stroke: [Point], joins: [Join], rings: [Line], open: [Line]) -> List<Point> {
+  var path: List<Point> = stroke
+  if joins.is_empty() { return path }
+  earlier = rings + open
+  for join in joins {
+    outward = leading_from(join.end, path)
+    trail = Trail.along(outward)?.smoothed(3) else continue
+    (touched, _) = leave_host(trail, earlier.map(line => line.trail))
+    if touched is some(i) and earlier[i].strokes.has(join.host) { continue }
+    path = leading_from(join.end, [outward[0] + join.lead.point()] + outward)
+  }
+
+  path
+}
+
+// One of a line's joins. `tip` is where the stroke ends, and `place` is on its host's line.
+data Tie { tip: Point, place: Point, is_to_itself: Bool }
+
+fn ties_of(line: Line, strokes: [List<Point>], joins: [Join]) -> List<Tie> {
+  joins.filter(join => line.strokes.has(join.stroke)).map(join => {
+    (tip, place) = join.places(strokes)
+    Tie { tip, place, is_to_itself: line.strokes.has(join.host) }
+  })
+}
+
+fn is_joined_to_any(line: Line, others: [Line], joins: [Join]) -> Bool {
+  joins
+    .filter(join => line.strokes.has(join.stroke) and not line.strokes.has(join.host))
+    .any(join => others.any(other => other.strokes.has(join.host)))
+}
+
+// A ring has no ends to join, so a loop that begins or finishes on other track isn't one.
+fn split_free_ring(trail: Trail, ties: [Tie]) -> (Trail?, Trail?) {
+  (ring, rest) = split_ring(trail)
+  ends: List<Point> = if rest is none { [trail.first(), trail.last()] } else { [trail.first()] }
+  is_tied = ties.filter(tie => not tie.is_to_itself).any(tie => {
+    ends.any(end => min(end.distance(tie.tip), end.distance(tie.place)) < on_top)
+  })
+
+  if is_tied { (none, trail) } else { (ring, rest) }
 }
 
 // Whether a stroke that starts here leaves a dead end, other than a reversing loop's.
@@ -228,22 +282,27 @@ fn contact(trail: Trail, host: Trail) -> Size? {
   leaves
 }
 
-// Finds the line that a trail starts on, and cuts off the part that lies over that line.
-fn leave_host(trail: Trail, hosts: [Trail]) -> (Size?, Trail?) {
+// Finds the line that a trail starts on, and cuts off the part that lies over that line. A lead is
+// cut off too, so that the branch starts at the wood that it was drawn from.
+fn leave_host(trail: Trail, hosts: [Trail], ties: [Tie] = []) -> (Size?, Trail?) {
+  lead = ties.first_where(tie => tie.place.distance(trail.first()) < on_top).map(tie => {
+    Size((tie.tip.distance(tie.place) / spacing).to_int_clamped(0, trail.size()))
+  })
+
   by_distance = List.filled_by(hosts.size, i => i).sorted_by(i => hosts[i].distance(trail.first()))
   for i in by_distance {
-    if contact(trail, hosts[i]) is some(leaves) { return (i, trail.from(leaves)) }
+    if contact(trail, hosts[i]) is some(leaves) { return (i, trail.from(max(leaves, lead else 0))) }
   }
 
   (none, trail)
 }
 
 // Returns none for a stroke that's too short to build, or that only retraces another.
-fn attach(drawn: Line, lines: [Line]) -> Line? {
+fn attach(drawn: Line, lines: [Line], ties: [Tie]) -> Line? {
   var hosts = lines.map(line => line.trail)
-  (starts_on, some(started)) = leave_host(drawn.trail, hosts) else return none
+  (starts_on, some(started)) = leave_host(drawn.trail, hosts, ties: ties) else return none
   if stem_of(started) is some(stem) { hosts.push(stem) }
-  (ends_on, some(backward)) = leave_host(started.reversed(), hosts) else return none
+  (ends_on, some(backward)) = leave_host(started.reversed(), hosts, ties: ties) else return none
   if backward.size() < shortest_line { return none }
 
   // Track is laid outward from a switch, so a branch that was drawn inward is turned round.

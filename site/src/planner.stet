@@ -4,6 +4,7 @@ import ./bases { Footing, footing_for }
 import ./ends { DrawnEnd, drawn_ends, is_cut_by_furniture }
 import ./fit { passes_all }
 import ./geometry { Point, Pose }
+import ./joins { Join }
 import ./lines { Line }
 import ./pieces { Piece, backward, length_of, tip_of }
 import ./priority { loops_among, served_first }
@@ -32,10 +33,15 @@ pub data Run {
   ends: List<DrawnEnd> = [],
   // Whether it isn't whole, and has furniture across it.
   is_cut: Bool = false,
+  // The points of the line that it was planned for.
+  drawn: List<Point> = [],
 }
 
 // The search asks for no track on furniture or off the floor, so even a whole run may be blocked.
 pub fn Run.is_blocked(self) -> Bool { @ends.any(end => not end.obstacles.is_empty()) }
+
+// What's known of the strokes, besides their shapes.
+pub data Hints { joins: List<Join> = [] }
 
 // The first try follows the stroke most closely. Later ones look wider, and save more curves.
 const efforts = [
@@ -65,22 +71,28 @@ spec fn was_kept_as(role: Role, index: Int, kept: [Remnant]) -> Bool {
   any remnant in kept { remnant.home == index and remnant.line.role == role }
 }
 
-// If no try builds everything, this gives the one that built the most. `kept` has to be from the
-// drawing that has these strokes.
-pub fn plan(strokes: [List<Point>], room: Room, box: ToyBox, kept: [Remnant] = []) -> List<Run> {
-  claim result.size == lines_around(kept, strokes, room, box).size
+// If no try builds everything, this gives the one that built the most. `kept` and `hints` have to
+// be from the drawing that has these strokes.
+pub fn plan(
+  strokes: [List<Point>],
+  room: Room,
+  box: ToyBox,
+  kept: [Remnant] = [],
+  hints: Hints = Hints {},
+) -> List<Run> {
+  claim result.size == lines_around(kept, strokes, room, box, hints.joins).size
   claim every i, run in result {
-    asks_enough(run.role, lines_around(kept, strokes, room, box)[i])
+    asks_enough(run.role, lines_around(kept, strokes, room, box, hints.joins)[i])
       or was_kept_as(run.role, i, kept)
   }
 
   claim every i, run in result {
     if run.is_whole {
-      covers(run.pieces, lines_around(kept, strokes, room, box)[i], room)
+      covers(run.pieces, lines_around(kept, strokes, room, box, hints.joins)[i], room)
     }
   }
 
-  all_lines = lines_around(kept, strokes, room, box)
+  all_lines = lines_around(kept, strokes, room, box, hints.joins)
   site = plan_lines(all_lines, room, box, kept)
   runs = runs_of(site)
   List.filled_by(runs.size, i => {
@@ -99,7 +111,7 @@ pub fn plan(strokes: [List<Point>], room: Room, box: ToyBox, kept: [Remnant] = [
       DrawnEnd { ..end, kept_turntable: site.footing.bases.get(i)?.turntable_at(end) }
     })
 
-    Run { ..run, ends }
+    Run { ..run, ends, drawn: all_lines[i].trail.points }
   })
 }
 

@@ -67,6 +67,8 @@ pub type Railway {
   pub readonly room: Room,
   pub readonly layout: Layout,
   pub readonly stretches: List<Stretch>,
+  // The points of each stretch's line, as they were when it was planned.
+  pub readonly drawn: List<List<Point>>,
   pub readonly dead_ends: List<DeadEnd>,
   // What keeps the track from the dead ends that were drawn.
   pub readonly obstacles: List<Obstacle>,
@@ -136,7 +138,8 @@ pub fn Railway.new(runs: [Run], box: ToyBox, room: Room, wishes: [Point?]) -> Ra
 
   stretches = List.filled_by(runs.size, i => judged(runs[i], places[i], layout))
   met = runs.flat_map(run => run.ends).flat_map(end => end.obstacles)
-  Railway { room, layout, stretches, dead_ends, obstacles: Obstacle.all.filter(it => met.has(it)) }
+  obstacles = Obstacle.all.filter(it => met.has(it))
+  Railway { room, layout, stretches, drawn: runs.map(run => run.drawn), dead_ends, obstacles }
 }
 
 fn lay_runs(edit yard: Yard, runs: [Run]) -> List<Place> {

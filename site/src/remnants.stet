@@ -38,7 +38,7 @@ pub data Remnant {
 pub fn remnants_of(made: Drawing) -> List<Remnant> {
   if made.kept.is_empty() { return [] }
   (in_sight, paths) = (made.strokes_in_sight(), made.paths())
-  all_lines = lines.read(paths)
+  all_lines = made.read_lines()
   made.kept.map(kept => {
     own = List.filled_by(in_sight.size, i => Size(i)).filter(i => kept.strokes.has(in_sight[i]))
     left = kept.strokes.count(stroke => made.strokes.has(stroke))

@@ -3,6 +3,7 @@
 import ./bases { runs_along }
 import ./fit { passes_all }
 import ./geometry { Point }
+import ./joins { Join }
 import ./lines { Line }
 import ./pieces { End, Piece, backward, start_of, tip_of }
 import ./remnants { Remnant, giving_way }
@@ -16,16 +17,19 @@ pub fn lines_around(
   strokes: [List<Point>],
   room: Room,
   box: ToyBox,
+  joins: [Join],
 ) -> List<Line> {
-  claim if kept.is_empty() { identical(result, lines.read(strokes)) }
+  claim if kept.is_empty() { identical(result, lines.read(strokes, joins: joins)) }
 
-  var all_lines = lines.read(strokes)
+  var all_lines = lines.read(strokes, joins: joins)
   if kept.is_empty() { return all_lines }
   reasons = giving_way(kept, room, box)
   standing = List.filled_by(kept.size, i => i).filter(i => reasons[i] is none).map(i => kept[i])
   for remnant in standing {
     home = remnant.home else continue
-    if remnant.is_carried_on or all_lines[home].is_ring { continue }
+    if remnant.is_carried_on { continue }
+    all_lines[home].is_adrift = false
+    if all_lines[home].is_ring { continue }
     pieces = remnant.line.pieces
     hosts = (host_at(:entry, pieces, standing), host_at(:exit, pieces, standing))
     all_lines[home] = restored(all_lines[home], home, pieces, hosts)

@@ -66,19 +66,19 @@ test "going over what's drawn changes nothing, however many lines the stroke fol
   var rng = random.new(seed)
   Scene { room, strokes, .. } = Scene(seed)
   var made = Drawing { room, strokes: strokes.map(stroke => stroke.map(Spot.near)) }
-  before = lines.read(made.paths())
+  before = made.read_lines()
   for _ in 0..5 {
     made.add_stroke(wander(strokes, edit rng))
-    expect lines.read(made.paths()) == before
+    expect made.read_lines() == before
   }
 }
 
 // Which lines there are, and what each one starts and finishes on.
 fn network(made: Drawing) -> List<(Bool, Size?, Size?)> {
-  lines.read(made.paths()).map(line => (line.is_ring, line.starts_on, line.ends_on))
+  made.read_lines().map(line => (line.is_ring, line.starts_on, line.ends_on))
 }
 
-fn length(made: Drawing) -> F64 { lines.read(made.paths()).sum(line => line.trail.length()) }
+fn length(made: Drawing) -> F64 { made.read_lines().sum(line => line.trail.length()) }
 
 test "if a stroke shares 50 cm or more with a line, its new parts join as if each were drawn alone" {
   var rng = random.new(each(0..300))

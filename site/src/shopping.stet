@@ -1,7 +1,7 @@
 // Works out which extra pieces would finish a drawing that the box can't, or what else would.
 import ./geometry { Point }
 import ./pieces { Kind, Piece }
-import ./planner { Run, plan }
+import ./planner { Hints, Run, plan }
 import ./railway { Railway }
 import ./remnants { Remnant, count_of, giving_way, standing_pieces }
 import ./room { Room }
@@ -24,13 +24,22 @@ pub fn remedy_for(
   room: Room,
   box: ToyBox,
   kept: [Remnant] = [],
+  hints: Hints = Hints {},
 ) -> Remedy {
-  if shopping_list(strokes, room, box, kept: kept) is some(extras) { return :add(extras) }
+  if shopping_list(strokes, room, box, kept: kept, hints: hints) is some(extras) {
+    return :add(extras)
+  }
 
   // Furniture can stop a line without cutting it, by leaving too little room beside it.
   is_to_blame = plain_remedy(runs) == :unknown
     and not room.furniture.is_empty()
-    and builds(strokes, Room { ..room, furniture: [] }, with_extras(box, generous), kept: kept)
+    and builds(
+      strokes,
+      Room { ..room, furniture: [] },
+      with_extras(box, generous),
+      kept: kept,
+      hints: hints,
+    )
   if is_to_blame { clearing(runs.filter(run => not run.is_whole)) } else { plain_remedy(runs) }
 }
 
@@ -49,27 +58,37 @@ pub fn shopping_list(
   room: Room,
   box: ToyBox,
   kept: [Remnant] = [],
+  hints: Hints = Hints {},
 ) -> List<Extra>? {
-  claim if result is some(extras) { builds(strokes, room, with_extras(box, extras), kept: kept) }
+  claim if result is some(extras) {
+    builds(strokes, room, with_extras(box, extras), kept: kept, hints: hints)
+  }
+
   claim if result is none {
-    not builds(strokes, room, with_extras(box, generous), kept: kept)
+    not builds(strokes, room, with_extras(box, generous), kept: kept, hints: hints)
   }
 
   plenty = with_extras(box, generous)
-  runs = plan(strokes, room, plenty, kept: kept)
+  runs = plan(strokes, room, plenty, kept: kept, hints: hints)
   if not is_built(runs, room, plenty, kept) { return none }
 
   // With nothing to spare, the search may not find the same track again.
   var extras = shortfall(runs, standing_pieces(kept, giving_way(kept, room, plenty)), box)
-  if not builds(strokes, room, with_extras(box, extras), kept: kept) { extras = generous }
+  if not builds(strokes, room, with_extras(box, extras), kept: kept, hints: hints) {
+    extras = generous
+  }
 
   // With plenty to choose from, the search uses more than it has to.
   for kind in extras.map(extra => extra.kind) {
-    invariant builds(strokes, room, with_extras(box, extras), kept: kept)
+    invariant builds(strokes, room, with_extras(box, extras), kept: kept, hints: hints)
 
     loop {
       fewer = halved(extras, kind)
-      if fewer == extras or not builds(strokes, room, with_extras(box, fewer), kept: kept) { break }
+      if fewer == extras
+          or not builds(strokes, room, with_extras(box, fewer), kept: kept, hints: hints) {
+        break
+      }
+
       extras = fewer
     }
   }
@@ -77,8 +96,14 @@ pub fn shopping_list(
   extras
 }
 
-fn builds(strokes: [List<Point>], room: Room, box: ToyBox, kept: [Remnant] = []) -> Bool {
-  is_built(plan(strokes, room, box, kept: kept), room, box, kept)
+fn builds(
+  strokes: [List<Point>],
+  room: Room,
+  box: ToyBox,
+  kept: [Remnant] = [],
+  hints: Hints = Hints {},
+) -> Bool {
+  is_built(plan(strokes, room, box, kept: kept, hints: hints), room, box, kept)
 }
 
 fn is_built(runs: [Run], room: Room, box: ToyBox, kept: [Remnant]) -> Bool {

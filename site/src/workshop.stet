@@ -26,6 +26,7 @@ pub live box = @saved_box.value
 pub live sketch = @saved_drawing.value
 pub live room = @sketch.room
 pub live paths = @sketch.paths()
+live hints = @sketch.hints()
 pub live remnants = remnants_of(@sketch)
 pub live reasons = giving_way(@remnants, @room, @box)
 pub live can_undo = @history.can_undo()
@@ -42,26 +43,27 @@ pub live has_kept = not @sketch.kept.is_empty()
 pub live changes = Changes(@sketch.kept_pieces(), @built.layout.pieces)
 
 task fit_track {
-  restart on @paths, @room, @box, @remnants
+  restart on @paths, @room, @box, @remnants, @hints
 
-  (strokes, floor, pieces, kept) = (@paths, @room, @box, @remnants)
+  (strokes, floor, pieces, kept, known) = (@paths, @room, @box, @remnants, @hints)
   @remedy = :looking
   @is_fitting = not strokes.is_empty()
   found = if @is_fitting {
-    await worker.run(() => planner.plan(strokes, floor, pieces, kept: kept))
+    await worker.run(() => planner.plan(strokes, floor, pieces, kept: kept, hints: known))
   } else {
     none
   }
 
   // If there's nothing to search, or the browser won't start a worker, the page does it itself.
-  @runs = found else planner.plan(strokes, floor, pieces, kept: kept)
+  @runs = found else planner.plan(strokes, floor, pieces, kept: kept, hints: known)
   @is_fitting = false
   @remedy = if @runs.all(run => run.is_whole) or @runs.any(run => run.is_blocked()) {
     :unknown
   } else {
     tried = @runs
-    await worker.run(() => shopping.remedy_for(tried, strokes, floor, pieces, kept: kept))
-      else shopping.plain_remedy(tried)
+    await worker.run(
+      () => shopping.remedy_for(tried, strokes, floor, pieces, kept: kept, hints: known)
+    ) else shopping.plain_remedy(tried)
   }
 }
 

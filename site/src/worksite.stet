@@ -231,7 +231,8 @@ pub fn Worksite.is_barred(self, index: Size) -> Bool { @footing.barred.has(index
 
 pub fn Worksite.has_switches_for(self, index: Size) -> Bool {
   line = @lines[index]
-  (line.starts_on is none or @switches.has(Mouth { line: index, is_start: true }))
+  not line.is_adrift
+    and (line.starts_on is none or @switches.has(Mouth { line: index, is_start: true }))
     and (line.ends_on is none or @switches.has(Mouth { line: index, is_start: false }))
 }
 
