@@ -69,6 +69,24 @@ test "a move is one step to undo, outlasts a reload, and shows in the guide" {
   expect spots_in(tab.texts(css(".steps p"))[0])[0].distance(start) <= 10.0
 }
 
+test "a loop that's closed on open floor is still closed after a move, and after a reload" {
+  set_time_limit(3m)
+  tab = open_bare_floor()
+  tab.focus("Pen")
+  press_keys(tab, "space shift+right shift+down space")
+  press_keys(tab, "shift+right shift+right shift+right shift+down shift+down space")
+  press_keys(tab, "shift+left shift+left shift+left shift+left shift+up shift+up shift+up enter")
+  expect verdicts(tab) == ["Loop closed"]
+
+  way = each("shift+right", "right right right right", "shift+right shift+right")
+  press_keys(tab, "m space {way} enter")
+  expect saved(tab).strokes[0][0].x > 500
+  expect headline(tab) == "It fits!" and verdicts(tab) == ["Loop closed"]
+  tab.reload()
+  settle()
+  expect headline(tab) == "It fits!" and verdicts(tab) == ["Loop closed"]
+}
+
 test "a turntable goes along, and the furniture stays" {
   set_time_limit(120s)
   tab = open_bare_floor()
