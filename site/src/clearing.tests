@@ -3,9 +3,9 @@ import json
 import random { Rng }
 import ./drawing { Drawing }
 import ./family { Family }
-import ./geometry { Point, direction }
+import ./geometry { direction }
 import ./pieces { Kind }
-import ./room { Block, Room, Spot }
+import ./room { Block, Spot }
 import ./ruler { points_along }
 import ./scenes { any_stroke }
 import ./sliding { Shift }
@@ -58,6 +58,12 @@ test "a drawing that fits with 30 cm all round gets the same track wherever it's
   set_time_limit(3m)
   var rng = random.new(each(0..80))
   var family = any_family(edit rng)
+
+  // It may have been drawn after a move, and so be off the floor without that.
+  if rng.chance(0.3) {
+    family.made.moved_by = Shift { x: rng.below(9000) - 4500, y: 700 }
+  }
+
   first = family.built()
   if not first.is_complete() { return }
 

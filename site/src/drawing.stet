@@ -2,11 +2,11 @@
 // here are those that are on the real floor.
 import json { Json }
 import ./geometry { Point }
+import ./hints { Hints }
 import ./joins { Join, among, joins_for }
 import ./kept { KeptLine, record_of }
 import ./lines { Line }
 import ./pieces { Piece }
-import ./planner { Hints }
 import ./railway { DeadEnd, Railway }
 import ./retracing { new_parts }
 import ./room { Block, Room, Spot }
@@ -35,6 +35,8 @@ pub data Drawing {
   // How far the strokes have slid since the track was last kept. The record doesn't go with them.
   slid_by: Shift = Shift {},
   joins: List<Join> = [],
+  // How far they've slid in all. On open floor, the search goes by where they were.
+  moved_by: Shift = Shift {},
 }
 
 pub Drawing is Json
@@ -58,9 +60,11 @@ fn Drawing.indexes_in_sight(self) -> List<Size> {
 }
 
 // What a plan needs to know about `paths`, besides their shapes.
-pub fn Drawing.hints(self) -> Hints { Hints { joins: among(@indexes_in_sight(), @joins) } }
+pub fn Drawing.hints(self) -> Hints {
+  Hints { joins: among(@indexes_in_sight(), @joins), moved_by: @moved_by }
+}
 
-pub fn Drawing.read_lines(self) -> List<Line> { lines.read(@paths(), joins: @hints().joins) }
+pub fn Drawing.read_lines(self) -> List<Line> { @hints().read(@paths()) }
 
 fn Drawing.is_in_sight(self, stroke: [Spot]) -> Bool {
   Trail.along(path_of(stroke)) is some(trail) and trail.points.any(point => @room.is_floor(point))
@@ -232,6 +236,7 @@ pub fn Drawing.slide(edit self, wanted: Shift) {
   // wall.
   @turntables = @turntables.map(wish => Spot.near(wish.point() + shift.point()))
   @slid_by = Shift { x: @slid_by.x + shift.x, y: @slid_by.y + shift.y }
+  @moved_by = Shift { x: @moved_by.x + shift.x, y: @moved_by.y + shift.y }
   @is_welcome = false
 }
 
@@ -258,5 +263,11 @@ pub fn Drawing.kept_pieces(self) -> List<Piece> { @kept.flat_map(line => line.al
 
 // The floor keeps its size.
 pub fn Drawing.clear(edit self) {
-  self = Drawing { room: Room { ..@room, furniture: [] }, kept: [], slid_by: Shift {}, joins: [] }
+  self = Drawing {
+    room: Room { ..@room, furniture: [] },
+    kept: [],
+    slid_by: Shift {},
+    joins: [],
+    moved_by: Shift {},
+  }
 }

@@ -156,7 +156,8 @@ const diagonal = Drawing { strokes: [[Spot { x: 300, y: 400 }, Spot { x: 1200, y
 
 // What `diagonal` should be, once it has slid to lie between these spots.
 fn line_between(from: Spot, to: Spot) -> Drawing {
-  Drawing { strokes: [[from, to]], slid_by: Shift { x: from.x - 300, y: from.y - 400 } }
+  gone = Shift { x: from.x - 300, y: from.y - 400 }
+  Drawing { strokes: [[from, to]], slid_by: gone, moved_by: gone }
 }
 
 test "a drawing stops at each wall, and slides along it" {
@@ -220,6 +221,7 @@ test "on a floor of any size, a drawing slides as if it were nudged until it met
 
       expected.turntables = expected.strokes.map(stroke => stroke[0])
       expected.slid_by = Shift { x: across, y: down }
+      expected.moved_by = expected.slid_by
     }
 
     expect slid(made, x, y) == expected

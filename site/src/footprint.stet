@@ -127,11 +127,25 @@ fn are_within(a: Point, b: Point, distance: F64) -> Bool {
   a.squared_distance(b) < distance * distance
 }
 
-// A room, and the track that's already in it.
-pub data Ground { room: Room, taken: List<Footprint> = [] }
+// The floor that's within `reach` of any of the posts.
+pub data Lane { posts: List<Point>, reach: F64 }
+
+fn Lane.holds(self, footprint: Footprint) -> Bool {
+  @has_space(footprint.center, footprint.reach)
+    or footprint.discs.all(disc => @has_space(disc.at, disc.radius + overhang))
+}
+
+fn Lane.has_space(self, center: Point, radius: F64) -> Bool {
+  radius < @reach and @posts.any(post => are_within(post, center, @reach - radius))
+}
+
+// A room, and the track that's already in it. If it has a lane, track has to keep to that.
+pub data Ground { room: Room, taken: List<Footprint> = [], lane: Lane? = none }
 
 pub fn Ground.is_free(self, footprint: Footprint) -> Bool {
-  footprint.fits_in(@room) and not @taken.any(other => other.overlaps(footprint))
+  footprint.fits_in(@room)
+    and not @taken.any(other => other.overlaps(footprint))
+    and @lane?.holds(footprint) != false
 }
 
 // Whether track could start here, with a little room to turn.

@@ -1,7 +1,7 @@
 // The kinds of toy track, and the shape of each. The sizes are those of common wooden sets.
 import json { Json }
 import math { tau }
-import ./geometry { Pose, turn_between }
+import ./geometry { Point, Pose, turn_between }
 
 pub const track_width = 40.0
 
@@ -145,6 +145,10 @@ pub fn Piece.reversed(self) -> Piece {
 
   if shape.kind == :switch { shape.way = shape.way.reversed() }
   Piece { shape, start: @rail().finish().reversed() }
+}
+
+pub fn Piece.shifted(self, way: Point) -> Piece {
+  Piece { shape: @shape, start: Pose { ..@start, at: @start.at + way } }
 }
 
 pub fn Piece.middle(self) -> Pose {

@@ -1,10 +1,12 @@
 // Turns a whole drawing into track, one line after another, out of one box.
 import json { Json }
 import ./bases { Footing, footing_for }
+import ./clearing { Clearing, clearing_for }
 import ./ends { DrawnEnd, drawn_ends, is_cut_by_furniture }
 import ./fit { passes_all }
+import ./footprint { Lane }
 import ./geometry { Point, Pose }
-import ./joins { Join }
+import ./hints { Hints }
 import ./lines { Line }
 import ./pieces { Piece, backward, length_of, tip_of }
 import ./priority { loops_among, served_first }
@@ -39,9 +41,6 @@ pub data Run {
 
 // The search asks for no track on furniture or off the floor, so even a whole run may be blocked.
 pub fn Run.is_blocked(self) -> Bool { @ends.any(end => not end.obstacles.is_empty()) }
-
-// What's known of the strokes, besides their shapes.
-pub data Hints { joins: List<Join> = [] }
 
 // The first try follows the stroke most closely. Later ones look wider, and save more curves.
 const efforts = [
@@ -80,19 +79,23 @@ pub fn plan(
   kept: [Remnant] = [],
   hints: Hints = Hints {},
 ) -> List<Run> {
-  claim result.size == lines_around(kept, strokes, room, box, hints.joins).size
+  claim result.size == lines_around(kept, strokes, room, box, hints).size
   claim every i, run in result {
-    asks_enough(run.role, lines_around(kept, strokes, room, box, hints.joins)[i])
+    asks_enough(run.role, lines_around(kept, strokes, room, box, hints)[i])
       or was_kept_as(run.role, i, kept)
   }
 
   claim every i, run in result {
     if run.is_whole {
-      covers(run.pieces, lines_around(kept, strokes, room, box, hints.joins)[i], room)
+      covers(run.pieces, lines_around(kept, strokes, room, box, hints)[i], room)
     }
   }
 
-  all_lines = lines_around(kept, strokes, room, box, hints.joins)
+  all_lines = lines_around(kept, strokes, room, box, hints)
+  if kept.is_empty() and clearing_for(all_lines, strokes, room, hints) is some(clearing) {
+    return plan_in(clearing, all_lines, strokes, room, box)
+  }
+
   site = plan_lines(all_lines, room, box, kept)
   runs = runs_of(site)
   List.filled_by(runs.size, i => {
@@ -112,6 +115,32 @@ pub fn plan(
     })
 
     Run { ..run, ends, drawn: all_lines[i].trail.points }
+  })
+}
+
+// Searches a clearing, and brings the track back to these lines on the real floor.
+fn plan_in(
+  clearing: Clearing,
+  all_lines: [Line],
+  strokes: [List<Point>],
+  room: Room,
+  box: ToyBox,
+) -> List<Run> {
+  claim answers(result, all_lines, room)
+
+  Clearing { ground, way_back, .. } = clearing
+  runs = runs_of(best_site(clearing.lines, ground.room, box, Footing {}, lane: ground.lane))
+  List.filled_by(all_lines.size, i => {
+    line = all_lines[i]
+    pieces = runs[i].pieces.map(piece => piece.shifted(way_back))
+    Run {
+      ..copy runs[i],
+      role: role_of(i, line),
+      pieces,
+      is_whole: runs[i].is_whole and passes_all(pieces, line.trail.points),
+      ends: drawn_ends(line, strokes, room),
+      drawn: line.trail.points,
+    }
   })
 }
 
@@ -151,12 +180,18 @@ fn plan_lines(all_lines: [Line], room: Room, box: ToyBox, kept: [Remnant]) -> Wo
   }
 }
 
-fn best_site(all_lines: [Line], room: Room, box: ToyBox, take footing: Footing) -> Worksite {
+fn best_site(
+  all_lines: [Line],
+  room: Room,
+  box: ToyBox,
+  take footing: Footing,
+  lane: Lane? = none,
+) -> Worksite {
   claim result.is_for(all_lines, room)
 
-  var best = Worksite(all_lines, room, box, footing: footing)
+  var best = Worksite(all_lines, room, box, footing: footing, lane: lane)
   for round, effort in efforts {
-    var site = Worksite(all_lines, room, box, footing: footing)
+    var site = Worksite(all_lines, room, box, footing: footing, lane: lane)
     site.finish(effort, round)
     if round == 0 or merit(runs_of(site)) > merit(runs_of(best)) { best = site }
     if runs_of(best).all(run => run.is_whole) { break }
@@ -208,7 +243,14 @@ fn try_ahead_of(shelved: [Size], index: Size, edit best: Worksite, box: ToyBox, 
   // Their track may rely on pieces that were lifted from a line that now has to wait.
   may_stay = not is_afresh and best.lifted_for().is_empty()
   for round, effort in efforts {
-    var site = Worksite(best.lines, best.ground.room, box, footing: best.footing, shelved: shelved)
+    var site = Worksite(
+      best.lines,
+      best.ground.room,
+      box,
+      footing: best.footing,
+      shelved: shelved,
+      lane: best.ground.lane,
+    )
     for i in served {
       as_before = if may_stay and i != index { best.fits.get(i) } else { none }
       site.add(i, as_before else site.best_fit(i, effort, round))

@@ -3,7 +3,7 @@
 import ./bases { runs_along }
 import ./fit { passes_all }
 import ./geometry { Point }
-import ./joins { Join }
+import ./hints { Hints }
 import ./lines { Line }
 import ./pieces { End, Piece, backward, start_of, tip_of }
 import ./remnants { Remnant, giving_way }
@@ -17,11 +17,11 @@ pub fn lines_around(
   strokes: [List<Point>],
   room: Room,
   box: ToyBox,
-  joins: [Join],
+  hints: Hints,
 ) -> List<Line> {
-  claim if kept.is_empty() { identical(result, lines.read(strokes, joins: joins)) }
+  claim if kept.is_empty() { identical(result, hints.read(strokes)) }
 
-  var all_lines = lines.read(strokes, joins: joins)
+  var all_lines = hints.read(strokes)
   if kept.is_empty() { return all_lines }
   reasons = giving_way(kept, room, box)
   standing = List.filled_by(kept.size, i => i).filter(i => reasons[i] is none).map(i => kept[i])

@@ -1,7 +1,8 @@
 // Works out which extra pieces would finish a drawing that the box can't, or what else would.
 import ./geometry { Point }
+import ./hints { Hints }
 import ./pieces { Kind, Piece }
-import ./planner { Hints, Run, plan }
+import ./planner { Run, plan }
 import ./railway { Railway }
 import ./remnants { Remnant, count_of, giving_way, standing_pieces }
 import ./room { Room }
