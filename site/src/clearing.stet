@@ -23,10 +23,8 @@ pub fn clearing_for(
   hints: Hints,
 ) -> Clearing? {
   unmoved = hints.unmoved(strokes)
-  posts = all_lines
-    .flat_map(line => line.strokes)
-    .filter_map(index => Trail.along(unmoved[index]))
-    .flat_map(trail => trail.points)
+  trails = all_lines.flat_map(line => line.strokes).filter_map(index => Trail.along(unmoved[index]))
+  posts = trails.flat_map(trail => trail.points)
   if not posts.all(post => room.has_space(post + hints.moved_by.point(), margin)) { return none }
 
   // What was drawn after a move may never have been on the floor before it.
@@ -36,7 +34,7 @@ pub fn clearing_for(
   }
 
   // Track that keeps inside the margin has space wherever the strokes have.
-  lane = Lane { posts: posts.map(post => post + inward), reach: margin - 1.0 }
+  lane = Lane { trails: trails.map(trail => trail.shifted(inward)), reach: margin - 1.0 }
   Clearing {
     lines: lines.read(unmoved, joins: hints.joins).map(line => line.shifted(inward)),
     ground: Ground { room: largest_floor, lane },

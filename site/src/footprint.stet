@@ -5,6 +5,7 @@ import ./pieces { Kind, Piece, Rail }
 import ./room { Room }
 import ./slabs { Level, Slab, bridge_span, can_cross, slabs_of }
 import ./toy_box { Play, kink }
+import ./trail { Trail }
 
 // The discs are a little wider than the track, to cover the notches between them. They stop just
 // short of each end, so that two pieces that are joined don't count as touching.
@@ -127,8 +128,8 @@ fn are_within(a: Point, b: Point, distance: F64) -> Bool {
   a.squared_distance(b) < distance * distance
 }
 
-// The floor that's within `reach` of any of the posts.
-pub data Lane { posts: List<Point>, reach: F64 }
+// The floor that's within `reach` of any point of these trails.
+pub data Lane { trails: List<Trail>, reach: F64 }
 
 fn Lane.holds(self, footprint: Footprint) -> Bool {
   @has_space(footprint.center, footprint.reach)
@@ -136,7 +137,7 @@ fn Lane.holds(self, footprint: Footprint) -> Bool {
 }
 
 fn Lane.has_space(self, center: Point, radius: F64) -> Bool {
-  radius < @reach and @posts.any(post => are_within(post, center, @reach - radius))
+  radius < @reach and @trails.any(trail => trail.comes_within(@reach - radius, center))
 }
 
 // A room, and the track that's already in it. If it has a lane, track has to keep to that.

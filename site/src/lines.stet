@@ -37,9 +37,7 @@ pub fn Line.hosts(self, index: Size) -> List<Size> {
   [@starts_on, @ends_on].filter_map(host => host).filter(host => host != index)
 }
 
-pub fn Line.shifted(self, way: Point) -> Line {
-  Line { ..self, trail: Trail { points: @trail.points.map(point => point + way) } }
-}
+pub fn Line.shifted(self, way: Point) -> Line { Line { ..self, trail: @trail.shifted(way) } }
 
 // Where it stops without a switch.
 pub fn Line.dead_ends(self) -> List<Point> {

@@ -73,6 +73,22 @@ pub fn Trail.place_of(self, pose: Pose) -> Size {
 
 pub fn Trail.distance(self, point: Point) -> F64 { @points[@nearest(point)].distance(point) }
 
+// No two points in a row are further apart than `spacing`, so those after a far one are skipped.
+pub fn Trail.comes_within(self, reach: F64, point: Point) -> Bool {
+  var index = 0
+  while index < @size() {
+    beyond = @points[index].distance(point) - reach
+    if beyond < 0.0 { return true }
+    index += (beyond / spacing).to_int_clamped(1, @size())
+  }
+
+  false
+}
+
+pub fn Trail.shifted(self, way: Point) -> Trail {
+  Trail { points: @points.map(point => point + way) }
+}
+
 // For each point, how many degrees of turning are still to come. Wiggles that are too small to
 // build are left out.
 pub fn Trail.turning_left(self) -> List<F64> {

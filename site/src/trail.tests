@@ -27,3 +27,14 @@ test "a ring that's started elsewhere has the same points" {
   expect moved.size() == square.size() and moved.first() == Point { x: 50.0 }
   expect moved.last() == moved.first()
 }
+
+test "skipping ahead misses no point that's within reach" (
+  corners: List<(u8, u8)>,
+  x: u8,
+  y: u8,
+  reach: u8,
+) {
+  trail = Trail.along(corners.map(it => Point { x: F64(it.0), y: F64(it.1) } * 8.0)) else return
+  point = Point { x: F64(x), y: F64(y) } * 8.0
+  expect trail.comes_within(F64(reach) + 0.5, point) == (trail.distance(point) < F64(reach) + 0.5)
+}
