@@ -36,7 +36,8 @@ pub fn clearing_for(
   // Track that keeps inside the margin has space wherever the strokes have.
   lane = Lane { trails: trails.map(trail => trail.shifted(inward)), reach: margin - 1.0 }
   Clearing {
-    lines: lines.read(unmoved, joins: hints.joins).map(line => line.shifted(inward)),
+    lines: lines.read(unmoved, joins: hints.joins, kept: hints.kept)
+      .map(line => line.shifted(inward)),
     ground: Ground { room: largest_floor, lane },
     way_back: hints.moved_by.point() - inward,
   }

@@ -61,7 +61,11 @@ fn Drawing.indexes_in_sight(self) -> List<Size> {
 
 // What a plan needs to know about `paths`, besides their shapes.
 pub fn Drawing.hints(self) -> Hints {
-  Hints { joins: among(@indexes_in_sight(), @joins), moved_by: @moved_by }
+  in_sight = @indexes_in_sight()
+  kept = List
+    .filled_by(in_sight.size, i => Size(i))
+    .filter(i => @kept.any(line => line.strokes.has(@strokes[in_sight[i]])))
+  Hints { joins: among(in_sight, @joins), kept, moved_by: @moved_by }
 }
 
 pub fn Drawing.read_lines(self) -> List<Line> { @hints().read(@paths()) }

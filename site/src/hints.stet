@@ -4,7 +4,8 @@ import ./joins { Join }
 import ./lines { Line }
 import ./sliding { Shift }
 
-pub data Hints { joins: List<Join> = [], moved_by: Shift = Shift {} }
+// `kept` has the indexes of the strokes whose track is kept.
+pub data Hints { joins: List<Join> = [], kept: List<Size> = [], moved_by: Shift = Shift {} }
 
 // The strokes as they would be if the drawing had never been moved.
 pub fn Hints.unmoved(self, strokes: [List<Point>]) -> List<List<Point>> {
@@ -13,5 +14,6 @@ pub fn Hints.unmoved(self, strokes: [List<Point>]) -> List<List<Point>> {
 
 // Rounding depends on where a stroke is, and mustn't make a move change how it's read.
 pub fn Hints.read(self, strokes: [List<Point>]) -> List<Line> {
-  lines.read(@unmoved(strokes), joins: @joins).map(line => line.shifted(@moved_by.point()))
+  lines.read(@unmoved(strokes), joins: @joins, kept: @kept)
+    .map(line => line.shifted(@moved_by.point()))
 }

@@ -184,11 +184,19 @@ test "with no switch, a stroke from the wood is unfinished" {
   family.expect_outcome(["Line laid", "Branch has no switch"])
 }
 
-test "if a line and its branch each end on the other, the gap that's left isn't called a fit" {
+test "a line that's carried on to its own branch is unfinished, unless that branch is kept" {
   var family = with_line()
   family.draw_on([(70, 130), (70, 20)])
-  family.draw_on([(131, 130), (190, 130), (190, 60), (70, 60)])
+  var keeping = copy family
+  corners = [(131, 130), (190, 130), (190, 60), (70, 60)]
+  family.draw_on(corners)
   family.expect_outcome(["Line has no switch", "Branch laid"])
+  expect family.built().dead_ends.map(end => end.drawn) == [Point { x: 700.0, y: 200.0 }]
+
+  keeping.keep()
+  keeping.draw_on(corners)
+  built = keeping.built()
+  expect built.is_complete() and built.layout.used(:switch) == 2 and built.dead_ends.size == 2
 }
 
 test "a join stays while other strokes are rubbed out or set aside, and goes with its host" {

@@ -45,8 +45,8 @@ pub fn Line.dead_ends(self) -> List<Point> {
   ends.filter(end => not @is_ring and end.0 is none).map(end => end.1)
 }
 
-// Every line comes after those that it branches from.
-pub fn read(strokes: [List<Point>], joins: [Join] = []) -> List<Line> {
+// Every line comes after those that it branches from. `kept` has the strokes whose track is kept.
+pub fn read(strokes: [List<Point>], joins: [Join] = [], kept: [Size] = []) -> List<Line> {
   var rings = List<Line>(), open = List<Line>()
   for index, stroke in strokes {
     led = with_leads(stroke, joins.filter(join => join.stroke == index), rings, open)
@@ -64,10 +64,8 @@ pub fn read(strokes: [List<Point>], joins: [Join] = []) -> List<Line> {
 
   var lines = rings
   while not open.is_empty() {
-    // Where lines lean on each other, one that was only drawn near another gives way.
     next = open.find_where(line => not leans_on_any(line.trail, open))
-      else open.find_where(line => not is_joined_to_any(line, open, joins))
-      else 0
+      else first_of_circle(open, joins, kept)
     line = open.remove(next)
     if attach(line, lines, ties_of(line, strokes, joins)) is some(it) { lines.push(it) }
   }
@@ -104,10 +102,21 @@ fn ties_of(line: Line, strokes: [List<Point>], joins: [Join]) -> List<Tie> {
   })
 }
 
-fn is_joined_to_any(line: Line, others: [Line], joins: [Join]) -> Bool {
-  joins
-    .filter(join => line.strokes.has(join.stroke) and not line.strokes.has(join.host))
-    .any(join => others.any(other => other.strokes.has(join.host)))
+// Where lines lean on each other, the one that's read first can't branch from the others. It's one
+// that was only drawn near them, or else one whose wood is joined already, or else the newest.
+fn first_of_circle(open: [Line], joins: [Join], kept: [Size]) -> Size {
+  latest = open.map(line => {
+    joins
+      .filter(join => line.strokes.has(join.stroke) and not line.strokes.has(join.host))
+      .filter(join => open.any(other => other.strokes.has(join.host)))
+      .map(join => join.stroke)
+      .max()
+  })
+
+  latest.find(none)
+    else latest.find_where(it => it is some(stroke) and kept.has(stroke))
+    else latest.find(latest.filter_map(it => it).max())
+    else panic("the greatest of a list is in it")
 }
 
 // A ring has no ends to join, so a loop that begins or finishes on other track isn't one.
