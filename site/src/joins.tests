@@ -7,8 +7,8 @@ import ./drawing { Drawing }
 import ./family { Family }
 import ./geometry { direction }
 import ./helpers {
-  draw, draw_by, headline, open_bare_floor, pieces_shown, places, press, set_count, settle, tally,
-  verdicts,
+  advice, draw, draw_by, headline, open_bare_floor, pieces_shown, places, press, set_count, settle,
+  tally, verdicts,
 }
 import ./layout { Layout }
 import ./room { Room, Spot }
@@ -77,6 +77,33 @@ test "so does one from a kept loop's wood" with test_tabs {
   set_count(tab, "long straights", 10)
   draw_by(tab, [(147, 80), (230, 80)])
   expect verdicts(tab) == ["Loop closed", "Branch laid"] and pieces_shown(tab, "switch") == 1
+}
+
+test "with no switch, a stroke from the wood asks for one, and is laid once it's added"
+    with test_tabs {
+  set_time_limit(120s)
+  tab = open_bare_floor()
+  set_count(tab, "switches", 0)
+  draw_by(tab, [(20, 20), (200, 20), (20, 60)])
+  draw_by(tab, [(178, 41), (178, 140)])
+  expect verdicts(tab) == ["Line laid", "Branch has no switch"]
+  expect advice(tab) == "It would fit if you added 1 switch."
+
+  press(tab, "Add to my box")
+  expect verdicts(tab) == ["Line laid", "Branch laid"] and pieces_shown(tab, "switch") == 1
+}
+
+test "an end on bare floor joins a line that's within 10 cm of it" with test_tabs {
+  set_time_limit(120s)
+  tab = open_bare_floor()
+  draw_by(tab, [(20, 80), (220, 80)])
+  draw_by(tab, [(40, 80), (80, 72), (200, 72)])
+  expect verdicts(tab) == ["Line laid", "Link joined at both ends"]
+  expect pieces_shown(tab, "switch") == 2
+
+  press(tab, "Undo")
+  draw_by(tab, [(40, 80), (80, 68), (200, 68)])
+  expect verdicts(tab) == ["Line laid", "Branch laid"] and pieces_shown(tab, "switch") == 1
 }
 
 // How many railways there are, with no way for a train to get from one to another.

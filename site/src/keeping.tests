@@ -2,8 +2,8 @@
 import test_tabs { BrowserTab, css, open_tab }
 import ./doodles { curve, oval }
 import ./helpers {
-  advice, put_furniture, pieces_shown, the_oval, circle, draw, headline, open_bare_floor, places,
-  press, rub_out, set_count, settle, straight_line, tally, verdicts,
+  advice, circle, draw, draw_by, headline, open_bare_floor, pieces_shown, places, press,
+  put_furniture, rub_out, set_count, settle, straight_line, tally, the_oval, verdicts,
 }
 
 with test_tabs
@@ -310,6 +310,23 @@ test "a move leaves the kept pieces where they are, so the guide has them taken 
   tab.click("Move")
   draw(tab, there.reversed())
   expect notes(tab).is_empty() and places(tab, pieces: ".piece.kept") == kept
+}
+
+test "track that was kept after one move is back when a later move is reversed, even after a reload" {
+  set_time_limit(120s)
+  tab = open_bare_floor()
+  draw_by(tab, [(50, 80), (150, 80)])
+  tab.click("Move")
+  draw_by(tab, [(50, 50), (70, 50)])
+  press(tab, "Keep this track")
+  draw_by(tab, [(50, 50), (50, 60)])
+  expect tally(tab) == "0 kept, 5 new, 5 to take up."
+
+  tab.reload()
+  settle()
+  tab.click("Move")
+  draw_by(tab, [(50, 60), (50, 50)])
+  expect tally(tab) == "5 kept, 0 new, 0 to take up." and notes(tab).is_empty()
 }
 
 test "the changes fit a phone" {

@@ -5,7 +5,8 @@ import ./doodles { oval }
 import ./drawing { Drawing }
 import ./geometry { direction }
 import ./helpers {
-  draw_by, headline, open_bare_floor, pieces_shown, places, press, tally, verdicts,
+  draw_by, headline, open_bare_floor, pieces_shown, places, position_of, press, rub_out, tally,
+  verdicts,
 }
 import ./room { Room, Spot }
 import ./ruler { points_along }
@@ -39,6 +40,51 @@ test "a stroke that shares a stretch gets a switch at each end of it, but one th
   draw_by(tab, [(120, 10), (120, 150)])
   expect verdicts(tab) == ["Line 1 laid", "Line 2 laid"]
   expect pieces_shown(tab, "switch") == 0 and pieces_shown(tab, "bridge") == 1
+}
+
+test "each new part is rubbed out by itself, but one Undo takes them all back" with test_tabs {
+  set_time_limit(120s)
+  tab = open_bare_floor()
+  draw_by(tab, [(20, 80), (220, 80)])
+  draw_by(tab, [(30, 20), (80, 80), (160, 80), (210, 140)])
+  rub_out(tab, 450.0, 380.0)
+  expect verdicts(tab) == ["Line laid", "Branch laid"] and pieces_shown(tab, "switch") == 1
+  expect position_of(tab, "Turntable at dead end 3").distance(Point { x: 2100.0, y: 1400.0 })
+    < 150.0
+
+  press(tab, "Undo")
+  expect verdicts(tab) == ["Line laid", "Branch 1 laid", "Branch 2 laid"]
+  press(tab, "Undo")
+  expect verdicts(tab) == ["Line laid"] and tab.count(css(".stroke")) == 1
+}
+
+test "going over a kept line leaves no second stroke, and no step to undo" with test_tabs {
+  set_time_limit(120s)
+  tab = open_bare_floor()
+  draw_by(tab, [(20, 80), (120, 80)])
+  press(tab, "Keep this track")
+  draw_by(tab, [(120, 82), (20, 82)])
+  rub_out(tab, 700.0, 800.0)
+  expect tab.count(css(".stroke")) == 0 and tally(tab) == "0 kept, 0 new, 5 to take up."
+
+  press(tab, "Undo")
+  expect tally(tab) == "5 kept, 0 new, 0 to take up."
+  press(tab, "Undo")
+  expect verdicts(tab) == ["Line laid"] and tally(tab) == ""
+}
+
+test "a touch of 20 cm is a crossing, and one of 45 cm is shared" with test_tabs {
+  set_time_limit(120s)
+  tab = open_bare_floor()
+  draw_by(tab, [(20, 80), (220, 80)])
+  draw_by(tab, [(30, 20), (100, 80), (120, 80), (190, 140)])
+  expect verdicts(tab) == ["Line 1 laid", "Line 2 laid"]
+  expect pieces_shown(tab, "bridge") == 1 and pieces_shown(tab, "switch") == 0
+
+  press(tab, "Undo")
+  draw_by(tab, [(30, 20), (100, 80), (145, 80), (215, 140)])
+  expect verdicts(tab) == ["Line laid", "Branch 1 laid", "Branch 2 laid"]
+  expect pieces_shown(tab, "bridge") == 0 and pieces_shown(tab, "switch") == 2
 }
 
 // Follows the strokes, within 3 cm, and may change to another wherever two meet.

@@ -5,7 +5,9 @@ import ./doodles { curve }
 import ./drawing { Drawing }
 import ./family { Family }
 import ./geometry { Point }
-import ./helpers { draw, open_bare_floor, pieces_shown, position_of, press, set_width, verdicts }
+import ./helpers {
+  draw, draw_by, open_bare_floor, pieces_shown, position_of, press, rub_out, set_width, verdicts,
+}
 import ./room { Spot }
 import ./scenes { Scene }
 import ./sliding { Shift }
@@ -26,6 +28,22 @@ test "a request lapses when its line is carried on, and Undo brings it back" wit
 
   press(tab, "Undo")
   expect turntable_place(tab).distance(Point { x: 1200.0, y: 700.0 }) < 50.0
+}
+
+test "a request that has lapsed moves with its line, and is back once that's a dead end again"
+    with test_tabs {
+  set_time_limit(120s)
+  tab = open_bare_floor()
+  draw_by(tab, [(20, 80), (120, 80)])
+  tab.press_in("Turntable at dead end 2", "enter")
+  draw_by(tab, [(131, 80), (220, 80)])
+  expect verdicts(tab) == ["Line laid"] and pieces_shown(tab, "turntable") == 0
+
+  tab.click("Move")
+  draw_by(tab, [(50, 50), (50, 70)])
+  rub_out(tab, 1800.0, 1000.0)
+  expect verdicts(tab) == ["Line laid"] and pieces_shown(tab, "turntable") == 1
+  expect position_of(tab, "Turntable at dead end 2").distance(Point { x: 1290.0, y: 1000.0 }) < 15.0
 }
 
 test "a request waits without a word while its stroke is set aside" with test_tabs {
