@@ -144,16 +144,16 @@ pub fn Drawing.rub_out(edit self, at: Point) {
 // has lapsed always goes with its own, or the stroke that carried that on would get it.
 fn Drawing.remove_stroke(edit self, index: Size) {
   tips = @read_lines().flat_map(line => line.dead_ends())
-  @turntables = @turntables.filter(wish => {
-    (owner, tip) = @owner_of(wish) else return true
+  @turntables = @turntables.filter(request => {
+    (owner, tip) = @owner_of(request) else return true
     owner != index or tips.any(other => other.distance(tip) <= stroke_drift)
   })
 
   @joins = among(List.filled_by(@strokes.size, i => Size(i)).filter(i => i != index), @joins)
   removed = @strokes.remove(index)
-  @turntables = @turntables.filter(wish => {
-    reach = distance_to(removed, wish.point()) + stroke_drift
-    @strokes.any(stroke => distance_to(stroke, wish.point()) <= reach)
+  @turntables = @turntables.filter(request => {
+    reach = distance_to(removed, request.point()) + stroke_drift
+    @strokes.any(stroke => distance_to(stroke, request.point()) <= reach)
   })
 }
 
@@ -162,19 +162,19 @@ fn distance_to(stroke: [Spot], point: Point) -> F64 {
 }
 
 // For each request, the tip of the stroke that it was made at. It's none while that's set aside.
-pub fn Drawing.wishes(self) -> List<Point?> {
-  @turntables.map(wish => {
-    (owner, tip) = try @owner_of(wish)
+pub fn Drawing.requested_tips(self) -> List<Point?> {
+  @turntables.map(request => {
+    (owner, tip) = try @owner_of(request)
     if @is_in_sight(@strokes[owner]) { tip } else { none }
   })
 }
 
 // The stroke that a request was made at, by its index, and which tip of it. Where one stroke
 // carries on from another, it's the earlier.
-fn Drawing.owner_of(self, wish: Spot) -> (Size, Point)? {
+fn Drawing.owner_of(self, request: Spot) -> (Size, Point)? {
   var owner: (Size, Point)? = none
   var best = (old_request_reach, 0.0)
-  distances = @strokes.map(stroke => distance_to(stroke, wish.point()))
+  distances = @strokes.map(stroke => distance_to(stroke, request.point()))
   for index, stroke in @strokes {
     if distances.any(other => other + stroke_drift < distances[index]) { continue }
     path = path_of(stroke)
@@ -183,8 +183,8 @@ fn Drawing.owner_of(self, wish: Spot) -> (Size, Point)? {
 
       // If furniture or a wall covers the tip, the track ended where the bare floor does.
       bare = trail.points.first_where(point => @room.is_bare_floor(point)) else trail.first()
-      to_tip = trail.first().distance(wish.point())
-      miss = (min(to_tip, bare.distance(wish.point())), to_tip)
+      to_tip = trail.first().distance(request.point())
+      miss = (min(to_tip, bare.distance(request.point())), to_tip)
       if miss < best { (owner, best) = ((index, trail.first()), miss) }
     }
   }
@@ -200,7 +200,7 @@ pub fn Drawing.toggle_turntable(edit self, end: DeadEnd) {
 
 pub fn Drawing.withdraw_turntables(edit self, ends: [DeadEnd]) {
   for index in reverse 0..@turntables.size {
-    if ends.any(end => end.wishes.has(index)) { _ = @turntables.remove(index) }
+    if ends.any(end => end.requests.has(index)) { _ = @turntables.remove(index) }
   }
 }
 
@@ -238,7 +238,7 @@ pub fn Drawing.slide(edit self, wanted: Shift) {
 
   // A request may be a little beyond its stroke. Only strokes stop the move, so it waits at the
   // wall.
-  @turntables = @turntables.map(wish => Spot.near(wish.point() + shift.point()))
+  @turntables = @turntables.map(request => Spot.near(request.point() + shift.point()))
   @slid_by = Shift { x: @slid_by.x + shift.x, y: @slid_by.y + shift.y }
   @moved_by = Shift { x: @moved_by.x + shift.x, y: @moved_by.y + shift.y }
   @is_welcome = false

@@ -109,7 +109,7 @@ test "on a floor of any size, the strokes to build are those in sight, and the o
 }
 
 fn railway_for(made: Drawing, box: ToyBox) -> Railway {
-  Railway(plan(made.paths(), made.room, box), box, made.room, made.wishes())
+  Railway(plan(made.paths(), made.room, box), box, made.room, made.requested_tips())
 }
 
 // Anything that can happen to a line along y = 80 cm, which leaves its dead ends as they're drawn.
@@ -139,7 +139,7 @@ test "whatever happens to its line, a turntable that was asked for is down or is
 
       disturb(edit made, edit box, edit rng)
       built = railway_for(made, box)
-      wanted = built.dead_ends.filter(end => not end.wishes.is_empty())
+      wanted = built.dead_ends.filter(end => not end.requests.is_empty())
       expect wanted.size == made.turntables.size and wanted.all(end => end.berth != :free)
       expect wanted.count(end => end.berth == :turntable) == built.layout.used(:turntable)
       expect built.layout.spare(:turntable) == 0 or wanted.all(end => end.berth != :none_left)

@@ -6,7 +6,7 @@ test "the usual box builds every example, with its turntable" {
   for example in Example.all {
     made = example.drawing()
     runs = plan(made.paths(), made.room, family_box())
-    built = Railway(runs, family_box(), made.room, made.wishes())
+    built = Railway(runs, family_box(), made.room, made.requested_tips())
     expect built.stretches.size == made.strokes.size
     expect built.stretches.all(stretch => stretch.is_done())
     expect built.layout.used(:turntable) == made.turntables.size

@@ -27,7 +27,7 @@ pub fn Family.runs(self) -> List<Run> {
 }
 
 pub fn Family.railway_of(self, runs: [Run]) -> Railway {
-  Railway(runs, @box, @made.room, @made.wishes())
+  Railway(runs, @box, @made.room, @made.requested_tips())
 }
 
 pub fn Family.built(self) -> Railway { @railway_of(@runs()) }

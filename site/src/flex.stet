@@ -9,13 +9,15 @@ const most_rounds = 16
 const usable_share = 0.95
 
 // A movement of the chain's far end, in millimeters and degrees.
-data Shift { x: F64 = 0.0, y: F64 = 0.0, turn: F64 = 0.0 }
-Shift is vector
+data Deflection { x: F64 = 0.0, y: F64 = 0.0, turn: F64 = 0.0 }
+Deflection is vector
 
-fn Shift.dot(self, other: Shift) -> F64 { @x * other.x + @y * other.y + @turn * other.turn }
+fn Deflection.dot(self, other: Deflection) -> F64 {
+  @x * other.x + @y * other.y + @turn * other.turn
+}
 
-fn Shift.cross(self, other: Shift) -> Shift {
-  Shift {
+fn Deflection.cross(self, other: Deflection) -> Deflection {
+  Deflection {
     x: @y * other.turn - @turn * other.y,
     y: @turn * other.x - @x * other.turn,
     turn: @x * other.y - @y * other.x,
@@ -24,9 +26,9 @@ fn Shift.cross(self, other: Shift) -> Shift {
 
 // One way in which one joint can give. `amount` is the share of its play that's in use, from
 // `least` to 1, and `effect` is what all of that play does to the far end.
-data Give { least: F64, amount: F64 = 0.0, effect: Shift = Shift {} }
+data Give { least: F64, amount: F64 = 0.0, effect: Deflection = Deflection {} }
 
-fn Give.can_follow(self, pull: Shift) -> Bool {
+fn Give.can_follow(self, pull: Deflection) -> Bool {
   if @effect.dot(pull) > 0.0 { @amount < 1.0 } else { @amount > @least }
 }
 
@@ -39,7 +41,12 @@ pub fn ease_to(target: Pose, start: Pose, shapes: [Shape], play: Play) -> List<P
     pieces = lay(start, shapes, gives, play)
     finish = (try pieces.last()).rail().finish()
     offset = target.at - finish.at
-    miss = Shift { x: offset.x, y: offset.y, turn: turn_between(finish.heading, target.heading) }
+    miss = Deflection {
+      x: offset.x,
+      y: offset.y,
+      turn: turn_between(finish.heading, target.heading),
+    }
+
     if miss.dot(miss) < 0.0004 { return pieces }
 
     measure_effects(edit gives, pieces, finish.at, play)
@@ -67,13 +74,13 @@ fn measure_effects(edit gives: List<Give>, pieces: [Piece], finish: Point, play:
   for i, piece in pieces {
     slide = direction(piece.start.heading) * (play.gap * usable_share)
     lever = (finish - piece.start.at) * bend.to_radians()
-    gives[2 * i].effect = Shift { x: slide.x, y: slide.y }
-    gives[2 * i + 1].effect = Shift { x: -lever.y, y: lever.x, turn: bend }
+    gives[2 * i].effect = Deflection { x: slide.x, y: slide.y }
+    gives[2 * i + 1].effect = Deflection { x: -lever.y, y: lever.x, turn: bend }
   }
 }
 
 // Spreads the miss as evenly as it can over the joints that still have play in the right direction.
-fn share_out(edit gives: List<Give>, miss: Shift) {
+fn share_out(edit gives: List<Give>, miss: Deflection) {
   first_try = pull_for(miss, gives)
   pull = pull_for(miss, gives.filter(give => give.can_follow(first_try)))
   for edit give in gives {
@@ -85,15 +92,15 @@ fn share_out(edit gives: List<Give>, miss: Shift) {
 
 // The pull on the far end that moves it by `miss`, if each joint gives in proportion to the pull
 // that it feels. That's three linear equations, which Cramer's rule solves.
-fn pull_for(miss: Shift, gives: [Give]) -> Shift {
+fn pull_for(miss: Deflection, gives: [Give]) -> Deflection {
   // Starting just above zero keeps the equations solvable when no joint can give.
-  var x = Shift { x: 0.001 }, y = Shift { y: 0.001 }, turn = Shift { turn: 0.001 }
+  var x = Deflection { x: 0.001 }, y = Deflection { y: 0.001 }, turn = Deflection { turn: 0.001 }
   for give in gives {
     x += give.effect * give.effect.x
     y += give.effect * give.effect.y
     turn += give.effect * give.effect.turn
   }
 
-  Shift { x: miss.dot(y.cross(turn)), y: miss.dot(turn.cross(x)), turn: miss.dot(x.cross(y)) }
+  Deflection { x: miss.dot(y.cross(turn)), y: miss.dot(turn.cross(x)), turn: miss.dot(x.cross(y)) }
     / x.dot(y.cross(turn))
 }

@@ -129,24 +129,24 @@ fn are_within(a: Point, b: Point, distance: F64) -> Bool {
 }
 
 // The floor that's within `reach` of any point of these trails.
-pub data Lane { trails: List<Trail>, reach: F64 }
+pub data Corridor { trails: List<Trail>, reach: F64 }
 
-fn Lane.holds(self, footprint: Footprint) -> Bool {
+fn Corridor.holds(self, footprint: Footprint) -> Bool {
   @has_space(footprint.center, footprint.reach)
     or footprint.discs.all(disc => @has_space(disc.at, disc.radius + overhang))
 }
 
-fn Lane.has_space(self, center: Point, radius: F64) -> Bool {
+fn Corridor.has_space(self, center: Point, radius: F64) -> Bool {
   radius < @reach and @trails.any(trail => trail.comes_within(@reach - radius, center))
 }
 
-// A room, and the track that's already in it. If it has a lane, track has to keep to that.
-pub data Ground { room: Room, taken: List<Footprint> = [], lane: Lane? = none }
+// A room, and the track that's already in it. If it has a corridor, track has to keep to that.
+pub data Ground { room: Room, taken: List<Footprint> = [], corridor: Corridor? = none }
 
 pub fn Ground.is_free(self, footprint: Footprint) -> Bool {
   footprint.fits_in(@room)
     and not @taken.any(other => other.overlaps(footprint))
-    and @lane?.holds(footprint) != false
+    and @corridor?.holds(footprint) != false
 }
 
 // Whether track could start here, with a little room to turn.

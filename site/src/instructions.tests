@@ -2,7 +2,7 @@ import random
 import ./examples { Example }
 import ./family { family_keeping }
 import ./helpers { expect_to_fix, spots_in }
-import ./moves { all_moves }
+import ./placements { all_placements }
 import ./pieces { Shape, Side, Way, chain }
 import ./planner { Run, plan }
 import ./room { Block, Room }
@@ -71,7 +71,7 @@ test "the words fix a start however it faces, and however near it is to a wall o
     furniture: [Block { left: 253, top: 207, right: 864, bottom: 888 }],
   }
 
-  shapes = all_moves().map(move => move.shape)
+  shapes = all_placements().map(placement => placement.shape)
   var rng = random.new(1), laid = 0
   for _ in 0..20_000 {
     at = Point { x: rng.float(), y: rng.float() } * 1000.0
@@ -129,7 +129,7 @@ test "the steps cover every piece once, in order" {
   for example in Example.all {
     made = example.drawing()
     runs = plan(made.paths(), made.room, family_box())
-    built = Railway(runs, family_box(), made.room, made.wishes())
+    built = Railway(runs, family_box(), made.room, made.requested_tips())
     var next = 0
     for step in chapters_for(built).flat_map(chapter => chapter.steps) {
       expect step.first == next and step.last >= step.first

@@ -7,7 +7,7 @@ import ./planner { plan }
 import ./toy_box { ToyBox, family_box }
 
 fn built_from(made: Drawing, box: ToyBox) -> Railway {
-  Railway(plan(made.paths(), made.room, box), box, made.room, made.wishes())
+  Railway(plan(made.paths(), made.room, box), box, made.room, made.requested_tips())
 }
 
 test "the record has every piece, turntables too, and is read back just as it was saved" {

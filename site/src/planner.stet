@@ -1,10 +1,10 @@
 // Turns a whole drawing into track, one line after another, out of one box.
 import json { Json }
 import ./bases { Footing, footing_for }
-import ./clearing { Clearing, clearing_for }
+import ./open_floor { OpenFloor, open_floor_for }
 import ./ends { DrawnEnd, drawn_ends, is_cut_by_furniture }
 import ./fit { passes_all }
-import ./footprint { Lane }
+import ./footprint { Corridor }
 import ./geometry { Point, Pose }
 import ./hints { Hints }
 import ./lines { Line }
@@ -92,8 +92,8 @@ pub fn plan(
   }
 
   all_lines = lines_around(kept, strokes, room, box, hints)
-  if kept.is_empty() and clearing_for(all_lines, strokes, room, hints) is some(clearing) {
-    return plan_in(clearing, all_lines, strokes, room, box)
+  if kept.is_empty() and open_floor_for(all_lines, strokes, room, hints) is some(open_floor) {
+    return plan_in(open_floor, all_lines, strokes, room, box)
   }
 
   site = plan_lines(all_lines, room, box, kept)
@@ -118,9 +118,9 @@ pub fn plan(
   })
 }
 
-// Searches a clearing, and brings the track back to these lines on the real floor.
+// Searches open floor, and brings the track back to these lines on the real floor.
 fn plan_in(
-  clearing: Clearing,
+  open_floor: OpenFloor,
   all_lines: [Line],
   strokes: [List<Point>],
   room: Room,
@@ -128,8 +128,9 @@ fn plan_in(
 ) -> List<Run> {
   claim answers(result, all_lines, room)
 
-  Clearing { ground, way_back, .. } = clearing
-  runs = runs_of(best_site(clearing.lines, ground.room, box, Footing {}, lane: ground.lane))
+  OpenFloor { ground, way_back, .. } = open_floor
+  runs =
+    runs_of(best_site(open_floor.lines, ground.room, box, Footing {}, corridor: ground.corridor))
   List.filled_by(all_lines.size, i => {
     line = all_lines[i]
     pieces = runs[i].pieces.map(piece => piece.shifted(way_back))
@@ -185,13 +186,13 @@ fn best_site(
   room: Room,
   box: ToyBox,
   take footing: Footing,
-  lane: Lane? = none,
+  corridor: Corridor? = none,
 ) -> Worksite {
   claim result.is_for(all_lines, room)
 
-  var best = Worksite(all_lines, room, box, footing: footing, lane: lane)
+  var best = Worksite(all_lines, room, box, footing: footing, corridor: corridor)
   for round, effort in efforts {
-    var site = Worksite(all_lines, room, box, footing: footing, lane: lane)
+    var site = Worksite(all_lines, room, box, footing: footing, corridor: corridor)
     site.finish(effort, round)
     if round == 0 or merit(runs_of(site)) > merit(runs_of(best)) { best = site }
     if runs_of(best).all(run => run.is_whole) { break }
@@ -249,7 +250,7 @@ fn try_ahead_of(shelved: [Size], index: Size, edit best: Worksite, box: ToyBox, 
       box,
       footing: best.footing,
       shelved: shelved,
-      lane: best.ground.lane,
+      corridor: best.ground.corridor,
     )
     for i in served {
       as_before = if may_stay and i != index { best.fits.get(i) } else { none }

@@ -313,7 +313,7 @@ test "if furniture is all that keeps a line from being laid, it gets the blame, 
   plenty = holding(Kind.all.map(kind => (kind, 40)))
   runs = plan([stroke], Room { furniture }, plenty)
   if runs.all(run => run.is_whole or run.is_blocked()) { return }
-  expect shopping.remedy_for(runs, [stroke], Room { furniture }, plenty) == :clear_line
+  expect shopping.remedy_for(runs, [stroke], Room { furniture }, plenty) == :furniture_stops_line
 }
 
 test "a stroke that starts in a nook too small for any piece still gets track" {

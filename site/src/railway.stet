@@ -21,16 +21,16 @@ pub fn Stretch.is_done(self) -> Bool { @outcome is :closed | :linked | :laid }
 // A line that the search couldn't finish gets no turntables.
 pub type Berth = turntable | free | no_space | none_left | unfinished
 
-// `wishes` are the indexes of the requests for a turntable that belong to this dead end.
+// `requests` are the indexes of the requests for a turntable that belong to this dead end.
 pub data DeadEnd {
   pose: Pose,
   drawn: Point,
   berth: Berth,
-  wishes: List<Size> = [],
+  requests: List<Size> = [],
   has_kept_turntable: Bool = false,
 }
 
-pub fn DeadEnd.is_wanted(self) -> Bool { not @wishes.is_empty() }
+pub fn DeadEnd.is_wanted(self) -> Bool { not @requests.is_empty() }
 
 pub fn DeadEnd.is_left_out(self) -> Bool { @is_wanted() and @berth != :turntable }
 
@@ -56,10 +56,10 @@ spec fn is_earned(stretch: Stretch, layout: Layout) -> Bool {
 
 // Whether each of its requests is within 5 cm of where it was drawn, and it has one if it has a
 // turntable.
-spec fn is_asked_for(end: DeadEnd, wishes: [Point?]) -> Bool {
+spec fn is_asked_for(end: DeadEnd, requested: [Point?]) -> Bool {
   (end.berth != :turntable or end.is_wanted())
-    and (every i in end.wishes {
-      wishes.get(i) is some(some(tip)) and end.drawn.distance(tip) <= 50.0
+    and (every i in end.requests {
+      requested.get(i) is some(some(tip)) and end.drawn.distance(tip) <= 50.0
     })
 }
 
@@ -100,9 +100,9 @@ spec fn is_refused(piece: Piece, before: [Piece], box: ToyBox, room: Room) -> Bo
 }
 
 // The runs may have been planned for another box or room, since a new search takes a moment.
-// `wishes` are the tips of the strokes at which turntables were asked for, or none for one that
+// `requested` are the tips of the strokes at which turntables were asked for, or none for one that
 // waits.
-pub fn Railway.new(runs: [Run], box: ToyBox, room: Room, wishes: [Point?]) -> Railway {
+pub fn Railway.new(runs: [Run], box: ToyBox, room: Room, requested: [Point?]) -> Railway {
   claim identical(result.layout.box, box)
 
   // No piece, not even a turntable, is on a wall, the furniture or another piece.
@@ -128,12 +128,12 @@ pub fn Railway.new(runs: [Run], box: ToyBox, room: Room, wishes: [Point?]) -> Ra
   }
 
   // A turntable is laid, or left out, only where one was asked for.
-  claim every end in result.dead_ends { is_asked_for(end, wishes) }
+  claim every end in result.dead_ends { is_asked_for(end, requested) }
 
   var yard = Yard(box, room)
   places = lay_runs(edit yard, runs)
   ends = List.filled_by(runs.size, i => ends_of(runs[i], places[i], yard.layout)).flat_map(it => it)
-  dead_ends = lay_turntables(edit yard, ends, wishes)
+  dead_ends = lay_turntables(edit yard, ends, requested)
   layout = yard.layout
 
   stretches = List.filled_by(runs.size, i => judged(runs[i], places[i], layout))
@@ -233,15 +233,15 @@ fn loose_tips(role: Role, place: Place) -> List<Tip> {
   }
 }
 
-fn lay_turntables(edit yard: Yard, ends: [DeadEnd], wishes: [Point?]) -> List<DeadEnd> {
+fn lay_turntables(edit yard: Yard, ends: [DeadEnd], requested: [Point?]) -> List<DeadEnd> {
   proved require every end in ends { end.berth != :turntable }
   claim identical(yard.layout.box, old yard.layout.box)
   claim identical(yard.ground.room, old yard.ground.room)
   claim extends(yard.layout.pieces, old yard.layout.pieces)
-  claim every end in result { is_asked_for(end, wishes) }
+  claim every end in result { is_asked_for(end, requested) }
 
   var dead_ends = ends
-    .map(end => DeadEnd { ..end, wishes: wishes_for(end, ends, wishes) })
+    .map(end => DeadEnd { ..end, requests: requests_for(end, ends, requested) })
     .filter(end => end.berth == :free or end.is_wanted())
 
   // The kept ones have first call on the box and the floor.
@@ -263,15 +263,15 @@ fn lay_turntables(edit yard: Yard, ends: [DeadEnd], wishes: [Point?]) -> List<De
 
 fn turntable_at(start: Pose) -> Piece { Piece { shape: Shape { kind: :turntable }, start } }
 
-// A wish is only for the dead end that was drawn at its place.
-fn wishes_for(end: DeadEnd, ends: [DeadEnd], wishes: [Point?]) -> List<Size> {
+// A request is only for the dead end that was drawn at its place.
+fn requests_for(end: DeadEnd, ends: [DeadEnd], requested: [Point?]) -> List<Size> {
   claim every i in result {
-    wishes.get(i) is some(some(tip)) and end.drawn.distance(tip) <= 50.0
+    requested.get(i) is some(some(tip)) and end.drawn.distance(tip) <= 50.0
   }
 
   var found = List<Size>()
-  for i, wish in wishes {
-    tip = wish else continue
+  for i, request in requested {
+    tip = request else continue
     distance = end.drawn.distance(tip)
     if distance <= stroke_drift and ends.all(other => other.drawn.distance(tip) >= distance) {
       found.push(i)

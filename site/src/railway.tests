@@ -18,8 +18,8 @@ fn circle(count: Size) -> Run {
 // It's 432 mm long.
 fn siding(x: F64) -> Run { run_of(:open_line, Shape { kind: :long_straight }, 2, x) }
 
-fn berths(x: F64, box: ToyBox, wishes: [F64]) -> List<Berth> {
-  points = wishes.map(at => some(Point { x: at, y: 500.0 }))
+fn berths(x: F64, box: ToyBox, requested: [F64]) -> List<Berth> {
+  points = requested.map(at => some(Point { x: at, y: 500.0 }))
   Railway([siding(x)], box, Room {}, points).dead_ends.map(end => end.berth)
 }
 
@@ -119,9 +119,9 @@ test "a dead end gets a turntable if it's asked for, there's space, and the box 
     == [Berth.none_left, Berth.none_left]
 }
 
-fn berths_between(runs: [Run], wishes: [F64]) -> List<Berth> {
+fn berths_between(runs: [Run], requested: [F64]) -> List<Berth> {
   box = holding([(:long_straight, 4), (:large_curve, 8), (:turntable, 4)])
-  points = wishes.map(at => some(Point { x: at, y: 500.0 }))
+  points = requested.map(at => some(Point { x: at, y: 500.0 }))
   Railway(runs, box, Room {}, points).dead_ends.map(end => end.berth)
 }
 

@@ -63,7 +63,9 @@ pub fn remnants_of(made: Drawing) -> List<Remnant> {
     }
 
     for edit end in line.dead_ends {
-      if made.turntables.all(wish => wish.point().distance(end.drawn.point()) > stroke_drift) {
+      if made.turntables.all(
+        request => request.point().distance(end.drawn.point()) > stroke_drift
+      ) {
         end.turntable = none
       }
     }

@@ -13,11 +13,11 @@ fn roomy_box() -> ToyBox {
   box
 }
 
-fn kept_drawing(strokes: [List<Point>], wishes: [Spot] = []) -> Drawing {
-  var made = Drawing { turntables: wishes }
+fn kept_drawing(strokes: [List<Point>], requests: [Spot] = []) -> Drawing {
+  var made = Drawing { turntables: requests }
   for stroke in strokes { made.add_stroke(stroke) }
   runs = plan(made.paths(), made.room, roomy_box())
-  made.keep(Railway(runs, roomy_box(), made.room, made.wishes()))
+  made.keep(Railway(runs, roomy_box(), made.room, made.requested_tips()))
   made
 }
 
@@ -125,7 +125,7 @@ fn turntables_left(made: Drawing) -> Int { remnants_of(made)[0].line.turntables(
 
 test "a turntable is part of its line, until it's withdrawn or its own end is carried on" {
   first =
-    kept_drawing([curve([(600.0, 800.0), (1200.0, 800.0)])], wishes: [Spot { x: 1300, y: 800 }])
+    kept_drawing([curve([(600.0, 800.0), (1200.0, 800.0)])], requests: [Spot { x: 1300, y: 800 }])
   expect turntables_left(first) == 1
   expect reasons_in(first, box: box_with(:turntable, 0)) == [:short_of(:turntable)]
 

@@ -3,7 +3,7 @@
 import ./course { Course, Progress, lead_into, widest_stray }
 import ./footprint { Footprint, Ground }
 import ./geometry { Pose, direction, turn_between }
-import ./moves { Move, all_moves, price }
+import ./placements { Placement, all_placements, price }
 import ./pieces { Kind, Piece, curve_degrees }
 import ./trail { spacing }
 
@@ -32,7 +32,14 @@ data Chain {
 data Link { before: Size, piece: Piece, footprint: Footprint }
 
 // A piece that could be added to a chain. Lower ranks are better.
-data Offer { chain: Size, move: Size, finish: Pose, progress: Progress, rank: F64, fork: Fork? }
+data Offer {
+  chain: Size,
+  placement: Size,
+  finish: Pose,
+  progress: Progress,
+  rank: F64,
+  fork: Fork?,
+}
 
 // A chain that may be the answer. If it has a `target`, it has yet to be eased to meet that.
 pub data Candidate { pieces: List<Piece>, forks: List<Fork>, target: Pose? = none }
@@ -43,7 +50,7 @@ pub type Search {
   course: Course,
   ground: Ground,
   effort: Effort,
-  moves: List<Move>,
+  placements: List<Placement>,
   turning_left: List<F64>,
   chains: List<Chain> = [],
   // The offers that are waiting at each point of the trail.
@@ -59,7 +66,7 @@ pub fn Search.run(course: Course, ground: Ground, stock: [Int], effort: Effort) 
     course,
     ground,
     effort,
-    moves: all_moves(),
+    placements: all_placements(),
     turning_left: course.trail.turning_left(),
     offers: List.filled(course.trail.size(), List<Offer>()),
   }
@@ -85,7 +92,7 @@ fn origins(course: Course) -> List<Pose> {
 pub fn Search.finisher(self, place: Size) -> Candidate? {
   ending = try @endings.get(place)
   chain = @chains[ending.offer.chain]
-  last = Piece { shape: @moves[ending.offer.move].shape, start: chain.finish }
+  last = Piece { shape: @placements[ending.offer.placement].shape, start: chain.finish }
   Candidate {
     pieces: @pieces_of(ending.offer.chain) + [last],
     forks: forks_after(chain, ending.offer),
@@ -155,13 +162,13 @@ fn forks_after(chain: Chain, offer: Offer) -> List<Fork> {
 // The longer chain, or none if there's no space for its new piece.
 fn Search.accepted(self, offer: Offer) -> Chain? {
   chain = @chains[offer.chain]
-  move = @moves[offer.move]
-  footprint = move.footprint.moved_to(chain.finish)
+  placement = @placements[offer.placement]
+  footprint = placement.footprint.moved_to(chain.finish)
   if not @ground.is_free(footprint) or @runs_into(offer.chain, footprint) { return none }
 
   var stock = chain.stock
-  stock[Int(move.shape.kind)] -= 1
-  piece = Piece { shape: move.shape, start: chain.finish }
+  stock[Int(placement.shape.kind)] -= 1
+  piece = Piece { shape: placement.shape, start: chain.finish }
   Chain {
     last: Link { before: offer.chain, piece, footprint },
     size: chain.size + 1,
@@ -190,35 +197,35 @@ fn Search.extend(edit self, take chain: Chain) {
   @chains.push(chain)
   if is_at_end { return }
 
-  for move in 0..@moves.size {
-    offer = @offer(id, move) else continue
+  for placement in 0..@placements.size {
+    offer = @offer(id, placement) else continue
     if @ending(offer) is some(ending) { @endings.push(ending) }
     @offers[offer.progress.index].push(offer)
   }
 }
 
-fn Search.offer(self, id: Size, move_index: Size) -> Offer? {
+fn Search.offer(self, id: Size, placement_index: Size) -> Offer? {
   chain = @chains[id]
-  move = @moves[move_index]
-  kind = move.shape.kind
+  placement = @placements[placement_index]
+  kind = placement.shape.kind
   if chain.stock[Int(kind)] <= 0 { return none }
 
   var cost = chain.progress.cost + price(kind)
   var fork: Fork? = none
-  if move.spare is some(spare) {
+  if placement.spare is some(spare) {
     (found, miss) = try @fork_for(chain, spare)
     fork = found
     cost += miss * miss * 300.0 - switch_reward
   }
 
   unit = direction(chain.finish.heading)
-  samples = move.samples.map(sample => chain.finish.at + sample.turned_by(unit))
-  progress = try @course.follow(Progress { ..chain.progress, cost }, samples, move.step)
+  samples = placement.samples.map(sample => chain.finish.at + sample.turned_by(unit))
+  progress = try @course.follow(Progress { ..chain.progress, cost }, samples, placement.step)
   rank = progress.cost + @cost_of_shortage(chain, kind, progress.index)
   Offer {
     chain: id,
-    move: move_index,
-    finish: chain.finish.then(move.finish),
+    placement: placement_index,
+    finish: chain.finish.then(placement.finish),
     progress,
     rank,
     fork,

@@ -15,8 +15,8 @@ const generous = Kind.all.map(kind => Extra { kind, count: 40 })
 pub data Extra { kind: Kind, count: Count }
 
 // What's known about the pieces that would finish a drawing that the box can't. If none would,
-// there may be furniture to clear from a loop, or from another line.
-pub type Remedy = looking | add(List<Extra>) | clear_loop | clear_line | unknown
+// it may be furniture that stops a loop, or another line.
+pub type Remedy = looking | add(List<Extra>) | furniture_stops_loop | furniture_stops_line | unknown
 
 // `runs` are the plan for this drawing, and aren't all whole.
 pub fn remedy_for(
@@ -41,15 +41,19 @@ pub fn remedy_for(
       kept: kept,
       hints: hints,
     )
-  if is_to_blame { clearing(runs.filter(run => not run.is_whole)) } else { plain_remedy(runs) }
+  if is_to_blame {
+    blame_furniture(runs.filter(run => not run.is_whole))
+  } else {
+    plain_remedy(runs)
+  }
 }
 
 // What can be said without another search.
-pub fn plain_remedy(runs: [Run]) -> Remedy { clearing(runs.filter(run => run.is_cut)) }
+pub fn plain_remedy(runs: [Run]) -> Remedy { blame_furniture(runs.filter(run => run.is_cut)) }
 
-fn clearing(stopped: [Run]) -> Remedy {
+fn blame_furniture(stopped: [Run]) -> Remedy {
   if stopped.is_empty() { return :unknown }
-  if stopped.any(run => run.role.is_loop()) { :clear_loop } else { :clear_line }
+  if stopped.any(run => run.role.is_loop()) { :furniture_stops_loop } else { :furniture_stops_line }
 }
 
 // Returns none if more pieces wouldn't help. An answer has always been tried, so a box that's given

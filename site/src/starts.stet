@@ -42,12 +42,12 @@ pub fn trimmed(trail: Trail, ground: Ground) -> Trail {
 // stretch, unless that's no longer.
 pub fn beyond(trail: Trail, laid: F64, ground: Ground) -> Trail? {
   rest = try trail.from((laid / spacing).to_int_clamped(0, trail.size()) + snag_size)
-  (first, size) = longest_clearing(rest.points, ground)
+  (first, size) = longest_open_row(rest.points, ground)
   if F64(size) * spacing > laid { rest.from(first) } else { none }
 }
 
 // The index and the size of the longest row of these points that are all on open ground.
-fn longest_clearing(points: [Point], ground: Ground) -> (Size, Size) {
+fn longest_open_row(points: [Point], ground: Ground) -> (Size, Size) {
   var best: (Size, Size) = (0, 0)
   var first: Size = 0
   for i, point in points {
@@ -69,7 +69,7 @@ pub fn ring_from_good_start(ring: Trail, busy: [Point], ground: Ground, attempt:
 
   // If furniture cuts the ring, the longest stretch of track starts just beyond it.
   if attempt == 1 {
-    (first, size) = longest_clearing(trail.points[..count] + trail.points[..count], ground)
+    (first, size) = longest_open_row(trail.points[..count] + trail.points[..count], ground)
     if 0 < size < count { return trail.rotated(first % count) }
   }
 

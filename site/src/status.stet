@@ -118,9 +118,9 @@ view Advice() {
     _ if not @obstacles.is_empty() => @obstacles.map(report.advice_on).join(" ")
     :looking => "Looking for pieces that would help…"
     :add(extras) => "It would fit if you added {shopping.in_words(extras)}."
-    :clear_loop =>
+    :furniture_stops_loop =>
       "A loop can't close, because furniture is in the way. Move the furniture, or redraw the loop."
-    :clear_line => report.advice_on(:furniture)
+    :furniture_stops_line => report.advice_on(:furniture)
     :unknown => "Try a shorter stroke, with wider bends and more room around it."
   }
 

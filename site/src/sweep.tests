@@ -16,8 +16,8 @@ import ./train
 // A turntable is asked for at every dead end.
 fn built_in(scene: Scene) -> Railway {
   runs = plan(scene.strokes, scene.room, scene.box)
-  wishes = Railway(runs, scene.box, scene.room, []).dead_ends.map(end => some(end.drawn))
-  built = Railway(runs, scene.box, scene.room, wishes)
+  requested = Railway(runs, scene.box, scene.room, []).dead_ends.map(end => some(end.drawn))
+  built = Railway(runs, scene.box, scene.room, requested)
 
   // The search never proposes what the floor or the box has to refuse.
   for i, run in runs {

@@ -67,9 +67,9 @@ test "the engines try every siding, short cut and separate line" {
     [ring, short_cut, apart],
     [eight(1400.0, 950.0, 950.0, 400.0), apart, []],
   ] {
-    wishes = [some(Point { x: 2200.0, y: 1650.0 })]
+    requested = [some(Point { x: 2200.0, y: 1650.0 })]
     _ = journey(
-      Railway(plan(strokes, Room {}, family_box()), family_box(), Room {}, wishes).layout,
+      Railway(plan(strokes, Room {}, family_box()), family_box(), Room {}, requested).layout,
       50.0,
     )
   }

@@ -38,7 +38,7 @@ pub var is_fitting = false
 
 pub var remedy = Remedy.looking
 
-pub live built = Railway(@runs, @box, @room, @sketch.wishes())
+pub live built = Railway(@runs, @box, @room, @sketch.requested_tips())
 pub live has_kept = not @sketch.kept.is_empty()
 pub live changes = Changes(@sketch.kept_pieces(), @built.layout.pieces)
 

@@ -3,7 +3,7 @@ import ./bases { Base, Footing }
 import ./bench { Bench }
 import ./course { Course, Finish, Junction, from_switch }
 import ./fit { Fit, fit, reaches }
-import ./footprint { Ground, Lane }
+import ./footprint { Ground, Corridor }
 import ./geometry { Point, Pose }
 import ./joinery { Party, build_on }
 import ./lines { Line, smallest_loop }
@@ -46,13 +46,13 @@ pub fn Worksite.new(
   box: ToyBox,
   footing: Footing = Footing {},
   shelved: [Size] = [],
-  lane: Lane? = none,
+  corridor: Corridor? = none,
 ) -> Worksite {
   claim result.is_for(all_lines, room)
 
   kept = footing.bases.values().flat_map(base => base.pieces() + base.turntables())
   stock = Kind.all.map(kind => box.count(kind) - kept.count(piece => piece.shape.kind == kind))
-  var ground = Ground { room, lane }
+  var ground = Ground { room, corridor }
   for _, base in footing.bases { ground.cover(base.obstacles()) }
   Worksite { lines: all_lines, footing, ground, stock, play: box.play, shelved }
 }

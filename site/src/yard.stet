@@ -17,7 +17,7 @@ pub spec fn is_tidy(pieces: [Piece], room: Room) -> Bool {
 
 pub type Yard { pub readonly layout: Layout, pub readonly ground: Ground }
   claim is_tidy(@layout.pieces, @ground.room)
-  claim @ground.lane is none
+  claim @ground.corridor is none
   claim @ground.taken.size == @layout.pieces.size
   claim every i, piece in @layout.pieces { identical(@ground.taken[i], Footprint(piece)) }
 

@@ -1,6 +1,6 @@
 // A drawing that's well clear of the walls and the furniture is searched on a floor of its own, as
 // it lay before it was moved. The search then sees the very same numbers wherever the drawing is.
-import ./footprint { Ground, Lane }
+import ./footprint { Ground, Corridor }
 import ./geometry { Point }
 import ./hints { Hints }
 import ./lines { Line }
@@ -13,15 +13,15 @@ const margin = 299.0
 const largest_floor = Room { width_cm: 600, depth_cm: 600 }
 
 // Adding `way_back` to a place here gives the one on the real floor.
-pub data Clearing { lines: List<Line>, ground: Ground, way_back: Point }
+pub data OpenFloor { lines: List<Line>, ground: Ground, way_back: Point }
 
 // `all_lines` are what these strokes are read as. Returns none if one is near a wall or furniture.
-pub fn clearing_for(
+pub fn open_floor_for(
   all_lines: [Line],
   strokes: [List<Point>],
   room: Room,
   hints: Hints,
-) -> Clearing? {
+) -> OpenFloor? {
   unmoved = hints.unmoved(strokes)
   trails = all_lines.flat_map(line => line.strokes).filter_map(index => Trail.along(unmoved[index]))
   posts = trails.flat_map(trail => trail.points)
@@ -34,11 +34,11 @@ pub fn clearing_for(
   }
 
   // Track that keeps inside the margin has space wherever the strokes have.
-  lane = Lane { trails: trails.map(trail => trail.shifted(inward)), reach: margin - 1.0 }
-  Clearing {
+  corridor = Corridor { trails: trails.map(trail => trail.shifted(inward)), reach: margin - 1.0 }
+  OpenFloor {
     lines: lines.read(unmoved, joins: hints.joins, kept: hints.kept)
       .map(line => line.shifted(inward)),
-    ground: Ground { room: largest_floor, lane },
+    ground: Ground { room: largest_floor, corridor },
     way_back: hints.moved_by.point() - inward,
   }
 }

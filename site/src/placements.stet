@@ -3,7 +3,7 @@ import ./footprint { Footprint }
 import ./geometry { Point, Pose }
 import ./pieces { Kind, Piece, Shape, Side, Way }
 
-pub data Move {
+pub data Placement {
   shape: Shape,
   finish: Pose,
   spare: Pose?,
@@ -23,7 +23,7 @@ pub table price(kind: Kind) -> F64 {
   else           => 50_000.0
 }
 
-pub fn all_moves() -> List<Move> { Kind.all.flat_map(shapes_of).map(move_for) }
+pub fn all_placements() -> List<Placement> { Kind.all.flat_map(shapes_of).map(placement_for) }
 
 fn shapes_of(kind: Kind) -> List<Shape> {
   match kind {
@@ -34,7 +34,7 @@ fn shapes_of(kind: Kind) -> List<Shape> {
   }
 }
 
-fn move_for(shape: Shape) -> Move {
+fn placement_for(shape: Shape) -> Placement {
   piece = Piece { shape }
   rail = piece.rail()
   count = (rail.length / 54.0).round().to_int_clamped(1, 20)
@@ -48,5 +48,5 @@ fn move_for(shape: Shape) -> Move {
     footprint.include(Footprint(Piece { shape: Shape { kind: :short_straight }, start }))
   }
 
-  Move { shape, finish: rail.finish(), spare, samples, step, footprint }
+  Placement { shape, finish: rail.finish(), spare, samples, step, footprint }
 }
