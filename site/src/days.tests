@@ -14,7 +14,7 @@ import ./pieces { Kind, Piece }
 import ./planner { Run }
 import ./railway { Railway }
 import ./remnants { Reason, giving_way, remnants_of }
-import ./room { Block, Room, Spot }
+import ./room { Block, Room, Spot, large_room }
 import ./ruler { Wood, points_along, stray }
 import ./scenes { Scene, any_stroke, somewhere }
 import ./sliding { Shift }
@@ -226,7 +226,7 @@ fn expect_sound(family: Family, kept_in: Room) -> Railway {
 // A change that doesn't fit is usually undone, so that there's more and more to build on.
 fn live_through(seed: Int, days: Int, has_moves: Bool = false) {
   var rng = random.new(seed)
-  var family = Family { made: Drawing { room: Room {} } }
+  var family = Family { made: Drawing { room: large_room } }
   if rng.chance(0.5) {
     for kind in Kind.all { family.box.counts[kind] = 3 * family_box().count(kind) }
   }

@@ -9,11 +9,9 @@ import ./lines { Line }
 import ./pieces { Piece }
 import ./railway { DeadEnd, Railway }
 import ./retracing { new_parts }
-import ./room { Block, Room, Spot }
+import ./room { Block, Room, Spot, playroom }
 import ./sliding { Shift }
 import ./trail { Trail }
-
-pub const playroom = Room { width_cm: 240, depth_cm: 160 }
 
 // These are in millimeters.
 const tap_size = 40.0

@@ -2,7 +2,7 @@ import random
 import ./doodles { curve }
 import ./planner { plan }
 import ./railway { Railway }
-import ./room { Block }
+import ./room { Block, large_room, large_room_with }
 import ./toy_box { family_box }
 
 type Sketch = line | branch | reversing_loop
@@ -29,7 +29,8 @@ const sofa = Block { left: 2000, top: 0, right: 2800, bottom: 1900 }
 
 test "a drawing fits just when no more than 30 cm at a dead end is out of reach" {
   set_time_limit(120s)
-  (sketch, room) = (each(Sketch.all), each(Room { furniture: [sofa] }, Room { width_cm: 200 }))
+  (sketch, room) =
+    (each(Sketch.all), each(large_room_with([sofa]), Room { ..large_room, width_cm: 200 }))
   var rng = random.new(Int(sketch))
   for hidden in [0.0, 120.0, 288.0, 296.0, 300.0, 303.0, 307.0, 312.0, 450.0, 700.0] {
     // The stroke crosses into the sofa or the wall at `edge`, and goes on for `hidden` more.
@@ -48,17 +49,17 @@ test "a drawing fits just when no more than 30 cm at a dead end is out of reach"
 
 test "each end has its own 30 cm" {
   chair = Block { left: 0, top: 0, right: 550, bottom: 1900 }
-  expect built([curve([(300.0, 900.0), (2250.0, 900.0)])], Room { furniture: [chair, sofa] })
+  expect built([curve([(300.0, 900.0), (2250.0, 900.0)])], large_room_with([chair, sofa]))
     .is_complete()
 }
 
 test "a crack between two pieces of furniture doesn't start the 30 cm afresh" {
-  room = Room { furniture: [Block { ..sofa, right: 2110 }, Block { ..sofa, left: 2140 }] }
+  room = large_room_with([Block { ..sofa, right: 2110 }, Block { ..sofa, left: 2140 }])
   expect not built([curve([(300.0, 900.0), (2400.0, 900.0)])], room).is_complete()
 }
 
 test "a stroke that wavers along the edge of the furniture is still laid" {
-  room = Room { furniture: [Block { left: 0, top: 0, right: 2800, bottom: 500 }] }
+  room = large_room_with([Block { left: 0, top: 0, right: 2800, bottom: 500 }])
   stroke = List.filled_by(10, i => Point {
     x: 300.0 + 200.0 * F64(i),
     y: if i % 2 == 0 { 515.0 } else { 485.0 },

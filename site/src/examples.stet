@@ -1,8 +1,8 @@
 // Drawings to start from. The usual toy box can build every one.
 import ./doodles { curve, eight }
-import ./drawing { Drawing, playroom }
+import ./drawing { Drawing }
 import ./geometry { Point }
-import ./room { Room }
+import ./room { Room, playroom }
 
 pub table Example | label: Str {
   living_room     | "Round the coffee table"

@@ -2,13 +2,13 @@ import ./course { Junction }
 import ./doodles { curve, oval }
 import ./geometry { Point, Pose }
 import ./pieces { Kind }
-import ./room { Block, Room }
+import ./room { Block, Room, large_room, large_room_with }
 import ./toy_box { ToyBox, family_box, holding }
 import ./trail { Trail }
 
 fn trail_of(path: [Point]) -> Trail { Trail.along(path) else panic("it's too short") }
 
-fn fit_with(box: ToyBox, course: Course, room: Room = Room {}) -> Fit {
+fn fit_with(box: ToyBox, course: Course, room: Room = large_room) -> Fit {
   fit(course, Ground { room }, Kind.all.map(kind => Int(box.count(kind))), box.play, Effort {})
 }
 
@@ -34,7 +34,7 @@ test "a small circle is built from eight curves" {
 }
 
 test "track stops at furniture that's right across the stroke" {
-  room = Room { furniture: [Block { left: 800, top: 0, right: 1000, bottom: 1900 }] }
+  room = large_room_with([Block { left: 800, top: 0, right: 1000, bottom: 1900 }])
   found = fit_with(family_box(), across, room: room)
   expect not found.is_whole and not found.pieces.is_empty()
   expect found.pieces.all(piece => piece.rail().finish().at.x <= 800.0)
@@ -51,7 +51,7 @@ test "a junction gets a switch, whose spare end points into the branch" {
 test "track goes round furniture that reaches 12 cm over the stroke, but not 22 cm" {
   long = Course { trail: trail_of(curve([(200.0, 900.0), (2600.0, 900.0)])) }
   for (bottom, is_whole) in [(1020, true), (1120, false)] {
-    room = Room { furniture: [Block { left: 1300, top: 0, right: 1500, bottom }] }
+    room = large_room_with([Block { left: 1300, top: 0, right: 1500, bottom }])
     expect fit_with(family_box(), long, room: room).is_whole == is_whole
   }
 }

@@ -1,6 +1,6 @@
 import random
 import ./pieces { End, Shape, Side, Way }
-import ./room { Block }
+import ./room { Block, large_room_with }
 import ./ruler { Wood }
 
 fn piece(kind: Kind, x: F64, y: F64, heading: F64 = 0.0) -> Piece {
@@ -52,7 +52,7 @@ test "track keeps off the walls and the furniture" {
 
 test "a corner of the furniture can't poke into a piece, anywhere along it" {
   ground = Ground {
-    room: Room { furniture: [Block { left: 500, top: 500, right: 900, bottom: 900 }] },
+    room: large_room_with([Block { left: 500, top: 500, right: 900, bottom: 900 }]),
   }
 
   beside_corner = Pose { at: Point { x: 913.5, y: 913.5 }, heading: -45.0 }

@@ -5,7 +5,7 @@ import ./helpers { expect_to_fix, spots_in }
 import ./placements { all_placements }
 import ./pieces { Shape, Side, Way, chain }
 import ./planner { Run, plan }
-import ./room { Block, Room }
+import ./room { Block, Room, large_room }
 import ./toy_box { family_box, holding }
 
 fn lines_of(chapter: Chapter) -> List<Text> {
@@ -25,7 +25,7 @@ test "an oval with a siding and a turntable is described piece by piece" {
     Run { role: :branch, pieces: siding, is_whole: true },
   ]
 
-  chapters = chapters_for(Railway(runs, family_box(), Room {}, [Point { x: 1500.0, y: 570.0 }]))
+  chapters = chapters_for(Railway(runs, family_box(), large_room, [Point { x: 1500.0, y: 570.0 }]))
   expect chapters.flat_map(lines_of).filter(line => line != "") == [
     "Loop",
     "Start 120 cm from the left wall and 70 cm from the top one, heading straight for the spot 279 cm from the left wall and 70 cm from the top one.",
@@ -100,7 +100,7 @@ fn branch_opening(shapes: [Shape], bend: F64) -> (Text, Pose) {
     Run { role: :open_line, pieces: host, is_whole: true },
     Run { role: :branch, pieces: chain(start, [Shape { kind: :long_straight }]), is_whole: true },
   ]
-  (chapters_for(Railway(runs, family_box(), Room {}, []))[1].opening, start)
+  (chapters_for(Railway(runs, family_box(), large_room, []))[1].opening, start)
 }
 
 test "a start at a switch is measured too, if that has another free end or the joint is well bent" {
@@ -151,7 +151,7 @@ test "the changes are what to take up, and then each run of new pieces, by its n
     Run { role: :branch, pieces: chain(spare, [long]), is_whole: true },
   ]
 
-  built = Railway(runs, family_box(), Room {}, [])
+  built = Railway(runs, family_box(), large_room, [])
   chapters = changes_for(built, Changes(kept, built.layout.pieces))
   expect chapters.flat_map(lines_of).filter(words => words != "") == [
     "Take up",

@@ -11,7 +11,7 @@ import ./helpers {
   tally, verdicts,
 }
 import ./layout { Layout }
-import ./room { Room, Spot }
+import ./room { Room, Spot, large_room }
 import ./ruler { points_along }
 import ./scenes { any_stroke, somewhere }
 
@@ -146,7 +146,7 @@ fn stroke_from_track(edit rng: Rng, built: Railway) -> List<Point>? {
 test "under “It fits!”, a train can always get to a stroke that was begun or ended on the track" {
   set_time_limit(3m)
   var rng = random.new(each(0..60))
-  var family = Family { made: Drawing { room: Room {} } }
+  var family = Family { made: Drawing { room: large_room } }
   for kind in Kind.all { family.box.counts[kind] = 40 }
   family.made.add_stroke(any_stroke(edit rng, family.made))
   var built = family.built()

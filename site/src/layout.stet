@@ -77,19 +77,6 @@ fn Layout.join(edit self, tip: Tip) {
   }
 }
 
-// The ends that nothing is joined to.
-pub fn Layout.open_tips(self) -> List<Tip> {
-  var tips = List<Tip>()
-  for piece in 0..@pieces.size {
-    for end in End.all {
-      tip = Tip { piece, end }
-      if @pose(tip) is not none and not @joints.has(tip) { tips.push(tip) }
-    }
-  }
-
-  tips
-}
-
 pub fn entry_of(piece: Size) -> Tip { Tip { piece, end: :entry } }
 pub fn exit_of(piece: Size) -> Tip { Tip { piece, end: :exit } }
 

@@ -3,6 +3,19 @@ import ./toy_box { family_box, holding }
 
 const curve = Shape { kind: :large_curve, side: :right }
 
+// The ends that nothing is joined to.
+pub fn open_tips(layout: Layout) -> List<Tip> {
+  var tips = List<Tip>()
+  for piece in 0..layout.pieces.size {
+    for end in End.all {
+      tip = Tip { piece, end }
+      if layout.pose(tip) is not none and not layout.joints.has(tip) { tips.push(tip) }
+    }
+  }
+
+  tips
+}
+
 fn laid(box: ToyBox, pieces: [Piece]) -> Layout {
   var layout = Layout(box)
   for piece in pieces { _ = layout.lay(piece) }
@@ -18,13 +31,13 @@ fn circle(slide: F64 = 0.0) -> List<Piece> {
 
 test "eight curves close a circle, and seven don't" {
   whole = laid(family_box(), circle())
-  expect whole.closes_loop(0, 7) and whole.open_tips().is_empty() and whole.joints.size == 16
+  expect whole.closes_loop(0, 7) and open_tips(whole).is_empty() and whole.joints.size == 16
   expect not whole.closes_loop(0, 6) and not whole.closes_loop(1, 7)
 
   short = laid(holding([(:large_curve, 7)]), circle())
   expect short.pieces.size == 7 and short.spare(:large_curve) == 0
   expect not short.closes_loop(0, 6)
-  expect short.open_tips() == [entry_of(0), exit_of(6)]
+  expect open_tips(short) == [entry_of(0), exit_of(6)]
 }
 
 test "a gap that worn track can take is too wide for snug track" {

@@ -168,15 +168,3 @@ pub fn finish_of(pieces: [Piece]) -> Pose { pieces[pieces.size - 1].rail().finis
 pub fn tip_of(pieces: [Piece], end: End) -> Pose {
   if end == :entry { start_of(pieces).reversed() } else { finish_of(pieces) }
 }
-
-// Lays shapes end to end, with every joint straight and tight.
-pub fn chain(start: Pose, shapes: [Shape]) -> List<Piece> {
-  var pieces = List<Piece>(), next = start
-  for shape in shapes {
-    piece = Piece { shape, start: next }
-    next = piece.rail().finish()
-    pieces.push(piece)
-  }
-
-  pieces
-}

@@ -1,5 +1,17 @@
 import ./geometry { Point, turn_between }
 
+// Lays shapes end to end, with every joint straight and tight.
+pub fn chain(start: Pose, shapes: [Shape]) -> List<Piece> {
+  var pieces = List<Piece>(), next = start
+  for shape in shapes {
+    piece = Piece { shape, start: next }
+    next = piece.rail().finish()
+    pieces.push(piece)
+  }
+
+  pieces
+}
+
 fn is_at(pose: Pose?, x: F64, y: F64, heading: F64) -> Bool {
   found = pose else return false
   found.at.distance(Point { x, y }) < 0.01 and turn_between(found.heading, heading).abs() < 0.01

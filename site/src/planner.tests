@@ -2,7 +2,7 @@ import random
 import ./doodles { curve, eight, oval }
 import ./geometry { Pose }
 import ./pieces { Kind, Shape, chain }
-import ./room { Block, Spot }
+import ./room { Block, Spot, large_room, large_room_with }
 import ./ruler { miss, points_along, stray }
 import ./scenes { Scene }
 import ./toy_box { family_box, holding }
@@ -10,7 +10,7 @@ import ./railway
 import ./shopping
 
 fn planned(strokes: [List<Point>], box: ToyBox = family_box()) -> List<Run> {
-  plan(strokes, Room {}, box)
+  plan(strokes, large_room, box)
 }
 
 fn outcomes(runs: [Run]) -> List<(Role, Bool)> { runs.map(run => (run.role, run.is_whole)) }
@@ -81,7 +81,7 @@ test "if the box can't close two loops, one closes and the other gets what's lef
 
 test "a loop that stays open keeps the switch of a reversing loop, but not its curves" {
   // The cupboard cuts the ring.
-  room = Room { furniture: [Block { left: 0, top: 850, right: 500, bottom: 1050 }] }
+  room = large_room_with([Block { left: 0, top: 850, right: 500, bottom: 1050 }])
   strokes = [
     oval(550.0, 950.0, 350.0, 750.0),
     curve([(900.0, 800.0), (2500.0, 800.0), (2500.0, 1500.0), (1800.0, 1500.0), (1400.0, 800.0)]),
@@ -105,7 +105,7 @@ test "of several partial plans, the one with the most track is kept" {
   box = without(:bridge)
   strokes = [eight(1400.0, 950.0, 950.0, 400.0)]
   lengths = List.filled_by(efforts.size, round => {
-    length_of(one_try(strokes, Room {}, box, round)[0].pieces)
+    length_of(one_try(strokes, large_room, box, round)[0].pieces)
   })
 
   expect lengths.min() != lengths.max()
@@ -154,13 +154,13 @@ test "a stroke along any wall is laid beside it, however near it is" {
       [(gap, 200.0), (gap, 1700.0)],
       [(2800.0 - gap, 1700.0), (2800.0 - gap, 200.0)],
     ] {
-      expect_laid_all_along(curve(corners), Room {}, 60.0)
+      expect_laid_all_along(curve(corners), large_room, 60.0)
     }
   }
 }
 
 test "a stroke along the edge of the furniture is laid beside it" {
-  room = Room { furniture: [Block { left: 100, top: 0, right: 2100, bottom: 500 }] }
+  room = large_room_with([Block { left: 100, top: 0, right: 2100, bottom: 500 }])
   for y in [501.0, 510.0, 525.0] {
     expect_laid_all_along(curve([(200.0, y), (2000.0, y)]), room, 60.0)
   }
@@ -168,8 +168,8 @@ test "a stroke along the edge of the furniture is laid beside it" {
 
 test "a stroke that follows a wall and then turns in is laid from its very start" {
   stroke = curve([(200.0, 0.0), (1200.0, 0.0), (2000.0, 0.0), (2000.0, 900.0)])
-  expect_laid_all_along(stroke, Room {}, 100.0)
-  expect_laid_all_along(stroke.reversed(), Room {}, 100.0)
+  expect_laid_all_along(stroke, large_room, 100.0)
+  expect_laid_all_along(stroke.reversed(), large_room, 100.0)
 }
 
 test "a loop that's drawn right round the walls closes" {
@@ -181,18 +181,19 @@ test "a loop that's drawn right round the walls closes" {
 test "an end that's on furniture is left out, but one on bare floor that has no track isn't" {
   stroke = curve([(300.0, 900.0), (2000.0, 900.0)])
   sofa = Block { left: 1400, top: 0, right: 2100, bottom: 1900 }
-  laid = plan([stroke], Room { furniture: [sofa] }, family_box())
+  laid = plan([stroke], large_room_with([sofa]), family_box())
   expect outcomes(laid) == [(Role.open_line, true)]
 
   // The stroke ends in a crack between two cupboards, which is too narrow for track.
   cupboards = [Block { ..sofa, bottom: 880 }, Block { ..sofa, top: 920 }]
-  stopped = plan([stroke], Room { furniture: cupboards }, family_box())
+  stopped = plan([stroke], large_room_with(cupboards), family_box())
   expect outcomes(stopped) == [(Role.open_line, false)] and length_of(stopped[0].pieces) > 1000.0
 }
 
 test "an end that's off a floor that has been made smaller is left out" {
   stroke = curve([(300.0, 900.0), (2000.0, 900.0)])
-  expect outcomes(plan([stroke], Room { width_cm: 140 }, family_box())) == [(Role.open_line, true)]
+  expect outcomes(plan([stroke], Room { ..large_room, width_cm: 140 }, family_box()))
+    == [(Role.open_line, true)]
 }
 
 // In these tests the best partial track is easy to work out without a search.
@@ -225,7 +226,7 @@ test "a stroke that furniture cuts gets track on its longest part" {
     (froms, tos) = ([100] + lefts.map(left => left + 100), lefts + [2700])
     longest = List.filled_by(tos.size, i => tos[i] - froms[i]).max() else 0
     stroke = curve([(100.0, 900.0), (2700.0, 900.0)])
-    runs = plan([stroke], Room { furniture: lefts.map(barrier) }, family_box())
+    runs = plan([stroke], large_room_with(lefts.map(barrier)), family_box())
     expect outcomes(runs) == [(Role.open_line, false)]
 
     // That allows 7 cm to get clear of one barrier, and a mini straight before the next.
@@ -239,14 +240,14 @@ test "a loop that furniture cuts gets track on its longest part" {
   circle = oval(1400.0, 950.0, 750.0, 750.0)
   for left in [770, 1930] {
     for stroke in [circle, circle.reversed()] {
-      runs = plan([stroke], Room { furniture: [barrier(left)] }, family_box())
+      runs = plan([stroke], large_room_with([barrier(left)]), family_box())
       expect outcomes(runs) == [(Role.ring, false)] and length_of(runs[0].pieces) > 3300.0
     }
   }
 }
 
 fn is_cut(stroke: List<Point>, furniture: [Block], box: ToyBox = family_box()) -> Bool {
-  plan([stroke], Room { furniture }, box)[0].is_cut
+  plan([stroke], large_room_with(furniture), box)[0].is_cut
 }
 
 test "a loop counts as cut only if it's open, and has furniture on it or right beside it" {
@@ -271,8 +272,7 @@ test "so does any other line, unless the furniture only covers a dead end" {
     }
   }
 
-  runs =
-    plan([ring, spur], Room { furniture: [Block { ..barrier(1850), bottom: 480 }] }, family_box())
+  runs = plan([ring, spur], large_room_with([Block { ..barrier(1850), bottom: 480 }]), family_box())
   expect runs.map(run => (run.role, run.is_cut)) == [(Role.ring, false), (Role.branch, true)]
 }
 
@@ -285,7 +285,7 @@ test "the last centimeters of a line are cut off too, though they're right by a 
 test "wherever furniture bars a line, it gets the blame if the line isn't laid" {
   set_time_limit(120s)
   (left, width) = (100 + 70 * each(0..28), each(40, 250, 600))
-  room = Room { furniture: [Block { left, top: 0, right: left + width, bottom: 1900 }] }
+  room = large_room_with([Block { left, top: 0, right: left + width, bottom: 1900 }])
   [run] =
     plan([curve([(300.0, 900.0), (2000.0, 900.0)])], room, family_box()) else panic("it's one line")
   expect run.is_whole or run.is_blocked() or run.is_cut
@@ -306,14 +306,15 @@ test "if furniture is all that keeps a line from being laid, it gets the blame, 
   furniture = List.filled_by(1 + rng.below(2), _ => {
     near = ends[1].point() + Point { x: rng.float() - 0.5, y: rng.float() - 0.5 } * 160.0
     far = near + Point { x: rng.float() - 0.5, y: rng.float() - 0.5 } * 1400.0
-    Block.between(Room {}.spot(near), Room {}.spot(far))
+    Block.between(large_room.spot(near), large_room.spot(far))
   })
 
   stroke = (if rng.chance(0.5) { ends } else { ends.reversed() }).map(end => end.point())
   plenty = holding(Kind.all.map(kind => (kind, 40)))
-  runs = plan([stroke], Room { furniture }, plenty)
+  runs = plan([stroke], large_room_with(furniture), plenty)
   if runs.all(run => run.is_whole or run.is_blocked()) { return }
-  expect shopping.remedy_for(runs, [stroke], Room { furniture }, plenty) == :furniture_stops_line
+  expect shopping.remedy_for(runs, [stroke], large_room_with(furniture), plenty)
+    == :furniture_stops_line
 }
 
 test "a stroke that starts in a nook too small for any piece still gets track" {
@@ -323,7 +324,7 @@ test "a stroke that starts in a nook too small for any piece still gets track" {
   ]
   var box = family_box()
   box.counts[:mini_straight] = 0
-  runs = plan([curve([(200.0, 900.0), (2000.0, 900.0)])], Room { furniture: nook }, box)
+  runs = plan([curve([(200.0, 900.0), (2000.0, 900.0)])], large_room_with(nook), box)
   expect length_of(runs[0].pieces) > 1500.0
 }
 
@@ -339,7 +340,7 @@ test "a partial track doesn't wander off to use up its pieces" {
 }
 
 test "a branch that's cut off stays on its switch, though more would fit further on" {
-  room = Room { furniture: [Block { left: 0, top: 800, right: 2800, bottom: 860 }] }
+  room = large_room_with([Block { left: 0, top: 800, right: 2800, bottom: 860 }])
   strokes = [curve([(300.0, 300.0), (2000.0, 300.0)]), curve([(800.0, 300.0), (2200.0, 1700.0)])]
   [line, branch] = plan(strokes, room, family_box()) else panic("there are two lines")
   spares = line.pieces.filter_map(piece => piece.end(:spare))

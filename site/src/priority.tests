@@ -4,7 +4,7 @@ import ./geometry { Point }
 import ./pieces { Kind }
 import ./planner { Run, plan }
 import ./railway { Railway }
-import ./room { Block, Room }
+import ./room { Block, Room, large_room_with }
 import ./toy_box { ToyBox, family_box }
 
 // Each loop has 1.5 m of this floor to itself, so all that they share is the box.
@@ -80,7 +80,7 @@ test "an open loop that lends its pieces takes back no more than is left, and al
   set_time_limit(3m)
 
   // The cupboard cuts the ring, which has a plain branch and a reversing loop.
-  room = Room { furniture: [Block { left: 0, top: 850, right: 500, bottom: 1050 }] }
+  room = large_room_with([Block { left: 0, top: 850, right: 500, bottom: 1050 }])
   strokes = [
     oval(550.0, 950.0, 350.0, 750.0),
     curve([(740.0, 330.0), (1100.0, 200.0), (1700.0, 200.0)]),

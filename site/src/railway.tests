@@ -1,7 +1,7 @@
 import ./doodles
 import ./examples { Example }
 import ./pieces { chain }
-import ./room { Block }
+import ./room { Block, large_room, large_room_with }
 import ./ruler { Wood, miss, stray }
 import ./toy_box { Play, family_box, holding }
 import ./trail
@@ -20,20 +20,20 @@ fn siding(x: F64) -> Run { run_of(:open_line, Shape { kind: :long_straight }, 2,
 
 fn berths(x: F64, box: ToyBox, requested: [F64]) -> List<Berth> {
   points = requested.map(at => some(Point { x: at, y: 500.0 }))
-  Railway([siding(x)], box, Room {}, points).dead_ends.map(end => end.berth)
+  Railway([siding(x)], box, large_room, points).dead_ends.map(end => end.berth)
 }
 
 test "a loop that the search calls whole isn't closed unless its ends meet" {
-  expect Railway([circle(8)], family_box(), Room {}, []).stretches[0].outcome == :closed
+  expect Railway([circle(8)], family_box(), large_room, []).stretches[0].outcome == :closed
 
-  open = Railway([circle(6)], family_box(), Room {}, [])
+  open = Railway([circle(6)], family_box(), large_room, [])
   expect open.stretches[0].outcome == :unfinished
   (from, to) = open.gap(open.stretches[0]) else panic("there should be a gap")
   expect from.distance(to).is_near(285.67, 0.01)
 }
 
 test "a loop whose ends meet isn't closed if it leaves out part of its stroke" {
-  short_cut = Railway([Run { ..circle(8), is_whole: false }], family_box(), Room {}, [])
+  short_cut = Railway([Run { ..circle(8), is_whole: false }], family_box(), large_room, [])
   expect short_cut.stretches[0].outcome == :unfinished
   expect short_cut.gap(short_cut.stretches[0]) is none
 }
@@ -41,7 +41,7 @@ test "a loop whose ends meet isn't closed if it leaves out part of its stroke" {
 // The verdicts on a line that has a switch, and on a branch that starts here.
 fn with_branch(start: Pose, box: ToyBox = family_box()) -> List<Outcome> {
   branch = Run { role: :branch, pieces: chain(start, List.filled(2, mini)), is_whole: true }
-  Railway([main_line, branch], box, Room {}, []).stretches.map(stretch => stretch.outcome)
+  Railway([main_line, branch], box, large_room, []).stretches.map(stretch => stretch.outcome)
 }
 
 const mini = Shape { kind: :mini_straight }
@@ -72,27 +72,27 @@ test "a reversing loop that branches off isn't done unless it's joined to its sw
       (300.0, 700.0), (2300.0, 700.0), (2300.0, 1500.0), (1600.0, 1500.0), (1200.0, 700.0),
     ]),
   ]
-  runs = planner.plan(strokes, Room {}, family_box())
-  expect Railway(runs, family_box(), Room {}, []).is_complete()
+  runs = planner.plan(strokes, large_room, family_box())
+  expect Railway(runs, family_box(), large_room, []).is_complete()
 
   // The line that it leaves is still laid, but 1 cm further off.
   var apart = copy runs
   for edit piece in apart[0].pieces { piece.start.at.x -= 10.0 }
-  built = Railway(apart, family_box(), Room {}, [])
+  built = Railway(apart, family_box(), large_room, [])
   expect built.stretches.map(stretch => stretch.outcome) == [Outcome.laid, :unfinished]
 }
 
 test "a line isn't laid if it's broken in the middle" {
   var broken = siding(500.0)
   broken.pieces[1].start = broken.pieces[1].start.ahead(2.5)
-  expect Railway([broken], family_box(), Room {}, []).stretches[0].outcome == :unfinished
+  expect Railway([broken], family_box(), large_room, []).stretches[0].outcome == :unfinished
 }
 
 test "a plan for a fuller box is cut down to what this one holds" {
   railway = Railway(
     [circle(8), siding(1500.0)],
     holding([(:large_curve, 5), (:long_straight, 2)]),
-    Room {},
+    large_room,
     [],
   )
   expect railway.stretches == [
@@ -122,7 +122,7 @@ test "a dead end gets a turntable if it's asked for, there's space, and the box 
 fn berths_between(runs: [Run], requested: [F64]) -> List<Berth> {
   box = holding([(:long_straight, 4), (:large_curve, 8), (:turntable, 4)])
   points = requested.map(at => some(Point { x: at, y: 500.0 }))
-  Railway(runs, box, Room {}, points).dead_ends.map(end => end.berth)
+  Railway(runs, box, large_room, points).dead_ends.map(end => end.berth)
 }
 
 test "a turntable can't stand on other track, or on another turntable" {
@@ -136,7 +136,7 @@ test "a turntable can't stand on other track, or on another turntable" {
 }
 
 test "a plan for an emptier room is cut down to what there's space for" {
-  room = Room { furniture: [Block { left: 1800, top: 0, right: 2000, bottom: 900 }] }
+  room = large_room_with([Block { left: 1800, top: 0, right: 2000, bottom: 900 }])
   railway = Railway([siding(1500.0), siding(1550.0)], family_box(), room, [])
   expect railway.stretches == [
     Stretch { role: :open_line, first: 0, size: 1, outcome: :unfinished, missing: 216.0 },
@@ -180,7 +180,7 @@ test "any scribble gives track that's on the floor, near a stroke, and clear of 
   box.counts[:large_curve] = curves
   box.counts[:long_straight] = straights
   box.counts[:turntable] = 6
-  room = Room { furniture: [Block { left: 0, top: 0, right: 900, bottom: 400 }] }
+  room = large_room_with([Block { left: 0, top: 0, right: 900, bottom: 400 }])
   strokes = scribbles.map(path_of)
   runs = planner.plan(strokes, room, box)
   railway = Railway(runs, box, room, strokes.flat_map(stroke => stroke).map(it => some(it)))
@@ -202,9 +202,9 @@ test "ovals of every size close, with even a modest box" {
   for across in 3..=10 {
     for down in [250.0, 400.0, 550.0] {
       strokes = [doodles.oval(1400.0, 950.0, F64(across * 100), down)]
-      railway = Railway(planner.plan(strokes, Room {}, box), box, Room {}, [])
+      railway = Railway(planner.plan(strokes, large_room, box), box, large_room, [])
       expect railway.stretches.map(stretch => stretch.outcome) == [Outcome.closed]
-      expect_buildable(railway, strokes, Room {})
+      expect_buildable(railway, strokes, large_room)
       expect stray(railway.layout.pieces, strokes) <= 150.0
       expect miss(strokes[0], railway.layout.pieces) <= 150.0
     }

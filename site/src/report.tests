@@ -1,9 +1,8 @@
 import random
 import ./doodles { oval }
-import ./drawing { playroom }
 import ./geometry { Point, Pose }
 import ./pieces { Kind, Shape, chain }
-import ./room { Block, Room }
+import ./room { Block, Room, playroom }
 import ./ruler { points_along }
 import ./toy_box { ToyBox, family_box, holding }
 

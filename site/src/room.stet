@@ -40,6 +40,8 @@ pub fn Block.nearest(self, point: Point) -> Point {
 // This is zero for a point inside it.
 pub fn Block.distance(self, point: Point) -> F64 { point.distance(@nearest(point)) }
 
+// The default sizes are only for reading a saved room that lacks one, so they can't change. Code
+// gives both sizes, or starts from a room that has a name.
 pub data Room {
   width_cm: Centimeters = 280,
   depth_cm: Centimeters = 190,
@@ -47,6 +49,9 @@ pub data Room {
 }
 
 pub Room is Json
+
+// The floor that the page starts with.
+pub const playroom = Room { width_cm: 240, depth_cm: 160 }
 
 pub fn Room.width(self) -> F64 { F64(@width_cm * 10) }
 pub fn Room.depth(self) -> F64 { F64(@depth_cm * 10) }

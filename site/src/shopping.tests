@@ -1,11 +1,11 @@
 import ./doodles { curve, eight, oval }
 import ./family { family_keeping }
 import ./remnants { remnants_of }
-import ./room { Block }
+import ./room { Block, large_room, large_room_with }
 import ./scenes { Scene }
 import ./toy_box { family_box, holding }
 
-fn advice(strokes: [List<Point>], box: ToyBox, room: Room = Room {}) -> Text? {
+fn advice(strokes: [List<Point>], box: ToyBox, room: Room = large_room) -> Text? {
   shopping_list(strokes, room, box).map(extras => in_words(extras))
 }
 
@@ -18,7 +18,7 @@ test "the list has just what's missing" {
 }
 
 test "there's no list if it's furniture that's in the way" {
-  room = Room { furniture: [Block { left: 800, top: 0, right: 1000, bottom: 1900 }] }
+  room = large_room_with([Block { left: 800, top: 0, right: 1000, bottom: 1900 }])
   expect advice([curve([(300.0, 900.0), (1500.0, 900.0)])], family_box(), room: room) is none
 }
 

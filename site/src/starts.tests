@@ -1,10 +1,10 @@
-import ./room { Block }
+import ./room { Block, large_room_with }
 
 const across = Trail.along([Point { x: 100.0, y: 900.0 }, Point { x: 2100.0, y: 900.0 }])
   else panic("it's short")
 
 fn restart(laid: F64, furniture: [Block]) -> F64? {
-  beyond(across, laid, Ground { room: Room { furniture } })?.first().x.round()
+  beyond(across, laid, Ground { room: large_room_with(furniture) })?.first().x.round()
 }
 
 test "a second try starts past the snag, on the longest open stretch, if that could do better" {

@@ -3,7 +3,7 @@ import ./examples { Example }
 import ./geometry { turn_between }
 import ./helpers { expect_to_fix, spots_in }
 import ./instructions { chapters_for }
-import ./layout { Tip }
+import ./layout { Tip, open_tips }
 import ./lines
 import ./pieces { End, Kind }
 import ./planner { plan }
@@ -63,7 +63,7 @@ fn expect_turntables_at_their_ends(built: Railway) {
   laid = built.layout
   expect built.dead_ends.count(end => end.berth == :turntable) == laid.used(:turntable)
   expect built.dead_ends.all(end => end.berth != :free)
-  expect laid.open_tips().all(tip => laid.pieces[tip.piece].shape.kind != Kind.turntable)
+  expect open_tips(laid).all(tip => laid.pieces[tip.piece].shape.kind != Kind.turntable)
 }
 
 fn expect_every_piece_in_a_step(built: Railway) {

@@ -3,7 +3,7 @@ import ./geometry { Point, turn_between }
 import ./pieces { Shape, chain }
 import ./planner { plan }
 import ./railway { Railway }
-import ./room { Room }
+import ./room { Room, large_room }
 import ./toy_box { family_box }
 
 const tick = 0.02
@@ -69,7 +69,7 @@ test "the engines try every siding, short cut and separate line" {
   ] {
     requested = [some(Point { x: 2200.0, y: 1650.0 })]
     _ = journey(
-      Railway(plan(strokes, Room {}, family_box()), family_box(), Room {}, requested).layout,
+      Railway(plan(strokes, large_room, family_box()), family_box(), large_room, requested).layout,
       50.0,
     )
   }
