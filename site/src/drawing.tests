@@ -1,7 +1,6 @@
 import random { Rng }
+import ./family { Family }
 import ./geometry { direction }
-import ./planner { plan }
-import ./railway { Railway }
 import ./ruler { depth_in, distance_to_strokes, points_along }
 import ./toy_box { ToyBox, holding }
 
@@ -108,10 +107,6 @@ test "on a floor of any size, the strokes to build are those in sight, and the o
   }
 }
 
-fn railway_for(made: Drawing, box: ToyBox) -> Railway {
-  Railway(plan(made.paths(), made.room, box), box, made.room, made.requested_tips())
-}
-
 // Anything that can happen to a line along y = 80 cm, which leaves its dead ends as they're drawn.
 fn disturb(edit made: Drawing, edit box: ToyBox, edit rng: Rng) {
   x = rng.float() * 2400.0
@@ -133,12 +128,12 @@ test "whatever happens to its line, a turntable that was asked for is down or is
     var box = holding([(:long_straight, 8), (:mini_straight, 6), (:turntable, 2)])
     made.add_stroke([Point { x: 300.0, y: 800.0 }, Point { x: 2000.0, y: 800.0 }])
     for _ in 0..5 {
-      for end in railway_for(made, box).dead_ends.filter(end => end.berth == :free) {
+      for end in Family { made, box }.built().dead_ends.filter(end => end.berth == :free) {
         made.toggle_turntable(end)
       }
 
       disturb(edit made, edit box, edit rng)
-      built = railway_for(made, box)
+      built = Family { made, box }.built()
       wanted = built.dead_ends.filter(end => not end.requests.is_empty())
       expect wanted.size == made.turntables.size and wanted.all(end => end.berth != :free)
       expect wanted.count(end => end.berth == :turntable) == built.layout.used(:turntable)

@@ -1,9 +1,7 @@
 import random
 import ./doodles { curve }
-import ./planner { plan }
-import ./railway { Railway }
+import ./family { family_with_saved }
 import ./room { Block, large_room, large_room_with }
-import ./toy_box { family_box }
 
 type Sketch = line | branch | reversing_loop
 
@@ -21,10 +19,6 @@ fn strokes_for(sketch: Sketch, tip: Point) -> List<List<Point>> {
   }
 }
 
-fn built(strokes: [List<Point>], room: Room) -> Railway {
-  Railway(plan(strokes, room, family_box()), family_box(), room, [])
-}
-
 const sofa = Block { left: 2000, top: 0, right: 2800, bottom: 1900 }
 
 test "a drawing fits just when no more than 30 cm at a dead end is out of reach" {
@@ -38,7 +32,7 @@ test "a drawing fits just when no more than 30 cm at a dead end is out of reach"
       (Point { x: 1300.0, y: 500.0 }, Point { x: 2000.0, y: 400.0 + rng.float() * 300.0 })
     var strokes = strokes_for(sketch, edge + (edge - bend) * (hidden / edge.distance(bend)))
     if sketch != :reversing_loop and rng.chance(0.5) { strokes[strokes.size - 1].reverse() }
-    railway = built(strokes, room)
+    railway = family_with_saved(strokes, room).built()
     expect railway.is_complete() == (hidden <= 300.0)
     obstacle = if room.furniture.is_empty() { Obstacle.wall } else { Obstacle.furniture }
     expect railway.obstacles == Obstacle.all.filter(it => it == obstacle and hidden > 300.0)
@@ -49,13 +43,14 @@ test "a drawing fits just when no more than 30 cm at a dead end is out of reach"
 
 test "each end has its own 30 cm" {
   chair = Block { left: 0, top: 0, right: 550, bottom: 1900 }
-  expect built([curve([(300.0, 900.0), (2250.0, 900.0)])], large_room_with([chair, sofa]))
-    .is_complete()
+  stroke = curve([(300.0, 900.0), (2250.0, 900.0)])
+  expect family_with_saved([stroke], large_room_with([chair, sofa])).built().is_complete()
 }
 
 test "a crack between two pieces of furniture doesn't start the 30 cm afresh" {
   room = large_room_with([Block { ..sofa, right: 2110 }, Block { ..sofa, left: 2140 }])
-  expect not built([curve([(300.0, 900.0), (2400.0, 900.0)])], room).is_complete()
+  stroke = curve([(300.0, 900.0), (2400.0, 900.0)])
+  expect not family_with_saved([stroke], room).built().is_complete()
 }
 
 test "a stroke that wavers along the edge of the furniture is still laid" {
@@ -65,5 +60,5 @@ test "a stroke that wavers along the edge of the furniture is still laid" {
     y: if i % 2 == 0 { 515.0 } else { 485.0 },
   })
 
-  expect built([stroke], room).is_complete()
+  expect family_with_saved([stroke], room).built().is_complete()
 }

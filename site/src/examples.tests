@@ -1,12 +1,9 @@
-import ./planner { plan }
-import ./railway { Railway }
-import ./toy_box { family_box }
+import ./family { Family }
 
 test "the usual box builds every example, with its turntable" {
   for example in Example.all {
     made = example.drawing()
-    runs = plan(made.paths(), made.room, family_box())
-    built = Railway(runs, family_box(), made.room, made.requested_tips())
+    built = Family { made }.built()
     expect built.stretches.size == made.strokes.size
     expect built.stretches.all(stretch => stretch.is_done())
     expect built.layout.used(:turntable) == made.turntables.size
@@ -19,8 +16,7 @@ test "an example is fitted to a floor of any size, and the usual box lays all of
   for example in Example.all {
     made = example.drawing(floor: floor)
     expect (made.room.width_cm, made.room.depth_cm) == (floor.width_cm, floor.depth_cm)
-    runs = plan(made.paths(), made.room, family_box())
-    expect runs.size == made.strokes.size
-    expect Railway(runs, family_box(), made.room, []).is_complete()
+    built = Family { made }.built()
+    expect built.stretches.size == made.strokes.size and built.is_complete()
   }
 }

@@ -9,10 +9,16 @@ import ./planner { Run, plan }
 import ./railway { Railway }
 import ./remnants { remnants_of }
 import ./report { name_of, verdict_on }
+import ./room { Room, Spot }
 import ./ruler { points_along }
 import ./toy_box { ToyBox, family_box }
 
 pub data Family { made: Drawing = Drawing {}, box: ToyBox = family_box() }
+
+// These strokes are saved just as they are, with no joins and nothing left out, as they once were.
+pub fn family_with_saved(strokes: [List<Point>], room: Room, box: ToyBox = family_box()) -> Family {
+  Family { made: Drawing { room, strokes: strokes.map(stroke => stroke.map(Spot.near)) }, box }
+}
 
 // They have drawn these strokes, and kept the track.
 pub fn family_keeping(strokes: [List<Point>], box: ToyBox = family_box()) -> Family {

@@ -1,10 +1,10 @@
 import random
 import ./examples { Example }
-import ./family { family_keeping }
+import ./family { Family, family_keeping }
 import ./helpers { expect_to_fix, spots_in }
 import ./placements { all_placements }
 import ./pieces { Shape, Side, Way, chain }
-import ./planner { Run, plan }
+import ./planner { Run }
 import ./room { Block, Room, large_room }
 import ./toy_box { family_box, holding }
 
@@ -45,7 +45,7 @@ test "an oval with a siding and a turntable is described piece by piece" {
 
 test "the guide says where a reversing loop meets itself, and where a line stops short" {
   made = Example.there_and_back.drawing()
-  runs = plan(made.paths(), made.room, family_box())
+  runs = Family { made }.runs()
   switch = runs[0].pieces.find_where(piece => piece.shape.kind == :switch) else panic("it has one")
   expect switch > 0
   expect chapters_for(Railway(runs, family_box(), made.room, []))[0].closing
@@ -56,9 +56,10 @@ test "the guide says where a reversing loop meets itself, and where a line stops
 }
 
 test "a reversing loop whose stem is under furniture still has to be closed" {
-  made = Example.there_and_back.drawing()
-  room = Room { ..made.room, furniture: [Block { left: 0, top: 1000, right: 700, bottom: 1600 }] }
-  built = Railway(plan(made.paths(), room, family_box()), family_box(), room, [])
+  var made = Example.there_and_back.drawing()
+  made.room.furniture = [Block { left: 0, top: 1000, right: 700, bottom: 1600 }]
+  made.turntables.clear()
+  built = Family { made }.built()
   closing = chapters_for(built)[0].closing
   expect closing.starts_with("Ease the joints until piece {built.layout.pieces.size} meets piece ")
   expect closing.ends_with(". The track starts short of your drawing.")
@@ -127,9 +128,7 @@ test "a switch is described as it looks to someone who's following the line" {
 
 test "the steps cover every piece once, in order" {
   for example in Example.all {
-    made = example.drawing()
-    runs = plan(made.paths(), made.room, family_box())
-    built = Railway(runs, family_box(), made.room, made.requested_tips())
+    built = Family { made: example.drawing() }.built()
     var next = 0
     for step in chapters_for(built).flat_map(chapter => chapter.steps) {
       expect step.first == next and step.last >= step.first

@@ -1,18 +1,14 @@
 import json
 import ./drawing { Drawing }
 import ./examples { Example }
+import ./family { Family }
 import ./geometry { Pose }
 import ./pieces { Shape, chain }
-import ./planner { plan }
 import ./toy_box { ToyBox, family_box }
-
-fn built_from(made: Drawing, box: ToyBox) -> Railway {
-  Railway(plan(made.paths(), made.room, box), box, made.room, made.requested_tips())
-}
 
 test "the record has every piece, turntables too, and is read back just as it was saved" {
   var made = Example.all[each(0..4)].drawing()
-  built = built_from(made, family_box())
+  built = Family { made }.built()
   made.keep(built)
   expect made.kept_pieces() == built.layout.pieces
   expect json.decode<Drawing>(json.encode(made)) == made
@@ -20,7 +16,7 @@ test "the record has every piece, turntables too, and is read back just as it wa
 
 test "the record says what each line branches from, and where it stops" {
   var made = Example.living_room.drawing()
-  made.keep(built_from(made, family_box()))
+  made.keep(Family { made }.built())
   expect made.kept.map(line => line.hosts) == [[], [0]]
   expect made.kept.map(line => line.dead_ends.map(end => end.end)) == [[], [End.exit]]
 }

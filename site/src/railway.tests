@@ -1,5 +1,6 @@
 import ./doodles
 import ./examples { Example }
+import ./family { Family }
 import ./pieces { chain }
 import ./room { Block, large_room, large_room_with }
 import ./ruler { Wood, miss, stray }
@@ -58,7 +59,7 @@ test "a branch is laid only if it's joined to the spare end of a switch" {
 
 test "a ring isn't closed by running into a switch, while its start lies loose" {
   made = Example.there_and_back.drawing()
-  [lasso] = planner.plan(made.paths(), made.room, family_box()) else panic("it's one line")
+  [lasso] = Family { made }.runs() else panic("it's one line")
   for (role, outcome) in [(Role.reversing_loop, Outcome.closed), (:ring, :unfinished)] {
     built = Railway([Run { ..lasso, role }], family_box(), made.room, [])
     expect built.stretches[0].outcome == outcome

@@ -1,8 +1,7 @@
 import ./doodles { curve, oval }
+import ./family { Family, family_keeping }
 import ./geometry { Point }
 import ./helpers { the_oval }
-import ./planner { plan }
-import ./railway { Railway }
 import ./room { Spot }
 import ./sliding { Shift }
 import ./toy_box { family_box }
@@ -11,14 +10,6 @@ fn roomy_box() -> ToyBox {
   var box = family_box()
   box.counts[:large_curve] = 40
   box
-}
-
-fn kept_drawing(strokes: [List<Point>], requests: [Spot] = []) -> Drawing {
-  var made = Drawing { turntables: requests }
-  for stroke in strokes { made.add_stroke(stroke) }
-  runs = plan(made.paths(), made.room, roomy_box())
-  made.keep(Railway(runs, roomy_box(), made.room, made.requested_tips()))
-  made
 }
 
 fn reasons_in(made: Drawing, box: ToyBox = roomy_box()) -> List<Reason?> {
@@ -35,7 +26,9 @@ const spur = curve([(1000.0, 350.0), (1500.0, 150.0), (2200.0, 150.0)])
 const ring = oval(2100.0, 800.0, 200.0, 200.0)
 
 // Its lines are the oval, the ring and the spur, in that order.
-fn branching() -> Drawing { kept_drawing([the_oval(), ring, spur]) }
+fn branching() -> Drawing {
+  family_keeping([the_oval(), ring, spur], box: roomy_box()).made
+}
 
 test "furniture or a wall on a line makes it give way, with its branches but not its host" {
   expect reasons_in(branching()) == [none, none, none]
@@ -69,13 +62,15 @@ test "for the box, the line that was drawn last goes first, if it uses the scarc
   half = oval(600.0, 800.0, 200.0, 200.0, degrees: 180)
   straight = curve([(300.0, 1400.0), (1380.0, 1400.0)])
   short: Reason? = :short_of(:large_curve)
-  made = kept_drawing([half, ring, straight])
+  made = family_keeping([half, ring, straight], box: roomy_box()).made
   all = count_of(:large_curve, made.kept_pieces())
   expect reasons_in(made, box: box_with(:large_curve, all)) == [none, none, none]
   expect reasons_in(made, box: box_with(:large_curve, all - 1)) == [short, none, none]
   expect reasons_in(made, box: box_with(:large_curve, 0)) == [short, short, none]
-  expect reasons_in(kept_drawing([ring, half]), box: box_with(:large_curve, all - 1))
-    == [none, short]
+  expect reasons_in(
+    family_keeping([ring, half], box: roomy_box()).made,
+    box: box_with(:large_curve, all - 1),
+  ) == [none, short]
 }
 
 test "a rubbed stroke takes the line that it was part of, and those that branch from it" {
@@ -87,7 +82,7 @@ test "a rubbed stroke takes the line that it was part of, and those that branch 
   made.rub_out(Point { x: 2000.0, y: 150.0 })
   expect reasons_in(made) == [none, none, :rubbed_out]
 
-  made = kept_drawing([the_oval()[..45], the_oval()[44..], spur])
+  made = family_keeping([the_oval()[..45], the_oval()[44..], spur], box: roomy_box()).made
   made.rub_out(Point { x: 1000.0, y: 1250.0 })
   expect reasons_in(made) == [:partly_rubbed_out, :host_gave_way]
 }
@@ -106,17 +101,18 @@ test "a moved line gives way until it's back in its place, and isn't taken for a
 }
 
 test "a stroke's twin isn't taken for it, unless a move puts that right in its place" {
-  twins = kept_drawing([500.0, 750.0].map(y => curve([(300.0, y), (732.0, y)])))
+  twins =
+    family_keeping([500.0, 750.0].map(y => curve([(300.0, y), (732.0, y)])), box: roomy_box()).made
   var made = copy twins
   made.rub_out(Point { x: 500.0, y: 500.0 })
   expect reasons_in(made) == [:rubbed_out, none]
 
-  made = twins
+  made = copy twins
   made.slide(Shift { y: 250 })
   expect reasons_in(made) == [:moved, none]
 
   // Keeping starts the count again.
-  made.keep(Railway(plan(made.paths(), made.room, roomy_box()), roomy_box(), made.room, []))
+  made.keep(Family { made }.built())
   made.rub_out(Point { x: 500.0, y: 750.0 })
   expect reasons_in(made) == [:rubbed_out, none]
 }
@@ -124,8 +120,10 @@ test "a stroke's twin isn't taken for it, unless a move puts that right in its p
 fn turntables_left(made: Drawing) -> Int { remnants_of(made)[0].line.turntables().size }
 
 test "a turntable is part of its line, until it's withdrawn or its own end is carried on" {
-  first =
-    kept_drawing([curve([(600.0, 800.0), (1200.0, 800.0)])], requests: [Spot { x: 1300, y: 800 }])
+  var family = Family { made: Drawing { turntables: [Spot { x: 1300, y: 800 }] } }
+  family.made.add_stroke(curve([(600.0, 800.0), (1200.0, 800.0)]))
+  family.keep()
+  first = family.made
   expect turntables_left(first) == 1
   expect reasons_in(first, box: box_with(:turntable, 0)) == [:short_of(:turntable)]
 
@@ -133,7 +131,7 @@ test "a turntable is part of its line, until it's withdrawn or its own end is ca
   made.turntables.clear()
   expect turntables_left(made) == 0 and reasons_in(made, box: box_with(:turntable, 0)) == [none]
 
-  made = first
+  made = copy first
   made.add_stroke(curve([(600.0, 800.0), (200.0, 800.0)]))
   expect turntables_left(made) == 1
   made.add_stroke(curve([(1200.0, 800.0), (1350.0, 800.0)]))

@@ -1,10 +1,11 @@
 import random
 import ./doodles { oval }
+import ./family { family_with_saved }
 import ./geometry { Point, Pose }
 import ./pieces { Kind, Shape, chain }
 import ./room { Block, Room, playroom }
 import ./ruler { points_along }
-import ./toy_box { ToyBox, family_box, holding }
+import ./toy_box { family_box, holding }
 
 test "the facts give the sharpest bend beside the one that's allowed" {
   var pieces = chain(Pose {}, List.filled(3, Shape { kind: :long_straight }))
@@ -23,18 +24,16 @@ test "reversing loops are numbered together, whether or not they start at a swit
     == ["Reversing loop 1", "Loop", "Reversing loop 2"]
 }
 
-fn built_from(stroke: List<Point>, box: ToyBox, room: Room = playroom) -> Railway {
-  Railway(planner.plan([stroke], room, box), box, room, [])
-}
-
 fn verdict(built: Railway) -> Text { verdict_on(built, built.stretches[0]) }
 
 test "a loop is open by all that has no track, and not just by the distance between its ends" {
   // The oval is 3.66 m round, and the straight is 21.6 cm long.
-  expect verdict(built_from(oval(1200.0, 800.0, 700.0, 450.0), holding([(:long_straight, 1)])))
-    == "open by 3.4 m"
-  expect verdict(built_from(oval(1200.0, 800.0, 200.0, 200.0), holding([(:large_curve, 7)])))
-    == "open by 15 cm"
+  for (stroke, box, said) in [
+    (oval(1200.0, 800.0, 700.0, 450.0), holding([(:long_straight, 1)]), "open by 3.4 m"),
+    (oval(1200.0, 800.0, 200.0, 200.0), holding([(:large_curve, 7)]), "open by 15 cm"),
+  ] {
+    expect verdict(family_with_saved([stroke], playroom, box: box).built()) == said
+  }
 }
 
 // How far it is along an oval from the end of its track round to the start, by the nearest points.
@@ -63,8 +62,8 @@ test "any open loop's figure is the length that has no track, or the gap if that
     var box = family_box()
     for kind in Kind.all { box.counts[kind] = rng.below(box.count(kind) / 2 + 1) }
     cupboard = Block { left: 1100, top: 0, right: 1300 + rng.below(400), bottom: 800 }
-    built =
-      built_from(stroke, box, room: Room { ..playroom, furniture: [cupboard][..rng.below(2)] })
+    room = Room { ..playroom, furniture: [cupboard][..rng.below(2)] }
+    built = family_with_saved([stroke], room, box: box).built()
     (from, to) = built.gap(built.stretches[0]) else continue
     [_, _, number, unit] = verdict(built).words().list() else panic("it's open by some length")
     said = (number.to_float() else F64.nan())

@@ -3,6 +3,7 @@ import random { Rng }
 import test_tabs { css }
 import ./doodles { oval }
 import ./drawing { Drawing }
+import ./family { family_with_saved }
 import ./geometry { direction }
 import ./helpers {
   draw_by, headline, open_bare_floor, pieces_shown, places, position_of, press, rub_out, tally,
@@ -111,7 +112,7 @@ test "going over what's drawn changes nothing, however many lines the stroke fol
   seed = each(0..400)
   var rng = random.new(seed)
   Scene { room, strokes, .. } = Scene(seed)
-  var made = Drawing { room, strokes: strokes.map(stroke => stroke.map(Spot.near)) }
+  var made = family_with_saved(strokes, room).made
   before = made.read_lines()
   for _ in 0..5 {
     made.add_stroke(wander(strokes, edit rng))

@@ -2,8 +2,7 @@
 import random { Rng }
 import test_tabs { BrowserTab, css }
 import ./doodles { curve }
-import ./drawing { Drawing }
-import ./family { Family }
+import ./family { Family, family_with_saved }
 import ./geometry { Point }
 import ./helpers {
   draw, draw_by, open_bare_floor, pieces_shown, position_of, press, rub_out, set_width, verdicts,
@@ -148,7 +147,7 @@ test "a drawing that was saved with a request at the end of the track still has 
 test "any dead end can be given a turntable, and no other gets it" {
   set_time_limit(3m)
   Scene { room, strokes, box } = Scene(each(0..60))
-  family = Family { made: Drawing { room, strokes: strokes.map(it => it.map(Spot.near)) }, box }
+  family = family_with_saved(strokes, room, box: box)
   runs = family.runs()
   for end in family.railway_of(runs).dead_ends {
     var asking = copy family
