@@ -2,14 +2,14 @@ import test_tabs { css, open_tab }
 import ./doodles
 import ./helpers {
   open_bare_floor, circle, draw, expect_circle, pieces_shown, position_of, settle, start_drawing,
-  straight_line, verdicts,
+  straight_line, thinned, verdicts,
 }
 
 with test_tabs
 
 test "a stroke becomes track when the pointer is let go, and is still there after a reload" {
   tab = open_bare_floor()
-  start_drawing(tab, circle())
+  start_drawing(tab, thinned(circle()))
   settle()
   expect tab.count(css(".stroke.wet")) == 1 and tab.count(css(".piece")) == 0
   tab.pointer_up()

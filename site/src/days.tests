@@ -6,8 +6,7 @@ import ./doodles { curve }
 import ./drawing { Drawing }
 import ./family { Family, places_lifted }
 import ./fit { passes_all }
-import ./geometry { Point, Pose, direction, turn_between }
-import ./helpers { expect_to_fix, spots_in }
+import ./geometry { Point, direction }
 import ./instructions { changes_for }
 import ./kept { KeptLine }
 import ./pieces { Kind, Piece }
@@ -18,7 +17,7 @@ import ./room { Block, Room, Spot, large_room }
 import ./ruler { Wood, points_along, stray }
 import ./scenes { Scene, any_stroke, somewhere }
 import ./sliding { Shift }
-import ./sweep { expect_clear, expect_test_run }
+import ./sweep { expect_clear, expect_start_fixed, expect_test_run, is_among, is_joined }
 import ./toy_box { Play, family_box }
 
 fn change_something(edit rng: Rng, edit family: Family, built: Railway) {
@@ -55,17 +54,6 @@ fn slide_somewhere(edit rng: Rng, edit made: Drawing) {
   made.slide(Shift.near(if is_going_back { -made.slid_by.point() } else { way }))
   expect made.kept == kept
 }
-
-// Whether two pieces cover the same floor, by the middles of their rails.
-fn is_same_wood(a: Piece, b: Piece) -> Bool {
-  a.shape.kind == b.shape.kind and a.rails().all(mine => b.rails().any(theirs => {
-    (here, there) = (mine.pose_at(mine.length / 2.0), theirs.pose_at(theirs.length / 2.0))
-    here.at.distance(there.at) < 0.01
-      and turn_between(2.0 * here.heading, 2.0 * there.heading).abs() < 0.01
-  }))
-}
-
-fn is_among(piece: Piece, pieces: [Piece]) -> Bool { pieces.any(it => is_same_wood(piece, it)) }
 
 // The test for space keeps the wood up to 2 cm off the walls and the furniture.
 fn is_hemmed_in(line: KeptLine, room: Room) -> Bool {
@@ -159,10 +147,6 @@ fn is_drawn_on(place: Point, made: Drawing) -> Bool {
     )
 }
 
-fn is_joined(end: Pose, floor: [Piece], play: Play) -> Bool {
-  floor.any(piece => piece.ends().any(other => play.allows(end, other)))
-}
-
 // Does what the guide says to the kept track, and expects to get the railway.
 fn expect_guide_to_work(family: Family, built: Railway) {
   laid = built.layout.pieces
@@ -170,9 +154,7 @@ fn expect_guide_to_work(family: Family, built: Railway) {
   changes = Changes(floor, laid)
   for chapter in changes_for(built, changes) {
     first = chapter.steps[0]
-    if not first.is_take_up and chapter.opening != "" {
-      expect_start(chapter.opening, laid[first.first].start, laid, floor, family.box.play)
-    }
+    if not first.is_take_up and chapter.opening != "" { expect_start_fixed(chapter, built, floor) }
 
     for step in chapter.steps {
       if step.is_take_up {
@@ -195,15 +177,6 @@ fn expect_guide_to_work(family: Family, built: Railway) {
 
   expect floor.size == laid.size
   expect floor.all(piece => is_among(piece, laid)) and laid.all(piece => is_among(piece, floor))
-}
-
-fn expect_start(words: Str, start: Pose, laid: [Piece], floor: [Piece], play: Play) {
-  if not spots_in(words).is_empty() { return expect_to_fix(words, start) }
-  number = words.cut_last(' ').1?.strip_suffix(".")?.to_int() else panic("it has no number")
-  host = laid[number - 1]
-  [free] = host.ends().filter(end => not is_joined(end, floor, play)) else panic("it's unclear")
-  expect is_among(host, floor) and free.at.distance(start.at) <= 10.0
-  expect turn_between(free.heading, start.heading).abs() <= 2.0
 }
 
 // `kept_in` is the room as it was when the track was kept.
@@ -261,7 +234,7 @@ test "the same forty families keep the rules, however little is tested" {
   live_through(each(0..40), 12)
 }
 
-test "so do twenty that also slide their drawings about" {
+test "twenty families that also slide their drawings about keep the rules" {
   set_time_limit(3m)
   live_through(each(0..20), 14, has_moves: true)
 }
@@ -271,7 +244,7 @@ const odd_seeds: List<Int> = [
   6401, 6431, 7409, 9073,
 ]
 
-test "so do those whose strokes came to be read in odd ways" {
+test "families whose strokes came to be read in odd ways keep the rules" {
   set_time_limit(3m)
   live_through(odd_seeds[each(0..odd_seeds.size)], 12)
 }

@@ -40,9 +40,17 @@ pub fn Family.built(self) -> Railway { @railway_of(@runs()) }
 
 pub fn Family.keep(edit self) { @made.keep(@built()) }
 
-// The corners are in centimeters.
-pub fn Family.draw(edit self, corners: [(Int, Int)]) {
+// The corners are in centimeters, and are rounded off. The stroke can join only what was drawn, and
+// not wood that lies away from that.
+pub fn Family.draw_curve_ignoring_track(edit self, corners: [(Int, Int)]) {
   @made.add_stroke(points_along(curve(corners.map(((x, y)) => (F64(x * 10), F64(y * 10))))))
+}
+
+// The corners are in centimeters, and stay sharp. As on the page, the stroke can also join the wood
+// or a dead end's mark.
+pub fn Family.draw_straight_seeing_track(edit self, corners: [(Int, Int)]) {
+  path = corners.map(((x, y)) => Point { x: F64(x * 10), y: F64(y * 10) })
+  @made.add_stroke(path, shown: @built())
 }
 
 // Presses the + or the × at the dead end that's nearest to this place, in centimeters.

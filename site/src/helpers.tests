@@ -13,24 +13,31 @@ pub fn open_bare_floor() -> BrowserTab {
 
 pub fn point_to(tab: BrowserTab, point: Point) { tab.point_at(css(".floor"), point.x, point.y) }
 
-// Presses the button and goes along a path, without letting go.
+// Presses the button and goes to each point of a path, without letting go.
 pub fn start_drawing(tab: BrowserTab, path: [Point]) {
   point_to(tab, path[0])
   tab.pointer_down()
-  for i, point in path {
-    if i % 3 == 0 or i == path.size - 1 { point_to(tab, point) }
-  }
+  for point in path { point_to(tab, point) }
 }
 
-pub fn draw(tab: BrowserTab, path: [Point]) {
+pub fn draw_every_point(tab: BrowserTab, path: [Point]) {
   start_drawing(tab, path)
   tab.pointer_up()
   settle()
 }
 
+// Each move of the pointer is a call to the browser, and a smooth path has more points than it
+// needs. This keeps every third one, and the last.
+pub fn thinned(path: [Point]) -> List<Point> {
+  List.filled_by(path.size, i => i).filter(i => i % 3 == 0 or i == path.size - 1).map(i => path[i])
+}
+
+// It's for a path that's straight or smooth, since thinning may drop a corner.
+pub fn draw(tab: BrowserTab, path: [Point]) { draw_every_point(tab, thinned(path)) }
+
 // Draws straight from each of these corners to the next. They're in centimeters.
 pub fn draw_by(tab: BrowserTab, corners: [(Int, Int)]) {
-  draw(tab, corners.flat_map(((x, y)) => List.filled(3, Point { x: F64(x * 10), y: F64(y * 10) })))
+  draw_every_point(tab, corners.map(((x, y)) => Point { x: F64(x * 10), y: F64(y * 10) }))
 }
 
 // Waits for the search.

@@ -176,7 +176,7 @@ test "a line that has a break between two kept parts gets a start for each" {
     [Point { x: 1600.0, y: 400.0 }, Point { x: 2248.0, y: 400.0 }],
   ])
   family.give_away_spares()
-  family.draw([(85, 40), (160, 40)])
+  family.draw_curve_ignoring_track([(85, 40), (160, 40)])
   chapters = chapters_for(family.built())
   expect chapters.map(chapter => spots_in(chapter.opening)[0].x) == [200.0, 1600.0]
 }

@@ -28,7 +28,7 @@ test "kept track has first call on the box, even ahead of a new loop" {
 test "a stroke carries on from a kept dead end, whichever end that is and whichever way it's drawn" {
   var family = family_keeping([short_line])
   corners = each([(120, 80), (180, 80), (180, 140)], [(60, 80), (20, 80), (20, 20)])
-  family.draw(if each(true, false) { corners } else { corners.reversed() })
+  family.draw_curve_ignoring_track(if each(true, false) { corners } else { corners.reversed() })
   family.expect_outcome(["Line laid"])
   expect family.built().layout.pieces.size > family.made.kept_pieces().size + 3
 
@@ -39,8 +39,8 @@ test "a stroke carries on from a kept dead end, whichever end that is and whiche
 test "the part that's carried on can have a branch" {
   var family = family_keeping([short_line])
   (tip, far, fork) = each((120, 220, 180), (60, 10, 30))
-  family.draw([(tip, 80), (far, 80)])
-  family.draw([(fork, 80), (fork, 140)])
+  family.draw_curve_ignoring_track([(tip, 80), (far, 80)])
+  family.draw_curve_ignoring_track([(fork, 80), (fork, 140)])
   family.expect_outcome(["Line laid", "Branch laid"])
 }
 
@@ -51,12 +51,12 @@ test "a kept turntable stays, whatever is drawn near it or asked for elsewhere" 
   family.keep()
   family.toggle_turntable(60, 80)
   family.box.counts[:turntable] = 1
-  family.draw([(135, 20), (135, 140)])
+  family.draw_curve_ignoring_track([(135, 20), (135, 140)])
   family.expect_outcome(["Line 1 laid", "Line 2 laid"])
 
   // It stays even if the line's other end can't be finished.
   family.give_away_spares()
-  family.draw([(60, 80), (10, 80)])
+  family.draw_curve_ignoring_track([(60, 80), (10, 80)])
   family.expect_outcome(["Line 1 not started", "Line 2 stops short"])
 
   family.toggle_turntable(120, 80)
@@ -70,7 +70,7 @@ test "a rubbed branch leaves its switch, which a new branch from there can use" 
 
   family.keep()
   family.box.counts[:switch] = 1
-  family.draw([(100, 35), (140, 15), (180, 10)])
+  family.draw_curve_ignoring_track([(100, 35), (140, 15), (180, 10)])
   family.expect_outcome(["Loop closed", "Branch laid"])
 }
 
@@ -105,7 +105,7 @@ test "a stroke joins two kept lines into one" {
     curve([(2200.0, 1000.0), (1600.0, 1000.0)]),
   ])
   corners = [(90, 40), (120, 40), (130, 100), (160, 100)]
-  family.draw(if each(true, false) { corners } else { corners.reversed() })
+  family.draw_curve_ignoring_track(if each(true, false) { corners } else { corners.reversed() })
   family.expect_built_on(["Line laid"], 1)
 
   family.give_away_spares()
@@ -114,7 +114,7 @@ test "a stroke joins two kept lines into one" {
 
 test "a kept line is carried on into a reversing loop, whose switch is in the new track" {
   var family = family_keeping([curve([(100.0, 400.0), (600.0, 400.0)])])
-  family.draw([(60, 40), (220, 40), (220, 120), (150, 120), (110, 40)])
+  family.draw_curve_ignoring_track([(60, 40), (220, 40), (220, 120), (150, 120), (110, 40)])
   family.expect_outcome(["Reversing loop closed"])
 }
 
@@ -123,11 +123,11 @@ test "nothing is lifted to meet one end of a line, if its other end can't be fin
     curve([(500.0, 400.0), (900.0, 400.0)]),
     curve([(2200.0, 510.0), (1150.0, 430.0)]),
   ])
-  family.draw([(90, 40), (115, 43)])
+  family.draw_curve_ignoring_track([(90, 40), (115, 43)])
   expect not family.outcome().1.is_empty()
 
   family.made.add_furniture(Point { x: 0.0, y: 900.0 }, Point { x: 1200.0, y: 1000.0 })
-  family.draw([(50, 40), (20, 40), (20, 150)])
+  family.draw_curve_ignoring_track([(50, 40), (20, 40), (20, 150)])
   family.expect_outcome(["Line stops short"])
 }
 
@@ -137,19 +137,19 @@ test "a kept reversing loop stays closed when its stem is carried on, and then c
   turntables = family.made.kept[0].turntables()
   is_outward = each(true, false)
   for corners in [[(35, 130), (15, 130), (15, 80)], [(15, 80), (15, 50), (15, 20)]] {
-    family.draw(if is_outward { corners } else { corners.reversed() })
+    family.draw_curve_ignoring_track(if is_outward { corners } else { corners.reversed() })
     family.expect_outcome(["Reversing loop closed"], taken_up: turntables)
   }
 }
 
 test "a stroke from the side of a kept line round to its dead end leaves it one line" {
   var family = family_keeping([curve([(200.0, 400.0), (1600.0, 400.0)])])
-  family.draw([(90, 40), (140, 120), (220, 120), (220, 40), (160, 40)])
+  family.draw_curve_ignoring_track([(90, 40), (140, 120), (220, 120), (220, 40), (160, 40)])
   family.expect_built_on(["Reversing loop closed"], 2)
 }
 
 test "a stroke that closes a kept line and then runs on makes a loop and a branch" {
   var family = family_keeping([oval(1000.0, 800.0, 700.0, 450.0, degrees: 270)])
-  family.draw([(100, 35), (170, 35), (170, 80), (175, 110), (220, 140)])
+  family.draw_curve_ignoring_track([(100, 35), (170, 35), (170, 80), (175, 110), (220, 140)])
   family.expect_built_on(["Loop closed", "Branch laid"], 2)
 }

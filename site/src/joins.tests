@@ -7,8 +7,8 @@ import ./drawing { Drawing }
 import ./family { Family }
 import ./geometry { direction }
 import ./helpers {
-  advice, draw, draw_by, headline, open_bare_floor, pieces_shown, places, press, set_count, settle,
-  tally, verdicts,
+  advice, draw_by, draw_every_point, headline, open_bare_floor, pieces_shown, places, press,
+  set_count, settle, tally, verdicts,
 }
 import ./layout { Layout }
 import ./room { Room, Spot, large_room }
@@ -61,7 +61,8 @@ test "a stroke from wood that lies away from its own stroke gets a switch" with 
   expect verdicts(tab) == ["Line laid", "Branch laid"] and pieces_shown(tab, "switch") == 1
 }
 
-test "so does one from a kept loop's wood" with test_tabs {
+test "a stroke from a kept loop's wood gets a switch, though that's away from the loop's stroke"
+    with test_tabs {
   set_time_limit(3m)
   tab = open_bare_floor()
   for (kinds, count) in [
@@ -71,7 +72,7 @@ test "so does one from a kept loop's wood" with test_tabs {
     set_count(tab, kinds, count)
   }
 
-  draw(tab, oval(1000.0, 800.0, 700.0, 300.0).flat_map(point => [point, point, point]))
+  draw_every_point(tab, oval(1000.0, 800.0, 700.0, 300.0))
   tab.click("Stop the train")
   press(tab, "Keep this track")
   set_count(tab, "long straights", 10)
@@ -166,25 +167,19 @@ test "under “It fits!”, a train can always get to a stroke that was begun or
   }
 }
 
-// Draws straight from corner to corner, in centimeters, with the railway in sight.
-fn Family.draw_on(edit self, corners: [(Int, Int)]) {
-  path = corners.map(((x, y)) => Point { x: F64(x * 10), y: F64(y * 10) })
-  @made.add_stroke(path, shown: @built())
-}
-
 fn with_line() -> Family {
   var family = Family {}
-  family.draw_on([(20, 130), (120, 130)])
+  family.draw_straight_seeing_track([(20, 130), (120, 130)])
   family
 }
 
 test "a loop that begins on a line's side is a link, and one from its + is a reversing loop" {
   var family = with_line()
-  family.draw_on([(131, 130), (210, 130), (210, 60), (150, 60), (131, 130)])
+  family.draw_straight_seeing_track([(131, 130), (210, 130), (210, 60), (150, 60), (131, 130)])
   family.expect_outcome(["Reversing loop closed"])
 
   family = Family {}
-  family.draw_on([(20, 130), (220, 130)])
+  family.draw_straight_seeing_track([(20, 130), (220, 130)])
   circle = oval(1200.0, 900.0, 400.0, 400.0, degrees: 720)[22..=112]
   family.made.add_stroke(circle, shown: family.built())
   family.expect_outcome(["Line laid", "Link joined at both ends"])
@@ -192,8 +187,8 @@ test "a loop that begins on a line's side is a link, and one from its + is a rev
 
 test "a stroke between two dead ends' marks makes one line, or closes a loop" {
   var family = with_line()
-  family.draw_on([(220, 130), (160, 130)])
-  family.draw_on([(132, 130), (148, 130)])
+  family.draw_straight_seeing_track([(220, 130), (160, 130)])
+  family.draw_straight_seeing_track([(132, 130), (148, 130)])
   family.expect_outcome(["Line laid"])
 
   family = Family {}
@@ -206,22 +201,22 @@ test "a stroke between two dead ends' marks makes one line, or closes a loop" {
 test "with no switch, a stroke from the wood is unfinished" {
   var family = Family {}
   family.box.counts[:switch] = 0
-  family.draw_on([(20, 20), (200, 20), (20, 60)])
-  family.draw_on([(178, 41), (178, 140)])
+  family.draw_straight_seeing_track([(20, 20), (200, 20), (20, 60)])
+  family.draw_straight_seeing_track([(178, 41), (178, 140)])
   family.expect_outcome(["Line laid", "Branch has no switch"])
 }
 
 test "a line that's carried on to its own branch is unfinished, unless that branch is kept" {
   var family = with_line()
-  family.draw_on([(70, 130), (70, 20)])
+  family.draw_straight_seeing_track([(70, 130), (70, 20)])
   var keeping = copy family
   corners = [(131, 130), (190, 130), (190, 60), (70, 60)]
-  family.draw_on(corners)
+  family.draw_straight_seeing_track(corners)
   family.expect_outcome(["Line has no switch", "Branch laid"])
   expect family.built().dead_ends.map(end => end.drawn) == [Point { x: 700.0, y: 200.0 }]
 
   keeping.keep()
-  keeping.draw_on(corners)
+  keeping.draw_straight_seeing_track(corners)
   built = keeping.built()
   expect built.is_complete() and built.layout.used(:switch) == 2 and built.dead_ends.size == 2
 }
@@ -229,10 +224,10 @@ test "a line that's carried on to its own branch is unfinished, unless that bran
 test "a join stays while other strokes are rubbed out or set aside, and goes with its host" {
   var family = Family {}
   for corners in [[(20, 20), (90, 20)], [(230, 20), (230, 90)], [(20, 130), (90, 130)]] {
-    family.draw_on(corners)
+    family.draw_straight_seeing_track(corners)
   }
 
-  family.draw_on([(102, 130), (190, 130)])
+  family.draw_straight_seeing_track([(102, 130), (190, 130)])
   family.made.room.width_cm = 210
   family.expect_outcome(["Line 1 laid", "Line 2 laid"])
   family.made.rub_out(Point { x: 500.0, y: 200.0 })
@@ -246,7 +241,7 @@ test "a join stays while other strokes are rubbed out or set aside, and goes wit
 test "wood that's still in sight joins nothing, once its line is gone" {
   var family = with_line()
   before = copy family.made
-  family.draw_on([(20, 110), (120, 110)])
+  family.draw_straight_seeing_track([(20, 110), (120, 110)])
   shown = family.built()
   family.made = before
   family.made.add_stroke(

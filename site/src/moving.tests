@@ -6,8 +6,9 @@ import ./drawing { Drawing }
 import ./family { Family }
 import ./geometry { Point }
 import ./helpers {
-  draw, headline, open_bare_floor, pieces_shown, places, point_to, pose_of, position_of, press,
-  press_keys, put_furniture, settle, spots_in, start_drawing, the_oval, verdicts,
+  draw, draw_every_point, headline, open_bare_floor, pieces_shown, places, point_to, pose_of,
+  position_of, press, press_keys, put_furniture, settle, spots_in, start_drawing, the_oval,
+  verdicts,
 }
 import ./ruler { Wood }
 
@@ -36,7 +37,7 @@ fn expect_oval_about(tab: BrowserTab, x: Int, y: Int) {
 // frames make a test slow.
 fn open_oval() -> BrowserTab {
   tab = open_bare_floor()
-  draw(tab, the_oval().flat_map(point => [point, point, point]))
+  draw_every_point(tab, the_oval())
   tab.click("Stop the train")
   tab
 }

@@ -262,7 +262,7 @@ test "a loop counts as cut only if it's open, and has furniture on it or right b
   expect not is_cut(curve(corners), [barrier(190)], box: holding([(:large_curve, 4)]))
 }
 
-test "so does any other line, unless the furniture only covers a dead end" {
+test "an unfinished line counts as cut if furniture is on it, unless that only covers a dead end" {
   line = curve([(300.0, 900.0), (2000.0, 900.0)])
   for stroke in [line, line.reversed()] {
     expect is_cut(stroke, [barrier(1400)])

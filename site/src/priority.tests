@@ -72,7 +72,7 @@ test "only the earlier loops that close can cost a loop its pieces" {
   expect_fair_shares(each(0..30))
 }
 
-test "nor does an open loop cost another its pieces by having an earlier one save curves for it" {
+test "an open loop doesn't cost another its pieces by having an earlier one save curves for it" {
   expect_fair_shares(each(102, 2054))
 }
 

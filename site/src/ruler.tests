@@ -267,6 +267,8 @@ test "the ruler gives the distances that were worked out by hand" {
     expect miss([Point { y: side.sign * 202.0 }], [curve]).is_near(202.0, 0.01)
     expect miss([Point { x: -30.0, y: 40.0 }], [curve]).is_near(50.0, 0.01)
     expect stray([curve], [[Point {}, Point { x: 500.0 }]]).is_near(59.16, 0.01)
-    expect wood(curve.shape, 846.0, 500.0).trespass(Room { width_cm: 100, depth_cm: 190 }).is_near(2.98, 0.01)
+    expect wood(curve.shape, 846.0, 500.0)
+      .trespass(Room { width_cm: 100, depth_cm: 190 })
+      .is_near(2.98, 0.01)
   }
 }

@@ -57,7 +57,7 @@ test "the kept oval takes a siding that has a sharp corner, and one engine runs 
 test "nothing is lifted for a side line that can't be finished" {
   set_time_limit(120s)
   var family = family_keeping([the_oval()])
-  family.draw([(100, 35), (150, 15), (220, 15)])
+  family.draw_curve_ignoring_track([(100, 35), (150, 15), (220, 15)])
   family.made.add_furniture(Point { x: 1700.0, y: 0.0 }, Point { x: 1800.0, y: 500.0 })
   family.expect_outcome(["Loop closed", "Branch stops short"])
 }
@@ -66,9 +66,9 @@ test "a link that gets only one switch leaves it to a later branch" {
   set_time_limit(120s)
   var family = family_keeping([the_oval()])
   family.box.counts[:switch] = 1
-  family.draw([(50, 48), (100, 80), (100, 125)])
+  family.draw_curve_ignoring_track([(50, 48), (100, 80), (100, 125)])
   family.expect_outcome(["Loop closed", "Link has no switch"])
-  family.draw([(100, 35), (150, 15), (220, 15)])
+  family.draw_curve_ignoring_track([(100, 35), (150, 15), (220, 15)])
   family.expect_built_on(["Loop closed", "Link has no switch", "Branch laid"], 1)
 }
 
@@ -76,23 +76,23 @@ test "a lifted piece is used again, so a switch alone can add a branch" {
   var family = family_keeping([oval(1000.0, 800.0, 202.0, 202.0)])
   family.give_away_spares()
   family.box.counts[:switch] = 1
-  family.draw([(100, 60), (118, 59), (130, 54)])
+  family.draw_curve_ignoring_track([(100, 60), (118, 59), (130, 54)])
   family.expect_built_on(["Loop closed", "Branch laid"], 1)
 }
 
 test "a new switch leaves alone the switch of a kept branch, and a kept turntable" {
   var family = family_keeping([curve([(300.0, 800.0), (1500.0, 800.0)])])
-  family.draw([(70, 80), (100, 50), (160, 40)])
+  family.draw_curve_ignoring_track([(70, 80), (100, 50), (160, 40)])
   family.toggle_turntable(150, 80)
   family.keep()
   x = each(75, 90, 130)
-  family.draw([(x, 80), (x + 30, 110), (x + 30, 150)])
+  family.draw_curve_ignoring_track([(x, 80), (x + 30, 110), (x + 30, 150)])
   family.expect_built_on(["Line laid", "Branch 1 laid", "Branch 2 laid"], 1)
   expect family.outcome().1.all(piece => not (piece.shape.kind is :switch | :turntable))
 }
 
 test "a kept line is carried on into a reversing loop, whose switch is in the kept track" {
   var family = family_keeping([curve([(200.0, 400.0), (1600.0, 400.0)])])
-  family.draw([(160, 40), (220, 40), (220, 120), (140, 120), (90, 40)])
+  family.draw_curve_ignoring_track([(160, 40), (220, 40), (220, 120), (140, 120), (90, 40)])
   family.expect_built_on(["Reversing loop closed"], 2)
 }

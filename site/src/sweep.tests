@@ -1,16 +1,16 @@
 // Builds random scenes as the page does, and measures each by the rules in README.md.
 import ./examples { Example }
-import ./geometry { turn_between }
+import ./geometry { Pose, turn_between }
 import ./helpers { expect_to_fix, spots_in }
-import ./instructions { chapters_for }
-import ./layout { Tip, open_tips }
+import ./instructions { Chapter, chapters_for }
+import ./layout { open_tips }
 import ./lines
-import ./pieces { End, Kind }
+import ./pieces { Kind, Piece }
 import ./planner { plan }
 import ./railway { Railway }
 import ./ruler { Wood, depth_in, miss, points_along, stray }
 import ./scenes { Scene }
-import ./toy_box { family_box }
+import ./toy_box { Play, family_box }
 import ./train
 
 // A turntable is asked for at every dead end.
@@ -79,26 +79,39 @@ fn expect_every_piece_in_a_step(built: Railway) {
   expect next == built.layout.pieces.size
 }
 
-// Words that give no spots have to name a piece which has just one free end by then.
-fn expect_starts_fixed(built: Railway, scene: Scene) {
-  laid = built.layout
-  for chapter in chapters_for(built).filter(it => it.title != "Turntables") {
-    first = chapter.steps[0].first
-    (start, spots) = (laid.pieces[first].start, spots_in(chapter.opening))
-    if not spots.is_empty() {
-      expect_to_fix(chapter.opening, start)
-      expect spots.all(spot => scene.room.is_floor(spot) and scene.is_off_furniture(spot))
-      continue
-    }
+// Whether two pieces cover the same floor, by the middles of their rails.
+fn is_same_wood(a: Piece, b: Piece) -> Bool {
+  a.shape.kind == b.shape.kind and a.rails().all(mine => b.rails().any(theirs => {
+    (here, there) = (mine.pose_at(mine.length / 2.0), theirs.pose_at(theirs.length / 2.0))
+    here.at.distance(there.at) < 0.01
+      and turn_between(2.0 * here.heading, 2.0 * there.heading).abs() < 0.01
+  }))
+}
 
-    number = chapter.opening.cut_last(' ').1?.strip_suffix(".")?.to_int() else panic("it has none")
-    free_ends = End.all
-      .map(end => Tip { piece: number - 1, end })
-      .filter(tip => (laid.joints.get(tip)?.piece else first) >= first)
-      .filter_map(tip => laid.pose(tip))
-    expect free_ends.size == 1 and free_ends[0].at.distance(start.at) <= 10.0
-    expect turn_between(free_ends[0].heading, start.heading).abs() <= 2.0
+pub fn is_among(piece: Piece, pieces: [Piece]) -> Bool { pieces.any(it => is_same_wood(piece, it)) }
+
+pub fn is_joined(end: Pose, floor: [Piece], play: Play) -> Bool {
+  floor.any(piece => piece.ends().any(other => play.allows(end, other)))
+}
+
+// Expects that a chapter's opening fixes its first piece, when these pieces are down. Words that
+// give no spots have to name a piece which has just one free end by then.
+pub fn expect_start_fixed(chapter: Chapter, built: Railway, floor: [Piece]) {
+  (laid, words) = (built.layout, chapter.opening)
+  (start, spots) = (laid.pieces[chapter.steps[0].first].start, spots_in(words))
+  if not spots.is_empty() {
+    expect_to_fix(words, start)
+    expect spots.all(spot => built.room.is_floor(spot))
+    expect spots.all(spot => built.room.furniture.all(block => depth_in(block, spot) < 0.0))
+    return
   }
+
+  number = words.cut_last(' ').1?.strip_suffix(".")?.to_int() else panic("it has no number")
+  host = laid.pieces[number - 1]
+  free_ends = host.ends().filter(end => not is_joined(end, floor, laid.box.play))
+  expect is_among(host, floor) and free_ends.size == 1
+  expect free_ends[0].at.distance(start.at) <= 10.0
+  expect turn_between(free_ends[0].heading, start.heading).abs() <= 2.0
 }
 
 // Each tick is 20 mm of travel, and the widest joint adds 3 mm. By the time that the page says
@@ -131,7 +144,10 @@ fn expect_sound(scene: Scene) {
   expect_some_track(built, scene)
   expect_turntables_at_their_ends(built)
   expect_every_piece_in_a_step(built)
-  expect_starts_fixed(built, scene)
+  for chapter in chapters_for(built).filter(it => it.title != "Turntables") {
+    expect_start_fixed(chapter, built, built.layout.pieces[..chapter.steps[0].first])
+  }
+
   expect_test_run(built)
 }
 

@@ -139,7 +139,7 @@ test "a drawing that was saved with a request at the end of the track still has 
     family.made.add_furniture(Point { x: 1000.0 }, Point { x: 2400.0, y: 1600.0 })
   }
 
-  family.draw([(30, 80), (200, 80)])
+  family.draw_curve_ignoring_track([(30, 80), (200, 80)])
   family.made.turntables = [Spot { x, y: 810 }]
   expect family.built().dead_ends.map(end => end.is_wanted()) == [false, true]
 }
