@@ -3,6 +3,7 @@ import ./geometry { Point }
 import ./joins { Join }
 import ./lines { Line }
 import ./sliding { Shift }
+import ./reading
 
 // `kept` has the indexes of the strokes whose track is kept.
 pub data Hints { joins: List<Join> = [], kept: List<Size> = [], moved_by: Shift = Shift {} }
@@ -14,6 +15,6 @@ pub fn Hints.unmoved(self, strokes: [List<Point>]) -> List<List<Point>> {
 
 // Rounding depends on where a stroke is, and mustn't make a move change how it's read.
 pub fn Hints.read(self, strokes: [List<Point>]) -> List<Line> {
-  lines.read(@unmoved(strokes), joins: @joins, kept: @kept)
+  reading.read(@unmoved(strokes), joins: @joins, kept: @kept)
     .map(line => line.shifted(@moved_by.point()))
 }

@@ -6,6 +6,7 @@ import ./hints { Hints }
 import ./lines { Line }
 import ./room { Room }
 import ./trail { Trail }
+import ./reading
 
 // This is 30 cm, less a millimeter for rounding.
 const margin = 299.0
@@ -36,7 +37,7 @@ pub fn open_floor_for(
   // Track that keeps inside the margin has space wherever the strokes have.
   corridor = Corridor { trails: trails.map(trail => trail.shifted(inward)), reach: margin - 1.0 }
   OpenFloor {
-    lines: lines.read(unmoved, joins: hints.joins, kept: hints.kept)
+    lines: reading.read(unmoved, joins: hints.joins, kept: hints.kept)
       .map(line => line.shifted(inward)),
     ground: Ground { room: largest_floor, corridor },
     way_back: hints.moved_by.point() - inward,

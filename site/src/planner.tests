@@ -8,6 +8,7 @@ import ./scenes { Scene }
 import ./toy_box { family_box, holding }
 import ./railway
 import ./shopping
+import ./reading
 
 fn planned(strokes: [List<Point>], box: ToyBox = family_box()) -> List<Run> {
   plan(strokes, large_room, box)
@@ -96,7 +97,7 @@ test "a loop that stays open keeps the switch of a reversing loop, but not its c
 
 // One of the tries, which serves the lines in order.
 fn one_try(strokes: [List<Point>], room: Room, box: ToyBox, round: Size) -> List<Run> {
-  var site = Worksite(lines.read(strokes), room, box)
+  var site = Worksite(reading.read(strokes), room, box)
   site.finish(efforts[round], round)
   runs_of(site)
 }

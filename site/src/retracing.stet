@@ -1,6 +1,15 @@
-// Finds what's new in a stroke, so that going over a line never gives it a second track.
+// Keeps a stroke that goes over a line from giving it a second track. That takes two passes, which
+// both go by `retraced_size`.
+//
+// As a stroke is added, `new_parts` cuts out the long stretches that it shares with the drawing.
+// That has to be done then, since it decides which strokes are saved, to be rubbed out and undone.
+//
+// As the strokes are read, `only_goes_over` and `without_overlaps` pass over what that leaves. An
+// overlap at a line's end may be too short to cut out, and yet hide that the stroke carries it on.
+// And a drawing that was saved before stretches were cut out still has them all.
 import ./geometry { Point }
-import ./lines { Line, on_top, retraced_size, split_ring }
+import ./lines { Line, on_top, shortest_line, touching }
+import ./rings { split_ring }
 import ./trail { Trail }
 
 // These are numbers of points on a trail. A stretch of 40 cm is shared, and a shorter one is taken
@@ -90,4 +99,51 @@ fn goes_over(trail: Trail, drawn: Drawn) -> List<Bool> {
   }
 
   is_over
+}
+
+// Whether all of a trail goes over one of these lines.
+pub fn only_goes_over(trail: Trail, hosts: [Line]) -> Bool {
+  hosts.any(host => retraced_size(trail.points, host.trail) == trail.size())
+}
+
+// Cuts off the part of a trail that only goes over the end of an open one, so that the rest can
+// carry that on or branch from it. Returns none if all of it goes over one.
+pub fn without_overlaps(take drawn: Trail, open: [Line]) -> Trail? {
+  var rest = drawn
+  for line in open {
+    host = line.trail
+    for _ in ["its start", "its finish"] {
+      size = retraced_size(rest.points, host)
+      if size == rest.size() { return none }
+      is_over_end = rest.points[..size].any(point => {
+        min(point.distance(host.first()), point.distance(host.last())) < touching
+      })
+
+      if is_over_end and size >= shortest_line { rest = try rest.from(size - overlap) }
+      rest = rest.reversed()
+    }
+  }
+
+  rest
+}
+
+// How many of the first of these points go over `host`. A hand wobbles, so it's enough that most of
+// them are on top of it, if the others stay in touch and don't run off its end.
+fn retraced_size(points: [Point], host: Trail) -> Size {
+  has_ends = host.first() != host.last()
+  var over = 0
+  var size: Size = 0
+  for i, point in points {
+    nearest = host.nearest(point)
+    gap = host.points[nearest].distance(point)
+    if gap < on_top {
+      over += 1
+      if 2 * over > i { size = i + 1 }
+    } else {
+      is_off_end = has_ends and size > 0 and (nearest == 0 or nearest == host.size() - 1)
+      if gap >= touching or is_off_end { return size }
+    }
+  }
+
+  if 2 * over > points.size { points.size } else { size }
 }

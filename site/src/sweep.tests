@@ -4,10 +4,10 @@ import ./geometry { Pose, turn_between }
 import ./helpers { expect_to_fix, spots_in }
 import ./instructions { Chapter, chapters_for }
 import ./layout { open_tips }
-import ./lines
 import ./pieces { Kind, Piece }
 import ./planner { plan }
 import ./railway { Railway }
+import ./reading
 import ./ruler { Wood, depth_in, miss, points_along, stray }
 import ./scenes { Scene }
 import ./toy_box { Play, family_box }
@@ -39,7 +39,7 @@ pub fn expect_clear(built: Railway, scene: Scene) {
 fn expect_near(built: Railway, scene: Scene) {
   laid = built.layout.pieces
   expect stray(laid, scene.strokes) <= 300.0
-  for i, line in lines.read(scene.strokes) {
+  for i, line in reading.read(scene.strokes) {
     stretch = built.stretches[i]
     if not stretch.is_done() { continue }
     marks = line.trail.points.filter(point => scene.is_off_furniture(point))
