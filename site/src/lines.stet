@@ -59,3 +59,26 @@ pub fn closest_ends(head: Trail, tail: Trail, few: Size) -> (Size, Size) {
 
   best
 }
+
+// If a trail starts on `host`, this gives the index of the point at which it leaves.
+pub fn contact(trail: Trail, host: Trail) -> Size? {
+  crossing = trail.points[..min(overshoot - 4, trail.size() / 3)].find_where(
+    point => host.distance(point) < 20.0
+  )
+  if crossing is none and host.distance(trail.first()) >= touching { return none }
+
+  // A stroke may be drawn along its host for a while before it turns off.
+  var leaves = crossing else 0
+  while leaves < trail.size() and host.distance(trail.points[leaves]) < on_top { leaves += 1 }
+  leaves
+}
+
+// The nearest of the hosts that a trail starts on, by its index, and where the trail leaves that.
+pub fn first_contact(trail: Trail, hosts: [Trail]) -> (Size, Size)? {
+  by_distance = List.filled_by(hosts.size, i => i).sorted_by(i => hosts[i].distance(trail.first()))
+  for i in by_distance {
+    if contact(trail, hosts[i]) is some(leaves) { return (i, leaves) }
+  }
+
+  none
+}

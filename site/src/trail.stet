@@ -25,6 +25,9 @@ pub fn Trail.along(path: [Point]) -> Trail? {
   if points.size < 2 { none } else { Trail { points } }
 }
 
+// The trail of a stroke, without the shake of the hand.
+pub fn Trail.of_stroke(stroke: [Point]) -> Trail? { Trail.along(stroke)?.smoothed(3) }
+
 // Rounds off whatever is smaller than about `passes` points. The ends stay where they are.
 pub fn Trail.smoothed(self, passes: Int) -> Trail {
   var points = @points
