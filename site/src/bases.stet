@@ -87,19 +87,19 @@ pub fn Footing.is_unjoined(self, line: Size) -> Bool {
 
 pub fn footing_for(
   all_lines: [Line],
-  kept: [Remnant],
+  remnants: [Remnant],
   room: Room,
   box: ToyBox,
   barred: [Size],
 ) -> Footing {
-  reasons = giving_way(kept, room, box)
+  reasons = giving_way(remnants, room, box)
   var bases = Map<Size, Base>()
-  for i, remnant in kept {
+  for i, remnant in remnants {
     home = remnant.home else continue
     bases.get_or_insert(home, Base {}).add(remnant, all_lines[home].trail, reasons[i] is none)
   }
 
-  spares = standing_pieces(kept, reasons).filter_map(piece => piece.end(:spare))
+  spares = standing_pieces(remnants, reasons).filter_map(piece => piece.end(:spare))
   for index, edit base in bases {
     if base.chains.is_empty() { continue }
     line = all_lines[index]

@@ -1,24 +1,20 @@
 // Finds the lines that each open line starts and finishes on.
-import ./geometry { Point }
-import ./joins { Join, first_of_circle, lead_size }
+import ./joins { first_of_circle, lead_size }
 import ./lines { Line, contact, first_contact, shortest_line, smallest_loop }
+import ./scribble { Scribble }
 import ./trail { Trail }
 
 // Puts the open lines after the rings, each after those that it branches from.
 pub fn in_branching_order(
   take rings: List<Line>,
   take open: List<Line>,
-  strokes: [List<Point>],
-  joins: [Join],
-  kept_strokes: [Size],
+  scribble: Scribble,
 ) -> List<Line> {
   var all_lines = rings, waiting = open
   while not waiting.is_empty() {
     next = waiting.find_where(line => not leans_on_any(line.trail, waiting))
-      else first_of_circle(waiting, joins, kept_strokes)
-    if attach(waiting.remove(next), all_lines, strokes, joins) is some(line) {
-      all_lines.push(line)
-    }
+      else first_of_circle(waiting, scribble.joins, scribble.kept_strokes)
+    if attach(waiting.remove(next), all_lines, scribble) is some(line) { all_lines.push(line) }
   }
 
   all_lines
@@ -33,7 +29,8 @@ fn leans_on_any(trail: Trail, others: [Line]) -> Bool {
 }
 
 // Returns none for a stroke that's too short to build, or that only retraces another.
-fn attach(drawn: Line, earlier: [Line], strokes: [List<Point>], joins: [Join]) -> Line? {
+fn attach(drawn: Line, earlier: [Line], scribble: Scribble) -> Line? {
+  Scribble { strokes, joins, .. } = scribble
   var hosts = earlier.map(line => line.trail)
   first_lead = lead_size(drawn.trail.first(), drawn, strokes, joins)
   (starts_on, some(started)) = leave_host(drawn.trail, hosts, first_lead) else return none

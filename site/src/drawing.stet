@@ -2,14 +2,15 @@
 // here are those that are on the real floor.
 import json { Json }
 import ./geometry { Point }
-import ./hints { Hints }
 import ./joins { Join, among, joins_for }
 import ./kept { KeptLine, record_of }
 import ./lines { Line }
 import ./pieces { Piece }
 import ./railway { DeadEnd, Railway }
+import ./reading { read }
 import ./retracing { new_parts }
 import ./room { Block, Room, Spot, playroom }
+import ./scribble { Scribble }
 import ./sliding { Shift }
 import ./trail { Trail }
 
@@ -57,16 +58,19 @@ fn Drawing.indexes_in_sight(self) -> List<Size> {
   List.filled_by(@strokes.size, i => Size(i)).filter(i => @is_in_sight(@strokes[i]))
 }
 
-// What a plan needs to know about `paths`, besides their shapes.
-pub fn Drawing.hints(self) -> Hints {
+pub fn Drawing.scribble(self) -> Scribble {
   in_sight = @indexes_in_sight()
-  kept = List
-    .filled_by(in_sight.size, i => Size(i))
-    .filter(i => @kept.any(line => line.strokes.has(@strokes[in_sight[i]])))
-  Hints { joins: among(in_sight, @joins), kept, moved_by: @moved_by }
+  Scribble {
+    strokes: in_sight.map(i => path_of(@strokes[i])),
+    joins: among(in_sight, @joins),
+    kept_strokes: List
+      .filled_by(in_sight.size, i => Size(i))
+      .filter(i => @kept.any(line => line.strokes.has(@strokes[in_sight[i]]))),
+    slid_in_all: @moved_by,
+  }
 }
 
-pub fn Drawing.read_lines(self) -> List<Line> { @hints().read(@paths()) }
+pub fn Drawing.read_lines(self) -> List<Line> { read(@scribble()) }
 
 fn Drawing.is_in_sight(self, stroke: [Spot]) -> Bool {
   Trail.along(path_of(stroke)) is some(trail) and trail.points.any(point => @room.is_floor(point))

@@ -1,4 +1,5 @@
 // A family's drawing and box, which are built into a railway as the page does it.
+import ./brief { Brief }
 import ./changes { Changes }
 import ./doodles { curve }
 import ./drawing { Drawing }
@@ -7,7 +8,6 @@ import ./kept { KeptLine }
 import ./pieces { Kind, Piece }
 import ./planner { Run, plan }
 import ./railway { Railway }
-import ./remnants { remnants_of }
 import ./report { name_of, verdict_on }
 import ./room { Room, Spot }
 import ./ruler { points_along }
@@ -28,9 +28,7 @@ pub fn family_keeping(strokes: [List<Point>], box: ToyBox = family_box()) -> Fam
   family
 }
 
-pub fn Family.runs(self) -> List<Run> {
-  plan(@made.paths(), @made.room, @box, kept: remnants_of(@made), hints: @made.hints())
-}
+pub fn Family.runs(self) -> List<Run> { plan(Brief(@made), @box) }
 
 pub fn Family.railway_of(self, runs: [Run]) -> Railway {
   Railway(runs, @box, @made.room, @made.requested_tips())

@@ -1,12 +1,12 @@
 // Turns a whole drawing into track, one line after another, out of one box.
 import json { Json }
 import ./bases { Footing, footing_for }
+import ./brief { Brief }
 import ./open_floor { OpenFloor, open_floor_for }
 import ./ends { DrawnEnd, drawn_ends, is_cut_by_furniture }
 import ./fit { passes_all }
 import ./footprint { Corridor }
 import ./geometry { Point, Pose }
-import ./hints { Hints }
 import ./lines { Line }
 import ./pieces { Piece, backward, length_of, tip_of }
 import ./priority { loops_among, served_first }
@@ -66,40 +66,31 @@ spec fn answers(runs: [Run], all_lines: [Line], room: Room) -> Bool {
 }
 
 // Whether this is the role that a line had when it was kept.
-spec fn was_kept_as(role: Role, index: Int, kept: [Remnant]) -> Bool {
-  any remnant in kept { remnant.home == index and remnant.line.role == role }
+spec fn was_kept_as(role: Role, index: Int, remnants: [Remnant]) -> Bool {
+  any remnant in remnants { remnant.home == index and remnant.line.role == role }
 }
 
-// If no try builds everything, this gives the one that built the most. `kept` and `hints` have to
-// be from the drawing that has these strokes.
-pub fn plan(
-  strokes: [List<Point>],
-  room: Room,
-  box: ToyBox,
-  kept: [Remnant] = [],
-  hints: Hints = Hints {},
-) -> List<Run> {
-  claim result.size == lines_around(kept, strokes, room, box, hints).size
+// If no try builds everything, this gives the one that built the most.
+pub fn plan(brief: Brief, box: ToyBox) -> List<Run> {
+  claim result.size == lines_around(brief, box).size
   claim every i, run in result {
-    asks_enough(run.role, lines_around(kept, strokes, room, box, hints)[i])
-      or was_kept_as(run.role, i, kept)
+    asks_enough(run.role, lines_around(brief, box)[i]) or was_kept_as(run.role, i, brief.remnants)
   }
 
   claim every i, run in result {
-    if run.is_whole {
-      covers(run.pieces, lines_around(kept, strokes, room, box, hints)[i], room)
-    }
+    if run.is_whole { covers(run.pieces, lines_around(brief, box)[i], brief.room) }
   }
 
-  all_lines = lines_around(kept, strokes, room, box, hints)
-  if kept.is_empty() and open_floor_for(all_lines, strokes, room, hints) is some(open_floor) {
+  (strokes, room, remnants) = (brief.scribble.strokes, brief.room, brief.remnants)
+  all_lines = lines_around(brief, box)
+  if remnants.is_empty() and open_floor_for(all_lines, brief) is some(open_floor) {
     return plan_in(open_floor, all_lines, strokes, room, box)
   }
 
-  site = plan_lines(all_lines, room, box, kept)
+  site = plan_lines(all_lines, room, box, remnants)
   runs = runs_of(site)
   List.filled_by(runs.size, i => {
-    run = run_apart(site, i, kept) else {
+    run = run_apart(site, i, remnants) else {
       is_unjoined = runs[i].is_whole and site.footing.is_unjoined(i)
       Run {
         ..copy runs[i],
@@ -146,14 +137,14 @@ fn plan_in(
 }
 
 // A kept line that couldn't be joined to a new one is judged as what it was.
-fn run_apart(site: Worksite, index: Size, kept: [Remnant]) -> Run? {
+fn run_apart(site: Worksite, index: Size, remnants: [Remnant]) -> Run? {
   claim if result is some(run) {
-    was_kept_as(run.role, index, kept)
+    was_kept_as(run.role, index, remnants)
       and (if run.is_whole { covers(run.pieces, site.lines[index], site.ground.room) })
   }
 
   if not site.footing.is_apart(index) { return none }
-  line = (try kept.first_where(remnant => remnant.home == index)).line
+  line = (try remnants.first_where(remnant => remnant.home == index)).line
   found = try site.fits.get(index)
   is_turned = (try site.footing.bases.get(index)).is_turned
   pieces = if is_turned { backward(found.pieces) } else { found.pieces }
@@ -166,12 +157,12 @@ fn run_apart(site: Worksite, index: Size, kept: [Remnant]) -> Run? {
 
 // Nothing is lifted for a line that stays unfinished. The later ones are barred first, since what
 // they leave may finish the others.
-fn plan_lines(all_lines: [Line], room: Room, box: ToyBox, kept: [Remnant]) -> Worksite {
+fn plan_lines(all_lines: [Line], room: Room, box: ToyBox, remnants: [Remnant]) -> Worksite {
   claim result.is_for(all_lines, room)
 
   var barred = List<Size>()
   loop {
-    site = best_site(all_lines, room, box, footing_for(all_lines, kept, room, box, barred))
+    site = best_site(all_lines, room, box, footing_for(all_lines, remnants, room, box, barred))
     in_vain = site.lifted_for().filter(line => {
       not run_at(site, line).is_whole or site.footing.is_unjoined(line)
     })

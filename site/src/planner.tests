@@ -1,17 +1,19 @@
 import random
+import ./brief { brief_for }
 import ./doodles { curve, eight, oval }
 import ./geometry { Pose }
 import ./pieces { Kind, Shape, chain }
 import ./room { Block, Spot, large_room, large_room_with }
 import ./ruler { miss, points_along, stray }
 import ./scenes { Scene }
+import ./scribble { scribble_of }
 import ./toy_box { family_box, holding }
 import ./railway
 import ./shopping
 import ./reading
 
 fn planned(strokes: [List<Point>], box: ToyBox = family_box()) -> List<Run> {
-  plan(strokes, large_room, box)
+  plan(brief_for(strokes, large_room), box)
 }
 
 fn outcomes(runs: [Run]) -> List<(Role, Bool)> { runs.map(run => (run.role, run.is_whole)) }
@@ -76,7 +78,7 @@ test "if the box can't close two loops, one closes and the other gets what's lef
     (:large_curve, 12), (:switch, 2), (:bridge, 1),
   ])
   strokes = [oval(850.0, 800.0, 750.0, 700.0), oval(2000.0, 800.0, 200.0, 200.0)]
-  runs = plan(strokes, Room { width_cm: 240, depth_cm: 160 }, box)
+  runs = plan(brief_for(strokes, Room { width_cm: 240, depth_cm: 160 }), box)
   expect runs.count(run => run.is_whole) == 1 and runs.all(run => not run.pieces.is_empty())
 }
 
@@ -89,7 +91,7 @@ test "a loop that stays open keeps the switch of a reversing loop, but not its c
   ]
   var box = without(:small_curve)
   box.counts[:large_curve] = 11
-  runs = plan(strokes, room, box)
+  runs = plan(brief_for(strokes, room), box)
   expect outcomes(runs) == [(Role.ring, false), (Role.looped_branch, true)]
   expect runs[0].pieces.size > 1 and used(runs, :large_curve) <= 11
   expect railway.Railway(runs, box, room, []).stretches[1].outcome == :closed
@@ -97,7 +99,7 @@ test "a loop that stays open keeps the switch of a reversing loop, but not its c
 
 // One of the tries, which serves the lines in order.
 fn one_try(strokes: [List<Point>], room: Room, box: ToyBox, round: Size) -> List<Run> {
-  var site = Worksite(reading.read(strokes), room, box)
+  var site = Worksite(reading.read(scribble_of(strokes)), room, box)
   site.finish(efforts[round], round)
   runs_of(site)
 }
@@ -133,7 +135,7 @@ test "a plan that's left unfinished is no worse than any of the tries" {
   set_time_limit(120s)
   for seed in 0..20 {
     Scene { room, strokes, box } = Scene(seed)
-    kept = plan(strokes, room, box)
+    kept = plan(brief_for(strokes, room), box)
     if kept.all(run => run.is_whole) { continue }
     for round in 0..efforts.size {
       expect merit(kept) >= merit(one_try(strokes, room, box, round))
@@ -142,7 +144,7 @@ test "a plan that's left unfinished is no worse than any of the tries" {
 }
 
 fn expect_laid_all_along(stroke: [Point], room: Room, within: F64) {
-  runs = plan([stroke], room, family_box())
+  runs = plan(brief_for([stroke], room), family_box())
   expect runs.size == 1 and runs[0].is_whole
   expect miss(points_along(stroke), runs[0].pieces) < within
 }
@@ -182,18 +184,18 @@ test "a loop that's drawn right round the walls closes" {
 test "an end that's on furniture is left out, but one on bare floor that has no track isn't" {
   stroke = curve([(300.0, 900.0), (2000.0, 900.0)])
   sofa = Block { left: 1400, top: 0, right: 2100, bottom: 1900 }
-  laid = plan([stroke], large_room_with([sofa]), family_box())
+  laid = plan(brief_for([stroke], large_room_with([sofa])), family_box())
   expect outcomes(laid) == [(Role.open_line, true)]
 
   // The stroke ends in a crack between two cupboards, which is too narrow for track.
   cupboards = [Block { ..sofa, bottom: 880 }, Block { ..sofa, top: 920 }]
-  stopped = plan([stroke], large_room_with(cupboards), family_box())
+  stopped = plan(brief_for([stroke], large_room_with(cupboards)), family_box())
   expect outcomes(stopped) == [(Role.open_line, false)] and length_of(stopped[0].pieces) > 1000.0
 }
 
 test "an end that's off a floor that has been made smaller is left out" {
   stroke = curve([(300.0, 900.0), (2000.0, 900.0)])
-  expect outcomes(plan([stroke], Room { ..large_room, width_cm: 140 }, family_box()))
+  expect outcomes(plan(brief_for([stroke], Room { ..large_room, width_cm: 140 }), family_box()))
     == [(Role.open_line, true)]
 }
 
@@ -227,7 +229,7 @@ test "a stroke that furniture cuts gets track on its longest part" {
     (froms, tos) = ([100] + lefts.map(left => left + 100), lefts + [2700])
     longest = List.filled_by(tos.size, i => tos[i] - froms[i]).max() else 0
     stroke = curve([(100.0, 900.0), (2700.0, 900.0)])
-    runs = plan([stroke], large_room_with(lefts.map(barrier)), family_box())
+    runs = plan(brief_for([stroke], large_room_with(lefts.map(barrier))), family_box())
     expect outcomes(runs) == [(Role.open_line, false)]
 
     // That allows 7 cm to get clear of one barrier, and a mini straight before the next.
@@ -241,14 +243,14 @@ test "a loop that furniture cuts gets track on its longest part" {
   circle = oval(1400.0, 950.0, 750.0, 750.0)
   for left in [770, 1930] {
     for stroke in [circle, circle.reversed()] {
-      runs = plan([stroke], large_room_with([barrier(left)]), family_box())
+      runs = plan(brief_for([stroke], large_room_with([barrier(left)])), family_box())
       expect outcomes(runs) == [(Role.ring, false)] and length_of(runs[0].pieces) > 3300.0
     }
   }
 }
 
 fn is_cut(stroke: List<Point>, furniture: [Block], box: ToyBox = family_box()) -> Bool {
-  plan([stroke], large_room_with(furniture), box)[0].is_cut
+  plan(brief_for([stroke], large_room_with(furniture)), box)[0].is_cut
 }
 
 test "a loop counts as cut only if it's open, and has furniture on it or right beside it" {
@@ -273,7 +275,10 @@ test "an unfinished line counts as cut if furniture is on it, unless that only c
     }
   }
 
-  runs = plan([ring, spur], large_room_with([Block { ..barrier(1850), bottom: 480 }]), family_box())
+  runs = plan(
+    brief_for([ring, spur], large_room_with([Block { ..barrier(1850), bottom: 480 }])),
+    family_box(),
+  )
   expect runs.map(run => (run.role, run.is_cut)) == [(Role.ring, false), (Role.branch, true)]
 }
 
@@ -287,8 +292,8 @@ test "wherever furniture bars a line, it gets the blame if the line isn't laid" 
   set_time_limit(120s)
   (left, width) = (100 + 70 * each(0..28), each(40, 250, 600))
   room = large_room_with([Block { left, top: 0, right: left + width, bottom: 1900 }])
-  [run] =
-    plan([curve([(300.0, 900.0), (2000.0, 900.0)])], room, family_box()) else panic("it's one line")
+  [run] = plan(brief_for([curve([(300.0, 900.0), (2000.0, 900.0)])], room), family_box())
+    else panic("it's one line")
   expect run.is_whole or run.is_blocked() or run.is_cut
 }
 
@@ -312,9 +317,9 @@ test "if furniture is all that keeps a line from being laid, it gets the blame, 
 
   stroke = (if rng.chance(0.5) { ends } else { ends.reversed() }).map(end => end.point())
   plenty = holding(Kind.all.map(kind => (kind, 40)))
-  runs = plan([stroke], large_room_with(furniture), plenty)
+  runs = plan(brief_for([stroke], large_room_with(furniture)), plenty)
   if runs.all(run => run.is_whole or run.is_blocked()) { return }
-  expect shopping.remedy_for(runs, [stroke], large_room_with(furniture), plenty)
+  expect shopping.remedy_for(runs, brief_for([stroke], large_room_with(furniture)), plenty)
     == :furniture_stops_line
 }
 
@@ -325,7 +330,7 @@ test "a stroke that starts in a nook too small for any piece still gets track" {
   ]
   var box = family_box()
   box.counts[:mini_straight] = 0
-  runs = plan([curve([(200.0, 900.0), (2000.0, 900.0)])], large_room_with(nook), box)
+  runs = plan(brief_for([curve([(200.0, 900.0), (2000.0, 900.0)])], large_room_with(nook)), box)
   expect length_of(runs[0].pieces) > 1500.0
 }
 
@@ -343,7 +348,7 @@ test "a partial track doesn't wander off to use up its pieces" {
 test "a branch that's cut off stays on its switch, though more would fit further on" {
   room = large_room_with([Block { left: 0, top: 800, right: 2800, bottom: 860 }])
   strokes = [curve([(300.0, 300.0), (2000.0, 300.0)]), curve([(800.0, 300.0), (2200.0, 1700.0)])]
-  [line, branch] = plan(strokes, room, family_box()) else panic("there are two lines")
+  [line, branch] = plan(brief_for(strokes, room), family_box()) else panic("there are two lines")
   spares = line.pieces.filter_map(piece => piece.end(:spare))
   expect not branch.is_whole and spares == [branch.pieces[0].start]
 }

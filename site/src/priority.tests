@@ -1,4 +1,5 @@
 import random { Rng }
+import ./brief { brief_for }
 import ./doodles { curve, oval }
 import ./geometry { Point }
 import ./pieces { Kind }
@@ -47,13 +48,13 @@ fn left_by(runs: [Run], box: ToyBox) -> ToyBox {
 }
 
 fn all_close(strokes: [List<Point>], box: ToyBox) -> Bool {
-  Railway(plan(strokes, hall, box), box, hall, []).is_complete()
+  Railway(plan(brief_for(strokes, hall), box), box, hall, []).is_complete()
 }
 
 fn expect_fair_shares(seed: Int) {
   var rng = random.new(seed)
   (strokes, box) = (any_loops(edit rng), scant_box(edit rng))
-  runs = plan(strokes, hall, box)
+  runs = plan(brief_for(strokes, hall), box)
   expect runs.size == strokes.size
   var closed = List<Size>()
   for i, stretch in Railway(runs, box, hall, []).stretches {
@@ -91,7 +92,7 @@ test "an open loop that lends its pieces takes back no more than is left, and al
   box.counts[:small_curve] = 0
   box.counts[:large_curve] = each(9..16)
   box.counts[:switch] = each(2, 3)
-  runs = plan(strokes, room, box)
+  runs = plan(brief_for(strokes, room), box)
   built = Railway(runs, box, room, [])
   expect built.stretches[2].outcome == :closed
   expect built.layout.is_unbroken(0, built.stretches[0].size - 1)

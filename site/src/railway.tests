@@ -1,3 +1,4 @@
+import ./brief { brief_for }
 import ./doodles
 import ./examples { Example }
 import ./family { Family }
@@ -73,7 +74,7 @@ test "a reversing loop that branches off isn't done unless it's joined to its sw
       (300.0, 700.0), (2300.0, 700.0), (2300.0, 1500.0), (1600.0, 1500.0), (1200.0, 700.0),
     ]),
   ]
-  runs = planner.plan(strokes, large_room, family_box())
+  runs = planner.plan(brief_for(strokes, large_room), family_box())
   expect Railway(runs, family_box(), large_room, []).is_complete()
 
   // The line that it leaves is still laid, but 1 cm further off.
@@ -183,7 +184,7 @@ test "any scribble gives track that's on the floor, near a stroke, and clear of 
   box.counts[:turntable] = 6
   room = large_room_with([Block { left: 0, top: 0, right: 900, bottom: 400 }])
   strokes = scribbles.map(path_of)
-  runs = planner.plan(strokes, room, box)
+  runs = planner.plan(brief_for(strokes, room), box)
   railway = Railway(runs, box, room, strokes.flat_map(stroke => stroke).map(it => some(it)))
 
   // The search never proposes what the layout has to refuse.
@@ -203,7 +204,7 @@ test "ovals of every size close, with even a modest box" {
   for across in 3..=10 {
     for down in [250.0, 400.0, 550.0] {
       strokes = [doodles.oval(1400.0, 950.0, F64(across * 100), down)]
-      railway = Railway(planner.plan(strokes, large_room, box), box, large_room, [])
+      railway = Railway(planner.plan(brief_for(strokes, large_room), box), box, large_room, [])
       expect railway.stretches.map(stretch => stretch.outcome) == [Outcome.closed]
       expect_buildable(railway, strokes, large_room)
       expect stray(railway.layout.pieces, strokes) <= 150.0

@@ -3,36 +3,36 @@
 import ./branches { in_branching_order }
 import ./carrying_on { merged_with_others }
 import ./geometry { Point }
-import ./joins { Join, is_adrift, is_joined_at, with_leads }
+import ./joins { is_adrift, is_joined_at, with_leads }
 import ./lines { Line }
 import ./retracing { only_goes_over, without_overlaps }
 import ./rings { split_ring }
+import ./scribble { Scribble }
 import ./trail { Trail }
 
-// Every line comes after those that it branches from. `kept` has the strokes whose track is kept.
-pub fn read(strokes: [List<Point>], joins: [Join] = [], kept: [Size] = []) -> List<Line> {
+// Every line comes after those that it branches from. Rounding depends on where a stroke is, and
+// mustn't make a move change how it's read.
+pub fn read(scribble: Scribble) -> List<Line> { scribble.moved(read_in_place(scribble.unmoved())) }
+
+// Reads the strokes right where they are.
+pub fn read_in_place(scribble: Scribble) -> List<Line> {
   var rings = List<Line>(), open = List<Line>()
-  for index in 0..strokes.size { read_stroke(index, strokes, joins, edit rings, edit open) }
-  all_lines = in_branching_order(rings, open, strokes, joins, kept)
+  for index in 0..scribble.strokes.size { read_stroke(index, scribble, edit rings, edit open) }
+  all_lines = in_branching_order(rings, open, scribble)
   List.filled_by(all_lines.size, i => Line {
     ..all_lines[i],
-    is_adrift: is_adrift(i, all_lines, strokes, joins),
+    is_adrift: is_adrift(i, all_lines, scribble.strokes, scribble.joins),
   })
 }
 
 // Adds what a stroke makes of the lines so far: a ring, an open line, both or neither.
-fn read_stroke(
-  index: Size,
-  strokes: [List<Point>],
-  joins: [Join],
-  edit rings: List<Line>,
-  edit open: List<Line>,
-) {
-  drawn = Trail.of_stroke(with_leads(index, strokes, joins, rings, open)) else return
+fn read_stroke(index: Size, scribble: Scribble, edit rings: List<Line>, edit open: List<Line>) {
+  led = with_leads(index, scribble.strokes, scribble.joins, rings, open)
+  drawn = Trail.of_stroke(led) else return
   if only_goes_over(drawn, rings) { return }
   fresh = without_overlaps(drawn, open) else return
   whole = merged_with_others(Line { trail: fresh, strokes: [index] }, edit open, rings)
-  (ring, rest) = split_free_ring(whole, strokes, joins)
+  (ring, rest) = split_free_ring(whole, scribble)
   if ring is some(trail) and not only_goes_over(trail, rings) {
     rings.push(Line { trail, is_ring: true, strokes: whole.strokes })
   }
@@ -41,13 +41,10 @@ fn read_stroke(
 }
 
 // A ring has no ends to join, so a loop that begins or finishes on other track isn't one.
-fn split_free_ring(line: Line, strokes: [List<Point>], joins: [Join]) -> (Trail?, Trail?) {
+fn split_free_ring(line: Line, scribble: Scribble) -> (Trail?, Trail?) {
   trail = line.trail
   (ring, rest) = split_ring(trail)
   ends: List<Point> = if rest is none { [trail.first(), trail.last()] } else { [trail.first()] }
-  if ends.any(end => is_joined_at(end, line, strokes, joins)) {
-    (none, trail)
-  } else {
-    (ring, rest)
-  }
+  is_joined = ends.any(end => is_joined_at(end, line, scribble.strokes, scribble.joins))
+  if is_joined { (none, trail) } else { (ring, rest) }
 }

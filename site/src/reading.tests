@@ -3,12 +3,15 @@ import ./doodles { curve, eight, oval }
 import ./geometry { direction }
 import ./ruler { distance_to_strokes }
 import ./scenes { Scene }
+import ./scribble { scribble_of }
 
 // Its top is at (1400, 450), its bottom at (1400, 1450), and its right-hand end at (2200, 950).
 fn ring(degrees: Int = 360) -> List<Point> { oval(1400.0, 950.0, 800.0, 500.0, degrees: degrees) }
 
+fn lines_in(strokes: [List<Point>]) -> List<Line> { read(scribble_of(strokes)) }
+
 fn summary(strokes: [List<Point>]) -> List<Text> {
-  read(strokes).map(line => match (line.is_ring, line.starts_on, line.ends_on) {
+  lines_in(strokes).map(line => match (line.is_ring, line.starts_on, line.ends_on) {
     (true, _, _) => "ring"
     (_, some(from), some(to)) => "from {from} to {to}"
     (_, some(from), none) => "from {from}"
@@ -20,14 +23,14 @@ fn summary(strokes: [List<Point>]) -> List<Text> {
 test "a loop may fall a little short, run on, or go round again" {
   for degrees in [344, 360, 380, 440, 720] {
     expect summary([ring(degrees: degrees)]) == ["ring"]
-    expect read([ring(degrees: degrees)])[0].trail.length().is_near(4140.0, 60.0)
+    expect lines_in([ring(degrees: degrees)])[0].trail.length().is_near(4140.0, 60.0)
   }
 
   expect summary([ring(degrees: 300)]) == ["open"]
 }
 
 test "a figure of eight is one ring, even if it starts where it crosses" {
-  lines = read([eight(1400.0, 950.0, 1000.0, 450.0)])
+  lines = lines_in([eight(1400.0, 950.0, 1000.0, 450.0)])
   expect lines.size == 1 and lines[0].is_ring and lines[0].trail.length() > 5000.0
 }
 
@@ -43,14 +46,14 @@ test "each line knows its strokes, and a stroke that only goes over one isn't am
   spur = curve([(1400.0, 500.0), (1400.0, 200.0)])
   further = curve([(1400.0, 200.0), (2000.0, 100.0)])
   strokes: List<List<Point>> = [whole[..45], spur, whole[44..], whole, further]
-  expect read(strokes).map(line => line.strokes) == [[0, 2], [1, 4]]
+  expect lines_in(strokes).map(line => line.strokes) == [[0, 2], [1, 4]]
 }
 
 test "a side stroke is a branch, whichever way and whenever it's drawn" {
   spur = curve([(1400.0, 500.0), (1400.0, 100.0)])
   for strokes in [[ring(), spur], [ring(), spur.reversed()], [spur, ring()]] {
     expect summary(strokes) == ["ring", "from 0"]
-    expect read(strokes)[1].trail.first().y.is_near(400.0, 30.0)
+    expect lines_in(strokes)[1].trail.first().y.is_near(400.0, 30.0)
   }
 }
 
@@ -87,7 +90,7 @@ test "going over a line again doesn't make a loop of it" {
   expect summary([line, across(505.0, 1990.0, 910.0)]) == ["open"]
   expect summary([line, across(1200.0, 2000.0, 905.0)]) == ["open"]
 
-  longer = read([line, across(500.0, 2600.0, 905.0)])
+  longer = lines_in([line, across(500.0, 2600.0, 905.0)])
   expect longer.size == 1 and longer[0].trail.length().is_near(2100.0, 50.0)
 }
 
@@ -117,7 +120,7 @@ test "two lines side by side aren't a loop" {
 test "a stroke that ends by doubling back on itself isn't dropped" {
   corners = [(300.0, 300.0), (300.0, 1200.0), (2000.0, 1200.0), (1100.0, 1210.0)]
   stroke = corners.map(((x, y)) => Point { x, y })
-  expect summary([stroke]) == ["open"] and read([stroke])[0].trail.length() > 3400.0
+  expect summary([stroke]) == ["open"] and lines_in([stroke])[0].trail.length() > 3400.0
 }
 
 // All or part of a path, in either direction, by a hand that drifts up to 3 cm from it.
@@ -134,10 +137,10 @@ test "going over any part of any line again changes nothing" {
   for seed in 0..400 {
     var rng = random.new(seed)
     strokes = Scene(seed).strokes
-    before = read(strokes)
+    before = lines_in(strokes)
     for line in before {
       again = retraced(line.trail.points, edit rng)
-      expect read(strokes + [again]) == before
+      expect lines_in(strokes + [again]) == before
     }
   }
 }
@@ -166,7 +169,7 @@ test "all of a stroke is within 30 cm of a line, and all of a line within 10 cm 
   set_time_limit(120s)
   for seed in 0..400 {
     scene = Scene(seed)
-    trails = read(scene.strokes).map(line => line.trail.points)
+    trails = lines_in(scene.strokes).map(line => line.trail.points)
     expect scene.points_to_build().all(point => distance_to_strokes(point, trails) <= 300.0)
     for point in trails.flat_map(trail => trail) {
       expect distance_to_strokes(point, scene.strokes) <= 100.0

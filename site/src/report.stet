@@ -52,16 +52,16 @@ pub fn advice_on(obstacle: Obstacle) -> Text {
 
 // A sentence for each kept line that gives way. One that's been rubbed out needs none, and
 // those that were moved share one.
-pub fn notes_on(kept: [Remnant], reasons: [Reason?], stretches: [Stretch]) -> List<Text> {
+pub fn notes_on(remnants: [Remnant], reasons: [Reason?], stretches: [Stretch]) -> List<Text> {
   var notes = List<Text>()
-  for i, remnant in kept {
+  for i, remnant in remnants {
     why = reason_text(reasons[i] else continue) else continue
     name = if reasons[i] == :moved {
       "Kept track"
     } else if remnant.home is some(home) and home < stretches.size {
       name_of(stretches, home)
     } else {
-      "What was kept as {name_among(kept.map(it => it.line.role), i)}"
+      "What was kept as {name_among(remnants.map(it => it.line.role), i)}"
     }
 
     note = "{name} gives way, because {why}."

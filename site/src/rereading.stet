@@ -1,30 +1,25 @@
 // A new stroke can change how an old one is read: a kept branch may now seem to start on another
 // line, or to come before its host. The wood shows where it really starts.
 import ./bases { runs_along }
+import ./brief { Brief }
 import ./fit { passes_all }
-import ./geometry { Point }
-import ./hints { Hints }
 import ./lines { Line }
 import ./pieces { End, Piece, backward, start_of, tip_of }
+import ./reading { read }
 import ./remnants { Remnant, giving_way }
-import ./room { Room }
 import ./toy_box { Play, ToyBox }
 import ./trail { Trail }
 
 // Reads the strokes as lines, but leaves each kept one with the switches that it's joined to.
-pub fn lines_around(
-  kept: [Remnant],
-  strokes: [List<Point>],
-  room: Room,
-  box: ToyBox,
-  hints: Hints,
-) -> List<Line> {
-  claim if kept.is_empty() { identical(result, hints.read(strokes)) }
+pub fn lines_around(brief: Brief, box: ToyBox) -> List<Line> {
+  claim if brief.remnants.is_empty() { identical(result, read(brief.scribble)) }
 
-  var all_lines = hints.read(strokes)
-  if kept.is_empty() { return all_lines }
-  reasons = giving_way(kept, room, box)
-  standing = List.filled_by(kept.size, i => i).filter(i => reasons[i] is none).map(i => kept[i])
+  remnants = brief.remnants
+  var all_lines = read(brief.scribble)
+  if remnants.is_empty() { return all_lines }
+  reasons = giving_way(remnants, brief.room, box)
+  standing =
+    List.filled_by(remnants.size, i => i).filter(i => reasons[i] is none).map(i => remnants[i])
   for remnant in standing {
     home = remnant.home else continue
     if remnant.is_carried_on { continue }

@@ -1,11 +1,9 @@
 // Works out which extra pieces would finish a drawing that the box can't, or what else would.
-import ./geometry { Point }
-import ./hints { Hints }
+import ./brief { Brief }
 import ./pieces { Kind, Piece }
 import ./planner { Run, plan }
 import ./railway { Railway }
-import ./remnants { Remnant, count_of, giving_way, standing_pieces }
-import ./room { Room }
+import ./remnants { count_of, giving_way, standing_pieces }
 import ./toy_box { Count, ToyBox, most_of_a_kind }
 
 // The most of each kind that's worth suggesting.
@@ -18,29 +16,14 @@ pub data Extra { kind: Kind, count: Count }
 // it may be furniture that stops a loop, or another line.
 pub type Remedy = looking | add(List<Extra>) | furniture_stops_loop | furniture_stops_line | unknown
 
-// `runs` are the plan for this drawing, and aren't all whole.
-pub fn remedy_for(
-  runs: [Run],
-  strokes: [List<Point>],
-  room: Room,
-  box: ToyBox,
-  kept: [Remnant] = [],
-  hints: Hints = Hints {},
-) -> Remedy {
-  if shopping_list(strokes, room, box, kept: kept, hints: hints) is some(extras) {
-    return :add(extras)
-  }
+// `runs` are the plan for this brief and box, and aren't all whole.
+pub fn remedy_for(runs: [Run], brief: Brief, box: ToyBox) -> Remedy {
+  if shopping_list(brief, box) is some(extras) { return :add(extras) }
 
   // Furniture can stop a line without cutting it, by leaving too little room beside it.
   is_to_blame = plain_remedy(runs) == :unknown
-    and not room.furniture.is_empty()
-    and builds(
-      strokes,
-      Room { ..room, furniture: [] },
-      with_extras(box, generous),
-      kept: kept,
-      hints: hints,
-    )
+    and not brief.room.furniture.is_empty()
+    and builds(brief.without_furniture(), with_extras(box, generous))
   if is_to_blame {
     blame_furniture(runs.filter(run => not run.is_whole))
   } else {
@@ -58,42 +41,26 @@ fn blame_furniture(stopped: [Run]) -> Remedy {
 
 // Returns none if more pieces wouldn't help. An answer has always been tried, so a box that's given
 // these extras does build the drawing, and has all that its kept lines need.
-pub fn shopping_list(
-  strokes: [List<Point>],
-  room: Room,
-  box: ToyBox,
-  kept: [Remnant] = [],
-  hints: Hints = Hints {},
-) -> List<Extra>? {
-  claim if result is some(extras) {
-    builds(strokes, room, with_extras(box, extras), kept: kept, hints: hints)
-  }
-
-  claim if result is none {
-    not builds(strokes, room, with_extras(box, generous), kept: kept, hints: hints)
-  }
+pub fn shopping_list(brief: Brief, box: ToyBox) -> List<Extra>? {
+  claim if result is some(extras) { builds(brief, with_extras(box, extras)) }
+  claim if result is none { not builds(brief, with_extras(box, generous)) }
 
   plenty = with_extras(box, generous)
-  runs = plan(strokes, room, plenty, kept: kept, hints: hints)
-  if not is_built(runs, room, plenty, kept) { return none }
+  runs = plan(brief, plenty)
+  if not is_built(runs, brief, plenty) { return none }
 
   // With nothing to spare, the search may not find the same track again.
-  var extras = shortfall(runs, standing_pieces(kept, giving_way(kept, room, plenty)), box)
-  if not builds(strokes, room, with_extras(box, extras), kept: kept, hints: hints) {
-    extras = generous
-  }
+  reasons = giving_way(brief.remnants, brief.room, plenty)
+  var extras = shortfall(runs, standing_pieces(brief.remnants, reasons), box)
+  if not builds(brief, with_extras(box, extras)) { extras = generous }
 
   // With plenty to choose from, the search uses more than it has to.
   for kind in extras.map(extra => extra.kind) {
-    invariant builds(strokes, room, with_extras(box, extras), kept: kept, hints: hints)
+    invariant builds(brief, with_extras(box, extras))
 
     loop {
       fewer = halved(extras, kind)
-      if fewer == extras
-          or not builds(strokes, room, with_extras(box, fewer), kept: kept, hints: hints) {
-        break
-      }
-
+      if fewer == extras or not builds(brief, with_extras(box, fewer)) { break }
       extras = fewer
     }
   }
@@ -101,19 +68,11 @@ pub fn shopping_list(
   extras
 }
 
-fn builds(
-  strokes: [List<Point>],
-  room: Room,
-  box: ToyBox,
-  kept: [Remnant] = [],
-  hints: Hints = Hints {},
-) -> Bool {
-  is_built(plan(strokes, room, box, kept: kept, hints: hints), room, box, kept)
-}
+fn builds(brief: Brief, box: ToyBox) -> Bool { is_built(plan(brief, box), brief, box) }
 
-fn is_built(runs: [Run], room: Room, box: ToyBox, kept: [Remnant]) -> Bool {
-  Railway(runs, box, room, []).is_complete()
-    and not giving_way(kept, room, box).any(reason => reason is some(:short_of(_)))
+fn is_built(runs: [Run], brief: Brief, box: ToyBox) -> Bool {
+  Railway(runs, box, brief.room, []).is_complete()
+    and not giving_way(brief.remnants, brief.room, box).any(reason => reason is some(:short_of(_)))
 }
 
 // The box has to hold the kept pieces too, even those that are lifted.

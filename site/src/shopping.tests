@@ -1,12 +1,13 @@
+import ./brief { brief_for }
 import ./doodles { curve, eight, oval }
 import ./family { family_keeping }
-import ./remnants { remnants_of }
-import ./room { Block, large_room, large_room_with }
+import ./geometry { Point }
+import ./room { Block, Room, large_room, large_room_with }
 import ./scenes { Scene }
 import ./toy_box { family_box, holding }
 
 fn advice(strokes: [List<Point>], box: ToyBox, room: Room = large_room) -> Text? {
-  shopping_list(strokes, room, box).map(extras => in_words(extras))
+  shopping_list(brief_for(strokes, room), box).map(extras => in_words(extras))
 }
 
 test "the list has just what's missing" {
@@ -28,9 +29,9 @@ test "adding the extras to the box finishes every line" {
   for seed in 0..12 {
     Scene { room, strokes, .. } = Scene(seed)
     var box = holding([(:large_curve, 4), (:long_straight, 2), (:switch, 1)])
-    extras = shopping_list(strokes, room, box) else continue
+    extras = shopping_list(brief_for(strokes, room), box) else continue
     add_extras(edit box, extras)
-    built = Railway(plan(strokes, room, box), box, room, [])
+    built = Railway(plan(brief_for(strokes, room), box), box, room, [])
     expect built.stretches.all(stretch => stretch.outcome is :closed | :linked | :laid)
     lists += 1
   }
@@ -41,7 +42,7 @@ test "adding the extras to the box finishes every line" {
 test "there's a list even if the search loses its way with just the pieces that it used" {
   set_time_limit(120s)
   Scene { room, strokes, box } = Scene(158)
-  expect not builds(strokes, room, box) and advice(strokes, box, room: room) is not none
+  expect not builds(brief_for(strokes, room), box) and advice(strokes, box, room: room) is not none
 }
 
 test "the extras bring back a kept line that the box is short for" {
@@ -49,8 +50,7 @@ test "the extras bring back a kept line that the box is short for" {
   family.box =
     holding([(:large_curve, 5), (:small_curve, 8), (:medium_straight, 4), (:short_straight, 4)])
   family.made.add_stroke(curve([(1200.0, 800.0), (2280.0, 800.0)]))
-  kept = remnants_of(family.made)
-  extras = shopping_list(family.made.paths(), family.made.room, family.box, kept: kept)
+  extras = shopping_list(Brief(family.made), family.box)
   add_extras(edit family.box, extras else panic("more pieces would help"))
   family.expect_outcome(["Loop closed", "Line laid"])
 }

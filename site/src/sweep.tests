@@ -1,4 +1,5 @@
 // Builds random scenes as the page does, and measures each by the rules in README.md.
+import ./brief { brief_for }
 import ./examples { Example }
 import ./geometry { Pose, turn_between }
 import ./helpers { expect_to_fix, spots_in }
@@ -10,12 +11,13 @@ import ./railway { Railway }
 import ./reading
 import ./ruler { Wood, depth_in, miss, points_along, stray }
 import ./scenes { Scene }
+import ./scribble { scribble_of }
 import ./toy_box { Play, family_box }
 import ./train
 
 // A turntable is asked for at every dead end.
 fn built_in(scene: Scene) -> Railway {
-  runs = plan(scene.strokes, scene.room, scene.box)
+  runs = plan(brief_for(scene.strokes, scene.room), scene.box)
   requested = Railway(runs, scene.box, scene.room, []).dead_ends.map(end => some(end.drawn))
   built = Railway(runs, scene.box, scene.room, requested)
 
@@ -39,7 +41,7 @@ pub fn expect_clear(built: Railway, scene: Scene) {
 fn expect_near(built: Railway, scene: Scene) {
   laid = built.layout.pieces
   expect stray(laid, scene.strokes) <= 300.0
-  for i, line in reading.read(scene.strokes) {
+  for i, line in reading.read(scribble_of(scene.strokes)) {
     stretch = built.stretches[i]
     if not stretch.is_done() { continue }
     marks = line.trail.points.filter(point => scene.is_off_furniture(point))

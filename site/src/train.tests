@@ -1,3 +1,4 @@
+import ./brief { brief_for }
 import ./doodles { curve, eight, oval }
 import ./geometry { Point, turn_between }
 import ./pieces { Shape, chain }
@@ -69,7 +70,12 @@ test "the engines try every siding, short cut and separate line" {
   ] {
     requested = [some(Point { x: 2200.0, y: 1650.0 })]
     _ = journey(
-      Railway(plan(strokes, large_room, family_box()), family_box(), large_room, requested).layout,
+      Railway(
+        plan(brief_for(strokes, large_room), family_box()),
+        family_box(),
+        large_room,
+        requested,
+      ).layout,
       50.0,
     )
   }

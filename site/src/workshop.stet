@@ -2,13 +2,14 @@
 import storage
 import worker
 import extra/undo
+import ./brief { Brief }
 import ./changes { Changes }
 import ./drawing { Drawing }
 import ./examples { Example }
 import ./pieces { Kind }
 import ./planner { Run }
 import ./railway { Railway }
-import ./remnants { giving_way, remnants_of }
+import ./remnants { giving_way }
 import ./shopping { Remedy }
 import ./toy_box { Count, Play, family_box }
 
@@ -25,9 +26,9 @@ live saved_drawing = storage.slot("drawing", welcome(), on.outside_change: @hist
 pub live box = @saved_box.value
 pub live sketch = @saved_drawing.value
 pub live room = @sketch.room
-pub live paths = @sketch.paths()
-live hints = @sketch.hints()
-pub live remnants = remnants_of(@sketch)
+live brief = Brief(@sketch)
+pub live paths = @brief.scribble.strokes
+pub live remnants = @brief.remnants
 pub live reasons = giving_way(@remnants, @room, @box)
 pub live can_undo = @history.can_undo()
 pub live can_redo = @history.can_redo()
@@ -43,27 +44,22 @@ pub live has_kept = not @sketch.kept.is_empty()
 pub live changes = Changes(@sketch.kept_pieces(), @built.layout.pieces)
 
 task fit_track {
-  restart on @paths, @room, @box, @remnants, @hints
+  restart on @brief, @box
 
-  (strokes, floor, pieces, kept, known) = (@paths, @room, @box, @remnants, @hints)
+  (wanted, pieces) = (@brief, @box)
   @remedy = :looking
-  @is_fitting = not strokes.is_empty()
-  found = if @is_fitting {
-    await worker.run(() => planner.plan(strokes, floor, pieces, kept: kept, hints: known))
-  } else {
-    none
-  }
+  @is_fitting = not @paths.is_empty()
+  found = if @is_fitting { await worker.run(() => planner.plan(wanted, pieces)) } else { none }
 
   // If there's nothing to search, or the browser won't start a worker, the page does it itself.
-  @runs = found else planner.plan(strokes, floor, pieces, kept: kept, hints: known)
+  @runs = found else planner.plan(wanted, pieces)
   @is_fitting = false
   @remedy = if @runs.all(run => run.is_whole) or @runs.any(run => run.is_blocked()) {
     :unknown
   } else {
     tried = @runs
-    await worker.run(
-      () => shopping.remedy_for(tried, strokes, floor, pieces, kept: kept, hints: known)
-    ) else shopping.plain_remedy(tried)
+    await worker.run(() => shopping.remedy_for(tried, wanted, pieces))
+      else shopping.plain_remedy(tried)
   }
 }
 
