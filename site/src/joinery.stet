@@ -373,7 +373,7 @@ fn Works.attempt(self, bare: Course, section: [Point], lifted: [Piece]) -> Attem
     curves_to_save: @course.curves_to_save,
   }
 
-  Attempt { found: @bench.fit_without(lifted, course), junctions: waiting }
+  Attempt { found: @bench.search_without(lifted, course), junctions: waiting }
 }
 
 fn Works.accept(edit self, attempt: Attempt) -> Fit {

@@ -140,7 +140,9 @@ fn plan_in(
 fn run_apart(site: Worksite, index: Size, remnants: [Remnant]) -> Run? {
   claim if result is some(run) {
     was_kept_as(run.role, index, remnants)
-      and (if run.is_whole { covers(run.pieces, site.lines[index], site.ground.room) })
+      and (if run.is_whole {
+        covers(run.pieces, site.lines[index], site.bench.ground.room)
+      })
   }
 
   if not site.footing.is_apart(index) { return none }
@@ -181,10 +183,10 @@ fn best_site(
 ) -> Worksite {
   claim result.is_for(all_lines, room)
 
-  var best = Worksite(all_lines, room, box, footing: footing, corridor: corridor)
+  var best = Worksite(all_lines, room, box, efforts[0], footing: footing, corridor: corridor)
   for round, effort in efforts {
-    var site = Worksite(all_lines, room, box, footing: footing, corridor: corridor)
-    site.finish(effort, round)
+    var site = Worksite(all_lines, room, box, effort, footing: footing, corridor: corridor)
+    site.finish(round)
     if round == 0 or merit(runs_of(site)) > merit(runs_of(best)) { best = site }
     if runs_of(best).all(run => run.is_whole) { break }
     for line, run in runs_of(site) {
@@ -213,7 +215,7 @@ fn merit(runs: [Run]) -> (List<Bool>, Int, F64) {
 
 // If a loop is open, this tries it ahead of all the other loops, except for earlier closed ones.
 fn give_second_chance(edit best: Worksite, index: Size, box: ToyBox) {
-  claim best.is_for(old best.lines, old best.ground.room)
+  claim best.is_for(old best.lines, old best.bench.ground.room)
 
   runs = runs_of(best)
   shelved = loops_among(best.lines).filter(i => i > index or (i < index and not runs[i].is_whole))
@@ -228,7 +230,7 @@ fn give_second_chance(edit best: Worksite, index: Size, box: ToyBox) {
 
 // The lines that are served before this loop keep their track, unless they're fitted afresh.
 fn try_ahead_of(shelved: [Size], index: Size, edit best: Worksite, box: ToyBox, is_afresh: Bool) {
-  claim best.is_for(old best.lines, old best.ground.room)
+  claim best.is_for(old best.lines, old best.bench.ground.room)
 
   served = served_first(best.lines, index, shelved)
 
@@ -237,26 +239,27 @@ fn try_ahead_of(shelved: [Size], index: Size, edit best: Worksite, box: ToyBox, 
   for round, effort in efforts {
     var site = Worksite(
       best.lines,
-      best.ground.room,
+      best.bench.ground.room,
       box,
+      effort,
       footing: best.footing,
       shelved: shelved,
-      corridor: best.ground.corridor,
+      corridor: best.bench.ground.corridor,
     )
     for i in served {
       as_before = if may_stay and i != index { best.fits.get(i) } else { none }
-      site.add(i, as_before else site.best_fit(i, effort, round))
+      site.add(i, as_before else site.best_fit(i, round))
       if shelved.has(i) and not run_at(site, i).is_whole { site.lend(i, served) }
     }
 
     if not run_at(site, index).is_whole { continue }
-    site.finish(effort, round)
+    site.finish(round)
     if merit(runs_of(site)) > merit(runs_of(best)) { best = site }
   }
 }
 
 fn runs_of(site: Worksite) -> List<Run> {
-  claim answers(result, site.lines, site.ground.room)
+  claim answers(result, site.lines, site.bench.ground.room)
 
   List.filled_by(site.lines.size, i => run_at(site, i))
 }

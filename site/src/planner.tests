@@ -99,8 +99,8 @@ test "a loop that stays open keeps the switch of a reversing loop, but not its c
 
 // One of the tries, which serves the lines in order.
 fn one_try(strokes: [List<Point>], room: Room, box: ToyBox, round: Size) -> List<Run> {
-  var site = Worksite(reading.read(scribble_of(strokes)), room, box)
-  site.finish(efforts[round], round)
+  var site = Worksite(reading.read(scribble_of(strokes)), room, box, efforts[round])
+  site.finish(round)
   runs_of(site)
 }
 

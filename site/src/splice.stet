@@ -4,7 +4,7 @@ import ./bench { Bench }
 import ./course { Course, Junction, lead_into, widest_stray }
 import ./fit { passes_all }
 import ./geometry { Point, Pose }
-import ./pieces { Kind, Piece, Shape, finish_of, start_of }
+import ./pieces { Piece, Shape, finish_of, start_of }
 import ./trail { Trail }
 
 // These are in millimeters. Only track that's this near to a side line's start is lifted for it.
@@ -49,7 +49,7 @@ fn splice_at(from: Size, to: Size, need: Need, bench: Bench) -> Splice? {
   lifted = need.chain[from..to]
   if lifted.any(piece => need.fixed.has(piece)) { return none }
   has_switch = lifted.any(piece => piece.shape.kind == :switch)
-  if bench.stock[Int(Kind.switch)] <= 0 and not has_switch { return none }
+  if bench.left(:switch) <= 0 and not has_switch { return none }
   trail = try Trail.along(center_line(lifted))
   if trail.distance(need.branch.first()) > lifting_reach { return none }
 
@@ -65,7 +65,7 @@ fn splice_at(from: Size, to: Size, need: Need, bench: Bench) -> Splice? {
     eases_last_joint: true,
   }
 
-  found = bench.fit_without(lifted, course)
+  found = bench.search_without(lifted, course)
   [fork] = found.forks else return none
   if not found.is_whole or not has_way_out(fork.spare, lifted, found.pieces, bench) { return none }
 

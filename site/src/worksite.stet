@@ -2,16 +2,16 @@
 import ./bases { Base, Footing }
 import ./bench { Bench }
 import ./course { Course, Finish, Junction, from_switch }
-import ./fit { Fit, fit, reaches }
+import ./fit { Fit, reaches }
 import ./footprint { Ground, Corridor }
 import ./geometry { Point, Pose }
 import ./joinery { Party, build_on }
 import ./lines { Line, smallest_loop }
-import ./pieces { End, Kind, Piece, curve_degrees, length_of }
+import ./pieces { End, Piece, curve_degrees, length_of }
 import ./room { Room }
 import ./search { Effort }
 import ./starts { beyond, nudged, ring_from_good_start, trimmed }
-import ./toy_box { Play, ToyBox }
+import ./toy_box { ToyBox }
 import ./trail { Trail }
 
 // One end of a side line, by the line's index.
@@ -22,11 +22,9 @@ data Loan { line: Size, from: Size, to: Size }
 
 pub type Worksite {
   pub readonly lines: List<Line>,
-  // Kept track is on the ground and out of the stock from the start.
+  // Kept track is on the ground and out of the box from the start.
   pub readonly footing: Footing,
-  pub readonly ground: Ground,
-  stock: List<Int>,
-  play: Play,
+  pub readonly bench: Bench,
   // The track of each line that has had its turn.
   pub readonly fits: Map<Size, Fit> = Map(),
   // The spare ends of the switches that have been laid.
@@ -37,24 +35,27 @@ pub type Worksite {
 }
   claim every index, found in @fits {
     index < @lines.size
-      and (if found.is_whole { covers(found.pieces, @lines[index], @ground.room) })
+      and (if found.is_whole { covers(found.pieces, @lines[index], @bench.ground.room) })
   }
 
 pub fn Worksite.new(
   all_lines: [Line],
   room: Room,
   box: ToyBox,
+  effort: Effort,
   footing: Footing = Footing {},
   shelved: [Size] = [],
   corridor: Corridor? = none,
 ) -> Worksite {
   claim result.is_for(all_lines, room)
 
-  kept = footing.bases.values().flat_map(base => base.pieces() + base.turntables())
-  stock = Kind.all.map(kind => box.count(kind) - kept.count(piece => piece.shape.kind == kind))
-  var ground = Ground { room, corridor }
-  for _, base in footing.bases { ground.cover(base.obstacles()) }
-  Worksite { lines: all_lines, footing, ground, stock, play: box.play, shelved }
+  var bench = Bench(Ground { room, corridor }, box, effort)
+  for _, base in footing.bases {
+    bench.take_out(base.pieces() + base.turntables())
+    bench.ground.cover(base.obstacles())
+  }
+
+  Worksite { lines: all_lines, footing, bench, shelved }
 }
 
 fn Worksite.kept_in(self, index: Size) -> List<Piece> {
@@ -62,7 +63,7 @@ fn Worksite.kept_in(self, index: Size) -> List<Piece> {
 }
 
 pub spec fn Worksite.is_for(self, all_lines: [Line], room: Room) -> Bool {
-  identical(@lines, all_lines) and identical(@ground.room, room)
+  identical(@lines, all_lines) and identical(@bench.ground.room, room)
 }
 
 // Whether the track comes within 25 cm of all of a line that's on bare floor.
@@ -73,36 +74,36 @@ pub spec fn covers(pieces: [Piece], line: Line, room: Room) -> Bool {
 }
 
 // Each round starts a ring from new places, since one that won't close from here may from there.
-pub fn Worksite.best_fit(self, index: Size, effort: Effort, round: Size) -> Fit {
-  claim if result.is_whole { covers(result.pieces, @lines[index], @ground.room) }
+pub fn Worksite.best_fit(self, index: Size, round: Size) -> Fit {
+  claim if result.is_whole { covers(result.pieces, @lines[index], @bench.ground.room) }
 
   if @footing.bases.get(index) is some(base) and not base.chains.is_empty() {
-    return @fit_on(base, index, effort)
+    return @fit_on(base, index)
   }
 
   bare = if @lines[index].is_ring { @ring_course(index, 2 * round) } else { @open_course(index) }
-  first = @fit_along(bare, index, effort)
+  first = @fit_along(bare, index)
   if first.is_whole { return first }
   other = if @lines[index].is_ring {
     @ring_course(index, 2 * round + 1)
   } else {
     // A line that no switch holds in place may do better beyond whatever stopped it.
     if bare.start is not none { return first }
-    Course { ..bare, trail: beyond(bare.trail, length_of(first.pieces), @ground) else return first }
+    Course { ..bare, trail: beyond(bare.trail, length_of(first.pieces), @bench.ground) else return first }
   }
 
-  second = @fit_along(other, index, effort)
+  second = @fit_along(other, index)
   if second.is_whole or length_of(second.pieces) > length_of(first.pieces) { second } else { first }
 }
 
-fn Worksite.fit_along(self, bare: Course, index: Size, effort: Effort) -> Fit {
-  claim if result.is_whole { covers(result.pieces, @lines[index], @ground.room) }
+fn Worksite.fit_along(self, bare: Course, index: Size) -> Fit {
+  claim if result.is_whole { covers(result.pieces, @lines[index], @bench.ground.room) }
 
-  fit(@full_course(bare, index), @ground, @stock, @play, effort)
+  @bench.search(@full_course(bare, index))
 }
 
-fn Worksite.fit_on(self, base: Base, index: Size, effort: Effort) -> Fit {
-  claim if result.is_whole { covers(result.pieces, @lines[index], @ground.room) }
+fn Worksite.fit_on(self, base: Base, index: Size) -> Fit {
+  claim if result.is_whole { covers(result.pieces, @lines[index], @bench.ground.room) }
 
   bare = Course {
     trail: @trail_of(index),
@@ -111,8 +112,7 @@ fn Worksite.fit_on(self, base: Base, index: Size, effort: Effort) -> Fit {
   }
 
   sidings = @mouths_on(index).map(mouth => @siding(mouth))
-  bench = Bench { ground: @ground, stock: @stock, play: @play, effort }
-  build_on(base, @party(index), @full_course(bare, index), sidings, bench)
+  build_on(base, @party(index), @full_course(bare, index), sidings, @bench)
 }
 
 fn Worksite.party(self, line: Size) -> Party {
@@ -144,21 +144,17 @@ fn Worksite.full_course(self, bare: Course, index: Size) -> Course {
 
 // The points of a line that its track has to come near.
 pub fn Worksite.marks_of(self, index: Size) -> List<Point> {
-  @lines[index].trail.points.filter(point => @ground.room.is_bare_floor(point))
+  @lines[index].trail.points.filter(point => @bench.ground.room.is_bare_floor(point))
 }
 
 pub fn Worksite.add(edit self, index: Size, found: Fit) {
   proved require index < @lines.size
-  proved require if found.is_whole { covers(found.pieces, @lines[index], @ground.room) }
+  proved require if found.is_whole { covers(found.pieces, @lines[index], @bench.ground.room) }
 
   // Its kept pieces are among those that it found, or else have been lifted.
-  kept = @kept_in(index)
-  @ground.uncover(kept)
-  for piece in kept { @stock[Int(piece.shape.kind)] += 1 }
-
+  @bench.lift(@kept_in(index))
+  @bench.lay(found.pieces)
   @fits[index] = found
-  @ground.cover(found.pieces)
-  for piece in found.pieces { @stock[Int(piece.shape.kind)] -= 1 }
   mouths = @mouths_on(index)
   for fork in found.forks { @switches[mouths[fork.junction]] = fork.spare }
 }
@@ -174,7 +170,7 @@ pub fn Worksite.lend(edit self, index: Size, served: [Size]) {
   places = found.forks.filter(fork => hosted[fork.junction]).map(fork => fork.piece)
     + @kept_in(index).filter_map(piece => found.pieces.find(piece))
   (from, to) = (places.min() else 0, places.max().map(last => last + 1) else 0)
-  for piece in found.pieces[..from] + found.pieces[to..] { @stock[Int(piece.shape.kind)] += 1 }
+  @bench.put_back(found.pieces[..from] + found.pieces[to..])
   @loans.push(Loan { line: index, from, to })
 }
 
@@ -184,35 +180,35 @@ fn Worksite.call_in_loans(edit self) {
   for loan in replace(edit @loans, []) {
     found = copy @fits.get(loan.line) else panic("only a loop that's down can lend its pieces")
     var from = loan.from, to = loan.to
-    while to < found.pieces.size and @take_out(found.pieces[to]) { to += 1 }
-    while from > 0 and @take_out(found.pieces[from - 1]) { from -= 1 }
+    while to < found.pieces.size and @take_if_left(found.pieces[to]) { to += 1 }
+    while from > 0 and @take_if_left(found.pieces[from - 1]) { from -= 1 }
     for fork in found.forks.filter(fork => not (from <= fork.piece < to)) {
       _ = @switches.swap_remove(@mouths_on(loan.line)[fork.junction])
     }
 
     @fits[loan.line] = found.cut_to(from, to)
-    @ground.taken.clear()
-    for _, laid in @fits { @ground.cover(laid.pieces) }
+    @bench.ground.taken.clear()
+    for _, laid in @fits { @bench.ground.cover(laid.pieces) }
     for index, base in @footing.bases {
-      @ground.cover(if @fits.has(index) { base.turntables() } else { base.obstacles() })
+      @bench.ground.cover(if @fits.has(index) { base.turntables() } else { base.obstacles() })
     }
   }
 }
 
-fn Worksite.take_out(edit self, piece: Piece) -> Bool {
-  if @stock[Int(piece.shape.kind)] == 0 { return false }
-  @stock[Int(piece.shape.kind)] -= 1
+fn Worksite.take_if_left(edit self, piece: Piece) -> Bool {
+  if @bench.left(piece.shape.kind) == 0 { return false }
+  @bench.take_out([piece])
   true
 }
 
 // Gives what's left in the box to the lines that are still waiting, in order.
-pub fn Worksite.finish(edit self, effort: Effort, round: Size) {
-  claim @is_for(old @lines, old @ground.room)
+pub fn Worksite.finish(edit self, round: Size) {
+  claim @is_for(old @lines, old @bench.ground.room)
 
   @shelved.clear()
   @call_in_loans()
   for index in 0..@lines.size {
-    if not @fits.has(index) { @add(index, @best_fit(index, effort, round)) }
+    if not @fits.has(index) { @add(index, @best_fit(index, round)) }
   }
 }
 
@@ -249,7 +245,7 @@ fn Worksite.mouths_on(self, host: Size) -> List<Mouth> {
   mouths
 }
 
-fn Worksite.trail_of(self, index: Size) -> Trail { nudged(@lines[index].trail, @ground.room) }
+fn Worksite.trail_of(self, index: Size) -> Trail { nudged(@lines[index].trail, @bench.ground.room) }
 
 // A side line's trail, leading away from this end of it.
 fn Worksite.trail_from(self, mouth: Mouth) -> Trail {
@@ -258,7 +254,7 @@ fn Worksite.trail_from(self, mouth: Mouth) -> Trail {
 
 fn Worksite.ring_course(self, index: Size, attempt: Size) -> Course {
   busy = @mouths_on(index).map(mouth => @trail_from(mouth).first())
-  Course { trail: ring_from_good_start(@trail_of(index), busy, @ground, attempt), finish: :ring }
+  Course { trail: ring_from_good_start(@trail_of(index), busy, @bench.ground, attempt), finish: :ring }
 }
 
 fn Worksite.open_course(self, index: Size) -> Course {
@@ -290,7 +286,7 @@ fn Worksite.finish_for(self, index: Size, end: Pose?) -> Finish {
 
 // Makes a trail start at its switch, or else at the first place where there's space for track.
 fn Worksite.led_from(self, spare: Pose?, trail: Trail) -> Trail {
-  if spare is some(pose) { from_switch(trail, pose) } else { trimmed(trail, @ground) }
+  if spare is some(pose) { from_switch(trail, pose) } else { trimmed(trail, @bench.ground) }
 }
 
 fn Worksite.junction(self, mouth: Mouth, host: Size, trail: Trail) -> Junction {
