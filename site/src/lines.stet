@@ -23,8 +23,6 @@ pub data Line {
   ends_on: Size? = none,
   // The strokes that it's made of, by their indexes, in order.
   strokes: List<Size> = [],
-  // Whether it was drawn from or to other track, but can't be read as joined there.
-  is_adrift: Bool = false,
 }
 
 // The other lines that it branches from, if this is its own index.

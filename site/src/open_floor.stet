@@ -3,23 +3,22 @@
 import ./brief { Brief }
 import ./footprint { Ground, Corridor }
 import ./geometry { Point }
-import ./lines { Line }
 import ./reading { read_in_place }
+import ./rereading { Reading }
 import ./room { Room }
 import ./trail { Trail }
+import ./worksite { Plot }
 
 // This is 30 cm, less a millimeter for rounding.
 const margin = 299.0
 
 const largest_floor = Room { width_cm: 600, depth_cm: 600 }
 
-// Adding `way_back` to a place here gives the one on the real floor.
-pub data OpenFloor { lines: List<Line>, ground: Ground, way_back: Point }
-
-// `all_lines` are what the strokes are read as. Returns none if one is near a wall or furniture.
-pub fn open_floor_for(all_lines: [Line], brief: Brief) -> OpenFloor? {
+// Returns none if a stroke is near a wall or furniture, or if track is kept, which can't be moved.
+pub fn open_floor_plot(reading: Reading, brief: Brief) -> Plot? {
+  if not brief.remnants.is_empty() { return none }
   (unmoved, slid) = (brief.scribble.unmoved(), brief.scribble.slid_in_all.point())
-  trails = all_lines
+  trails = reading.lines
     .flat_map(line => line.strokes)
     .filter_map(index => Trail.along(unmoved.strokes[index]))
   posts = trails.flat_map(trail => trail.points)
@@ -33,8 +32,9 @@ pub fn open_floor_for(all_lines: [Line], brief: Brief) -> OpenFloor? {
 
   // Track that keeps inside the margin has space wherever the strokes have.
   corridor = Corridor { trails: trails.map(trail => trail.shifted(inward)), reach: margin - 1.0 }
-  OpenFloor {
+  Plot {
     lines: read_in_place(unmoved).map(line => line.shifted(inward)),
+    adrift: reading.adrift,
     ground: Ground { room: largest_floor, corridor },
     way_back: slid - inward,
   }

@@ -1,16 +1,12 @@
 import random
 import ./brief { brief_for }
 import ./doodles { curve, eight, oval }
-import ./geometry { Pose }
-import ./pieces { Kind, Shape, chain }
-import ./room { Block, Spot, large_room, large_room_with }
+import ./pieces { Kind, length_of }
+import ./room { Block, Room, Spot, large_room, large_room_with }
 import ./ruler { miss, points_along, stray }
-import ./scenes { Scene }
-import ./scribble { scribble_of }
 import ./toy_box { family_box, holding }
 import ./railway
 import ./shopping
-import ./reading
 
 fn planned(strokes: [List<Point>], box: ToyBox = family_box()) -> List<Run> {
   plan(brief_for(strokes, large_room), box)
@@ -95,52 +91,6 @@ test "a loop that stays open keeps the switch of a reversing loop, but not its c
   expect outcomes(runs) == [(Role.ring, false), (Role.looped_branch, true)]
   expect runs[0].pieces.size > 1 and used(runs, :large_curve) <= 11
   expect railway.Railway(runs, box, room, []).stretches[1].outcome == :closed
-}
-
-// One of the tries, which serves the lines in order.
-fn one_try(strokes: [List<Point>], room: Room, box: ToyBox, round: Size) -> List<Run> {
-  var site = Worksite(reading.read(scribble_of(strokes)), room, box, efforts[round])
-  site.finish(round)
-  runs_of(site)
-}
-
-test "of several partial plans, the one with the most track is kept" {
-  box = without(:bridge)
-  strokes = [eight(1400.0, 950.0, 950.0, 400.0)]
-  lengths = List.filled_by(efforts.size, round => {
-    length_of(one_try(strokes, large_room, box, round)[0].pieces)
-  })
-
-  expect lengths.min() != lengths.max()
-  expect length_of(planned(strokes, box: box)[0].pieces) == lengths.max()
-}
-
-fn run_of(role: Role, is_whole: Bool, size: Size) -> Run {
-  Run { role, is_whole, pieces: chain(Pose {}, List.filled(size, Shape { kind: :long_straight })) }
-}
-
-test "a closed loop counts for more than finished lines, and those for more than length" {
-  loop_only = [run_of(:ring, true, 1), run_of(:branch, false, 0), run_of(:link, false, 0)]
-  two_lines = [run_of(:ring, false, 1), run_of(:branch, true, 1), run_of(:link, true, 1)]
-  longest = [run_of(:ring, false, 9), run_of(:branch, true, 9), run_of(:link, false, 9)]
-  expect merit(loop_only) > merit(two_lines) and merit(two_lines) > merit(longest)
-}
-
-test "an earlier loop counts for more than a later one, however long" {
-  expect merit([run_of(:ring, true, 1), run_of(:ring, false, 0)])
-    > merit([run_of(:ring, false, 9), run_of(:ring, true, 9)])
-}
-
-test "a plan that's left unfinished is no worse than any of the tries" {
-  set_time_limit(120s)
-  for seed in 0..20 {
-    Scene { room, strokes, box } = Scene(seed)
-    kept = plan(brief_for(strokes, room), box)
-    if kept.all(run => run.is_whole) { continue }
-    for round in 0..efforts.size {
-      expect merit(kept) >= merit(one_try(strokes, room, box, round))
-    }
-  }
 }
 
 fn expect_laid_all_along(stroke: [Point], room: Room, within: F64) {

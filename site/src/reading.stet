@@ -3,7 +3,7 @@
 import ./branches { in_branching_order }
 import ./carrying_on { merged_with_others }
 import ./geometry { Point }
-import ./joins { is_adrift, is_joined_at, with_leads }
+import ./joins { is_joined_at, with_leads }
 import ./lines { Line }
 import ./retracing { only_goes_over, without_overlaps }
 import ./rings { split_ring }
@@ -18,11 +18,7 @@ pub fn read(scribble: Scribble) -> List<Line> { scribble.moved(read_in_place(scr
 pub fn read_in_place(scribble: Scribble) -> List<Line> {
   var rings = List<Line>(), open = List<Line>()
   for index in 0..scribble.strokes.size { read_stroke(index, scribble, edit rings, edit open) }
-  all_lines = in_branching_order(rings, open, scribble)
-  List.filled_by(all_lines.size, i => Line {
-    ..all_lines[i],
-    is_adrift: is_adrift(i, all_lines, scribble.strokes, scribble.joins),
-  })
+  in_branching_order(rings, open, scribble)
 }
 
 // Adds what a stroke makes of the lines so far: a ring, an open line, both or neither.

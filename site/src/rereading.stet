@@ -3,34 +3,48 @@
 import ./bases { runs_along }
 import ./brief { Brief }
 import ./fit { passes_all }
+import ./joins { is_adrift }
 import ./lines { Line }
 import ./pieces { End, Piece, backward, start_of, tip_of }
-import ./reading { read }
+import ./reading { read, read_in_place }
 import ./remnants { Remnant, giving_way }
 import ./toy_box { Play, ToyBox }
 import ./trail { Trail }
 
-// Reads the strokes as lines, but leaves each kept one with the switches that it's joined to.
-pub fn lines_around(brief: Brief, box: ToyBox) -> List<Line> {
-  claim if brief.remnants.is_empty() { identical(result, read(brief.scribble)) }
+// `adrift` has the lines that were drawn from or to other track, but can't be read as joined there.
+pub data Reading { lines: List<Line>, adrift: List<Size> }
 
-  remnants = brief.remnants
-  var all_lines = read(brief.scribble)
-  if remnants.is_empty() { return all_lines }
-  reasons = giving_way(remnants, brief.room, box)
-  standing =
-    List.filled_by(remnants.size, i => i).filter(i => reasons[i] is none).map(i => remnants[i])
-  for remnant in standing {
+// Reads the strokes as lines, but leaves each kept one with the switches that it's joined to.
+pub fn read_around(brief: Brief, box: ToyBox) -> Reading {
+  claim if brief.remnants.is_empty() { identical(result.lines, read(brief.scribble)) }
+
+  unmoved = brief.scribble.unmoved()
+  as_drawn = read_in_place(unmoved)
+  standing = standing_remnants(brief, box)
+  unchanged = standing.filter(remnant => not remnant.is_carried_on)
+
+  // A line that's just as it was kept has its joints on the floor, however it's now read.
+  adrift = List.filled_by(as_drawn.size, i => Size(i)).filter(i => {
+    not unchanged.any(remnant => remnant.home == i)
+      and is_adrift(i, as_drawn, unmoved.strokes, unmoved.joins)
+  })
+
+  var all_lines = brief.scribble.moved(as_drawn)
+  if brief.remnants.is_empty() { return Reading { lines: all_lines, adrift } }
+  for remnant in unchanged {
     home = remnant.home else continue
-    if remnant.is_carried_on { continue }
-    all_lines[home].is_adrift = false
     if all_lines[home].is_ring { continue }
     pieces = remnant.line.pieces
     hosts = (host_at(:entry, pieces, standing), host_at(:exit, pieces, standing))
     all_lines[home] = restored(all_lines[home], home, pieces, hosts)
   }
 
-  all_lines
+  Reading { lines: all_lines, adrift }
+}
+
+fn standing_remnants(brief: Brief, box: ToyBox) -> List<Remnant> {
+  reasons = giving_way(brief.remnants, brief.room, box)
+  List.filled_by(reasons.size, i => i).filter(i => reasons[i] is none).map(i => brief.remnants[i])
 }
 
 // The line that has the switch which this end is joined to.

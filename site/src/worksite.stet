@@ -3,7 +3,7 @@ import ./bases { Base, Footing }
 import ./bench { Bench }
 import ./course { Course, Finish, Junction, from_switch }
 import ./fit { Fit, reaches }
-import ./footprint { Ground, Corridor }
+import ./footprint { Ground }
 import ./geometry { Point, Pose }
 import ./joinery { Party, build_on }
 import ./lines { Line, smallest_loop }
@@ -14,6 +14,10 @@ import ./starts { beyond, nudged, ring_from_good_start, trimmed }
 import ./toy_box { ToyBox }
 import ./trail { Trail }
 
+// The lines to build, and the floor to search them on. Adding `way_back` to a place here gives the
+// one on the real floor.
+pub data Plot { lines: List<Line>, adrift: List<Size>, ground: Ground, way_back: Point }
+
 // One end of a side line, by the line's index.
 pub data Mouth { line: Size, is_start: Bool }
 
@@ -22,6 +26,7 @@ data Loan { line: Size, from: Size, to: Size }
 
 pub type Worksite {
   pub readonly lines: List<Line>,
+  adrift: List<Size>,
   // Kept track is on the ground and out of the box from the start.
   pub readonly footing: Footing,
   pub readonly bench: Bench,
@@ -39,23 +44,21 @@ pub type Worksite {
   }
 
 pub fn Worksite.new(
-  all_lines: [Line],
-  room: Room,
+  plot: Plot,
   box: ToyBox,
   effort: Effort,
-  footing: Footing = Footing {},
-  shelved: [Size] = [],
-  corridor: Corridor? = none,
+  footing: Footing,
+  shelved: [Size],
 ) -> Worksite {
-  claim result.is_for(all_lines, room)
+  claim result.is_for(plot.lines, plot.ground.room)
 
-  var bench = Bench(Ground { room, corridor }, box, effort)
+  var bench = Bench(plot.ground, box, effort)
   for _, base in footing.bases {
     bench.take_out(base.pieces() + base.turntables())
     bench.ground.cover(base.obstacles())
   }
 
-  Worksite { lines: all_lines, footing, bench, shelved }
+  Worksite { lines: plot.lines, adrift: plot.adrift, footing, bench, shelved }
 }
 
 fn Worksite.kept_in(self, index: Size) -> List<Piece> {
@@ -71,6 +74,11 @@ pub spec fn covers(pieces: [Piece], line: Line, room: Room) -> Bool {
   every point in line.trail.points {
     if room.is_bare_floor(point) { reaches(pieces, point) }
   }
+}
+
+// The points of a line that its track has to come near.
+pub fn marks_of(line: Line, room: Room) -> List<Point> {
+  line.trail.points.filter(point => room.is_bare_floor(point))
 }
 
 // Each round starts a ring from new places, since one that won't close from here may from there.
@@ -89,7 +97,10 @@ pub fn Worksite.best_fit(self, index: Size, round: Size) -> Fit {
   } else {
     // A line that no switch holds in place may do better beyond whatever stopped it.
     if bare.start is not none { return first }
-    Course { ..bare, trail: beyond(bare.trail, length_of(first.pieces), @bench.ground) else return first }
+    Course {
+      ..bare,
+      trail: beyond(bare.trail, length_of(first.pieces), @bench.ground) else return first,
+    }
   }
 
   second = @fit_along(other, index)
@@ -137,14 +148,9 @@ fn Worksite.full_course(self, bare: Course, index: Size) -> Course {
   Course {
     ..bare,
     junctions: @mouths_on(index).map(mouth => @junction(mouth, index, bare.trail)),
-    marks: @marks_of(index),
+    marks: marks_of(@lines[index], @bench.ground.room),
     curves_to_save: later.sum(i => @curves_for(i)),
   }
-}
-
-// The points of a line that its track has to come near.
-pub fn Worksite.marks_of(self, index: Size) -> List<Point> {
-  @lines[index].trail.points.filter(point => @bench.ground.room.is_bare_floor(point))
 }
 
 pub fn Worksite.add(edit self, index: Size, found: Fit) {
@@ -226,10 +232,23 @@ fn Worksite.has_made_way(self, line: Size) -> Bool {
 
 pub fn Worksite.is_barred(self, index: Size) -> Bool { @footing.barred.has(index) }
 
-pub fn Worksite.has_switches_for(self, index: Size) -> Bool {
+pub fn Worksite.fit_for(self, index: Size) -> read Fit {
+  @fits.get(index) else panic("the line has had its turn")
+}
+
+// Whether a line has all of its track, and is joined to the others.
+pub fn Worksite.is_finished(self, index: Size) -> Bool {
+  @fit_for(index).is_whole and @is_joined(index)
+}
+
+// A line that's adrift can have every switch that it was read as needing, and still lack a join.
+pub fn Worksite.is_joined(self, index: Size) -> Bool {
+  @has_switches_for(index) and not @adrift.has(index)
+}
+
+fn Worksite.has_switches_for(self, index: Size) -> Bool {
   line = @lines[index]
-  not line.is_adrift
-    and (line.starts_on is none or @switches.has(Mouth { line: index, is_start: true }))
+  (line.starts_on is none or @switches.has(Mouth { line: index, is_start: true }))
     and (line.ends_on is none or @switches.has(Mouth { line: index, is_start: false }))
 }
 
@@ -254,7 +273,10 @@ fn Worksite.trail_from(self, mouth: Mouth) -> Trail {
 
 fn Worksite.ring_course(self, index: Size, attempt: Size) -> Course {
   busy = @mouths_on(index).map(mouth => @trail_from(mouth).first())
-  Course { trail: ring_from_good_start(@trail_of(index), busy, @bench.ground, attempt), finish: :ring }
+  Course {
+    trail: ring_from_good_start(@trail_of(index), busy, @bench.ground, attempt),
+    finish: :ring,
+  }
 }
 
 fn Worksite.open_course(self, index: Size) -> Course {
