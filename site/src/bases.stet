@@ -1,6 +1,5 @@
 // The kept track that each line of the drawing is built on.
-import ./drawing { stroke_drift }
-import ./ends { DrawnEnd }
+import ./ends { DrawnEnd, is_same_end }
 import ./geometry { Point, Pose, direction }
 import ./kept { KeptEnd }
 import ./lines { Line }
@@ -44,7 +43,7 @@ pub fn Base.turntables(self) -> List<Piece> { @dead_ends.filter_map(end => end.t
 // The kept turntable of one of the line's dead ends. A stroke may have both of its ends in one
 // place.
 pub fn Base.turntable_at(self, drawn: DrawnEnd) -> Piece? {
-  near = @dead_ends.filter(dead => dead.drawn.point().distance(drawn.pose.at) <= stroke_drift)
+  near = @dead_ends.filter(dead => is_same_end(dead.drawn.point(), drawn.pose.at))
   (try near.min_by(dead => dead.end != drawn.end)).turntable
 }
 

@@ -1,27 +1,25 @@
 // All that a person has drawn. The same drawing always gives the same track, so the only pieces
 // here are those that are on the real floor.
 import json { Json }
+import ./berths { DeadEnd }
 import ./geometry { Point }
 import ./joins { Join, among, joins_for }
 import ./kept { KeptLine, record_of }
 import ./lines { Line }
 import ./pieces { Piece }
-import ./railway { DeadEnd, Railway }
+import ./railway { Railway }
+import ./requests
 import ./reading { read }
 import ./retracing { new_parts }
 import ./room { Block, Room, Spot, playroom }
 import ./scribble { Scribble }
 import ./sliding { Shift }
-import ./trail { Trail }
+import ./strokes { distance_to, is_in_sight, path_of }
 
 // These are in millimeters.
 const tap_size = 40.0
 const rubber_reach = 130.0
 const direct_hit = 25.0
-pub const stroke_drift = 50.0
-
-// A drawing that was saved long ago has its requests at the ends of the track, up to this far off.
-const old_request_reach = 250.0
 
 pub data Drawing {
   room: Room = playroom,
@@ -50,12 +48,12 @@ pub fn Drawing.paths(self) -> List<List<Point>> {
 }
 
 pub fn Drawing.strokes_in_sight(self) -> List<List<Spot>> {
-  @strokes.filter(stroke => @is_in_sight(stroke))
+  @strokes.filter(stroke => is_in_sight(stroke, @room))
 }
 
 // The indexes of those strokes.
 fn Drawing.indexes_in_sight(self) -> List<Size> {
-  List.filled_by(@strokes.size, i => Size(i)).filter(i => @is_in_sight(@strokes[i]))
+  List.filled_by(@strokes.size, i => Size(i)).filter(i => is_in_sight(@strokes[i], @room))
 }
 
 pub fn Drawing.scribble(self) -> Scribble {
@@ -71,12 +69,6 @@ pub fn Drawing.scribble(self) -> Scribble {
 }
 
 pub fn Drawing.read_lines(self) -> List<Line> { read(@scribble()) }
-
-fn Drawing.is_in_sight(self, stroke: [Spot]) -> Bool {
-  Trail.along(path_of(stroke)) is some(trail) and trail.points.any(point => @room.is_floor(point))
-}
-
-pub fn path_of(stroke: [Spot]) -> List<Point> { stroke.map(spot => spot.point()) }
 
 pub fn Drawing.is_blank(self) -> Bool {
   @strokes.is_empty() and @room.furniture.is_empty() and @kept.is_empty()
@@ -132,7 +124,7 @@ pub fn Drawing.rub_out(edit self, at: Point) {
   block = @room.furniture.find_last_where(it => it.distance(at) == 0.0)
   reach = if block is none { rubber_reach } else { direct_hit }
   distances = @strokes.map(stroke => {
-    if @is_in_sight(stroke) { distance_to(stroke, at) } else { F64.infinity() }
+    if is_in_sight(stroke, @room) { distance_to(stroke, at) } else { F64.infinity() }
   })
 
   if distances.min() is some(nearest) and nearest <= reach {
@@ -142,68 +134,24 @@ pub fn Drawing.rub_out(edit self, at: Point) {
   }
 }
 
-// A turntable goes with the stroke that's nearest to it, unless another is about as near. One that
-// has lapsed always goes with its own, or the stroke that carried that on would get it.
 fn Drawing.remove_stroke(edit self, index: Size) {
-  tips = @read_lines().flat_map(line => line.dead_ends())
-  @turntables = @turntables.filter(request => {
-    (owner, tip) = @owner_of(request) else return true
-    owner != index or tips.any(other => other.distance(tip) <= stroke_drift)
-  })
-
+  @turntables = requests.after_rubbing(index, @turntables, @strokes, @read_lines(), @room)
   @joins = among(List.filled_by(@strokes.size, i => Size(i)).filter(i => i != index), @joins)
-  removed = @strokes.remove(index)
-  @turntables = @turntables.filter(request => {
-    reach = distance_to(removed, request.point()) + stroke_drift
-    @strokes.any(stroke => distance_to(stroke, request.point()) <= reach)
-  })
+  _ = @strokes.remove(index)
 }
 
-fn distance_to(stroke: [Spot], point: Point) -> F64 {
-  Trail.along(path_of(stroke))?.distance(point) else F64.infinity()
-}
-
-// For each request, the tip of the stroke that it was made at. It's none while that's set aside.
 pub fn Drawing.requested_tips(self) -> List<Point?> {
-  @turntables.map(request => {
-    (owner, tip) = try @owner_of(request)
-    if @is_in_sight(@strokes[owner]) { tip } else { none }
-  })
+  requests.tips_of(@turntables, @strokes, @room)
 }
 
-// The stroke that a request was made at, by its index, and which tip of it. Where one stroke
-// carries on from another, it's the earlier.
-fn Drawing.owner_of(self, request: Spot) -> (Size, Point)? {
-  var owner: (Size, Point)? = none
-  var best = (old_request_reach, 0.0)
-  distances = @strokes.map(stroke => distance_to(stroke, request.point()))
-  for index, stroke in @strokes {
-    if distances.any(other => other + stroke_drift < distances[index]) { continue }
-    path = path_of(stroke)
-    for inward in [path, path.reversed()] {
-      trail = Trail.along(inward) else continue
-
-      // If furniture or a wall covers the tip, the track ended where the bare floor does.
-      bare = trail.points.first_where(point => @room.is_bare_floor(point)) else trail.first()
-      to_tip = trail.first().distance(request.point())
-      miss = (min(to_tip, bare.distance(request.point())), to_tip)
-      if miss < best { (owner, best) = ((index, trail.first()), miss) }
-    }
-  }
-
-  owner
-}
-
-// Asks for a turntable, or withdraws the request. That's kept at the end of the stroke, which stays
-// put however the track is fitted.
+// Asks for a turntable, or withdraws the request.
 pub fn Drawing.toggle_turntable(edit self, end: DeadEnd) {
-  if end.is_wanted() { @withdraw_turntables([end]) } else { @turntables.push(Spot.near(end.drawn)) }
+  if end.is_wanted() { return @withdraw_turntables([end]) }
+  @turntables = requests.with_request(@turntables, end)
 }
 
 pub fn Drawing.withdraw_turntables(edit self, ends: [DeadEnd]) {
-  for index in reverse 0..@turntables.size {
-    if ends.any(end => end.requests.has(index)) { _ = @turntables.remove(index) }
-  }
+  @turntables = requests.withdrawn(@turntables, ends)
 }
 
 // How far `slide` would take the drawing. Strokes that are set aside count too.
@@ -237,10 +185,7 @@ pub fn Drawing.slide(edit self, wanted: Shift) {
   shift = @allowed_shift(wanted)
   if shift == Shift {} { return }
   @strokes = @strokes.map(stroke => shift.applied_to(stroke))
-
-  // A request may be a little beyond its stroke. Only strokes stop the move, so it waits at the
-  // wall.
-  @turntables = @turntables.map(request => Spot.near(request.point() + shift.point()))
+  @turntables = requests.slid(@turntables, shift)
   @slid_by = Shift { x: @slid_by.x + shift.x, y: @slid_by.y + shift.y }
   @moved_by = Shift { x: @moved_by.x + shift.x, y: @moved_by.y + shift.y }
   @is_welcome = false
@@ -254,13 +199,9 @@ pub fn Drawing.has_moved(self, kept: [Spot]) -> Bool {
 // Records that this drawing's railway, which has to fit, is on the real floor.
 pub fn Drawing.keep(edit self, built: Railway) {
   @kept = record_of(built, @read_lines(), @strokes_in_sight())
+  @turntables = requests.renewed(@turntables, built.dead_ends)
   @slid_by = Shift {}
   @is_welcome = false
-
-  // A request moves right to its turntable's end, so that no new dead end can be nearer to it.
-  served = built.dead_ends.filter(end => end.berth == :turntable)
-  @withdraw_turntables(served)
-  for end in served { @turntables.push(Spot.near(end.drawn)) }
 }
 
 pub fn Drawing.release(edit self) { @kept.clear() }

@@ -1,5 +1,4 @@
 // The floor plan, where a person draws and the track appears.
-import ./drawing { path_of }
 import ./furniture_art { Furniture }
 import ./geometry { Point }
 import ./hand
@@ -7,6 +6,7 @@ import ./joins { mark_radius }
 import ./outlines { polyline, xy }
 import ./room { Block }
 import ./sliding { Shift }
+import ./strokes { path_of }
 import ./track_art { Spans, Track }
 import ./train_art { Decks, Engines }
 import ./workshop

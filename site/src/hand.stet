@@ -1,9 +1,9 @@
 // The tool that a person is holding, and the gesture that they're making with it.
 import widgets/shortcuts { Keys }
 import widgets/toasts
+import ./berths { DeadEnd }
 import ./drawing
 import ./geometry { Point }
-import ./railway { DeadEnd }
 import ./sliding { Shift }
 import ./workshop
 

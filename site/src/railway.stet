@@ -1,10 +1,11 @@
 // What the page shows: a plan that's been laid out of the box, with a verdict on each line.
-import ./drawing { stroke_drift }
+import ./berths { DeadEnd, turntable_at }
 import ./ends { DrawnEnd, Obstacle }
 import ./geometry { Point, Pose }
 import ./layout { Layout, Tip, entry_of, exit_of }
-import ./pieces { Piece, Shape, length_of }
+import ./pieces { Piece, length_of }
 import ./planner { Role, Run }
+import ./requests { requests_for }
 import ./room { Room }
 import ./toy_box { ToyBox }
 import ./yard { Yard, has_place, is_tidy }
@@ -17,25 +18,6 @@ pub type Outcome = closed | linked | laid | unfinished | lacks_switch
 pub data Stretch { role: Role, first: Size, size: Size, outcome: Outcome, missing: F64 = 0.0 }
 
 pub fn Stretch.is_done(self) -> Bool { @outcome is :closed | :linked | :laid }
-
-// A line that the search couldn't finish gets no turntables.
-pub type Berth = turntable | free | no_space | none_left | unfinished
-
-// `requests` are the indexes of the requests for a turntable that belong to this dead end.
-pub data DeadEnd {
-  pose: Pose,
-  drawn: Point,
-  berth: Berth,
-  requests: List<Size> = [],
-  has_kept_turntable: Bool = false,
-}
-
-pub fn DeadEnd.is_wanted(self) -> Bool { not @requests.is_empty() }
-
-pub fn DeadEnd.is_left_out(self) -> Bool { @is_wanted() and @berth != :turntable }
-
-// Where the middle of its turntable is, or would be.
-pub fn DeadEnd.center(self) -> Point { turntable_at(@pose).middle().at }
 
 // Whether the joints on the floor bear out what's said of a line.
 spec fn is_earned(stretch: Stretch, layout: Layout) -> Bool {
@@ -259,26 +241,6 @@ fn lay_turntables(edit yard: Yard, ends: [DeadEnd], requested: [Point?]) -> List
   }
 
   dead_ends
-}
-
-fn turntable_at(start: Pose) -> Piece { Piece { shape: Shape { kind: :turntable }, start } }
-
-// A request is only for the dead end that was drawn at its place.
-fn requests_for(end: DeadEnd, ends: [DeadEnd], requested: [Point?]) -> List<Size> {
-  claim every i in result {
-    requested.get(i) is some(some(tip)) and end.drawn.distance(tip) <= 50.0
-  }
-
-  var found = List<Size>()
-  for i, request in requested {
-    tip = request else continue
-    distance = end.drawn.distance(tip)
-    if distance <= stroke_drift and ends.all(other => other.drawn.distance(tip) >= distance) {
-      found.push(i)
-    }
-  }
-
-  found
 }
 
 // Whether the page can say that the drawing fits.

@@ -1,8 +1,9 @@
+import ./berths { Berth }
 import ./brief { brief_for }
 import ./doodles
 import ./examples { Example }
 import ./family { Family }
-import ./pieces { chain }
+import ./pieces { Shape, chain }
 import ./room { Block, large_room, large_room_with }
 import ./ruler { Wood, miss, stray }
 import ./toy_box { Play, family_box, holding }

@@ -1,11 +1,12 @@
 // What has become of each kept line since it was kept, and whether it has to give way. The record
 // itself never changes, so a line is back as soon as its reason is gone.
-import ./drawing { Drawing, stroke_drift }
-import ./ends { drawn_ends }
+import ./drawing { Drawing }
+import ./ends { drawn_ends, is_same_end }
 import ./footprint { Footprint }
 import ./kept { KeptLine }
 import ./lines { Line }
 import ./pieces { Kind, Piece }
+import ./requests { is_still_wanted }
 import ./room { Room }
 import ./toy_box { ToyBox }
 
@@ -59,15 +60,11 @@ pub fn remnants_of(made: Drawing) -> List<Remnant> {
     if home is some(index) and all_lines[index].strokes.any(i => not own.has(i)) {
       is_carried_on = true
       tips = drawn_ends(all_lines[index], paths, made.room).map(end => end.pose.at)
-      line.dead_ends.retain(end => tips.any(tip => tip.distance(end.drawn.point()) <= stroke_drift))
+      line.dead_ends.retain(end => tips.any(tip => is_same_end(tip, end.drawn.point())))
     }
 
     for edit end in line.dead_ends {
-      if made.turntables.all(
-        request => request.point().distance(end.drawn.point()) > stroke_drift
-      ) {
-        end.turntable = none
-      }
+      if not is_still_wanted(end.drawn, made.turntables) { end.turntable = none }
     }
 
     drawn_at = made.strokes.find_last_where(stroke => kept.strokes.has(stroke)) else 0

@@ -1,10 +1,11 @@
 // The words that say how a railway turned out.
+import ./berths { Berth }
 import ./changes { Changes }
 import ./ends { Obstacle }
 import ./layout { Layout }
 import ./pieces { length_of }
 import ./planner { Role }
-import ./railway { Berth, Railway, Stretch }
+import ./railway { Railway, Stretch }
 import ./remnants { Reason, Remnant }
 
 pub table role_name(role: Role) -> Str {

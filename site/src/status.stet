@@ -1,7 +1,7 @@
 // The bar under the floor plan, which says how the search went.
 import icons { Icon }
+import ./berths { Berth }
 import ./depot
-import ./railway { Berth }
 import ./report
 import ./shopping
 import ./workshop
