@@ -50,8 +50,8 @@ fn change_something(edit rng: Rng, edit family: Family, built: Railway) {
 fn slide_somewhere(edit rng: Rng, edit made: Drawing) {
   kept = copy made.kept
   way = direction(rng.float() * 360.0) * [15.0, 200.0, 900.0][rng.below(3)]
-  is_going_back = made.slid_by != Shift {} and rng.chance(0.5)
-  made.slide(Shift.near(if is_going_back { -made.slid_by.point() } else { way }))
+  is_going_back = made.slid_since_kept != Shift {} and rng.chance(0.5)
+  made.slide(Shift.near(if is_going_back { -made.slid_since_kept.point() } else { way }))
   expect made.kept == kept
 }
 
@@ -111,7 +111,7 @@ fn expect_kept_in_place(family: Family, runs: [Run], built: Railway, kept_in: Ro
     for end in line.dead_ends {
       still = built.dead_ends.first_where(it => it.drawn.distance(end.drawn.point()) < 50.0)
       if still is none { excuses += 1 }
-      is_wanted = still?.is_wanted() == true and made.turntables.has(end.drawn)
+      is_wanted = still?.is_wanted() == true and made.requests.has(end.drawn)
       if is_wanted and not is_drawn_on(end.drawn.point(), made) and end.turntable is some(it) {
         expect is_among(it, laid)
       }

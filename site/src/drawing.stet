@@ -8,35 +8,40 @@ import ./kept { KeptLine, record_of }
 import ./lines { Line }
 import ./pieces { Piece }
 import ./railway { Railway }
-import ./requests
 import ./reading { read }
+import ./requests
 import ./retracing { new_parts }
 import ./room { Block, Room, Spot, playroom }
+import ./rubber { rubbed_at }
 import ./scribble { Scribble }
 import ./sliding { Shift }
-import ./strokes { distance_to, is_in_sight, path_of }
+import ./strokes { is_in_sight, path_of }
+import ./turning_round { is_better_reversed }
 
-// These are in millimeters.
+// This is in millimeters.
 const tap_size = 40.0
-const rubber_reach = 130.0
-const direct_hit = 25.0
 
 pub data Drawing {
   room: Room = playroom,
   strokes: List<List<Spot>> = [],
   // The dead ends at which a turntable has been asked for.
-  turntables: List<Spot> = [],
+  requests: List<Spot> = [],
   // The example that greets a newcomer makes way for the first thing that they draw.
   is_welcome: Bool = false,
   kept: List<KeptLine> = [],
   // How far the strokes have slid since the track was last kept. The record doesn't go with them.
-  slid_by: Shift = Shift {},
+  slid_since_kept: Shift = Shift {},
   joins: List<Join> = [],
-  // How far they've slid in all. On open floor, the search goes by where they were.
-  moved_by: Shift = Shift {},
+  // How far they've slid since the floor was cleared. They're read as they lay before that.
+  slid_in_all: Shift = Shift {},
 }
 
-pub Drawing is Json
+// Three fields are saved under the names that they first had.
+pub Drawing is Json {
+  requests as "turntables"
+  slid_since_kept as "slid_by"
+  slid_in_all as "moved_by"
+}
 
 // Whether a gesture stayed where it began.
 pub fn is_tap(path: [Point]) -> Bool { path.all(point => point.distance(path[0]) < tap_size) }
@@ -64,7 +69,7 @@ pub fn Drawing.scribble(self) -> Scribble {
     kept_strokes: List
       .filled_by(in_sight.size, i => Size(i))
       .filter(i => @kept.any(line => line.strokes.has(@strokes[in_sight[i]]))),
-    slid_in_all: @moved_by,
+    slid_in_all: @slid_in_all,
   }
 }
 
@@ -82,7 +87,7 @@ pub fn Drawing.add_stroke(edit self, path: [Point], shown: Railway? = none) {
   if @is_welcome { @clear() }
   for part in new_parts(on_floor, @paths(), @read_lines()) {
     stroke = part.map(Spot.near)
-    @push_stroke(if @is_better_reversed(stroke, shown) { stroke.reversed() } else { stroke }, shown)
+    @push_stroke(if @should_reverse(stroke, shown) { stroke.reversed() } else { stroke }, shown)
   }
 }
 
@@ -95,20 +100,15 @@ fn Drawing.push_stroke(edit self, stroke: [Spot], shown: Railway?) {
   @strokes.push(stroke)
 }
 
-// A line is read in the direction of its latest stroke, and a reversing loop that's read backward
-// falls into a ring and a branch. That mustn't cut a kept line in two. It doesn't if the stroke
-// carries on just one line, from a plain dead end.
-fn Drawing.is_better_reversed(self, stroke: [Spot], shown: Railway?) -> Bool {
+// Tries a new stroke both ways round.
+fn Drawing.should_reverse(self, stroke: [Spot], shown: Railway?) -> Bool {
   if @kept.is_empty() { return false }
   var forward = copy self, backward = copy self
   forward.push_stroke(stroke, shown)
   backward.push_stroke(stroke.reversed(), shown)
-  (before, reversed) = (@read_lines(), backward.read_lines().size)
   lead = forward.joins[@joins.size..].first_where(join => join.end == :entry)?.lead else Shift {}
   start = stroke[0].point() + lead.point()
-  reversed < forward.read_lines().size
-    and (reversed < before.size
-      or (reversed == before.size and not lines.leaves_plain_end(start, before)))
+  is_better_reversed(start, @read_lines(), forward.read_lines().size, backward.read_lines().size)
 }
 
 // Adds furniture between two opposite corners, unless it would be a mere sliver.
@@ -119,39 +119,30 @@ pub fn Drawing.add_furniture(edit self, from: Point, to: Point) {
   @room.furniture.push(block)
 }
 
-// Removes the stroke or the furniture that's on top here. On bare floor, a near miss will do.
 pub fn Drawing.rub_out(edit self, at: Point) {
-  block = @room.furniture.find_last_where(it => it.distance(at) == 0.0)
-  reach = if block is none { rubber_reach } else { direct_hit }
-  distances = @strokes.map(stroke => {
-    if is_in_sight(stroke, @room) { distance_to(stroke, at) } else { F64.infinity() }
-  })
-
-  if distances.min() is some(nearest) and nearest <= reach {
-    @remove_stroke(distances.find(nearest) else panic("the least of a list is in it"))
-  } else if block is some(index) {
-    _ = @room.furniture.remove(index)
+  rubbed = rubbed_at(at, @strokes, @room) else return
+  match rubbed {
+    :stroke(index) => @remove_stroke(index)
+    :furniture(index) => _ = @room.furniture.remove(index)
   }
 }
 
 fn Drawing.remove_stroke(edit self, index: Size) {
-  @turntables = requests.after_rubbing(index, @turntables, @strokes, @read_lines(), @room)
+  @requests = requests.after_rubbing(index, @requests, @strokes, @read_lines(), @room)
   @joins = among(List.filled_by(@strokes.size, i => Size(i)).filter(i => i != index), @joins)
   _ = @strokes.remove(index)
 }
 
-pub fn Drawing.requested_tips(self) -> List<Point?> {
-  requests.tips_of(@turntables, @strokes, @room)
-}
+pub fn Drawing.requested_tips(self) -> List<Point?> { requests.tips_of(@requests, @strokes, @room) }
 
 // Asks for a turntable, or withdraws the request.
 pub fn Drawing.toggle_turntable(edit self, end: DeadEnd) {
   if end.is_wanted() { return @withdraw_turntables([end]) }
-  @turntables = requests.with_request(@turntables, end)
+  @requests = requests.with_request(@requests, end)
 }
 
 pub fn Drawing.withdraw_turntables(edit self, ends: [DeadEnd]) {
-  @turntables = requests.withdrawn(@turntables, ends)
+  @requests = requests.withdrawn(@requests, ends)
 }
 
 // How far `slide` would take the drawing. Strokes that are set aside count too.
@@ -185,22 +176,22 @@ pub fn Drawing.slide(edit self, wanted: Shift) {
   shift = @allowed_shift(wanted)
   if shift == Shift {} { return }
   @strokes = @strokes.map(stroke => shift.applied_to(stroke))
-  @turntables = requests.slid(@turntables, shift)
-  @slid_by = Shift { x: @slid_by.x + shift.x, y: @slid_by.y + shift.y }
-  @moved_by = Shift { x: @moved_by.x + shift.x, y: @moved_by.y + shift.y }
+  @requests = requests.slid(@requests, shift)
+  @slid_since_kept = @slid_since_kept.then(shift)
+  @slid_in_all = @slid_in_all.then(shift)
   @is_welcome = false
 }
 
 // Whether a stroke that was kept is still drawn, but somewhere else.
 pub fn Drawing.has_moved(self, kept: [Spot]) -> Bool {
-  @slid_by != Shift {} and @strokes.any(stroke => @slid_by.leads(kept, stroke))
+  @slid_since_kept != Shift {} and @strokes.any(stroke => @slid_since_kept.leads(kept, stroke))
 }
 
 // Records that this drawing's railway, which has to fit, is on the real floor.
 pub fn Drawing.keep(edit self, built: Railway) {
   @kept = record_of(built, @read_lines(), @strokes_in_sight())
-  @turntables = requests.renewed(@turntables, built.dead_ends)
-  @slid_by = Shift {}
+  @requests = requests.renewed(@requests, built.dead_ends)
+  @slid_since_kept = Shift {}
   @is_welcome = false
 }
 
@@ -209,12 +200,4 @@ pub fn Drawing.release(edit self) { @kept.clear() }
 pub fn Drawing.kept_pieces(self) -> List<Piece> { @kept.flat_map(line => line.all_pieces()) }
 
 // The floor keeps its size.
-pub fn Drawing.clear(edit self) {
-  self = Drawing {
-    room: Room { ..@room, furniture: [] },
-    kept: [],
-    slid_by: Shift {},
-    joins: [],
-    moved_by: Shift {},
-  }
-}
+pub fn Drawing.clear(edit self) { self = Drawing { room: Room { ..@room, furniture: [] } } }

@@ -1,3 +1,4 @@
+import json
 import random { Rng }
 import ./family { Family }
 import ./geometry { direction }
@@ -31,7 +32,7 @@ test "a stroke that's rubbed out takes its own turntables, and no others" {
     for i, path in paths {
       for point in [path[0], path[rng.below(path.size)], path[path.size - 1]] {
         if distance_to_strokes(point, without(paths, i)) < 200.0 { continue }
-        made.turntables.push(made.room.spot(point + direction(rng.float() * 360.0) * 60.0))
+        made.requests.push(made.room.spot(point + direction(rng.float() * 360.0) * 60.0))
         owners.push(i)
       }
     }
@@ -43,18 +44,18 @@ test "a stroke that's rubbed out takes its own turntables, and no others" {
       rubbed.rub_out(press)
       kept = List.filled_by(owners.size, k => k).filter(k => owners[k] != i)
       expect rubbed.paths() == without(paths, i)
-      expect rubbed.turntables == kept.map(k => made.turntables[k])
+      expect rubbed.requests == kept.map(k => made.requests[k])
     }
   }
 }
 
 // Such a stroke is no longer added, but a saved drawing may have one.
 test "a turntable stays if the stroke that's rubbed out only went over its line again" {
-  var made = Drawing { turntables: [Spot { x: 1500, y: 520 }] }
+  var made = Drawing { requests: [Spot { x: 1500, y: 520 }] }
   for y in [500, 520] { made.strokes.push([Spot { x: 300, y }, Spot { x: 1500, y }]) }
 
   made.rub_out(Point { x: 900.0, y: 520.0 })
-  expect made.strokes.size == 1 and made.turntables.size == 1
+  expect made.strokes.size == 1 and made.requests.size == 1
 }
 
 test "the rubber takes just what it's pressed on, and a stroke is in front of the furniture" {
@@ -135,7 +136,7 @@ test "whatever happens to its line, a turntable that was asked for is down or is
       disturb(edit made, edit box, edit rng)
       built = Family { made, box }.built()
       wanted = built.dead_ends.filter(end => not end.requests.is_empty())
-      expect wanted.size == made.turntables.size and wanted.all(end => end.berth != :free)
+      expect wanted.size == made.requests.size and wanted.all(end => end.berth != :free)
       expect wanted.count(end => end.berth == :turntable) == built.layout.used(:turntable)
       expect built.layout.spare(:turntable) == 0 or wanted.all(end => end.berth != :none_left)
     }
@@ -152,7 +153,7 @@ const diagonal = Drawing { strokes: [[Spot { x: 300, y: 400 }, Spot { x: 1200, y
 // What `diagonal` should be, once it has slid to lie between these spots.
 fn line_between(from: Spot, to: Spot) -> Drawing {
   gone = Shift { x: from.x - 300, y: from.y - 400 }
-  Drawing { strokes: [[from, to]], slid_by: gone, moved_by: gone }
+  Drawing { strokes: [[from, to]], slid_since_kept: gone, slid_in_all: gone }
 }
 
 test "a drawing stops at each wall, and slides along it" {
@@ -178,9 +179,8 @@ test "a move that comes to under 1 cm, or has nothing to slide, changes nothing"
 }
 
 test "a request for a turntable that's beyond its stroke doesn't stop the move" {
-  moved = slid(Drawing { ..diagonal, turntables: [Spot { x: 250, y: 400 }] }, -300, 100)
-  expect moved.strokes[0][0] == Spot { x: 0, y: 500 }
-    and moved.turntables == [Spot { x: 0, y: 500 }]
+  moved = slid(Drawing { ..diagonal, requests: [Spot { x: 250, y: 400 }] }, -300, 100)
+  expect moved.strokes[0][0] == Spot { x: 0, y: 500 } and moved.requests == [Spot { x: 0, y: 500 }]
 }
 
 // Goes a millimeter at a time, until a step would take some place further off the floor.
@@ -200,7 +200,7 @@ test "on a floor of any size, a drawing slides as if it were nudged until it met
   for _ in 0..200 {
     var made = any_drawing(edit rng)
     for _ in 0..rng.below(3) { made.add_furniture(somewhere(edit rng), somewhere(edit rng)) }
-    made.turntables = made.strokes.map(stroke => stroke[0])
+    made.requests = made.strokes.map(stroke => stroke[0])
     (made.room.width_cm, made.room.depth_cm) = (100 + rng.below(501), 100 + rng.below(501))
     spots = made.strokes.flat_map(stroke => stroke)
     reach = [20, 400, 5000][rng.below(3)]
@@ -214,11 +214,22 @@ test "on a floor of any size, a drawing slides as if it were nudged until it met
         for edit spot in stroke { spot = Spot { x: spot.x + across, y: spot.y + down } }
       }
 
-      expected.turntables = expected.strokes.map(stroke => stroke[0])
-      expected.slid_by = Shift { x: across, y: down }
-      expected.moved_by = expected.slid_by
+      expected.requests = expected.strokes.map(stroke => stroke[0])
+      expected.slid_since_kept = Shift { x: across, y: down }
+      expected.slid_in_all = expected.slid_since_kept
     }
 
     expect slid(made, x, y) == expected
   }
+}
+
+test "a drawing's requests and both of its slides are saved under their old names" {
+  saved = `{"room":{"width_cm":240,"depth_cm":160,"furniture":[]},"strokes":[],"turntables":[{"x":1,"y":2}],"is_welcome":false,"kept":[],"slid_by":{"x":3,"y":4},"joins":[],"moved_by":{"x":5,"y":6}}`
+  made = Drawing {
+    requests: [Spot { x: 1, y: 2 }],
+    slid_since_kept: Shift { x: 3, y: 4 },
+    slid_in_all: Shift { x: 5, y: 6 },
+  }
+
+  expect json.decode<Drawing>(saved) == made and json.encode(made) == saved
 }

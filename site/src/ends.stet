@@ -10,7 +10,8 @@ import ./trail { Trail, spacing }
 const most_out_of_reach = 300
 
 // One dead end is known by its stroke's tip, by the end of its line's trail, and by the spots that
-// were saved for it. Spacing and rounding keep those a little apart, but not by this many millimeters.
+// were saved for it. Spacing and rounding keep those a little apart, but not by this many
+// millimeters.
 pub const end_drift = 50.0
 
 pub fn is_same_end(a: Point, b: Point) -> Bool { a.distance(b) <= end_drift }

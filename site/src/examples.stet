@@ -21,7 +21,7 @@ pub fn Example.drawing(self, floor: Room = playroom) -> Drawing {
     made.add_furniture(Point { x: 430.0, y: 800.0 } * scale, Point { x: 790.0, y: 1100.0 } * scale)
   }
 
-  if @turntable() is some(at) { made.turntables.push(made.room.spot(at * scale)) }
+  if @turntable() is some(at) { made.requests.push(made.room.spot(at * scale)) }
   made
 }
 

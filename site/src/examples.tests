@@ -6,7 +6,7 @@ test "the usual box builds every example, with its turntable" {
     built = Family { made }.built()
     expect built.stretches.size == made.strokes.size
     expect built.stretches.all(stretch => stretch.is_done())
-    expect built.layout.used(:turntable) == made.turntables.size
+    expect built.layout.used(:turntable) == made.requests.size
   }
 }
 

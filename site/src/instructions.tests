@@ -58,7 +58,7 @@ test "the guide says where a reversing loop meets itself, and where a line stops
 test "a reversing loop whose stem is under furniture still has to be closed" {
   var made = Example.there_and_back.drawing()
   made.room.furniture = [Block { left: 0, top: 1000, right: 700, bottom: 1600 }]
-  made.turntables.clear()
+  made.requests.clear()
   built = Family { made }.built()
   closing = chapters_for(built)[0].closing
   expect closing.starts_with("Ease the joints until piece {built.layout.pieces.size} meets piece ")

@@ -38,13 +38,6 @@ pub fn Line.dead_ends(self) -> List<Point> {
   ends.filter(end => not @is_ring and end.0 is none).map(end => end.1)
 }
 
-// Whether a stroke that starts here leaves a dead end, other than a reversing loop's.
-pub fn leaves_plain_end(start: Point, all_lines: [Line]) -> Bool {
-  all_lines
-    .filter(line => line.ends_on is none)
-    .any(line => line.dead_ends().any(end => end.distance(start) < touching))
-}
-
 // The nearest pair of points, among the first few of one trail and the last few of another.
 pub fn closest_ends(head: Trail, tail: Trail, few: Size) -> (Size, Size) {
   var best: (Size, Size) = (0, tail.size() - 1)

@@ -61,7 +61,7 @@ test "a drawing that fits with 30 cm all round gets the same track wherever it's
 
   // It may have been drawn after a move, and so be off the floor without that.
   if rng.chance(0.3) {
-    family.made.moved_by = Shift { x: rng.below(9000) - 4500, y: 700 }
+    family.made.slid_in_all = Shift { x: rng.below(9000) - 4500, y: 700 }
   }
 
   first = family.built()

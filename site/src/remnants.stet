@@ -64,7 +64,7 @@ pub fn remnants_of(made: Drawing) -> List<Remnant> {
     }
 
     for edit end in line.dead_ends {
-      if not is_still_wanted(end.drawn, made.turntables) { end.turntable = none }
+      if not is_still_wanted(end.drawn, made.requests) { end.turntable = none }
     }
 
     drawn_at = made.strokes.find_last_where(stroke => kept.strokes.has(stroke)) else 0

@@ -120,7 +120,7 @@ test "a stroke's twin isn't taken for it, unless a move puts that right in its p
 fn turntables_left(made: Drawing) -> Int { remnants_of(made)[0].line.turntables().size }
 
 test "a turntable is part of its line, until it's withdrawn or its own end is carried on" {
-  var family = Family { made: Drawing { turntables: [Spot { x: 1300, y: 800 }] } }
+  var family = Family { made: Drawing { requests: [Spot { x: 1300, y: 800 }] } }
   family.made.add_stroke(curve([(600.0, 800.0), (1200.0, 800.0)]))
   family.keep()
   first = family.made
@@ -128,7 +128,7 @@ test "a turntable is part of its line, until it's withdrawn or its own end is ca
   expect reasons_in(first, box: box_with(:turntable, 0)) == [:short_of(:turntable)]
 
   var made = copy first
-  made.turntables.clear()
+  made.requests.clear()
   expect turntables_left(made) == 0 and reasons_in(made, box: box_with(:turntable, 0)) == [none]
 
   made = copy first

@@ -40,7 +40,9 @@ fn owner_of(request: Spot, strokes: [List<Spot>], room: Room) -> Owner? {
       bare = trail.points.first_where(point => room.is_bare_floor(point)) else trail.first()
       to_tip = trail.first().distance(request.point())
       miss = (min(to_tip, bare.distance(request.point())), to_tip)
-      if miss < best { (owner, best) = (Owner { stroke: index, tip: trail.first() }, miss) }
+      if miss < best {
+        (owner, best) = (Owner { stroke: index, tip: trail.first() }, miss)
+      }
     }
   }
 
@@ -104,7 +106,13 @@ pub fn slid(requests: [Spot], shift: Shift) -> List<Spot> {
 // A request goes with the stroke that's rubbed out, unless another is about as near to it. One that
 // has lapsed always goes with its own, or the stroke that carried that on would get it. The strokes
 // still include the rubbed one, and are read as these lines.
-pub fn after_rubbing(rubbed: Size, requests: [Spot], strokes: [List<Spot>], all_lines: [Line], room: Room) -> List<Spot> {
+pub fn after_rubbing(
+  rubbed: Size,
+  requests: [Spot],
+  strokes: [List<Spot>],
+  all_lines: [Line],
+  room: Room,
+) -> List<Spot> {
   dead_ends = all_lines.flat_map(line => line.dead_ends())
   others = List.filled_by(strokes.size, i => Size(i)).filter(i => i != rubbed)
   requests.filter(request => {

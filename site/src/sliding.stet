@@ -21,6 +21,8 @@ pub fn Shift.near(way: Point) -> Shift {
 
 pub fn Shift.point(self) -> Point { Point { x: F64(@x), y: F64(@y) } }
 
+pub fn Shift.then(self, next: Shift) -> Shift { Shift { x: @x + next.x, y: @y + next.y } }
+
 // Whether a spot stays on the floor, or else goes no further out than it is.
 pub spec fn Shift.suits(self, spot: Spot, room: Room) -> Bool {
   0 <= spot.x + @x <= max(room.width_cm * 10, spot.x)

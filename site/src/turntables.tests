@@ -140,7 +140,7 @@ test "a drawing that was saved with a request at the end of the track still has 
   }
 
   family.draw_curve_ignoring_track([(30, 80), (200, 80)])
-  family.made.turntables = [Spot { x, y: 810 }]
+  family.made.requests = [Spot { x, y: 810 }]
   expect family.built().dead_ends.map(end => end.is_wanted()) == [false, true]
 }
 
