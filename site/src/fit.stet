@@ -94,12 +94,25 @@ fn stays_near(piece: Piece, course: Course) -> Bool {
 }
 
 pub fn passes_all(pieces: [Piece], marks: [Point]) -> Bool {
+  claim result == (every mark in marks { reaches(pieces, mark) })
+
   posts = pieces.map(piece => (piece.start.at, piece.middle().at, piece.rail().finish().at))
-  marks.all(mark => posts.any(((start, middle, finish)) => {
-    start.distance(mark) <= widest_miss
-      or middle.distance(mark) <= widest_miss
-      or finish.distance(mark) <= widest_miss
-  }))
+
+  // The marks are in a row, so the piece that passed one is likely to pass the next.
+  var latest: Size = 0
+  for mark in marks {
+    if posts.get(latest) is some(last) and passes(last, mark) { continue }
+    latest = posts.find_where(it => passes(it, mark)) else return false
+  }
+
+  true
+}
+
+// The posts are a piece's start, its middle and its finish.
+fn passes(posts: (Point, Point, Point), mark: Point) -> Bool {
+  posts.0.distance(mark) <= widest_miss
+    or posts.1.distance(mark) <= widest_miss
+    or posts.2.distance(mark) <= widest_miss
 }
 
 fn moved_forks(forks: [Fork], pieces: [Piece]) -> List<Fork> {
