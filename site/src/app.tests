@@ -1,8 +1,8 @@
 import test_tabs { css, open_tab }
 import ./doodles
 import ./helpers {
-  open_bare_floor, circle, draw, expect_circle, pieces_shown, position_of, settle, start_drawing,
-  straight_line, thinned, verdicts,
+  circle, draw, expect_circle, headline, open_bare_floor, pieces_shown, position_of, press,
+  press_keys, settle, start_drawing, straight_line, thinned, verdicts,
 }
 
 with test_tabs
@@ -20,6 +20,38 @@ test "a stroke becomes track when the pointer is let go, and is still there afte
   tab.reload()
   settle()
   expect pieces_shown(tab, "long_straight") == 5 and tab.count(css(".piece")) == 13
+}
+
+test "README.md's first railway goes just as it's shown" {
+  set_time_limit(120s)
+  tab = open_tab("/")
+  press(tab, "Clear")
+  for _ in 0..20 {
+    if not tab.is_focused("Pen") { tab.press("tab") }
+  }
+
+  expect headline(tab) == "Scribble a railway" and tab.is_focused("Pen")
+  for (way, times) in [("right", 4), ("down", 3), ("left", 4), ("up", 3)] {
+    press_keys(tab, "space{" shift+{way}".repeat(times)}")
+  }
+
+  press_keys(tab, "enter")
+  expect headline(tab) == "It fits!" and verdicts(tab) == ["Loop closed"]
+  expect tab.texts(css("#facts"))[0].starts_with("19 pieces, 3.2 m of track.")
+
+  press_keys(tab, "shift+right shift+right shift+right shift+right")
+  press_keys(tab, "space shift+right shift+right enter")
+  expect verdicts(tab) == ["Loop closed", "Branch laid"] and pieces_shown(tab, "switch") == 1
+
+  draw(tab, [position_of(tab, "Turntable at dead end 1")])
+  expect tab.texts(css("#facts"))[0].starts_with("26 pieces, 4.0 m of track.")
+
+  tab.click("Laying guide")
+  expect tab.texts(css(".steps p"))[0]
+    == "Start 65 cm from the left wall and 50 cm from the top one, heading straight for the spot 239 cm from the left wall and 50 cm from the top one."
+  steps = tab.texts(css(".steps li"))
+  expect steps.first() == "1 1 medium straight"
+  expect steps.last() == "26 1 turntable, on the end of piece 25"
 }
 
 test "a newcomer sees an example, which makes way for their first stroke and no later one" {
