@@ -2,8 +2,8 @@ import random
 import ./examples { Example }
 import ./family { Family, family_keeping }
 import ./helpers { expect_to_fix, spots_in }
-import ./placements { all_placements }
 import ./pieces { Shape, Side, Way, chain }
+import ./placements { all_placements }
 import ./planner { Run }
 import ./room { Block, Room, large_room }
 import ./toy_box { family_box, holding }

@@ -1,7 +1,7 @@
 // A drawing that's well clear of the walls and the furniture is searched on a floor of its own, as
 // it lay before it was moved. The search then sees the very same numbers wherever the drawing is.
 import ./brief { Brief }
-import ./footprint { Ground, Corridor }
+import ./footprint { Corridor, Ground }
 import ./geometry { Point }
 import ./reading { read_in_place }
 import ./rereading { Reading }

@@ -2,11 +2,11 @@ import random
 import ./brief { brief_for }
 import ./doodles { curve, eight, oval }
 import ./pieces { Kind, length_of }
+import ./railway
 import ./room { Block, Room, Spot, large_room, large_room_with }
 import ./ruler { miss, points_along, stray }
-import ./toy_box { family_box, holding }
-import ./railway
 import ./shopping
+import ./toy_box { family_box, holding }
 
 fn planned(strokes: [List<Point>], box: ToyBox = family_box()) -> List<Run> {
   plan(brief_for(strokes, large_room), box)

@@ -3,8 +3,8 @@
 import ./course { Course, Progress, lead_into, widest_stray }
 import ./footprint { Footprint, Ground }
 import ./geometry { Pose, direction, turn_between }
-import ./placements { Placement, all_placements, price }
 import ./pieces { Kind, Piece, curve_degrees }
+import ./placements { Placement, all_placements, price }
 import ./trail { spacing }
 
 // A chain that has a switch for a junction beats any that hasn't.
